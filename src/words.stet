@@ -1,0 +1,126 @@
+// Splits a text into the words and sentences that are traced.
+import unicode
+
+// `text` is the word as it was written, with its punctuation and the space after it. `key` is what
+// it's recognized by, and is the same whatever its case and punctuation.
+pub data Word { text: Text, key: Text, ends_sentence: Bool }
+
+// The positions from `start` up to `end`, which isn't included.
+pub data Span { start: Size, end: Size } where start <= end
+
+pub fn Span.size(self) -> Size { @end - @start }
+
+// Joining the words' texts gives `text` back. So a text of punctuation alone is one word.
+pub fn split(text: Str) -> List<Word> {
+  spellings = find_spellings(text)
+  if spellings.is_empty() and not text.is_empty() {
+    return [Word { text, key: "", ends_sentence: false }]
+  }
+
+  var words = List<Word>(), start = 0
+  for index, spelling in spellings {
+    end = if spellings.get(index + 1) is some(next) {
+      // Punctuation that touches the next word, such as an opening quote, goes with that word.
+      (spaced, opening) =
+        unicode.split_suffix_where(text[spelling.end..next.start], c => not c.is_space())
+      if spaced.is_empty() { next.start } else { next.start - opening.size }
+    } else {
+      text.size
+    }
+
+    words.push(Word {
+      text: text[start..end],
+      key: key_of(text[spelling.start..spelling.end]),
+      ends_sentence: is_sentence_end(text[spelling.end..end]),
+    })
+
+    start = end
+  }
+
+  words
+}
+
+// Returns the positions of each sentence's words. A line, such as a heading, ends a sentence too.
+pub fn sentences(words: [Word]) -> List<Span> {
+  var found = List<Span>(), start = 0
+  for at, word in words {
+    if word.ends_sentence or at == words.size - 1 {
+      found.push(Span { start, end: at + 1 })
+      start = at + 1
+    }
+  }
+
+  found
+}
+
+// A `:whole_word` is a symbol, or a character of a script that's written without spaces. An
+// `:attachment` is an accent or an invisible character, and belongs to what it follows.
+type CharKind = letter | whole_word | attachment | separator
+
+fn kind_of(c: Char) -> CharKind {
+  if c is 'a'..='z' | 'A'..='Z' | '0'..='9' { return :letter }
+  if Int(c) < 128 { return :separator }
+  if unicode.is_default_ignorable(c) { return :attachment }
+
+  match unicode.category(c) {
+    :nonspacing_mark | :spacing_mark | :enclosing_mark => :attachment
+    :other_symbol | :private_use | :unassigned => :whole_word
+    :decimal_number | :letter_number | :other_number => :letter
+    _ if not unicode.is_letter(c) => :separator
+    _ if unicode.script(c) is :han | :hiragana | :katakana | :thai | :lao | :khmer | :myanmar =>
+      :whole_word
+    else => :letter
+  }
+}
+
+// Returns the bytes that each word's letters take up.
+fn find_spellings(text: Str) -> List<Span> {
+  var spellings = List<Span>(), is_open = false
+  for (at, c) in unicode.char_indices(text) {
+    kind = kind_of(c)
+    end = at + c.utf8_size()
+    continues = spellings.last() is some(last) and match kind {
+      :letter => is_open and (last.end == at or is_joiner(text[last.end..at], c))
+      :attachment => last.end == at
+      :whole_word | :separator => false
+    }
+
+    if continues {
+      spellings[spellings.size - 1].end = end
+    } else if kind is :letter | :whole_word {
+      spellings.push(Span { start: at, end })
+      is_open = kind is :letter
+    }
+  }
+
+  spellings
+}
+
+// "Don't" and "3.14" are one word each.
+fn is_joiner(between: Str, next: Char) -> Bool {
+  between is "'" | "’" or (between is "." | "," and next.is_digit())
+}
+
+fn key_of(spelling: Str) -> Text {
+  if spelling.is_ascii() { return spelling.lower_ascii() }
+
+  var visible = ""
+  for c in spelling.chars {
+    if not unicode.is_default_ignorable(c) {
+      visible.push_char(if c == '’' { '\'' } else { c })
+    }
+  }
+
+  unicode.name_key(unicode.nfkc(visible))
+}
+
+// `tail` is the punctuation and space that follow a word's letters.
+fn is_sentence_end(tail: Str) -> Bool {
+  var has_stop = false
+  for c in tail.chars {
+    if c is '\n' | '。' | '！' | '？' or (has_stop and c.is_space()) { return true }
+    if c is '.' | '!' | '?' | '।' | '؟' { has_stop = true }
+  }
+
+  false
+}

@@ -1,0 +1,50 @@
+fn texts(text: Str) -> List<Text> { split(text).map(word => word.text) }
+fn keys(text: Str) -> Text { split(text).map(word => word.key).join(" ") }
+
+test "a word takes its punctuation and the space after it" {
+  expect texts(` "Well-read" cats — (some) don't.`)
+    == [` "Well-`, `read" `, "cats — ", "(some) ", "don't."]
+  expect texts("").is_empty()
+  expect texts("* * *") == ["* * *"]
+}
+
+test "a word is recognized whatever its case, punctuation and encoding" {
+  expect keys("The CAT, (the cat!)") == "the cat the cat"
+  expect keys("Don’t pay 1,000.50.") == "don't pay 1,000.50"
+  expect keys("cafe\u{301} Café ﬁne ｃａｔ") == "café café fine cat"
+}
+
+test "an invisible character doesn't disguise a word" {
+  expect keys("sto\u{200b}len wo\u{ad}rds \u{200b}here") == "stolen words here"
+}
+
+test "a symbol, or a character of a script without spaces, is a word by itself" {
+  expect keys("東京はTokyo🗼") == "東 京 は tokyo 🗼"
+}
+
+fn sentence_sizes(text: Str) -> List<Size> { sentences(split(text)).map(span => span.size()) }
+
+test "a sentence ends at a stop or at the end of a line" {
+  expect sentence_sizes("History\nCats purr. Do \"dogs bark?\" See example.com now") == [1, 2, 3, 4]
+  expect sentence_sizes("猫だ。犬だ。") == [2, 2]
+  expect sentence_sizes("").is_empty()
+}
+
+test "any text's words join back into that text" (text: Text) {
+  expect texts(text).join("") == text
+}
+
+const awkward = ["a", "7", " ", "\n", ".", "'", "\"", "東", "\u{301}", "\u{200b}", "🗼", "\u{a0}"]
+
+test "so do those of every short mix of awkward characters" {
+  for a in awkward {
+    for b in awkward {
+      for c in awkward {
+        for d in awkward {
+          text = [a, b, c, d].join("")
+          expect texts(text).join("") == text
+        }
+      }
+    }
+  }
+}
