@@ -1,0 +1,23 @@
+test "neighbors with one origin make one passage" {
+  credited = Credited { words: words.split("Cats often purr, they say."), origins: [1, 2, 1, 1, 1] }
+  expect credited.passages() == [
+    Passage { text: "Cats ", origin: 1 },
+    Passage { text: "often ", origin: 2 },
+    Passage { text: "purr, they say.", origin: 1 },
+  ]
+}
+
+type Piece = Int where 0 <= it < 12
+const pieces = ["a", "7", " ", "\n", ".", "'", "\"", "東", "\u{301}", "\u{200b}", "🗼", "-"]
+
+test "storing a text as passages keeps each word and its origin" (chosen: List<Piece>, run: u8) {
+  text = chosen.map(piece => pieces[piece]).join("")
+  split = words.split(text)
+  credited = Credited {
+    words: split,
+    origins: List.filled_by(split.size, at => at / (run % 3 + 1)),
+  }
+
+  expect text_of(credited.passages()) == text
+  expect Credited.of(credited.passages()) == credited
+}
