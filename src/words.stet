@@ -1,4 +1,6 @@
 // Splits a text into the words and sentences that are traced.
+import arrays
+import sha256 { Sha256 }
 import unicode
 
 // `text` is the word as it was written, with its punctuation and the space after it. `key` is what
@@ -51,6 +53,21 @@ pub fn sentences(words: [Word]) -> List<Span> {
   }
 
   found
+}
+
+// Stands for a run of words, whatever their case and punctuation.
+pub type Fingerprint = [u8; 16]
+
+// The hash is a cryptographic one, so that nobody can craft words that pass for someone else's.
+pub fn fingerprint(words: [Word]) -> Fingerprint {
+  var hash = Sha256.new()
+  for word in words {
+    hash.add(word.key)
+    hash.add("\n")
+  }
+
+  digest = hash.digest()
+  arrays.filled_by(i => digest[i])
 }
 
 // A `:whole_word` is a symbol, or a character of a script that's written without spaces. An

@@ -48,3 +48,9 @@ test "so do those of every short mix of awkward characters" {
     }
   }
 }
+
+test "a fingerprint depends on the words and their order alone" {
+  expect fingerprint(split("Cats purr.")) == fingerprint(split("cats, PURR"))
+  expect fingerprint(split("Cats purr.")) != fingerprint(split("Purr cats."))
+  expect fingerprint(split("Cats purr.")) != fingerprint(split("Cat spurr."))
+}

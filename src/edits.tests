@@ -1,0 +1,73 @@
+fn sources(before: [Word], after: [Word]) -> List<Size?> {
+  var change = Edit.by_sentences(before, after)
+  change.match_words(_ => false)
+  change.sources
+}
+
+// Shows the position that each word of `after` had in `before`, or + for a new one.
+fn kept(before: Str, after: Str) -> Text {
+  sources(words.split(before), words.split(after))
+    .map(source => if source is some(at) { "{at}" } else { "+" })
+    .join(" ")
+}
+
+test "a small edit keeps the words around it" {
+  expect kept("A red hat.", "A blue hat.") == "0 + 2"
+  expect kept("Cats purr.", "Cats, when they feel at ease, purr.") == "0 + + + + + 1"
+  expect kept("cats purr", "Cats purr!") == "0 1"
+  expect kept("", "Cats purr.") == "+ +"
+  expect kept("Cats purr.", "") == ""
+}
+
+test "a sentence can be split, or joined to the next" {
+  expect kept("Cats purr and dogs bark.", "Cats purr. Dogs bark.") == "0 1 3 4"
+  expect kept("Cats purr. Dogs bark.", "Cats purr but dogs bark.") == "0 1 + 2 3"
+}
+
+test "moved sentences keep their own words, even those that they have in common" {
+  expect kept("The cat sat. The dog ran. End", "The dog ran. The cat sat. End") == "3 4 5 0 1 2 6"
+}
+
+test "a sentence that's moved and edited keeps its phrases" {
+  before = "Old cats like to sleep in warm sunny spots. One. Two. Three."
+  after = "One. Two. Three. Old cats like to doze in warm sunny spots."
+  expect kept(before, after) == "9 10 11 0 1 2 3 + 5 6 7 8"
+}
+
+test "a rewrite doesn't keep stray words" {
+  before = "The cat is a small hunter of mice."
+  expect kept(before, "The ancient people of Egypt thought it holy.") == "+ + + + + + + +"
+}
+
+test "a new sentence doesn't take the first word of an edited one" {
+  expect kept("The dog barks.", "The book says so. The dog barks loudly.") == "+ + + + 0 1 2 +"
+}
+
+test "cutting across two sentences keeps all that's left" {
+  expect kept("a b c d e. f g h i j.", "a b c j.") == "0 1 2 9"
+}
+
+type Token = Int where 0 <= it < 8
+
+// With so few words, two texts have a lot in common.
+fn words_of(tokens: [Token]) -> List<Word> {
+  words.split(
+    tokens.map(token => ["a ", "b ", "c ", "d ", "e ", "a. ", "b. ", "c\n"][token]).join("")
+  )
+}
+
+test "a word is only matched with an equal one, and only once" (
+  old: List<Token>,
+  new: List<Token>,
+) {
+  (before, after) = (words_of(old), words_of(new))
+  var used = Set<Size>()
+  for at, source in sources(before, after) {
+    if source is some(from) { expect before[from].key == after[at].key and used.add(from) }
+  }
+}
+
+test "an unchanged text keeps every word in its place" (tokens: List<Token>) {
+  text = words_of(tokens)
+  for at, source in sources(text, text) { expect source == some(at) }
+}
