@@ -1,0 +1,150 @@
+// Remembers what has been published, so that text which comes back or is copied can be recognized.
+// It holds fingerprints and origins, and none of the words themselves.
+import arrays
+import diff
+import server/store
+import ./credits { ContributionId, Credited }
+import ./words { Fingerprint, Span, Word }
+
+// This many words in a row are recognized in any article.
+pub const passage_size = 6
+
+// A shorter sentence, such as a heading or an initial, isn't distinctive enough to recognize.
+const shortest_sentence = 3
+
+// What's known so far of each word's origin.
+pub type Origins = List<ContributionId?>
+
+// Deleted words that are too few to be a passage are recognized by the word on one side of them.
+type Side = left | right
+type CutKey = (Text, Text, Fingerprint)
+
+// `is_whole` is false if these words were only one end of what was deleted.
+data Cut { origins: List<ContributionId>, is_whole: Bool }
+
+pub type Memory {
+  passages: store.Table<Fingerprint, [ContributionId; passage_size]> = store.Table(),
+  sentences: store.Table<(Text, Fingerprint), List<ContributionId>> = store.Table(),  // by article
+  cuts: store.Table<CutKey, Cut> = store.Table(),
+}
+
+pub Memory is store.Tables
+
+pub fn Memory.new() -> Memory { Memory {} }
+
+// Call this as `edition` takes the place of `previous`.
+pub fn Memory.record(edit self, article: Str, previous: Credited, edition: Credited) {
+  // A passage belongs to whoever published it first.
+  for start in 0..=edition.words.size - passage_size {
+    print = words.fingerprint(edition.words[start..start + passage_size])
+    if not @passages.has(print) {
+      @passages.insert(print, arrays.filled_by(i => edition.origins[start + i]))
+    }
+  }
+
+  for span in distinctive_sentences(edition.words) {
+    key = (copy article, words.fingerprint(edition.words[span.start..span.end]))
+    origins = copy edition.origins[span.start..span.end]
+    if @sentences.get(key) != some(origins) { @sentences.put(key, origins) }
+  }
+
+  for deleted in deletions(previous, edition) {
+    for side in Side.all {
+      for span in ends_of(deleted, side) {
+        cut = Cut { origins: copy previous.origins[span.start..span.end], is_whole: span == deleted }
+        @cuts.put(cut_key(article, previous.words, span, side), cut)
+      }
+    }
+  }
+}
+
+// Finds the sentences that have stood in this article before.
+pub fn Memory.recall_sentences(self, article: Str, text: [Word]) -> Origins {
+  var origins: Origins = List.filled(text.size, none)
+  for span in distinctive_sentences(text) {
+    known = @sentences.get((article, words.fingerprint(text[span.start..span.end]))) else continue
+    for i, origin in known { origins[span.start + i] = origin }
+  }
+
+  origins
+}
+
+// Fills in deleted words that were put back beside a word that they used to stand next to. They
+// have to be all that was deleted there, or all that's added there. Otherwise a fresh text that
+// only begins as a deleted one did would count as restoring it.
+pub fn Memory.recall_cuts(self, article: Str, text: [Word], edit origins: Origins) {
+  for side in Side.all {
+    for gap in runs_where(origins.map(origin => origin is none)) {
+      for span in ends_of(gap, side) {
+        if @cuts.get(cut_key(article, text, span, side)) is some(cut) and (cut.is_whole or span == gap) {
+          for i, origin in cut.origins { origins[span.start + i] = origin }
+          break
+        }
+      }
+    }
+  }
+}
+
+// Fills in the words of passages that were published before, in any article. Where overlapping
+// passages disagree about a word, the oldest contribution gets it.
+pub fn Memory.recall_passages(self, text: [Word], edit origins: Origins) {
+  is_open = origins.map(origin => origin is none)
+  for start in 0..=text.size - passage_size {
+    end = start + passage_size
+    if not is_open[start..end].has(true) { continue }
+    known = @passages.get(words.fingerprint(text[start..end])) else continue
+    for i, origin in known {
+      at = start + i
+      if is_open[at] { origins[at] = min(origin, origins[at] else origin) }
+    }
+  }
+}
+
+fn distinctive_sentences(text: [Word]) -> List<Span> {
+  words.sentences(text).filter(span => span.size() >= shortest_sentence)
+}
+
+// Returns the runs of `previous` that `edition` no longer has in their place.
+fn deletions(previous: Credited, edition: Credited) -> List<Span> {
+  var is_deleted = List.filled(previous.words.size, false)
+  for change in diff.items(keys_and_origins(previous), keys_and_origins(edition)) {
+    if change is :removed(at) { is_deleted[at] = true }
+  }
+
+  runs_where(is_deleted)
+}
+
+fn keys_and_origins(text: Credited) -> List<(Text, ContributionId)> {
+  List.filled_by(text.words.size, at => (copy text.words[at].key, text.origins[at]))
+}
+
+fn runs_where(marks: [Bool]) -> List<Span> {
+  var runs = List<Span>(), start = 0
+  for run in marks.chunks_by(mark => mark) {
+    if run[0] { runs.push(Span { start, end: start + run.size }) }
+    start += run.size
+  }
+
+  runs
+}
+
+// Returns the parts of `run` that touch that side and are shorter than a passage, longest first.
+fn ends_of(run: Span, side: Side) -> List<Span> {
+  longest = min(run.size(), passage_size - 1)
+  List.filled_by(longest, shorter_by => match side {
+    :left => Span { start: run.start, end: run.start + longest - shorter_by }
+    :right => Span { start: run.end - longest + shorter_by, end: run.end }
+  })
+}
+
+// The key covers the words in `span` and their neighbor, which may be the edge of the text.
+fn cut_key(article: Str, text: [Word], span: Span, side: Side) -> CutKey {
+  (anchor, start, end) = match side {
+    :left if span.start == 0 => ("start", span.start, span.end)
+    :left => ("left", span.start - 1, span.end)
+    :right if span.end == text.size => ("end", span.start, span.end)
+    :right => ("right", span.start, span.end + 1)
+  }
+
+  (article, anchor, words.fingerprint(text[start..end]))
+}

@@ -1,0 +1,42 @@
+// Decides the origin of each word of a new edition.
+import ./credits { ContributionId, Credited }
+import ./edits { Edit }
+import ./memory { Memory, Origins }
+import ./words { Word }
+
+// `bases` are the editions that the text may have been made from, likeliest first. The nearest
+// evidence wins: a word that was kept, then one that was restored, then one that was copied. What's
+// left is new, and its origin is `contribution`.
+pub fn trace_words(
+  memory: Memory,
+  article: Str,
+  bases: [Credited],
+  text: Str,
+  contribution: ContributionId,
+) -> Credited {
+  new_words = words.split(text)
+  recalled = memory.recall_sentences(article, new_words)
+  var origins: Origins = List.filled(new_words.size, none)
+  for base in bases {
+    fill_gaps(edit origins, kept_from(base, new_words, recalled))
+  }
+
+  fill_gaps(edit origins, recalled)
+  memory.recall_cuts(article, new_words, edit origins)
+  memory.recall_passages(new_words, edit origins)
+  Credited { words: new_words, origins: origins.map(origin => origin else contribution) }
+}
+
+// A sentence that's `recalled` whole is left alone, unless the base has it too. Its words would
+// otherwise be matched with those of whatever it replaces.
+fn kept_from(base: Credited, new_words: [Word], recalled: Origins) -> Origins {
+  var change = Edit.by_sentences(base.words, new_words)
+  change.match_words(at => recalled[at] is not none)
+  change.sources.map(source => source.map(at => base.origins[at]))
+}
+
+fn fill_gaps(edit origins: Origins, found: Origins) {
+  for at, origin in found {
+    if origins[at] is none { origins[at] = origin }
+  }
+}

@@ -1,0 +1,98 @@
+// Publishes each text in turn, as contributions 1, 2 and so on, and returns the last one's origins.
+fn origins_in(editions: [(Str, Str)]) -> Text {
+  var memory = Memory.new(), current = Map<Text, Credited>(), shown = ""
+  for index, (article, text) in editions {
+    previous = copy current.get(article) else Credited.of([])
+    traced = trace_words(memory, article, [previous], text, index + 1)
+    memory.record(article, previous, traced)
+    shown = traced.origins.map(origin => "{origin}").join("")
+    current[article] = traced
+  }
+
+  shown
+}
+
+fn origins_after(texts: [Str]) -> Text { origins_in(texts.map(text => ("cats", text))) }
+
+test "an editor gets the words that they add, and no others" {
+  expect origins_after(["Cats like fish."]) == "111"
+  expect origins_after(["Cats like fish.", "Most cats like raw fish."]) == "21121"
+}
+
+test "an article that's blanked and restored keeps its credits" {
+  expect origins_after(["Cats like fish.", "Cats like raw fish.", "", "Cats like raw fish."])
+    == "1121"
+  expect origins_after(["Hello", "", "Hello"]) == "1"
+}
+
+test "a restored sentence keeps its credit, wherever it's put" {
+  expect origins_after([
+    "Cats like fish. Purr.",
+    "Purr.",
+    "Purr. Meow.",
+    "Purr. Meow. Cats like fish.",
+  ]) == "13111"
+}
+
+test "a restored sentence takes nothing from the one that it replaces" {
+  expect origins_after(["Cats like the fish.", "", "Dogs like the fish.", "Cats like the fish."])
+    == "1111"
+}
+
+test "one restored word keeps its credit, though its sentence has changed since" {
+  expect origins_after([
+    "Born in 1815 here.",
+    "Born in 1915 here.",
+    "Born in 1915 there.",
+    "Born in 1815 there.",
+  ]) == "1113"
+}
+
+test "a restored word needs only one of its old neighbors" {
+  expect origins_after(["A big dog ran.", "A dog ran.", "A very dog ran.", "A very big dog ran."])
+    == "13111"
+  expect origins_after(["A big dog ran.", "A dog ran.", "A dog ran off.", "A big red dog ran off."])
+    == "114113"
+}
+
+test "part of a deletion can be restored" {
+  expect origins_after(["A big old red dog ran.", "A dog ran.", "A big dog ran."]) == "1111"
+}
+
+test "a fresh text that only begins as a deleted one did is new" {
+  expect origins_after(["Paris is the capital of France.", "", "Paris is a large city."]) == "33333"
+}
+
+const passage = "cats were sacred in ancient Egypt"
+
+test "six words are recognized in another article, but five aren't" {
+  expect origins_in([
+    ("cats", passage),
+    ("egypt", "Some say CATS were sacred, in ancient Egypt too"),
+  ]) == "221111112"
+  expect origins_in([("cats", passage), ("egypt", "Some were sacred in ancient Egypt")]) == "222222"
+}
+
+test "a copy carries every credit in it, even after its source is deleted" {
+  edited = "cats were once sacred in ancient Egypt"
+  expect origins_in([("cats", passage), ("cats", edited), ("cats", ""), ("egypt", edited)])
+    == "1121111"
+}
+
+test "a copy of a copy is traced to the first" {
+  expect origins_in([
+    ("a", passage),
+    ("b", "{passage} and in Rome"),
+    ("c", "in ancient Egypt and in Rome"),
+  ]) == "111222"
+}
+
+test "where two passages overlap, the older one gets the words" {
+  expect origins_in([("x", "b c d e f g"), ("y", "a b c d e f"), ("z", "a b c d e f g")])
+    == "2111111"
+}
+
+test "words that stay in place aren't given to a passage that grows around them" {
+  expect origins_in([("pets", "cats were sacred"), ("cats", passage), ("pets", passage)])
+    == "111222"
+}
