@@ -1,11 +1,15 @@
-// Signing up and logging in. Accounts are never deleted, since their credits have to last.
+// Signing up, logging in and roles. Accounts are never deleted, since their credits have to last.
+import error
+import json { Json }
 import server/http { Anyone, NoLimit, Request, Response, SignedIn }
 import server/members
 import server/verbs { Verbs }
+import ./access { Administrator, Role }
 import ./state { database }
 
 pub fn add_routes(edit router: http.Router<Text>) {
   router.write("POST /logout", log_out)
+  router.write("PUT /members/:name/role", set_role)
 
   // These hash a password, so they get a longer time limit.
   router.with(members.slow, group => {
@@ -25,4 +29,15 @@ fn log_in(_: Anyone<NoLimit>, request: Request) -> Response {
 
 fn log_out(caller: SignedIn<Text>, request: Request) -> Response {
   members.log_out(request, caller, database)
+}
+
+data NewRole is Json { role: Role }
+
+fn set_role(caller: Administrator, request: Request, name: Str, new: NewRole) -> Response {
+  permission = members.as_staff(caller)
+  database.write(request, caller, (_, tx) => {
+    member = error.found(tx.members.any_by_name(name))
+    members.set_role(edit tx, member.id, new.role.rank, permission, database)
+    http.empty(204)
+  })
 }

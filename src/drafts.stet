@@ -1,11 +1,17 @@
-// The routes with which contributors submit drafts.
+// The routes with which contributors submit drafts and follow them.
 import json { Json }
 import server/http { Created, Reply, Request, Response, SignedIn }
 import server/verbs { Verbs }
+import ./access
+import ./paging { Wanted }
 import ./state { ArticleText, database, Draft, max_text_bytes, Note }
 import ./titles { Title }
 
 pub fn add_routes(edit router: http.Router<Text>) {
+  router.read("GET /drafts", list)
+  router.read("GET /drafts/:id", show)
+  router.write("DELETE /drafts/:id", withdraw)
+
   // JSON may spell one byte of text with six.
   router.with(http.Options { max_body: 7 * max_text_bytes }, group => {
     group.write("POST /drafts", submit)
@@ -17,9 +23,11 @@ data Submitted is Json { id: Text }
 
 fn submit(caller: SignedIn<Text>, request: Request, new: NewDraft) -> Response {
   database.write(request, caller, (state, tx) => {
+    author = tx.members.get(tx.user_id) else panic("accounts are never deleted")
     id = tx.new_id()
     state.drafts.insert(id, Draft {
       author_id: tx.user_id,
+      author: author.name,
       title: new.title,
       base: new.base,
       text: new.text,
@@ -28,5 +36,55 @@ fn submit(caller: SignedIn<Text>, request: Request, new: NewDraft) -> Response {
     })
 
     Created(Submitted { id }).respond()
+  })
+}
+
+// Lists leave out the text.
+pub data DraftView {
+  id: Text,
+  author: Text,
+  title: Text,
+  base: Int,
+  note: Text,
+  submitted_at: Moment,
+  text: Text? = none,
+}
+
+pub DraftView is Json
+
+pub fn view(id: Str, draft: Draft) -> DraftView {
+  DraftView {
+    id,
+    author: draft.author,
+    title: draft.title,
+    base: draft.base,
+    note: draft.note,
+    submitted_at: draft.submitted_at,
+  }
+}
+
+pub data DraftList { drafts: List<DraftView>, next: Text? }
+pub DraftList is Json { writes_null = true }
+
+fn list(caller: SignedIn<Text>, request: Request, wanted: Wanted) -> DraftList {
+  database.read(request, state => {
+    own = state.drafts.all_with_key(it => it.author, caller.id).reversed()
+    page = own.page(wanted.from, wanted.limit, (id, draft) => view(id, draft))
+    DraftList { drafts: page.items, next: page.next }
+  })
+}
+
+fn show(caller: SignedIn<Text>, request: Request, id: Str) -> DraftView {
+  database.read(request, state => {
+    draft = access.readable_draft(state, caller, id)
+    DraftView { ..view(id, draft), text: draft.text }
+  })
+}
+
+fn withdraw(caller: SignedIn<Text>, request: Request, id: Str) -> Response {
+  database.write(request, caller, (state, tx) => {
+    _ = access.own_draft(state, tx, id)
+    state.drafts.remove(id)
+    http.empty(204)
   })
 }

@@ -8,6 +8,7 @@ import server/config
 import server/http
 import server/members
 import server/saved_state
+import ./access
 import ./accounts
 import ./drafts
 import ./state { database }
@@ -30,12 +31,14 @@ fn main() {
 
   http_config = http.Config {
     max_body: 65_536,
+    staff_role: access.Role.administrator.rank,
     logged_params: ["id"],  // The log shows each write's :id, so it mustn't be a secret.
   }
 
   // Check the settings first, since opening the data may upgrade it, and that can't be undone.
   http_config.validate(host)
   with saved_state.Store = database.open() {
+    members.add_admin_from_env("ADMIN_NAME", "ADMIN_PASSWORD", database, access.founder_rank)
     cores.each(config.core_count(port), _ => {
       http.serve(
         host,

@@ -2,7 +2,14 @@
 import json
 import server/scenarios { Reply, TestClient, anonymous, as_user, kill, start }
 
-fn with_server(scene: fn()) { scenarios.run(main, scene) }
+fn with_server(scene: fn()) {
+  scenarios.run(main, settings: ["ADMIN_NAME=root", "ADMIN_PASSWORD=root password"], scene)
+}
+
+fn log_in(name: Str) -> TestClient {
+  as_user(name)
+    .with_login(anonymous().post("/login", "name={name}&password={name}+password", :form))
+}
 
 fn sign_up(name: Str) -> TestClient {
   as_user(name).with_login(anonymous().post("/join", "name={name}&password={name}+password", :form))
@@ -13,6 +20,26 @@ fn submit(author: TestClient, title: Str, base: Int, text: Str) -> Reply {
     "/drafts",
     json.object().put("title", title).put("base", base).put("text", text).finish(),
   )
+}
+
+fn set_role(by: TestClient, name: Str, role: Str) -> Int {
+  by.put("/members/{name}/role", json.object().put("role", role).finish()).status()
+}
+
+// ## Roles
+
+test "only an administrator gives out roles, and only the founder demotes one" with scenarios {
+  with_server(() => {
+    (root, ann, bo) = (log_in("root"), sign_up("ann"), sign_up("bo"))
+    expect set_role(ann, "ann", "reviewer") == 403
+    expect set_role(root, "ann", "reviewer") == 204
+    expect set_role(ann, "bo", "reviewer") == 403
+    expect set_role(root, "nobody", "reviewer") == 404
+    expect set_role(root, "ann", "administrator") == 204
+    expect set_role(ann, "bo", "administrator") == 204
+    expect set_role(bo, "ann", "contributor") == 403
+    expect set_role(root, "ann", "contributor") == 204
+  })
 }
 
 // ## Drafts
@@ -35,5 +62,28 @@ test "a draft needs a member, a title and a text that isn't too long" with scena
     expect submit(ann, "Cats", -1, "Cats purr.").status() == 400
     expect submit(ann, "Cats", 0, "a".repeat(200_001)).status() == 400
     expect submit(ann, "Cats", 0, "a".repeat(200_000)).status() == 201
+  })
+}
+
+test "a draft is private to its author and the reviewers" with scenarios {
+  with_server(() => {
+    (root, ann, bo) = (log_in("root"), sign_up("ann"), sign_up("bo"))
+    path = "/drafts/{submit(ann, "Cats", 0, "Cats purr.").text_at("id")}"
+    expect ann.get(path).text_at("text") == "Cats purr."
+    expect ann.get("/drafts").text_at("drafts.0.title") == "Cats"
+    expect bo.get(path).status() == 404 and bo.get("/drafts").int_at("drafts.size") == 0
+
+    expect set_role(root, "bo", "reviewer") == 204
+    expect bo.get(path).text_at("author") == "ann"
+  })
+}
+
+test "only its author can withdraw a draft" with scenarios {
+  with_server(() => {
+    ann = sign_up("ann")
+    path = "/drafts/{submit(ann, "Cats", 0, "Cats purr.").text_at("id")}"
+    expect log_in("root").delete(path).status() == 404
+    expect ann.delete(path).status() == 204
+    expect ann.get(path).status() == 404
   })
 }

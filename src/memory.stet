@@ -51,7 +51,11 @@ pub fn Memory.record(edit self, article: Str, previous: Credited, edition: Credi
   for deleted in deletions(previous, edition) {
     for side in Side.all {
       for span in ends_of(deleted, side) {
-        cut = Cut { origins: copy previous.origins[span.start..span.end], is_whole: span == deleted }
+        cut = Cut {
+          origins: copy previous.origins[span.start..span.end],
+          is_whole: span == deleted,
+        }
+
         @cuts.put(cut_key(article, previous.words, span, side), cut)
       }
     }
@@ -76,7 +80,8 @@ pub fn Memory.recall_cuts(self, article: Str, text: [Word], edit origins: Origin
   for side in Side.all {
     for gap in runs_where(origins.map(origin => origin is none)) {
       for span in ends_of(gap, side) {
-        if @cuts.get(cut_key(article, text, span, side)) is some(cut) and (cut.is_whole or span == gap) {
+        if @cuts.get(cut_key(article, text, span, side)) is some(cut)
+            and (cut.is_whole or span == gap) {
           for i, origin in cut.origins { origins[span.start + i] = origin }
           break
         }

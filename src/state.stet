@@ -13,6 +13,7 @@ pub type Note = Text where it.char_count() <= 1_000
 // for a new article.
 pub data Draft {
   author_id: Text,
+  author: Text,
   title: Title,
   base: Size,
   text: ArticleText,

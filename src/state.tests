@@ -13,7 +13,15 @@ fn is_allowed(user_id: Str, make_edit: fn(edit State)) -> Bool {
 }
 
 fn draft_by(author_id: Str) -> Draft {
-  Draft { author_id, title: "Cats", base: 0, text: "Purr.", note: "", submitted_at: Moment.epoch() }
+  Draft {
+    author_id,
+    author: author_id,
+    title: "Cats",
+    base: 0,
+    text: "Purr.",
+    note: "",
+    submitted_at: Moment.epoch(),
+  }
 }
 
 test "a draft belongs to the member who submitted it" {
