@@ -22,6 +22,12 @@ pub const founder_rank = Role.administrator.rank + 1
 pub type Reviewer = verbs.HasRole<Text, 1>
 pub type Administrator = http.Staff<Text>
 
+// A route's caller type has already tested this. Testing it in the change as well covers any route
+// that names the wrong caller.
+pub fn check_role(tx: Tx, role: Role) {
+  if tx.role < role.rank { fail error.forbidden() }
+}
+
 // A draft is private to its author and the reviewers. Others get 404, as if it didn't exist.
 pub fn readable_draft(state: State, caller: http.SignedIn<Text>, id: Str) -> Draft {
   claim if succeeds { result.author_id == caller.id or caller.role >= 1 }

@@ -1,9 +1,11 @@
 // The routes with which contributors submit drafts and follow them.
+import error
 import json { Json }
 import server/http { Created, Reply, Request, Response, SignedIn }
 import server/verbs { Verbs }
 import ./access
 import ./paging { Wanted }
+import ./publishing
 import ./state { ArticleText, database, Draft, max_text_bytes, Note }
 import ./titles { Title }
 
@@ -23,6 +25,7 @@ data Submitted is Json { id: Text }
 
 fn submit(caller: SignedIn<Text>, request: Request, new: NewDraft) -> Response {
   database.write(request, caller, (state, tx) => {
+    publishing.check_base(state, titles.key(new.title), new.base)
     author = tx.members.get(tx.user_id) else panic("accounts are never deleted")
     id = tx.new_id()
     state.drafts.insert(id, Draft {
@@ -39,7 +42,7 @@ fn submit(caller: SignedIn<Text>, request: Request, new: NewDraft) -> Response {
   })
 }
 
-// Lists leave out the text.
+// Lists leave out the text, and a published draft no longer has one.
 pub data DraftView {
   id: Text,
   author: Text,
@@ -47,6 +50,8 @@ pub data DraftView {
   base: Int,
   note: Text,
   submitted_at: Moment,
+  status: Text,
+  contribution: Int?,
   text: Text? = none,
 }
 
@@ -60,6 +65,11 @@ pub fn view(id: Str, draft: Draft) -> DraftView {
     base: draft.base,
     note: draft.note,
     submitted_at: draft.submitted_at,
+    status: match draft.status {
+      :open => "open"
+      :published(_) => "published"
+    },
+    contribution: if draft.status is :published(contribution) { contribution } else { none },
   }
 }
 
@@ -77,13 +87,19 @@ fn list(caller: SignedIn<Text>, request: Request, wanted: Wanted) -> DraftList {
 fn show(caller: SignedIn<Text>, request: Request, id: Str) -> DraftView {
   database.read(request, state => {
     draft = access.readable_draft(state, caller, id)
-    DraftView { ..view(id, draft), text: draft.text }
+    DraftView {
+      ..view(id, draft),
+      text: if draft.status is :published(_) { none } else { draft.text },
+    }
   })
 }
 
 fn withdraw(caller: SignedIn<Text>, request: Request, id: Str) -> Response {
   database.write(request, caller, (state, tx) => {
-    _ = access.own_draft(state, tx, id)
+    if access.own_draft(state, tx, id).status is :published(_) {
+      fail error.conflict("The draft has been published.", code: "closed")
+    }
+
     state.drafts.remove(id)
     http.empty(204)
   })

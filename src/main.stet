@@ -10,12 +10,16 @@ import server/members
 import server/saved_state
 import ./access
 import ./accounts
+import ./articles
 import ./drafts
+import ./review
 import ./state { database }
 
 fn add_routes(edit router: http.Router<Text>) {
   accounts.add_routes(edit router)
+  articles.add_routes(edit router)
   drafts.add_routes(edit router)
+  review.add_routes(edit router)
   router.health("/healthz", () => true)
 }
 

@@ -1,5 +1,6 @@
 // These tests run the real server on a simulated network, disk and clock.
 import json
+import tasks
 import server/scenarios { Reply, TestClient, anonymous, as_user, kill, start }
 
 fn with_server(scene: fn()) {
@@ -85,5 +86,70 @@ test "only its author can withdraw a draft" with scenarios {
     expect log_in("root").delete(path).status() == 404
     expect ann.delete(path).status() == 204
     expect ann.get(path).status() == 404
+  })
+}
+
+// ## Publishing
+
+// Submits a draft of the article's latest edition, and returns its path.
+fn propose(author: TestClient, title: Str, text: Str) -> Text {
+  article = anonymous().get("/articles/{title.percent_encode()}")
+  base = if article.status() == 404 { 0 } else { article.int_at("edition") }
+  "/drafts/{submit(author, title, base, text).text_at("id")}"
+}
+
+// Returns the contribution's number.
+fn publish(reviewer: TestClient, author: TestClient, title: Str, text: Str) -> Int {
+  reviewer.post("{propose(author, title, text)}/publish", "").int_at("contribution")
+}
+
+// Shows each passage after its author, as in "ann:Cats |bo:purr."
+fn credits_at(path: Str) -> Text {
+  reply = anonymous().get(path)
+  List
+    .filled_by(reply.int_at("passages.size"), i => {
+      "{reply.text_at("passages.{i}.author")}:{reply.text_at("passages.{i}.text")}"
+    })
+    .join("|")
+}
+
+test "a draft is public only once a reviewer has published it" with scenarios {
+  with_server(() => {
+    (root, ann, bo) = (log_in("root"), sign_up("ann"), sign_up("bo"))
+    draft = propose(ann, "AC/DC", "They play rock.")
+    expect ann.post("{draft}/publish", "").status() == 403
+    expect anonymous().get("/articles/AC%2FDC").status() == 404
+
+    expect set_role(root, "bo", "reviewer") == 204
+    expect bo.post("{draft}/publish", "").int_at("edition") == 1
+    expect credits_at("/articles/ac%2Fdc") == "ann:They play rock."
+    expect ann.get(draft).text_at("status") == "published"
+    expect bo.post("{draft}/publish", "").text_at("error") == "closed"
+    expect ann.delete(draft).status() == 409
+  })
+}
+
+test "credits follow a passage that's copied after a restart" with scenarios {
+  with_server(() => {
+    (root, ann, bo) = (log_in("root"), sign_up("ann"), sign_up("bo"))
+    _ = publish(root, ann, "Cats", "Cats were sacred in ancient Egypt.")
+    kill()
+    start([])
+    _ = publish(root, bo, "Egypt", "It is hot. Cats were sacred in ancient Egypt.")
+    expect credits_at("/articles/Egypt") == "bo:It is hot. |ann:Cats were sacred in ancient Egypt."
+  })
+}
+
+test "of two drafts of one edition that are published at once, one is refused" with scenarios {
+  with_server(() => {
+    (root, ann) = (log_in("root"), sign_up("ann"))
+    texts = ["Cats purr.", "Cats hunt."]
+    drafts = texts.map(text => propose(ann, "Cats", text))
+    replies =
+      simulate(only: [], () => tasks.map_index(2, i => root.post("{drafts[i]}/publish", "")))
+    winner = if replies[0].status() == 201 { 0 } else { 1 }
+    expect replies[1 - winner].text_at("error") == "stale_base"
+    expect anonymous().get("/articles/Cats").text_at("text") == texts[winner]
+    expect submit(ann, "cats", 0, "Cats nap.").text_at("error") == "stale_base"
   })
 }

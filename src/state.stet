@@ -1,13 +1,18 @@
 // The stored data, and the rules that every change to it has to follow.
 import server/saved_state { Tx }
 import server/store
+import ./credits { ContributionId, Passage }
+import ./memory { Memory }
 import ./titles { Title }
+import ./words { Fingerprint }
 
 pub const max_text_bytes = 200_000
 pub const max_drafts_per_member = 100
 
 pub type ArticleText = Text where it.size <= max_text_bytes
 pub type Note = Text where it.char_count() <= 1_000
+
+pub type Status = open | published(ContributionId)
 
 // A proposed next edition of an article. `base` is the edition that it was written against, or 0
 // for a new article.
@@ -19,36 +24,132 @@ pub data Draft {
   text: ArticleText,
   note: Note,
   submitted_at: Moment,
+  status: Status = :open,
 }
 
-pub data DraftIndexes { author: store.Index<Text> }
+pub data DraftIndexes { author: store.Index<Text>, unpublished: store.Index<Text> }
 
 pub DraftIndexes is store.Indexes<Text, Draft> {
-  fn add_keys(edit self, _id: Text, draft: Draft) { @author.add(draft.author_id) }
+  fn add_keys(edit self, _id: Text, draft: Draft) {
+    @author.add(draft.author_id)
+    if draft.status is not :published(_) { @unpublished.add(draft.author_id) }
+  }
 }
 
+// A published draft, which is what a word's origin names. Each one made one edition.
+pub data Contribution {
+  article: Text,
+  edition: Int,
+  author: Text,
+  reviewer_id: Text,
+  published_at: Moment,
+}
+
+pub data Edition {
+  draft: Text,
+  contribution: ContributionId,
+  passages: List<Passage>,
+  fingerprint: Fingerprint,
+}
+
+pub data EditionIndexes { words: store.Index<(Text, Fingerprint)> }
+
+pub EditionIndexes is store.Indexes<(Text, Int), Edition> {
+  fn add_keys(edit self, key: (Text, Int), edition: Edition) {
+    @words.add((key.0, edition.fingerprint))
+  }
+}
+
+// Its editions are numbered from 1 to `latest`.
+pub data Article { title: Title, latest: Size }
+
+// Articles go by `titles.key`.
 pub type State {
   pub drafts: store.Table<Text, Draft, store.InMemory, DraftIndexes> = store.Table(),
+  pub articles: store.Table<Text, Article> = store.Table(),
+  pub contributions: store.Table<ContributionId, Contribution> = store.Table(),
+  editions: store.Table<(Text, Int), Edition, store.InMemory, EditionIndexes> = store.Table(),
+  pub memory: Memory = Memory.new(),
 }
 
 pub State is store.Tables
 
 pub const database = saved_state.Database<State>.new()
 
+// Returns 0 for an article that doesn't exist yet.
+pub fn State.latest(self, article: Str) -> Size { @articles.get(article)?.latest else 0 }
+
+pub fn State.next_contribution(self) -> ContributionId { @contributions.size() + 1 }
+
+pub fn State.author_of(self, origin: ContributionId) -> Text {
+  @contributions.get(origin)?.author else panic("every origin is a recorded contribution")
+}
+
+// Edition 0 is the empty text that an article starts from.
+pub fn State.unredacted(self, article: Str, number: Int) -> List<Passage> {
+  if number == 0 { return [] }
+  @editions.get((article, number))?.passages else panic("editions up to the latest are kept")
+}
+
+// Returns the number of the article's last edition that had just these words.
+pub fn State.edition_with(self, article: Str, fingerprint: Fingerprint) -> Int? {
+  found = @editions.all_with_key(it => it.words, (article, fingerprint)).reversed().limit(1).keys()
+  found.first().map(((_, number)) => number)
+}
+
+pub fn State.add_edition(edit self, article: Str, number: Int, take edition: Edition) {
+  @editions.insert((article, number), edition)
+}
+
 pub State is saved_state.Stored {
   keeps_members = true
 
   fn rules(before: State, after: State, edit tx: Tx) {
     // A new table won't compile until it's listed here.
-    State { drafts } = after
+    State { drafts, articles, contributions, editions, memory: _ } = after
+
+    is_history_fixed = editions.all_old_rows(before.editions, _ => false)
+      and contributions.all_old_rows(before.contributions, _ => false)
+    tx.guard_rule("history is never rewritten", is_history_fixed)
+
+    is_reviewed = tx.role >= 1
+      or (editions.all_changes(before.editions, (_, _, _) => false)
+        and articles.all_changes(before.articles, (_, _, _) => false))
+    tx.guard_rule("only a reviewer publishes", is_reviewed)
+
+    follows_latest = editions.all_changes(before.editions, ((article, number), _, edition) => {
+      edition is some(new)
+        and before.drafts.get(new.draft) is some(draft)
+        and draft.status is :open
+        and draft.base == before.latest(article)
+        and number == draft.base + 1
+        and after.latest(article) == number
+    })
+
+    tx.guard_rule("an edition comes from an open draft of the one before it", follows_latest)
+
+    is_faithful = editions.all_changes(before.editions, (_, _, edition) => {
+      edition is some(new)
+        and before.drafts.get(new.draft) is some(draft)
+        and credits.text_of(new.passages) == draft.text
+        and contributions.get(new.contribution)?.author == some(draft.author)
+    })
+
+    tx.guard_rule("an edition has its draft's text and author", is_faithful)
+
+    has_origins = editions.all_changes(before.editions, (_, _, edition) => {
+      edition is some(new) and new.passages.all(passage => contributions.has(passage.origin))
+    })
+
+    tx.guard_rule("every word's origin is a recorded contribution", has_origins)
 
     true_author =
       drafts.all_new_values(before.drafts, draft => draft.author_id, id => id == tx.user_id)
     tx.guard_rule("a draft belongs to the member who submitted it", true_author)
 
-    draft_count = drafts.count_by(it => it.author, tx.user_id)
+    draft_count = drafts.count_by(it => it.unpublished, tx.user_id)
     within_quota = draft_count <= max_drafts_per_member
-      or draft_count <= before.drafts.count_by(it => it.author, tx.user_id)
+      or draft_count <= before.drafts.count_by(it => it.unpublished, tx.user_id)
     tx.guard_rule(
       "a member's drafts are limited",
       within_quota,

@@ -1,38 +1,96 @@
 // These tests break each rule in `State.rules` on purpose. The routes never do, so nothing else
 // would notice if a rule were weakened or removed.
 
-// Returns whether the rules let `user_id` make this edit, starting from a State in which Ann has
-// one draft.
-fn is_allowed(user_id: Str, make_edit: fn(edit State)) -> Bool {
-  var before = State {}
-  before.drafts.put("0", draft_by("ann"))
-  var after = copy before, tx = saved_state.fake_tx(user_id, Moment.epoch())
-  make_edit(edit after)
-  saved_state.run_rules(before, after, edit tx)
-  tx.broken_rule is none
-}
+import ./access { Role }
 
-fn draft_by(author_id: Str) -> Draft {
+fn draft_by(author: Str, base: Size = 0) -> Draft {
   Draft {
-    author_id,
-    author: author_id,
+    author_id: author,
+    author,
     title: "Cats",
-    base: 0,
+    base,
     text: "Purr.",
     note: "",
     submitted_at: Moment.epoch(),
   }
 }
 
+// Saves the draft as edition `number`, which is also its contribution's number.
+fn publish(edit state: State, draft: Str, number: Size, text: Str = "Purr.", origin: Int = 1) {
+  contribution = Contribution {
+    article: "cats",
+    edition: number,
+    author: "ann",
+    reviewer_id: "bo",
+    published_at: Moment.epoch(),
+  }
+
+  passages: List<Passage> = [Passage { text, origin }]
+  edition = Edition { draft, contribution: number, passages, fingerprint: [0; 16] }
+  state.contributions.put(number, contribution)
+  state.editions.put(("cats", number), edition)
+  state.articles.put("cats", Article { title: "Cats", latest: number })
+}
+
+// Returns the first rule that Bo breaks by this edit, or "". The article starts with one edition.
+fn broken_rule(role: Role, make_edit: fn(edit State)) -> Text {
+  var before = State {}
+  publish(edit before, "closed", 1)
+  before.drafts.put("closed", Draft { ..draft_by("ann", 1), status: :published(1) })
+  before.drafts.put("stale", draft_by("ann", 0))
+  before.drafts.put("fresh", draft_by("ann", 1))
+  before.drafts.put("cy's", draft_by("cy", 1))
+
+  var after = copy before, tx = saved_state.fake_tx("bo", Moment.epoch(), role.rank)
+  make_edit(edit after)
+  saved_state.run_rules(before, after, edit tx)
+  if tx.broken_rule is some(rule) { "{rule.text()}" } else { "" }
+}
+
+test "history is never rewritten" {
+  rule = "history is never rewritten"
+  expect broken_rule(:administrator, state => state.editions.remove(("cats", 1))) == rule
+  expect broken_rule(:administrator, state => state.contributions.remove(1)) == rule
+  expect broken_rule(:administrator, state => publish(edit state, "fresh", 1)) == rule
+}
+
+test "only a reviewer publishes" {
+  expect broken_rule(:reviewer, state => publish(edit state, "fresh", 2)) == ""
+  expect broken_rule(:contributor, state => publish(edit state, "fresh", 2))
+    == "only a reviewer publishes"
+  expect broken_rule(:contributor, state => state.articles.remove("cats"))
+    == "only a reviewer publishes"
+}
+
+test "an edition comes from an open draft of the one before it" {
+  (draft, number) = each(("stale", 2), ("closed", 2), ("missing", 2), ("fresh", 3))
+  expect broken_rule(:reviewer, state => publish(edit state, draft, number))
+    == "an edition comes from an open draft of the one before it"
+}
+
+test "an edition has its draft's text and author" {
+  (draft, text) = each(("fresh", "Woof."), ("cy's", "Purr."))
+  expect broken_rule(:reviewer, state => publish(edit state, draft, 2, text))
+    == "an edition has its draft's text and author"
+}
+
+test "every word's origin is a recorded contribution" {
+  expect broken_rule(:reviewer, state => publish(edit state, "fresh", 2, origin: 3))
+    == "every word's origin is a recorded contribution"
+}
+
 test "a draft belongs to the member who submitted it" {
-  expect is_allowed("bo", state => state.drafts.put("1", draft_by("bo")))
-  expect not is_allowed("bo", state => state.drafts.put("1", draft_by("ann")))
+  expect broken_rule(:contributor, state => state.drafts.put("new", draft_by("bo"))) == ""
+  expect broken_rule(:contributor, state => state.drafts.put("new", draft_by("ann")))
+    == "a draft belongs to the member who submitted it"
+}
+
+fn add_drafts(edit state: State, count: Int) {
+  for i in 0..count { state.drafts.put("{i}", draft_by("bo")) }
 }
 
 test "a member has at most 100 unpublished drafts" {
-  expect is_allowed("ann", state => for i in 1..100 { state.drafts.put("{i}", draft_by("ann")) })
-  expect not is_allowed(
-    "ann",
-    state => for i in 1..101 { state.drafts.put("{i}", draft_by("ann")) },
-  )
+  expect broken_rule(:contributor, state => add_drafts(edit state, 100)) == ""
+  expect broken_rule(:contributor, state => add_drafts(edit state, 101))
+    == "You have too many unpublished drafts."
 }

@@ -4,6 +4,9 @@ import unicode
 pub type Title = Text
   where is_title(it), "must be one line of up to 200 characters, with a letter or a digit"
 
+// Titles that differ only in case name the same article.
+pub fn key(title: Str) -> Text { unicode.name_key(title) }
+
 // The letter or digit rules out "." and "..", which couldn't be put in a URL's path.
 fn is_title(text: Str) -> Bool {
   chars = text.char_list()

@@ -1,0 +1,67 @@
+// Turns a draft into an article's next edition.
+import error
+import server/saved_state { Tx }
+import ./access
+import ./credits { Credited }
+import ./state { Article, Contribution, Draft, Edition, State }
+import ./titles
+import ./tracing
+import ./words
+
+pub fn open_draft(state: State, id: Str) -> Draft {
+  draft = error.found(state.drafts.get(id))
+  if draft.status is not :open { fail error.conflict("The draft is closed.", code: "closed") }
+  draft
+}
+
+// A draft that was written against an older edition would undo the edits made since.
+pub fn check_base(state: State, article: Str, base: Int) {
+  if base != state.latest(article) {
+    fail error.conflict("The draft's base isn't the article's latest edition.", code: "stale_base")
+  }
+}
+
+// Returns what publishing this draft now would make of it.
+pub fn proposed_text(state: State, draft: Draft) -> Credited {
+  article = titles.key(draft.title)
+  check_base(state, article, draft.base)
+
+  // Going back to an earlier edition's words brings back exactly its credits.
+  reverts_to = state.edition_with(article, words.fingerprint(words.split(draft.text)))
+  var bases = List<Credited>()
+  if reverts_to is some(number) { bases.push(Credited.of(state.unredacted(article, number))) }
+  bases.push(Credited.of(state.unredacted(article, draft.base)))
+  tracing.trace_words(state.memory, article, bases, draft.text, state.next_contribution())
+}
+
+pub fn publish(edit state: State, tx: Tx, id: Str) -> Contribution {
+  access.check_role(tx, :reviewer)
+  draft = open_draft(state, id)
+  article = titles.key(draft.title)
+  text = proposed_text(state, draft)
+  state.memory.record(article, Credited.of(state.unredacted(article, draft.base)), text)
+
+  contribution_id = state.next_contribution()
+  contribution = Contribution {
+    article,
+    edition: draft.base + 1,
+    author: draft.author,
+    reviewer_id: tx.user_id,
+    published_at: tx.now,
+  }
+
+  state.contributions.insert(contribution_id, contribution)
+  state.add_edition(article, contribution.edition, Edition {
+    draft: id,
+    contribution: contribution_id,
+    passages: text.passages(),
+    fingerprint: words.fingerprint(text.words),
+  })
+
+  title = state.articles.get(article)?.title else draft.title
+  state.articles.put(article, Article { title, latest: contribution.edition })
+
+  // From here on, the edition is the only copy of the text.
+  state.drafts.put(id, Draft { ..draft, text: "", status: :published(contribution_id) })
+  contribution
+}
