@@ -45,6 +45,14 @@ pub data Contribution {
   published_at: Moment,
 }
 
+pub data ContributionIndexes { article: store.Index<Text> }
+
+pub ContributionIndexes is store.Indexes<ContributionId, Contribution> {
+  fn add_keys(edit self, _id: ContributionId, contribution: Contribution) {
+    @article.add(contribution.article)
+  }
+}
+
 pub data Edition {
   draft: Text,
   contribution: ContributionId,
@@ -67,7 +75,8 @@ pub data Article { title: Title, latest: Size }
 pub type State {
   pub drafts: store.Table<Text, Draft, store.InMemory, DraftIndexes> = store.Table(),
   pub articles: store.Table<Text, Article> = store.Table(),
-  pub contributions: store.Table<ContributionId, Contribution> = store.Table(),
+  pub contributions: store.Table<ContributionId, Contribution, store.InMemory, ContributionIndexes> =
+    store.Table(),
   editions: store.Table<(Text, Int), Edition, store.InMemory, EditionIndexes> = store.Table(),
   pub memory: Memory = Memory.new(),
 }
