@@ -52,6 +52,7 @@ pub data DraftView {
   submitted_at: Moment,
   status: Text,
   contribution: Int?,
+  reason: Text?,
   text: Text? = none,
 }
 
@@ -68,8 +69,10 @@ pub fn view(id: Str, draft: Draft) -> DraftView {
     status: match draft.status {
       :open => "open"
       :published(_) => "published"
+      :rejected(_) => "rejected"
     },
     contribution: if draft.status is :published(contribution) { contribution } else { none },
+    reason: if draft.status is :rejected(reason) { reason } else { none },
   }
 }
 

@@ -154,6 +154,37 @@ test "of two drafts of one edition that are published at once, one is refused" w
   })
 }
 
+// ## Reviewing
+
+test "a preview shows a reviewer whose words a draft has, and publishes nothing" with scenarios {
+  with_server(() => {
+    (root, ann, bo) = (log_in("root"), sign_up("ann"), sign_up("bo"))
+    _ = publish(root, ann, "Cats", "Cats like fish.")
+    draft = propose(bo, "Cats", "Cats like raw fish.")
+    expect bo.get("{draft}/preview").status() == 403
+
+    preview = root.get("{draft}/preview")
+    expect preview.json_at("passages.1") == `{"text":"raw ","contribution":2,"author":"bo"}`
+    expect preview.json_at("changes.1") == `{"kind":"added","text":"raw "}`
+    expect credits_at("/articles/Cats") == "ann:Cats like fish."
+  })
+}
+
+test "a rejected draft leaves the queue, and its author is told why" with scenarios {
+  with_server(() => {
+    (root, ann) = (log_in("root"), sign_up("ann"))
+    (first, _) = (propose(ann, "Cats", "Cats bark."), propose(ann, "Dogs", "Dogs bark."))
+    expect ann.get("/review-queue").status() == 403
+    expect root.get("/review-queue").text_at("drafts.0.title") == "Cats"
+
+    expect ann.post("{first}/reject", `{"reason":"No."}`).status() == 403
+    expect root.post("{first}/reject", `{"reason":"They don't."}`).status() == 204
+    expect root.get("/review-queue").text_at("drafts.0.title") == "Dogs"
+    expect ann.get(first).text_at("reason") == "They don't."
+    expect root.post("{first}/publish", "").text_at("error") == "closed"
+  })
+}
+
 // ## Reading
 
 test "the author list counts surviving words, most first" with scenarios {

@@ -3,7 +3,7 @@ import error
 import server/saved_state { Tx }
 import ./access
 import ./credits { Credited }
-import ./state { Article, Contribution, Draft, Edition, State }
+import ./state { Article, Contribution, Draft, Edition, Note, State }
 import ./titles
 import ./tracing
 import ./words
@@ -64,4 +64,10 @@ pub fn publish(edit state: State, tx: Tx, id: Str) -> Contribution {
   // From here on, the edition is the only copy of the text.
   state.drafts.put(id, Draft { ..draft, text: "", status: :published(contribution_id) })
   contribution
+}
+
+pub fn reject(edit state: State, tx: Tx, id: Str, reason: Note) {
+  access.check_role(tx, :reviewer)
+  draft = open_draft(state, id)
+  state.drafts.put(id, Draft { ..draft, status: :rejected(reason) })
 }

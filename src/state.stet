@@ -12,7 +12,7 @@ pub const max_drafts_per_member = 100
 pub type ArticleText = Text where it.size <= max_text_bytes
 pub type Note = Text where it.char_count() <= 1_000
 
-pub type Status = open | published(ContributionId)
+pub type Status = open | published(ContributionId) | rejected(Note)
 
 // A proposed next edition of an article. `base` is the edition that it was written against, or 0
 // for a new article.
@@ -27,11 +27,16 @@ pub data Draft {
   status: Status = :open,
 }
 
-pub data DraftIndexes { author: store.Index<Text>, unpublished: store.Index<Text> }
+pub data DraftIndexes {
+  author: store.Index<Text>,
+  unpublished: store.Index<Text>,
+  open: store.Index<Moment>,
+}
 
 pub DraftIndexes is store.Indexes<Text, Draft> {
   fn add_keys(edit self, _id: Text, draft: Draft) {
     @author.add(draft.author_id)
+    if draft.status is :open { @open.add(draft.submitted_at) }
     if draft.status is not :published(_) { @unpublished.add(draft.author_id) }
   }
 }
