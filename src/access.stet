@@ -28,6 +28,10 @@ pub fn check_role(tx: Tx, role: Role) {
   if tx.role < role.rank { fail error.forbidden() }
 }
 
+pub fn name_of(tx: Tx) -> Text {
+  tx.members.get(tx.user_id)?.name else panic("accounts are never deleted")
+}
+
 // A draft is private to its author and the reviewers. Others get 404, as if it didn't exist.
 pub fn readable_draft(state: State, caller: http.SignedIn<Text>, id: Str) -> Draft {
   claim if succeeds { result.author_id == caller.id or caller.role >= 1 }

@@ -3,8 +3,9 @@ import error
 import json { Json }
 import server/http { Anyone, Request, WithSlashes }
 import server/verbs { Verbs }
-import ./credits { ContributionId, Passage }
+import ./credits { ContributionId }
 import ./paging { Wanted }
+import ./redaction { Shown }
 import ./state { database, State }
 import ./titles
 import ./views { Author, Change, PassageView }
@@ -31,7 +32,7 @@ fn list(_: Anyone, request: Request, wanted: Wanted) -> ArticleList {
   })
 }
 
-data Found { title: Text, edition: Int, passages: List<Passage> }
+data Found { title: Text, edition: Int, passages: List<Shown> }
 
 // With no `number`, this finds the latest edition.
 fn find_edition(state: State, title: Str, number: Int?) -> Found {
@@ -39,7 +40,7 @@ fn find_edition(state: State, title: Str, number: Int?) -> Found {
   article = error.found(state.articles.get(key))
   edition = number else article.latest
   if not (1 <= edition <= article.latest) { fail error.not_found() }
-  Found { title: article.title, edition, passages: state.unredacted(key, edition) }
+  Found { title: article.title, edition, passages: state.redacted(key, edition) }
 }
 
 data Which is http.Query { edition: Int? }
@@ -51,7 +52,7 @@ fn show(_: Anyone, request: Request, title: WithSlashes, which: Which) -> Editio
     EditionView {
       title: found.title,
       edition: found.edition,
-      text: credits.text_of(found.passages),
+      text: views.whole_text(found.passages),
       passages: views.of_passages(found.passages, origin => state.author_of(origin)),
     }
   })
@@ -67,7 +68,14 @@ fn list_authors(_: Anyone, request: Request, title: WithSlashes, which: Which) -
   })
 }
 
-data HistoryEntry { edition: Int, contribution: ContributionId, author: Text, published_at: Moment }
+data HistoryEntry {
+  edition: Int,
+  contribution: ContributionId,
+  author: Text,
+  published_at: Moment,
+  suppressed: Bool,
+}
+
 data History { editions: List<HistoryEntry>, next: Text? }
 History is Json { writes_null = true }
 
@@ -81,6 +89,7 @@ fn list_editions(_: Anyone, request: Request, title: WithSlashes, wanted: Wanted
       contribution: id,
       author: contribution.author,
       published_at: contribution.published_at,
+      suppressed: state.flags.has(id),
     })
 
     History { editions: page.items, next: page.next }

@@ -26,11 +26,10 @@ data Submitted is Json { id: Text }
 fn submit(caller: SignedIn<Text>, request: Request, new: NewDraft) -> Response {
   database.write(request, caller, (state, tx) => {
     publishing.check_base(state, titles.key(new.title), new.base)
-    author = tx.members.get(tx.user_id) else panic("accounts are never deleted")
     id = tx.new_id()
     state.drafts.insert(id, Draft {
       author_id: tx.user_id,
-      author: author.name,
+      author: access.name_of(tx),
       title: new.title,
       base: new.base,
       text: new.text,

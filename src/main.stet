@@ -12,6 +12,7 @@ import ./access
 import ./accounts
 import ./articles
 import ./drafts
+import ./flags
 import ./review
 import ./state { database }
 
@@ -19,6 +20,7 @@ fn add_routes(edit router: http.Router<Text>) {
   accounts.add_routes(edit router)
   articles.add_routes(edit router)
   drafts.add_routes(edit router)
+  flags.add_routes(edit router)
   review.add_routes(edit router)
   router.health("/healthz", () => true)
 }

@@ -1,7 +1,7 @@
 // These tests run the real server on a simulated network, disk and clock.
 import json
 import tasks
-import server/scenarios { Reply, TestClient, anonymous, as_user, kill, start }
+import server/scenarios { Reply, TestClient, anonymous, as_user, kill, power_loss, start }
 
 fn with_server(scene: fn()) {
   scenarios.run(main, settings: ["ADMIN_NAME=root", "ADMIN_PASSWORD=root password"], scene)
@@ -108,7 +108,9 @@ fn credits_at(path: Str) -> Text {
   reply = anonymous().get(path)
   List
     .filled_by(reply.int_at("passages.size"), i => {
-      "{reply.text_at("passages.{i}.author")}:{reply.text_at("passages.{i}.text")}"
+      is_hidden = reply.json_at("passages.{i}.hidden") == "true"
+      author = if is_hidden { "" } else { reply.text_at("passages.{i}.author") }
+      "{author}:{reply.text_at("passages.{i}.text")}"
     })
     .join("|")
 }
@@ -164,7 +166,8 @@ test "a preview shows a reviewer whose words a draft has, and publishes nothing"
     expect bo.get("{draft}/preview").status() == 403
 
     preview = root.get("{draft}/preview")
-    expect preview.json_at("passages.1") == `{"text":"raw ","contribution":2,"author":"bo"}`
+    expect preview.json_at("passages.1")
+      == `{"text":"raw ","contribution":2,"author":"bo","hidden":false}`
     expect preview.json_at("changes.1") == `{"kind":"added","text":"raw "}`
     expect credits_at("/articles/Cats") == "ann:Cats like fish."
   })
@@ -236,5 +239,86 @@ test "reverting an article brings back exactly its credits" with scenarios {
     _ = publish(root, bo, "Cats", "Just fish")
     _ = publish(root, bo, "Cats", "Diet\nFish\nMice")
     expect credits_at("/articles/Cats") == "ann:Diet\nFish\nMice"
+  })
+}
+
+// ## Flags
+
+const stolen = "Velvet paws tread moonlit rooftops nightly."
+
+fn flag(by: TestClient, contribution: Int) -> Reply {
+  by.put("/contributions/{contribution}/flag", `{"reason":"From a book."}`)
+}
+
+// Mal adds a stolen sentence to Ann's article, as contribution 2, and Bo copies it to another.
+// Returns the administrator and Bo.
+fn spread_stolen_text() -> (TestClient, TestClient) {
+  (root, ann, bo, mal) = (log_in("root"), sign_up("ann"), sign_up("bo"), sign_up("mal"))
+  _ = publish(root, ann, "Cats", "Cats purr. They hunt.")
+  _ = publish(root, mal, "Cats", "Cats purr. {stolen} They hunt.")
+  _ = publish(root, bo, "Night", "It is dark.\n\n{stolen}\n\nOwls hoot.")
+  (root, bo)
+}
+
+test "a flag hides its words in every article, older edition and comparison" with scenarios {
+  with_server(() => {
+    (root, bo) = spread_stolen_text()
+    _ = publish(root, bo, "Cats", "Cats purr. They hunt.")
+    paths = ["Night", "Cats?edition=2", "Cats/compare?from=1&to=2", "Cats/compare?from=2&to=3"]
+    expect paths.all(path => anonymous().get("/articles/{path}").contains(stolen))
+
+    expect flag(root, 2).status() == 204
+    power_loss()
+    start([])
+    for path in paths {
+      reply = anonymous().get("/articles/{path}")
+      expect reply.contains("[…]") and not stolen.words().any(word => reply.contains(word))
+      expect reply.header("cache-control") == "private"  // so that no proxy keeps an old copy
+    }
+
+    expect credits_at("/articles/Night") == "bo:It is dark.\n\n|:[…]\n\n|bo:Owls hoot."
+    expect anonymous().get("/articles/Night/authors").json_at("authors")
+      == `[{"name":"bo","words":5}]`
+    expect anonymous().get("/articles/Cats/history").json_at("editions.1.suppressed") == "true"
+  })
+}
+
+test "suppressed words can't be published again, even by a draft from before the flag"
+    with scenarios {
+  with_server(() => {
+    (root, bo) = spread_stolen_text()
+    older = propose(bo, "Night", "It is dark.\n\nVelvet paws tread wet rooftops.")
+    _ = flag(root, 2)
+    disguised = propose(bo, "Roofs", "Look: VELVET paws, tread moon\u{200b}lit rooftops nightly!")
+    for draft in [older, disguised] {
+      expect root.get("{draft}/preview").contains("[…]")
+      expect root.post("{draft}/publish", "").text_at("error") == "suppressed_words"
+    }
+  })
+}
+
+test "a copy that's published just as its source is flagged never shows" with scenarios {
+  with_server(() => {
+    (root, bo) = spread_stolen_text()
+    draft = propose(bo, "Roofs", stolen)
+    _ = simulate(only: [], () => tasks.map_index(2, i => {
+      if i == 0 { flag(root, 2) } else { root.post("{draft}/publish", "") }
+    }))
+
+    expect not anonymous().get("/articles/Roofs").contains("Velvet")
+  })
+}
+
+test "only an administrator flags a contribution, or lifts its flag" with scenarios {
+  with_server(() => {
+    (root, bo) = spread_stolen_text()
+    expect set_role(root, "bo", "reviewer") == 204
+    expect flag(bo, 2).status() == 403
+    expect flag(root, 4).status() == 404
+    _ = flag(root, 2)
+    expect bo.delete("/contributions/2/flag").status() == 403
+    expect root.delete("/contributions/2/flag").status() == 204
+    expect root.delete("/contributions/2/flag").status() == 404
+    expect credits_at("/articles/Cats") == "ann:Cats purr. |mal:{stolen} |ann:They hunt."
   })
 }

@@ -39,6 +39,14 @@ pub fn publish(edit state: State, tx: Tx, id: Str) -> Contribution {
   draft = open_draft(state, id)
   article = titles.key(draft.title)
   text = proposed_text(state, draft)
+  passages = text.passages()
+  if passages.any(passage => state.flags.has(passage.origin)) {
+    fail error.conflict(
+      "The draft has words from a suppressed contribution.",
+      code: "suppressed_words",
+    )
+  }
+
   state.memory.record(article, Credited.of(state.unredacted(article, draft.base)), text)
 
   contribution_id = state.next_contribution()
@@ -54,7 +62,7 @@ pub fn publish(edit state: State, tx: Tx, id: Str) -> Contribution {
   state.add_edition(article, contribution.edition, Edition {
     draft: id,
     contribution: contribution_id,
-    passages: text.passages(),
+    passages,
     fingerprint: words.fingerprint(text.words),
   })
 

@@ -28,15 +28,16 @@ fn list_open(_: Reviewer, request: Request, wanted: Wanted) -> DraftList {
 
 data Preview is Json { passages: List<PassageView>, changes: List<Change> }
 
+// Any words that would stop the draft from being published show as hidden.
 fn preview(_: Reviewer, request: Request, id: Str) -> Preview {
   database.read(request, state => {
     draft = publishing.open_draft(state, id)
-    proposed = publishing.proposed_text(state, draft).passages()
+    proposed = state.redact(publishing.proposed_text(state, draft).passages())
     Preview {
       passages: views.of_passages(proposed, origin => {
         if origin == state.next_contribution() { draft.author } else { state.author_of(origin) }
       }),
-      changes: views.changes(state.unredacted(titles.key(draft.title), draft.base), proposed),
+      changes: views.changes(state.redacted(titles.key(draft.title), draft.base), proposed),
     }
   })
 }

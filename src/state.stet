@@ -3,6 +3,7 @@ import server/saved_state { Tx }
 import server/store
 import ./credits { ContributionId, Passage }
 import ./memory { Memory }
+import ./redaction { Shown }
 import ./titles { Title }
 import ./words { Fingerprint }
 
@@ -76,6 +77,9 @@ pub EditionIndexes is store.Indexes<(Text, Int), Edition> {
 // Its editions are numbered from 1 to `latest`.
 pub data Article { title: Title, latest: Size }
 
+// A contribution is suppressed for as long as it has one of these.
+pub data Flag { administrator: Text, reason: Note, flagged_at: Moment }
+
 // Articles go by `titles.key`.
 pub type State {
   pub drafts: store.Table<Text, Draft, store.InMemory, DraftIndexes> = store.Table(),
@@ -83,6 +87,7 @@ pub type State {
   pub contributions: store.Table<ContributionId, Contribution, store.InMemory, ContributionIndexes> =
     store.Table(),
   editions: store.Table<(Text, Int), Edition, store.InMemory, EditionIndexes> = store.Table(),
+  pub flags: store.Table<ContributionId, Flag> = store.Table(),
   pub memory: Memory = Memory.new(),
 }
 
@@ -97,6 +102,15 @@ pub fn State.next_contribution(self) -> ContributionId { @contributions.size() +
 
 pub fn State.author_of(self, origin: ContributionId) -> Text {
   @contributions.get(origin)?.author else panic("every origin is a recorded contribution")
+}
+
+// Returns an edition as readers may see it.
+pub fn State.redacted(self, article: Str, number: Int) -> List<Shown> {
+  @redact(@unredacted(article, number))
+}
+
+pub fn State.redact(self, passages: [Passage]) -> List<Shown> {
+  redaction.redact(passages, origin => @flags.has(origin))
 }
 
 // Edition 0 is the empty text that an article starts from.
@@ -120,7 +134,7 @@ pub State is saved_state.Stored {
 
   fn rules(before: State, after: State, edit tx: Tx) {
     // A new table won't compile until it's listed here.
-    State { drafts, articles, contributions, editions, memory: _ } = after
+    State { drafts, articles, contributions, editions, flags, memory: _ } = after
 
     is_history_fixed = editions.all_old_rows(before.editions, _ => false)
       and contributions.all_old_rows(before.contributions, _ => false)
@@ -156,6 +170,18 @@ pub State is saved_state.Stored {
     })
 
     tx.guard_rule("every word's origin is a recorded contribution", has_origins)
+
+    is_clean = editions.all_changes(before.editions, (_, _, edition) => {
+      edition is some(new) and new.passages.all(passage => not flags.has(passage.origin))
+    })
+
+    tx.guard_rule("suppressed words aren't published again", is_clean)
+
+    may_flag = flags.all_changes(before.flags, (id, _, flag) => {
+      tx.role >= 2 and (flag is none or contributions.has(id))
+    })
+
+    tx.guard_rule("only an administrator flags, and only what was published", may_flag)
 
     true_author =
       drafts.all_new_values(before.drafts, draft => draft.author_id, id => id == tx.user_id)

@@ -79,6 +79,24 @@ test "every word's origin is a recorded contribution" {
     == "every word's origin is a recorded contribution"
 }
 
+const flag: Flag = Flag { administrator: "bo", reason: "From a book.", flagged_at: Moment.epoch() }
+
+test "suppressed words aren't published again" {
+  rule = broken_rule(:administrator, state => {
+    state.flags.put(1, flag)
+    publish(edit state, "fresh", 2)
+  })
+
+  expect rule == "suppressed words aren't published again"
+}
+
+test "only an administrator flags, and only what was published" {
+  rule = "only an administrator flags, and only what was published"
+  expect broken_rule(:administrator, state => state.flags.put(1, flag)) == ""
+  expect broken_rule(:reviewer, state => state.flags.put(1, flag)) == rule
+  expect broken_rule(:administrator, state => state.flags.put(2, flag)) == rule
+}
+
 test "a draft belongs to the member who submitted it" {
   expect broken_rule(:contributor, state => state.drafts.put("new", draft_by("bo"))) == ""
   expect broken_rule(:contributor, state => state.drafts.put("new", draft_by("ann")))

@@ -1,30 +1,64 @@
-// How texts, their authors and their differences are shown.
+// How texts, their authors and their differences are shown. All of it works from redacted texts,
+// so not even the shape of a comparison depends on a hidden word.
 import diff
 import json { Json }
-import ./credits { ContributionId, Passage }
+import ./credits { ContributionId }
+import ./redaction { Shown }
 import ./words
 
-pub data PassageView { text: Text, contribution: ContributionId, author: Text }
+// It has no letters, so a draft that leaves it in adds no word.
+const hidden_mark = "[…]"
+
+// Hidden words have no contribution and no author.
+pub data PassageView { text: Text, contribution: ContributionId?, author: Text?, hidden: Bool }
 pub PassageView is Json
 
-pub fn of_passages(
-  passages: [Passage],
-  author_of: fn(ContributionId) -> Text,
-) -> List<PassageView> {
-  passages.map(passage => PassageView {
-    text: passage.text,
-    contribution: passage.origin,
-    author: author_of(passage.origin),
+pub fn of_passages(shown: [Shown], author_of: fn(ContributionId) -> Text) -> List<PassageView> {
+  with_one_mark_per_gap(shown).map(part => match part {
+    :visible(passage) => PassageView {
+      text: passage.text,
+      contribution: passage.origin,
+      author: author_of(passage.origin),
+      hidden: false,
+    }
+    :hidden(_) => PassageView {
+      text: text_of(part),
+      contribution: none,
+      author: none,
+      hidden: true,
+    }
   })
+}
+
+pub fn whole_text(shown: [Shown]) -> Text {
+  with_one_mark_per_gap(shown).map(part => text_of(part)).join("")
+}
+
+fn text_of(part: Shown) -> Text {
+  match part {
+    :visible(passage) => passage.text
+    :hidden(space) => "{hidden_mark}{space}"
+  }
+}
+
+fn with_one_mark_per_gap(shown: [Shown]) -> List<Shown> {
+  var parts = List<Shown>()
+  for part in shown {
+    if part is :hidden(_) and parts.last() is some(:hidden(_)) { _ = parts.pop() }
+    parts.push(part)
+  }
+
+  parts
 }
 
 pub data Author { name: Text, words: Int }
 pub Author is Json
 
 // Those with the most words come first, and ties go by name.
-pub fn authors(passages: [Passage], author_of: fn(ContributionId) -> Text) -> List<Author> {
+pub fn authors(shown: [Shown], author_of: fn(ContributionId) -> Text) -> List<Author> {
   var counts = Map<Text, Int>()
-  for passage in passages {
+  for part in shown {
+    :visible(passage) = part else continue
     counts.get_or_insert(author_of(passage.origin), 0) += words.split(passage.text).size
   }
 
@@ -37,8 +71,8 @@ pub type ChangeKind = same | removed | added
 pub data Change { kind: ChangeKind, text: Text }
 pub Change is Json
 
-pub fn changes(before: [Passage], after: [Passage]) -> List<Change> {
-  (old_text, new_text) = (credits.text_of(before), credits.text_of(after))
+pub fn changes(before: [Shown], after: [Shown]) -> List<Change> {
+  (old_text, new_text) = (whole_text(before), whole_text(after))
   diff.words(old_text, new_text).map(segment => Change {
     kind: match segment.kind {
       :same | :collapsed => :same
