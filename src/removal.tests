@@ -1,0 +1,38 @@
+import random
+import ./credits { Credited }
+
+// Every second part is suppressed.
+fn cut(parts: [Str]) -> Text {
+  passages = List.filled_by(parts.size, at => Passage { text: parts[at], origin: at })
+  credits.text_of(without(passages, origin => origin % 2 == 1))
+}
+
+test "what's left reads as well as it can" {
+  expect cut(["Cats purr. ", "Stolen words. ", "They hunt."]) == "Cats purr. They hunt."
+  expect cut(["Cats sit ", "on stolen mats. ", "They hunt."]) == "Cats sit. They hunt."
+  expect cut(["Cats purr. ", "Stolen words.\n\n", "Diet"]) == "Cats purr.\n\nDiet"
+  expect cut(["Diet\n\n", "Stolen words. ", "They hunt."]) == "Diet\n\nThey hunt."
+  expect cut(["Cats purr.\n\n", "Stolen words."]) == "Cats purr."
+}
+
+test "the words on either side don't run together" {
+  expect cut(["cat", "東", "dog"]) == "cat dog"
+  expect cut(["猫", "東", "犬"]) == "猫犬"
+}
+
+type Piece = Int where 0 <= it < 12
+const pieces = ["a", "7", " ", "\n", ".", "'", "\"", "東", "\u{301}", "\u{200b}", "🗼", ","]
+
+test "a removal leaves exactly the other words, with their origins" (
+  chosen: List<Piece>,
+  seed: u64,
+) {
+  var rng = random.new(seed)
+  split = words.split(chosen.map(piece => pieces[piece]).join(""))
+  origins = split.map(_ => rng.below(3))
+  left = without(Credited { words: split, origins }.passages(), origin => origin == 0)
+
+  others = List.filled_by(split.size, at => at).filter(at => origins[at] != 0)
+  expect words.split(credits.text_of(left)).map(word => word.key) == others.map(at => split[at].key)
+  expect Credited.of(left).origins == others.map(at => origins[at])
+}
