@@ -6,7 +6,7 @@ import server/verbs { Verbs }
 import ./access
 import ./paging { Wanted }
 import ./publishing
-import ./state { ArticleText, database, Draft, max_text_bytes, Note }
+import ./state { ArticleText, database, Draft, Kind, max_text_bytes, Note }
 import ./titles { Title }
 
 pub fn add_routes(edit router: http.Router<Text>) {
@@ -41,7 +41,7 @@ fn submit(caller: SignedIn<Text>, request: Request, new: NewDraft) -> Response {
   })
 }
 
-// Lists leave out the text, and a published draft no longer has one.
+// Lists leave out the text, and a removal or a published draft has none.
 pub data DraftView {
   id: Text,
   author: Text,
@@ -49,6 +49,7 @@ pub data DraftView {
   base: Int,
   note: Text,
   submitted_at: Moment,
+  kind: Kind,
   status: Text,
   contribution: Int?,
   reason: Text?,
@@ -65,10 +66,12 @@ pub fn view(id: Str, draft: Draft) -> DraftView {
     base: draft.base,
     note: draft.note,
     submitted_at: draft.submitted_at,
+    kind: draft.kind,
     status: match draft.status {
       :open => "open"
       :published(_) => "published"
       :rejected(_) => "rejected"
+      :obsolete => "obsolete"
     },
     contribution: if draft.status is :published(contribution) { contribution } else { none },
     reason: if draft.status is :rejected(reason) { reason } else { none },
@@ -89,17 +92,17 @@ fn list(caller: SignedIn<Text>, request: Request, wanted: Wanted) -> DraftList {
 fn show(caller: SignedIn<Text>, request: Request, id: Str) -> DraftView {
   database.read(request, state => {
     draft = access.readable_draft(state, caller, id)
-    DraftView {
-      ..view(id, draft),
-      text: if draft.status is :published(_) { none } else { draft.text },
-    }
+    DraftView { ..view(id, draft), text: if draft.is_withdrawable() { draft.text } else { none } }
   })
 }
 
 fn withdraw(caller: SignedIn<Text>, request: Request, id: Str) -> Response {
   database.write(request, caller, (state, tx) => {
-    if access.own_draft(state, tx, id).status is :published(_) {
-      fail error.conflict("The draft has been published.", code: "closed")
+    if not access.own_draft(state, tx, id).is_withdrawable() {
+      fail error.conflict(
+        "A removal or a published draft can't be withdrawn.",
+        code: "not_withdrawable",
+      )
     }
 
     state.drafts.remove(id)

@@ -4,6 +4,7 @@ import server/saved_state { Tx }
 import ./access
 import ./credits { Credited }
 import ./state { Article, Contribution, Draft, Edition, Note, State }
+import ./suppression
 import ./titles
 import ./tracing
 import ./words
@@ -26,11 +27,21 @@ pub fn proposed_text(state: State, draft: Draft) -> Credited {
   article = titles.key(draft.title)
   check_base(state, article, draft.base)
 
+  cleaned = Credited.of(state.without_suppressed(article, draft.base))
+  if draft.kind is :removal { return cleaned }
+
   // Going back to an earlier edition's words brings back exactly its credits.
-  reverts_to = state.edition_with(article, words.fingerprint(words.split(draft.text)))
   var bases = List<Credited>()
+  reverts_to = state.edition_with(article, words.fingerprint(words.split(draft.text)))
   if reverts_to is some(number) { bases.push(Credited.of(state.unredacted(article, number))) }
-  bases.push(Credited.of(state.unredacted(article, draft.base)))
+
+  // The words that readers can see come first, so that an innocent "the" isn't taken for a hidden
+  // one beside it. But a draft from before the flag may still have the hidden ones.
+  bases.push(cleaned)
+  if state.removal_draft(article) is not none {
+    bases.push(Credited.of(state.unredacted(article, draft.base)))
+  }
+
   tracing.trace_words(state.memory, article, bases, draft.text, state.next_contribution())
 }
 
@@ -66,8 +77,11 @@ pub fn publish(edit state: State, tx: Tx, id: Str) -> Contribution {
     fingerprint: words.fingerprint(text.words),
   })
 
+  // The new edition has no suppressed words, whichever draft it came from.
+  suppression.drop_removal_draft(edit state, article)
   title = state.articles.get(article)?.title else draft.title
-  state.articles.put(article, Article { title, latest: contribution.edition })
+  origins = Set.of(text.origins).keys()
+  state.articles.put(article, Article { title, latest: contribution.edition, origins })
 
   // From here on, the edition is the only copy of the text.
   state.drafts.put(id, Draft { ..draft, text: "", status: :published(contribution_id) })
@@ -77,5 +91,12 @@ pub fn publish(edit state: State, tx: Tx, id: Str) -> Contribution {
 pub fn reject(edit state: State, tx: Tx, id: Str, reason: Note) {
   access.check_role(tx, :reviewer)
   draft = open_draft(state, id)
+  if draft.kind is :removal {
+    fail error.conflict(
+      "A removal stays open until it's published or its flag is lifted.",
+      code: "removal",
+    )
+  }
+
   state.drafts.put(id, Draft { ..draft, status: :rejected(reason) })
 }

@@ -4,6 +4,7 @@ import server/store
 import ./credits { ContributionId, Passage }
 import ./memory { Memory }
 import ./redaction { Shown }
+import ./removal
 import ./titles { Title }
 import ./words { Fingerprint }
 
@@ -13,7 +14,11 @@ pub const max_drafts_per_member = 100
 pub type ArticleText = Text where it.size <= max_text_bytes
 pub type Note = Text where it.char_count() <= 1_000
 
-pub type Status = open | published(ContributionId) | rejected(Note)
+// A removal has no text of its own. It takes out whatever is suppressed when it's published.
+pub type Kind = revision | removal
+
+// A removal is `:obsolete` once its article has no suppressed words left for it to take out.
+pub type Status = open | published(ContributionId) | rejected(Note) | obsolete
 
 // A proposed next edition of an article. `base` is the edition that it was written against, or 0
 // for a new article.
@@ -25,8 +30,11 @@ pub data Draft {
   text: ArticleText,
   note: Note,
   submitted_at: Moment,
+  kind: Kind = :revision,
   status: Status = :open,
 }
+
+pub fn Draft.is_withdrawable(self) -> Bool { @kind is :revision and @status is not :published(_) }
 
 pub data DraftIndexes {
   author: store.Index<Text>,
@@ -38,7 +46,7 @@ pub DraftIndexes is store.Indexes<Text, Draft> {
   fn add_keys(edit self, _id: Text, draft: Draft) {
     @author.add(draft.author_id)
     if draft.status is :open { @open.add(draft.submitted_at) }
-    if draft.status is not :published(_) { @unpublished.add(draft.author_id) }
+    if draft.is_withdrawable() { @unpublished.add(draft.author_id) }
   }
 }
 
@@ -74,8 +82,22 @@ pub EditionIndexes is store.Indexes<(Text, Int), Edition> {
   }
 }
 
-// Its editions are numbered from 1 to `latest`.
-pub data Article { title: Title, latest: Size }
+// Its editions are numbered from 1 to `latest`, and `origins` are the contributions that have words
+// in that one. It has an open `removal_draft` for as long as any of those is suppressed.
+pub data Article {
+  title: Title,
+  latest: Size,
+  origins: List<ContributionId>,
+  removal_draft: Text? = none,
+}
+
+pub data ArticleIndexes { origin: store.Index<ContributionId> }
+
+pub ArticleIndexes is store.Indexes<Text, Article> {
+  fn add_keys(edit self, _key: Text, article: Article) {
+    for origin in article.origins { @origin.add(origin) }
+  }
+}
 
 // A contribution is suppressed for as long as it has one of these.
 pub data Flag { administrator: Text, reason: Note, flagged_at: Moment }
@@ -83,7 +105,7 @@ pub data Flag { administrator: Text, reason: Note, flagged_at: Moment }
 // Articles go by `titles.key`.
 pub type State {
   pub drafts: store.Table<Text, Draft, store.InMemory, DraftIndexes> = store.Table(),
-  pub articles: store.Table<Text, Article> = store.Table(),
+  pub articles: store.Table<Text, Article, store.InMemory, ArticleIndexes> = store.Table(),
   pub contributions: store.Table<ContributionId, Contribution, store.InMemory, ContributionIndexes> =
     store.Table(),
   editions: store.Table<(Text, Int), Edition, store.InMemory, EditionIndexes> = store.Table(),
@@ -98,6 +120,8 @@ pub const database = saved_state.Database<State>.new()
 // Returns 0 for an article that doesn't exist yet.
 pub fn State.latest(self, article: Str) -> Size { @articles.get(article)?.latest else 0 }
 
+pub fn State.removal_draft(self, article: Str) -> Text? { @articles.get(article)?.removal_draft }
+
 pub fn State.next_contribution(self) -> ContributionId { @contributions.size() + 1 }
 
 pub fn State.author_of(self, origin: ContributionId) -> Text {
@@ -107,6 +131,10 @@ pub fn State.author_of(self, origin: ContributionId) -> Text {
 // Returns an edition as readers may see it.
 pub fn State.redacted(self, article: Str, number: Int) -> List<Shown> {
   @redact(@unredacted(article, number))
+}
+
+pub fn State.without_suppressed(self, article: Str, number: Int) -> List<Passage> {
+  removal.without(@unredacted(article, number), origin => @flags.has(origin))
 }
 
 pub fn State.redact(self, passages: [Passage]) -> List<Shown> {
@@ -159,7 +187,7 @@ pub State is saved_state.Stored {
     is_faithful = editions.all_changes(before.editions, (_, _, edition) => {
       edition is some(new)
         and before.drafts.get(new.draft) is some(draft)
-        and credits.text_of(new.passages) == draft.text
+        and (draft.kind is :removal or credits.text_of(new.passages) == draft.text)
         and contributions.get(new.contribution)?.author == some(draft.author)
     })
 
@@ -182,6 +210,14 @@ pub State is saved_state.Stored {
     })
 
     tx.guard_rule("only an administrator flags, and only what was published", may_flag)
+
+    has_removals = flags.all_changes(before.flags, (id, _, flag) => {
+      flag is none or articles.all_with_key(it => it.origin, id).values().all(article => {
+        article.removal_draft is some(draft) and drafts.get(draft)?.status == some(:open)
+      })
+    })
+
+    tx.guard_rule("a flag leaves a removal draft wherever its words survive", has_removals)
 
     true_author =
       drafts.all_new_values(before.drafts, draft => draft.author_id, id => id == tx.user_id)

@@ -29,7 +29,7 @@ fn publish(edit state: State, draft: Str, number: Size, text: Str = "Purr.", ori
   edition = Edition { draft, contribution: number, passages, fingerprint: [0; 16] }
   state.contributions.put(number, contribution)
   state.editions.put(("cats", number), edition)
-  state.articles.put("cats", Article { title: "Cats", latest: number })
+  state.articles.put("cats", Article { title: "Cats", latest: number, origins: [origin] })
 }
 
 // Returns the first rule that Bo breaks by this edit, or "". The article starts with one edition.
@@ -92,9 +92,19 @@ test "suppressed words aren't published again" {
 
 test "only an administrator flags, and only what was published" {
   rule = "only an administrator flags, and only what was published"
-  expect broken_rule(:administrator, state => state.flags.put(1, flag)) == ""
   expect broken_rule(:reviewer, state => state.flags.put(1, flag)) == rule
   expect broken_rule(:administrator, state => state.flags.put(2, flag)) == rule
+}
+
+test "a flag leaves a removal draft wherever its words survive" {
+  (draft, rule) =
+    each(("fresh", ""), ("closed", "a flag leaves a removal draft wherever its words survive"))
+  expect rule == broken_rule(:administrator, state => {
+    state.flags.put(1, flag)
+    _ = state.articles.update("cats", article => { article.removal_draft = draft })
+  })
+
+  expect broken_rule(:administrator, state => state.flags.put(1, flag)) != ""
 }
 
 test "a draft belongs to the member who submitted it" {
