@@ -267,7 +267,7 @@ test "a flag hides its words in every article, older edition and comparison" wit
     paths = ["Night", "Cats?edition=2", "Cats/compare?from=1&to=2", "Cats/compare?from=2&to=3"]
     expect paths.all(path => anonymous().get("/articles/{path}").contains(stolen))
 
-    expect flag(root, 2).status() == 204
+    expect flag(root, 2).status() == 200
     power_loss()
     start([])
     for path in paths {
@@ -320,6 +320,27 @@ test "only an administrator flags a contribution, or lifts its flag" with scenar
     expect root.delete("/contributions/2/flag").status() == 204
     expect root.delete("/contributions/2/flag").status() == 404
     expect credits_at("/articles/Cats") == "ann:Cats purr. |mal:{stolen} |ann:They hunt."
+  })
+}
+
+test "an administrator sees where a contribution's words survive, before and after flagging it"
+    with scenarios {
+  with_server(() => {
+    (root, bo) = spread_stolen_text()
+    _ = publish(root, bo, "Cats", "Cats purr. Velvet paws tread wet rooftops nightly.")
+    before = root.get("/contributions/2")
+    expect before.text_at("author") == "mal" and before.json_at("flag") == "null"
+    expect before.text_at("passages.0") == "{stolen} "
+    expect before.json_at("articles.0.passages") == `["Velvet paws tread ","rooftops nightly."]`
+
+    flagged = flag(root, 2)
+    after = root.get("/contributions/2")
+    expect after.text_at("flag.administrator") == "root"
+    expect after.text_at("articles.1.passages.0") == "{stolen}\n\n"
+    expect after.text_at("articles.1.removal_draft") == flagged.text_at("removals.1.draft")
+
+    expect set_role(root, "bo", "reviewer") == 204
+    expect bo.get("/contributions/2").status() == 403
   })
 }
 

@@ -4,15 +4,17 @@ import error
 import server/saved_state { Tx }
 import ./access
 import ./credits { ContributionId }
-import ./state { Article, Draft, Flag, Note, State }
+import ./state { Article, Draft, Flag, State }
 
-pub fn flag(edit state: State, edit tx: Tx, id: ContributionId, reason: Note) {
+pub fn flag(edit state: State, edit tx: Tx, id: ContributionId, raised: Flag) {
   access.check_role(tx, :administrator)
   if not state.contributions.has(id) { fail error.not_found() }
   tx.allow_when_full()
-  state.flags.put(id, Flag { administrator: access.name_of(tx), reason, flagged_at: tx.now })
+  state.flags.put(id, raised)
   for (key, article) in state.articles.all_with_key(it => it.origin, id).to_list() {
-    if article.removal_draft is none { prepare_removal_draft(edit state, edit tx, key, article) }
+    if article.removal_draft is none {
+      prepare_removal_draft(edit state, edit tx, raised, key, article)
+    }
   }
 }
 
@@ -27,11 +29,11 @@ pub fn lift_flag(edit state: State, tx: Tx, id: ContributionId) {
   }
 }
 
-fn prepare_removal_draft(edit state: State, edit tx: Tx, key: Str, article: Article) {
+fn prepare_removal_draft(edit state: State, edit tx: Tx, raised: Flag, key: Str, article: Article) {
   id = tx.new_id()
   state.drafts.insert(id, Draft {
     author_id: tx.user_id,
-    author: access.name_of(tx),
+    author: raised.administrator,
     title: article.title,
     base: article.latest,
     text: "",
