@@ -68,7 +68,8 @@ pub fn Edit.match_words(edit self, is_accounted_for: fn(Size) -> Bool) {
   for hunk in hunks {
     (old_left, new_left) = @words_left(hunk, is_accounted_for)
     pairs = @common_words(old_left, new_left)
-    @keep_and_extend(in_edited_sentences(pairs, hunk) + in_phrases(pairs), is_accounted_for)
+    edited = in_edited_sentences(pairs, hunk, (old_size, new_size) => min(old_size, new_size))
+    @keep_and_extend(edited + in_phrases(pairs), is_accounted_for)
 
     // An edit that only adds words, or only takes some away, keeps all the others.
     if pairs.size == min(old_left.size, new_left.size) {
@@ -77,14 +78,17 @@ pub fn Edit.match_words(edit self, is_accounted_for: fn(Size) -> Bool) {
     }
   }
 
-  // A sentence that was both moved and edited is in two hunks.
+  // A sentence that was both moved and edited is in two hunks, and so may one that has an unedited
+  // twin. With no place in common, the two versions have to be more alike.
   everywhere = Hunk {
     removed: hunks.flat_map(hunk => hunk.removed),
     added: hunks.flat_map(hunk => hunk.added),
   }
 
   (old_left, new_left) = @words_left(everywhere, is_accounted_for)
-  @keep_and_extend(in_phrases(@common_words(old_left, new_left)), is_accounted_for)
+  pairs = @common_words(old_left, new_left)
+  edited = in_edited_sentences(pairs, everywhere, (old_size, new_size) => max(old_size, new_size))
+  @keep_and_extend(edited + in_phrases(pairs), is_accounted_for)
 }
 
 fn Edit.keep(edit self, pair: Pair) {
@@ -145,12 +149,12 @@ fn Edit.common_words(self, from: [Size], to: [Size]) -> List<Pair> {
 }
 
 // Any two texts share a stray "the" or "of". So a new sentence only counts as an edit of an old one
-// if they share at least half of the shorter one's words.
-fn in_edited_sentences(pairs: [Pair], hunk: Hunk) -> List<Pair> {
+// if they share at least half of their words. `measure` says which one's size to go by.
+fn in_edited_sentences(pairs: [Pair], hunk: Hunk, measure: fn(Size, Size) -> Size) -> List<Pair> {
   var found = List<Pair>()
   for shared in pairs.chunks_by(pair => sentences_of(pair, hunk)) {
     (from, to) = sentences_of(shared[0], hunk)
-    if 2 * shared.size >= min(from.size(), to.size()) { found.extend(shared) }
+    if 2 * shared.size >= measure(from.size(), to.size()) { found.extend(shared) }
   }
 
   found

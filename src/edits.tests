@@ -34,6 +34,10 @@ test "a sentence that's moved and edited keeps its phrases" {
   expect kept(before, after) == "9 10 11 0 1 2 3 + 5 6 7 8"
 }
 
+test "one of two equal sentences can be edited" {
+  expect kept("Cats like fish. Cats like fish.", "Cats eat fish. Cats like fish.") == "3 + 5 0 1 2"
+}
+
 test "a rewrite doesn't keep stray words" {
   before = "The cat is a small hunter of mice."
   expect kept(before, "The ancient people of Egypt thought it holy.") == "+ + + + + + + +"
