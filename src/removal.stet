@@ -27,15 +27,23 @@ fn mend_seam(edit kept: List<Passage>, removed: Str, next: Str) {
 // Returns what `before` becomes once `removed` no longer stands between it and `next`.
 fn close_gap(before: Str, removed: Str, next: Str) -> Text {
   (body, space) = unicode.split_suffix_where(before, c => c.is_space())
-  (removed_body, removed_space) = unicode.split_suffix_where(removed, c => c.is_space())
+  removed_words = words.split(removed)
 
   // If the removed words finished a sentence that `before` began, it still needs their stop.
-  (_, stop) = unicode.split_suffix_where(removed_body, c => c is '.' | '!' | '?' | '。')
+  closing = removed_words.first_where(word => word.ends_sentence)?.text else removed
+  (_, stop) = unicode.split_suffix_where(closing.trim_end(), c => c is '.' | '!' | '?' | '。')
   is_unfinished = not space.contains("\n") and ends_in_letter(body)
   ending = if is_unfinished { stop } else { "" }
 
-  is_wider = removed_space.count("\n") > space.count("\n") or space.is_empty()
-  gap = if is_wider or next.is_empty() { removed_space } else { space }
+  // So does a paragraph.
+  var gap = space
+  for word in removed_words {
+    if gap.is_empty() or space_after(word.text).count("\n") > gap.count("\n") {
+      gap = space_after(word.text)
+    }
+  }
+
+  if next.is_empty() { gap = space_after(removed) }
   closed = "{body}{ending}{gap}"
   if gap.is_empty() and would_run_together(closed, next) { closed + " " } else { closed }
 }
@@ -49,3 +57,5 @@ fn would_run_together(before: Str, next: Str) -> Bool {
   (_, last) = unicode.split_suffix_where(before, c => not c.is_space())
   words.split("{last}{next}").size != words.split(last).size + words.split(next).size
 }
+
+fn space_after(text: Str) -> Str { unicode.split_suffix_where(text, c => c.is_space()).1 }

@@ -15,6 +15,11 @@ test "what's left reads as well as it can" {
   expect cut(["Cats purr.\n\n", "Stolen words."]) == "Cats purr."
 }
 
+test "a sentence or a paragraph that ended inside the removed words still ends" {
+  expect cut(["Cats sit ", "on mats. Sleek ", "dogs run."]) == "Cats sit. dogs run."
+  expect cut(["Cats sit. ", "They do.\n\nSleek ", "dogs run."]) == "Cats sit.\n\ndogs run."
+}
+
 test "the words on either side don't run together" {
   expect cut(["cat", "東", "dog"]) == "cat dog"
   expect cut(["猫", "東", "犬"]) == "猫犬"
