@@ -115,6 +115,8 @@ pub type State {
 
 pub State is store.Tables
 
+pub fn State.new() -> State { State {} }
+
 pub const database = saved_state.Database<State>.new()
 
 // Returns 0 for an article that doesn't exist yet.

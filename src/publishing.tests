@@ -1,0 +1,173 @@
+// Compares publishing and suppression with a model in which no word is ever written twice. A word
+// is spelled with the number of the contribution that wrote it, so its true origin is plain to see.
+import error
+import server/saved_state
+import ./state { Flag }
+
+data ModelWord { origin: Int, serial: Int }
+type Sentence = List<ModelWord>
+type Page = List<Sentence>
+
+data World {
+  state: State = State.new(),
+  editions: [List<Page>; 2] = [[], []],
+  suppressed: Set<Int> = Set(),
+  words_written: Int = 0,
+}
+
+const names = ["a", "b"]
+
+// Each number picks among whatever there is.
+type Action =
+  | write_sentence(at: u8, size: u8)
+  | insert_word(sentence: u8, at: u8)
+  | replace_word(sentence: u8, at: u8)
+  | delete_word(sentence: u8, at: u8)
+  | delete_sentence(u8)
+  | move_sentence(from: u8, to: u8)
+  | restore_sentence(edition: u8, sentence: u8, at: u8)
+  | copy_sentence(edition: u8, sentence: u8, at: u8)
+  | revert(u8)
+  | blank
+  | toggle_flag(u8)
+  | publish_removal
+
+fn spelled(page: Page) -> Text {
+  page
+    .map(sentence => sentence.map(word => "w{word.origin}x{word.serial}").join(" ") + ".")
+    .join(" ")
+}
+
+fn World.published(self) -> Int { @editions[0].size + @editions[1].size }
+
+fn World.new_word(edit self) -> ModelWord {
+  @words_written += 1
+  ModelWord { origin: @published() + 1, serial: @words_written }
+}
+
+fn World.visible(self, page: Page) -> Page {
+  page
+    .map(sentence => sentence.filter(word => not @suppressed.has(word.origin)))
+    .filter(sentence => not sentence.is_empty())
+}
+
+fn World.latest(self, article: Int) -> Page { copy @editions[article].last() else [] }
+
+// Returns none unless the chosen sentence has enough words to be recognized.
+fn World.old_sentence(self, article: Int, edition: u8, sentence: u8, least: Int) -> Sentence? {
+  page = try @editions[article].get(Int(edition) % max(@editions[article].size, 1))
+  found = try page.get(Int(sentence) % max(page.size, 1))
+  if found.size >= least { copy found } else { none }
+}
+
+// Returns the text that a contributor makes of what readers see, or none if there's nothing to do.
+fn World.edited(edit self, article: Int, action: Action) -> Page? {
+  var page = @visible(@latest(article))
+  (count, places) = (page.size, page.size + 1)
+  match action {
+    :write_sentence(at, size) => {
+      page.insert(Int(at) % places, List.filled_by(Int(size) % 9 + 1, _ => @new_word()))
+    }
+    :insert_word(sentence, at) if count > 0 => {
+      edit chosen = page[Int(sentence) % count]
+      chosen.insert(Int(at) % (chosen.size + 1), @new_word())
+    }
+    :replace_word(sentence, at) if count > 0 => {
+      edit chosen = page[Int(sentence) % count]
+      chosen[Int(at) % chosen.size] = @new_word()
+    }
+    :delete_word(sentence, at) if count > 0 => {
+      edit chosen = page[Int(sentence) % count]
+      _ = chosen.remove(Int(at) % chosen.size)
+    }
+    :delete_sentence(at) if count > 0 => _ = page.remove(Int(at) % count)
+    :move_sentence(from, to) if count > 0 => {
+      moved = page.remove(Int(from) % count)
+      page.insert(Int(to) % count, moved)
+    }
+    :restore_sentence(edition, sentence, at) => {
+      page.insert(Int(at) % places, try @old_sentence(article, edition, sentence, least: 3))
+    }
+    :copy_sentence(edition, sentence, at) => {
+      page.insert(Int(at) % places, try @old_sentence(1 - article, edition, sentence, least: 6))
+    }
+    :revert(edition) if not @editions[article].is_empty() => {
+      page = copy @editions[article][Int(edition) % @editions[article].size]
+    }
+    :blank => page.clear()
+    else => return none
+  }
+
+  page.filter(sentence => not sentence.is_empty())
+}
+
+fn World.take_step(edit self, edit tx: Tx, article: Int, action: Action) {
+  if action is :toggle_flag(choice) and @published() > 0 {
+    id = Int(choice) % @published() + 1
+    if @suppressed.add(id) {
+      suppression.flag(edit @state, edit tx, id, Flag {
+        administrator: "ann",
+        reason: "",
+        flagged_at: tx.now,
+      })
+    } else {
+      _ = @suppressed.swap_remove(id)
+      suppression.lift_flag(edit @state, tx, id)
+    }
+  } else if action is :publish_removal and @state.removal_draft(names[article]) is some(id) {
+    _ = publish(edit @state, tx, id)
+    @editions[article].push(@visible(@latest(article)))
+  } else if @edited(article, action) is some(page) {
+    id = tx.new_id()
+    @state.drafts.insert(id, Draft {
+      author_id: "ann",
+      author: "ann",
+      title: names[article],
+      base: @editions[article].size,
+      text: spelled(page),
+      note: "",
+      submitted_at: tx.now,
+    })
+
+    if page == @visible(page) {
+      _ = publish(edit @state, tx, id)
+      @editions[article].push(page)
+    } else {
+      expect publish(edit @state, tx, id) fails error.Error { status: 409, .. }
+    }
+  }
+}
+
+// Returns each word that a reader sees, with the origin that they're told.
+fn World.as_read(self, article: Int, edition: Int) -> List<(Text, Int)> {
+  @state.redacted(names[article], edition).flat_map(part => match part {
+    :visible(passage) => words.split(passage.text).map(word => (word.key, passage.origin))
+    :hidden(_) => List<(Text, Int)>()
+  })
+}
+
+fn World.check(self) {
+  for article, name in names {
+    expect @state.latest(name) == @editions[article].size
+    for index, page in @editions[article] {
+      expected = @visible(page).flat_map(sentence => sentence)
+      expect @as_read(article, index + 1)
+        == expected.map(word => ("w{word.origin}x{word.serial}", word.origin))
+    }
+
+    needs_removal = @visible(@latest(article)) != @latest(article)
+    expect (@state.removal_draft(name) is not none) == needs_removal
+  }
+}
+
+type ArticleChoice = Int where 0 <= it <= 1
+type Steps = List<(ArticleChoice, Action)> where it.size <= 40
+
+test "every word has its true origin, and is shown unless that's suppressed" (steps: Steps) {
+  var world = World {}, tx = saved_state.fake_tx("ann", Moment.epoch(), role: 2)
+  for article in [0, 0, 1] { world.take_step(edit tx, article, :write_sentence(0, 7)) }
+  for (article, action) in steps {
+    world.take_step(edit tx, article, action)
+    world.check()
+  }
+}
