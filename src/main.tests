@@ -1,7 +1,10 @@
 // These tests run the real server on a simulated network, disk and clock.
 import json
 import tasks
+import server/access_test { Customer }
+import server/request_search
 import server/scenarios { Reply, TestClient, anonymous, as_user, kill, power_loss, start }
+import server/two_worlds
 
 fn with_server(scene: fn()) {
   scenarios.run(main, settings: ["ADMIN_NAME=root", "ADMIN_PASSWORD=root password"], scene)
@@ -419,4 +422,96 @@ test "a suppressed article can be written afresh, but not reverted to" with scen
     expect root.post("{propose(mal, "Paris", copied)}/publish", "").text_at("error")
       == "suppressed_words"
   })
+}
+
+// ## Every route, and every failure
+
+test "whatever fails, a flag is saved with all its removal drafts or not at all" with scenarios {
+  with_server(() => {
+    (root, _) = spread_stolen_text()
+    reply = simulate(() => flag(root, 2))
+    is_flagged = root.get("/contributions/2").json_at("flag") != "null"
+    if reply.end is :status(200) { expect is_flagged }
+    expect queue(root).size == if is_flagged { 2 } else { 0 }
+    expect anonymous().get("/articles/Night").contains(stolen) == not is_flagged
+  })
+}
+
+test "whatever fails, a retry publishes a draft once, and its words are recognized" with scenarios {
+  with_server(() => {
+    (root, ann) = (log_in("root"), sign_up("ann"))
+    (draft, retrying) = (propose(ann, "Cats", stolen), root.with_header("idempotency-key", "k"))
+    reply = simulate(() => retrying.post("{draft}/publish", ""))
+    if reply.end is :status(201) { expect credits_at("/articles/Cats") == "ann:{stolen}" }
+
+    expect retrying.post("{draft}/publish", "").int_at("edition") == 1
+    expect publish(root, root, "Night", stolen) == 2
+    expect credits_at("/articles/Night") == "ann:{stolen}"
+  })
+}
+
+// The two worlds differ only in the words of a suppressed contribution.
+test "no route tells a reader or a contributor what the suppressed words were" with scenarios {
+  two_worlds.run(with_server, worlds => {
+    (root, ann, mal) = (log_in("root"), sign_up("ann"), sign_up("mal"))
+    _ = publish(root, ann, "Cats", "Cats purr. They hunt.")
+    draft = worlds.secretly_either(
+      owner: root,
+      outsiders: [ann, mal, anonymous()],
+      () => submit(mal, "Cats", 1, "Cats purr. {stolen} They hunt."),
+      () => submit(mal, "Cats", 1, "Cats purr. Sleek shadows glide. They hunt."),
+    )
+
+    _ = root.post("/drafts/{draft.text_at("id")}/publish", "")
+    _ = flag(root, 2)
+    _ = publish(root, ann, "Cats", "Cats purr. Shadows and paws. They hunt.")
+    for outsider in [ann, mal] {
+      _ = outsider.post("/drafts/{draft.text_at("id")}/reject", `{"reason":"No."}`)
+    }
+
+    worlds.also_get([
+      "/articles/Cats?edition=2",
+      "/articles/Cats/authors?edition=2",
+      "/articles/Cats/compare?from=1&to=2",
+      "/articles/Cats/compare?from=2&to=3",
+    ])
+  })
+}
+
+// Articles are for everyone, so what has to be kept apart is each contributor's drafts.
+fn set_up_contributor(name: Str) -> Customer {
+  (root, contributor, spare) = (log_in("root"), sign_up(name), log_in(name))
+  _ = set_role(root, name, "contributor")
+  _ = flag(root, publish(root, root, "Dogs of {name}", "Dogs bark."))
+  _ = anonymous().get("/articles/Dogs%20of%20{name}/compare?from=1")
+  _ = root.post("{propose(contributor, "Owls", "{name} likes owls.")}/reject", `{"reason":"No."}`)
+  _ = propose(contributor, "Bats", "{name} likes bats.")
+  Customer {
+    people: [contributor],
+    staff: [root],
+    staff_only: [
+      "/members/*",
+      "/review-queue",
+      "/drafts/:id/preview",
+      "/drafts/:id/publish",
+      "/drafts/:id/reject",
+      "/contributions/*",
+    ],
+    leavers: [(spare, spare.new_request("POST", "/logout", ""))],
+  }
+}
+
+test "each route keeps contributors' drafts apart, and refuses those without its role"
+    with scenarios {
+  set_time_limit(5m)
+  access_test.run(with_server, set_up_contributor, [:shared("/articles/*")])
+}
+
+fn set_up_administrator(name: Str) -> Customer {
+  contributor = set_up_contributor(name)
+  Customer { people: contributor.staff + contributor.people }
+}
+
+test "no sequence of requests breaks a rule" (seed: request_search.Seed) with scenarios {
+  request_search.run(with_server, seed, set_up_administrator)
 }
