@@ -8,6 +8,10 @@ import ./paging { Wanted }
 import ./publishing
 import ./state { ArticleText, database, Draft, Kind, max_text_bytes, Note }
 import ./titles { Title }
+import ./words
+
+// Publishing is one change, which has about a second. This leaves it plenty of room.
+const max_words = 40_000
 
 pub fn add_routes(edit router: http.Router<Text>) {
   router.read("GET /drafts", list)
@@ -24,6 +28,8 @@ data NewDraft is Json { title: Title, base: Size = 0, text: ArticleText, note: N
 data Submitted is Json { id: Text }
 
 fn submit(caller: SignedIn<Text>, request: Request, new: NewDraft) -> Response {
+  word_count = request.compute(() => words.split(new.text).size)
+  error.check(word_count <= max_words, "The text has too many words.", code: "too_many_words")
   database.write(request, caller, (state, tx) => {
     publishing.check_base(state, titles.key(new.title), new.base)
     id = tx.new_id()

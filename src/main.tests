@@ -66,6 +66,7 @@ test "a draft needs a member, a title and a text that isn't too long" with scena
     expect submit(ann, "Cats", -1, "Cats purr.").status() == 400
     expect submit(ann, "Cats", 0, "a".repeat(200_001)).status() == 400
     expect submit(ann, "Cats", 0, "a".repeat(200_000)).status() == 201
+    expect submit(ann, "Cats", 0, "a ".repeat(40_001)).text_at("error") == "too_many_words"
   })
 }
 

@@ -1,32 +1,94 @@
-// Runs the built server, for what a simulation can't show: real sockets and files, and speed.
+// Runs the longest article through the built server, on real sockets and files, and kills it after
+// a flag.
 import exec
 import json { Json }
+import random
 import settings
 import unix
 import web
 
 data Login is Json { name: Text, password: Text }
-data Joined is Json { token: Text }
-data Draft is Json { title: Text, text: Text }
+data Session is Json { token: Text }
+data Draft is Json { title: Text, base: Int, text: Text }
 data Submitted is Json { id: Text }
+data Published is Json { contribution: Int }
+data Edition is Json { text: Text }
+data Removal { draft: Text }
+data Flagged is Json { removals: List<Removal> }
+
+const admin_password = "a long password"
 
 // Starts the server, and waits until it says that it's ready.
 fn start() -> exec.Child {
   program = settings.program("PROGRAM") else panic("PROGRAM isn't set")
-  options = exec.Start { output: :pipe, error: :inherit, overrides: exec.any_environment() }
+  options = exec.Start {
+    output: :pipe,
+    error: :inherit,
+    overrides: exec.any_environment(),
+    env: [
+      exec.Variable { name: "ADMIN_NAME", value: "root" },
+      exec.Variable { name: "ADMIN_PASSWORD", value: admin_password },
+    ],
+  }
+
   :started(server) = exec.start(program, options) else panic("the server didn't start")
   if Exec.stream(server, :output)?.next() is none { panic("the server didn't start") }
   server
 }
 
+// Returns 40,000 words in 200,000 bytes, which are both limits. Every fifth word is "zzzz" if
+// `is_marked`. The sentences are the shortest that are remembered, so they take the most rows.
+fn longest_text(is_marked: Bool) -> Text {
+  var rng = random.new(1), text = ""
+  for at in 0..40_000 {
+    word = rng.below(65_536).hex(4)
+    text.add(if is_marked and at % 5 == 0 { "zzzz" } else { word })
+    text.add(if at % 3 == 2 { "\n" } else { " " })
+  }
+
+  text
+}
+
+fn publish(api: web.Client, take draft: Draft) -> Int {
+  id = api.post_json<Submitted>("/drafts", json.encode(draft)).id
+  _ = api.get("/drafts/{id}/preview")
+  api.post_json<Published>("/drafts/{id}/publish", "\{}").contribution
+}
+
 fn main() {
   url = settings.url("URL") else panic("URL isn't set")
+  var api = web.Client { site: web.site(url) }, server = start()
+  login = Login { name: "root", password: admin_password }
+  api.auth = web.bearer_from_secret(api.post_json<Session>("/login", json.encode(login)).token, url)
+
+  marked = longest_text(is_marked: true)
+  _ = publish(api, Draft { title: "Long", base: 0, text: longest_text(is_marked: false) })
+  improper = publish(api, Draft { title: "Long", base: 1, text: marked })
+  _ = publish(api, Draft { title: "Copy", base: 0, text: marked })
+  if api.get_json<Edition>("/articles/Copy").text != marked { panic("the text was altered") }
+
+  flag = web.Request { method: "PUT", body: :json(`{"reason":"From a book."}`) }
+  flagged = json.decode<Flagged>(api.request("/contributions/{improper}/flag", flag).body)
+  if flagged.removals.size != 2 { panic("the copy wasn't found") }
+
+  _ = exec.stop(server, :kill, 0s)
   server = start()
-  var api = web.Client { site: web.site(url) }
-  login = Login { name: "ann", password: "a long password" }
-  token = api.post_json<Joined>("/join", json.encode(login)).token
-  api.auth = web.bearer_from_secret(copy token, url)
-  _ = api.post_json<Submitted>("/drafts", json.encode(Draft { title: "Cats", text: "Cats purr." }))
+  _ = api.get("/contributions/{improper}")
+  for removal in flagged.removals {
+    _ = api.post_json<Published>("/drafts/{removal.draft}/publish", "\{}")
+  }
+
+  replies = [
+    api.get("/articles/Long?edition=2"),
+    api.get("/articles/Long/authors"),
+    api.get("/articles/Long/compare?from=1&to=2"),
+    api.get("/articles/Copy/compare?from=1&to=2"),
+  ]
+
+  if replies.any(reply => reply.body.contains("zzzz")) { panic("a suppressed word was shown") }
+  if api.get_json<Edition>("/articles/Copy").text.words().count() != 32_000 {
+    panic("the removal didn't take out just the suppressed words")
+  }
 
   // On Windows, :term is a kill.
   stopped = exec.stop(server, :term, 10s)
