@@ -11,6 +11,8 @@ import ./titles
 import ./views { Author, Change, PassageView }
 
 pub fn add_routes(edit router: http.Router<Text>) {
+  claim never uses State.unredacted except [State.redacted]
+
   router.read("GET /articles", list)
   router.read("GET /articles/:title*", show)
   router.read("GET /articles/:title*/authors", list_authors)

@@ -5,6 +5,9 @@ import ./words
 
 // The other passages keep their words and origins. Only the space and the stop at each seam change.
 pub fn without(passages: [Passage], is_suppressed: fn(ContributionId) -> Bool) -> List<Passage> {
+  claim result.map(passage => passage.origin)
+    == passages.map(passage => passage.origin).filter(origin => not is_suppressed(origin))
+
   var kept = List<Passage>(), removed = ""
   for passage in passages {
     if is_suppressed(passage.origin) {

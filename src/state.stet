@@ -132,10 +132,24 @@ pub fn State.author_of(self, origin: ContributionId) -> Text {
 
 // Returns an edition as readers may see it.
 pub fn State.redacted(self, article: Str, number: Int) -> List<Shown> {
+  // Nothing suppressed is shown.
+  claim every part in result {
+    if part is :visible(passage) { not @flags.has(passage.origin) }
+  }
+
+  // Everything else is, in its place and with its recorded origin.
+  claim if number != 0 and @editions.row((article, number)) is some(edition) {
+    result.size == edition.passages.size and every at, passage in edition.passages {
+      @flags.has(passage.origin) or result[at] == :visible(passage)
+    }
+  }
+
   @redact(@unredacted(article, number))
 }
 
 pub fn State.without_suppressed(self, article: Str, number: Int) -> List<Passage> {
+  claim every passage in result { not @flags.has(passage.origin) }
+
   removal.without(@unredacted(article, number), origin => @flags.has(origin))
 }
 
@@ -168,12 +182,14 @@ pub State is saved_state.Stored {
 
     is_history_fixed = editions.all_old_rows(before.editions, _ => false)
       and contributions.all_old_rows(before.contributions, _ => false)
-    tx.guard_rule("history is never rewritten", is_history_fixed)
+    kept_is_history_fixed = tx.keeps_rule("history is never rewritten", is_history_fixed)
+    proved require kept_is_history_fixed
 
     is_reviewed = tx.role >= 1
       or (editions.all_changes(before.editions, (_, _, _) => false)
         and articles.all_changes(before.articles, (_, _, _) => false))
-    tx.guard_rule("only a reviewer publishes", is_reviewed)
+    kept_is_reviewed = tx.keeps_rule("only a reviewer publishes", is_reviewed)
+    proved require kept_is_reviewed
 
     follows_latest = editions.all_changes(before.editions, ((article, number), _, edition) => {
       edition is some(new)
@@ -184,7 +200,9 @@ pub State is saved_state.Stored {
         and after.latest(article) == number
     })
 
-    tx.guard_rule("an edition comes from an open draft of the one before it", follows_latest)
+    kept_follows_latest =
+      tx.keeps_rule("an edition comes from an open draft of the one before it", follows_latest)
+    proved require kept_follows_latest
 
     is_faithful = editions.all_changes(before.editions, (_, _, edition) => {
       edition is some(new)
@@ -205,13 +223,16 @@ pub State is saved_state.Stored {
       edition is some(new) and new.passages.all(passage => not flags.has(passage.origin))
     })
 
-    tx.guard_rule("suppressed words aren't published again", is_clean)
+    kept_is_clean = tx.keeps_rule("suppressed words aren't published again", is_clean)
+    proved require kept_is_clean
 
     may_flag = flags.all_changes(before.flags, (id, _, flag) => {
       tx.role >= 2 and (flag is none or contributions.has(id))
     })
 
-    tx.guard_rule("only an administrator flags, and only what was published", may_flag)
+    kept_may_flag =
+      tx.keeps_rule("only an administrator flags, and only what was published", may_flag)
+    proved require kept_may_flag
 
     has_removals = flags.all_changes(before.flags, (id, _, flag) => {
       flag is none or articles.all_with_key(it => it.origin, id).values().all(article => {

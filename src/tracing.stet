@@ -14,6 +14,8 @@ pub fn trace_words(
   text: Str,
   contribution: ContributionId,
 ) -> Credited {
+  claim result.words == words.split(text)
+
   new_words = words.split(text)
   recalled = memory.recall_sentences(article, new_words)
   var origins: Origins = List.filled(new_words.size, none)
