@@ -135,6 +135,31 @@ test "a draft is public only once a reviewer has published it" with scenarios {
   })
 }
 
+test "every title that's accepted can be read" with scenarios {
+  with_server(() => {
+    root = log_in("root")
+    for title in ["a/../b", "./a", `a\..`, "..;a"] {
+      expect submit(root, title, 0, "Text.").status() == 400
+    }
+
+    for title in [
+      "/a",
+      "a/",
+      "a//b",
+      `a\b`,
+      "50% off? #1",
+      "%2e%2e",
+      "a/.../b",
+      ".NET",
+      "a/.. /b",
+      "a/history",
+    ] {
+      _ = publish(root, root, title, "Text.")
+      expect anonymous().get("/articles/{title.percent_encode()}").text_at("title") == title
+    }
+  })
+}
+
 test "credits follow a passage that's copied after a restart" with scenarios {
   with_server(() => {
     (root, ann, bo) = (log_in("root"), sign_up("ann"), sign_up("bo"))
