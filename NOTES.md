@@ -19,3 +19,26 @@
    else's.
 5. Nothing is published without a reviewer, or suppressed without an administrator.
 6. History is never rewritten, and nobody's edit is overwritten by a draft that didn't see it.
+
+## Other rules
+- A word is a run of letters and digits, such as "don't" or "3.14". A symbol, or a character of a
+  script without spaces, is a word by itself.
+- Case, punctuation and invisible characters don't change which word it is, so editing only those
+  earns no credit. Punctuation is shown, hidden and removed with the word that it's attached to.
+- A sentence ends at a stop that's followed by a space, or at the end of a line.
+- Words are traced when a draft is published, against what has been published. So of two drafts with
+  the same passage, the first to be published gets the credit.
+- A flag covers only the words that originated in that contribution, and not those that it copied.
+- A draft with any suppressed word is refused, even one word that's put back where it stood. A
+  rewrite that resembles the hidden text is less likely to be refused once the removal is published.
+- An article has at most one open removal draft, for all its flags. It can't be rejected or
+  withdrawn. It becomes obsolete when those flags are lifted or another draft is published.
+- Lifting a flag shows the words in old editions again, but doesn't undo a published removal.
+- Author lists count the words that can be seen, so a suppressed word earns no credit. The history
+  still names who made a suppressed contribution.
+- Drafts aren't merged. One whose base is no longer the latest edition has to be submitted again.
+- A draft and its note are private to its author and the reviewers, who see its text as it was
+  submitted, even if that has suppressed words. A flag's reason is private to administrators.
+- Titles that differ only in case name one article, which keeps its first spelling. A title is one
+  line of up to 200 characters, with a letter or a digit, and no `.` or `..` between slashes.
+- Accounts can't be deleted or renamed, since their credits have to last.

@@ -1,4 +1,16 @@
 // An encyclopedia that traces each published word to the contribution that it came from.
+//
+// What must never happen, and what stops it:
+// - A word has no origin, or two. `credits.Passage` can't hold one, and `State.rules` checks that
+//   each origin is a contribution.
+// - Moved, copied or restored words change hands. tracing.stet decides that, and publishing.tests
+//   compares it with a model.
+// - A suppressed word is shown. `State.redacted` has the claims, and readers' routes have no other
+//   way to an edition's text.
+// - A suppressed word is published again, or is left in an article with no removal draft.
+//   `State.rules` refuses both.
+// - Someone publishes or flags without the role, rewrites history or overwrites a newer edition.
+//   `State.rules` refuses those too.
 
 import cores
 import settings

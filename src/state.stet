@@ -185,6 +185,7 @@ pub State is saved_state.Stored {
     kept_is_history_fixed = tx.keeps_rule("history is never rewritten", is_history_fixed)
     proved require kept_is_history_fixed
 
+    // The ranks are written out, so that a slip in `access.Role` can't weaken these rules too.
     is_reviewed = tx.role >= 1
       or (editions.all_changes(before.editions, (_, _, _) => false)
         and articles.all_changes(before.articles, (_, _, _) => false))
