@@ -1,6 +1,5 @@
 // Remembers what has been published, so that text which comes back or is copied can be recognized.
 // It holds fingerprints and origins, and none of the words themselves.
-import arrays
 import diff
 import server/store
 import ./credits { ContributionId, Credited }
@@ -38,7 +37,9 @@ pub fn Memory.record(edit self, article: Str, previous: Credited, edition: Credi
   for start in 0..=edition.words.size - passage_size {
     print = words.fingerprint(edition.words[start..start + passage_size])
     if not @passages.has(print) {
-      @passages.insert(print, arrays.filled_by(i => edition.origins[start + i]))
+      var origins = [0; passage_size]
+      for i in 0..passage_size { origins[i] = edition.origins[start + i] }
+      @passages.insert(print, origins)
     }
   }
 

@@ -1,5 +1,4 @@
 // Splits a text into the words and sentences that are traced.
-import arrays
 import sha256 { Sha256 }
 import unicode
 
@@ -67,7 +66,9 @@ pub fn fingerprint(words: [Word]) -> Fingerprint {
   }
 
   digest = hash.digest()
-  arrays.filled_by(i => digest[i])
+  var print: Fingerprint = [0; 16]
+  for i in 0..print.size { print[i] = digest[i] }
+  print
 }
 
 // A `:whole_word` is a symbol, or a character of a script that's written without spaces. An
