@@ -31,6 +31,10 @@
 - A flag covers only the words that originated in that contribution, and not those that it copied.
 - A draft with any suppressed word is refused, even one word that's put back where it stood. A
   rewrite that resembles the hidden text is less likely to be refused once the removal is published.
+- So is a draft that brings six words together that were first published with a suppressed word among
+  them, whoever is credited with them now. If the article already has those six words, it may keep
+  them, unless all six were suppressed. A removal that would leave six such words is refused too, and
+  the article then needs an edit by hand.
 - An article has at most one open removal draft, for all its flags. It can't be rejected or
   withdrawn. It becomes obsolete when those flags are lifted or another draft is published.
 - Lifting a flag shows the words in old editions again, but doesn't undo a published removal.

@@ -326,6 +326,75 @@ test "suppressed words can't be published again, even by a draft from before the
   })
 }
 
+const weir = "The old weir roared beneath the willows all through that wet autumn."
+const padded_weir = "The old weir roared beneath zz the willows all through that zz wet autumn."
+
+// Returns the error's code, or "" if the text was published.
+fn refusal(reviewer: TestClient, title: Str, text: Str) -> Text {
+  reply = reviewer.post("{propose(reviewer, title, text)}/publish", "")
+  if reply.status() == 201 { "" } else { reply.text_at("error") }
+}
+
+test "a suppressed sentence can't be put together from words that were published apart"
+    with scenarios {
+  scattered =
+    each(padded_weir, "Wet autumn.\nThe willows all through that\nThe old weir roared beneath\n")
+  with_server(() => {
+    (root, mal) = (log_in("root"), sign_up("mal"))
+    _ = flag(root, publish(root, mal, "Weirs", weir))
+    _ = publish(root, mal, "Rivers", scattered)
+    for text in [weir, "The old weir roared beneath\nThe willows all through that\nWet autumn."] {
+      expect root.get("{propose(mal, "Rivers", text)}/preview").text_at("passages.0.text") == "[…]"
+      expect refusal(root, "Rivers", text) == "suppressed_words"
+    }
+
+    expect refusal(root, "Rivers", "{scattered} They flood.") == ""
+    _ = root.delete("/contributions/1/flag")
+    expect refusal(root, "Rivers", weir) == ""
+  })
+}
+
+test "a passage with just one suppressed word can't be put together again" with scenarios {
+  with_server(() => {
+    root = log_in("root")
+    _ = publish(root, root, "Smith", "Smith is a banker from Ohio.")
+    _ = flag(root, publish(root, root, "Smith", "Smith is a crooked banker from Ohio."))
+    _ = publish(root, root, "Ohio", "Smith is a zz crooked zz banker from Ohio.")
+    expect refusal(root, "Ohio", "Smith is a crooked banker from Ohio.") == "suppressed_words"
+  })
+}
+
+test "a removal that would put a suppressed sentence together is refused" with scenarios {
+  with_server(() => {
+    root = log_in("root")
+    _ = flag(root, publish(root, root, "Weirs", weir))
+    _ = publish(root, root, "Rivers", padded_weir)
+    _ = flag(root, publish(root, root, "Rivers", padded_weir.replace("zz", "yy")))
+    removal = queue(root)[1]
+    expect root.post("{removal}/publish", "").text_at("error") == "suppressed_words"
+
+    expect refusal(root, "Rivers", "They flood.") == ""
+    expect root.get(removal).text_at("status") == "obsolete"
+  })
+}
+
+// "Most old cats sit on the" is first published with the suppressed "the", and the removal then
+// makes the same six words with the other one.
+test "a word that takes a suppressed twin's place doesn't block its article" with scenarios {
+  with_server(() => {
+    root = log_in("root")
+    _ = publish(root, root, "Cats", "On the mat.")
+    _ = publish(root, root, "Cats", "On a stolen rug, or the mat.")
+    _ = publish(root, root, "Cats", "On the stolen rug, or the mat.")
+    _ = publish(root, root, "Cats", "Most old cats sit on the stolen rug, or the mat.")
+    for contribution in [2, 3] { _ = flag(root, contribution) }
+    expect root.post("{queue(root)[0]}/publish", "").status() == 201
+    for text in ["Most old cats sit on the mat all day.", "", "Most old cats sit on the mat."] {
+      expect refusal(root, "Cats", text) == ""
+    }
+  })
+}
+
 test "a copy that's published just as its source is flagged never shows" with scenarios {
   with_server(() => {
     (root, bo) = spread_stolen_text()

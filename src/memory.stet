@@ -31,11 +31,22 @@ pub Memory is store.Tables
 
 pub fn Memory.new() -> Memory { Memory {} }
 
+// Returns the fingerprint of the passage that starts at each word, as far as there is one.
+pub fn passage_prints(text: [Word]) -> List<Fingerprint> {
+  List.filled_by(max(text.size - passage_size + 1, 0), start => {
+    words.fingerprint(text[start..start + passage_size])
+  })
+}
+
+// Returns the origins that a passage's words had when it was first published.
+pub fn Memory.first_origins(self, print: Fingerprint) -> [ContributionId; passage_size]? {
+  @passages.get(print)
+}
+
 // Call this as `edition` takes the place of `previous`.
 pub fn Memory.record(edit self, article: Str, previous: Credited, edition: Credited) {
   // A passage belongs to whoever published it first.
-  for start in 0..=edition.words.size - passage_size {
-    print = words.fingerprint(edition.words[start..start + passage_size])
+  for start, print in passage_prints(edition.words) {
     if not @passages.has(print) {
       var origins = [0; passage_size]
       for i in 0..passage_size { origins[i] = edition.origins[start + i] }

@@ -3,6 +3,7 @@ import error
 import server/saved_state { Tx }
 import ./access
 import ./credits { Credited }
+import ./reassembly
 import ./state { Article, Contribution, Draft, Edition, Note, State }
 import ./suppression
 import ./titles
@@ -28,7 +29,7 @@ pub fn proposed_text(state: State, draft: Draft) -> Credited {
   check_base(state, article, draft.base)
 
   cleaned = Credited.of(state.without_suppressed(article, draft.base))
-  if draft.kind is :removal { return cleaned }
+  if draft.kind is :removal { return with_reassembled_marked(state, cleaned, [cleaned]) }
 
   // Going back to an earlier edition's words brings back exactly its credits.
   var bases = List<Credited>()
@@ -38,11 +39,18 @@ pub fn proposed_text(state: State, draft: Draft) -> Credited {
   // The words that readers can see come first, so that an innocent "the" isn't taken for a hidden
   // one beside it. But a draft from before the flag may still have the hidden ones.
   bases.push(cleaned)
+  public_count = bases.size
   if state.removal_draft(article) is not none {
     bases.push(Credited.of(state.unredacted(article, draft.base)))
   }
 
-  tracing.trace_words(state.memory, article, bases, draft.text, state.next_contribution())
+  traced = tracing.trace_words(state.memory, article, bases, draft.text, state.next_contribution())
+  with_reassembled_marked(state, traced, bases[..public_count])
+}
+
+fn with_reassembled_marked(state: State, take text: Credited, public: [Credited]) -> Credited {
+  reassembly.mark(edit text, state.memory, public, origin => state.flags.has(origin))
+  text
 }
 
 pub fn publish(edit state: State, tx: Tx, id: Str) -> Contribution {
