@@ -378,6 +378,16 @@ test "a removal that would put a suppressed sentence together is refused" with s
   })
 }
 
+test "a flag finds a sentence that was put together before it" with scenarios {
+  with_server(() => {
+    root = log_in("root")
+    source = publish(root, root, "Weirs", weir)
+    for text in [padded_weir, weir] { _ = publish(root, root, "Rivers", text) }
+    expect flag(root, source).text_at("removals.0.title") == "Rivers"
+    expect credits_at("/articles/Rivers") == ":[…]"
+  })
+}
+
 // "Most old cats sit on the" is first published with the suppressed "the", and the removal then
 // makes the same six words with the other one.
 test "a word that takes a suppressed twin's place doesn't block its article" with scenarios {

@@ -117,6 +117,20 @@ pub fn Memory.recall_passages(self, text: [Word], edit origins: Origins) {
   }
 }
 
+// Returns the origins of a sentence that was published before word for word, in any article. That
+// is, each six words of it were. Where those disagree about a word, the oldest contribution gets
+// it.
+pub fn Memory.recall_whole(self, sentence: [Word]) -> List<ContributionId>? {
+  if sentence.size < passage_size { return none }
+  var origins = List.filled(sentence.size, Int.max_value())
+  for start in 0..=sentence.size - passage_size {
+    known = try @passages.get(words.fingerprint(sentence[start..start + passage_size]))
+    for i, origin in known { origins[start + i] = min(origin, origins[start + i]) }
+  }
+
+  origins
+}
+
 fn distinctive_sentences(text: [Word]) -> List<Span> {
   words.sentences(text).filter(span => span.size() >= shortest_sentence)
 }

@@ -26,7 +26,27 @@ pub fn trace_words(
   fill_gaps(edit origins, recalled)
   memory.recall_cuts(article, new_words, edit origins)
   memory.recall_passages(new_words, edit origins)
-  Credited { words: new_words, origins: origins.map(origin => origin else contribution) }
+
+  var traced = origins.map(origin => origin else contribution)
+  credit_finished_copies(memory, new_words, recalled, edit traced)
+  Credited { words: new_words, origins: traced }
+}
+
+// An edit that turns a sentence into an exact copy of an earlier one has finished copying it. A
+// flag would otherwise miss a copy that was published with a few extra words, and then without.
+fn credit_finished_copies(
+  memory: Memory,
+  text: [Word],
+  recalled: Origins,
+  edit origins: List<ContributionId>,
+) {
+  for span in words.sentences(text) {
+    if recalled[span.start] is not none { continue }
+    first = memory.recall_whole(text[span.start..span.end]) else continue
+    for i, origin in first {
+      origins[span.start + i] = min(origin, origins[span.start + i])
+    }
+  }
 }
 
 // A sentence that's `recalled` whole is left alone, unless the base has it too. Its words would

@@ -96,3 +96,18 @@ test "words that stay in place aren't given to a passage that grows around them"
   expect origins_in([("pets", "cats were sacred"), ("cats", passage), ("pets", passage)])
     == "111222"
 }
+
+test "a sentence that's edited into an exact copy of an older one is traced to that" {
+  padded = "cats were zz sacred in ancient Egypt"
+  expect origins_in([("cats", passage), ("egypt", padded)]) == "2222222"
+  expect origins_in([("cats", passage), ("egypt", padded), ("egypt", passage)]) == "111111"
+  expect origins_in([("egypt", padded), ("cats", passage), ("egypt", passage)]) == "111111"
+}
+
+test "a stock phrase that an edit or a move happens to make takes nobody's words" {
+  (long, short) = ("Some cats were once sacred in ancient Egypt", "Some {passage}")
+  expect origins_in([("cats", passage), ("egypt", long), ("egypt", short)]) == "2222222"
+
+  (apart, together) = ("In ancient Egypt. Cats were sacred.", "Cats were sacred. In ancient Egypt.")
+  expect origins_in([("cats", passage), ("egypt", apart), ("egypt", together)]) == "222222"
+}
