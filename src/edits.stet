@@ -65,30 +65,122 @@ pub fn Edit.by_sentences(before: [Word], after: [Word]) -> Edit {
 // Matches the words that are left, apart from those of `after` that are already accounted for.
 pub fn Edit.match_words(edit self, is_accounted_for: fn(Size) -> Bool) {
   hunks = replace(edit @hunks, [])
-  for hunk in hunks {
-    (old_left, new_left) = @words_left(hunk, is_accounted_for)
-    pairs = @common_words(old_left, new_left)
-    edited = in_edited_sentences(pairs, hunk, (old_size, new_size) => min(old_size, new_size))
-    @keep_and_extend(edited + in_phrases(pairs), is_accounted_for)
-
-    // An edit that only adds words, or only takes some away, keeps all the others.
-    if pairs.size == min(old_left.size, new_left.size) {
-      (old_rest, new_rest) = @words_left(hunk, is_accounted_for)
-      for pair in @common_words(old_rest, new_rest) { @keep(pair) }
-    }
-  }
-
-  // A sentence that was both moved and edited is in two hunks, and so may one that has an unedited
-  // twin. With no place in common, the two versions have to be more alike.
   everywhere = Hunk {
     removed: hunks.flat_map(hunk => hunk.removed),
     added: hunks.flat_map(hunk => hunk.added),
   }
 
+  // An edit that only adds words, or only takes some away, keeps all the others.
+  is_one_way = hunks.map(hunk => @only_adds_or_deletes(hunk, is_accounted_for))
+
+  // The surest matches come first.
+  @match_phrases(everywhere, :whole_sentences, is_accounted_for)
+  for least_rare in [3, 2, 1] {
+    @match_edited_sentences(everywhere, least_rare, is_accounted_for)
+  }
+
+  for index, hunk in hunks {
+    (old_left, new_left) = @words_left(hunk, is_accounted_for)
+    pairs = @common_words(old_left, new_left)
+    edited = in_edited_sentences(pairs, hunk, (old_size, new_size) => min(old_size, new_size))
+    @keep_and_extend(edited + in_phrases(pairs), is_accounted_for)
+
+    if is_one_way[index] {
+      (old_rest, new_rest) = @words_left(hunk, is_accounted_for)
+      for pair in @common_words(old_rest, new_rest) { @keep(pair) }
+    }
+  }
+
+  // A sentence that has an unedited twin may be in two hunks, and so may a moved phrase. With no
+  // place in common, the two versions have to be more alike.
   (old_left, new_left) = @words_left(everywhere, is_accounted_for)
   pairs = @common_words(old_left, new_left)
   edited = in_edited_sentences(pairs, everywhere, (old_size, new_size) => max(old_size, new_size))
   @keep_and_extend(edited + in_phrases(pairs), is_accounted_for)
+  @match_phrases(everywhere, :any_phrases, is_accounted_for)
+}
+
+// Returns whether the hunk's shorter side is all in its longer one, in order.
+fn Edit.only_adds_or_deletes(self, hunk: Hunk, is_accounted_for: fn(Size) -> Bool) -> Bool {
+  (old_left, new_left) = @words_left(hunk, is_accounted_for)
+  var old_done = 0, new_done = 0
+  while old_done < old_left.size and new_done < new_left.size {
+    is_equal = @before[old_left[old_done]].key == @after[new_left[new_done]].key
+    if is_equal or old_left.size > new_left.size { old_done += 1 }
+    if is_equal or old_left.size <= new_left.size { new_done += 1 }
+  }
+
+  if old_left.size > new_left.size { new_done == new_left.size } else { old_done == old_left.size }
+}
+
+// Compares a new sentence by itself with the one old sentence that has its rare words, wherever
+// that stood. Comparing several at once would miss those that changed places, and could match a
+// sentence's "the" with its neighbor's.
+fn Edit.match_edited_sentences(
+  edit self,
+  hunk: Hunk,
+  least_rare: Int,
+  is_accounted_for: fn(Size) -> Bool,
+) {
+  var shared = Map<(Span, Span), Int>()
+  for pair in @rare_words(hunk, is_accounted_for) { shared.increment(sentences_of(pair, hunk)) }
+  alike = shared.filter_map((link, count) => if count >= least_rare { link } else { none })
+
+  // A sentence that's like two others was split or joined.
+  var found = List<Pair>()
+  (lone_old, lone_new) = (lone(alike.map(link => link.0)), lone(alike.map(link => link.1)))
+  for (from, to) in alike {
+    if not lone_old.has(from) or not lone_new.has(to) { continue }
+    (old_left, new_left) = @words_left(Hunk { removed: [from], added: [to] }, is_accounted_for)
+    pairs = @common_words(old_left, new_left)
+    if 2 * pairs.size >= max(from.size(), to.size()) { found.extend(pairs) }
+  }
+
+  @keep_and_extend(found, is_accounted_for)
+}
+
+// A phrase that's a whole sentence of either text was joined to another, or split from one.
+type Wanted = whole_sentences | any_phrases
+
+// Keeps the phrases around rare words, in any order. Each is within one sentence of either text.
+fn Edit.match_phrases(edit self, hunk: Hunk, wanted: Wanted, is_accounted_for: fn(Size) -> Bool) {
+  var seen_to = 0
+  for rare in @rare_words(hunk, is_accounted_for) {
+    if rare.after < seen_to or not @are_free_and_equal(rare.before, rare.after) { continue }
+    (from, to) = sentences_of(rare, hunk)
+    shift = rare.after - rare.before
+    (first, last) = (max(from.start, to.start - shift), min(from.end, to.end - shift))
+
+    var start = rare.before, end = rare.before
+    while start > first and @are_free_and_equal(start - 1, start - 1 + shift) { start -= 1 }
+    while end < last and @are_free_and_equal(end, end + shift) { end += 1 }
+    seen_to = end + shift
+
+    size = end - start
+    if size >= shortest_phrase and (wanted is :any_phrases or size == min(from.size(), to.size())) {
+      for at in start..end { @keep(Pair { before: at, after: at + shift }) }
+    }
+  }
+}
+
+// Pairs the words that are left exactly once in each text, in the new one's order.
+fn Edit.rare_words(self, hunk: Hunk, is_accounted_for: fn(Size) -> Bool) -> List<Pair> {
+  (old_left, new_left) = @words_left(hunk, is_accounted_for)
+  old_places = lone(old_left.map(at => @before[at].key))
+  lone(new_left.map(at => @after[at].key)).filter_map((key, place) => {
+    Pair { before: old_left[try old_places.get(key)], after: new_left[place] }
+  })
+}
+
+// Returns the position of each item that's in the list just once.
+fn lone<T: Key + Copy>(items: [T]) -> Map<T, Size> {
+  var places = Map<T, Size>(), repeated = Set<T>()
+  for at, item in items {
+    if places.put(item, at) is not none { repeated.add(item) }
+  }
+
+  places.retain((item, _) => not repeated.has(item))
+  places
 }
 
 fn Edit.keep(edit self, pair: Pair) {
@@ -101,13 +193,16 @@ fn Edit.keep_sentence(edit self, from: Span, to: Span) {
 }
 
 // Also keeps equal words on either side of each pair, which the comparison may have matched with
-// their twins somewhere else.
+// their twins somewhere else. It stops where both texts end a sentence, since the next ones may
+// have nothing in common but a leading "The".
 fn Edit.keep_and_extend(edit self, pairs: [Pair], is_accounted_for: fn(Size) -> Bool) {
   for pair in pairs { @keep(pair) }
   for pair in pairs {
     for step in [-1, 1] {
       var from = pair.before + step, to = pair.after + step
       while @are_free_and_equal(from, to) and not is_accounted_for(to) {
+        back = max(step, 0)
+        if @before[from - back].ends_sentence and @after[to - back].ends_sentence { break }
         @keep(Pair { before: from, after: to })
         from += step
         to += step
@@ -161,10 +256,11 @@ fn in_edited_sentences(pairs: [Pair], hunk: Hunk, measure: fn(Size, Size) -> Siz
 }
 
 fn sentences_of(pair: Pair, hunk: Hunk) -> (Span, Span) {
-  (
-    hunk.removed[hunk.removed.partition_point(span => span.end <= pair.before)],
-    hunk.added[hunk.added.partition_point(span => span.end <= pair.after)],
-  )
+  (sentence_at(hunk.removed, pair.before), sentence_at(hunk.added, pair.after))
+}
+
+fn sentence_at(sentences: [Span], at: Size) -> Span {
+  sentences[sentences.partition_point(span => span.end <= at)]
 }
 
 fn in_phrases(pairs: [Pair]) -> List<Pair> {

@@ -34,6 +34,30 @@ test "a sentence that's moved and edited keeps its phrases" {
   expect kept(before, after) == "9 10 11 0 1 2 3 + 5 6 7 8"
 }
 
+test "edited sentences can change places" {
+  before = "Cats like fish. Dogs chew bones. Owls hunt mice."
+  expect kept(before, "Owls eat mice. Dogs bury bones. Cats love fish.") == "6 + 8 3 + 5 0 + 2"
+}
+
+test "phrases can change places" {
+  expect kept("a b c d e f g h i j k l", "i j k l e f g h a b c d") == "8 9 10 11 4 5 6 7 0 1 2 3"
+}
+
+test "an edited sentence keeps its first word, though the one before now ends with it" {
+  expect kept("Cats come. In May owls nest.", "Cats come in. In May owls fly.") == "0 1 + 2 3 4 +"
+}
+
+test "a sentence after an edited one doesn't keep the first word of the one that it replaces" {
+  expect kept("Cats like fish. The dog barks at night.", "Cats love fish. The owl hunts by ear.")
+    == "0 + 2 + + + + +"
+}
+
+test "a joined sentence keeps its own words, wherever its parts came from" {
+  before = "Cats chase the mice. One. Two. The dog barks loudly."
+  expect kept(before, "One. Two. Cats chase the mice, the dog barks loudly.")
+    == "4 5 0 1 2 3 6 7 8 9"
+}
+
 test "one of two equal sentences can be edited" {
   expect kept("Cats like fish. Cats like fish.", "Cats eat fish. Cats like fish.") == "3 + 5 0 1 2"
 }

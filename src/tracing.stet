@@ -4,6 +4,9 @@ import ./edits { Edit }
 import ./memory { Memory, Origins }
 import ./words { Word }
 
+// One or two kept words that differ from a copy's source are likelier to be a retyped "of the".
+const fewest_taken_back = 3
+
 // `bases` are the editions that the text may have been made from, likeliest first. The nearest
 // evidence wins: a word that was kept, then one that was restored, then one that was copied. What's
 // left is new, and its origin is `contribution`.
@@ -24,27 +27,23 @@ pub fn trace_words(
   }
 
   fill_gaps(edit origins, recalled)
+  credit_copied_sentences(memory, new_words, recalled, edit origins)
   memory.recall_cuts(article, new_words, edit origins)
   memory.recall_passages(new_words, edit origins)
-
-  var traced = origins.map(origin => origin else contribution)
-  credit_finished_copies(memory, new_words, recalled, edit traced)
-  Credited { words: new_words, origins: traced }
+  Credited { words: new_words, origins: origins.map(origin => origin else contribution) }
 }
 
-// An edit that turns a sentence into an exact copy of an earlier one has finished copying it. A
-// flag would otherwise miss a copy that was published with a few extra words, and then without.
-fn credit_finished_copies(
-  memory: Memory,
-  text: [Word],
-  recalled: Origins,
-  edit origins: List<ContributionId>,
-) {
+// A whole sentence is better evidence than the words on either side of it. It's a copy even if an
+// edit made it one, or a flag would miss a copy that was first published with a few extra words.
+fn credit_copied_sentences(memory: Memory, text: [Word], recalled: Origins, edit origins: Origins) {
   for span in words.sentences(text) {
     if recalled[span.start] is not none { continue }
     first = memory.recall_whole(text[span.start..span.end]) else continue
-    for i, origin in first {
-      origins[span.start + i] = min(origin, origins[span.start + i])
+    places = List.filled_by(span.size(), i => (span.start + i, first[i]))
+    younger = places.count(((at, origin)) => origins[at] is some(kept) and kept > origin)
+    for (at, origin) in places {
+      kept = origins[at] else origin
+      origins[at] = if younger >= fewest_taken_back { min(kept, origin) } else { kept }
     }
   }
 }

@@ -111,3 +111,25 @@ test "a stock phrase that an edit or a move happens to make takes nobody's words
   (apart, together) = ("In ancient Egypt. Cats were sacred.", "Cats were sacred. In ancient Egypt.")
   expect origins_in([("cats", passage), ("egypt", apart), ("egypt", together)]) == "222222"
 }
+
+test "a copied sentence keeps its first word, where another once began with it" {
+  copied = "The owl hunts mice by ear."
+  expect origins_in([
+    ("cats", "Cats like to eat fish. The end."),
+    ("owls", copied),
+    ("cats", "Cats like to eat fish."),
+    ("cats", "Cats like to eat fish. {copied}"),
+  ]) == "11111222222"
+}
+
+// The joined sentence is made of passages that were published before, and the first of those had
+// Cats' own "the".
+test "joining two sentences takes no word from either" {
+  expect origins_in([
+    ("cats", "Cats like to eat fish. The end."),
+    ("owls", "The owl hunts mice by ear."),
+    ("cats", "Cats like to eat fish."),
+    ("cats", "Cats like to eat fish. The owl hunts mice by ear."),
+    ("cats", "Cats like to eat fish, the owl hunts mice by ear."),
+  ]) == "11111222222"
+}

@@ -1,0 +1,312 @@
+// Compares tracing with a model of real editing. Each edition makes several changes at once, to
+// paragraphs and lists in which every contribution writes "the" and "of".
+//
+// The model only makes changes that README.md says are recognized. It knows each word's origin,
+// unless that can't be told from the texts, as when one of two "the"s is deleted. Then it accepts
+// any origin that the word has had in that sentence, and holds later editions to that answer.
+import random { Rng }
+import server/saved_state { Tx }
+import ./credits { Credited }
+import ./publishing
+import ./state { Draft, State }
+
+const common = ["the", "of", "and", "in"]
+const titles = ["a", "b"]
+
+// A word that isn't common is only ever written once.
+data ModelWord { spelling: Text, origin: Int }
+
+fn ModelWord.is_common(self) -> Bool { common.has(@spelling) }
+
+type Layout = prose | paragraph_end | list_item | heading
+
+// `before` is its words in the last edition. It's empty if the sentence wasn't in that.
+data Sentence {
+  words: List<ModelWord>,
+  layout: Layout,
+  before: List<ModelWord> = [],
+  is_pasted: Bool = false,
+}
+
+fn Sentence.is_untouched(self) -> Bool { @words == @before }
+
+type Page = List<Sentence>
+
+fn spelled(page: Page) -> Text {
+  var text = ""
+  for sentence in page {
+    plain = sentence.words.map(word => word.spelling).join(" ")
+    line = plain[..1].upper_ascii() + plain[1..]
+    if sentence.layout is :list_item | :heading and text.ends_with(" ") { text.add("\n") }
+    text.add(match sentence.layout {
+      :prose => "{line}. "
+      :paragraph_end => "{line}.\n\n"
+      :list_item => "- {line}\n"
+      :heading => "== {line} ==\n"
+    })
+  }
+
+  text
+}
+
+// Common words are less than half of it, so they can't make it pass for another sentence.
+fn is_distinctive(sentence: [ModelWord]) -> Bool {
+  sentence.size >= 4 and 2 * sentence.count(word => word.is_common()) < sentence.size
+}
+
+// An edit keeps over half of the words, and doesn't retype one that it deletes.
+fn is_recognizable(before: [ModelWord], after: [ModelWord], contribution: Int) -> Bool {
+  (kept, added) = (
+    after.filter(word => word.origin != contribution),
+    after.filter(word => word.origin == contribution),
+  )
+
+  is_distinctive(after)
+    and 2 * kept.size > max(before.size, after.size)
+    and added.all(word => count_of(kept, word) == count_of(before, word))
+}
+
+fn count_of(sentence: [ModelWord], word: ModelWord) -> Int {
+  sentence.count(other => other.spelling == word.spelling)
+}
+
+fn overlaps(some_words: [ModelWord], others: [ModelWord]) -> Bool {
+  some_words.any(word => not word.is_common() and others.has(word))
+}
+
+data World {
+  rng: Rng,
+  state: State = State.new(),
+  editions: [List<Page>; 2] = [[], []],
+  serial: Int = 0,
+}
+
+fn World.contribution(self) -> Int { @editions[0].size + @editions[1].size + 1 }
+
+fn World.new_words(edit self, count: Int) -> List<ModelWord> {
+  List.filled_by(count, _ => {
+    @serial += 1
+    spelling = if @rng.below(5) < 2 { "{common[@rng.below(common.size)]}" } else { "w{@serial}" }
+    ModelWord { spelling, origin: @contribution() }
+  })
+}
+
+fn World.layout(edit self) -> Layout { Layout.all[max(@rng.below(6) - 2, 0)] }
+
+fn World.write(edit self, edit page: Page) {
+  loop {
+    written = @new_words(4 + @rng.below(12))
+    if not is_distinctive(written) { continue }
+    sentence = Sentence { words: written, layout: @layout() }
+    return page.insert(@rng.below(page.size + 1), sentence)
+  }
+}
+
+// Puts in a sentence of any earlier edition of `article`, if it has at least `least` words.
+fn World.bring(edit self, edit page: Page, article: Int, least: Int) {
+  source = @rng.choice(@editions[article]) else return
+  sentence = @rng.choice(source) else return
+  if sentence.words.size < least or overlaps(sentence.words, words_of(page)) { return }
+  page.insert(@rng.below(page.size + 1), Sentence {
+    ..sentence,
+    layout: @layout(),
+    before: [],
+    is_pasted: true,
+  })
+}
+
+// Inserts, deletes or replaces up to three words.
+fn World.reword(edit self, edit sentence: Sentence) {
+  start = @rng.below(sentence.words.size + 1)
+  end = min(start + @rng.below(4), sentence.words.size)
+  edited = sentence.words[..start] + @new_words(@rng.below(4)) + sentence.words[end..]
+  if not sentence.before.is_empty() and is_recognizable(sentence.before, edited, @contribution()) {
+    sentence.words = edited
+  }
+}
+
+type Change = write | reword | delete | move | split | join | lay_out | restore | copy_over
+
+fn World.change(edit self, article: Int, edit page: Page) {
+  if page.is_empty() { return @write(edit page) }
+  at = @rng.below(page.size)
+  change = if @rng.below(3) == 0 { :reword } else { Change.all[@rng.below(Change.all.size)] }
+  match change {
+    :write => @write(edit page)
+    :reword => @reword(edit page[at])
+    :delete => _ = page.remove(at)
+    :move => {
+      end = min(at + 1 + @rng.below(3), page.size)
+      (moved, rest) = (copy page[at..end], page[..at] + page[end..])
+      to = @rng.below(rest.size + 1)
+      page = rest[..to] + moved + rest[to..]
+    }
+    :split => if page[at].is_untouched() {
+      cut = @rng.below(page[at].words.size)
+      (head, tail) = (copy page[at].words[..cut], copy page[at].words[cut..])
+      if is_distinctive(head) and is_distinctive(tail) {
+        page[at] = Sentence { words: tail, layout: page[at].layout }
+        page.insert(at, Sentence { words: head, layout: @layout() })
+      }
+    }
+    :join => if at > 0 and page[at - 1].is_untouched() and page[at].is_untouched() {
+      tail = page.remove(at)
+      page[at - 1] = Sentence { words: page[at - 1].words + tail.words, layout: tail.layout }
+    }
+    :lay_out => page[at].layout = @layout()
+    :restore => @bring(edit page, article, least: 3)
+    :copy_over => @bring(edit page, 1 - article, least: 6)
+  }
+}
+
+data Miscredited { expected: Text, found: Text, before: Text, after: Text }
+
+fn World.publish(edit self, edit tx: Tx, article: Int, take page: Page) {
+  (id, title, base) = (tx.new_id(), titles[article], @editions[article].size)
+  text = spelled(page)
+  @state.drafts.insert(id, Draft {
+    author_id: "ann",
+    author: "ann",
+    title,
+    base,
+    text,
+    note: "",
+    submitted_at: tx.now,
+  })
+
+  _ = publishing.publish(edit @state, tx, id)
+  traced = Credited.of(@state.unredacted(title, base + 1))
+  found = List.filled_by(traced.words.size, at => {
+    ModelWord { spelling: traced.words[at].key, origin: traced.origins[at] }
+  })
+
+  expect found.map(word => word.spelling) == words_of(page).map(word => word.spelling)
+  @settle_doubts(article, edit page, found)
+  if found != words_of(page) {
+    fail Miscredited {
+      expected: shown(words_of(page)),
+      found: shown(found),
+      before: spelled(@editions[article].last() else []),
+      after: text,
+    }
+  }
+
+  for edit sentence in page {
+    (sentence.before, sentence.is_pasted) = (copy sentence.words, false)
+  }
+
+  @editions[article].push(page)
+}
+
+fn shown(sentence: [ModelWord]) -> Text {
+  sentence.map(word => "{word.spelling}:{word.origin}").join(" ")
+}
+
+// Takes the origin that was found for a common word, wherever the texts allow that one as well.
+fn World.settle_doubts(self, article: Int, edit page: Page, found: [ModelWord]) {
+  // These are the words that were deleted from sentences, and those of the sentences that are gone.
+  trimmed = page.flat_map(sentence => sentence.before.filter(word => {
+    count_of(sentence.words, word) < count_of(sentence.before, word)
+  }))
+
+  previous = @editions[article].last() else []
+  gone = words_of(previous.filter(old => not page.any(sentence => sentence.before == old.words)))
+
+  var start = 0
+  for edit sentence in page {
+    (before, after) = (copy sentence.before, copy sentence.words)
+    traced = found[start..start + after.size]
+    for i, word in after {
+      other = traced[i]
+      if not word.is_common() or word == other { continue }
+      is_recounted = not before.is_empty() and count_of(after, word) != count_of(before, word)
+      is_added = is_recounted or word.origin == @contribution()
+
+      // An edit added or deleted its twin, or took one like it out of another sentence.
+      is_twin = is_recounted and ((before + after).has(other) or gone.has(other))
+      is_moved = (is_recounted or before.is_empty()) and trimmed.has(other)
+
+      // It was added where it had been before.
+      is_back = is_added
+        and (@is_put_back(article, found, start + i) or @finishes_passage(found, start + i))
+
+      // Its sentence has another version, in which someone else wrote the same word.
+      is_other_version = (before.is_empty() and @was_published(traced))
+        or (sentence.is_pasted and @finishes_passage(traced, i))
+        or (sentence.is_pasted and overlaps(after, gone) and gone.has(other))
+
+      if is_twin or is_moved or is_back or is_other_version {
+        sentence.words[i].origin = other.origin
+      }
+    }
+
+    start += after.size
+  }
+}
+
+fn World.was_published(self, sentence: [ModelWord]) -> Bool {
+  (@editions[0] + @editions[1]).any(page => page.any(earlier => earlier.words == sentence))
+}
+
+// Returns whether the word has stood beside one of these neighbors before, with this origin.
+fn World.is_put_back(self, article: Int, text: [ModelWord], at: Int) -> Bool {
+  for page in @editions[article] {
+    earlier = words_of(page)
+    for place, word in earlier {
+      if word == text[at]
+          and [-1, 1].any(
+            side => earlier.get(place + side)?.spelling == text.get(at + side)?.spelling
+          ) {
+        return true
+      }
+    }
+  }
+
+  false
+}
+
+// Returns whether the word had this origin when six words around it were published before.
+fn World.finishes_passage(self, text: [ModelWord], at: Int) -> Bool {
+  for page in @editions[0] + @editions[1] {
+    earlier = words_of(page)
+    for place, word in earlier {
+      if word != text[at] { continue }
+      for offset in 0..6 {
+        six = spellings(text, at - offset)
+        if six is not none and six == spellings(earlier, place - offset) { return true }
+      }
+    }
+  }
+
+  false
+}
+
+fn spellings(text: [ModelWord], start: Int) -> List<Text>? {
+  if start < 0 or start + 6 > text.size { return none }
+  text[start..start + 6].map(word => word.spelling)
+}
+
+fn words_of(page: Page) -> List<ModelWord> { page.flat_map(sentence => sentence.words) }
+
+fn edited_world(seed: u64, edit tx: Tx) -> World {
+  var world = World { rng: random.new(seed) }
+  for article in 0..2 {
+    var page = Page()
+    for _ in 0..5 { world.write(edit page) }
+    world.publish(edit tx, article, page)
+  }
+
+  for _ in 0..12 {
+    article = world.rng.below(2)
+    var page = copy world.editions[article].last() else []
+    for _ in 0..2 + world.rng.below(7) { world.change(article, edit page) }
+    world.publish(edit tx, article, page)
+  }
+
+  world
+}
+
+test "every word has its true origin after several changes at once" (seed: u64) {
+  var tx = saved_state.fake_tx("ann", Moment.epoch(), role: 2)
+  _ = edited_world(seed, edit tx)
+}
