@@ -75,9 +75,14 @@ pub fn Edit.match_words(edit self, is_accounted_for: fn(Size) -> Bool) {
 
   // The surest matches come first.
   @match_phrases(everywhere, :whole_sentences, is_accounted_for)
+  var in_own_sentences = List<Pair>()
   for least_rare in [3, 2, 1] {
-    @match_edited_sentences(everywhere, least_rare, is_accounted_for)
+    found = @find_edited_sentences(everywhere, least_rare, is_accounted_for)
+    for pair in found { @keep(pair) }
+    in_own_sentences.extend(found)
   }
+
+  @keep_and_extend(in_own_sentences, is_accounted_for)
 
   for index, hunk in hunks {
     (old_left, new_left) = @words_left(hunk, is_accounted_for)
@@ -116,12 +121,12 @@ fn Edit.only_adds_or_deletes(self, hunk: Hunk, is_accounted_for: fn(Size) -> Boo
 // Compares a new sentence by itself with the one old sentence that has its rare words, wherever
 // that stood. Comparing several at once would miss those that changed places, and could match a
 // sentence's "the" with its neighbor's.
-fn Edit.match_edited_sentences(
-  edit self,
+fn Edit.find_edited_sentences(
+  self,
   hunk: Hunk,
   least_rare: Int,
   is_accounted_for: fn(Size) -> Bool,
-) {
+) -> List<Pair> {
   var shared = Map<(Span, Span), Int>()
   for pair in @rare_words(hunk, is_accounted_for) { shared.increment(sentences_of(pair, hunk)) }
   alike = shared.filter_map((link, count) => if count >= least_rare { link } else { none })
@@ -136,7 +141,7 @@ fn Edit.match_edited_sentences(
     if 2 * pairs.size >= max(from.size(), to.size()) { found.extend(pairs) }
   }
 
-  @keep_and_extend(found, is_accounted_for)
+  found
 }
 
 // A phrase that's a whole sentence of either text was joined to another, or split from one.

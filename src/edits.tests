@@ -45,6 +45,10 @@ test "phrases can change places" {
 
 test "an edited sentence keeps its first word, though the one before now ends with it" {
   expect kept("Cats come. In May owls nest.", "Cats come in. In May owls fly.") == "0 1 + 2 3 4 +"
+  expect kept(
+    "Big old cats come home. In May owls nest.",
+    "Big cats come home in spring. In May owls fly.",
+  ) == "0 2 3 4 + + 5 6 7 +"
 }
 
 test "a sentence after an edited one doesn't keep the first word of the one that it replaces" {

@@ -4,11 +4,14 @@
 // The model only makes changes that README.md says are recognized. It knows each word's origin,
 // unless that can't be told from the texts, as when one of two "the"s is deleted. Then it accepts
 // any origin that the word has had in that sentence, and holds later editions to that answer.
+import error
 import random { Rng }
 import server/saved_state { Tx }
-import ./credits { Credited }
 import ./publishing
-import ./state { Draft, State }
+import ./state { Draft, Flag, State }
+import ./suppression
+import ./views
+import ./words
 
 const common = ["the", "of", "and", "in"]
 const titles = ["a", "b"]
@@ -103,10 +106,12 @@ fn World.write(edit self, edit page: Page) {
 }
 
 // Puts in a sentence of any earlier edition of `article`, if it has at least `least` words.
+// It isn't put beside another version of itself, since either could then be the edited one.
 fn World.bring(edit self, edit page: Page, article: Int, least: Int) {
   source = @rng.choice(@editions[article]) else return
   sentence = @rng.choice(source) else return
-  if sentence.words.size < least or overlaps(sentence.words, words_of(page)) { return }
+  is_there = page.any(other => overlaps(sentence.words, other.words + other.before))
+  if sentence.words.size < least or is_there { return }
   page.insert(@rng.below(page.size + 1), Sentence {
     ..sentence,
     layout: @layout(),
@@ -161,25 +166,33 @@ fn World.change(edit self, article: Int, edit page: Page) {
 
 data Miscredited { expected: Text, found: Text, before: Text, after: Text }
 
-fn World.publish(edit self, edit tx: Tx, article: Int, take page: Page) {
-  (id, title, base) = (tx.new_id(), titles[article], @editions[article].size)
-  text = spelled(page)
+fn World.submit_and_publish(edit self, edit tx: Tx, title: Str, text: Str) {
+  id = tx.new_id()
   @state.drafts.insert(id, Draft {
     author_id: "ann",
     author: "ann",
     title,
-    base,
+    base: @state.latest(title),
     text,
     note: "",
     submitted_at: tx.now,
   })
 
   _ = publishing.publish(edit @state, tx, id)
-  traced = Credited.of(@state.unredacted(title, base + 1))
-  found = List.filled_by(traced.words.size, at => {
-    ModelWord { spelling: traced.words[at].key, origin: traced.origins[at] }
-  })
+}
 
+// Returns the words that a reader is shown, with the origins that they're told.
+fn World.as_read(self, title: Str, edition: Int) -> List<ModelWord> {
+  views.of_passages(@state.redacted(title, edition), _ => "ann").flat_map(view => {
+    origin = view.contribution else return List<ModelWord>()
+    words.split(view.text).map(word => ModelWord { spelling: word.key, origin })
+  })
+}
+
+fn World.publish(edit self, edit tx: Tx, article: Int, take page: Page) {
+  text = spelled(page)
+  @submit_and_publish(edit tx, titles[article], text)
+  found = @as_read(titles[article], @editions[article].size + 1)
   expect found.map(word => word.spelling) == words_of(page).map(word => word.spelling)
   @settle_doubts(article, edit page, found)
   if found != words_of(page) {
@@ -204,13 +217,13 @@ fn shown(sentence: [ModelWord]) -> Text {
 
 // Takes the origin that was found for a common word, wherever the texts allow that one as well.
 fn World.settle_doubts(self, article: Int, edit page: Page, found: [ModelWord]) {
-  // These are the words that were deleted from sentences, and those of the sentences that are gone.
+  // These are the words that were deleted from sentences, and those of the sentences that changed.
   trimmed = page.flat_map(sentence => sentence.before.filter(word => {
     count_of(sentence.words, word) < count_of(sentence.before, word)
   }))
 
   previous = @editions[article].last() else []
-  gone = words_of(previous.filter(old => not page.any(sentence => sentence.before == old.words)))
+  gone = words_of(previous.filter(old => not page.any(sentence => sentence.words == old.words)))
 
   var start = 0
   for edit sentence in page {
@@ -309,4 +322,57 @@ fn edited_world(seed: u64, edit tx: Tx) -> World {
 test "every word has its true origin after several changes at once" (seed: u64) {
   var tx = saved_state.fake_tx("ann", Moment.epoch(), role: 2)
   _ = edited_world(seed, edit tx)
+}
+
+fn World.flag_any(edit self, edit tx: Tx) -> Int {
+  id = 1 + @rng.below(@contribution() - 1)
+  suppression.flag(edit @state, edit tx, id, Flag {
+    administrator: "ann",
+    reason: "",
+    flagged_at: tx.now,
+  })
+
+  id
+}
+
+test "flags hide and remove just their own words, and the article can be edited after" (seed: u64) {
+  var tx = saved_state.fake_tx("ann", Moment.epoch(), role: 2)
+  var world = edited_world(seed, edit tx)
+  flagged = [world.flag_any(edit tx), world.flag_any(edit tx)]
+  for article, title in titles {
+    var others = List<ModelWord>()
+    for index, page in world.editions[article] {
+      others = words_of(page).filter(word => not flagged.has(word.origin))
+      expect world.as_read(title, index + 1) == others
+    }
+
+    removal = world.state.removal_draft(title)
+    expect (removal is none) == (others == words_of(world.editions[article].last() else []))
+    if removal is some(id) { _ = publishing.publish(edit world.state, tx, id) }
+
+    latest = world.state.latest(title)
+    expect world.as_read(title, latest) == others
+    text = views.whole_text(world.state.redacted(title, latest))
+    expect not text.contains("[…]")
+
+    world.submit_and_publish(edit tx, title, "{text}\nAfterword")
+    expect world.as_read(title, latest + 1)[..others.size] == others
+  }
+}
+
+test "a suppressed sentence doesn't come back by way of a padded copy" (seed: u64) {
+  var tx = saved_state.fake_tx("ann", Moment.epoch(), role: 2)
+  var world = edited_world(seed, edit tx)
+  flagged = world.flag_any(edit tx)
+  for index, sentence in (world.editions[0] + world.editions[1]).flat_map(page => page) {
+    is_theirs = sentence.words.any(word => word.origin == flagged and not word.is_common())
+    if sentence.words.size < 6 or not is_theirs { continue }
+
+    (title, plain) = ("copy {index}", sentence.words.map(word => word.spelling))
+    world.submit_and_publish(edit tx, title, plain.join(" zz{index} "))
+    expect world.submit_and_publish(edit tx, title, "Look {plain.join(" ")}") fails error.Error {
+      status: 409,
+      ..,
+    }
+  }
 }
