@@ -77,6 +77,7 @@ pub fn publish(edit state: State, tx: Tx, id: Str) -> Contribution {
     published_at: tx.now,
   }
 
+  origins = Set.of(passages.map(passage => passage.origin)).keys()
   state.contributions.insert(contribution_id, contribution)
   state.add_edition(article, contribution.edition, Edition {
     draft: id,
@@ -88,7 +89,6 @@ pub fn publish(edit state: State, tx: Tx, id: Str) -> Contribution {
   // The new edition has no suppressed words, whichever draft it came from.
   suppression.drop_removal_draft(edit state, article)
   title = state.articles.get(article)?.title else draft.title
-  origins = Set.of(text.origins).keys()
   state.articles.put(article, Article { title, latest: contribution.edition, origins })
 
   // From here on, the edition is the only copy of the text.

@@ -173,6 +173,14 @@ pub fn State.add_edition(edit self, article: Str, number: Int, take edition: Edi
   @editions.insert((article, number), edition)
 }
 
+fn are_origins_of(origins: [ContributionId], passages: [Passage]) -> Bool {
+  claim result
+    == (passages.all(passage => origins.has(passage.origin))
+      and origins.all(origin => passages.any(passage => passage.origin == origin)))
+
+  Set.of(origins) == Set.of(passages.map(passage => passage.origin))
+}
+
 pub State is saved_state.Stored {
   keeps_members = true
 
@@ -182,6 +190,10 @@ pub State is saved_state.Stored {
 
     is_history_fixed = editions.all_old_rows(before.editions, _ => false)
       and contributions.all_old_rows(before.contributions, _ => false)
+      and articles.all_changes(before.articles, (key, _, article) => {
+        article is some(new) and new.latest >= before.latest(key)
+      })
+
     kept_is_history_fixed = tx.keeps_rule("history is never rewritten", is_history_fixed)
     proved require kept_is_history_fixed
 
@@ -204,6 +216,20 @@ pub State is saved_state.Stored {
     kept_follows_latest =
       tx.keeps_rule("an edition comes from an open draft of the one before it", follows_latest)
     proved require kept_follows_latest
+
+    // A flag finds articles by these lists. The editions that they describe never change.
+    lists_origins = articles.all_changes(before.articles, (key, old_row, new_row) => {
+      new_row is some(article)
+        and ((old_row is some(was)
+            and was.latest == article.latest
+            and was.origins == article.origins)
+          or (editions.get((key, article.latest)) is some(edition)
+            and are_origins_of(article.origins, edition.passages)))
+    })
+
+    kept_lists_origins =
+      tx.keeps_rule("an article lists the origins of its latest edition", lists_origins)
+    proved require kept_lists_origins
 
     is_faithful = editions.all_changes(before.editions, (_, _, edition) => {
       edition is some(new)

@@ -52,20 +52,38 @@ test "history is never rewritten" {
   expect broken_rule(:administrator, state => state.editions.remove(("cats", 1))) == rule
   expect broken_rule(:administrator, state => state.contributions.remove(1)) == rule
   expect broken_rule(:administrator, state => publish(edit state, "fresh", 1)) == rule
+  expect broken_rule(:administrator, state => state.articles.remove("cats")) == rule
+  expect rule == broken_rule(:administrator, state => {
+    _ = state.articles.update("cats", article => { article.latest = 0 })
+  })
 }
 
 test "only a reviewer publishes" {
   expect broken_rule(:reviewer, state => publish(edit state, "fresh", 2)) == ""
   expect broken_rule(:contributor, state => publish(edit state, "fresh", 2))
     == "only a reviewer publishes"
-  expect broken_rule(:contributor, state => state.articles.remove("cats"))
-    == "only a reviewer publishes"
+  expect "only a reviewer publishes" == broken_rule(:contributor, state => {
+    _ = state.articles.update("cats", article => { article.title = "Dogs" })
+  })
 }
 
 test "an edition comes from an open draft of the one before it" {
   (draft, number) = each(("stale", 2), ("closed", 2), ("missing", 2), ("fresh", 3))
   expect broken_rule(:reviewer, state => publish(edit state, draft, number))
     == "an edition comes from an open draft of the one before it"
+}
+
+test "an article lists the origins of its latest edition" {
+  rule = "an article lists the origins of its latest edition"
+  wrong: List<Int> = each([], [2], [1, 2])
+  expect rule == broken_rule(:reviewer, state => {
+    if each(true, false) { publish(edit state, "fresh", 2) }
+    _ = state.articles.update("cats", article => { article.origins = wrong })
+  })
+
+  expect rule == broken_rule(:reviewer, state => {
+    _ = state.articles.update("cats", article => { article.latest = 2 })
+  })
 }
 
 test "an edition has its draft's text and author" {
