@@ -57,6 +57,10 @@ pub fn publish(edit state: State, tx: Tx, id: Str) -> Contribution {
   access.check_role(tx, :reviewer)
   draft = open_draft(state, id)
   article = titles.key(draft.title)
+  if draft.kind is :removal and state.removal_draft(article) != some(id) {
+    panic("an open removal draft is the one that its article names")
+  }
+
   text = proposed_text(state, draft)
   passages = text.passages()
   if passages.any(passage => state.flags.has(passage.origin)) {

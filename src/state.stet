@@ -1,4 +1,6 @@
 // The stored data, and the rules that every change to it has to follow.
+part validity
+
 import server/saved_state { Tx }
 import server/store
 import ./credits { ContributionId, Passage }
@@ -95,6 +97,10 @@ pub data ArticleIndexes { origin: store.Index<ContributionId> }
 
 pub ArticleIndexes is store.Indexes<Text, Article> {
   fn add_keys(edit self, _key: Text, article: Article) {
+    claim every id: Int {
+      @origin.has(id) == ((old @origin).has(id) or article.origins.has(id))
+    }
+
     for origin in article.origins { @origin.add(origin) }
   }
 }
@@ -171,6 +177,16 @@ pub fn State.edition_with(self, article: Str, fingerprint: Fingerprint) -> Int? 
 
 pub fn State.add_edition(edit self, article: Str, number: Int, take edition: Edition) {
   @editions.insert((article, number), edition)
+}
+
+fn State.has_open_removal(self, article: Article) -> Bool {
+  article.removal_draft is some(id)
+    and @drafts.get(id) is some(draft)
+    and draft.is_open_removal_of(article)
+}
+
+fn Draft.is_open_removal_of(self, article: Article) -> Bool {
+  @kind is :removal and @status is :open and @title == article.title and @base == article.latest
 }
 
 fn are_origins_of(origins: [ContributionId], passages: [Passage]) -> Bool {
@@ -261,13 +277,36 @@ pub State is saved_state.Stored {
       tx.keeps_rule("only an administrator flags, and only what was published", may_flag)
     proved require kept_may_flag
 
-    has_removals = flags.all_changes(before.flags, (id, _, flag) => {
-      flag is none or articles.all_with_key(it => it.origin, id).values().all(article => {
-        article.removal_draft is some(draft) and drafts.get(draft)?.status == some(:open)
-      })
+    // A new flag, a change to the article or a change to its removal draft could each break this.
+    covers_flags = flags.all_changes(before.flags, (id, _, flag) => {
+      flag is none
+        or articles
+          .all_with_key(it => it.origin, id)
+          .values()
+          .all(article => after.has_open_removal(article))
     })
 
+    covers_articles = articles.all_changes(before.articles, (_, _, row) => {
+      row is some(article)
+        and (after.has_open_removal(article)
+          or not article.origins.any(origin => flags.has(origin)))
+    })
+
+    keeps_removals = drafts.all_changes(before.drafts, (id, old_draft, _) => {
+      if old_draft is some(draft) {
+        after.removal_draft(titles.key(draft.title)) != some(id)
+      } else {
+        true
+      }
+    })
+
+    has_removals = covers_flags and covers_articles and keeps_removals
     tx.guard_rule("a flag leaves a removal draft wherever its words survive", has_removals)
+
+    // The same is proved of all the articles at once, in validity.stet.
+    if not tx.skips_proof {
+      proved require if before.is_valid() { after.is_valid() }
+    }
 
     true_author =
       drafts.all_new_values(before.drafts, draft => draft.author_id, id => id == tx.user_id)

@@ -32,15 +32,22 @@ fn publish(edit state: State, draft: Str, number: Size, text: Str = "Purr.", ori
   state.articles.put("cats", Article { title: "Cats", latest: number, origins: [origin] })
 }
 
-// Returns the first rule that Bo breaks by this edit, or "". The article starts with one edition.
-fn broken_rule(role: Role, make_edit: fn(edit State)) -> Text {
+fn with_one_edition() -> State {
   var before = State {}
   publish(edit before, "closed", 1)
   before.drafts.put("closed", Draft { ..draft_by("ann", 1), status: :published(1) })
   before.drafts.put("stale", draft_by("ann", 0))
   before.drafts.put("fresh", draft_by("ann", 1))
   before.drafts.put("cy's", draft_by("cy", 1))
+  before
+}
 
+// Returns the first rule that Bo breaks by this edit, or "". The article starts with one edition.
+fn broken_rule(role: Role, make_edit: fn(edit State)) -> Text {
+  broken_from(with_one_edition(), role, make_edit)
+}
+
+fn broken_from(before: State, role: Role, make_edit: fn(edit State)) -> Text {
   var after = copy before, tx = saved_state.fake_tx("bo", Moment.epoch(), role.rank)
   make_edit(edit after)
   saved_state.run_rules(before, after, edit tx)
@@ -114,15 +121,42 @@ test "only an administrator flags, and only what was published" {
   expect broken_rule(:administrator, state => state.flags.put(2, flag)) == rule
 }
 
-test "a flag leaves a removal draft wherever its words survive" {
-  (draft, rule) =
-    each(("fresh", ""), ("closed", "a flag leaves a removal draft wherever its words survive"))
-  expect rule == broken_rule(:administrator, state => {
-    state.flags.put(1, flag)
-    _ = state.articles.update("cats", article => { article.removal_draft = draft })
-  })
+const removal_rule = "a flag leaves a removal draft wherever its words survive"
 
-  expect broken_rule(:administrator, state => state.flags.put(1, flag)) != ""
+fn removal_by(author: Str) -> Draft { Draft { ..draft_by(author, 1), kind: :removal } }
+
+fn flag_with(edit state: State, take removal: Draft) {
+  state.flags.put(1, flag)
+  state.drafts.put("removal", removal)
+  _ = state.articles.update("cats", article => { article.removal_draft = "removal" })
+}
+
+test "a flag leaves a removal draft wherever its words survive" {
+  expect broken_rule(:administrator, state => flag_with(edit state, removal_by("bo"))) == ""
+  expect broken_rule(:administrator, state => state.flags.put(1, flag)) == removal_rule
+
+  wrong = each(
+    Draft { ..removal_by("bo"), status: :published(1) },
+    Draft { ..removal_by("bo"), kind: :revision },
+    Draft { ..removal_by("bo"), base: 0 },
+    Draft { ..removal_by("bo"), title: "Dogs" },
+  )
+
+  expect broken_rule(:administrator, state => flag_with(edit state, wrong)) == removal_rule
+}
+
+test "a removal draft lasts as long as its flag" {
+  var before = with_one_edition()
+  flag_with(edit before, removal_by("ann"))
+  expect removal_rule == broken_from(
+    before,
+    :administrator,
+    state => each(
+      state.drafts.remove("removal"),
+      state.drafts.put("removal", Draft { ..removal_by("ann"), status: :obsolete }),
+      state.articles.put("cats", Article { title: "Cats", latest: 1, origins: [1] }),
+    ),
+  )
 }
 
 test "a draft belongs to the member who submitted it" {

@@ -7,29 +7,53 @@ import ./credits { ContributionId }
 import ./state { Article, Draft, Flag, State }
 
 pub fn flag(edit state: State, edit tx: Tx, id: ContributionId, raised: Flag) {
+  claim if succeeds and (old state).is_valid() { state.is_valid() }
+
+  spec was_valid = state.is_valid()
   access.check_role(tx, :administrator)
   if not state.contributions.has(id) { fail error.not_found() }
   tx.allow_when_full()
   state.flags.put(id, raised)
-  for (key, article) in state.articles.all_with_key(it => it.origin, id).to_list() {
-    if article.removal_draft is none {
-      prepare_removal_draft(edit state, edit tx, raised, key, article)
+  keys = state.articles.all_with_key(it => it.origin, id).keys()
+  for done, key in keys {
+    invariant if was_valid { state.is_consistent() }
+    invariant if was_valid {
+      every other: Text {
+        state.is_covered(state.articles.row(other)) or keys[done..].has(other)
+      }
     }
+
+    prepare_removal_draft(edit state, edit tx, raised, key)
   }
 }
 
 pub fn lift_flag(edit state: State, tx: Tx, id: ContributionId) {
+  claim if succeeds and (old state).is_valid() { state.is_valid() }
+
+  spec was_valid = state.is_valid()
   access.check_role(tx, :administrator)
   if not state.flags.has(id) { fail error.not_found() }
   state.flags.remove(id)
-  for (key, article) in state.articles.all_with_key(it => it.origin, id).to_list() {
+  for key in state.articles.all_with_key(it => it.origin, id).keys() {
+    invariant if was_valid { state.is_valid() }
+
+    article = state.articles.get(key) else panic("the index lists only stored articles")
     if not article.origins.any(origin => state.flags.has(origin)) {
       drop_removal_draft(edit state, key)
     }
   }
 }
 
-fn prepare_removal_draft(edit state: State, edit tx: Tx, raised: Flag, key: Str, article: Article) {
+fn prepare_removal_draft(edit state: State, edit tx: Tx, raised: Flag, key: Str) {
+  claim if (old state).is_consistent() { state.is_consistent() }
+  claim every other: Text {
+    if other == key or (old state).is_covered((old state).articles.row(other)) {
+      state.is_covered(state.articles.row(other))
+    }
+  }
+
+  article = state.articles.get(key) else panic("the index lists only stored articles")
+  if article.removal_draft is not none { return }
   id = tx.new_id()
   state.drafts.insert(id, Draft {
     author_id: tx.user_id,
@@ -46,6 +70,8 @@ fn prepare_removal_draft(edit state: State, edit tx: Tx, raised: Flag, key: Str,
 }
 
 pub fn drop_removal_draft(edit state: State, key: Str) {
+  claim if (old state).is_consistent() { state.is_consistent() }
+
   id = state.removal_draft(key) else return
   _ = state.drafts.update(id, draft => { draft.status = :obsolete })
   _ = state.articles.update(key, article => { article.removal_draft = none })

@@ -1,0 +1,55 @@
+// Proves that a flag misses no article. `State.rules` requires every change to keep `is_valid`
+// true.
+part of state
+
+pub spec fn State.is_valid(self) -> Bool {
+  @is_consistent() and every key: Text { @is_covered(@articles.row(key)) }
+}
+
+// Each article lists the origins of its latest edition. Any removal draft that it names is open,
+// and is its own.
+pub spec fn State.is_consistent(self) -> Bool {
+  every key: Text {
+    if @articles.row(key) is some(article) {
+      @editions.row((key, article.latest)) is some(edition)
+        and (every passage in edition.passages { article.origins.has(passage.origin) })
+        and if article.removal_draft is some(id) {
+          @drafts.row(id) is some(draft)
+            and draft.is_open_removal_of(article)
+            and every other: Text {
+              if @articles.row(other) is some(rival) and rival.removal_draft == some(id) {
+                other == key
+              }
+            }
+        }
+    }
+  }
+}
+
+// The article names a removal draft, or none of the origins that it lists is suppressed.
+pub spec fn State.is_covered(self, row: Article?) -> Bool {
+  if row is some(article) and article.removal_draft is none {
+    every origin in article.origins { @flags.row(origin) is none }
+  }
+}
+
+pub proof fn new_state_is_valid() { claim State {}.is_valid() }
+
+// No suppressed word stays in an article's latest edition without an open draft to remove it.
+pub proof fn flags_miss_no_article(state: State, key: Text) {
+  require state.is_valid()
+
+  claim if state.articles.row(key) is some(article) {
+    state.editions.row((key, article.latest)) is some(edition)
+      and every passage in edition.passages {
+        if state.flags.row(passage.origin) is not none {
+          article.removal_draft is some(id)
+            and state.drafts.row(id) is some(draft)
+            and draft.kind is :removal
+            and draft.status is :open
+            and draft.base == article.latest
+            and draft.title == article.title
+        }
+      }
+  }
+}
