@@ -7,3 +7,5 @@ limits src/main.stet
   // `including` lets an operator link a subfolder to another disk, which they name in MORE_DATA.
   may edit ($DATA or data) including $MORE_DATA
   nobody may use saved_state.Tx.skip_proof
+  // Other modules only see an edition once it's redacted.
+  only src/state, src/publishing, src/flags may use src/state.State.unredacted

@@ -4,11 +4,12 @@
 // - A word has no origin, or two. `credits.Passage` can't hold one, and `State.rules` checks that
 //   each origin is a contribution.
 // - Moved, copied or restored words change hands. tracing.stet decides that, and publishing.tests
-//   compares it with a model.
-// - A suppressed word is shown. `State.redacted` has the claims, and readers' routes have no other
-//   way to an edition's text.
-// - A suppressed word is published again, or is left in an article with no removal draft.
-//   `State.rules` refuses both.
+//   and prose.tests compare it with models.
+// - A suppressed word is shown. `State.redacted` has the claims, readers' routes have no other way
+//   to an edition's text, and secrecy.stet proves that their replies don't depend on such a word.
+// - A suppressed word is published again. `State.rules` refuses that, and reassembly.stet finds a
+//   passage that was put together from other words.
+// - A suppressed word is left in an article with no removal draft. validity.stet rules that out.
 // - Someone publishes or flags without the role, rewrites history or overwrites a newer edition.
 //   `State.rules` refuses those too.
 
@@ -26,6 +27,7 @@ import ./articles
 import ./drafts
 import ./flags
 import ./review
+import ./secrecy
 import ./state { database }
 
 fn add_routes(edit router: http.Router<Text>) {

@@ -16,4 +16,4 @@ pub fn redact(passages: [Passage], is_suppressed: fn(ContributionId) -> Bool) ->
   })
 }
 
-fn space_after(text: Str) -> Str { text[text.trim_end().size..] }
+pub fn space_after(text: Str) -> Str { text[text.trim_end().size..] }

@@ -153,6 +153,27 @@ pub fn State.redacted(self, article: Str, number: Int) -> List<Shown> {
   @redact(@unredacted(article, number))
 }
 
+// The two may have any drafts and any memory, and any text in place of each suppressed passage, if
+// it has the same space after it.
+pub spec fn State.differs_only_in_secrets(self, other: State) -> Bool {
+  identical(@articles, other.articles)
+    and identical(@contributions, other.contributions)
+    and identical(@flags, other.flags)
+    and every key: (Text, Int) {
+      if @editions.row(key) is some(ours) and other.editions.row(key) is some(theirs) {
+        ours.passages.size == theirs.passages.size and every at, passage in ours.passages {
+          twin = theirs.passages[at]
+          if @flags.has(passage.origin) {
+            @flags.has(twin.origin)
+              and redaction.space_after(passage.text) == redaction.space_after(twin.text)
+          } else {
+            passage == twin
+          }
+        }
+      }
+    }
+}
+
 pub fn State.without_suppressed(self, article: Str, number: Int) -> List<Passage> {
   claim every passage in result { not @flags.has(passage.origin) }
 

@@ -55,11 +55,11 @@ pub data Author { name: Text, words: Int }
 pub Author is Json
 
 // Those with the most words come first, and ties go by name.
-pub fn authors(shown: [Shown], author_of: fn(ContributionId) -> Text) -> List<Author> {
+pub fn authors(passages: [PassageView]) -> List<Author> {
   var counts = Map<Text, Int>()
-  for part in shown {
-    :visible(passage) = part else continue
-    counts.get_or_insert(author_of(passage.origin), 0) += words.split(passage.text).size
+  for passage in passages {
+    name = passage.author else continue
+    counts.get_or_insert(name, 0) += words.split(passage.text).size
   }
 
   var listed = counts.map((name, count) => Author { name, words: count })

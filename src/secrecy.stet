@@ -1,0 +1,62 @@
+// Proves that no reply to a reader depends on a suppressed word. Nothing calls this code.
+import error
+import ./paging { Wanted }
+import ./replies
+import ./state { State }
+
+// A refusal is compared too, since it could give a word away as well.
+type Outcome<T> = replied(T) | refused(error.Error)
+
+fn outcome<T>(reply: fn() -> T fails error.Error) -> Outcome<T> {
+  :replied(reply() catch refusal { return :refused(refusal) })
+}
+
+pub fn same_edition(a: State, b: State, title: Str, number: Int?) -> ProofOnly<Bool> fails nothing {
+  claim if a.differs_only_in_secrets(b) { result }
+
+  (first, second) = (
+    outcome(() => replies.edition(a, title, number)),
+    outcome(() => replies.edition(b, title, number)),
+  )
+  proof_only(identical(first, second))
+}
+
+pub fn same_authors(a: State, b: State, title: Str, number: Int?) -> ProofOnly<Bool> fails nothing {
+  claim if a.differs_only_in_secrets(b) { result }
+
+  (first, second) = (
+    outcome(() => replies.author_list(a, title, number)),
+    outcome(() => replies.author_list(b, title, number)),
+  )
+  proof_only(identical(first, second))
+}
+
+pub fn same_comparison(a: State, b: State, title: Str, from: Int, to: Int?) -> ProofOnly<Bool>
+    fails nothing {
+  claim if a.differs_only_in_secrets(b) { result }
+
+  (first, second) = (
+    outcome(() => replies.comparison(a, title, from, to)),
+    outcome(() => replies.comparison(b, title, from, to)),
+  )
+  proof_only(identical(first, second))
+}
+
+pub fn same_history(a: State, b: State, title: Str, wanted: Wanted) -> ProofOnly<Bool>
+    fails nothing {
+  claim if a.differs_only_in_secrets(b) { result }
+
+  (first, second) = (
+    outcome(() => replies.history(a, title, wanted)),
+    outcome(() => replies.history(b, title, wanted)),
+  )
+  proof_only(identical(first, second))
+}
+
+pub fn same_article_list(a: State, b: State, wanted: Wanted) -> ProofOnly<Bool> fails nothing {
+  claim if a.differs_only_in_secrets(b) { result }
+
+  (first, second) =
+    (outcome(() => replies.article_list(a, wanted)), outcome(() => replies.article_list(b, wanted)))
+  proof_only(identical(first, second))
+}
