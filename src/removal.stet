@@ -8,18 +8,55 @@ pub fn without(passages: [Passage], is_suppressed: fn(ContributionId) -> Bool) -
   claim result.map(passage => passage.origin)
     == passages.map(passage => passage.origin).filter(origin => not is_suppressed(origin))
 
+  claim every at, passage in passages.filter(passage => not is_suppressed(passage.origin)) {
+    is_intact(passage.text, result[at].text)
+  }
+
   var kept = List<Passage>(), removed = ""
-  for passage in passages {
+  spec var others: List<Passage> = []
+  for done, passage in passages {
+    invariant others == passages[..done].filter(passage => not is_suppressed(passage.origin))
+    invariant kept.size == others.size
+    invariant every at in 0..kept.size {
+      kept[at].origin == others[at].origin and is_intact(others[at].text, kept[at].text)
+    }
+
+    invariant kept.is_empty() or kept[kept.size - 1].text == others[kept.size - 1].text
+
     if is_suppressed(passage.origin) {
       removed.add(passage.text)
     } else {
       mend_seam(edit kept, replace(edit removed, ""), passage.text)
       kept.push(passage)
+      spec others = others + [passage]
     }
   }
 
   mend_seam(edit kept, removed, "")
   kept
+}
+
+// All of `before` is still there, up to the space at its end, and only stops and space follow it.
+pub spec fn is_intact(before: [u8], after: [u8]) -> Bool {
+  before == after or any size in 0..=min(before.size, after.size) {
+    after[..size] == before[..size]
+      and is_all_space(before[size..])
+      and is_stops_and_space(after[size..])
+  }
+}
+
+spec fn is_space(code: Int) -> Bool {
+  code is 9..=13 | 0x20 | 0x85 | 0xa0 | 0x1680 | 0x2000..=0x200a | 0x2028 | 0x2029 | 0x202f | 0x205f
+    | 0x3000
+}
+
+spec fn is_all_space(text: [u8]) -> Bool {
+  is_utf8(text) and every code in utf8_chars(text) { is_space(code) }
+}
+
+spec fn is_stops_and_space(text: [u8]) -> Bool {
+  is_utf8(text)
+    and every code in utf8_chars(text) { is_space(code) or code is 0x2e | 0x21 | 0x3f | 0x3002 }
 }
 
 fn mend_seam(edit kept: List<Passage>, removed: Str, next: Str) {
@@ -29,26 +66,37 @@ fn mend_seam(edit kept: List<Passage>, removed: Str, next: Str) {
 
 // Returns what `before` becomes once `removed` no longer stands between it and `next`.
 fn close_gap(before: Str, removed: Str, next: Str) -> Text {
-  (body, space) = unicode.split_suffix_where(before, c => c.is_space())
+  claim is_intact(before, result)
+
+  space = space_after(before)
+  body = before[..before.size - space.size]
   removed_words = words.split(removed)
 
   // If the removed words finished a sentence that `before` began, it still needs their stop.
   closing = removed_words.first_where(word => word.ends_sentence)?.text else removed
-  (_, stop) = unicode.split_suffix_where(closing.trim_end(), c => c is '.' | '!' | '?' | '。')
+  stop = stops_after(closing.trim_end())
   is_unfinished = not space.contains("\n") and ends_in_letter(body)
   ending = if is_unfinished { stop } else { "" }
 
   // So does a paragraph.
-  var gap = space
+  var gap = copy space
   for word in removed_words {
+    invariant is_all_space(gap)
+
     if gap.is_empty() or space_after(word.text).count("\n") > gap.count("\n") {
       gap = space_after(word.text)
     }
   }
 
   if next.is_empty() { gap = space_after(removed) }
+  if gap.is_empty() and would_run_together("{body}{ending}", next) { gap = " " }
+
   closed = "{body}{ending}{gap}"
-  if gap.is_empty() and would_run_together(closed, next) { closed + " " } else { closed }
+  prove is_stops_and_space(ending + gap) by { utf8_chars_join(ending, gap) }
+  prove closed[..body.size] == before[..body.size]
+    and is_all_space(before[body.size..])
+    and is_stops_and_space(closed[body.size..])
+  closed
 }
 
 fn ends_in_letter(text: Str) -> Bool {
@@ -61,4 +109,30 @@ fn would_run_together(before: Str, next: Str) -> Bool {
   words.split("{last}{next}").size != words.split(last).size + words.split(next).size
 }
 
-fn space_after(text: Str) -> Str { unicode.split_suffix_where(text, c => c.is_space()).1 }
+fn space_after(text: Str) -> Text {
+  claim is_all_space(result) and text.ends_with(result)
+
+  trailing(text, c => c.is_space())
+}
+
+fn stops_after(text: Str) -> Text {
+  claim is_stops_and_space(result)
+
+  trailing(text, c => c is '.' | '!' | '?' | '。')
+}
+
+// A proof knows nothing of what `unicode.split_suffix_where` returns.
+fn trailing(text: Str, is_wanted: fn(Char) -> Bool) -> Text {
+  claim text.ends_with(result)
+  claim every c in result.chars { is_wanted(c) }
+
+  var tail = ""
+  for c in text.chars {
+    invariant _rest.size <= text.size and text.ends_with(tail + _rest)
+    invariant every earlier in tail.chars { is_wanted(earlier) }
+
+    if is_wanted(c) { tail.push_char(c) } else { tail.clear() }
+  }
+
+  tail
+}

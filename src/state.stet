@@ -176,6 +176,12 @@ pub spec fn State.differs_only_in_secrets(self, other: State) -> Bool {
 
 pub fn State.without_suppressed(self, article: Str, number: Int) -> List<Passage> {
   claim every passage in result { not @flags.has(passage.origin) }
+  claim if number != 0 and @editions.row((article, number)) is some(edition) {
+    others = edition.passages.filter(passage => not @flags.has(passage.origin))
+    result.size == others.size and every at, passage in others {
+      result[at].origin == passage.origin and removal.is_intact(passage.text, result[at].text)
+    }
+  }
 
   removal.without(@unredacted(article, number), origin => @flags.has(origin))
 }
