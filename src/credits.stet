@@ -8,16 +8,48 @@ pub type ContributionId = Int
 // way to store a word with no origin, or with two.
 pub data Passage { text: Text, origin: ContributionId }
 
-pub fn text_of(passages: [Passage]) -> Text { passages.map(passage => passage.text).join("") }
+pub fn text_of(passages: [Passage]) -> Text {
+  claim result == passages.flat_map(passage => passage.text.bytes)
+
+  passages.map(passage => passage.text).join("")
+}
+
+// Each byte of a text, with its origin. That's the same however the text is divided up.
+pub spec fn signed(passages: [Passage]) -> [(u8, ContributionId)] {
+  passages.flat_map(passage => sign(passage.text.bytes, passage.origin))
+}
+
+spec fn sign(bytes: [u8], origin: ContributionId) -> [(u8, ContributionId)] {
+  bytes.map(byte => (byte, origin))
+}
+
+pub spec fn signed_words(text: [Word], origins: [ContributionId]) -> [(u8, ContributionId)] {
+  decreases text.size
+
+  if text.size == 0 or origins.size == 0 { return [] }
+  (word, origin) = (text[text.size - 1], origins[origins.size - 1])
+  signed_words(text[..text.size - 1], origins[..origins.size - 1]) + sign(word.text.bytes, origin)
+}
 
 // The same text word by word, which is how it's traced.
 pub data Credited { words: List<Word>, origins: List<ContributionId> }
   where words.size == origins.size
 
 pub fn Credited.of(passages: [Passage]) -> Credited {
+  claim signed_words(result.words, result.origins) == signed(passages)
+
   var all_words = List<Word>(), origins = List<ContributionId>()
-  for passage in passages {
-    for word in take words.split(passage.text) {
+  for done, passage in passages {
+    invariant all_words.size == origins.size
+    invariant signed_words(all_words, origins) == signed(passages[..done])
+
+    split = words.split(passage.text)
+    spec all_split = split
+    for at, word in take split {
+      invariant all_words.size == origins.size
+      invariant signed_words(all_words, origins)
+        == signed(passages[..done]) + sign(words.bytes_of(all_split[..at]), passage.origin)
+
       all_words.push(word)
       origins.push(passage.origin)
     }
@@ -27,8 +59,16 @@ pub fn Credited.of(passages: [Passage]) -> Credited {
 }
 
 pub fn Credited.passages(self) -> List<Passage> {
+  claim signed(result) == signed_words(@words, @origins)
+  claim result.flat_map(passage => passage.text.bytes) == words.bytes_of(@words)
+  claim every origin in @origins { result.any(passage => passage.origin == origin) }
+
   var passages = List<Passage>()
   for at, word in @words {
+    invariant signed(passages) == signed_words(@words[..at], @origins[..at])
+    invariant passages.flat_map(passage => passage.text.bytes) == words.bytes_of(@words[..at])
+    invariant every origin in @origins[..at] { passages.any(passage => passage.origin == origin) }
+
     if passages.last()?.origin == some(@origins[at]) {
       passages[passages.size - 1].text.add(word.text)
     } else {

@@ -2,13 +2,13 @@
 import error
 import server/saved_state { Tx }
 import ./access
-import ./credits { Credited }
+import ./credits { Credited, Passage }
 import ./reassembly
 import ./state { Article, Contribution, Draft, Edition, Note, State }
 import ./suppression
 import ./titles
 import ./tracing
-import ./words
+import ./words { Fingerprint }
 
 pub fn open_draft(state: State, id: Str) -> Draft {
   draft = error.found(state.drafts.get(id))
@@ -25,6 +25,14 @@ pub fn check_base(state: State, article: Str, base: Int) {
 
 // Returns what publishing this draft now would make of it.
 pub fn proposed_text(state: State, draft: Draft) -> Credited {
+  claim if succeeds and draft.kind is :revision { words.bytes_of(result.words) == draft.text }
+  claim if succeeds
+      and draft.kind is :removal
+      and result.origins.all(origin => not state.flags.has(origin)) {
+    credits.signed_words(result.words, result.origins)
+      == credits.signed(state.without_suppressed(titles.key(draft.title), draft.base))
+  }
+
   article = titles.key(draft.title)
   check_base(state, article, draft.base)
 
@@ -49,18 +57,24 @@ pub fn proposed_text(state: State, draft: Draft) -> Credited {
 }
 
 fn with_reassembled_marked(state: State, take text: Credited, public: [Credited]) -> Credited {
+  claim result.words == (old text).words
+  claim result.origins == (old text).origins
+    or result.origins.any(origin => state.flags.has(origin))
+
   reassembly.mark(edit text, state.memory, public, origin => state.flags.has(origin))
   text
 }
 
 pub fn publish(edit state: State, tx: Tx, id: Str) -> Contribution {
+  // A removal is saved just as `without_suppressed` made it, with each byte's origin.
+  claim if succeeds and (old state).drafts.row(id) is some(draft) and draft.kind is :removal {
+    credits.signed(state.unredacted(result.article, draft.base + 1))
+      == credits.signed((old state).without_suppressed(result.article, draft.base))
+  }
+
   access.check_role(tx, :reviewer)
   draft = open_draft(state, id)
   article = titles.key(draft.title)
-  if draft.kind is :removal and state.removal_draft(article) != some(id) {
-    panic("an open removal draft is the one that its article names")
-  }
-
   text = proposed_text(state, draft)
   passages = text.passages()
   if passages.any(passage => state.flags.has(passage.origin)) {
@@ -71,6 +85,27 @@ pub fn publish(edit state: State, tx: Tx, id: Str) -> Contribution {
   }
 
   state.memory.record(article, Credited.of(state.unredacted(article, draft.base)), text)
+
+  save_edition(edit state, tx, id, article, passages, words.fingerprint(text.words))
+}
+
+fn save_edition(
+  edit state: State,
+  tx: Tx,
+  id: Str,
+  article: Str,
+  take passages: List<Passage>,
+  fingerprint: Fingerprint,
+) -> Contribution {
+  claim if (old state).is_valid()
+      and (old passages).all(passage => not state.flags.has(passage.origin)) {
+    state.is_valid()
+  }
+
+  draft = state.drafts.get(id) else panic("the caller has found the draft")
+  if draft.kind is :removal and state.removal_draft(article) != some(id) {
+    panic("an open removal draft is the one that its article names")
+  }
 
   contribution_id = state.next_contribution()
   contribution = Contribution {
@@ -87,7 +122,7 @@ pub fn publish(edit state: State, tx: Tx, id: Str) -> Contribution {
     draft: id,
     contribution: contribution_id,
     passages,
-    fingerprint: words.fingerprint(text.words),
+    fingerprint,
   })
 
   // The new edition has no suppressed words, whichever draft it came from.

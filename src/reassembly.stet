@@ -16,6 +16,11 @@ pub fn mark(
   public: [Credited],
   is_suppressed: fn(ContributionId) -> Bool,
 ) {
+  claim text.words == (old text).words
+  claim every at, origin in text.origins {
+    origin == (old text).origins[at] or is_suppressed(origin)
+  }
+
   var already_public: Set<Fingerprint>? = none
   for start, print in passage_prints(text.words) {
     first = memory.first_origins(print) else continue

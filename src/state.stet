@@ -281,7 +281,8 @@ pub State is saved_state.Stored {
         and contributions.get(new.contribution)?.author == some(draft.author)
     })
 
-    tx.guard_rule("an edition has its draft's text and author", is_faithful)
+    kept_is_faithful = tx.keeps_rule("an edition has its draft's text and author", is_faithful)
+    proved require kept_is_faithful
 
     has_origins = editions.all_changes(before.editions, (_, _, edition) => {
       edition is some(new) and new.passages.all(passage => contributions.has(passage.origin))

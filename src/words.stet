@@ -11,8 +11,12 @@ pub data Span { start: Size, end: Size } where start <= end
 
 pub fn Span.size(self) -> Size { @end - @start }
 
+pub spec fn bytes_of(words: [Word]) -> [u8] { words.flat_map(word => word.text.bytes) }
+
 // Joining the words' texts gives `text` back. So a text of punctuation alone is one word.
 pub fn split(text: Str) -> List<Word> {
+  claim bytes_of(result) == text
+
   spellings = find_spellings(text)
   if spellings.is_empty() and not text.is_empty() {
     return [Word { text, key: "", ends_sentence: false }]
@@ -20,6 +24,9 @@ pub fn split(text: Str) -> List<Word> {
 
   var words = List<Word>(), start = 0
   for index, spelling in spellings {
+    invariant 0 <= start <= text.size and bytes_of(words) == text[..start]
+    invariant index == 0 or index < spellings.size or start == text.size
+
     end = if spellings.get(index + 1) is some(next) {
       // Punctuation that touches the next word, such as an opening quote, goes with that word.
       (spaced, opening) =
