@@ -33,6 +33,9 @@ pub fn Memory.new() -> Memory { Memory {} }
 
 // Returns the fingerprint of the passage that starts at each word, as far as there is one.
 pub fn passage_prints(text: [Word]) -> List<Fingerprint> {
+  claim result.size == max(text.size - 5, 0)
+  claim every start, print in result { print == words.fingerprint(text[start..start + 6]) }
+
   List.filled_by(max(text.size - passage_size + 1, 0), start => {
     words.fingerprint(text[start..start + passage_size])
   })
@@ -41,6 +44,10 @@ pub fn passage_prints(text: [Word]) -> List<Fingerprint> {
 // Returns the origins that a passage's words had when it was first published.
 pub fn Memory.first_origins(self, print: Fingerprint) -> [ContributionId; passage_size]? {
   @passages.get(print)
+}
+
+pub fn Memory.has_every_passage_of(self, before: Memory) -> Bool {
+  @passages.all_old_rows(before.passages, _ => false)
 }
 
 // Call this as `edition` takes the place of `previous`.

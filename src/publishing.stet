@@ -3,12 +3,13 @@ import error
 import server/saved_state { Tx }
 import ./access
 import ./credits { Credited, Passage }
+import ./memory
 import ./reassembly
 import ./state { Article, Contribution, Draft, Edition, Note, State }
 import ./suppression
 import ./titles
 import ./tracing
-import ./words { Fingerprint }
+import ./words { Fingerprint, Word }
 
 pub fn open_draft(state: State, id: Str) -> Draft {
   draft = error.found(state.drafts.get(id))
@@ -26,6 +27,10 @@ pub fn check_base(state: State, article: Str, base: Int) {
 // Returns what publishing this draft now would make of it.
 pub fn proposed_text(state: State, draft: Draft) -> Credited {
   claim if succeeds and draft.kind is :revision { words.bytes_of(result.words) == draft.text }
+  claim if succeeds and has_suppressed_passage(state, result.words) {
+    result.origins.any(origin => state.flags.has(origin))
+  }
+
   claim if succeeds
       and draft.kind is :removal
       and result.origins.all(origin => not state.flags.has(origin)) {
@@ -58,6 +63,10 @@ pub fn proposed_text(state: State, draft: Draft) -> Credited {
 
 fn with_reassembled_marked(state: State, take text: Credited, public: [Credited]) -> Credited {
   claim result.words == (old text).words
+  claim if has_suppressed_passage(state, result.words) {
+    result.origins.any(origin => state.flags.has(origin))
+  }
+
   claim result.origins == (old text).origins
     or result.origins.any(origin => state.flags.has(origin))
 
@@ -65,11 +74,24 @@ fn with_reassembled_marked(state: State, take text: Credited, public: [Credited]
   text
 }
 
+// Only claims use this.
+fn has_suppressed_passage(state: State, text: [Word]) -> Bool {
+  memory.passage_prints(text).any(print => {
+    state.memory.first_origins(print) is some(first)
+      and first.all(origin => state.flags.has(origin))
+  })
+}
+
 pub fn publish(edit state: State, tx: Tx, id: Str) -> Contribution {
   // A removal is saved just as `without_suppressed` made it, with each byte's origin.
   claim if succeeds and (old state).drafts.row(id) is some(draft) and draft.kind is :removal {
     credits.signed(state.unredacted(result.article, draft.base + 1))
       == credits.signed((old state).without_suppressed(result.article, draft.base))
+  }
+
+  // No six words in a row are published if they were all suppressed when they first stood together.
+  claim if succeeds and (old state).drafts.row(id) is some(draft) {
+    not has_suppressed_passage(old state, proposed_text(old state, draft).words)
   }
 
   access.check_role(tx, :reviewer)

@@ -21,6 +21,12 @@ pub fn mark(
     origin == (old text).origins[at] or is_suppressed(origin)
   }
 
+  claim every start, print in passage_prints(text.words) {
+    if memory.first_origins(print) is some(first) and first.all(origin => is_suppressed(origin)) {
+      is_suppressed(text.origins[start])
+    }
+  }
+
   var already_public: Set<Fingerprint>? = none
   for start, print in passage_prints(text.words) {
     first = memory.first_origins(print) else continue

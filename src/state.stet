@@ -229,7 +229,7 @@ pub State is saved_state.Stored {
 
   fn rules(before: State, after: State, edit tx: Tx) {
     // A new table won't compile until it's listed here.
-    State { drafts, articles, contributions, editions, flags, memory: _ } = after
+    State { drafts, articles, contributions, editions, flags, memory: remembered } = after
 
     is_history_fixed = editions.all_old_rows(before.editions, _ => false)
       and contributions.all_old_rows(before.contributions, _ => false)
@@ -296,6 +296,11 @@ pub State is saved_state.Stored {
 
     kept_is_clean = tx.keeps_rule("suppressed words aren't published again", is_clean)
     proved require kept_is_clean
+
+    // Copies and suppressed text are both recognized by these.
+    keeps_passages = remembered.has_every_passage_of(before.memory)
+    kept_passages = tx.keeps_rule("a passage keeps the origins that it first had", keeps_passages)
+    proved require kept_passages
 
     may_flag = flags.all_changes(before.flags, (id, _, flag) => {
       tx.role >= 2 and (flag is none or contributions.has(id))

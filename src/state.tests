@@ -115,6 +115,14 @@ test "suppressed words aren't published again" {
   expect rule == "suppressed words aren't published again"
 }
 
+test "a passage keeps the origins that it first had" {
+  var before = with_one_edition()
+  text = credits.Credited.of([Passage { text: "a b c d e f", origin: 1 }])
+  before.memory.record("cats", credits.Credited.of([]), text)
+  expect broken_from(before, :reviewer, state => { state.memory = Memory.new() })
+    == "a passage keeps the origins that it first had"
+}
+
 test "only an administrator flags, and only what was published" {
   rule = "only an administrator flags, and only what was published"
   expect broken_rule(:reviewer, state => state.flags.put(1, flag)) == rule
