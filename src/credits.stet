@@ -62,6 +62,7 @@ pub fn Credited.passages(self) -> List<Passage> {
   claim signed(result) == signed_words(@words, @origins)
   claim result.flat_map(passage => passage.text.bytes) == words.bytes_of(@words)
   claim every origin in @origins { result.any(passage => passage.origin == origin) }
+  claim every passage in result { @origins.has(passage.origin) }
 
   var passages = List<Passage>()
   for at, word in @words {

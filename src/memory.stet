@@ -52,6 +52,8 @@ pub fn Memory.has_every_passage_of(self, before: Memory) -> Bool {
 
 // Call this as `edition` takes the place of `previous`.
 pub fn Memory.record(edit self, article: Str, previous: Credited, edition: Credited) {
+  claim every print in passage_prints(edition.words) { @passages.has(print) }
+
   // A passage belongs to whoever published it first.
   for start, print in passage_prints(edition.words) {
     if not @passages.has(print) {

@@ -26,7 +26,11 @@ pub fn check_base(state: State, article: Str, base: Int) {
 
 // Returns what publishing this draft now would make of it.
 pub fn proposed_text(state: State, draft: Draft) -> Credited {
-  claim if succeeds and draft.kind is :revision { words.bytes_of(result.words) == draft.text }
+  claim succeeds == (draft.base == state.latest(titles.key(draft.title)))
+  claim if succeeds and draft.kind is :revision {
+    result.words == words.split(draft.text) and words.bytes_of(result.words) == draft.text
+  }
+
   claim if succeeds and has_suppressed_passage(state, result.words) {
     result.origins.any(origin => state.flags.has(origin))
   }
@@ -83,6 +87,15 @@ fn has_suppressed_passage(state: State, text: [Word]) -> Bool {
 }
 
 pub fn publish(edit state: State, tx: Tx, id: Str) -> Contribution {
+  // A reviewer can publish any open draft of the latest edition that has no suppressed word.
+  claim if tx.role >= 1
+      and (old state).drafts.row(id) is some(draft)
+      and draft.status is :open
+      and draft.base == (old state).latest(titles.key(draft.title))
+      and proposed_text(old state, draft).origins.all(origin => not state.flags.has(origin)) {
+    succeeds and state.latest(titles.key(draft.title)) == draft.base + 1
+  }
+
   // A removal is saved just as `without_suppressed` made it, with each byte's origin.
   claim if succeeds and (old state).drafts.row(id) is some(draft) and draft.kind is :removal {
     credits.signed(state.unredacted(result.article, draft.base + 1))

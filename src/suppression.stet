@@ -7,6 +7,7 @@ import ./credits { ContributionId }
 import ./state { Article, Draft, Flag, State }
 
 pub fn flag(edit state: State, edit tx: Tx, id: ContributionId, raised: Flag) {
+  claim if (old tx).role >= 2 and state.contributions.has(id) { succeeds and state.flags.has(id) }
   claim if succeeds and (old state).is_valid() { state.is_valid() }
 
   spec was_valid = state.is_valid()
@@ -28,6 +29,7 @@ pub fn flag(edit state: State, edit tx: Tx, id: ContributionId, raised: Flag) {
 }
 
 pub fn lift_flag(edit state: State, tx: Tx, id: ContributionId) {
+  claim if tx.role >= 2 and (old state).flags.has(id) { succeeds and not state.flags.has(id) }
   claim if succeeds and (old state).is_valid() { state.is_valid() }
 
   spec was_valid = state.is_valid()
