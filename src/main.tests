@@ -583,6 +583,22 @@ test "no route tells a reader or a contributor what the suppressed words were" w
   })
 }
 
+test "no route tells a reviewer or anyone below why a contribution was flagged" with scenarios {
+  two_worlds.run(with_server, worlds => {
+    (root, ann, bo) = (log_in("root"), sign_up("ann"), sign_up("bo"))
+    _ = set_role(root, "bo", "reviewer")
+    path = "/contributions/{publish(root, ann, "Cats", stolen)}/flag"
+    _ = worlds.secretly_either(
+      owner: root,
+      outsiders: [ann, bo, anonymous()],
+      () => root.put(path, `{"reason":"From a book."}`),
+      () => root.put(path, `{"reason":"It's libel."}`),
+    )
+
+    worlds.also_get(["/contributions/1"])
+  })
+}
+
 // Articles are for everyone, so what has to be kept apart is each contributor's drafts.
 fn set_up_contributor(name: Str) -> Customer {
   (root, contributor, spare) = (log_in("root"), sign_up(name), log_in(name))
