@@ -595,6 +595,8 @@ test "no route tells a reviewer or anyone below why a contribution was flagged" 
       () => root.put(path, `{"reason":"It's libel."}`),
     )
 
+    removal = queue(root)[0]
+    for outsider in [ann, bo] { _ = outsider.post("{removal}/reject", `{"reason":"No."}`) }
     worlds.also_get(["/contributions/1"])
   })
 }

@@ -50,9 +50,17 @@ pub fn Memory.has_every_passage_of(self, before: Memory) -> Bool {
   @passages.all_old_rows(before.passages, _ => false)
 }
 
+// The same, in a form that a proof can follow through several steps.
+pub spec fn Memory.extends(self, before: Memory) -> Bool {
+  every print: Fingerprint {
+    if before.passages.row(print) is some(origins) { @passages.row(print) == some(origins) }
+  }
+}
+
 // Call this as `edition` takes the place of `previous`.
 pub fn Memory.record(edit self, article: Str, previous: Credited, edition: Credited) {
   claim every print in passage_prints(edition.words) { @passages.has(print) }
+  claim @extends(old self)
 
   // A passage belongs to whoever published it first.
   for start, print in passage_prints(edition.words) {

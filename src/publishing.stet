@@ -107,6 +107,8 @@ pub fn publish(edit state: State, tx: Tx, id: Str) -> Contribution {
     not has_suppressed_passage(old state, proposed_text(old state, draft).words)
   }
 
+  claim state.memory.extends((old state).memory)
+
   access.check_role(tx, :reviewer)
   draft = open_draft(state, id)
   article = titles.key(draft.title)
