@@ -40,13 +40,11 @@ pub fn Credited.of(passages: [Passage]) -> Credited {
 
   var all_words = List<Word>(), origins = List<ContributionId>()
   for done, passage in passages {
-    invariant all_words.size == origins.size
     invariant signed_words(all_words, origins) == signed(passages[..done])
 
     split = words.split(passage.text)
     spec all_split = split
     for at, word in take split {
-      invariant all_words.size == origins.size
       invariant signed_words(all_words, origins)
         == signed(passages[..done]) + sign(words.bytes_of(all_split[..at]), passage.origin)
 

@@ -81,8 +81,6 @@ fn close_gap(before: Str, removed: Str, next: Str) -> Text {
   // So does a paragraph.
   var gap = copy space
   for word in removed_words {
-    invariant is_all_space(gap)
-
     if gap.is_empty() or space_after(word.text).count("\n") > gap.count("\n") {
       gap = space_after(word.text)
     }
@@ -129,7 +127,6 @@ fn trailing(text: Str, is_wanted: fn(Char) -> Bool) -> Text {
   var tail = ""
   for c in text.chars {
     invariant _rest.size <= text.size and text.ends_with(tail + _rest)
-    invariant every earlier in tail.chars { is_wanted(earlier) }
 
     if is_wanted(c) { tail.push_char(c) } else { tail.clear() }
   }

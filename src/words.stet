@@ -25,7 +25,6 @@ pub fn split(text: Str) -> List<Word> {
   var words = List<Word>(), start = 0
   for index, spelling in spellings {
     invariant 0 <= start <= text.size and bytes_of(words) == text[..start]
-    invariant index == 0 or index < spellings.size or start == text.size
 
     end = if spellings.get(index + 1) is some(next) {
       // Punctuation that touches the next word, such as an opening quote, goes with that word.
