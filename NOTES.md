@@ -5,9 +5,10 @@
   before. A lower number would hide more stock phrases along with a suppressed contribution, and a
   higher one would miss more copies.
 - **Whose are words that an edit turns into a copy?** Deleting a word can leave six in a row that
-  someone else published earlier. Here they only change hands if they make up a whole sentence, so
-  that a stock phrase takes nobody's credit. So a later flag misses a passage that was put together
-  inside a longer sentence, until that article's next edition, which has to leave it out.
+  someone else published earlier. Here they only change hands if the whole sentence is now a copy, so
+  that a stock phrase takes nobody's credit. So a later flag doesn't hide a passage that was put
+  together inside a longer sentence, though it can't stay in that article's next edition if all its
+  words were the flagged contribution's.
 - **Are titles "published words"?** Here they aren't. A title is an article's name, and is neither
   traced nor hidden. There are no public edit summaries, so it's the only such text.
 - **Does flagging need a second opinion?** Here an administrator's flag suppresses the contribution

@@ -10,6 +10,7 @@
 // - A suppressed word is published again. `State.rules` refuses that, and reassembly.stet finds a
 //   passage that was put together from other words.
 // - A suppressed word is left in an article with no removal draft. validity.stet rules that out.
+// - A removal takes out or alters anyone else's words. `removal.without` has the claims.
 // - Someone publishes or flags without the role, rewrites history or overwrites a newer edition.
 //   `State.rules` refuses those too.
 
