@@ -529,6 +529,122 @@ test "a suppressed article can be written afresh, but not reverted to" with scen
   })
 }
 
+// ## Sentences that begin or end alike
+
+const wheel = "The great wheel groaned through the long nights of the flood."
+const brewer = "The building was sold to a brewer."
+
+fn mill_with(sentence: Str) -> Text {
+  "The mill stands by the river. {sentence} It closed in 1950. The roof is slate."
+}
+
+// Ann publishes Mill, and Bob adds his sentence as contribution 2. Returns the administrator and
+// Cat.
+fn publish_mill(sentence: Str = wheel) -> (TestClient, TestClient) {
+  (root, ann, bob) = (log_in("root"), sign_up("ann"), sign_up("bob"))
+  _ = publish(root, ann, "Mill", mill_with("").replace("  ", " "))
+  _ = publish(root, bob, "Mill", mill_with(sentence))
+  (root, sign_up("cat"))
+}
+
+fn flag_and_remove(root: TestClient, contribution: Int) {
+  removal = flag(root, contribution).text_at("removals.0.draft")
+  expect root.post("/drafts/{removal}/publish", "").status() == 201
+}
+
+// Shows each author's count of words, as in "ann:14 cat:7".
+fn authors_of(title: Str) -> Text {
+  reply = anonymous().get("/articles/{title}/authors")
+  List
+    .filled_by(reply.int_at("authors.size"), i => {
+      "{reply.text_at("authors.{i}.name")}:{reply.int_at("authors.{i}.words")}"
+    })
+    .join(" ")
+}
+
+test "an honest sentence can begin or end as the suppressed one in its place did" with scenarios {
+  (honest, is_removed) =
+    (each(brewer, "Insurers paid for repairs after the flood."), each(true, false))
+  with_server(() => {
+    (root, cat) = publish_mill()
+    if is_removed { flag_and_remove(root, 2) } else { _ = flag(root, 2) }
+    _ = publish(root, cat, "Mill", mill_with(honest))
+    expect authors_of("Mill") == "ann:14 cat:7"
+  })
+}
+
+test "a flag takes nothing from a sentence that had already replaced the flagged one"
+    with scenarios {
+  with_server(() => {
+    (root, cat) = publish_mill()
+    _ = publish(root, cat, "Mill", mill_with(brewer))
+    expect flag(root, 2).json_at("removals") == "[]" and queue(root).is_empty()
+    expect anonymous().get("/articles/Mill").text_at("text") == mill_with(brewer)
+    expect anonymous().get("/articles/Mill?edition=2").text_at("text") == mill_with("[…]")
+  })
+}
+
+test "a sentence can be moved to where a suppressed one began with the same word" with scenarios {
+  with_server(() => {
+    (root, cat) = publish_mill()
+    flag_and_remove(root, 2)
+    moved = "The mill stands by the river. The roof is slate. It closed in 1950."
+    _ = publish(root, cat, "Mill", moved)
+    expect credits_at("/articles/Mill") == "ann:{moved}" and authors_of("Mill") == "ann:14"
+  })
+}
+
+test "an honest sentence can follow a copy of what stood before a suppressed one" with scenarios {
+  with_server(() => {
+    (root, cat) = publish_mill()
+    _ = flag(root, 2)
+    _ = publish(root, cat, "Brewery", "The mill stands by the river. {brewer}")
+    expect authors_of("Brewery") == "cat:7 ann:6"
+  })
+}
+
+test "a suppressed sentence is still refused, as are four of its words, or one put back alone"
+    with scenarios {
+  is_removed = each(true, false)
+  with_server(() => {
+    (root, _) = publish_mill()
+    if is_removed { flag_and_remove(root, 2) } else { _ = flag(root, 2) }
+    for back in [wheel, "The great wheel groaned all day.", "The", "flood", "The great wheel."] {
+      expect refusal(root, "Mill", mill_with(back)) == "suppressed_words"
+    }
+  })
+}
+
+test "six suppressed words in a row are refused, wherever the sentences end" with scenarios {
+  with_server(() => {
+    (root, _) = publish_mill()
+    _ = flag(root, 2)
+    expect refusal(root, "Fairs", "We rode the great wheel. Groaned through the ride.")
+      == "suppressed_words"
+  })
+}
+
+test "a copy keeps the credit for a sentence's first words, if it has more of that sentence"
+    with scenarios {
+  with_server(() => {
+    (root, cat) = publish_mill()
+    first = "The mill stands by the river. "
+    _ = publish(root, cat, "Floods", first + wheel.replace("great", "big"))
+    expect credits_at("/articles/Floods")
+      == "ann:{first}|bob:The |cat:big |bob:wheel groaned through the long nights of the flood."
+  })
+}
+
+test "short sentences that are copied together keep their credit" with scenarios {
+  with_server(() => {
+    (root, ann, cat) = (log_in("root"), sign_up("ann"), sign_up("cat"))
+    otter = "Otters eat fish. Pups are born blind."
+    _ = publish(root, ann, "Otter", otter)
+    _ = publish(root, cat, "Rivers", "Rivers are cold. {otter}")
+    expect credits_at("/articles/Rivers") == "cat:Rivers are cold. |ann:{otter}"
+  })
+}
+
 // ## Every route, and every failure
 
 test "whatever fails, a flag is saved with all its removal drafts or not at all" with scenarios {
