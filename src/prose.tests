@@ -239,9 +239,13 @@ fn World.settle_doubts(self, article: Int, edit page: Page, found: [ModelWord]) 
       is_twin = is_recounted and ((before + after).has(other) or gone.has(other))
       is_moved = (is_recounted or before.is_empty()) and trimmed.has(other)
 
-      // It was added where it had been before.
-      is_back = is_added
-        and (@is_put_back(article, found, start + i) or @finishes_passage(found, start + i))
+      // It was added where it had been before. What stands around a fresh sentence is no evidence.
+      is_back = if after.all(it => it.origin == @contribution()) {
+        @finishes_passage(traced, i)
+      } else {
+        is_added
+          and (@is_put_back(article, found, start + i) or @finishes_passage(found, start + i))
+      }
 
       // Its sentence has another version, in which someone else wrote the same word.
       is_other_version = (before.is_empty() and @was_published(traced))

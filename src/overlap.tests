@@ -1,0 +1,173 @@
+// Draws sentences that share words with a flagged one, by chance or because they were copied. No
+// word is made up twice, so two texts have in common just what a test gives them.
+import error
+import random { Rng }
+import server/saved_state { Tx }
+import ./credits { Credited }
+import ./publishing
+import ./state { Draft, Flag, State }
+import ./suppression
+
+// These are the contributions of the first two editions.
+const ann = 1
+const bob = 2
+
+type Sentence = List<Text>
+
+data Wiki { rng: Rng, tx: Tx, state: State = State.new(), serial: Int = 0 }
+
+fn Wiki.new(seed: u64) -> Wiki {
+  Wiki { rng: random.new(seed), tx: saved_state.fake_tx("cat", Moment.epoch(), role: 2) }
+}
+
+// Makes up from `least` to `most` words.
+fn Wiki.new_words(edit self, least: Int, most: Int) -> Sentence {
+  List.filled_by(least + @rng.below(most - least + 1), _ => {
+    @serial += 1
+    "w{@serial}"
+  })
+}
+
+// Returns each word's origin, or none if the text is refused for its suppressed words.
+fn Wiki.publish(edit self, title: Str, page: [Sentence]) -> List<Int>? {
+  id = @tx.new_id()
+  @state.drafts.insert(id, Draft {
+    author_id: "cat",
+    author: "cat",
+    title,
+    base: @state.latest(title),
+    text: page.filter(it => not it.is_empty()).map(it => it.join(" ") + ".").join(" "),
+    note: "",
+    submitted_at: @tx.now,
+  })
+
+  published = publishing.publish(edit @state, @tx, id) catch error.Error { status: 409, .. } {
+    return none
+  }
+
+  visible = @state.without_suppressed(title, published.edition)
+  Credited.of(visible).origins
+}
+
+fn Wiki.flag_bob(edit self) {
+  raised = Flag { administrator: "cat", reason: "", flagged_at: @tx.now }
+  suppression.flag(edit @state, edit @tx, bob, raised)
+}
+
+// ## Honest sentences
+
+// What has become of Bob's sentence when Cat writes hers.
+type Stage = standing | deleted | flagged | removed
+
+test "a sentence is all its writer's, though it begins or ends as another did" (seed: u64) {
+  (stage, title) = (each(Stage.all), each("mill", "other"))
+  var wiki = Wiki(seed)
+  (first, last) = (wiki.new_words(0, 3), wiki.new_words(0, 3))
+  shared = first.size + last.size
+  theirs = first + wiki.new_words(shared + 1, 12) + last
+  mine = first + wiki.new_words(shared + 1, 12) + last
+
+  var before = wiki.new_words(0, 10), after = wiki.new_words(0, 10)
+  _ = wiki.publish("mill", [before, after])
+  _ = wiki.publish("mill", [before, theirs, after])
+  if stage is :deleted { _ = wiki.publish("mill", [before, after]) }
+  if stage is :flagged | :removed { wiki.flag_bob() }
+  if stage is :removed {
+    removal = wiki.state.removal_draft("mill") else panic("Bob's sentence is still there")
+    _ = publishing.publish(edit wiki.state, wiki.tx, removal)
+  }
+
+  // She may also rewrite the sentences on either side, apart from the words next to hers.
+  if wiki.rng.below(2) == 0 {
+    before = wiki.new_words(1, 9) + before.last_items(wiki.rng.below(6))
+  }
+
+  if wiki.rng.below(2) == 0 {
+    after = after.first_items(wiki.rng.below(6)) + wiki.new_words(1, 9)
+  }
+
+  cat = wiki.state.next_contribution()
+  origins = wiki.publish(title, [before, mine, after]) else panic("her sentence was refused")
+  expect origins[before.size..before.size + mine.size] == List.filled(mine.size, cat)
+
+  wiki.flag_bob()
+  expect wiki.state.removal_draft(title) is none
+  expect wiki.publish(title, [before, mine, after, wiki.new_words(1, 3)]) is not none
+}
+
+// ## Copies
+
+// `source` is the contribution that it's copied from, if any. `sentence` counts the stops before
+// it.
+data CopiedWord { spelling: Text, source: Int?, sentence: Int }
+
+fn page_of(text: [CopiedWord]) -> List<Sentence> {
+  text.chunks_by(word => word.sentence).map(sentence => sentence.map(word => word.spelling))
+}
+
+// Bob adds some words to Ann's article. Returns a copy of it with a few words and stops changed.
+fn Wiki.copy_of_article(edit self) -> List<CopiedWord> {
+  var original = List<CopiedWord>(), sentence = 0
+  for source in [ann, bob, ann] {
+    for spelling in @new_words(1, 12) {
+      if @rng.below(6) == 0 { sentence += 1 }
+      original.push(CopiedWord { spelling, source, sentence })
+    }
+  }
+
+  _ = @publish("mill", page_of(original.filter(word => word.source == some(ann))))
+  expect @publish("mill", page_of(original)) == some(original.filter_map(word => word.source))
+
+  var extra_stops = 0
+  for edit word in original {
+    if @rng.below(8) == 0 {
+      (word.spelling, word.source) = (@new_words(1, 1).join(""), none)
+    }
+
+    if @rng.below(12) == 0 { extra_stops += 1 }
+    word.sentence += extra_stops
+  }
+
+  original
+}
+
+// The ticket's rule, for passages that are as long as they can be. A word with no origin is none.
+fn expected_origins(text: [CopiedWord]) -> List<Int?> {
+  var certain = List<CopiedWord>(), recognized = List<CopiedWord>()
+  for passage in text.chunks_by(word => word.source is none) {
+    if passage[0].source is none or passage.size < 6 { continue }
+    recognized.extend(passage)
+    for reached in passage.chunks_by(word => word.sentence) {
+      sentence_size = text.count(word => word.sentence == reached[0].sentence)
+      if reached.size > 3 or reached.size == sentence_size { certain.extend(reached) }
+    }
+  }
+
+  text.map(word => {
+    is_traced =
+      certain.any(other => other.sentence == word.sentence and other.source == word.source)
+    if is_traced and recognized.has(word) { word.source } else { none }
+  })
+}
+
+test "a copy keeps its credits, apart from a few words that it has of a sentence" (seed: u64) {
+  var wiki = Wiki(seed)
+  text = wiki.copy_of_article()
+  cat = wiki.state.next_contribution()
+  expect wiki.publish("other", page_of(text))
+    == some(expected_origins(text).map(origin => origin else cat))
+}
+
+fn is_refused(text: [CopiedWord]) -> Bool {
+  expected_origins(text).has(bob)
+    or text.chunks_by(word => word.source).any(run => run[0].source == some(bob) and run.size >= 6)
+}
+
+test "a suppressed copy stays out, even if it's published with stops and then without" (seed: u64) {
+  var wiki = Wiki(seed)
+  text = wiki.copy_of_article()
+  wiki.flag_bob()
+  for version in [text, text.map(word => CopiedWord { ..word, sentence: 0 })] {
+    expect (wiki.publish("other", page_of(version)) is none) == is_refused(version)
+  }
+}
