@@ -24,6 +24,8 @@
    else's.
 5. Nothing is published without a reviewer, or suppressed without an administrator.
 6. History is never rewritten, and nobody's edit is overwritten by a draft that didn't see it.
+7. My fresh sentence is never refused, hidden or cut just because it begins or ends with the same one
+   to three words as a suppressed sentence.
 
 ## Other rules
 - A word is a run of letters and digits, such as "don't" or "3.14". A symbol, or a character of a
@@ -37,9 +39,14 @@
 - A draft with any suppressed word is refused, even one word that's put back where it stood. A
   rewrite that resembles the hidden text is less likely to be refused once the removal is published.
 - So is a draft that brings six words together that were first published with a suppressed word among
-  them, whoever is credited with them now. If the article already has those six words, it may keep
-  them, unless all six were suppressed. A removal that would leave six such words is refused too, and
-  the article then needs an edit by hand.
+  them, whoever is credited with them now, unless README.md's rule on a sentence's first or last three
+  words lets that word off. If the article already has those six words, it may keep them, unless all
+  six were suppressed. But if it has them only by that rule, an edit that joins the two sentences is
+  refused, as it would be if they were written so at once.
+- A removal that would leave six words in a row that were all suppressed is refused too, and the
+  article then needs an edit by hand.
+- A few deleted words don't count as put back if they only begin or end a longer sentence that's
+  otherwise new, and are three or fewer.
 - An article has at most one open removal draft, for all its flags. It can't be rejected or
   withdrawn. It becomes obsolete when those flags are lifted or another draft is published.
 - Lifting a flag shows the words in old editions again, but doesn't undo a published removal.

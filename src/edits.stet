@@ -1,6 +1,6 @@
 // Works out which words an edit kept from the edition that it was made to, wherever it put them.
 import diff
-import ./words { Fingerprint, Span, Word }
+import ./words { Fingerprint, Span, Word, sentence_at }
 
 // This many words in a row count as kept even if the sentence around them was rewritten.
 const shortest_phrase = 4
@@ -88,7 +88,7 @@ pub fn Edit.match_words(edit self, is_accounted_for: fn(Size) -> Bool) {
     (old_left, new_left) = @words_left(hunk, is_accounted_for)
     pairs = @common_words(old_left, new_left)
     edited = in_edited_sentences(pairs, hunk, (old_size, new_size) => min(old_size, new_size))
-    @keep_and_extend(edited + in_phrases(pairs), is_accounted_for)
+    @keep_and_extend(edited + @in_phrases(pairs, hunk), is_accounted_for)
 
     if is_one_way[index] {
       (old_rest, new_rest) = @words_left(hunk, is_accounted_for)
@@ -101,7 +101,7 @@ pub fn Edit.match_words(edit self, is_accounted_for: fn(Size) -> Bool) {
   (old_left, new_left) = @words_left(everywhere, is_accounted_for)
   pairs = @common_words(old_left, new_left)
   edited = in_edited_sentences(pairs, everywhere, (old_size, new_size) => max(old_size, new_size))
-  @keep_and_extend(edited + in_phrases(pairs), is_accounted_for)
+  @keep_and_extend(edited + @in_phrases(pairs, everywhere), is_accounted_for)
   @match_phrases(everywhere, :any_phrases, is_accounted_for)
 }
 
@@ -221,8 +221,10 @@ fn Edit.are_free_and_equal(self, from: Int, to: Int) -> Bool {
     and 0 <= to < @after.size
     and not @is_kept[from]
     and @sources[to] is none
-    and @before[from].key == @after[to].key
+    and @are_equal(from, to)
 }
+
+fn Edit.are_equal(self, from: Int, to: Int) -> Bool { @before[from].key == @after[to].key }
 
 // Returns the positions of the hunk's old and new words that aren't matched yet.
 fn Edit.words_left(
@@ -264,11 +266,9 @@ fn sentences_of(pair: Pair, hunk: Hunk) -> (Span, Span) {
   (sentence_at(hunk.removed, pair.before), sentence_at(hunk.added, pair.after))
 }
 
-fn sentence_at(sentences: [Span], at: Size) -> Span {
-  sentences[sentences.partition_point(span => span.end <= at)]
-}
-
-fn in_phrases(pairs: [Pair]) -> List<Pair> {
+// A phrase that runs on into another sentence doesn't keep that one's first or last few words, if
+// they're all that it has of the old one.
+fn Edit.in_phrases(self, pairs: [Pair], hunk: Hunk) -> List<Pair> {
   var found = List<Pair>(), start = 0
   for at, pair in pairs {
     if pairs.get(at + 1) != some(Pair { before: pair.before + 1, after: pair.after + 1 }) {
@@ -278,4 +278,21 @@ fn in_phrases(pairs: [Pair]) -> List<Pair> {
   }
 
   found
+    .chunks_by(pair => sentences_of(pair, hunk))
+    .filter(shared => not @are_only_ends(shared, hunk))
+    .flat_map(shared => shared)
+}
+
+// `shared` pairs words of one old sentence and one new one. Returns whether they're just among the
+// few that both begin or end with, as they could be by chance, and aren't the whole of either.
+fn Edit.are_only_ends(self, shared: [Pair], hunk: Hunk) -> Bool {
+  (from, to) = sentences_of(shared[0], hunk)
+  shorter = min(from.size(), to.size())
+  var first = 0, last = 0
+  while first < shorter and @are_equal(from.start + first, to.start + first) { first += 1 }
+  while last < shorter and @are_equal(from.end - 1 - last, to.end - 1 - last) { last += 1 }
+
+  max(first, last) <= words.longest_graze
+    and first + last < shorter
+    and shared.all(pair => pair.after < to.start + first or pair.after >= to.end - last)
 }

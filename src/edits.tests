@@ -56,6 +56,13 @@ test "a sentence after an edited one doesn't keep the first word of the one that
     == "0 + 2 + + + + +"
 }
 
+test "a kept phrase doesn't run on into the first word of a fresh sentence" {
+  expect kept(
+    "Cats like to sleep a lot in the warm sun. The dog barks at night.",
+    "Old toms will often lie about in the warm sun. The owl hunts by ear.",
+  ) == "+ + + + + + 6 7 8 9 + + + + +"
+}
+
 test "a joined sentence keeps its own words, wherever its parts came from" {
   before = "Cats chase the mice. One. Two. The dog barks loudly."
   expect kept(before, "One. Two. Cats chase the mice, the dog barks loudly.")

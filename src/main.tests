@@ -624,6 +624,17 @@ test "six suppressed words in a row are refused, wherever the sentences end" wit
   })
 }
 
+test "a suppressed word can't come back in the sentence before, and then be joined on"
+    with scenarios {
+  with_server(() => {
+    root = log_in("root")
+    _ = publish(root, root, "Smith", "Smith runs a bank in Ohio.")
+    _ = flag(root, publish(root, root, "Smith", "Crooked Smith runs a bank in Ohio."))
+    expect refusal(root, "Ohio", "Roads are crooked. Smith runs a bank in Ohio.") == ""
+    expect refusal(root, "Ohio", "Crooked Smith runs a bank in Ohio.") == "suppressed_words"
+  })
+}
+
 test "a copy keeps the credit for a sentence's first words, if it has more of that sentence"
     with scenarios {
   with_server(() => {

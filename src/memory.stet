@@ -104,14 +104,21 @@ pub fn Memory.recall_sentences(self, article: Str, text: [Word]) -> Origins {
 
 // Fills in deleted words that were put back beside a word that they used to stand next to. They
 // have to be all that was deleted there, or all that's added there. Otherwise a fresh text that
-// only begins as a deleted one did would count as restoring it.
+// only begins as a deleted one did would count as restoring it. For the same reason, they don't
+// count in a sentence that's all added, if they only graze it.
 pub fn Memory.recall_cuts(self, article: Str, text: [Word], edit origins: Origins) {
+  sentences = words.sentences(text)
   for side in Side.all {
     for gap in runs_where(origins.map(origin => origin is none)) {
       for span in ends_of(gap, side) {
         if @cuts.get(cut_key(article, text, span, side)) is some(cut)
             and (cut.is_whole or span == gap) {
-          for i, origin in cut.origins { origins[span.start + i] = origin }
+          for i, origin in cut.origins {
+            sentence = words.sentence_at(sentences, span.start + i)
+            is_added = gap.start <= sentence.start and sentence.end <= gap.end
+            if not (is_added and span.grazes(sentence)) { origins[span.start + i] = origin }
+          }
+
           break
         }
       }
@@ -120,18 +127,33 @@ pub fn Memory.recall_cuts(self, article: Str, text: [Word], edit origins: Origin
 }
 
 // Fills in the words of passages that were published before, in any article. Where overlapping
-// passages disagree about a word, the oldest contribution gets it.
+// passages disagree about a word, the oldest contribution gets it. One that only grazes a sentence
+// gives a word there its origin only if something else in the sentence has that origin too.
 pub fn Memory.recall_passages(self, text: [Word], edit origins: Origins) {
   is_open = origins.map(origin => origin is none)
+  sentences = words.sentences(text)
+  var grazed = List<(Size, ContributionId)>()
   for start in 0..=text.size - passage_size {
-    end = start + passage_size
-    if not is_open[start..end].has(true) { continue }
-    known = @passages.get(words.fingerprint(text[start..end])) else continue
+    passage = Span { start, end: start + passage_size }
+    if not is_open[start..passage.end].has(true) { continue }
+    known = @passages.get(words.fingerprint(text[start..passage.end])) else continue
     for i, origin in known {
       at = start + i
-      if is_open[at] { origins[at] = min(origin, origins[at] else origin) }
+      if not is_open[at] { continue }
+      if passage.grazes(words.sentence_at(sentences, at)) {
+        grazed.push((at, origin))
+      } else {
+        origins[at] = min(origin, origins[at] else origin)
+      }
     }
   }
+
+  grazed.retain(((at, origin)) => {
+    sentence = words.sentence_at(sentences, at)
+    origins[sentence.start..sentence.end].has(origin)
+  })
+
+  for (at, origin) in grazed { origins[at] = min(origin, origins[at] else origin) }
 }
 
 // Returns the origins of a sentence that was published before word for word, in any article. That

@@ -3,13 +3,14 @@
 // what stood between its words.
 import ./credits { ContributionId, Credited }
 import ./memory { Memory, passage_prints }
-import ./words { Fingerprint }
+import ./words { Fingerprint, Span, Word }
 
 // Gives each word of such a passage the suppressed origin that it first had, so that the text can't
 // be published and a preview shows why.
 //
 // A passage that's only partly suppressed is let through if one of the `public` texts has it. A
-// removal can make one innocently, where another "the" takes the place of a suppressed one.
+// removal can make one innocently, where another "the" takes the place of a suppressed one. Nor do
+// its suppressed words count in a sentence that it only grazes.
 pub fn mark(
   edit text: Credited,
   memory: Memory,
@@ -27,20 +28,58 @@ pub fn mark(
     }
   }
 
+  sentences = words.sentences(text.words)
   var already_public: Set<Fingerprint>? = none
   for start, print in passage_prints(text.words) {
     first = memory.first_origins(print) else continue
-    if not first.any(origin => is_suppressed(origin)) { continue }
-    if not first.all(origin => is_suppressed(origin)) {
-      if already_public is none {
-        already_public = Set.of(public.flat_map(it => passage_prints(it.words)))
-      }
-
-      if already_public is some(prints) and prints.has(print) { continue }
+    if first.all(origin => is_suppressed(origin)) {
+      for i, origin in first { text.origins[start + i] = origin }
+      continue
     }
 
-    for i, origin in first {
-      if is_suppressed(origin) { text.origins[start + i] = origin }
+    returning = returning_words(first, start, sentences, is_suppressed)
+    if returning.is_empty() { continue }
+    if already_public is none {
+      already_public = Set.of(public.flat_map(it => tolerated_in(it.words, memory, is_suppressed)))
+    }
+
+    if already_public is some(prints) and prints.has(print) { continue }
+    for i in returning { text.origins[start + i] = first[i] }
+  }
+}
+
+// Returns the places in a passage of its suppressed words, apart from those in a sentence that it
+// only grazes. It begins at `start`, and `first` are the origins that it first had.
+fn returning_words(
+  first: [ContributionId],
+  start: Size,
+  sentences: [Span],
+  is_suppressed: fn(ContributionId) -> Bool,
+) -> List<Size> {
+  passage = Span { start, end: start + first.size }
+  var places = List<Size>()
+  for i, origin in first {
+    if is_suppressed(origin) and not passage.grazes(words.sentence_at(sentences, start + i)) {
+      places.push(i)
     }
   }
+
+  places
+}
+
+// Returns the passages that a public text has in spite of their suppressed words. One that only
+// grazes those doesn't count, or it could be published with a stop in it and then without.
+fn tolerated_in(
+  text: [Word],
+  memory: Memory,
+  is_suppressed: fn(ContributionId) -> Bool,
+) -> List<Fingerprint> {
+  sentences = words.sentences(text)
+  var prints = List<Fingerprint>()
+  for start, print in passage_prints(text) {
+    first = memory.first_origins(print) else continue
+    if not returning_words(first, start, sentences, is_suppressed).is_empty() { prints.push(print) }
+  }
+
+  prints
 }

@@ -63,6 +63,13 @@ test "a fresh text that only begins as a deleted one did is new" {
   expect origins_after(["Paris is the capital of France.", "", "Paris is a large city."]) == "33333"
 }
 
+test "a fresh sentence doesn't restore the words that were deleted where it begins or ends" {
+  (long, short) = ("Cats purr. Now dogs bark too. Owls hoot.", "Cats purr. Dogs bark. Owls hoot.")
+  expect origins_after([long, short, "Cats purr. Now we eat. Dogs bark. Owls hoot."]) == "113331111"
+  expect origins_after([long, short, "Cats purr. Dogs bark. We eat too. Owls hoot."]) == "111133311"
+  expect origins_after([long, short, "Cats purr. Now dogs bark. Owls hoot."]) == "1111111"
+}
+
 const passage = "cats were sacred in ancient Egypt"
 
 test "six words are recognized in another article, but five aren't" {
@@ -71,6 +78,16 @@ test "six words are recognized in another article, but five aren't" {
     ("egypt", "Some say CATS were sacred, in ancient Egypt too"),
   ]) == "221111112"
   expect origins_in([("cats", passage), ("egypt", "Some were sacred in ancient Egypt")]) == "222222"
+}
+
+test "a passage that runs on into a sentence needs four of its words, or all of them" {
+  source = ("x", "a b c. d e f g h. i j k l.")
+  expect origins_in([source, ("y", "a b c. d e f z.")]) == "1112222"
+  expect origins_in([source, ("y", "a b c. d e f g z.")]) == "11111112"
+  expect origins_in([source, ("y", "a b c. d e f.")]) == "111111"
+
+  // A sentence's two ends don't vouch for each other.
+  expect origins_in([source, ("y", "a b c. d e f z g h. i j k l.")]) == "1112222221111"
 }
 
 test "a copy carries every credit in it, even after its source is deleted" {

@@ -60,6 +60,20 @@ pub fn sentences(words: [Word]) -> List<Span> {
   found
 }
 
+pub fn sentence_at(spans: [Span], at: Size) -> Span {
+  spans[spans.partition_point(span => span.end <= at)]
+}
+
+// Unrelated sentences often begin or end with as many of the same words as this.
+pub const longest_graze = 3
+
+// Returns whether a passage that runs on into `sentence` reaches too little of it to show that
+// those words came with the rest.
+pub fn Span.grazes(self, sentence: Span) -> Bool {
+  reached = min(@end, sentence.end) - max(@start, sentence.start)
+  reached <= longest_graze and reached < sentence.size()
+}
+
 // Stands for a run of words, whatever their case and punctuation.
 pub type Fingerprint = [u8; 16]
 
