@@ -77,6 +77,10 @@ pub fn Memory.record(edit self, article: Str, previous: Credited, edition: Credi
     if @sentences.get(key) != some(origins) { @sentences.put(key, origins) }
   }
 
+  @record_cuts(article, previous, edition)
+}
+
+pub fn Memory.record_cuts(edit self, article: Str, previous: Credited, edition: Credited) {
   for deleted in deletions(previous, edition) {
     for side in Side.all {
       for span in ends_of(deleted, side) {

@@ -59,6 +59,18 @@ fn Wiki.flag_bob(edit self) {
 // What has become of Bob's sentence when Cat writes hers.
 type Stage = standing | deleted | flagged | removed
 
+// Ann publishes two sentences, and Bob adds `theirs` between them.
+fn Wiki.set_up(edit self, before: Sentence, theirs: Sentence, after: Sentence, stage: Stage) {
+  _ = @publish("mill", [before, after])
+  _ = @publish("mill", [before, theirs, after])
+  if stage is :deleted { _ = @publish("mill", [before, after]) }
+  if stage is :flagged | :removed { @flag_bob() }
+  if stage is :removed {
+    removal = @state.removal_draft("mill") else panic("Bob's sentence is still there")
+    _ = publishing.publish(edit @state, @tx, removal)
+  }
+}
+
 test "a sentence is all its writer's, though it begins or ends as another did" (seed: u64) {
   (stage, title) = (each(Stage.all), each("mill", "other"))
   var wiki = Wiki(seed)
@@ -68,14 +80,7 @@ test "a sentence is all its writer's, though it begins or ends as another did" (
   mine = first + wiki.new_words(shared + 1, 12) + last
 
   var before = wiki.new_words(0, 10), after = wiki.new_words(0, 10)
-  _ = wiki.publish("mill", [before, after])
-  _ = wiki.publish("mill", [before, theirs, after])
-  if stage is :deleted { _ = wiki.publish("mill", [before, after]) }
-  if stage is :flagged | :removed { wiki.flag_bob() }
-  if stage is :removed {
-    removal = wiki.state.removal_draft("mill") else panic("Bob's sentence is still there")
-    _ = publishing.publish(edit wiki.state, wiki.tx, removal)
-  }
+  wiki.set_up(before, theirs, after, stage)
 
   // She may also rewrite the sentences on either side, apart from the words next to hers.
   if wiki.rng.below(2) == 0 {
@@ -93,6 +98,27 @@ test "a sentence is all its writer's, though it begins or ends as another did" (
   wiki.flag_bob()
   expect wiki.state.removal_draft(title) is none
   expect wiki.publish(title, [before, mine, after, wiki.new_words(1, 3)]) is not none
+}
+
+test "suppressed words that are put back by themselves are refused, whatever else changes" (
+  seed: u64,
+) {
+  (stage, is_at_start) = (each(Stage.flagged, Stage.removed), each(true, false))
+  var wiki = Wiki(seed)
+  var before = wiki.new_words(4, 10), after = wiki.new_words(4, 10)
+  theirs = wiki.new_words(1, 12)
+  wiki.set_up(before, theirs, after, stage)
+
+  if wiki.rng.below(2) == 0 { before[1] = "changed" }
+  if wiki.rng.below(2) == 0 { after[1] = "altered" }
+  count = 1 + wiki.rng.below(3)
+  page = if is_at_start {
+    [before, theirs.first_items(count) + after]
+  } else {
+    [before + theirs.last_items(count), after]
+  }
+
+  expect wiki.publish("mill", page) is none
 }
 
 // ## Copies

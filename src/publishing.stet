@@ -3,7 +3,7 @@ import error
 import server/saved_state { Tx }
 import ./access
 import ./credits { Credited, Passage }
-import ./memory
+import ./memory { Memory }
 import ./reassembly
 import ./state { Article, Contribution, Draft, Edition, Note, State }
 import ./suppression
@@ -54,14 +54,21 @@ pub fn proposed_text(state: State, draft: Draft) -> Credited {
   if reverts_to is some(number) { bases.push(Credited.of(state.unredacted(article, number))) }
 
   // The words that readers can see come first, so that an innocent "the" isn't taken for a hidden
-  // one beside it. But a draft from before the flag may still have the hidden ones.
+  // one beside it. But a draft from before the flag may still have the hidden ones, and a later one
+  // may put them back.
   bases.push(cleaned)
   public_count = bases.size
+  var pending: Memory? = none
   if state.removal_draft(article) is not none {
-    bases.push(Credited.of(state.unredacted(article, draft.base)))
+    unredacted = Credited.of(state.unredacted(article, draft.base))
+    var removal = Memory.new()
+    removal.record_cuts(article, unredacted, cleaned)
+    pending = removal
+    bases.push(unredacted)
   }
 
-  traced = tracing.trace_words(state.memory, article, bases, draft.text, state.next_contribution())
+  contribution = state.next_contribution()
+  traced = tracing.trace_words(state.memory, article, bases, draft.text, contribution, pending)
   with_reassembled_marked(state, traced, bases[..public_count])
 }
 

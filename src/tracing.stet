@@ -9,13 +9,14 @@ const fewest_taken_back = 3
 
 // `bases` are the editions that the text may have been made from, likeliest first. The nearest
 // evidence wins: a word that was kept, then one that was restored, then one that was copied. What's
-// left is new, and its origin is `contribution`.
+// left is new, and its origin is `contribution`. `pending` has what an open removal will cut.
 pub fn trace_words(
   memory: Memory,
   article: Str,
   bases: [Credited],
   text: Str,
   contribution: ContributionId,
+  pending: Memory? = none,
 ) -> Credited {
   claim result.words == words.split(text)
 
@@ -28,6 +29,7 @@ pub fn trace_words(
 
   fill_gaps(edit origins, recalled)
   credit_copied_sentences(memory, new_words, recalled, edit origins)
+  if pending is some(removal) { removal.recall_cuts(article, new_words, edit origins) }
   memory.recall_cuts(article, new_words, edit origins)
   memory.recall_passages(new_words, edit origins)
   Credited { words: new_words, origins: origins.map(origin => origin else contribution) }
