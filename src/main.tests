@@ -584,6 +584,20 @@ test "a flag takes nothing from a sentence that had already replaced the flagged
   })
 }
 
+test "a sentence isn't an edit of one that it replaces, just because either is short"
+    with scenarios {
+  (copied, honest) =
+    each((wheel, "The great wheel turned all day."), ("It burned.", "It was sold to a brewer."))
+  is_flagged_first = each(true, false)
+  with_server(() => {
+    (root, cat) = publish_mill(copied)
+    if is_flagged_first { _ = flag(root, 2) }
+    _ = publish(root, cat, "Mill", mill_with(honest))
+    expect flag(root, 2).json_at("removals") == "[]"
+    expect authors_of("Mill") == "ann:14 cat:6"
+  })
+}
+
 test "a sentence can be moved to where a suppressed one began with the same word" with scenarios {
   with_server(() => {
     (root, cat) = publish_mill()
