@@ -71,13 +71,20 @@ fn Wiki.set_up(edit self, before: Sentence, theirs: Sentence, after: Sentence, s
   }
 }
 
-test "a sentence is all its writer's, though it begins or ends as another did" (seed: u64) {
+// An edit has all of the sentence that it replaces, or half of both, or four words that are half of
+// either.
+fn is_edit(old_size: Int, new_size: Int, shared: Int) -> Bool {
+  halves = [old_size, new_size].count(size => 2 * shared >= size)
+  shared == old_size or halves == 2 or (shared >= 4 and halves == 1)
+}
+
+test "a sentence that isn't an edit is all its writer's, however it begins or ends" (seed: u64) {
   (stage, title) = (each(Stage.all), each("mill", "other"))
   var wiki = Wiki(seed)
   (first, last) = (wiki.new_words(0, 3), wiki.new_words(0, 3))
   shared = first.size + last.size
-  theirs = first + wiki.new_words(shared + 1, 12) + last
-  mine = first + wiki.new_words(shared + 1, 12) + last
+  theirs = first + wiki.new_words(if shared == 0 { 1 } else { 0 }, 12) + last
+  mine = first + wiki.new_words(1, 12) + last
 
   var before = wiki.new_words(0, 10), after = wiki.new_words(0, 10)
   wiki.set_up(before, theirs, after, stage)
@@ -92,9 +99,15 @@ test "a sentence is all its writer's, though it begins or ends as another did" (
   }
 
   cat = wiki.state.next_contribution()
-  origins = wiki.publish(title, [before, mine, after]) else panic("her sentence was refused")
-  expect origins[before.size..before.size + mine.size] == List.filled(mine.size, cat)
+  found = wiki.publish(title, [before, mine, after])
+    .map(origins => copy origins[before.size..before.size + mine.size])
+  if title == "mill" and stage is :standing | :flagged and is_edit(theirs.size, mine.size, shared) {
+    credited = mine.map(word => if theirs.has(word) { bob } else { cat })
+    expect found == if stage is :flagged { none } else { some(credited) }
+    return
+  }
 
+  expect found == some(List.filled(mine.size, cat))
   wiki.flag_bob()
   expect wiki.state.removal_draft(title) is none
   expect wiki.publish(title, [before, mine, after, wiki.new_words(1, 3)]) is not none
