@@ -1,6 +1,11 @@
 # Notes
 
 ## Open questions about the spec
+- **When is a very short sentence fresh, and when is it an edit?** "It is closed." in place of "It is
+  haunted." looks just like a correction of one word. Here a sentence is an edit of the one that it
+  replaces if the shared words are half of both, or all of the old one. Those words keep their
+  credit, so they're hidden by a later flag, and refused until the removal is published. Otherwise a
+  one-word correction would take a short sentence from its writer, and out of a flag's reach.
 - **What is a "recognized passage"?** Here it's six words in a row that were published anywhere
   before. A lower number would hide more stock phrases along with a suppressed contribution, and a
   higher one would miss more copies.
@@ -25,7 +30,7 @@
 5. Nothing is published without a reviewer, or suppressed without an administrator.
 6. History is never rewritten, and nobody's edit is overwritten by a draft that didn't see it.
 7. My fresh sentence is never refused, hidden or cut just because it begins or ends with the same one
-   to three words as a suppressed sentence.
+   to three words as a suppressed sentence. An edit of that sentence isn't fresh.
 
 ## Other rules
 - A word is a run of letters and digits, such as "don't" or "3.14". A symbol, or a character of a

@@ -87,7 +87,7 @@ pub fn Edit.match_words(edit self, is_accounted_for: fn(Size) -> Bool) {
   for index, hunk in hunks {
     (old_left, new_left) = @words_left(hunk, is_accounted_for)
     pairs = @common_words(old_left, new_left)
-    edited = in_edited_sentences(pairs, hunk, (old_size, new_size) => min(old_size, new_size))
+    edited = @in_edited_sentences(pairs, hunk, (old_size, new_size) => min(old_size, new_size))
     @keep_and_extend(edited + @in_phrases(pairs, hunk), is_accounted_for)
 
     if is_one_way[index] {
@@ -100,7 +100,7 @@ pub fn Edit.match_words(edit self, is_accounted_for: fn(Size) -> Bool) {
   // place in common, the two versions have to be more alike.
   (old_left, new_left) = @words_left(everywhere, is_accounted_for)
   pairs = @common_words(old_left, new_left)
-  edited = in_edited_sentences(pairs, everywhere, (old_size, new_size) => max(old_size, new_size))
+  edited = @in_edited_sentences(pairs, everywhere, (old_size, new_size) => max(old_size, new_size))
   @keep_and_extend(edited + @in_phrases(pairs, everywhere), is_accounted_for)
   @match_phrases(everywhere, :any_phrases, is_accounted_for)
 }
@@ -251,12 +251,20 @@ fn Edit.common_words(self, from: [Size], to: [Size]) -> List<Pair> {
 }
 
 // Any two texts share a stray "the" or "of". So a new sentence only counts as an edit of an old one
-// if they share at least half of their words. `measure` says which one's size to go by.
-fn in_edited_sentences(pairs: [Pair], hunk: Hunk, measure: fn(Size, Size) -> Size) -> List<Pair> {
+// if they share at least half of their words. `measure` says which one's size to go by. It's
+// always the longer one's if they share just a few words at their ends.
+fn Edit.in_edited_sentences(
+  self,
+  pairs: [Pair],
+  hunk: Hunk,
+  measure: fn(Size, Size) -> Size,
+) -> List<Pair> {
   var found = List<Pair>()
   for shared in pairs.chunks_by(pair => sentences_of(pair, hunk)) {
     (from, to) = sentences_of(shared[0], hunk)
-    if 2 * shared.size >= measure(from.size(), to.size()) { found.extend(shared) }
+    is_slight = shared.size <= words.longest_graze and @are_only_ends(shared, hunk)
+    size = if is_slight { max(from.size(), to.size()) } else { measure(from.size(), to.size()) }
+    if 2 * shared.size >= size { found.extend(shared) }
   }
 
   found
