@@ -6,19 +6,6 @@
   replaces if the shared words are half of both, or all of the old one. Those words keep their
   credit, so they're hidden by a later flag, and refused until the removal is published. Otherwise a
   one-word correction would take a short sentence from its writer, and out of a flag's reach.
-- **What is a "recognized passage"?** Here it's six words in a row that were published anywhere
-  before. A lower number would hide more stock phrases along with a suppressed contribution, and a
-  higher one would miss more copies.
-- **Whose are words that an edit turns into a copy?** Deleting a word can leave six in a row that
-  someone else published earlier. Here they only change hands if the whole sentence is now a copy, so
-  that a stock phrase takes nobody's credit. So a later flag doesn't hide a passage that was put
-  together inside a longer sentence, though it can't stay in that article's next edition if all its
-  words were the flagged contribution's.
-- **Are titles "published words"?** Here they aren't. A title is an article's name, and is neither
-  traced nor hidden. There are no public edit summaries, so it's the only such text.
-- **Does flagging need a second opinion?** Here an administrator's flag suppresses the contribution
-  at once, and any administrator can lift it.
-- **May reviewers publish their own drafts?** Here they may.
 
 ## What must always hold
 1. Every published word has exactly one recorded origin, and tracing never alters what I wrote.
@@ -33,6 +20,15 @@
    to three words as a suppressed sentence. An edit of that sentence isn't fresh.
 
 ## Other rules
+- A "recognized passage" is six words in a row that were published anywhere before.
+- Words that an edit turns into a copy only change hands if the whole sentence is now a copy, so that
+  a stock phrase takes nobody's credit. So a later flag doesn't hide a passage that was put together
+  inside a longer sentence, though it can't stay in that article's next edition if all its words were
+  the flagged contribution's.
+- A title is an article's name, and is neither traced nor hidden. There are no public edit summaries,
+  so it's the only such text.
+- An administrator's flag suppresses the contribution at once, and any administrator can lift it.
+- Reviewers may publish their own drafts.
 - A word is a run of letters and digits, such as "don't" or "3.14". A symbol, or a character of a
   script without spaces, is a word by itself.
 - Case, punctuation and invisible characters don't change which word it is, so editing only those
