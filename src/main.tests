@@ -598,6 +598,21 @@ test "a sentence isn't an edit of one that it replaces, just because either is s
   })
 }
 
+test "a sentence isn't an edit of one that it replaces, just because both have a stray word or two"
+    with scenarios {
+  (copied, honest) = each(
+    ("The wheel was huge.", "The old building by the weir was sold to a brewer."),
+    ("The great wheel was heard all through the flood.", "The building was sold."),
+  )
+  is_flagged_first = each(true, false)
+  with_server(() => {
+    (root, _) = publish_mill(copied)
+    if is_flagged_first { _ = flag(root, 2) }
+    expect refusal(root, "Mill", mill_with(honest)) == ""
+    expect flag(root, 2).json_at("removals") == "[]"
+  })
+}
+
 test "a sentence can be moved to where a suppressed one began with the same word" with scenarios {
   with_server(() => {
     (root, cat) = publish_mill()
