@@ -113,6 +113,35 @@ test "a sentence that isn't an edit is all its writer's, however it begins or en
   expect wiki.publish(title, [before, mine, after, wiki.new_words(1, 3)]) is not none
 }
 
+// Returns a sentence that has the `shared` words in order, with up to `most` new ones around each.
+fn Wiki.scatter(edit self, shared: Sentence, most: Int) -> Sentence {
+  shared.flat_map(word => @new_words(0, most) + [copy word]) + @new_words(0, most)
+}
+
+test "a sentence that isn't an edit is all its writer's, wherever its few shared words are" (
+  seed: u64,
+) {
+  (stage, (their_spread, my_spread)) =
+    (each(Stage.standing, Stage.flagged), each((1, 1), (1, 5), (5, 1)))
+  var wiki = Wiki(seed)
+  shared = wiki.new_words(1, 3)
+  (theirs, mine) = (wiki.scatter(shared, their_spread), wiki.scatter(shared, my_spread))
+  (before, after) = (wiki.new_words(0, 10), wiki.new_words(0, 10))
+  wiki.set_up(before, theirs, after, stage)
+
+  cat = wiki.state.next_contribution()
+  found = wiki.publish("mill", [before, mine, after])
+    .map(origins => copy origins[before.size..before.size + mine.size])
+
+  // Deleting some of a sentence's words is an edit too.
+  if mine == shared or is_edit(theirs.size, mine.size, shared.size) {
+    credited = mine.map(word => if shared.has(word) { bob } else { cat })
+    expect found == if stage is :flagged { none } else { some(credited) }
+  } else {
+    expect found == some(List.filled(mine.size, cat))
+  }
+}
+
 test "suppressed words that are put back by themselves are refused, whatever else changes" (
   seed: u64,
 ) {
