@@ -24,6 +24,15 @@ test "a sentence can be split, or joined to the next" {
   expect kept("Cats purr. Dogs bark.", "Cats purr but dogs bark.") == "0 1 + 2 3"
 }
 
+test "a short part of a split or joined sentence can be edited too" {
+  (together, apart) = (
+    "Cats purr softly at night and dogs bark often.",
+    "Cats purr softly at night. Dogs bark loudly.",
+  )
+  expect kept(together, apart) == "0 1 2 3 4 6 7 +"
+  expect kept(apart, together) == "0 1 2 3 4 + 5 6 +"
+}
+
 test "moved sentences keep their own words, even those that they have in common" {
   expect kept("The cat sat. The dog ran. End", "The dog ran. The cat sat. End") == "3 4 5 0 1 2 6"
 }
