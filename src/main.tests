@@ -613,6 +613,22 @@ test "a sentence isn't an edit of one that it replaces, just because both have a
   })
 }
 
+test "a stub and a whole article aren't edits of each other, though one has all the other's words"
+    with scenarios {
+  stub = "Paris is a city in France."
+  article = "Paris glitters all night. Its river is slow and green. Every bridge hides a story. "
+    + "No other city smells so sweet in spring. Poets call it the heart of France."
+  ((copied, honest), is_flagged_first) = (each((article, stub), (stub, article)), each(true, false))
+  with_server(() => {
+    root = log_in("root")
+    _ = publish(root, root, "Paris", copied)
+    if is_flagged_first { _ = flag(root, 1) }
+    expect refusal(root, "Paris", honest) == ""
+    _ = flag(root, 1)
+    expect anonymous().get("/articles/Paris").text_at("text") == honest
+  })
+}
+
 test "a sentence can be moved to where a suppressed one began with the same word" with scenarios {
   with_server(() => {
     (root, cat) = publish_mill()
