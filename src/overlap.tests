@@ -142,6 +142,28 @@ test "a sentence that isn't an edit is all its writer's, wherever its few shared
   }
 }
 
+// One cut or one insertion leaves a sentence in two pieces. Any long text has a short one's words
+// if they may be in more.
+test "a sentence is only an edit of a longer text if it's in two pieces there" (seed: u64) {
+  (stage, count, is_longer) = (each(Stage.standing, Stage.flagged), each(2..6), each(true, false))
+  var wiki = Wiki(seed)
+  pieces = List.filled_by(count, _ => wiki.new_words(1, 3))
+  short: List<Sentence> = [pieces.flat_map(piece => piece)]
+  long = pieces.map(piece => wiki.new_words(3, 9) + piece + wiki.new_words(3, 9))
+  (theirs, mine) = if is_longer { (short, long) } else { (long, short) }
+  _ = wiki.publish("mill", [])
+  _ = wiki.publish("mill", theirs)
+  if stage is :flagged { wiki.flag_bob() }
+
+  (cat, is_kept) = (wiki.state.next_contribution(), count == 2)
+  credited = mine.flat_map(sentence => sentence.map(word => {
+    if is_kept and short[0].has(word) { bob } else { cat }
+  }))
+
+  expect wiki.publish("mill", mine)
+    == if is_kept and stage is :flagged { none } else { some(credited) }
+}
+
 test "suppressed words that are put back by themselves are refused, whatever else changes" (
   seed: u64,
 ) {
