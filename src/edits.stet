@@ -92,7 +92,8 @@ pub fn Edit.match_words(edit self, is_accounted_for: fn(Size) -> Bool) {
 
     if is_one_way[index] {
       (old_rest, new_rest) = @words_left(hunk, is_accounted_for)
-      for pair in @common_words(old_rest, new_rest) { @keep(pair) }
+      rest = unscattered(@common_words(old_rest, new_rest), pair => sentences_of(pair, hunk).0)
+      for pair in unscattered(rest, pair => sentences_of(pair, hunk).1) { @keep(pair) }
     }
   }
 
@@ -116,6 +117,18 @@ fn Edit.only_adds_or_deletes(self, hunk: Hunk, is_accounted_for: fn(Size) -> Boo
   }
 
   if old_left.size > new_left.size { new_done == new_left.size } else { old_done == old_left.size }
+}
+
+// Any long text has a short one's words in order somewhere. So a sentence that has nothing else
+// matched has to be in two pieces at most, as one cut or one insertion leaves it.
+fn unscattered(pairs: [Pair], sentence_of: fn(Pair) -> Span) -> List<Pair> {
+  var found = List<Pair>()
+  for shared in pairs.chunks_by(sentence_of) {
+    pieces = shared.chunks_by(pair => pair.after - pair.before).size
+    if pieces <= 2 or shared.size < sentence_of(shared[0]).size() { found.extend(shared) }
+  }
+
+  found
 }
 
 // Compares a new sentence by itself with the one old sentence that has its rare words, wherever
