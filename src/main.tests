@@ -271,6 +271,15 @@ test "reverting an article brings back exactly its credits" with scenarios {
   })
 }
 
+test "an edit of the punctuation alone leaves every word its credit" with scenarios {
+  with_server(() => {
+    (root, ann, bo) = (log_in("root"), sign_up("ann"), sign_up("bo"))
+    _ = publish(root, ann, "Vote", "Yes. He said yes.")
+    _ = publish(root, bo, "Vote", "Yes, he said. Yes.")
+    expect credits_at("/articles/Vote") == "ann:Yes, he said. Yes."
+  })
+}
+
 // ## Flags
 
 const stolen = "Velvet paws tread moonlit rooftops nightly."
