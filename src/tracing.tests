@@ -150,3 +150,15 @@ test "joining two sentences takes no word from either" {
     ("cats", "Cats like to eat fish, the owl hunts mice by ear."),
   ]) == "11111222222"
 }
+
+type Letter = Int where 0 <= it < 3
+
+// Each word has a contribution of its own, and a stop or none in either text.
+test "the same words have the same origins, wherever the stops are" (
+  drawn: List<(Letter, Bool, Bool)>,
+) {
+  before = drawn.map(((letter, stops, _)) => "w{letter}{if stops { "." } else { "" }} ").join("")
+  after = drawn.map(((letter, _, stops)) => "w{letter}{if stops { "." } else { "" }} ").join("")
+  base = Credited { words: words.split(before), origins: List.filled_by(drawn.size, at => at + 1) }
+  expect trace_words(Memory.new(), "cats", [base], after, drawn.size + 1).origins == base.origins
+}
