@@ -53,6 +53,11 @@ fn credit_copied_sentences(memory: Memory, text: [Word], recalled: Origins, edit
 // A sentence that's `recalled` whole is left alone, unless the base has it too. Its words would
 // otherwise be matched with those of whatever it replaces.
 fn kept_from(base: Credited, new_words: [Word], recalled: Origins) -> Origins {
+  // Sentences are no guide if only the punctuation has changed.
+  if base.words.map(word => word.key[..]) == new_words.map(word => word.key[..]) {
+    return base.origins.map(origin => some(origin))
+  }
+
   var change = Edit.by_sentences(base.words, new_words)
   change.match_words(at => recalled[at] is not none)
   change.sources.map(source => source.map(at => base.origins[at]))
