@@ -335,6 +335,17 @@ test "suppressed words can't be published again, even by a draft from before the
   })
 }
 
+test "a control character, or an invisible one after an apostrophe, disguises nothing"
+    with scenarios {
+  copied = "Velvet paws don't tread rooftops nightly."
+  disguised = each(copied.replace("tread", "tre\u{7f}ad"), copied.replace("'", "'\u{200b}"))
+  with_server(() => {
+    root = log_in("root")
+    _ = flag(root, publish(root, root, "Cats", copied))
+    expect refusal(root, "Roofs", disguised) == "suppressed_words"
+  })
+}
+
 const weir = "The old weir roared beneath the willows all through that wet autumn."
 const padded_weir = "The old weir roared beneath zz the willows all through that zz wet autumn."
 
