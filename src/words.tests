@@ -18,6 +18,21 @@ test "an invisible character doesn't disguise a word" {
   expect keys("sto\u{200b}len wo\u{ad}rds \u{200b}here") == "stolen words here"
 }
 
+test "no character that doesn't show changes a word, wherever it's put" {
+  text = "Don't pay, café: 1,000.50 for 東京’s 🗼".char_list()
+  plain = keys(text.map(c => "{c}").join(""))
+  others = [0xad, 0x200b, 0x200d, 0x202e, 0x2060, 0xfe0f, 0xfeff, 0xfff9, 0xe0041]
+  controls = List
+    .filled_by(0xa0, code => code)
+    .filter(code => code is 0..=8 | 14..=31 | 127..=0x84 | 0x86..=0x9f)
+  for code in controls + others {
+    unseen = Char.of(u32(code)) else panic("these are all characters")
+    for at in 0..=text.size {
+      expect keys((text[..at] + [unseen] + text[at..]).map(c => "{c}").join("")) == plain
+    }
+  }
+}
+
 test "a symbol, or a character of a script without spaces, is a word by itself" {
   expect keys("東京はTokyo🗼") == "東 京 は tokyo 🗼"
 }
