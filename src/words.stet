@@ -97,8 +97,8 @@ type CharKind = letter | whole_word | attachment | separator
 
 fn kind_of(c: Char) -> CharKind {
   if c is 'a'..='z' | 'A'..='Z' | '0'..='9' { return :letter }
+  if is_invisible(c) { return :attachment }
   if Int(c) < 128 { return :separator }
-  if unicode.is_default_ignorable(c) { return :attachment }
 
   match unicode.category(c) {
     :nonspacing_mark | :spacing_mark | :enclosing_mark => :attachment
@@ -108,6 +108,16 @@ fn kind_of(c: Char) -> CharKind {
     _ if unicode.script(c) is :han | :hiragana | :katakana | :thai | :lao | :khmer | :myanmar =>
       :whole_word
     else => :letter
+  }
+}
+
+// Unicode's own list leaves out the control characters, and three that mark annotations.
+fn is_invisible(c: Char) -> Bool {
+  match Int(c) {
+    0x20..=0x7e => false
+    0..=0x1f | 0x7f..=0x9f => not c.is_space()
+    0xfff9..=0xfffb => true
+    else => unicode.is_default_ignorable(c)
   }
 }
 
@@ -136,15 +146,16 @@ fn find_spellings(text: Str) -> List<Span> {
 
 // "Don't" and "3.14" are one word each.
 fn is_joiner(between: Str, next: Char) -> Bool {
-  between is "'" | "’" or (between is "." | "," and next.is_digit())
+  (mark, _) = unicode.split_suffix_where(between, is_invisible)
+  mark is "'" | "’" or (mark is "." | "," and next.is_digit())
 }
 
 fn key_of(spelling: Str) -> Text {
-  if spelling.is_ascii() { return spelling.lower_ascii() }
+  if spelling.bytes.all(byte => byte is ' '..='~') { return spelling.lower_ascii() }
 
   var visible = ""
   for c in spelling.chars {
-    if not unicode.is_default_ignorable(c) {
+    if not is_invisible(c) {
       visible.push_char(if c == '’' { '\'' } else { c })
     }
   }
