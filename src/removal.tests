@@ -20,6 +20,13 @@ test "a sentence or a paragraph that ended inside the removed words still ends" 
   expect cut(["Cats sit. ", "They do.\n\nSleek ", "dogs run."]) == "Cats sit.\n\ndogs run."
 }
 
+test "a sentence keeps its stop, whatever it's written in and whatever followed that" {
+  expect cut(["Cats sit ", `on "stolen mats." `, "They hunt."]) == "Cats sit. They hunt."
+  expect cut(["Cats sit (a lot) ", "on mats. ", "They hunt."]) == "Cats sit (a lot). They hunt."
+  expect cut(["बिल्ली सोती है ", "यहाँ पर। ", "कुत्ता भागता है।"]) == "बिल्ली सोती है। कुत्ता भागता है।"
+  expect cut(["猫", "東！", "犬"]) == "猫！犬"
+}
+
 test "the words on either side don't run together" {
   expect cut(["cat", "東", "dog"]) == "cat dog"
   expect cut(["猫", "東", "犬"]) == "猫犬"
