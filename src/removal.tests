@@ -32,6 +32,17 @@ test "the words on either side don't run together" {
   expect cut(["猫", "東", "犬"]) == "猫犬"
 }
 
+test "a sentence that loses its last words still ends" {
+  before =
+    each("cat ", "7 ", "cafe\u{301} ", "है ", "(cat) ", "“cat” ", `"cat" `, "5% ", "🗼 ", "猫")
+  for stop in [".", "!", "?", "?!", "。", "！", "？", "।", "؟"] {
+    for after in [" ", `" `, ") ", "’” ", " — "] {
+      left = words.split(cut([before, "東{stop}{after}", "Owls hoot."]))
+      expect words.sentences(left).map(span => span.size()) == [1, 2]
+    }
+  }
+}
+
 type Piece = Int where 0 <= it < 12
 const pieces = ["a", "7", " ", "\n", ".", "'", "\"", "東", "\u{301}", "\u{200b}", "🗼", ","]
 
