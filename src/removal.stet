@@ -55,8 +55,9 @@ spec fn is_all_space(text: [u8]) -> Bool {
 }
 
 spec fn is_stops_and_space(text: [u8]) -> Bool {
-  is_utf8(text)
-    and every code in utf8_chars(text) { is_space(code) or code is 0x2e | 0x21 | 0x3f | 0x3002 }
+  is_utf8(text) and every code in utf8_chars(text) {
+    is_space(code) or code is 0x2e | 0x21 | 0x3f | 0x61f | 0x964 | 0x3002 | 0xff01 | 0xff1f
+  }
 }
 
 fn mend_seam(edit kept: List<Passage>, removed: Str, next: Str) {
@@ -74,8 +75,8 @@ fn close_gap(before: Str, removed: Str, next: Str) -> Text {
 
   // If the removed words finished a sentence that `before` began, it still needs their stop.
   closing = removed_words.first_where(word => word.ends_sentence)?.text else removed
-  stop = stops_after(closing.trim_end())
-  is_unfinished = not space.contains("\n") and ends_in_letter(body)
+  stop = stops_after(without_closers(closing))
+  is_unfinished = not space.contains("\n") and can_take_stop(body)
   ending = if is_unfinished { stop } else { "" }
 
   // So does a paragraph.
@@ -97,9 +98,15 @@ fn close_gap(before: Str, removed: Str, next: Str) -> Text {
   closed
 }
 
-fn ends_in_letter(text: Str) -> Bool {
-  (_, letters) = unicode.split_suffix_where(text, c => unicode.is_letter(c) or unicode.is_digit(c))
-  not letters.is_empty()
+// Leaves out any quotes, brackets and space that follow the last word or its stop.
+fn without_closers(text: Str) -> Str {
+  unicode.split_suffix_where(text, c => words.is_separator(c) and not words.is_stop(c)).0
+}
+
+// It can't if it already has one, or ends in a comma or the like.
+fn can_take_stop(text: Str) -> Bool {
+  (_, tail) = unicode.split_suffix_where(text, words.is_separator)
+  not tail.chars.any(c => words.is_stop(c) or c is ',' | ';' | ':' | '、' | '，' | '،')
 }
 
 fn would_run_together(before: Str, next: Str) -> Bool {
@@ -116,7 +123,7 @@ fn space_after(text: Str) -> Text {
 fn stops_after(text: Str) -> Text {
   claim is_stops_and_space(result)
 
-  trailing(text, c => c is '.' | '!' | '?' | '。')
+  trailing(text, c => words.is_stop(c))
 }
 
 // A proof knows nothing of what `unicode.split_suffix_where` returns.

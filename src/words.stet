@@ -111,6 +111,9 @@ fn kind_of(c: Char) -> CharKind {
   }
 }
 
+// Punctuation and space, which stand between words.
+pub fn is_separator(c: Char) -> Bool { kind_of(c) is :separator }
+
 // Unicode's own list leaves out the control characters, and three that mark annotations.
 fn is_invisible(c: Char) -> Bool {
   match Int(c) {
@@ -163,12 +166,14 @@ fn key_of(spelling: Str) -> Text {
   unicode.name_key(unicode.nfkc(visible))
 }
 
+pub fn is_stop(c: Char) -> Bool { c is '.' | '!' | '?' | '।' | '؟' | '。' | '！' | '？' }
+
 // `tail` is the punctuation and space that follow a word's letters.
 fn is_sentence_end(tail: Str) -> Bool {
   var has_stop = false
   for c in tail.chars {
     if c is '\n' | '。' | '！' | '？' or (has_stop and c.is_space()) { return true }
-    if c is '.' | '!' | '?' | '।' | '؟' { has_stop = true }
+    if is_stop(c) { has_stop = true }
   }
 
   false
