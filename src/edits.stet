@@ -265,8 +265,8 @@ fn Edit.common_words(self, from: [Size], to: [Size]) -> List<Pair> {
 
 // Any two texts share a stray "the" or "of". So a new sentence only counts as an edit of an old one
 // if they share at least half of their words. `measure` says which one's size to go by. It's
-// always the longer one's if they share just a few words, which aren't the whole of either. But a
-// sentence that has other words matched was split or joined, and then only its ends are in doubt.
+// always the longer one's if they share just a few words, at their ends or under three quarters of
+// each. But a sentence that has other words matched was split or joined, so the rest aren't strays.
 fn Edit.in_edited_sentences(
   self,
   pairs: [Pair],
@@ -280,13 +280,9 @@ fn Edit.in_edited_sentences(
   var found = List<Pair>()
   for shared in pairs.chunks_by(pair => sentences_of(pair, hunk)) {
     (from, to) = sentences_of(shared[0], hunk)
-    is_slight = shared.size <= words.longest_graze
-      and if split.has(from) or joined.has(to) {
-        @are_only_ends(shared, hunk)
-      } else {
-        shared.size < min(from.size(), to.size())
-      }
-
+    is_alone = not split.has(from) and not joined.has(to)
+    is_stray = is_alone and 4 * shared.size < 3 * min(from.size(), to.size())
+    is_slight = shared.size <= words.longest_graze and (is_stray or @are_only_ends(shared, hunk))
     size = if is_slight { max(from.size(), to.size()) } else { measure(from.size(), to.size()) }
     if 2 * shared.size >= size { found.extend(shared) }
   }

@@ -19,6 +19,10 @@ test "a small edit keeps the words around it" {
   expect kept("Cats purr.", "") == ""
 }
 
+test "a short sentence that grows keeps three of its four words" {
+  expect kept("The roof is slate.", "On this side the floor is slate.") == "+ + + 0 + 2 3"
+}
+
 test "a sentence can be split, or joined to the next" {
   expect kept("Cats purr and dogs bark.", "Cats purr. Dogs bark.") == "0 1 3 4"
   expect kept("Cats purr. Dogs bark.", "Cats purr but dogs bark.") == "0 1 + 2 3"

@@ -133,8 +133,15 @@ test "a sentence that isn't an edit is all its writer's, wherever its few shared
   found = wiki.publish("mill", [before, mine, after])
     .map(origins => copy origins[before.size..before.size + mine.size])
 
-  // Deleting some of a sentence's words is an edit too.
-  if mine == shared or is_edit(theirs.size, mine.size, shared.size) {
+  // It's also an edit if it only deletes, or has three of four words that aren't just the same
+  // ends.
+  has_same_ends = [0, 1, 2, 3].any(count => {
+    theirs.first_items(count) + theirs.last_items(3 - count) == shared
+      and mine.first_items(count) + mine.last_items(3 - count) == shared
+  })
+
+  is_most = shared.size == 3 and min(theirs.size, mine.size) == 4 and not has_same_ends
+  if mine == shared or is_most or is_edit(theirs.size, mine.size, shared.size) {
     credited = mine.map(word => if shared.has(word) { bob } else { cat })
     expect found == if stage is :flagged { none } else { some(credited) }
   } else {
