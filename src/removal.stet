@@ -103,10 +103,10 @@ fn without_closers(text: Str) -> Str {
   unicode.split_suffix_where(text, c => words.is_separator(c) and not words.is_stop(c)).0
 }
 
-// It can't if it already has one, or ends in a comma or the like.
+// It can if it ends in a word, or in a quote, a bracket or a sign that closes one.
 fn can_take_stop(text: Str) -> Bool {
   (_, tail) = unicode.split_suffix_where(text, words.is_separator)
-  not tail.chars.any(c => words.is_stop(c) or c is ',' | ';' | ':' | '、' | '，' | '،')
+  tail.chars.all(c => c is '"' | '\'' | '’' | '”' | '»' | ')' | ']' | '）' | '」' | '%')
 }
 
 fn would_run_together(before: Str, next: Str) -> Bool {

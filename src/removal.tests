@@ -27,6 +27,11 @@ test "a sentence keeps its stop, whatever it's written in and whatever followed 
   expect cut(["猫", "東！", "犬"]) == "猫！犬"
 }
 
+test "no stop is put after a comma, a dash or another stop" {
+  before = each("Cats sit, ", "Cats sit — ", `Cats "sit." `)
+  expect cut([before, "on mats. ", "They hunt."]) == "{before}They hunt."
+}
+
 test "the words on either side don't run together" {
   expect cut(["cat", "東", "dog"]) == "cat dog"
   expect cut(["猫", "東", "犬"]) == "猫犬"
