@@ -3,7 +3,9 @@ import json
 import tasks
 import server/access_test { Customer }
 import server/request_search
-import server/scenarios { Reply, TestClient, anonymous, as_user, kill, power_loss, start }
+import server/scenarios {
+  Reply, TestClient, anonymous, as_user, kill, power_loss, start, stored_rows,
+}
 import server/two_worlds
 
 fn with_server(scene: fn()) {
@@ -182,6 +184,30 @@ test "of two drafts of one edition that are published at once, one is refused" w
     expect replies[1 - winner].text_at("error") == "stale_base"
     expect anonymous().get("/articles/Cats").text_at("text") == texts[winner]
     expect submit(ann, "cats", 0, "Cats nap.").text_at("error") == "stale_base"
+  })
+}
+
+// Returns about how many bytes the server stores more than it did before these editions.
+fn cost_of(reviewer: TestClient, title: Str, texts: [Text]) -> Int {
+  before = stored_bytes()
+  for text in texts { _ = publish(reviewer, reviewer, title, text) }
+  stored_bytes() - before
+}
+
+fn stored_bytes() -> Int { stored_rows().sum(row => row.key.size + row.value.size) }
+
+// Returns `count` lines of `size` words, each of which begins with `mark`.
+fn lines_of(mark: Str, count: Int, size: Int) -> Text {
+  List
+    .filled_by(count, line => List.filled_by(size, at => "{mark}{line}x{at}").join(" "))
+    .join("\n")
+}
+
+test "the longest title doesn't multiply the cost of an article" with scenarios {
+  with_server(() => {
+    root = log_in("root")
+    short = cost_of(root, "A", [lines_of("a", 300, 3)])
+    expect cost_of(root, "𝐀".repeat(200), [lines_of("b", 300, 3)]) < 2 * short
   })
 }
 
