@@ -211,6 +211,18 @@ test "the longest title doesn't multiply the cost of an article" with scenarios 
   })
 }
 
+test "a title is stored a few times for each edition, whatever the editions change" with scenarios {
+  (size, kept_size) = each((1, 1), (3, 2), (8, 3), (8, 8))
+  with_server(() => {
+    (root, longest) = (log_in("root"), "𝐀".repeat(200))
+    costs = [("A", "a"), (longest[..], "b")].map(((title, mark)) => {
+      cost_of(root, title, [lines_of(mark, 100, size), lines_of(mark, 90, kept_size), ""])
+    })
+
+    expect costs[1] - costs[0] < 3 * 10 * longest.size
+  })
+}
+
 // ## Reviewing
 
 test "a preview shows a reviewer whose words a draft has, and publishes nothing" with scenarios {
