@@ -1,6 +1,7 @@
 // Remembers what has been published, so that text which comes back or is copied can be recognized.
 // It holds fingerprints and origins, and none of the words themselves.
 import diff
+import sha256
 import server/store
 import ./credits { ContributionId, Credited }
 import ./words { Fingerprint, Span, Word }
@@ -14,20 +15,37 @@ const shortest_sentence = 3
 // What's known so far of each word's origin.
 pub type Origins = List<ContributionId?>
 
+// Stands for an article in each of its many rows, since a title may be long.
+type ArticlePrint = [u8; 32]
+
+fn article_print(article: Str) -> ArticlePrint { sha256.sha256(article) }
+
 // Deleted words that are too few to be a passage are recognized by the word on one side of them.
 type Side = left | right
-type CutKey = (Text, Text, Fingerprint)
+type CutKey = (ArticlePrint, Text, Fingerprint)
 
 // `is_whole` is false if these words were only one end of what was deleted.
 data Cut { origins: List<ContributionId>, is_whole: Bool }
 
 pub type Memory {
   passages: store.Table<Fingerprint, [ContributionId; passage_size]> = store.Table(),
-  sentences: store.Table<(Text, Fingerprint), List<ContributionId>> = store.Table(),  // by article
+  sentences: store.Table<(ArticlePrint, Fingerprint), List<ContributionId>> = store.Table(),
   cuts: store.Table<CutKey, Cut> = store.Table(),
 }
 
-pub Memory is store.Tables
+pub Memory is store.Tables {
+  sentences as store.key_version(2, by: sentence_key_by_print)
+  cuts as store.key_version(2, by: cut_key_by_print)
+}
+
+// The first version of these keys began with the article's own key.
+fn sentence_key_by_print(old: (Text, Fingerprint)) -> (ArticlePrint, Fingerprint)? {
+  (article_print(old.0), old.1)
+}
+
+fn cut_key_by_print(old: (Text, Text, Fingerprint)) -> CutKey? {
+  (article_print(old.0), old.1, old.2)
+}
 
 pub fn Memory.new() -> Memory { Memory {} }
 
@@ -71,8 +89,9 @@ pub fn Memory.record(edit self, article: Str, previous: Credited, edition: Credi
     }
   }
 
+  scope = article_print(article)
   for span in distinctive_sentences(edition.words) {
-    key = (copy article, words.fingerprint(edition.words[span.start..span.end]))
+    key = (scope, words.fingerprint(edition.words[span.start..span.end]))
     origins = copy edition.origins[span.start..span.end]
     if @sentences.get(key) != some(origins) { @sentences.put(key, origins) }
   }
@@ -81,6 +100,7 @@ pub fn Memory.record(edit self, article: Str, previous: Credited, edition: Credi
 }
 
 pub fn Memory.record_cuts(edit self, article: Str, previous: Credited, edition: Credited) {
+  scope = article_print(article)
   for deleted in deletions(previous, edition) {
     for side in Side.all {
       for span in ends_of(deleted, side) {
@@ -89,7 +109,7 @@ pub fn Memory.record_cuts(edit self, article: Str, previous: Credited, edition: 
           is_whole: span == deleted,
         }
 
-        @cuts.put(cut_key(article, previous.words, span, side), cut)
+        @cuts.put(cut_key(scope, previous.words, span, side), cut)
       }
     }
   }
@@ -98,8 +118,9 @@ pub fn Memory.record_cuts(edit self, article: Str, previous: Credited, edition: 
 // Finds the sentences that have stood in this article before.
 pub fn Memory.recall_sentences(self, article: Str, text: [Word]) -> Origins {
   var origins: Origins = List.filled(text.size, none)
+  scope = article_print(article)
   for span in distinctive_sentences(text) {
-    known = @sentences.get((article, words.fingerprint(text[span.start..span.end]))) else continue
+    known = @sentences.get((scope, words.fingerprint(text[span.start..span.end]))) else continue
     for i, origin in known { origins[span.start + i] = origin }
   }
 
@@ -111,11 +132,11 @@ pub fn Memory.recall_sentences(self, article: Str, text: [Word]) -> Origins {
 // only begins as a deleted one did would count as restoring it. For the same reason, they don't
 // count in a sentence that's all added, if they only graze it.
 pub fn Memory.recall_cuts(self, article: Str, text: [Word], edit origins: Origins) {
-  sentences = words.sentences(text)
+  (scope, sentences) = (article_print(article), words.sentences(text))
   for side in Side.all {
     for gap in runs_where(origins.map(origin => origin is none)) {
       for span in ends_of(gap, side) {
-        if @cuts.get(cut_key(article, text, span, side)) is some(cut)
+        if @cuts.get(cut_key(scope, text, span, side)) is some(cut)
             and (cut.is_whole or span == gap) {
           for i, origin in cut.origins {
             sentence = words.sentence_at(sentences, span.start + i)
@@ -212,7 +233,7 @@ fn ends_of(run: Span, side: Side) -> List<Span> {
 }
 
 // The key covers the words in `span` and their neighbor, which may be the edge of the text.
-fn cut_key(article: Str, text: [Word], span: Span, side: Side) -> CutKey {
+fn cut_key(article: ArticlePrint, text: [Word], span: Span, side: Side) -> CutKey {
   (anchor, start, end) = match side {
     :left if span.start == 0 => ("start", span.start, span.end)
     :left => ("left", span.start - 1, span.end)
