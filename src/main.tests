@@ -718,6 +718,19 @@ test "a suppressed sentence is still refused, as are four of its words, or one p
   })
 }
 
+test "a word isn't put back where it stood just because it follows another \"in\"" with scenarios {
+  (honest, is_removed) =
+    ("Smith was born in Paris. He served in army for years.", each(true, false))
+  with_server(() => {
+    root = log_in("root")
+    _ = publish(root, root, "Smith", honest)
+    _ = publish(root, root, "Smith", honest.replace("Paris", "the glittering city of Paris"))
+    if is_removed { flag_and_remove(root, 2) } else { _ = flag(root, 2) }
+    expect refusal(root, "Smith", honest.replace("Paris", "the Paris")) == "suppressed_words"
+    expect refusal(root, "Smith", honest.replace("army", "the army")) == ""
+  })
+}
+
 test "six suppressed words in a row are refused, wherever the sentences end" with scenarios {
   with_server(() => {
     (root, _) = publish_mill()

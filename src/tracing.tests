@@ -55,6 +55,16 @@ test "a restored word needs only one of its old neighbors" {
     == "114113"
 }
 
+test "a restored word doesn't take the credit of its twin that was deleted somewhere else" {
+  expect origins_after([
+    "Born in the north. Fought in war.",
+    "Born in the north. Fought in the war.",
+    "Born in north. Fought in the war.",
+    "Born in north Kent. Fought in war.",
+    "Born in the north Kent. Fought in war.",
+  ]) == "11114111"
+}
+
 test "part of a deletion can be restored" {
   expect origins_after(["A big old red dog ran.", "A dog ran.", "A big dog ran."]) == "1111"
 }
