@@ -64,6 +64,10 @@ fn Wiki.set_up(edit self, before: Sentence, theirs: Sentence, after: Sentence, s
   _ = @publish("mill", [before, after])
   _ = @publish("mill", [before, theirs, after])
   if stage is :deleted { _ = @publish("mill", [before, after]) }
+  @flag_and_remove(stage)
+}
+
+fn Wiki.flag_and_remove(edit self, stage: Stage) {
   if stage is :flagged | :removed { @flag_bob() }
   if stage is :removed {
     removal = @state.removal_draft("mill") else panic("Bob's sentence is still there")
@@ -190,6 +194,51 @@ test "suppressed words that are put back by themselves are refused, whatever els
   }
 
   expect wiki.publish("mill", page) is none
+}
+
+// Every place is beside the same word. Bob puts his words in one, and Cat puts some of them in one.
+test "deleted words are only restored where they stood, and not beside their neighbor's twin" (
+  seed: u64,
+) {
+  (stage, is_after) = (each(Stage.deleted, Stage.flagged, Stage.removed), each(true, false))
+  var wiki = Wiki(seed)
+  neighbor = wiki.new_words(1, 1)
+  ends = List.filled_by(3, _ => {
+    (head, tail) = (wiki.new_words(6, 9), wiki.new_words(6, 9))
+    if is_after { (head + neighbor, tail) } else { (head, neighbor + tail) }
+  })
+
+  (theirs, count) = (wiki.new_words(1, 8), 1 + wiki.rng.below(4))
+  mine = copy if is_after { theirs.first_items(count) } else { theirs.last_items(count) }
+  (their_place, my_place) = (wiki.rng.below(3), wiki.rng.below(3))
+  _ = wiki.publish("mill", with_inserted(ends, their_place, []))
+  _ = wiki.publish("mill", with_inserted(ends, their_place, theirs))
+  if stage is :deleted {
+    _ = wiki.publish("mill", with_inserted(ends, their_place, []))
+  }
+
+  wiki.flag_and_remove(stage)
+
+  // She also changes the third word on each side, so that no passage or sentence is recognized.
+  var page = with_inserted(ends, my_place, mine)
+  at = ends[my_place].0.size
+  (page[my_place][at - 3], page[my_place][at + mine.size + 2]) = ("changed", "altered")
+  start = page[..my_place].sum(sentence => sentence.size) + at
+
+  origin = if my_place == their_place { bob } else { wiki.state.next_contribution() }
+  found = wiki.publish("mill", page).map(origins => copy origins[start..start + mine.size])
+  expect found
+    == if origin == bob and stage is not :deleted {
+      none
+    } else {
+      some(List.filled(mine.size, origin))
+    }
+}
+
+fn with_inserted(ends: [(Sentence, Sentence)], place: Int, middle: Sentence) -> List<Sentence> {
+  List.filled_by(ends.size, at => {
+    if at == place { ends[at].0 + middle + ends[at].1 } else { ends[at].0 + ends[at].1 }
+  })
 }
 
 // ## Copies
