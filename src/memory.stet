@@ -20,8 +20,10 @@ type ArticlePrint = [u8; 32]
 
 fn article_print(article: Str) -> ArticlePrint { sha256.sha256(article) }
 
-// Deleted words that are too few to be a passage are recognized by the word on one side of them.
+// Deleted words that are too few to be a passage are recognized by the one or two words on one side
+// of them.
 type Side = left | right
+type Reach = one_word | two_words
 type CutKey = (ArticlePrint, Text, Fingerprint)
 
 // `is_whole` is false if these words were only one end of what was deleted.
@@ -109,7 +111,9 @@ pub fn Memory.record_cuts(edit self, article: Str, previous: Credited, edition: 
           is_whole: span == deleted,
         }
 
-        @cuts.put(cut_key(scope, previous.words, span, side), cut)
+        for reach in Reach.all {
+          @cuts.put(cut_key(scope, previous.words, span, side, reach), cut)
+        }
       }
     }
   }
@@ -134,9 +138,12 @@ pub fn Memory.recall_sentences(self, article: Str, text: [Word]) -> Origins {
 pub fn Memory.recall_cuts(self, article: Str, text: [Word], edit origins: Origins) {
   (scope, sentences) = (article_print(article), words.sentences(text))
   for side in Side.all {
+    repeated = repeated_keys(text, origins)
     for gap in runs_where(origins.map(origin => origin is none)) {
+      neighbor = text.get(if side is :left { gap.start - 1 } else { gap.end })
+      has_twin = neighbor is some(word) and repeated.has(word.key)
       for span in ends_of(gap, side) {
-        if @cuts.get(cut_key(scope, text, span, side)) is some(cut)
+        if @cut_at(scope, text, span, side, has_twin) is some(cut)
             and (cut.is_whole or span == gap) {
           for i, origin in cut.origins {
             sentence = words.sentence_at(sentences, span.start + i)
@@ -149,6 +156,36 @@ pub fn Memory.recall_cuts(self, article: Str, text: [Word], edit origins: Origin
       }
     }
   }
+}
+
+// One neighbor doesn't tell where the words stood if it has a twin, as most "in"s and "of"s do.
+fn Memory.cut_at(
+  self,
+  article: ArticlePrint,
+  text: [Word],
+  span: Span,
+  side: Side,
+  has_twin: Bool,
+) -> Cut? {
+  if @cuts.get(cut_key(article, text, span, side, :two_words)) is some(cut) { return cut }
+  cut = try @cuts.get(cut_key(article, text, span, side, :one_word))
+  if not has_twin { return cut }
+
+  // An earlier release remembered cuts by one word alone, but a passage can still show the place.
+  start = if side is :left { span.end - passage_size } else { span.start }
+  if start < 0 or start + passage_size > text.size { return none }
+  first = try @passages.get(words.fingerprint(text[start..start + passage_size]))
+  if first[span.start - start..span.end - start] == cut.origins { cut } else { none }
+}
+
+// Returns the keys that more than one of the traced words has.
+fn repeated_keys(text: [Word], origins: Origins) -> Set<Text> {
+  var seen = Set<Text>(), repeated = Set<Text>()
+  for at, word in text {
+    if origins[at] is not none and not seen.add(word.key) { repeated.add(word.key) }
+  }
+
+  repeated
 }
 
 // Fills in the words of passages that were published before, in any article. Where overlapping
@@ -232,13 +269,17 @@ fn ends_of(run: Span, side: Side) -> List<Span> {
   })
 }
 
-// The key covers the words in `span` and their neighbor, which may be the edge of the text.
-fn cut_key(article: ArticlePrint, text: [Word], span: Span, side: Side) -> CutKey {
+// The key covers the words in `span` and their neighbors, as far as the edge of the text.
+fn cut_key(article: ArticlePrint, text: [Word], span: Span, side: Side, reach: Reach) -> CutKey {
   (anchor, start, end) = match side {
     :left if span.start == 0 => ("start", span.start, span.end)
-    :left => ("left", span.start - 1, span.end)
+    :left if reach is :one_word => ("left", span.start - 1, span.end)
+    :left if span.start == 1 => ("start 2", span.start - 1, span.end)
+    :left => ("left 2", span.start - 2, span.end)
     :right if span.end == text.size => ("end", span.start, span.end)
-    :right => ("right", span.start, span.end + 1)
+    :right if reach is :one_word => ("right", span.start, span.end + 1)
+    :right if span.end == text.size - 1 => ("end 2", span.start, span.end + 1)
+    :right => ("right 2", span.start, span.end + 2)
   }
 
   (article, anchor, words.fingerprint(text[start..end]))

@@ -225,7 +225,9 @@ test "deleted words are only restored where they stood, and not beside their nei
   (page[my_place][at - 3], page[my_place][at + mine.size + 2]) = ("changed", "altered")
   start = page[..my_place].sum(sentence => sentence.size) + at
 
-  origin = if my_place == their_place { bob } else { wiki.state.next_contribution() }
+  // Four words that are still in the latest edition are a moved phrase, wherever they're put.
+  is_his = my_place == their_place or (stage is :flagged and mine.size == 4)
+  origin = if is_his { bob } else { wiki.state.next_contribution() }
   found = wiki.publish("mill", page).map(origins => copy origins[start..start + mine.size])
   expect found
     == if origin == bob and stage is not :deleted {
