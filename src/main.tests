@@ -272,6 +272,15 @@ test "the author list counts surviving words, most first" with scenarios {
   })
 }
 
+test "someone who blanks an article isn't its author" with scenarios {
+  with_server(() => {
+    (root, ann, mal) = (log_in("root"), sign_up("ann"), sign_up("mal"))
+    _ = publish(root, ann, "Cats", "Cats purr.")
+    _ = publish(root, mal, "Cats", "\n")
+    expect anonymous().get("/articles/Cats/authors").json_at("authors") == "[]"
+  })
+}
+
 test "older editions can be listed, read and compared" with scenarios {
   with_server(() => {
     (root, ann, bo, reader) = (log_in("root"), sign_up("ann"), sign_up("bo"), anonymous())
