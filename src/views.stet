@@ -59,7 +59,10 @@ pub fn authors(passages: [PassageView]) -> List<Author> {
   var counts = Map<Text, Int>()
   for passage in passages {
     name = passage.author else continue
-    counts.get_or_insert(name, 0) += words.split(passage.text).size
+
+    // A text of punctuation alone is split into one word, which has no key.
+    count = words.split(passage.text).count(word => not word.key.is_empty())
+    if count > 0 { counts.get_or_insert(name, 0) += count }
   }
 
   var listed = counts.map((name, count) => Author { name, words: count })
