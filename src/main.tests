@@ -255,6 +255,16 @@ test "a rejected draft leaves the queue, and its author is told why" with scenar
   })
 }
 
+test "an administrator can free the memory that a stranger's drafts take" with scenarios {
+  with_server(() => {
+    (root, mal) = (log_in("root"), sign_up("mal"))
+    _ = root.post("{propose(mal, "Spam", "Buy now.")}/reject", `{"reason":"Spam."}`)
+    _ = propose(mal, "Spam", "Buy now.")
+    expect root.delete("/members/mal/drafts").status() == 204
+    expect stored_rows("drafts").is_empty()
+  })
+}
+
 // ## Reading
 
 test "the author list counts surviving words, most first" with scenarios {
