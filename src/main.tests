@@ -606,6 +606,30 @@ test "a suppressed article can be written afresh, but not reverted to" with scen
   })
 }
 
+test "all the text that a member has stored unreviewed can be deleted, and nothing else goes"
+    with scenarios {
+  (role, rejected) = (each("contributor", "administrator"), each(0..3))
+  with_server(() => {
+    (root, ann, mal) = (log_in("root"), sign_up("ann"), sign_up("mal"))
+    _ = set_role(root, "mal", role)
+    _ = set_role(root, "ann", "reviewer")
+
+    // An administrator's flag gives him a removal draft, which has to stay.
+    _ = flag(if role == "administrator" { mal } else { root }, publish(root, mal, "Cats", stolen))
+    _ = propose(ann, "Dogs", "Dogs bark.")
+    others = stored_rows("drafts")
+    for at in 0..2 {
+      spam = propose(mal, "Spam", "Buy now.")
+      if at < rejected { _ = root.post("{spam}/reject", `{"reason":"Spam."}`) }
+    }
+
+    _ = root.delete("/members/mal/drafts")
+    expect stored_rows("drafts") == others
+    expect ann.delete("/members/mal/drafts").status() == 403
+    expect root.delete("/members/nobody/drafts").status() == 404
+  })
+}
+
 // ## Sentences that begin or end alike
 
 const wheel = "The great wheel groaned through the long nights of the flood."
