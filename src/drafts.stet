@@ -3,7 +3,7 @@ import error
 import json { Json }
 import server/http { Created, Reply, Request, Response, SignedIn }
 import server/verbs { Verbs }
-import ./access
+import ./access { Administrator }
 import ./paging { Wanted }
 import ./publishing
 import ./state { ArticleText, database, Draft, Kind, max_text_bytes, Note }
@@ -17,6 +17,7 @@ pub fn add_routes(edit router: http.Router<Text>) {
   router.read("GET /drafts", list)
   router.read("GET /drafts/:id", show)
   router.write("DELETE /drafts/:id", withdraw)
+  router.write("DELETE /members/:name/drafts", delete_unpublished)
 
   // JSON may spell one byte of text with six.
   router.with(http.Options { max_body: 7 * max_text_bytes }, group => {
@@ -112,6 +113,20 @@ fn withdraw(caller: SignedIn<Text>, request: Request, id: Str) -> Response {
     }
 
     state.drafts.remove(id)
+    http.empty(204)
+  })
+}
+
+// Anyone can join and fill the memory with drafts, and rejecting one frees nothing.
+fn delete_unpublished(caller: Administrator, request: Request, name: Str) -> Response {
+  database.write(request, caller, (state, tx) => {
+    access.check_role(tx, :administrator)
+    tx.allow_when_full()
+    member = error.found(tx.members.any_by_name(name))
+    for id in state.drafts.all_with_key(it => it.unpublished, member.id).keys() {
+      state.drafts.remove(id)
+    }
+
     http.empty(204)
   })
 }
