@@ -1,11 +1,28 @@
 # Notes
 
 ## Open questions about the spec
-- **When is a very short sentence fresh, and when is it an edit?** "It is closed." in place of "It is
-  haunted." looks just like a correction of one word. Here a sentence is an edit of the one that it
-  replaces if the shared words are half of both, or all of the old one. Those words keep their
-  credit, so they're hidden by a later flag, and refused until the removal is published. Otherwise a
-  one-word correction would take a short sentence from its writer, and out of a flag's reach.
+- **When is a short sentence fresh, and when is it an edit?** "It is closed." in place of "It is
+  haunted." looks just like a correction of one word. Here it's an edit if the shared words are half
+  of both, or as README.md's step 3 otherwise says. Those words keep their credit, so they're hidden
+  by a later flag, and refused until the removal is published. A stricter rule would let a one-word
+  correction take a short sentence from its writer, and out of a flag's reach.
+- **Do texts have footnote marks?** Here "river.[1] The" is one sentence, since no space follows the
+  stop. So the rule on a sentence's first three words doesn't help there, and a fresh sentence is
+  refused for beginning with a suppressed "The". The mark could end the sentence, if its form is known.
+- **How long is a passage in a script without spaces?** Here it's six characters, which in Thai or
+  Japanese can be one word. So flagging whoever first wrote "ประเทศไทย" (Thailand) hides that name in
+  every article, and nobody can publish it again. Such a character could count as part of a word, but
+  then shorter copies would be missed.
+- **Should look-alike characters be the same word?** Here they aren't, so a suppressed sentence can be
+  published again with a Cyrillic "е" in every sixth word, or with blank Hangul fillers for its spaces,
+  and a reviewer won't see the difference. Folding them would merge some honest words, and the saved
+  editions would have to be fingerprinted again.
+- **Who may join, and how much may strangers store?** Here anyone may, and each account may keep 20 MB
+  of drafts, so a few hundred can fill the memory. Other people's drafts are then refused until an
+  administrator deletes theirs. Approving new members, or a smaller quota for them, would prevent it.
+- **Should a wrong credit from an earlier release be correctable?** Here published editions keep their
+  credits. So a "The" that went to the wrong writer is cut by a flag on that writer, and its sentence
+  then has to be reworded. An administrator could be allowed to reassign it.
 
 ## What must always hold
 1. Every published word has exactly one recorded origin, and tracing never alters what I wrote.
@@ -37,13 +54,16 @@
 - Words are traced when a draft is published, against what has been published. So of two drafts with
   the same passage, the first to be published gets the credit.
 - A flag covers only the words that originated in that contribution, and not those that it copied.
-- A draft with any suppressed word is refused, even one word that's put back where it stood. A
-  rewrite that resembles the hidden text is less likely to be refused once the removal is published.
+- A draft with any suppressed word is refused, even one word that's put back where it stood, which
+  README.md's step 4 defines. A rewrite that resembles the hidden text is less likely to be refused
+  once the removal is published.
 - So is a draft that brings six words together that were first published with a suppressed word among
   them, whoever is credited with them now, unless README.md's rule on a sentence's first or last three
   words lets that word off. If the article already has those six words, it may keep them, unless all
   six were suppressed. But if it has them only by that rule, an edit that joins the two sentences is
   refused, as it would be if they were written so at once.
+- If a removal takes a sentence's last words, what's left gets their stop, unless it ends in a comma,
+  a dash or the like.
 - A removal that would leave six words in a row that were all suppressed is refused too, and the
   article then needs an edit by hand.
 - A few deleted words don't count as put back if they only begin or end a longer sentence that's

@@ -5,8 +5,9 @@
 //   each origin is a contribution.
 // - Moved, copied or restored words change hands. tracing.stet decides that, and publishing.tests
 //   and prose.tests compare it with models.
-// - A fresh sentence is refused, hidden or cut for its first or last few words. `Span.grazes` is
-//   the rule, and overlap.tests tries it on honest sentences and on real copies.
+// - Fresh text is refused, hidden or cut for a few words that it shares by chance. `Span.grazes`,
+//   edits.stet and `Memory.cut_at` have the rules, and overlap.tests tries them on honest sentences
+//   and on real copies.
 // - A suppressed word is shown. `State.redacted` has the claims, readers' routes have no other way
 //   to an edition's text, and secrecy.stet proves that their replies don't depend on such a word.
 // - A suppressed word is published again. `State.rules` refuses that, and reassembly.stet finds a
