@@ -730,6 +730,22 @@ test "a stub and a whole article aren't edits of each other, though one has all 
   })
 }
 
+test "an honest sentence keeps its first words when it's joined to the one before" with scenarios {
+  honest = mill_with("The great wheel turned all day.")
+  with_server(() => {
+    (root, cat) = publish_mill()
+    _ = publish(root, cat, "Mill", honest)
+    _ = publish(
+      root,
+      root,
+      "Mill",
+      honest.replace("river. The", "river; the").replace("slate", "tin"),
+    )
+    expect authors_of("Mill") == "ann:13 cat:6 root:1"
+    expect flag(root, 2).json_at("removals") == "[]"
+  })
+}
+
 test "a sentence can be moved to where a suppressed one began with the same word" with scenarios {
   with_server(() => {
     (root, cat) = publish_mill()

@@ -328,6 +328,11 @@ test "every word has its true origin after several changes at once" (seed: u64) 
   _ = edited_world(seed, edit tx)
 }
 
+test "so it has when a join brings three common words together that once had other origins" {
+  var tx = saved_state.fake_tx("ann", Moment.epoch(), role: 2)
+  _ = edited_world(13218510684147572736, edit tx)
+}
+
 fn World.flag_any(edit self, edit tx: Tx) -> Int {
   id = 1 + @rng.below(@contribution() - 1)
   suppression.flag(edit @state, edit tx, id, Flag {
