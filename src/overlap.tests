@@ -117,6 +117,28 @@ test "a sentence that isn't an edit is all its writer's, however it begins or en
   expect wiki.publish(title, [before, mine, after, wiki.new_words(1, 3)]) is not none
 }
 
+test "a fresh sentence stays its writer's, whichever of its neighbors it's then joined to" (
+  seed: u64,
+) {
+  (stage, joins) = (each(Stage.standing, Stage.deleted), each(0..3))
+  var wiki = Wiki(seed)
+  (first, last) = (wiki.new_words(0, 3), wiki.new_words(0, 3))
+  (theirs, mine) = (first + wiki.new_words(7, 12) + last, first + wiki.new_words(7, 12) + last)
+  (before, after) = (wiki.new_words(1, 10), wiki.new_words(1, 10))
+  wiki.set_up(before, theirs, after, stage)
+  credited = wiki.publish("mill", [before, mine, after])
+
+  joined: List<Sentence> = match joins {
+    0 => [before + mine, after]
+    1 => [before, mine + after]
+    else => [before + mine + after]
+  }
+
+  expect wiki.publish("mill", joined) == credited
+  wiki.flag_bob()
+  expect wiki.state.removal_draft("mill") is none
+}
+
 // Returns a sentence that has the `shared` words in order, with up to `most` new ones around each.
 fn Wiki.scatter(edit self, shared: Sentence, most: Int) -> Sentence {
   shared.flat_map(word => @new_words(0, most) + [copy word]) + @new_words(0, most)
