@@ -218,18 +218,23 @@ pub fn Memory.recall_passages(self, text: [Word], edit origins: Origins) {
   for (at, origin) in grazed { origins[at] = min(origin, origins[at] else origin) }
 }
 
+// The first origins that a word has in the passages around it, which may disagree.
+pub data Sightings { oldest: ContributionId, youngest: ContributionId }
+
 // Returns the origins of a sentence that was published before word for word, in any article. That
-// is, each six words of it were. Where those disagree about a word, the oldest contribution gets
-// it.
-pub fn Memory.recall_whole(self, sentence: [Word]) -> List<ContributionId>? {
+// is, each six words of it were.
+pub fn Memory.recall_whole(self, sentence: [Word]) -> List<Sightings>? {
   if sentence.size < passage_size { return none }
-  var origins = List.filled(sentence.size, Int.max_value())
+  var found = List.filled(sentence.size, Sightings { oldest: Int.max_value(), youngest: 0 })
   for start in 0..=sentence.size - passage_size {
     known = try @passages.get(words.fingerprint(sentence[start..start + passage_size]))
-    for i, origin in known { origins[start + i] = min(origin, origins[start + i]) }
+    for i, origin in known {
+      edit seen = found[start + i]
+      (seen.oldest, seen.youngest) = (min(origin, seen.oldest), max(origin, seen.youngest))
+    }
   }
 
-  origins
+  found
 }
 
 fn distinctive_sentences(text: [Word]) -> List<Span> {

@@ -41,11 +41,17 @@ fn credit_copied_sentences(memory: Memory, text: [Word], recalled: Origins, edit
   for span in words.sentences(text) {
     if recalled[span.start] is not none { continue }
     first = memory.recall_whole(text[span.start..span.end]) else continue
-    places = List.filled_by(span.size(), i => (span.start + i, first[i]))
-    younger = places.count(((at, origin)) => origins[at] is some(kept) and kept > origin)
-    for (at, origin) in places {
-      kept = origins[at] else origin
-      origins[at] = if younger >= fewest_taken_back { min(kept, origin) } else { kept }
+
+    // Each six words of two joined sentences were published too. So a kept word was only copied if
+    // it's younger than it was in all of them.
+    is_younger = List.filled_by(span.size(), i => {
+      origins[span.start + i] is some(kept) and kept > first[i].youngest
+    })
+
+    takes_back = is_younger.count(it => it) >= fewest_taken_back
+    for i, seen in first {
+      at = span.start + i
+      if origins[at] is none or (takes_back and is_younger[i]) { origins[at] = seen.oldest }
     }
   }
 }
