@@ -746,6 +746,21 @@ test "an honest sentence keeps its first words when it's joined to the one befor
   })
 }
 
+test "an honest sentence can begin as a suppressed clause in its place did" with scenarios {
+  with_server(() => {
+    root = log_in("root")
+    _ = publish(root, root, "Mill", "Our mill stands by the river.")
+    _ = publish(
+      root,
+      root,
+      "Mill",
+      "Our mill stands by the river, the great wheel groaning all night.",
+    )
+    _ = flag(root, 2)
+    expect refusal(root, "Mill", "Our old mill stands by the river. {brewer}") == ""
+  })
+}
+
 test "a sentence can be moved to where a suppressed one began with the same word" with scenarios {
   with_server(() => {
     (root, cat) = publish_mill()

@@ -328,9 +328,10 @@ test "every word has its true origin after several changes at once" (seed: u64) 
   _ = edited_world(seed, edit tx)
 }
 
-test "so it has when a join brings three common words together that once had other origins" {
+// The first joins two sentences, and in the second a kept phrase runs on into a pasted one.
+test "so it has in the rare histories that a long search has found" {
   var tx = saved_state.fake_tx("ann", Moment.epoch(), role: 2)
-  _ = edited_world(13218510684147572736, edit tx)
+  _ = edited_world(each(13218510684147572736, 62713371813083), edit tx)
 }
 
 fn World.flag_any(edit self, edit tx: Tx) -> Int {
