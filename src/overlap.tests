@@ -117,6 +117,15 @@ test "a sentence that isn't an edit is all its writer's, however it begins or en
   expect wiki.publish(title, [before, mine, after, wiki.new_words(1, 3)]) is not none
 }
 
+// Joins `middle` to the sentence before it, to the one after it, or to both.
+fn joined(before: Sentence, middle: Sentence, after: Sentence, joins: Int) -> List<Sentence> {
+  match joins {
+    0 => [before + middle, after]
+    1 => [before, middle + after]
+    else => [before + middle + after]
+  }
+}
+
 test "a fresh sentence stays its writer's, whichever of its neighbors it's then joined to" (
   seed: u64,
 ) {
@@ -127,16 +136,28 @@ test "a fresh sentence stays its writer's, whichever of its neighbors it's then 
   (before, after) = (wiki.new_words(1, 10), wiki.new_words(1, 10))
   wiki.set_up(before, theirs, after, stage)
   credited = wiki.publish("mill", [before, mine, after])
-
-  joined: List<Sentence> = match joins {
-    0 => [before + mine, after]
-    1 => [before, mine + after]
-    else => [before + mine + after]
-  }
-
-  expect wiki.publish("mill", joined) == credited
+  expect wiki.publish("mill", joined(before, mine, after, joins)) == credited
   wiki.flag_bob()
   expect wiki.state.removal_draft("mill") is none
+}
+
+test "a fresh sentence is its writer's, even if the words that it replaces ran on from others" (
+  seed: u64,
+) {
+  (stage, joins) = (each(Stage.all), each(0..3))
+  var wiki = Wiki(seed)
+  (first, last) = (wiki.new_words(0, 3), wiki.new_words(0, 3))
+  (theirs, mine) = (first + wiki.new_words(7, 12) + last, first + wiki.new_words(7, 12) + last)
+  (before, after) = (wiki.new_words(4, 10), wiki.new_words(4, 10))
+  _ = wiki.publish("mill", [before, after])
+  _ = wiki.publish("mill", joined(before, theirs, after, joins))
+  if stage is :deleted { _ = wiki.publish("mill", [before, after]) }
+  wiki.flag_and_remove(stage)
+
+  // She adds a word to each of Ann's sentences, so that they aren't simply restored.
+  (cat, added) = (wiki.state.next_contribution(), wiki.new_words(2, 2))
+  expect wiki.publish("mill", [added[..1] + before, mine, after + added[1..]])
+    == some([cat] + before.map(_ => ann) + mine.map(_ => cat) + after.map(_ => ann) + [cat])
 }
 
 // Returns a sentence that has the `shared` words in order, with up to `most` new ones around each.
