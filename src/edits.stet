@@ -211,8 +211,8 @@ fn Edit.keep_sentence(edit self, from: Span, to: Span) {
 }
 
 // Also keeps equal words on either side of each pair, which the comparison may have matched with
-// their twins somewhere else. It stops where both texts end a sentence, since the next ones may
-// have nothing in common but a leading "The".
+// their twins somewhere else. It stops where the new text ends a sentence, since the next one may
+// have nothing of the old text but a leading "The".
 fn Edit.keep_and_extend(edit self, pairs: [Pair], is_accounted_for: fn(Size) -> Bool) {
   for pair in pairs { @keep(pair) }
   for pair in pairs {
@@ -220,7 +220,7 @@ fn Edit.keep_and_extend(edit self, pairs: [Pair], is_accounted_for: fn(Size) -> 
       var from = pair.before + step, to = pair.after + step
       while @are_free_and_equal(from, to) and not is_accounted_for(to) {
         back = max(step, 0)
-        if @before[from - back].ends_sentence and @after[to - back].ends_sentence { break }
+        if @after[to - back].ends_sentence { break }
         @keep(Pair { before: from, after: to })
         from += step
         to += step
@@ -300,7 +300,12 @@ fn Edit.in_phrases(self, pairs: [Pair], hunk: Hunk) -> List<Pair> {
   var found = List<Pair>(), start = 0
   for at, pair in pairs {
     if pairs.get(at + 1) != some(Pair { before: pair.before + 1, after: pair.after + 1 }) {
-      if at + 1 - start >= shortest_phrase { found.extend(pairs[start..at + 1]) }
+      phrase = Span { start: pairs[start].after, end: pair.after + 1 }
+      if phrase.size() >= shortest_phrase {
+        run = pairs[start..at + 1]
+        found.extend(run.filter(it => not phrase.grazes(sentence_at(hunk.added, it.after))))
+      }
+
       start = at + 1
     }
   }
