@@ -91,6 +91,13 @@ test "a rewrite doesn't keep stray words" {
   expect kept(before, "The ancient people of Egypt thought it holy.") == "+ + + + + + + +"
 }
 
+test "an edited sentence keeps its words, though a new one has those that it lost" {
+  expect kept(
+    "Bats hunt the moths of warm nights.",
+    "All through the year moths fly out of barns and sheds. Bats hunt by ear on warm nights.",
+  ) == "+ + + + + + + + + + + 0 1 + + + 5 6"
+}
+
 test "a new sentence doesn't take the first word of an edited one" {
   expect kept("The dog barks.", "The book says so. The dog barks loudly.") == "+ + + + 0 1 2 +"
 }

@@ -328,10 +328,11 @@ test "every word has its true origin after several changes at once" (seed: u64) 
   _ = edited_world(seed, edit tx)
 }
 
-// The first joins two sentences, and in the second a kept phrase runs on into a pasted one.
+// The first joins two sentences. In the second a kept phrase runs on into a pasted sentence, and in
+// the third a fresh sentence has the words that an edited one lost.
 test "so it has in the rare histories that a long search has found" {
   var tx = saved_state.fake_tx("ann", Moment.epoch(), role: 2)
-  _ = edited_world(each(13218510684147572736, 62713371813083), edit tx)
+  _ = edited_world(each(13218510684147572736, 62713371813083, 10790827957735923531), edit tx)
 }
 
 fn World.flag_any(edit self, edit tx: Tx) -> Int {
