@@ -196,6 +196,22 @@ test "a sentence that isn't an edit is all its writer's, wherever its few shared
   }
 }
 
+test "an edit that keeps most of a sentence keeps its credits, whatever has the other words" (
+  seed: u64,
+) {
+  is_fresh_first = each(true, false)
+  var wiki = Wiki(seed)
+  (first, last) = (wiki.new_words(1, 5), wiki.new_words(1, 5))
+  lost = wiki.new_words(1, first.size + last.size - 1)
+  edited = first + wiki.new_words(lost.size, lost.size) + last
+  fresh = lost.flat_map(word => wiki.new_words(2, 4) + [copy word]) + wiki.new_words(20, 20)
+  page: List<Sentence> = if is_fresh_first { [fresh, edited] } else { [edited, fresh] }
+  _ = wiki.publish("mill", [first + lost + last])
+
+  credited = page.flat_map(it => it.map(word => if (first + last).has(word) { ann } else { bob }))
+  expect wiki.publish("mill", page) == some(credited)
+}
+
 // One cut or one insertion leaves a sentence in two pieces. Any long text has a short one's words
 // if they may be in more.
 test "a sentence is only an edit of a longer text if it's in two pieces there" (seed: u64) {
