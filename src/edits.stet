@@ -144,11 +144,12 @@ fn Edit.find_edited_sentences(
   for pair in @rare_words(hunk, is_accounted_for) { shared.increment(sentences_of(pair, hunk)) }
   alike = shared.filter_map((link, count) => if count >= least_rare { link } else { none })
 
-  // A sentence that's like two others was split or joined.
+  // A sentence that's like two others was split or joined, unless one of them has most of it.
   var found = List<Pair>()
   (lone_old, lone_new) = (lone(alike.map(link => link.0)), lone(alike.map(link => link.1)))
   for (from, to) in alike {
-    if not lone_old.has(from) or not lone_new.has(to) { continue }
+    has_most = shared.get((from, to)) is some(count) and 2 * count > max(from.size(), to.size())
+    if not has_most and not (lone_old.has(from) and lone_new.has(to)) { continue }
     (old_left, new_left) = @words_left(Hunk { removed: [from], added: [to] }, is_accounted_for)
     pairs = @common_words(old_left, new_left)
     if 2 * pairs.size >= max(from.size(), to.size()) { found.extend(pairs) }
