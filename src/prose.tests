@@ -239,9 +239,11 @@ fn World.settle_doubts(self, article: Int, edit page: Page, found: [ModelWord]) 
       is_twin = is_recounted and ((before + after).has(other) or gone.has(other))
       is_moved = (is_recounted or before.is_empty()) and trimmed.has(other)
 
-      // It was added where it had been before. What stands around a fresh sentence is no evidence.
+      // It was added where it had been before. What stands around a fresh sentence is no evidence,
+      // unless the sentence also has a word that the same writer lost from an edited one.
+      is_vouched = traced.any(it => it != other and it.origin == other.origin and trimmed.has(it))
       is_back = if after.all(it => it.origin == @contribution()) {
-        @finishes_passage(traced, i)
+        @finishes_passage(traced, i) or (is_vouched and @finishes_passage(found, start + i))
       } else {
         is_added
           and (@is_put_back(article, found, start + i) or @finishes_passage(found, start + i))
@@ -329,10 +331,13 @@ test "every word has its true origin after several changes at once" (seed: u64) 
 }
 
 // The first joins two sentences. In the second a kept phrase runs on into a pasted sentence, and in
-// the third a fresh sentence has the words that an edited one lost.
+// the last two a fresh sentence has words that an edited one lost.
 test "so it has in the rare histories that a long search has found" {
   var tx = saved_state.fake_tx("ann", Moment.epoch(), role: 2)
-  _ = edited_world(each(13218510684147572736, 62713371813083, 10790827957735923531), edit tx)
+  _ = edited_world(
+    each(13218510684147572736, 62713371813083, 10790827957735923531, 5873618535755880878),
+    edit tx,
+  )
 }
 
 fn World.flag_any(edit self, edit tx: Tx) -> Int {
