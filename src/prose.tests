@@ -254,7 +254,10 @@ fn World.settle_doubts(self, article: Int, edit page: Page, found: [ModelWord]) 
         or (sentence.is_pasted and @finishes_passage(traced, i))
         or (sentence.is_pasted and overlaps(after, gone) and gone.has(other))
 
-      if is_twin or is_moved or is_back or is_other_version {
+      // Four common words in a row were drawn twice, and so look like a phrase that was moved.
+      is_phrase = word.origin == @contribution() and has_stood_in(gone, traced, i, size: 4)
+
+      if is_twin or is_moved or is_back or is_other_version or is_phrase {
         sentence.words[i].origin = other.origin
       }
     }
@@ -286,23 +289,25 @@ fn World.is_put_back(self, article: Int, text: [ModelWord], at: Int) -> Bool {
 
 // Returns whether the word had this origin when six words around it were published before.
 fn World.finishes_passage(self, text: [ModelWord], at: Int) -> Bool {
-  for page in @editions[0] + @editions[1] {
-    earlier = words_of(page)
-    for place, word in earlier {
-      if word != text[at] { continue }
-      for offset in 0..6 {
-        six = spellings(text, at - offset)
-        if six is not none and six == spellings(earlier, place - offset) { return true }
-      }
+  (@editions[0] + @editions[1]).any(page => has_stood_in(words_of(page), text, at, size: 6))
+}
+
+// Returns whether `earlier` has the word with this origin, among the same `size` words in a row.
+fn has_stood_in(earlier: [ModelWord], text: [ModelWord], at: Int, size: Int) -> Bool {
+  for place, word in earlier {
+    if word != text[at] { continue }
+    for offset in 0..size {
+      run = spellings(text, at - offset, size)
+      if run is not none and run == spellings(earlier, place - offset, size) { return true }
     }
   }
 
   false
 }
 
-fn spellings(text: [ModelWord], start: Int) -> List<Text>? {
-  if start < 0 or start + 6 > text.size { return none }
-  text[start..start + 6].map(word => word.spelling)
+fn spellings(text: [ModelWord], start: Int, size: Int) -> List<Text>? {
+  if start < 0 or start + size > text.size { return none }
+  text[start..start + size].map(word => word.spelling)
 }
 
 fn words_of(page: Page) -> List<ModelWord> { page.flat_map(sentence => sentence.words) }
@@ -331,11 +336,17 @@ test "every word has its true origin after several changes at once" (seed: u64) 
 }
 
 // The first joins two sentences. In the second a kept phrase runs on into a pasted sentence, and in
-// the last two a fresh sentence has words that an edited one lost.
+// the others a fresh sentence has words that an old one lost.
 test "so it has in the rare histories that a long search has found" {
   var tx = saved_state.fake_tx("ann", Moment.epoch(), role: 2)
   _ = edited_world(
-    each(13218510684147572736, 62713371813083, 10790827957735923531, 5873618535755880878),
+    each(
+      13218510684147572736,
+      62713371813083,
+      10790827957735923531,
+      5873618535755880878,
+      158913789950,
+    ),
     edit tx,
   )
 }
