@@ -1,0 +1,132 @@
+// Plays one history in two encyclopedias. In one of them every draft has footnote marks, which are
+// drawn afresh each time. They must make no other difference.
+import error
+import random { Rng }
+import server/saved_state { Tx }
+import ./publishing
+import ./state { Draft, Flag, State }
+import ./suppression
+import ./views
+
+const marks = ["[1]", "[27]", "[305]", "[a]", "[z]", "[note 3]", "[note 120]", "[citation needed]"]
+const punctuation = [".", ".", ".", ",", "?\"", ")", ").", "。", " ?", " »"]
+const common = ["the", "a", "note", "1", "東", "京"]
+const titles = ["a", "b"]
+
+data Token { spelling: Text, punctuation: Text, ends_line: Bool }
+type Page = List<Token>
+
+fn new_token(edit rng: Rng) -> Token {
+  Token {
+    spelling: if rng.below(3) == 0 { common[rng.below(common.size)] } else { "w{rng.below(999)}" },
+    punctuation: if rng.below(4) == 0 { punctuation[rng.below(punctuation.size)] } else { "" },
+    ends_line: rng.below(20) == 0,
+  }
+}
+
+fn some_marks(edit rng: Rng) -> Text {
+  List.filled_by(max(rng.below(6) - 3, 0), _ => marks[rng.below(marks.size)]).join("")
+}
+
+fn spelled(page: Page, edit rng: Rng) -> Text {
+  var text = ""
+  for at, token in page {
+    text.add("{token.spelling}{some_marks(edit rng)}{token.punctuation}{some_marks(edit rng)}")
+    is_unspaced = page[at..].first_items(2).any(it => not it.spelling.bytes.is_ascii())
+      and not token.punctuation.contains(" ")
+    text.add(if token.ends_line { "\n" } else if is_unspaced { "" } else { " " })
+  }
+
+  text
+}
+
+fn unmarked(marked: Str) -> Text {
+  var text = copy marked
+  for mark in marks { text = text.replace(mark, "") }
+  text
+}
+
+// Takes a few words out of a recent page. In their place go new ones, or a run of any earlier page.
+fn edited(history: [Page], edit rng: Rng) -> Page {
+  page = copy rng.choice(history.last_items(3)) else []
+  start = rng.below(page.size + 1)
+  end = min(start + rng.below(8), page.size)
+  source = copy rng.choice(history) else []
+  middle = match rng.below(4) {
+    0 => return source
+    1 => copy source[rng.below(source.size + 1)..].first_items(rng.below(12))
+    else => List.filled_by(rng.below(12), _ => new_token(edit rng))
+  }
+
+  page[..start] + middle + page[end..]
+}
+
+data Wiki { state: State = State.new(), tx: Tx }
+
+fn Wiki.new() -> Wiki {
+  Wiki { tx: saved_state.fake_tx("ann", Moment.epoch(), role: 2) }
+}
+
+// Returns false if the draft is refused.
+fn Wiki.publish_draft(edit self, id: Str) -> Bool {
+  _ = publishing.publish(edit @state, @tx, id) catch error.Error { status: 409, .. } {
+    return false
+  }
+
+  true
+}
+
+fn Wiki.publish(edit self, title: Str, text: Str) -> Bool {
+  id = @tx.new_id()
+  @state.drafts.insert(id, Draft {
+    author_id: "ann",
+    author: "ann",
+    title,
+    base: @state.latest(title),
+    text,
+    note: "",
+    submitted_at: @tx.now,
+  })
+
+  @publish_draft(id)
+}
+
+fn Wiki.flag(edit self, id: Int) {
+  raised = Flag { administrator: "ann", reason: "", flagged_at: @tx.now }
+  suppression.flag(edit @state, edit @tx, id, raised)
+}
+
+fn Wiki.remove_suppressed(edit self, title: Str) -> Bool {
+  @publish_draft(@state.removal_draft(title) else return false)
+}
+
+// Returns the latest edition's passages and authors. Only whole marks are left out, so any piece of
+// one shows.
+fn Wiki.as_read(self, title: Str) -> (List<(Text, Int?)>, List<views.Author>) {
+  passages = views.of_passages(@state.redacted(title, @state.latest(title)), origin => "{origin}")
+  (passages.map(it => (unmarked(it.text), it.contribution)), views.authors(passages))
+}
+
+test "marks change no credit, no refusal, and nothing that's hidden or removed" (seed: u64) {
+  var rng = random.new(seed), plain = Wiki(), marked = Wiki(), history = List<Page>()
+  for _ in 0..30 {
+    (title, published) = (titles[rng.below(2)], plain.state.contributions.size())
+    match rng.below(10) {
+      0 if published > 0 => {
+        id = 1 + rng.below(published)
+        plain.flag(id)
+        marked.flag(id)
+      }
+      1 | 2 => expect marked.remove_suppressed(title) == plain.remove_suppressed(title)
+      else => {
+        page = edited(history, edit rng)
+        text = spelled(page, edit rng)
+        is_published = plain.publish(title, unmarked(text))
+        expect marked.publish(title, text) == is_published
+        if is_published { history.push(page) }
+      }
+    }
+
+    for name in titles { expect marked.as_read(name) == plain.as_read(name) }
+  }
+}
