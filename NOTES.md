@@ -6,9 +6,6 @@
   of both, or as README.md's step 3 otherwise says. Those words keep their credit, so they're hidden
   by a later flag, and refused until the removal is published. A stricter rule would let a one-word
   correction take a short sentence from its writer, and out of a flag's reach.
-- **Do texts have footnote marks?** Here "river.[1] The" is one sentence, since no space follows the
-  stop. So the rule on a sentence's first three words doesn't help there, and a fresh sentence is
-  refused for beginning with a suppressed "The". The mark could end the sentence, if its form is known.
 - **How long is a passage in a script without spaces?** Here it's six characters, which in Thai or
   Japanese can be one word. So flagging whoever first wrote "ประเทศไทย" (Thailand) hides that name in
   every article, and nobody can publish it again. Such a character could count as part of a word, but
@@ -35,6 +32,8 @@
 6. History is never rewritten, and nobody's edit is overwritten by a draft that didn't see it.
 7. My fresh sentence is never refused, hidden or cut just because it begins or ends with the same one
    to three words as a suppressed sentence. An edit of that sentence isn't fresh.
+8. Adding, removing or renumbering footnote marks after words never changes who is credited with a
+   word, or whether a draft is refused.
 
 ## Other rules
 - A "recognized passage" is six words in a row that were published anywhere before.
@@ -51,6 +50,8 @@
 - Case, punctuation and invisible characters don't change which word it is, so editing only those
   earns no credit. Punctuation is shown, hidden and removed with the word that it's attached to.
 - A sentence ends at a stop that's followed by a space, or at the end of a line.
+- Closing punctuation that's set off by a space, as in "Quoi ?[1]", is still its word's, so a mark can
+  follow it. In "see ([1])" there's no mark.
 - Words are traced when a draft is published, against what has been published. So of two drafts with
   the same passage, the first to be published gets the credit.
 - A flag covers only the words that originated in that contribution, and not those that it copied.

@@ -7,8 +7,26 @@ test "neighbors with one origin make one passage" {
   ]
 }
 
-type Piece = Int where 0 <= it < 12
-const pieces = ["a", "7", " ", "\n", ".", "'", "\"", "東", "\u{301}", "\u{200b}", "🗼", "-"]
+type Piece = Int where 0 <= it < 16
+
+const pieces = [
+  "a",
+  "7",
+  " ",
+  "\n",
+  ".",
+  "'",
+  "\"",
+  "東",
+  "\u{301}",
+  "\u{200b}",
+  "🗼",
+  "-",
+  "[",
+  "]",
+  "[1]",
+  "[note 2]",
+]
 
 test "storing a text as passages keeps each word and its origin" (chosen: List<Piece>, run: u8) {
   text = chosen.map(piece => pieces[piece]).join("")

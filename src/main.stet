@@ -8,6 +8,8 @@
 // - Fresh text is refused, hidden or cut for a few words that it shares by chance. `Span.grazes`,
 //   edits.stet and `Memory.cut_at` have the rules, and overlap.tests tries them on honest sentences
 //   and on real copies.
+// - A footnote mark changes a credit, a refusal or a removal. `words.split` reads it as
+//   punctuation, and marks.tests plays histories with marks and without.
 // - A suppressed word is shown. `State.redacted` has the claims, readers' routes have no other way
 //   to an edition's text, and secrecy.stet proves that their replies don't depend on such a word.
 // - A suppressed word is published again. `State.rules` refuses that, and reassembly.stet finds a

@@ -71,12 +71,15 @@ fn close_gap(before: Str, removed: Str, next: Str) -> Text {
 
   space = space_after(before)
   body = before[..before.size - space.size]
-  removed_words = words.split(removed)
+
+  // Footnote marks make no difference to the seam.
+  (plain_body, plain_removed) = (words.without_marks(body), words.without_marks(removed))
+  removed_words = words.split(plain_removed)
 
   // If the removed words finished a sentence that `before` began, it still needs their stop.
-  closing = removed_words.first_where(word => word.ends_sentence)?.text else removed
+  closing = removed_words.first_where(word => word.ends_sentence)?.text else plain_removed
   stop = stops_after(without_closers(closing))
-  is_unfinished = not space.contains("\n") and can_take_stop(body)
+  is_unfinished = not space.contains("\n") and can_take_stop(plain_body)
   ending = if is_unfinished { stop } else { "" }
 
   // So does a paragraph.
@@ -88,7 +91,7 @@ fn close_gap(before: Str, removed: Str, next: Str) -> Text {
   }
 
   if next.is_empty() { gap = space_after(removed) }
-  if gap.is_empty() and would_run_together("{body}{ending}", next) { gap = " " }
+  if gap.is_empty() and would_run_together("{plain_body}{ending}", next) { gap = " " }
 
   closed = "{body}{ending}{gap}"
   prove is_stops_and_space(ending + gap) by { utf8_chars_join(ending, gap) }

@@ -48,8 +48,26 @@ test "a sentence that loses its last words still ends" {
   }
 }
 
-type Piece = Int where 0 <= it < 12
-const pieces = ["a", "7", " ", "\n", ".", "'", "\"", "東", "\u{301}", "\u{200b}", "🗼", ","]
+type Piece = Int where 0 <= it < 16
+
+const pieces = [
+  "a",
+  "7",
+  " ",
+  "\n",
+  ".",
+  "'",
+  "\"",
+  "東",
+  "\u{301}",
+  "\u{200b}",
+  "🗼",
+  ",",
+  "[",
+  "]",
+  "[1]",
+  "[note 2]",
+]
 
 test "a removal leaves exactly the other words, with their origins" (
   chosen: List<Piece>,

@@ -2,8 +2,9 @@
 import sha256 { Sha256 }
 import unicode
 
-// `text` is the word as it was written, with its punctuation and the space after it. `key` is what
-// it's recognized by, and is the same whatever its case and punctuation.
+// `text` is the word as it was written, with its punctuation, its footnote marks and the space
+// after it. `key` is what it's recognized by, and is the same whatever its case, punctuation and
+// marks.
 pub data Word { text: Text, key: Text, ends_sentence: Bool }
 
 // The positions from `start` up to `end`, which isn't included.
@@ -17,7 +18,9 @@ pub spec fn bytes_of(words: [Word]) -> [u8] { words.flat_map(word => word.text.b
 pub fn split(text: Str) -> List<Word> {
   claim bytes_of(result) == text
 
-  spellings = find_spellings(text)
+  // Each mark is read as plain punctuation of the same size, so the two texts' positions agree.
+  plain = replace_marks(text, filler: "]")
+  spellings = find_spellings(plain)
   if spellings.is_empty() and not text.is_empty() {
     return [Word { text, key: "", ends_sentence: false }]
   }
@@ -27,10 +30,12 @@ pub fn split(text: Str) -> List<Word> {
     invariant 0 <= start <= text.size and bytes_of(words) == text[..start]
 
     end = if spellings.get(index + 1) is some(next) {
-      // Punctuation that touches the next word, such as an opening quote, goes with that word.
+      // Punctuation that touches the next word, such as an opening quote, goes with that word. A
+      // mark never does.
       (spaced, opening) =
-        unicode.split_suffix_where(text[spelling.end..next.start], c => not c.is_space())
-      if spaced.is_empty() { next.start } else { next.start - opening.size }
+        unicode.split_suffix_where(plain[spelling.end..next.start], c => not c.is_space())
+      has_mark = not text[..next.start].ends_with(opening)
+      if spaced.is_empty() or has_mark { next.start } else { next.start - opening.size }
     } else {
       text.size
     }
@@ -38,7 +43,7 @@ pub fn split(text: Str) -> List<Word> {
     words.push(Word {
       text: text[start..end],
       key: key_of(text[spelling.start..spelling.end]),
-      ends_sentence: is_sentence_end(text[spelling.end..end]),
+      ends_sentence: is_sentence_end(plain[spelling.end..end]),
     })
 
     start = end
@@ -122,6 +127,46 @@ fn is_invisible(c: Char) -> Bool {
     0xfff9..=0xfffb => true
     else => unicode.is_default_ignorable(c)
   }
+}
+
+pub fn without_marks(text: Str) -> Text { replace_marks(text, filler: "") }
+
+// Puts `filler` in place of each byte of each footnote mark. A mark touches a word, that word's
+// punctuation or another mark.
+fn replace_marks(text: Str, filler: Str) -> Text {
+  if not text.has('[') { return text }
+
+  var replaced = "", done = 0, has_word = false, touches_word = false
+  for (at, c) in unicode.char_indices(text) {
+    if at < done { continue }
+    if c.is_space() {
+      touches_word = false
+    } else if not touches_word {
+      touches_word = kind_of(c) is :letter | :whole_word or (has_word and is_spaced_closer(c))
+      has_word = has_word or touches_word
+    } else if c == '[' and mark_size(text[at..]) is some(size) {
+      replaced.add(text[done..at])
+      replaced.add(filler.repeat(size))
+      done = at + size
+    }
+  }
+
+  replaced + text[done..]
+}
+
+// These belong to the word before them even after a space, as in French or Hindi.
+fn is_spaced_closer(c: Char) -> Bool { c is '.' | '!' | '?' | '।' | '؟' | ';' | ':' | '»' | '%' }
+
+const longest_mark = "[citation needed]"
+
+// Returns the size of the mark that `text` begins with.
+fn mark_size(text: Str) -> Size? {
+  (label, rest) = (try text.first_bytes(longest_mark.size).strip_prefix("[")).cut(']')
+  number = label.trim_prefix("note ")
+  is_mark = label == "citation needed"
+    or (label.size == 1 and label[0] is 'a'..='z')
+    or (1 <= number.size <= 3 and number.bytes.all(byte => byte.is_digit()))
+  if is_mark and rest is not none { label.size + 2 } else { none }
 }
 
 // Returns the bytes that each word's letters take up.

@@ -45,6 +45,37 @@ test "a sentence ends at a stop or at the end of a line" {
   expect sentence_sizes("").is_empty()
 }
 
+test "a mark is punctuation of the word before it" {
+  mark = each("[1]", "[999]", "[a]", "[z]", "[note 3]", "[note 120]", "[citation needed]", "[1][b]")
+  (word, next) = each(("cat", " dog"), (`cat."`, " (dog"), ("猫。", "犬"), ("chat ?", " Non"))
+  text = "{word}{mark}{next}"
+  expect keys(text) == keys("{word}{next}")
+  expect sentence_sizes(text) == sentence_sizes("{word}{next}")
+  expect texts(text)[0].trim_end() == "{word}{mark}"
+}
+
+test "a mark stays with the word before it, though it touches the next" {
+  expect texts("cat[note 1]dog .[1]owl") == ["cat[note 1]", "dog .[1]", "owl"]
+}
+
+test "the space inside a mark doesn't end a sentence" {
+  expect sentence_sizes("See example.[note 3]com now") == [4]
+}
+
+test "anything else in brackets is words" {
+  for label in ["1650", "A", "ab", "é", "1a", "note", "note a", "note 1234", "note  3", "Note 3"] {
+    expect keys("cat[{label}]") == keys("cat {label}")
+  }
+
+  expect keys("cat[ 1] dog[2 owl[3") == "cat 1 dog 2 owl 3"
+  expect keys("cat[citation needed here]") == "cat citation needed here"
+}
+
+test "so is a mark's form, if it doesn't touch a word or its punctuation" {
+  expect keys("[1] cat. [2] dog ([3]) owl\n*[a] bat") == "1 cat 2 dog 3 owl a bat"
+  expect keys("?[1] cat [2][3]") == "1 cat 2"
+}
+
 test "any text's words join back into that text" (text: Text) {
   expect texts(text).join("") == text
 }
