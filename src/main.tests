@@ -8,8 +8,15 @@ import server/scenarios {
 }
 import server/two_worlds
 
-fn with_server(scene: fn()) {
-  scenarios.run(main, settings: ["ADMIN_NAME=root", "ADMIN_PASSWORD=root password"], scene)
+fn with_server(scene: fn()) { with_server_on([], scene) }
+
+fn with_server_on(files: [(Str, [u8])], scene: fn()) {
+  scenarios.run(
+    main,
+    settings: ["ADMIN_NAME=root", "ADMIN_PASSWORD=root password"],
+    files: files,
+    scene,
+  )
 }
 
 fn log_in(name: Str) -> TestClient {
@@ -918,6 +925,69 @@ test "anything else in brackets is ordinary words" with scenarios {
     _ = publish(root, ann, "Mill", "The mill stands by the river.")
     _ = publish(root, bob, "Mill", "The mill stands by the river.[1650][rebuilt in oak]")
     expect authors_of("Mill") == "ann:6 bob:4"
+  })
+}
+
+// ## Data from the release that took marks for words
+
+// That release saved these contributions, of which 1, 5 and 10 are flagged:
+//  1. bob, Wheels: `wheels`, with the marks [1], [2] and [3]
+//  2. ann, Mill: The mill stands by the river. It closed in 1950.[1]
+//  3. bob, Mill: The mill stands by the river.[1] {wheel}[2] It closed in 1950.[3]
+//  4. ann, Cats: Cats sit. They hunt.
+//  5. bob, Cats: Cats sit on warm velvet cushions all day. They hunt.
+//  6. cat, Cats: Cats sit on warm velvet cushions all day.[note 1] They hunt.
+//  7. ann, Diet: Diet[a]\nFish\nMice
+//  8. bob, Diet: Nonsense
+//  9. bob, Diet: Just fish
+// 10. ann, Thailand: ประเทศไทยเป็นประเทศในเอเชียตะวันออกเฉียงใต้
+const old_data = embed "../test/old-data/"
+
+fn with_old_data(scene: fn()) {
+  paths = old_data.map(((name, _)) => "data/{name}")
+  with_server_on(List.filled_by(paths.size, at => (paths[at][..], old_data[at].1)), scene)
+}
+
+fn wheels(first: Str, second: Str, third: Str) -> Text {
+  "Wheels groaned all night.{first} Floods shook the loft.{second} Swallows fled.{third}"
+}
+
+test "old editions show the same text and passages" with scenarios {
+  with_old_data(() => {
+    expect credits_at("/articles/Wheels") == ":[…]"
+    expect credits_at("/articles/Mill")
+      == "ann:The mill stands by the river.[|bob:1] {wheel}[2] |ann:It closed in 1950.[|bob:3]"
+    expect credits_at("/articles/Cats") == "ann:Cats sit |:[…]|cat:note 1] |ann:They hunt."
+  })
+}
+
+test "an old suppressed passage is refused with its marks, other marks or none" with scenarios {
+  with_old_data(() => {
+    root = log_in("root")
+    for text in [wheels("[1]", "[2]", "[3]"), wheels("[4]", "[5]", "[6]"), wheels("", "", "")] {
+      expect refusal(root, "Floods", text) == "suppressed_words"
+    }
+  })
+}
+
+test "a return to an old edition's words brings back its credits, whatever the marks"
+    with scenarios {
+  with_old_data(() => {
+    _ = publish(log_in("root"), sign_up("dan"), "Diet", "Diet\nFish[1]\nMice")
+    expect authors_of("Diet") == "ann:3"
+  })
+}
+
+test "a mark that an old edition gave to another writer goes with its word" with scenarios {
+  with_old_data(() => {
+    root = log_in("root")
+    expect authors_of("Mill") == "bob:11 ann:10"
+    _ = flag(root, 3)
+    for removal in queue(root) { expect root.post("{removal}/publish", "").status() == 201 }
+    expect credits_at("/articles/Mill")
+      == "ann:The mill stands by the river.[1] It closed in 1950.[3]"
+    expect credits_at("/articles/Cats") == "ann:Cats sit. They hunt."
+    expect refusal(root, "Mill", "The mill stands by the river.[1] It closed in 1950.[2]") == ""
   })
 }
 
