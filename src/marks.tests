@@ -3,8 +3,9 @@
 import error
 import random { Rng }
 import server/saved_state { Tx }
+import ./credits { Credited, Passage }
 import ./publishing
-import ./state { Draft, Flag, State }
+import ./state { Draft, Edition, Flag, State }
 import ./suppression
 import ./views
 
@@ -107,26 +108,87 @@ fn Wiki.as_read(self, title: Str) -> (List<(Text, Int?)>, List<views.Author>) {
   (passages.map(it => (unmarked(it.text), it.contribution)), views.authors(passages))
 }
 
+data Twins { rng: Rng, plain: Wiki, marked: Wiki, history: List<Page> = [] }
+
+fn Twins.new(seed: u64) -> Twins {
+  Twins { rng: random.new(seed), plain: Wiki(), marked: Wiki() }
+}
+
+// Flags a contribution, or tries to publish a removal or an edit. Returns whether it published one.
+fn Twins.take_step(edit self, title: Str) -> Bool {
+  published = @plain.state.contributions.size()
+  match @rng.below(10) {
+    0 if published > 0 => {
+      id = 1 + @rng.below(published)
+      @plain.flag(id)
+      @marked.flag(id)
+    }
+    1 | 2 => expect @marked.remove_suppressed(title) == @plain.remove_suppressed(title)
+    else => {
+      page = edited(@history, edit @rng)
+      text = spelled(page, edit @rng)
+      is_published = @plain.publish(title, unmarked(text))
+      expect @marked.publish(title, text) == is_published
+      if is_published { @history.push(page) }
+    }
+  }
+
+  @plain.state.contributions.size() > published
+}
+
 test "marks change no credit, no refusal, and nothing that's hidden or removed" (seed: u64) {
-  var rng = random.new(seed), plain = Wiki(), marked = Wiki(), history = List<Page>()
+  var twins = Twins(seed)
   for _ in 0..30 {
-    (title, published) = (titles[rng.below(2)], plain.state.contributions.size())
-    match rng.below(10) {
-      0 if published > 0 => {
-        id = 1 + rng.below(published)
-        plain.flag(id)
-        marked.flag(id)
-      }
-      1 | 2 => expect marked.remove_suppressed(title) == plain.remove_suppressed(title)
-      else => {
-        page = edited(history, edit rng)
-        text = spelled(page, edit rng)
-        is_published = plain.publish(title, unmarked(text))
-        expect marked.publish(title, text) == is_published
-        if is_published { history.push(page) }
+    _ = twins.take_step(titles[twins.rng.below(2)])
+    for title in titles {
+      expect twins.marked.as_read(title) == twins.plain.as_read(title)
+    }
+  }
+}
+
+// Returns the data as a release that took marks for words could have left it. Any piece of a mark
+// may be anyone's, and nothing that it remembered is of use.
+fn as_saved_earlier(state: State, edit rng: Rng) -> State {
+  var saved = State.new()
+  (saved.drafts, saved.articles) = (copy state.drafts, copy state.articles)
+  (saved.contributions, saved.flags) = (copy state.contributions, copy state.flags)
+  for (id, contribution) in state.contributions.all().to_list() {
+    text = Credited.of(state.unredacted(contribution.article, contribution.edition))
+    var passages = List<Passage>()
+    for at, word in text.words {
+      for index, piece in word.text
+          .replace("[", "[|")
+          .replace("note 3", "note |3")
+          .split('|')
+          .list() {
+        origin = if index == 0 { text.origins[at] } else { 1 + rng.below(id) }
+        passages.push(Passage { text: piece, origin })
       }
     }
 
-    for name in titles { expect marked.as_read(name) == plain.as_read(name) }
+    edition = Edition { draft: "", contribution: id, passages, fingerprint: [0; 16] }
+    saved.add_edition(contribution.article, contribution.edition, edition)
+  }
+
+  saved
+}
+
+test "nor do the marks that an earlier release took for words" (seed: u64) {
+  var twins = Twins(seed)
+  for _ in 0..15 { _ = twins.take_step(titles[twins.rng.below(2)]) }
+  twins.marked.state = as_saved_earlier(twins.marked.state, edit twins.rng)
+
+  // Old editions show their passages as they were saved, so only their authors can be compared.
+  if twins.plain.state.flags.size() == 0 {
+    for title in titles {
+      expect twins.marked.as_read(title).1 == twins.plain.as_read(title).1
+    }
+  }
+
+  for _ in 0..15 {
+    title = titles[twins.rng.below(2)]
+    if twins.take_step(title) {
+      expect twins.marked.as_read(title) == twins.plain.as_read(title)
+    }
   }
 }
