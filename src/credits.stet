@@ -31,6 +31,30 @@ pub spec fn signed_words(text: [Word], origins: [ContributionId]) -> [(u8, Contr
   signed_words(text[..text.size - 1], origins[..origins.size - 1]) + sign(word.text.bytes, origin)
 }
 
+// An earlier release took footnote marks for words, so its passages may end inside one. This gives
+// each such mark to the passage that its word begins in.
+pub fn with_whole_marks(take passages: List<Passage>) -> List<Passage> {
+  claim text_of(result) == text_of(old passages)
+  claim if are_marks_whole(old passages) { result == old passages }
+
+  if are_marks_whole(passages) { return passages }
+
+  split = words.split(text_of(passages))
+  byte_origins = passages.flat_map(passage => List.filled(passage.text.size, passage.origin))
+  var origins = List<ContributionId>(), start = 0
+  for word in split {
+    origins.push(byte_origins[start])
+    start += word.text.size
+  }
+
+  Credited { words: split, origins }.passages()
+}
+
+fn are_marks_whole(passages: [Passage]) -> Bool {
+  passages.map(passage => words.without_marks(passage.text)).join("")
+    == words.without_marks(text_of(passages))
+}
+
 // The same text word by word, which is how it's traced.
 pub data Credited { words: List<Word>, origins: List<ContributionId> }
   where words.size == origins.size

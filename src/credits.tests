@@ -39,3 +39,12 @@ test "storing a text as passages keeps each word and its origin" (chosen: List<P
   expect text_of(credited.passages()) == text
   expect Credited.of(credited.passages()) == credited
 }
+
+test "a mark that's cut anywhere goes back to its word, and no word changes hands" {
+  parts = each(["Cats.[", "1] Dogs.[", "2]"], ["Cats[note ", "1][a] Dogs ", "?[2]"])
+  cut = List.filled_by(3, at => Passage { text: parts[at], origin: at })
+  mended = with_whole_marks(cut)
+  expect text_of(mended) == text_of(cut)
+  expect mended.map(passage => (words.split(passage.text).map(word => word.key), passage.origin))
+    == [(["cats"], 0), (["dogs"], 1)]
+}

@@ -51,7 +51,7 @@ pub fn proposed_text(state: State, draft: Draft) -> Credited {
   // Going back to an earlier edition's words brings back exactly its credits.
   var bases = List<Credited>()
   reverts_to = state.edition_with(article, words.fingerprint(words.split(draft.text)))
-  if reverts_to is some(number) { bases.push(Credited.of(state.unredacted(article, number))) }
+  if reverts_to is some(number) { bases.push(credited(state, article, number)) }
 
   // The words that readers can see come first, so that an innocent "the" isn't taken for a hidden
   // one beside it. But a draft from before the flag may still have the hidden ones, and a later one
@@ -60,7 +60,7 @@ pub fn proposed_text(state: State, draft: Draft) -> Credited {
   public_count = bases.size
   var pending: Memory? = none
   if state.removal_draft(article) is not none {
-    unredacted = Credited.of(state.unredacted(article, draft.base))
+    unredacted = credited(state, article, draft.base)
     var removal = Memory.new()
     removal.record_cuts(article, unredacted, cleaned)
     pending = removal
@@ -70,6 +70,11 @@ pub fn proposed_text(state: State, draft: Draft) -> Credited {
   contribution = state.next_contribution()
   traced = tracing.trace_words(state.memory, article, bases, draft.text, contribution, pending)
   with_reassembled_marked(state, traced, bases[..public_count])
+}
+
+// Returns an edition word by word, with any suppressed words.
+fn credited(state: State, article: Str, number: Int) -> Credited {
+  Credited.of(credits.with_whole_marks(state.unredacted(article, number)))
 }
 
 fn with_reassembled_marked(state: State, take text: Credited, public: [Credited]) -> Credited {
@@ -128,7 +133,7 @@ pub fn publish(edit state: State, tx: Tx, id: Str) -> Contribution {
     )
   }
 
-  state.memory.record(article, Credited.of(state.unredacted(article, draft.base)), text)
+  state.memory.record(article, credited(state, article, draft.base), text)
 
   save_edition(edit state, tx, id, article, passages, words.fingerprint(text.words))
 }

@@ -177,13 +177,15 @@ pub spec fn State.differs_only_in_secrets(self, other: State) -> Bool {
 pub fn State.without_suppressed(self, article: Str, number: Int) -> List<Passage> {
   claim every passage in result { not @flags.has(passage.origin) }
   claim if number != 0 and @editions.row((article, number)) is some(edition) {
-    others = edition.passages.filter(passage => not @flags.has(passage.origin))
+    others =
+      credits.with_whole_marks(edition.passages).filter(passage => not @flags.has(passage.origin))
     result.size == others.size and every at, passage in others {
       result[at].origin == passage.origin and removal.is_intact(passage.text, result[at].text)
     }
   }
 
-  removal.without(@unredacted(article, number), origin => @flags.has(origin))
+  passages = credits.with_whole_marks(@unredacted(article, number))
+  removal.without(passages, origin => @flags.has(origin))
 }
 
 pub fn State.redact(self, passages: [Passage]) -> List<Shown> {

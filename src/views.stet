@@ -2,7 +2,7 @@
 // so not even the shape of a comparison depends on a hidden word.
 import diff
 import json { Json }
-import ./credits { ContributionId }
+import ./credits { ContributionId, Passage }
 import ./redaction { Shown }
 import ./words
 
@@ -57,12 +57,15 @@ pub Author is Json
 // Those with the most words come first, and ties go by name.
 pub fn authors(passages: [PassageView]) -> List<Author> {
   var counts = Map<Text, Int>()
-  for passage in passages {
-    name = passage.author else continue
+  for visible in passages.split_where(passage => passage.hidden) {
+    numbered = List.filled_by(visible.size, at => Passage { text: visible[at].text, origin: at })
+    for passage in credits.with_whole_marks(numbered) {
+      name = visible[passage.origin].author else continue
 
-    // A text of punctuation alone is split into one word, which has no key.
-    count = words.split(passage.text).count(word => not word.key.is_empty())
-    if count > 0 { counts.get_or_insert(name, 0) += count }
+      // A text of punctuation alone is split into one word, which has no key.
+      count = words.split(passage.text).count(word => not word.key.is_empty())
+      if count > 0 { counts.get_or_insert(name, 0) += count }
+    }
   }
 
   var listed = counts.map((name, count) => Author { name, words: count })
