@@ -26,12 +26,14 @@ import server/auth
 import server/config
 import server/http
 import server/members
+import server/rules
 import server/saved_state
 import ./access
 import ./accounts
 import ./articles
 import ./drafts
 import ./flags
+import ./publishing
 import ./review
 import ./secrecy
 import ./state { database }
@@ -49,6 +51,16 @@ fn sign_in(request: http.SignInRequest) -> auth.SignIn<Text> {
   members.identify_caller(request, database.members())
 }
 
+// Each change saves how far it got, so a start that's interrupted loses no work.
+fn remember_old_editions() {
+  while not database.state().is_all_remembered() {
+    database.change(rules.no_caller(), (state, tx) => {
+      tx.allow_when_full()
+      publishing.catch_up(edit state)
+    })
+  }
+}
+
 // HOSTS lists the names that the server answers to, and DATA is the folder for its data.
 fn main() {
   system.private_file_modes()  // so that this machine's other users can't read what it saves
@@ -64,6 +76,7 @@ fn main() {
   // Check the settings first, since opening the data may upgrade it, and that can't be undone.
   http_config.validate(host)
   with saved_state.Store = database.open() {
+    remember_old_editions()
     members.add_admin_from_env("ADMIN_NAME", "ADMIN_PASSWORD", database, access.founder_rank)
     cores.each(config.core_count(port), _ => {
       http.serve(

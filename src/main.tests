@@ -8,16 +8,9 @@ import server/scenarios {
 }
 import server/two_worlds
 
-fn with_server(scene: fn()) { with_server_on([], scene) }
+const admin_settings = ["ADMIN_NAME=root", "ADMIN_PASSWORD=root password"]
 
-fn with_server_on(files: [(Str, [u8])], scene: fn()) {
-  scenarios.run(
-    main,
-    settings: ["ADMIN_NAME=root", "ADMIN_PASSWORD=root password"],
-    files: files,
-    scene,
-  )
-}
+fn with_server(scene: fn()) { scenarios.run(main, settings: admin_settings, scene) }
 
 fn log_in(name: Str) -> TestClient {
   as_user(name)
@@ -943,9 +936,10 @@ test "anything else in brackets is ordinary words" with scenarios {
 // 10. ann, Thailand: ประเทศไทยเป็นประเทศในเอเชียตะวันออกเฉียงใต้
 const old_data = embed "../test/old-data/"
 
-fn with_old_data(scene: fn()) {
+fn with_old_data(autostart: Bool = true, scene: fn()) {
   paths = old_data.map(((name, _)) => "data/{name}")
-  with_server_on(List.filled_by(paths.size, at => (paths[at][..], old_data[at].1)), scene)
+  files = List.filled_by(paths.size, at => (paths[at][..], old_data[at].1))
+  scenarios.run(main, autostart, admin_settings, files, scene)
 }
 
 fn wheels(first: Str, second: Str, third: Str) -> Text {
@@ -967,6 +961,15 @@ test "an old suppressed passage is refused with its marks, other marks or none" 
     for text in [wheels("[1]", "[2]", "[3]"), wheels("[4]", "[5]", "[6]"), wheels("", "", "")] {
       expect refusal(root, "Floods", text) == "suppressed_words"
     }
+  })
+}
+
+test "whatever fails as old data is first opened, a later start finishes the job" with scenarios {
+  with_old_data(autostart: false, () => {
+    simulate(() => start([]))
+    kill()
+    start([])
+    expect refusal(log_in("root"), "Floods", wheels("", "", "")) == "suppressed_words"
   })
 }
 

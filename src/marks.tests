@@ -166,7 +166,7 @@ fn as_saved_earlier(state: State, edit rng: Rng) -> State {
       }
     }
 
-    edition = Edition { draft: "", contribution: id, passages, fingerprint: [0; 16] }
+    edition = Edition { draft: "", contribution: id, passages }
     saved.add_edition(contribution.article, contribution.edition, edition)
   }
 
@@ -177,6 +177,7 @@ test "nor do the marks that an earlier release took for words" (seed: u64) {
   var twins = Twins(seed)
   for _ in 0..15 { _ = twins.take_step(titles[twins.rng.below(2)]) }
   twins.marked.state = as_saved_earlier(twins.marked.state, edit twins.rng)
+  while not twins.marked.state.is_all_remembered() { publishing.catch_up(edit twins.marked.state) }
 
   // Old editions show their passages as they were saved, so only their authors can be compared.
   if twins.plain.state.flags.size() == 0 {

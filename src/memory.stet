@@ -29,24 +29,25 @@ type CutKey = (ArticlePrint, Text, Fingerprint)
 // `is_whole` is false if these words were only one end of what was deleted.
 data Cut { origins: List<ContributionId>, is_whole: Bool }
 
+// The origins that a passage's words had when it was first published.
+pub type FirstOrigins = List<ContributionId> where it.size >= passage_size
+
+// It has seen each contribution up to `latest`.
 pub type Memory {
-  passages: store.Table<Fingerprint, [ContributionId; passage_size]> = store.Table(),
+  passages: store.Table<Fingerprint, FirstOrigins> = store.Table(),
   sentences: store.Table<(ArticlePrint, Fingerprint), List<ContributionId>> = store.Table(),
   cuts: store.Table<CutKey, Cut> = store.Table(),
+  editions: store.Table<(ArticlePrint, Fingerprint), ContributionId> = store.Table(),
+  pub readonly latest: ContributionId = 0,
 }
 
+// It's all worked out from the editions. So when the rules for words or passages change, save each
+// field under a new name and remove the old one. `publishing.catch_up` then fills them again.
 pub Memory is store.Tables {
-  sentences as store.key_version(2, by: sentence_key_by_print)
-  cuts as store.key_version(2, by: cut_key_by_print)
-}
-
-// The first version of these keys began with the article's own key.
-fn sentence_key_by_print(old: (Text, Fingerprint)) -> (ArticlePrint, Fingerprint)? {
-  (article_print(old.0), old.1)
-}
-
-fn cut_key_by_print(old: (Text, Text, Fingerprint)) -> CutKey? {
-  (article_print(old.0), old.1, old.2)
+  passages as "passages_2"
+  sentences as "sentences_2"
+  cuts as "cuts_2"
+  removed = ["passages", "sentences", "cuts"]
 }
 
 pub fn Memory.new() -> Memory { Memory {} }
@@ -61,9 +62,11 @@ pub fn passage_prints(text: [Word]) -> List<Fingerprint> {
   })
 }
 
-// Returns the origins that a passage's words had when it was first published.
-pub fn Memory.first_origins(self, print: Fingerprint) -> [ContributionId; passage_size]? {
-  @passages.get(print)
+pub fn Memory.first_origins(self, print: Fingerprint) -> FirstOrigins? { @passages.get(print) }
+
+// Returns the last contribution that left the article with just these words.
+pub fn Memory.recall_edition(self, article: Str, text: [Word]) -> ContributionId? {
+  @editions.get((article_print(article), words.fingerprint(text)))
 }
 
 pub fn Memory.has_every_passage_of(self, before: Memory) -> Bool {
@@ -77,17 +80,21 @@ pub spec fn Memory.extends(self, before: Memory) -> Bool {
   }
 }
 
-// Call this as `edition` takes the place of `previous`.
-pub fn Memory.record(edit self, article: Str, previous: Credited, edition: Credited) {
+// Call this as contribution `id` puts `edition` in the place of `previous`.
+pub fn Memory.record(
+  edit self,
+  id: ContributionId,
+  article: Str,
+  previous: Credited,
+  edition: Credited,
+) {
   claim every print in passage_prints(edition.words) { @passages.has(print) }
   claim @extends(old self)
 
   // A passage belongs to whoever published it first.
   for start, print in passage_prints(edition.words) {
     if not @passages.has(print) {
-      var origins = [0; passage_size]
-      for i in 0..passage_size { origins[i] = edition.origins[start + i] }
-      @passages.insert(print, origins)
+      @passages.insert(print, copy edition.origins[start..start + passage_size])
     }
   }
 
@@ -99,6 +106,8 @@ pub fn Memory.record(edit self, article: Str, previous: Credited, edition: Credi
   }
 
   @record_cuts(article, previous, edition)
+  @editions.put((scope, words.fingerprint(edition.words)), id)
+  @latest = id
 }
 
 pub fn Memory.record_cuts(edit self, article: Str, previous: Credited, edition: Credited) {
@@ -171,7 +180,7 @@ fn Memory.cut_at(
   cut = try @cuts.get(cut_key(article, text, span, side, :one_word))
   if not has_twin { return cut }
 
-  // An earlier release remembered cuts by one word alone, but a passage can still show the place.
+  // A passage that these words finish can show the place too.
   start = if side is :left { span.end - passage_size } else { span.start }
   if start < 0 or start + passage_size > text.size { return none }
   first = try @passages.get(words.fingerprint(text[start..start + passage_size]))

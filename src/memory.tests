@@ -5,12 +5,12 @@ fn credited(parts: [Str]) -> Credited {
   Credited.of(List.filled_by(parts.size, at => Passage { text: parts[at], origin: 1 + at % 2 }))
 }
 
-test "a cut that an earlier release remembered by one neighbor is found just where it stood" {
+test "a cut that only one neighbor matches is found just where it stood" {
   (first, second) = ("The mill stands by the river. ", "Barges came up the river. ")
   var memory = Memory.new()
   previous = credited([first, "The wheel groaned all night long. ", "{second}Trade grew."])
-  memory.record("mill", Credited.of([]), previous)
-  memory.record("mill", previous, credited(["{first}{second}Trade grew."]))
+  memory.record(1, "mill", Credited.of([]), previous)
+  memory.record(2, "mill", previous, credited(["{first}{second}Trade grew."]))
   for key in memory.cuts.all().keys() {
     if key.1.ends_with("2") { memory.cuts.remove(key) }
   }

@@ -9,7 +9,7 @@ import ./state { Article, Contribution, Draft, Edition, Note, State }
 import ./suppression
 import ./titles
 import ./tracing
-import ./words { Fingerprint, Word }
+import ./words { Word }
 
 pub fn open_draft(state: State, id: Str) -> Draft {
   draft = error.found(state.drafts.get(id))
@@ -50,8 +50,10 @@ pub fn proposed_text(state: State, draft: Draft) -> Credited {
 
   // Going back to an earlier edition's words brings back exactly its credits.
   var bases = List<Credited>()
-  reverts_to = state.edition_with(article, words.fingerprint(words.split(draft.text)))
-  if reverts_to is some(number) { bases.push(credited(state, article, number)) }
+  if state.memory.recall_edition(article, words.split(draft.text)) is some(id) {
+    earlier = state.contributions.get(id) else panic("contributions are never removed")
+    bases.push(credited(state, article, earlier.edition))
+  }
 
   // The words that readers can see come first, so that an innocent "the" isn't taken for a hidden
   // one beside it. But a draft from before the flag may still have the hidden ones, and a later one
@@ -133,9 +135,29 @@ pub fn publish(edit state: State, tx: Tx, id: Str) -> Contribution {
     )
   }
 
-  state.memory.record(article, credited(state, article, draft.base), text)
+  previous = credited(state, article, draft.base)
+  state.memory.record(state.next_contribution(), article, previous, text)
 
-  save_edition(edit state, tx, id, article, passages, words.fingerprint(text.words))
+  save_edition(edit state, tx, id, article, passages)
+}
+
+// One change remembers about this many words, or one edition if that has more.
+const words_per_change = 10_000
+
+// Remembers the next few contributions that the memory hasn't seen, with the credits that they were
+// published with. Data from an earlier release needs this before anything is traced.
+pub fn catch_up(edit state: State) {
+  claim state.memory.extends((old state).memory)
+
+  var word_count = 0
+  while word_count < words_per_change {
+    id = state.memory.latest + 1
+    contribution = state.contributions.get(id) else return
+    (article, number) = (contribution.article, contribution.edition)
+    (previous, edition) = (credited(state, article, number - 1), credited(state, article, number))
+    state.memory.record(id, article, previous, edition)
+    word_count += 1 + previous.words.size + edition.words.size
+  }
 }
 
 fn save_edition(
@@ -144,7 +166,6 @@ fn save_edition(
   id: Str,
   article: Str,
   take passages: List<Passage>,
-  fingerprint: Fingerprint,
 ) -> Contribution {
   claim if (old state).is_valid()
       and (old passages).all(passage => not state.flags.has(passage.origin)) {
@@ -171,7 +192,6 @@ fn save_edition(
     draft: id,
     contribution: contribution_id,
     passages,
-    fingerprint,
   })
 
   // The new edition has no suppressed words, whichever draft it came from.

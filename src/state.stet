@@ -8,7 +8,6 @@ import ./memory { Memory }
 import ./redaction { Shown }
 import ./removal
 import ./titles { Title }
-import ./words { Fingerprint }
 
 pub const max_text_bytes = 200_000
 pub const max_drafts_per_member = 100
@@ -69,20 +68,8 @@ pub ContributionIndexes is store.Indexes<ContributionId, Contribution> {
   }
 }
 
-pub data Edition {
-  draft: Text,
-  contribution: ContributionId,
-  passages: List<Passage>,
-  fingerprint: Fingerprint,
-}
-
-pub data EditionIndexes { words: store.Index<(Text, Fingerprint)> }
-
-pub EditionIndexes is store.Indexes<(Text, Int), Edition> {
-  fn add_keys(edit self, key: (Text, Int), edition: Edition) {
-    @words.add((key.0, edition.fingerprint))
-  }
-}
+pub data Edition { draft: Text, contribution: ContributionId, passages: List<Passage> }
+pub Edition is store.Row { removed = ["fingerprint"] }
 
 // Its editions are numbered from 1 to `latest`, and `origins` are the contributions that have words
 // in that one. It has an open `removal_draft` for as long as any of those is suppressed.
@@ -114,7 +101,7 @@ pub type State {
   pub articles: store.Table<Text, Article, store.InMemory, ArticleIndexes> = store.Table(),
   pub contributions: store.Table<ContributionId, Contribution, store.InMemory, ContributionIndexes> =
     store.Table(),
-  editions: store.Table<(Text, Int), Edition, store.InMemory, EditionIndexes> = store.Table(),
+  editions: store.Table<(Text, Int), Edition> = store.Table(),
   pub flags: store.Table<ContributionId, Flag> = store.Table(),
   pub memory: Memory = Memory.new(),
 }
@@ -131,6 +118,8 @@ pub fn State.latest(self, article: Str) -> Size { @articles.get(article)?.latest
 pub fn State.removal_draft(self, article: Str) -> Text? { @articles.get(article)?.removal_draft }
 
 pub fn State.next_contribution(self) -> ContributionId { @contributions.size() + 1 }
+
+pub fn State.is_all_remembered(self) -> Bool { @memory.latest == @contributions.size() }
 
 pub fn State.author_of(self, origin: ContributionId) -> Text {
   @contributions.get(origin)?.author else panic("every origin is a recorded contribution")
@@ -196,12 +185,6 @@ pub fn State.redact(self, passages: [Passage]) -> List<Shown> {
 pub fn State.unredacted(self, article: Str, number: Int) -> List<Passage> {
   if number == 0 { return [] }
   @editions.get((article, number))?.passages else panic("editions up to the latest are kept")
-}
-
-// Returns the number of the article's last edition that had just these words.
-pub fn State.edition_with(self, article: Str, fingerprint: Fingerprint) -> Int? {
-  found = @editions.all_with_key(it => it.words, (article, fingerprint)).reversed().limit(1).keys()
-  found.first().map(((_, number)) => number)
 }
 
 pub fn State.add_edition(edit self, article: Str, number: Int, take edition: Edition) {

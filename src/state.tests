@@ -26,7 +26,7 @@ fn publish(edit state: State, draft: Str, number: Size, text: Str = "Purr.", ori
   }
 
   passages: List<Passage> = [Passage { text, origin }]
-  edition = Edition { draft, contribution: number, passages, fingerprint: [0; 16] }
+  edition = Edition { draft, contribution: number, passages }
   state.contributions.put(number, contribution)
   state.editions.put(("cats", number), edition)
   state.articles.put("cats", Article { title: "Cats", latest: number, origins: [origin] })
@@ -118,7 +118,7 @@ test "suppressed words aren't published again" {
 test "a passage keeps the origins that it first had" {
   var before = with_one_edition()
   text = credits.Credited.of([Passage { text: "a b c d e f", origin: 1 }])
-  before.memory.record("cats", credits.Credited.of([]), text)
+  before.memory.record(1, "cats", credits.Credited.of([]), text)
   expect broken_from(before, :reviewer, state => { state.memory = Memory.new() })
     == "a passage keeps the origins that it first had"
 }

@@ -4,7 +4,7 @@ fn origins_in(editions: [(Str, Str)]) -> Text {
   for index, (article, text) in editions {
     previous = copy current.get(article) else Credited.of([])
     traced = trace_words(memory, article, [previous], text, index + 1)
-    memory.record(article, previous, traced)
+    memory.record(index + 1, article, previous, traced)
     shown = traced.origins.map(origin => "{origin}").join("")
     current[article] = traced
   }
