@@ -921,6 +921,58 @@ test "anything else in brackets is ordinary words" with scenarios {
   })
 }
 
+// ## Scripts without spaces
+
+const thailand = "ประเทศไทยเป็นประเทศในเอเชียตะวันออกเฉียงใต้"
+const elephants = "ช้างเป็นสัตว์ประจำชาติของประเทศไทย"
+
+test "a flag doesn't ban a country's name, but a whole sentence is still a passage" with scenarios {
+  with_server(() => {
+    (root, ann, bob, cat) = (log_in("root"), sign_up("ann"), sign_up("bob"), sign_up("cat"))
+    rice = "ข้าวเป็นอาหารหลักของประเทศไทย"
+    _ = publish(root, ann, "Thailand", thailand)
+    _ = publish(root, bob, "Rice", rice)
+    expect authors_of("Rice") == "bob:26"
+    expect flag(root, 1).int_at("removals.size") == 1
+    expect credits_at("/articles/Rice") == "bob:{rice}"
+    _ = publish(root, cat, "Food", rice)
+    expect credits_at("/articles/Food") == "bob:{rice}"
+    expect refusal(root, "Elephants", elephants) == ""
+    expect refusal(root, "Siam", thailand) == "suppressed_words"
+  })
+}
+
+test "twelve Chinese characters are a passage, and eleven aren't" with scenarios {
+  (is_flagged, is_passage) = (each(true, false), each(true, false))
+  text = if is_passage {
+    "有人说中华人民共和国位于亚洲东边。"
+  } else {
+    "有人说中华人民共和国位于亚洲。"
+  }
+
+  with_server(() => {
+    (root, ann, bob) = (log_in("root"), sign_up("ann"), sign_up("bob"))
+    _ = publish(root, ann, "China", "中华人民共和国位于亚洲东部。")
+    if is_flagged { _ = flag(root, 1) }
+    reply = root.post("{propose(bob, "Asia", text)}/publish", "")
+    if is_flagged and is_passage {
+      expect reply.text_at("error") == "suppressed_words"
+    } else {
+      expect authors_of("Asia") == if is_passage { "ann:12 bob:4" } else { "bob:14" }
+    }
+  })
+}
+
+// The long-vowel sign is in no script of its own, and half-width accents are written apart.
+test "nor does a flag ban a Japanese name, however it's written" with scenarios {
+  name = each("オーストラリア", "オーストラリアのパース", "ﾊﾟﾌﾟｱﾆｭｰｷﾞﾆｱ")
+  with_server(() => {
+    root = log_in("root")
+    _ = flag(root, publish(root, root, "Place", "{name}は南半球にある。"))
+    expect refusal(root, "Travel", "夏に{name}へ行く。") == ""
+  })
+}
+
 // ## Data from the release that took marks for words
 
 // That release saved these contributions, of which 1, 5 and 10 are flagged:
@@ -933,7 +985,7 @@ test "anything else in brackets is ordinary words" with scenarios {
 //  7. ann, Diet: Diet[a]\nFish\nMice
 //  8. bob, Diet: Nonsense
 //  9. bob, Diet: Just fish
-// 10. ann, Thailand: ประเทศไทยเป็นประเทศในเอเชียตะวันออกเฉียงใต้
+// 10. ann, Thailand: {thailand}
 const old_data = embed "../test/old-data/"
 
 fn with_old_data(autostart: Bool = true, scene: fn()) {
@@ -961,6 +1013,14 @@ test "an old suppressed passage is refused with its marks, other marks or none" 
     for text in [wheels("[1]", "[2]", "[3]"), wheels("[4]", "[5]", "[6]"), wheels("", "", "")] {
       expect refusal(root, "Floods", text) == "suppressed_words"
     }
+  })
+}
+
+test "an old flag in a script without spaces covers its passages, and not a name" with scenarios {
+  with_old_data(() => {
+    root = log_in("root")
+    expect refusal(root, "Siam", thailand) == "suppressed_words"
+    expect refusal(root, "Elephants", elephants) == ""
   })
 }
 
