@@ -14,17 +14,55 @@ const bob = 2
 
 type Sentence = List<Text>
 
-data Wiki { rng: Rng, tx: Tx, state: State = State.new(), serial: Int = 0 }
+// A word of each counts for so many quarters. `first` is the first of its letters.
+table Script | quarters: Int | first: Char {
+  latin      | 4             | 'w'
+  chinese    | 2             | '一'
+  hiragana   | 2             | 'な'
+  katakana   | 2             | 'ナ'
+  thai       | 1             | 'ก'
+  lao        | 1             | 'ທ'
+  khmer      | 1             | 'ក'
+  burmese    | 1             | 'က'
+}
 
-fn Wiki.new(seed: u64) -> Wiki {
-  Wiki { rng: random.new(seed), tx: saved_state.fake_tx("cat", Moment.epoch(), role: 2) }
+// Outside Latin, it's one of five letters, which its accents tell from any other word.
+fn Script.word(self, serial: Int) -> Text {
+  if self is :latin { return "w{serial}" }
+  letter = Char.of(u32(Int(@first) + serial % 5)) else panic("these are all letters")
+  "{letter}{(serial / 5).to_radix(2, 1).replace("0", "\u{e48}").replace("1", "\u{e49}")}"
+}
+
+fn quarters_of(word: Str) -> Int {
+  first = Int(word.char_list()[0])
+  Script.all.first_where(it => 0 <= first - Int(it.first) < 5)?.quarters else panic("it's made up")
+}
+
+// Its words are drawn from `scripts`.
+data Wiki { rng: Rng, tx: Tx, scripts: List<Script>, state: State = State.new(), serial: Int = 0 }
+
+fn Wiki.new(seed: u64, scripts: [Script] = [:latin]) -> Wiki {
+  Wiki { rng: random.new(seed), tx: saved_state.fake_tx("cat", Moment.epoch(), role: 2), scripts }
+}
+
+// Chooses Latin alone, any one script, or a mix.
+fn each_mix(seed: u64) -> List<Script> {
+  var rng = random.new(seed)
+  (one, other) = (Script.all[1 + rng.below(7)], Script.all[1 + rng.below(7)])
+  mixes: List<List<Script>> = [[:latin], [one], [:latin, one, one, other]]
+  copy mixes[each(0..3)]
+}
+
+// Returns about how many of its words are as long as one Latin word.
+fn Wiki.scale(self) -> Int {
+  (4 * @scripts.size).ceil_div(@scripts.sum(it => it.quarters))
 }
 
 // Makes up from `least` to `most` words.
 fn Wiki.new_words(edit self, least: Int, most: Int) -> Sentence {
   List.filled_by(least + @rng.below(most - least + 1), _ => {
     @serial += 1
-    "w{@serial}"
+    @scripts[@rng.below(@scripts.size)].word(@serial)
   })
 }
 
@@ -316,7 +354,7 @@ fn page_of(text: [CopiedWord]) -> List<Sentence> {
 fn Wiki.copy_of_article(edit self) -> List<CopiedWord> {
   var original = List<CopiedWord>(), sentence = 0
   for source in [ann, bob, ann] {
-    for spelling in @new_words(1, 12) {
+    for spelling in @new_words(1, 12 * @scale()) {
       if @rng.below(6) == 0 { sentence += 1 }
       original.push(CopiedWord { spelling, source, sentence })
     }
@@ -327,7 +365,7 @@ fn Wiki.copy_of_article(edit self) -> List<CopiedWord> {
 
   var extra_stops = 0
   for edit word in original {
-    if @rng.below(8) == 0 {
+    if @rng.below(8 * @scale()) == 0 {
       (word.spelling, word.source) = (@new_words(1, 1).join(""), none)
     }
 
@@ -338,11 +376,13 @@ fn Wiki.copy_of_article(edit self) -> List<CopiedWord> {
   original
 }
 
+fn is_passage(run: [CopiedWord]) -> Bool { run.sum(word => quarters_of(word.spelling)) >= 6 * 4 }
+
 // The ticket's rule, for passages that are as long as they can be. A word with no origin is none.
 fn expected_origins(text: [CopiedWord]) -> List<Int?> {
   var certain = List<CopiedWord>(), recognized = List<CopiedWord>()
   for passage in text.chunks_by(word => word.source is none) {
-    if passage[0].source is none or passage.size < 6 { continue }
+    if passage[0].source is none or not is_passage(passage) { continue }
     recognized.extend(passage)
     for reached in passage.chunks_by(word => word.sentence) {
       sentence_size = text.count(word => word.sentence == reached[0].sentence)
@@ -358,7 +398,7 @@ fn expected_origins(text: [CopiedWord]) -> List<Int?> {
 }
 
 test "a copy keeps its credits, apart from a few words that it has of a sentence" (seed: u64) {
-  var wiki = Wiki(seed)
+  var wiki = Wiki(seed, each_mix(seed))
   text = wiki.copy_of_article()
   cat = wiki.state.next_contribution()
   expect wiki.publish("other", page_of(text))
@@ -367,14 +407,59 @@ test "a copy keeps its credits, apart from a few words that it has of a sentence
 
 fn is_refused(text: [CopiedWord]) -> Bool {
   expected_origins(text).has(bob)
-    or text.chunks_by(word => word.source).any(run => run[0].source == some(bob) and run.size >= 6)
+    or text
+      .chunks_by(word => word.source)
+      .any(run => run[0].source == some(bob) and is_passage(run))
 }
 
 test "a suppressed copy stays out, even if it's published with stops and then without" (seed: u64) {
-  var wiki = Wiki(seed)
+  var wiki = Wiki(seed, each_mix(seed))
   text = wiki.copy_of_article()
   wiki.flag_bob()
   for version in [text, text.map(word => CopiedWord { ..word, sentence: 0 })] {
     expect (wiki.publish("other", page_of(version)) is none) == is_refused(version)
   }
+}
+
+test "a run that's shorter than a passage is mine in my article, and a longer one isn't" (
+  seed: u64,
+) {
+  is_flagged_first = each(true, false)
+  var wiki = Wiki(seed, each_mix(seed))
+  shared = wiki.new_words(4 * wiki.scale(), 7 * wiki.scale())
+  (before, after) = (wiki.new_words(0, 9), wiki.new_words(0, 9))
+  _ = wiki.publish("mill", [])
+  _ = wiki.publish("mill", [wiki.new_words(0, 9) + shared + wiki.new_words(0, 9)])
+  if is_flagged_first { wiki.flag_bob() }
+
+  (cat, is_copy) = (wiki.state.next_contribution(), shared.sum(it => quarters_of(it)) >= 6 * 4)
+  credited =
+    before.map(_ => cat) + shared.map(_ => if is_copy { bob } else { cat }) + after.map(_ => cat)
+  expect wiki.publish("other", [before + shared + after])
+    == if is_copy and is_flagged_first { none } else { some(credited) }
+  wiki.flag_bob()
+  expect (wiki.state.removal_draft("other") is not none) == (is_copy and not is_flagged_first)
+}
+
+// Cat has a new word on one side of them, and another beyond their neighbor on the other.
+test "deleted words that are put back are their writer's, however many and in any script" (
+  seed: u64,
+) {
+  (stage, is_left_kept) = (each(Stage.deleted, Stage.flagged, Stage.removed), each(true, false))
+  var wiki = Wiki(seed, each_mix(seed))
+  (before, after) = (wiki.new_words(20, 25), wiki.new_words(20, 25))
+  (theirs, added) = (wiki.new_words(1, 7 * wiki.scale()), wiki.new_words(2, 2))
+  _ = wiki.publish("mill", [before + after])
+  _ = wiki.publish("mill", [before + theirs + after])
+  if stage is :deleted { _ = wiki.publish("mill", [before + after]) }
+  wiki.flag_and_remove(stage)
+
+  var mine = before + theirs + after
+  (start, end) = (before.size, before.size + theirs.size)
+  mine.insert(if is_left_kept { end } else { end + 1 }, added[0])
+  mine.insert(if is_left_kept { start - 1 } else { start }, added[1])
+  cat = wiki.state.next_contribution()
+  credited =
+    mine.map(word => if added.has(word) { cat } else if theirs.has(word) { bob } else { ann })
+  expect wiki.publish("mill", [mine]) == if stage is :deleted { some(credited) } else { none }
 }
