@@ -34,10 +34,15 @@ pub spec fn signed_words(text: [Word], origins: [ContributionId]) -> [(u8, Contr
 // An earlier release took footnote marks for words, so its passages may end inside one. This gives
 // each such mark to the passage that its word begins in.
 pub fn with_whole_marks(take passages: List<Passage>) -> List<Passage> {
-  claim text_of(result) == text_of(old passages)
+  claim result.flat_map(it => it.text.bytes) == (old passages).flat_map(it => it.text.bytes)
   claim if are_marks_whole(old passages) { result == old passages }
 
-  if are_marks_whole(passages) { return passages }
+  if are_marks_whole(passages) { passages } else { by_first_bytes(passages).passages() }
+}
+
+// Splits the passages as one text, and gives each word the origin of its first byte.
+fn by_first_bytes(passages: [Passage]) -> Credited {
+  claim words.bytes_of(result.words) == passages.flat_map(passage => passage.text.bytes)
 
   split = words.split(text_of(passages))
   byte_origins = passages.flat_map(passage => List.filled(passage.text.size, passage.origin))
@@ -47,7 +52,7 @@ pub fn with_whole_marks(take passages: List<Passage>) -> List<Passage> {
     start += word.text.size
   }
 
-  Credited { words: split, origins }.passages()
+  Credited { words: split, origins }
 }
 
 fn are_marks_whole(passages: [Passage]) -> Bool {
