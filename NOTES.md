@@ -1,25 +1,9 @@
 # Notes
 
 ## Open questions about the spec
-- **When is a short sentence fresh, and when is it an edit?** "It is closed." in place of "It is
-  haunted." looks just like a correction of one word. Here it's an edit if the shared words are half
-  of both, or as README.md's step 3 otherwise says. Those words keep their credit, so they're hidden
-  by a later flag, and refused until the removal is published. A stricter rule would let a one-word
-  correction take a short sentence from its writer, and out of a flag's reach.
-- **How long is a passage in a script without spaces?** Here it's six characters, which in Thai or
-  Japanese can be one word. So flagging whoever first wrote "ประเทศไทย" (Thailand) hides that name in
-  every article, and nobody can publish it again. Such a character could count as part of a word, but
-  then shorter copies would be missed.
-- **Should look-alike characters be the same word?** Here they aren't, so a suppressed sentence can be
-  published again with a Cyrillic "е" in every sixth word, or with blank Hangul fillers for its spaces,
-  and a reviewer won't see the difference. Folding them would merge some honest words, and the saved
-  editions would have to be fingerprinted again.
-- **Who may join, and how much may strangers store?** Here anyone may, and each account may keep 20 MB
-  of drafts, so a few hundred can fill the memory. Other people's drafts are then refused until an
-  administrator deletes theirs. Approving new members, or a smaller quota for them, would prevent it.
-- **Should a wrong credit from an earlier release be correctable?** Here published editions keep their
-  credits. So a "The" that went to the wrong writer is cut by a flag on that writer, and its sentence
-  then has to be reworded. An administrator could be allowed to reassign it.
+- **Should an old edition show a mark whole?** A mark is shown and hidden with its word, but old
+  editions have to show the same text and passages. Here they stay the same, so a flag on whoever
+  once numbered a mark shows "river.[[…]", and prepares a removal that only gives the mark back.
 
 ## What must always hold
 1. Every published word has exactly one recorded origin, and tracing never alters what I wrote.
@@ -34,9 +18,19 @@
    to three words as a suppressed sentence. An edit of that sentence isn't fresh.
 8. Adding, removing or renumbering footnote marks after words never changes who is credited with a
    word, or whether a draft is refused.
+9. A run that's shorter than a passage never, by itself, gets my words in another article credited to
+   someone else, hidden or refused.
 
 ## Other rules
-- A "recognized passage" is six words in a row that were published anywhere before.
+- A "recognized passage" is six words in a row that were published anywhere before. Here and below,
+  six words are counted as README.md says for scripts without spaces.
+- Step 4's "few deleted words" are any run that's shorter than a passage, so up to 23 Thai letters.
+  Otherwise a restoration could be too long for that step and too short for step 5.
+- "It is closed." in place of "It is haunted." is an edit. The shared words keep their credit, so
+  they're hidden by a later flag, and refused until the removal is published.
+- A published credit is never reassigned, even one that an earlier release got wrong. So a "The" or a
+  country's name that went to the wrong writer is still cut by a flag on that writer, and a copy that
+  got past an earlier release stays public until it's flagged, or its article is next edited.
 - Words that an edit turns into a copy only change hands if the whole sentence is now a copy, so that
   a stock phrase takes nobody's credit. So a later flag doesn't hide a passage that was put together
   inside a longer sentence, though it can't stay in that article's next edition if all its words were
@@ -45,8 +39,13 @@
   so it's the only such text.
 - An administrator's flag suppresses the contribution at once, and any administrator can lift it.
 - Reviewers may publish their own drafts.
+- Anyone may join, and may keep 20 MB of drafts. If spam fills the memory, other people's drafts are
+  refused until an administrator deletes it.
 - A word is a run of letters and digits, such as "don't" or "3.14". A symbol, or a character of a
   script without spaces, is a word by itself.
+- The long-vowel sign "ー" is a Japanese character, and the half-width "ﾞ" and "ﾟ" are accents. A
+  number is a whole word in any digits.
+- Look-alike characters make different words.
 - Case, punctuation and invisible characters don't change which word it is, so editing only those
   earns no credit. Punctuation is shown, hidden and removed with the word that it's attached to.
 - A sentence ends at a stop that's followed by a space, or at the end of a line.

@@ -8,6 +8,8 @@
 // - Fresh text is refused, hidden or cut for a few words that it shares by chance. `Span.grazes`,
 //   edits.stet and `Memory.cut_at` have the rules, and overlap.tests tries them on honest sentences
 //   and on real copies.
+// - A name is taken for a copied passage. `Word.length` counts a character as part of a word,
+//   `memory.passage_spans` has the claims, and overlap.tests draws copies in each script.
 // - A footnote mark changes a credit, a refusal or a removal. `words.split` reads it as
 //   punctuation, and marks.tests plays histories with marks and without.
 // - A suppressed word is shown. `State.redacted` has the claims, readers' routes have no other way

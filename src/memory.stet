@@ -6,8 +6,10 @@ import server/store
 import ./credits { ContributionId, Credited }
 import ./words { Fingerprint, Span, Word }
 
-// This many words in a row are recognized in any article.
+// This many words in a row are recognized in any article. It takes more of the characters that
+// count as only part of a word.
 pub const passage_size = 6
+const passage_quarters = 4 * passage_size
 
 // A shorter sentence, such as a heading or an initial, isn't distinctive enough to recognize.
 const shortest_sentence = 3
@@ -52,14 +54,92 @@ pub Memory is store.Tables {
 
 pub fn Memory.new() -> Memory { Memory {} }
 
-// Returns the fingerprint of the passage that starts at each word, as far as there is one.
-pub fn passage_prints(text: [Word]) -> List<Fingerprint> {
-  claim result.size == max(text.size - 5, 0)
-  claim every start, print in result { print == words.fingerprint(text[start..start + 6]) }
+// The number is written out, so that a slip in the constants can't change the claims too.
+spec fn is_long_enough(run: [Word]) -> Bool { run.sum(word => word.length) >= 24 }
 
-  List.filled_by(max(text.size - passage_size + 1, 0), start => {
-    words.fingerprint(text[start..start + passage_size])
-  })
+spec fn is_passage_in(text: [Word], span: Span) -> Bool {
+  span.start < span.end <= text.size and is_long_enough(text[span.start..span.end])
+}
+
+spec fn is_shortest_from(text: [Word], start: Int, span: Span) -> Bool {
+  span.start == start
+    and is_passage_in(text, span)
+    and not is_long_enough(text[start..span.end - 1])
+}
+
+// Returns the shortest passage that starts at this position, if the text goes on for long enough.
+fn passage_from(text: [Word], start: Size) -> Span? {
+  require start <= text.size
+
+  claim match result {
+    some(span) => is_shortest_from(text, start, span)
+    none => not is_long_enough(text[start..])
+  }
+
+  var quarters = 0
+  for at in start..text.size {
+    invariant quarters == text[start..at].sum(word => word.length) and quarters < 24
+
+    quarters += text[at].length
+    if quarters >= passage_quarters { return Span { start, end: at + 1 } }
+  }
+
+  none
+}
+
+// The same, for one that ends there.
+fn passage_to(text: [Word], end: Size) -> Span? {
+  require end <= text.size
+
+  claim if result is some(span) { is_passage_in(text, span) }
+
+  var quarters = 0
+  for at in reverse 0..end {
+    invariant quarters == text[at..end].sum(word => word.length)
+
+    quarters += text[at].length
+    if quarters >= passage_quarters { return Span { start: at, end } }
+  }
+
+  none
+}
+
+// Returns the shortest passage that starts at each word, and the shortest that ends at each. They
+// only differ in mixed text, where the first kind may not reach a copy's last characters.
+fn passage_spans(text: [Word]) -> List<Span> {
+  // Nothing shorter is taken for a passage, and none is missed.
+  claim every span in result { is_passage_in(text, span) }
+  claim every start in 0..text.size {
+    if is_long_enough(text[start..]) {
+      any span in result { is_shortest_from(text, start, span) }
+    }
+  }
+
+  var spans = List<Span>()
+  for at in 0..text.size {
+    invariant every span in spans { is_passage_in(text, span) }
+    invariant every start in 0..at {
+      if is_long_enough(text[start..]) {
+        any span in spans { is_shortest_from(text, start, span) }
+      }
+    }
+
+    if passage_from(text, at) is some(span) { spans.push(span) }
+    if passage_to(text, at + 1) is some(span) and passage_from(text, span.start) != some(span) {
+      spans.push(span)
+    }
+  }
+
+  spans
+}
+
+pub fn passage_prints(text: [Word]) -> List<(Span, Fingerprint)> {
+  claim result.map(((span, _)) => span) == passage_spans(text)
+  claim every (span, print) in result {
+    is_passage_in(text, span) and print == words.fingerprint(text[span.start..span.end])
+  }
+
+  passage_spans(text).map(span => (span, words.fingerprint(text[span.start..span.end])))
 }
 
 pub fn Memory.first_origins(self, print: Fingerprint) -> FirstOrigins? { @passages.get(print) }
@@ -88,13 +168,13 @@ pub fn Memory.record(
   previous: Credited,
   edition: Credited,
 ) {
-  claim every print in passage_prints(edition.words) { @passages.has(print) }
+  claim every (_, print) in passage_prints(edition.words) { @passages.has(print) }
   claim @extends(old self)
 
   // A passage belongs to whoever published it first.
-  for start, print in passage_prints(edition.words) {
+  for (span, print) in passage_prints(edition.words) {
     if not @passages.has(print) {
-      @passages.insert(print, copy edition.origins[start..start + passage_size])
+      @passages.insert(print, copy edition.origins[span.start..span.end])
     }
   }
 
@@ -112,20 +192,25 @@ pub fn Memory.record(
 
 pub fn Memory.record_cuts(edit self, article: Str, previous: Credited, edition: Credited) {
   scope = article_print(article)
+  var rows = List<(CutKey, Cut)>()
   for deleted in deletions(previous, edition) {
     for side in Side.all {
-      for span in ends_of(deleted, side) {
+      for span in ends_of(previous.words, deleted, side) {
         cut = Cut {
           origins: copy previous.origins[span.start..span.end],
           is_whole: span == deleted,
         }
 
         for reach in Reach.all {
-          @cuts.put(cut_key(scope, previous.words, span, side, reach), cut)
+          rows.push((cut_key(scope, previous.words, span, side, reach), cut))
         }
       }
     }
   }
+
+  // There may be 160,000, and the store takes them much faster in the order of their keys.
+  rows.sort_by(((key, _)) => (key.1[..], key.2))
+  for (key, cut) in take rows { @cuts.put(key, cut) }
 }
 
 // Finds the sentences that have stood in this article before.
@@ -151,7 +236,7 @@ pub fn Memory.recall_cuts(self, article: Str, text: [Word], edit origins: Origin
     for gap in runs_where(origins.map(origin => origin is none)) {
       neighbor = text.get(if side is :left { gap.start - 1 } else { gap.end })
       has_twin = neighbor is some(word) and repeated.has(word.key)
-      for span in ends_of(gap, side) {
+      for span in ends_of(text, gap, side) {
         if @cut_at(scope, text, span, side, has_twin) is some(cut)
             and (cut.is_whole or span == gap) {
           for i, origin in cut.origins {
@@ -181,9 +266,13 @@ fn Memory.cut_at(
   if not has_twin { return cut }
 
   // A passage that these words finish can show the place too.
-  start = if side is :left { span.end - passage_size } else { span.start }
-  if start < 0 or start + passage_size > text.size { return none }
-  first = try @passages.get(words.fingerprint(text[start..start + passage_size]))
+  Span { start, end } = try if side is :left {
+    passage_to(text, span.end)
+  } else {
+    passage_from(text, span.start)
+  }
+
+  first = try @passages.get(words.fingerprint(text[start..end]))
   if first[span.start - start..span.end - start] == cut.origins { cut } else { none }
 }
 
@@ -204,12 +293,11 @@ pub fn Memory.recall_passages(self, text: [Word], edit origins: Origins) {
   is_open = origins.map(origin => origin is none)
   sentences = words.sentences(text)
   var grazed = List<(Size, ContributionId)>()
-  for start in 0..=text.size - passage_size {
-    passage = Span { start, end: start + passage_size }
-    if not is_open[start..passage.end].has(true) { continue }
-    known = @passages.get(words.fingerprint(text[start..passage.end])) else continue
+  for passage in passage_spans(text) {
+    if not is_open[passage.start..passage.end].has(true) { continue }
+    known = @passages.get(words.fingerprint(text[passage.start..passage.end])) else continue
     for i, origin in known {
-      at = start + i
+      at = passage.start + i
       if not is_open[at] { continue }
       if passage.grazes(words.sentence_at(sentences, at)) {
         grazed.push((at, origin))
@@ -231,14 +319,15 @@ pub fn Memory.recall_passages(self, text: [Word], edit origins: Origins) {
 pub data Sightings { oldest: ContributionId, youngest: ContributionId }
 
 // Returns the origins of a sentence that was published before word for word, in any article. That
-// is, each six words of it were.
+// is, each passage in it was.
 pub fn Memory.recall_whole(self, sentence: [Word]) -> List<Sightings>? {
-  if sentence.size < passage_size { return none }
+  passages = passage_spans(sentence)
+  if passages.is_empty() { return none }
   var found = List.filled(sentence.size, Sightings { oldest: Int.max_value(), youngest: 0 })
-  for start in 0..=sentence.size - passage_size {
-    known = try @passages.get(words.fingerprint(sentence[start..start + passage_size]))
+  for passage in passages {
+    known = try @passages.get(words.fingerprint(sentence[passage.start..passage.end]))
     for i, origin in known {
-      edit seen = found[start + i]
+      edit seen = found[passage.start + i]
       (seen.oldest, seen.youngest) = (min(origin, seen.oldest), max(origin, seen.youngest))
     }
   }
@@ -275,8 +364,10 @@ fn runs_where(marks: [Bool]) -> List<Span> {
 }
 
 // Returns the parts of `run` that touch that side and are shorter than a passage, longest first.
-fn ends_of(run: Span, side: Side) -> List<Span> {
-  longest = min(run.size(), passage_size - 1)
+fn ends_of(text: [Word], run: Span, side: Side) -> List<Span> {
+  part = text[run.start..run.end]
+  passage = if side is :left { passage_from(part, 0) } else { passage_to(part, part.size) }
+  longest = if passage is some(span) { span.size() - 1 } else { run.size() }
   List.filled_by(longest, shorter_by => match side {
     :left => Span { start: run.start, end: run.start + longest - shorter_by }
     :right => Span { start: run.end - longest + shorter_by, end: run.end }

@@ -94,7 +94,7 @@ fn with_reassembled_marked(state: State, take text: Credited, public: [Credited]
 
 // Only claims use this.
 fn has_suppressed_passage(state: State, text: [Word]) -> Bool {
-  memory.passage_prints(text).any(print => {
+  memory.passage_prints(text).any(((_, print)) => {
     state.memory.first_origins(print) is some(first)
       and first.all(origin => state.flags.has(origin))
   })

@@ -22,44 +22,58 @@ pub fn mark(
     origin == (old text).origins[at] or is_suppressed(origin)
   }
 
-  claim every start, print in passage_prints(text.words) {
+  claim every (passage, print) in passage_prints(text.words) {
     if memory.first_origins(print) is some(first) and first.all(origin => is_suppressed(origin)) {
-      is_suppressed(text.origins[start])
+      is_suppressed(text.origins[passage.start])
     }
   }
 
   sentences = words.sentences(text.words)
   var already_public: Set<Fingerprint>? = none
-  for start, print in passage_prints(text.words) {
+  prints = passage_prints(text.words)
+  for done, (passage, print) in prints {
+    invariant text.words == (old text).words
+    invariant every at, origin in text.origins {
+      origin == (old text).origins[at] or is_suppressed(origin)
+    }
+
+    invariant every (earlier, seen) in prints[..done] {
+      if memory.first_origins(seen) is some(first) and first.all(origin => is_suppressed(origin)) {
+        is_suppressed(text.origins[earlier.start])
+      }
+    }
+
     first = memory.first_origins(print) else continue
     if first.all(origin => is_suppressed(origin)) {
-      for i, origin in first { text.origins[start + i] = origin }
+      for i, origin in first { text.origins[passage.start + i] = origin }
       continue
     }
 
-    returning = returning_words(first, start, sentences, is_suppressed)
+    returning = returning_words(first, passage, sentences, is_suppressed)
     if returning.is_empty() { continue }
     if already_public is none {
       already_public = Set.of(public.flat_map(it => tolerated_in(it.words, memory, is_suppressed)))
     }
 
-    if already_public is some(prints) and prints.has(print) { continue }
-    for i in returning { text.origins[start + i] = first[i] }
+    if already_public is some(tolerated) and tolerated.has(print) { continue }
+    for i in returning { text.origins[passage.start + i] = first[i] }
   }
 }
 
 // Returns the places in a passage of its suppressed words, apart from those in a sentence that it
-// only grazes. It begins at `start`, and `first` are the origins that it first had.
+// only grazes. `first` are the origins that it first had.
 fn returning_words(
   first: [ContributionId],
-  start: Size,
+  passage: Span,
   sentences: [Span],
   is_suppressed: fn(ContributionId) -> Bool,
 ) -> List<Size> {
-  passage = Span { start, end: start + first.size }
+  claim every i in result { i < first.size and is_suppressed(first[i]) }
+
   var places = List<Size>()
   for i, origin in first {
-    if is_suppressed(origin) and not passage.grazes(words.sentence_at(sentences, start + i)) {
+    if is_suppressed(origin)
+        and not passage.grazes(words.sentence_at(sentences, passage.start + i)) {
       places.push(i)
     }
   }
@@ -76,9 +90,11 @@ fn tolerated_in(
 ) -> List<Fingerprint> {
   sentences = words.sentences(text)
   var prints = List<Fingerprint>()
-  for start, print in passage_prints(text) {
+  for (passage, print) in passage_prints(text) {
     first = memory.first_origins(print) else continue
-    if not returning_words(first, start, sentences, is_suppressed).is_empty() { prints.push(print) }
+    if not returning_words(first, passage, sentences, is_suppressed).is_empty() {
+      prints.push(print)
+    }
   }
 
   prints

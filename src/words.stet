@@ -5,7 +5,10 @@ import unicode
 // `text` is the word as it was written, with its punctuation, its footnote marks and the space
 // after it. `key` is what it's recognized by, and is the same whatever its case, punctuation and
 // marks.
-pub data Word { text: Text, key: Text, ends_sentence: Bool }
+pub data Word { text: Text, key: Text, length: Quarters, ends_sentence: Bool }
+
+// How much a word adds to a passage, in quarters of an ordinary word.
+pub type Quarters = Int where 1 <= it <= 4
 
 // The positions from `start` up to `end`, which isn't included.
 pub data Span { start: Size, end: Size } where start <= end
@@ -22,7 +25,7 @@ pub fn split(text: Str) -> List<Word> {
   plain = replace_marks(text, filler: "]")
   spellings = find_spellings(plain)
   if spellings.is_empty() and not text.is_empty() {
-    return [Word { text, key: "", ends_sentence: false }]
+    return [Word { text, key: "", length: 4, ends_sentence: false }]
   }
 
   var words = List<Word>(), start = 0
@@ -40,9 +43,12 @@ pub fn split(text: Str) -> List<Word> {
       text.size
     }
 
+    key = key_of(text[spelling.start..spelling.end])
+    length = length_of(key)
     words.push(Word {
       text: text[start..end],
-      key: key_of(text[spelling.start..spelling.end]),
+      key,
+      length,
       ends_sentence: is_sentence_end(plain[spelling.end..end]),
     })
 
@@ -107,6 +113,7 @@ fn kind_of(c: Char) -> CharKind {
 
   match unicode.category(c) {
     :nonspacing_mark | :spacing_mark | :enclosing_mark => :attachment
+    _ if c is 'ﾞ' | 'ﾟ' => :attachment  // Unicode lists these half-width accents as letters.
     :other_symbol | :private_use | :unassigned => :whole_word
     :decimal_number | :letter_number | :other_number => :letter
     _ if not unicode.is_letter(c) => :separator
@@ -209,6 +216,27 @@ fn key_of(spelling: Str) -> Text {
   }
 
   unicode.name_key(unicode.nfkc(visible))
+}
+
+// It goes by the key, so that every way of writing a word has one length. A key may have several
+// letters, but it's never longer than a word.
+fn length_of(key: Str) -> Quarters {
+  if key.bytes.is_ascii() { return 4 }
+
+  var quarters = 0
+  for c in key.chars { quarters += quarters_in(c) }
+  quarters.clamp(1, 4)
+}
+
+fn quarters_in(c: Char) -> Int {
+  if kind_of(c) is :attachment { return 0 }
+
+  match unicode.script(c) {
+    :han | :hiragana | :katakana => 2
+    :thai | :lao | :khmer | :myanmar if unicode.is_letter(c) => 1
+    _ if c is 'ー' | '〆' | '〼' | '〱'..='〵' => 2  // These are Japanese, but of no one script.
+    else => 4
+  }
 }
 
 pub fn is_stop(c: Char) -> Bool { c is '.' | '!' | '?' | '।' | '؟' | '。' | '！' | '？' }

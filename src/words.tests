@@ -37,6 +37,14 @@ test "a symbol, or a character of a script without spaces, is a word by itself" 
   expect keys("東京はTokyo🗼") == "東 京 は tokyo 🗼"
 }
 
+fn lengths(text: Str) -> List<Int> { split(text).map(word => word.length) }
+
+test "a character of a script without spaces is part of a word, and its accents add nothing" {
+  expect lengths("cat café кот 고양이 7 ๒๕ 🗼") == [4; 7]
+  expect lengths("猫ねネー々〇 ガ ｶ\u{ff9e} ⼀") == [2; 9]
+  expect lengths("น้ำ ນ້ຳ ខ្មែ မြန်") == [1; 8]
+}
+
 fn sentence_sizes(text: Str) -> List<Size> { sentences(split(text)).map(span => span.size()) }
 
 test "a sentence ends at a stop or at the end of a line" {
