@@ -49,6 +49,39 @@ fn longest_text(is_marked: Bool) -> Text {
   text
 }
 
+// Returns up to 40,000 characters. Each Chinese one has a mark, and then as many Thai letters as
+// are too few for a passage if `has_thai`. Those take the most rows when they're removed.
+fn unspaced_text(has_thai: Bool) -> Text {
+  var rng = random.new(1), text = ""
+  for at in 0..40_000 / 24 {
+    text.add("{letter(0x4e00 + at)}[citation needed]")
+    if not has_thai { continue }
+    for _ in 0..23 { text.push_char(letter(0xe01 + rng.below(46))) }
+  }
+
+  text
+}
+
+fn letter(code: Int) -> Char { Char.of(u32(code)) else panic("these are all letters") }
+
+fn flag(api: web.Client, contribution: Int) -> Flagged {
+  request = web.Request { method: "PUT", body: :json(`{"reason":"From a book."}`) }
+  json.decode<Flagged>(api.request("/contributions/{contribution}/flag", request).body)
+}
+
+fn remove_unspaced_text(api: web.Client) {
+  honest = unspaced_text(has_thai: false)
+  _ = publish(api, Draft { title: "Mixed", base: 0, text: honest })
+  improper = publish(api, Draft { title: "Mixed", base: 1, text: unspaced_text(has_thai: true) })
+  for removal in flag(api, improper).removals {
+    _ = api.post_json<Published>("/drafts/{removal.draft}/publish", "\{}")
+  }
+
+  if api.get_json<Edition>("/articles/Mixed").text != honest {
+    panic("the removal didn't take out just the Thai letters")
+  }
+}
+
 fn publish(api: web.Client, take draft: Draft) -> Int {
   id = api.post_json<Submitted>("/drafts", json.encode(draft)).id
   _ = api.get("/drafts/{id}/preview")
@@ -67,8 +100,7 @@ fn main() {
   _ = publish(api, Draft { title: "Copy", base: 0, text: marked })
   if api.get_json<Edition>("/articles/Copy").text != marked { panic("the text was altered") }
 
-  flag = web.Request { method: "PUT", body: :json(`{"reason":"From a book."}`) }
-  flagged = json.decode<Flagged>(api.request("/contributions/{improper}/flag", flag).body)
+  flagged = flag(api, improper)
   if flagged.removals.size != 2 { panic("the copy wasn't found") }
 
   _ = exec.stop(server, :kill, 0s)
@@ -89,6 +121,8 @@ fn main() {
   if api.get_json<Edition>("/articles/Copy").text.words().count() != 32_000 {
     panic("the removal didn't take out just the suppressed words")
   }
+
+  remove_unspaced_text(api)
 
   // On Windows, :term is a kill.
   stopped = exec.stop(server, :term, 10s)
