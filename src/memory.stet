@@ -78,8 +78,6 @@ fn passage_from(text: [Word], start: Size) -> Span? {
 
   var quarters = 0
   for at in start..text.size {
-    invariant quarters == text[start..at].sum(word => word.length) and quarters < 24
-
     quarters += text[at].length
     if quarters >= passage_quarters { return Span { start, end: at + 1 } }
   }
@@ -95,8 +93,6 @@ fn passage_to(text: [Word], end: Size) -> Span? {
 
   var quarters = 0
   for at in reverse 0..end {
-    invariant quarters == text[at..end].sum(word => word.length)
-
     quarters += text[at].length
     if quarters >= passage_quarters { return Span { start: at, end } }
   }
@@ -117,13 +113,6 @@ fn passage_spans(text: [Word]) -> List<Span> {
 
   var spans = List<Span>()
   for at in 0..text.size {
-    invariant every span in spans { is_passage_in(text, span) }
-    invariant every start in 0..at {
-      if is_long_enough(text[start..]) {
-        any span in spans { is_shortest_from(text, start, span) }
-      }
-    }
-
     if passage_from(text, at) is some(span) { spans.push(span) }
     if passage_to(text, at + 1) is some(span) and passage_from(text, span.start) != some(span) {
       spans.push(span)

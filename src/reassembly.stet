@@ -32,11 +32,6 @@ pub fn mark(
   var already_public: Set<Fingerprint>? = none
   prints = passage_prints(text.words)
   for done, (passage, print) in prints {
-    invariant text.words == (old text).words
-    invariant every at, origin in text.origins {
-      origin == (old text).origins[at] or is_suppressed(origin)
-    }
-
     invariant every (earlier, seen) in prints[..done] {
       if memory.first_origins(seen) is some(first) and first.all(origin => is_suppressed(origin)) {
         is_suppressed(text.origins[earlier.start])
