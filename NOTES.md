@@ -1,17 +1,14 @@
 # Notes
 
 ## Open questions about the spec
-- **Should an old edition show a mark whole?** A mark is shown and hidden with its word, but old
-  editions have to show the same text and passages. Here they stay the same, so a flag on whoever
-  once numbered a mark shows "river.[[…]", and prepares a removal that only gives the mark back.
+None.
 
 ## What must always hold
 1. Every published word has exactly one recorded origin, and tracing never alters what I wrote.
 2. My words stay mine when someone moves them, copies them, or deletes and restores them.
-3. Words traced to a suppressed contribution never appear in public articles, older editions or
-   comparisons, and can't be published again.
-4. A flag finds every article that still has those words, and its removal draft takes out nobody
-   else's.
+3. The words that a flag covers are *suppressed*. Wherever they've gone, they never appear in public
+   articles, older editions or comparisons, and can't be published again.
+4. A flag finds every article that still has those words, and its removal draft takes out no others.
 5. Nothing is published without a reviewer, or suppressed without an administrator.
 6. History is never rewritten, and nobody's edit is overwritten by a draft that didn't see it.
 7. My fresh sentence is never refused, hidden or cut just because it begins or ends with the same one
@@ -20,6 +17,8 @@
    word, or whether a draft is refused.
 9. A run that's shorter than a passage never, by itself, gets my words in another article credited to
    someone else, hidden or refused.
+10. A word that a flag spares stays visible, and keeps its credit.
+11. Only administrators ever see a flag's quotations.
 
 ## Other rules
 - A "recognized passage" is six words in a row that were published anywhere before. Here and below,
@@ -53,7 +52,19 @@
   follow it. In "see ([1])" there's no mark.
 - Words are traced when a draft is published, against what has been published. So of two drafts with
   the same passage, the first to be published gets the credit.
-- A flag covers only the words that originated in that contribution, and not those that it copied.
+- A flag covers only words that originated in that contribution, and not those that it copied.
+- `only` or `except` may be null, which is the same as leaving it out. An empty `except` spares
+  nothing.
+- `removals` and each `covered` go by this contribution's flag alone, though an article's removal
+  draft serves all its flags.
+- Rule 7 also holds for a sentence that has spared words. Its first or last three words may be
+  credited to a contribution just because it has words from another of that one's sentences. Then
+  they're only covered if the nearest of those, in the contribution's edition, is covered too.
+- Where two of a contribution's words are spelled alike, step 4 goes by the one that was really
+  deleted. So taking out "The wheel groaned." before "The roof fell." doesn't leave "wheel" to be put
+  back after the roof's "The".
+- An old edition's cut-up mark stays as it's shown, so any flag on whoever once numbered it shows
+  "river.[[…]", and prepares a removal that gives the mark back.
 - A draft with any suppressed word is refused, even one word that's put back where it stood, which
   README.md's step 4 defines. A rewrite that resembles the hidden text is less likely to be refused
   once the removal is published.
@@ -69,8 +80,10 @@
 - A few deleted words don't count as put back if they only begin or end a longer sentence that's
   otherwise new, and are three or fewer.
 - An article has at most one open removal draft, for all its flags. It can't be rejected or
-  withdrawn. It becomes obsolete when those flags are lifted or another draft is published.
-- Lifting a flag shows the words in old editions again, but doesn't undo a published removal.
+  withdrawn. It becomes obsolete when none of the article's words is covered any more, or another
+  draft is published.
+- Lifting a flag, or sparing words, shows them in old editions again, but doesn't undo a published
+  removal.
 - Author lists count the words that can be seen, so a suppressed word earns no credit. The history
   still names who made a suppressed contribution.
 - Drafts aren't merged. One whose base is no longer the latest edition has to be submitted again.
