@@ -4,9 +4,24 @@ import ./words { Word }
 // Contributions are numbered from 1 in the order they were published, so a lower one is older.
 pub type ContributionId = Int
 
-// A run of whole words that have one origin. An edition is stored as a list of these, so there's no
-// way to store a word with no origin, or with two.
+// Which word of which contribution a word is. `place` is its position in the edition that the
+// contribution made, or none if an earlier release's data can't show that.
+pub data Origin { contribution: ContributionId, place: Size? }
+
+pub fn Origin.new(contribution: ContributionId, place: Size? = none) -> Origin {
+  Origin { contribution, place }
+}
+
+// A run of whole words from one contribution. An edition is stored as a list of these, so there's
+// no way to store a word with no credit, or with two.
 pub data Passage { text: Text, origin: ContributionId }
+
+// One word's text and origin. Where the places aren't known, it may be a whole passage.
+pub data Piece { text: Text, origin: Origin }
+
+pub fn unplaced(passages: [Passage]) -> List<Piece> {
+  passages.map(passage => Piece { text: passage.text, origin: Origin(passage.origin) })
+}
 
 pub fn text_of(passages: [Passage]) -> Text {
   claim result == passages.flat_map(passage => passage.text.bytes)
@@ -14,93 +29,115 @@ pub fn text_of(passages: [Passage]) -> Text {
   passages.map(passage => passage.text).join("")
 }
 
-// Each byte of a text, with its origin. That's the same however the text is divided up.
+// Each byte of a text, with its credit. That's the same however the text is divided up.
 pub spec fn signed(passages: [Passage]) -> [(u8, ContributionId)] {
   passages.flat_map(passage => sign(passage.text.bytes, passage.origin))
 }
 
-spec fn sign(bytes: [u8], origin: ContributionId) -> [(u8, ContributionId)] {
+pub spec fn signed_pieces(pieces: [Piece]) -> [(u8, ContributionId)] {
+  pieces.flat_map(piece => sign(piece.text.bytes, piece.origin.contribution))
+}
+
+pub spec fn sign(bytes: [u8], origin: ContributionId) -> [(u8, ContributionId)] {
   bytes.map(byte => (byte, origin))
 }
 
-pub spec fn signed_words(text: [Word], origins: [ContributionId]) -> [(u8, ContributionId)] {
+pub spec fn signed_words(text: [Word], origins: [Origin]) -> [(u8, ContributionId)] {
   decreases text.size
 
   if text.size == 0 or origins.size == 0 { return [] }
   (word, origin) = (text[text.size - 1], origins[origins.size - 1])
-  signed_words(text[..text.size - 1], origins[..origins.size - 1]) + sign(word.text.bytes, origin)
+  signed_words(text[..text.size - 1], origins[..origins.size - 1])
+    + sign(word.text.bytes, origin.contribution)
 }
 
-// An earlier release took footnote marks for words, so its passages may end inside one. This gives
-// each such mark to the passage that its word begins in.
-pub fn with_whole_marks(take passages: List<Passage>) -> List<Passage> {
-  claim result.flat_map(it => it.text.bytes) == (old passages).flat_map(it => it.text.bytes)
-  claim if are_marks_whole(old passages) { result == old passages }
+// An earlier release took footnote marks for words, so its pieces may end inside one. This gives
+// each such mark to the piece that its word begins in.
+pub fn with_whole_marks(take pieces: List<Piece>) -> List<Piece> {
+  claim result.flat_map(it => it.text.bytes) == (old pieces).flat_map(it => it.text.bytes)
+  claim if are_marks_whole(old pieces) { result == old pieces }
 
-  if are_marks_whole(passages) { passages } else { by_first_bytes(passages).passages() }
+  if are_marks_whole(pieces) { pieces } else { by_first_bytes(pieces) }
 }
 
-// Splits the passages as one text, and gives each word the origin of its first byte.
-fn by_first_bytes(passages: [Passage]) -> Credited {
-  claim words.bytes_of(result.words) == passages.flat_map(passage => passage.text.bytes)
+// Splits the pieces as one text, and gives each word the origin of its first byte.
+fn by_first_bytes(pieces: [Piece]) -> List<Piece> {
+  claim result.flat_map(it => it.text.bytes) == pieces.flat_map(it => it.text.bytes)
 
-  split = words.split(text_of(passages))
-  byte_origins = passages.flat_map(passage => List.filled(passage.text.size, passage.origin))
-  var origins = List<ContributionId>(), start = 0
-  for word in split {
-    origins.push(byte_origins[start])
+  split = words.split(joined(pieces))
+  byte_origins = pieces.flat_map(piece => List.filled(piece.text.size, piece.origin))
+  var mended = List<Piece>(), start = 0
+  for at, word in split {
+    invariant mended.flat_map(it => it.text.bytes) == words.bytes_of(split[..at])
+
+    mended.push(Piece { text: word.text, origin: byte_origins[start] })
     start += word.text.size
   }
 
-  Credited { words: split, origins }
+  mended
 }
 
-fn are_marks_whole(passages: [Passage]) -> Bool {
-  passages.map(passage => words.without_marks(passage.text)).join("")
-    == words.without_marks(text_of(passages))
+fn joined(pieces: [Piece]) -> Text {
+  claim result == pieces.flat_map(piece => piece.text.bytes)
+
+  pieces.map(piece => piece.text).join("")
+}
+
+fn are_marks_whole(pieces: [Piece]) -> Bool {
+  pieces.all(piece => not piece.text.has('['))
+    or pieces.map(piece => words.without_marks(piece.text)).join("")
+      == words.without_marks(joined(pieces))
 }
 
 // The same text word by word, which is how it's traced.
-pub data Credited { words: List<Word>, origins: List<ContributionId> }
-  where words.size == origins.size
+pub data Credited { words: List<Word>, origins: List<Origin> } where words.size == origins.size
 
-pub fn Credited.of(passages: [Passage]) -> Credited {
-  claim signed_words(result.words, result.origins) == signed(passages)
+pub fn Credited.of(pieces: [Piece]) -> Credited {
+  claim signed_words(result.words, result.origins) == signed_pieces(pieces)
 
-  var all_words = List<Word>(), origins = List<ContributionId>()
-  for done, passage in passages {
-    invariant signed_words(all_words, origins) == signed(passages[..done])
+  var all_words = List<Word>(), origins = List<Origin>()
+  for done, piece in pieces {
+    invariant signed_words(all_words, origins) == signed_pieces(pieces[..done])
 
-    split = words.split(passage.text)
+    split = words.split(piece.text)
     spec all_split = split
     for at, word in take split {
       invariant signed_words(all_words, origins)
-        == signed(passages[..done]) + sign(words.bytes_of(all_split[..at]), passage.origin)
+        == signed_pieces(pieces[..done])
+          + sign(words.bytes_of(all_split[..at]), piece.origin.contribution)
 
       all_words.push(word)
-      origins.push(passage.origin)
+      origins.push(piece.origin)
     }
   }
 
   Credited { words: all_words, origins }
 }
 
+pub fn Credited.contributions(self) -> List<ContributionId> {
+  @origins.map(origin => origin.contribution)
+}
+
 pub fn Credited.passages(self) -> List<Passage> {
   claim signed(result) == signed_words(@words, @origins)
   claim result.flat_map(passage => passage.text.bytes) == words.bytes_of(@words)
-  claim every origin in @origins { result.any(passage => passage.origin == origin) }
-  claim every passage in result { @origins.has(passage.origin) }
+  claim every origin in @origins { result.any(passage => passage.origin == origin.contribution) }
+  claim every passage in result {
+    @origins.any(origin => origin.contribution == passage.origin)
+  }
 
   var passages = List<Passage>()
   for at, word in @words {
     invariant signed(passages) == signed_words(@words[..at], @origins[..at])
     invariant passages.flat_map(passage => passage.text.bytes) == words.bytes_of(@words[..at])
-    invariant every origin in @origins[..at] { passages.any(passage => passage.origin == origin) }
+    invariant every origin in @origins[..at] {
+      passages.any(passage => passage.origin == origin.contribution)
+    }
 
-    if passages.last()?.origin == some(@origins[at]) {
+    if passages.last()?.origin == some(@origins[at].contribution) {
       passages[passages.size - 1].text.add(word.text)
     } else {
-      passages.push(Passage { text: word.text, origin: @origins[at] })
+      passages.push(Passage { text: word.text, origin: @origins[at].contribution })
     }
   }
 

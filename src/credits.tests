@@ -1,5 +1,8 @@
+import ./places { Layout }
+
 test "neighbors with one origin make one passage" {
-  credited = Credited { words: words.split("Cats often purr, they say."), origins: [1, 2, 1, 1, 1] }
+  origins: List<Origin> = [Origin(1, 0), Origin(2, 1), Origin(1, 1), Origin(1, 7), Origin(1)]
+  credited = Credited { words: words.split("Cats often purr, they say."), origins }
   expect credited.passages() == [
     Passage { text: "Cats ", origin: 1 },
     Passage { text: "often ", origin: 2 },
@@ -7,9 +10,9 @@ test "neighbors with one origin make one passage" {
   ]
 }
 
-type Piece = Int where 0 <= it < 16
+type Choice = Int where 0 <= it < 16
 
-const pieces = [
+const spellings = [
   "a",
   "7",
   " ",
@@ -28,23 +31,27 @@ const pieces = [
   "[note 2]",
 ]
 
-test "storing a text as passages keeps each word and its origin" (chosen: List<Piece>, run: u8) {
-  text = chosen.map(piece => pieces[piece]).join("")
+test "storing a text as passages keeps each word and its origin" (chosen: List<Choice>, run: u8) {
+  text = chosen.map(choice => spellings[choice]).join("")
   split = words.split(text)
   credited = Credited {
     words: split,
-    origins: List.filled_by(split.size, at => at / (run % 3 + 1)),
+    origins: List.filled_by(split.size, at => Origin(at / (run % 3 + 1), at + at / 5)),
   }
 
   expect text_of(credited.passages()) == text
-  expect Credited.of(credited.passages()) == credited
+  expect Credited.of(Layout.of(credited).divide(credited.passages())) == credited
+
+  // An earlier release's passages have no layout, and are split as they stand.
+  expect Credited.of(unplaced(credited.passages()))
+    == Credited { ..credited, origins: credited.contributions().map(id => Origin(id)) }
 }
 
 test "a mark that's cut anywhere goes back to its word, and no word changes hands" {
   parts = each(["Cats.[", "1] Dogs.[", "2]"], ["Cats[note ", "1][a] Dogs ", "?[2]"])
   cut = List.filled_by(3, at => Passage { text: parts[at], origin: at })
-  mended = with_whole_marks(cut)
-  expect text_of(mended) == text_of(cut)
-  expect mended.map(passage => (words.split(passage.text).map(word => word.key), passage.origin))
+  mended = with_whole_marks(unplaced(cut))
+  expect joined(mended) == text_of(cut)
+  expect mended.map(it => (words.split(it.text).map(word => word.key), it.origin.contribution))
     == [(["cats"], 0), (["dogs"], 1)]
 }

@@ -153,7 +153,7 @@ fn as_saved_earlier(state: State, edit rng: Rng) -> State {
   (saved.drafts, saved.articles) = (copy state.drafts, copy state.articles)
   (saved.contributions, saved.flags) = (copy state.contributions, copy state.flags)
   for (id, contribution) in state.contributions.all().to_list() {
-    text = Credited.of(state.unredacted(contribution.article, contribution.edition))
+    text = Credited.of(state.pieces(contribution.article, contribution.edition))
     var passages = List<Passage>()
     for at, word in text.words {
       for index, piece in word.text
@@ -161,7 +161,7 @@ fn as_saved_earlier(state: State, edit rng: Rng) -> State {
           .replace("note 3", "note |3")
           .split('|')
           .list() {
-        origin = if index == 0 { text.origins[at] } else { 1 + rng.below(id) }
+        origin = if index == 0 { text.origins[at].contribution } else { 1 + rng.below(id) }
         passages.push(Passage { text: piece, origin })
       }
     }

@@ -3,7 +3,8 @@
 import diff
 import sha256
 import server/store
-import ./credits { ContributionId, Credited }
+import ./credits { ContributionId, Credited, Origin }
+import ./places { Run, pack, unpack }
 import ./words { Fingerprint, Span, Word }
 
 // This many words in a row are recognized in any article. It takes more of the characters that
@@ -15,7 +16,7 @@ const passage_quarters = 4 * passage_size
 const shortest_sentence = 3
 
 // What's known so far of each word's origin.
-pub type Origins = List<ContributionId?>
+pub type Origins = List<Origin?>
 
 // Stands for an article in each of its many rows, since a title may be long.
 type ArticlePrint = [u8; 32]
@@ -29,15 +30,15 @@ type Reach = one_word | two_words
 type CutKey = (ArticlePrint, Text, Fingerprint)
 
 // `is_whole` is false if these words were only one end of what was deleted.
-data Cut { origins: List<ContributionId>, is_whole: Bool }
+data Cut { origins: List<Run>, is_whole: Bool }
 
 // The origins that a passage's words had when it was first published.
-pub type FirstOrigins = List<ContributionId> where it.size >= passage_size
+pub type FirstOrigins = List<Origin> where it.size >= passage_size
 
 // It has seen each contribution up to `latest`.
 pub type Memory {
-  passages: store.Table<Fingerprint, FirstOrigins> = store.Table(),
-  sentences: store.Table<(ArticlePrint, Fingerprint), List<ContributionId>> = store.Table(),
+  passages: store.Table<Fingerprint, List<Run>> = store.Table(),
+  sentences: store.Table<(ArticlePrint, Fingerprint), List<Run>> = store.Table(),
   cuts: store.Table<CutKey, Cut> = store.Table(),
   editions: store.Table<(ArticlePrint, Fingerprint), ContributionId> = store.Table(),
   pub readonly latest: ContributionId = 0,
@@ -46,10 +47,14 @@ pub type Memory {
 // It's all worked out from the editions. So when the rules for words or passages change, save each
 // field under a new name and remove the old one. `publishing.catch_up` then fills them again.
 pub Memory is store.Tables {
-  passages as "passages_2"
-  sentences as "sentences_2"
-  cuts as "cuts_2"
-  removed = ["passages", "sentences", "cuts"]
+  passages as "passages_3"
+  sentences as "sentences_3"
+  cuts as "cuts_3"
+  editions as "editions_3"
+  latest as "latest_3"
+  removed = [
+    "passages", "sentences", "cuts", "editions", "latest", "passages_2", "sentences_2", "cuts_2",
+  ]
 }
 
 pub fn Memory.new() -> Memory { Memory {} }
@@ -131,7 +136,9 @@ pub fn passage_prints(text: [Word]) -> List<(Span, Fingerprint)> {
   passage_spans(text).map(span => (span, words.fingerprint(text[span.start..span.end])))
 }
 
-pub fn Memory.first_origins(self, print: Fingerprint) -> FirstOrigins? { @passages.get(print) }
+pub fn Memory.first_origins(self, print: Fingerprint) -> FirstOrigins? {
+  unpack(try @passages.get(print))
+}
 
 // Returns the last contribution that left the article with just these words.
 pub fn Memory.recall_edition(self, article: Str, text: [Word]) -> ContributionId? {
@@ -163,14 +170,14 @@ pub fn Memory.record(
   // A passage belongs to whoever published it first.
   for (span, print) in passage_prints(edition.words) {
     if not @passages.has(print) {
-      @passages.insert(print, copy edition.origins[span.start..span.end])
+      @passages.insert(print, pack(edition.origins[span.start..span.end]))
     }
   }
 
   scope = article_print(article)
   for span in distinctive_sentences(edition.words) {
     key = (scope, words.fingerprint(edition.words[span.start..span.end]))
-    origins = copy edition.origins[span.start..span.end]
+    origins = pack(edition.origins[span.start..span.end])
     if @sentences.get(key) != some(origins) { @sentences.put(key, origins) }
   }
 
@@ -186,7 +193,7 @@ pub fn Memory.record_cuts(edit self, article: Str, previous: Credited, edition: 
     for side in Side.all {
       for span in ends_of(previous.words, deleted, side) {
         cut = Cut {
-          origins: copy previous.origins[span.start..span.end],
+          origins: pack(previous.origins[span.start..span.end]),
           is_whole: span == deleted,
         }
 
@@ -208,7 +215,7 @@ pub fn Memory.recall_sentences(self, article: Str, text: [Word]) -> Origins {
   scope = article_print(article)
   for span in distinctive_sentences(text) {
     known = @sentences.get((scope, words.fingerprint(text[span.start..span.end]))) else continue
-    for i, origin in known { origins[span.start + i] = origin }
+    for i, origin in unpack(known) { origins[span.start + i] = origin }
   }
 
   origins
@@ -228,7 +235,7 @@ pub fn Memory.recall_cuts(self, article: Str, text: [Word], edit origins: Origin
       for span in ends_of(text, gap, side) {
         if @cut_at(scope, text, span, side, has_twin) is some(cut)
             and (cut.is_whole or span == gap) {
-          for i, origin in cut.origins {
+          for i, origin in unpack(cut.origins) {
             sentence = words.sentence_at(sentences, span.start + i)
             is_added = gap.start <= sentence.start and sentence.end <= gap.end
             if not (is_added and span.grazes(sentence)) { origins[span.start + i] = origin }
@@ -261,8 +268,10 @@ fn Memory.cut_at(
     passage_from(text, span.start)
   }
 
-  first = try @passages.get(words.fingerprint(text[start..end]))
-  if first[span.start - start..span.end - start] == cut.origins { cut } else { none }
+  first = try @first_origins(words.fingerprint(text[start..end]))
+  there = first[span.start - start..span.end - start]
+  is_same = there.map(it => it.contribution) == unpack(cut.origins).map(it => it.contribution)
+  if is_same { Cut { ..cut, origins: pack(there) } } else { none }
 }
 
 // Returns the keys that more than one of the traced words has.
@@ -277,47 +286,53 @@ fn repeated_keys(text: [Word], origins: Origins) -> Set<Text> {
 
 // Fills in the words of passages that were published before, in any article. Where overlapping
 // passages disagree about a word, the oldest contribution gets it. One that only grazes a sentence
-// gives a word there its origin only if something else in the sentence has that origin too.
+// gives a word there its origin only if something else in the sentence is from that contribution.
 pub fn Memory.recall_passages(self, text: [Word], edit origins: Origins) {
   is_open = origins.map(origin => origin is none)
   sentences = words.sentences(text)
-  var grazed = List<(Size, ContributionId)>()
+  var grazed = List<(Size, Origin)>()
   for passage in passage_spans(text) {
     if not is_open[passage.start..passage.end].has(true) { continue }
-    known = @passages.get(words.fingerprint(text[passage.start..passage.end])) else continue
+    known = @first_origins(words.fingerprint(text[passage.start..passage.end])) else continue
     for i, origin in known {
       at = passage.start + i
       if not is_open[at] { continue }
       if passage.grazes(words.sentence_at(sentences, at)) {
         grazed.push((at, origin))
       } else {
-        origins[at] = min(origin, origins[at] else origin)
+        origins[at] = older(origins[at] else origin, origin)
       }
     }
   }
 
   grazed.retain(((at, origin)) => {
     sentence = words.sentence_at(sentences, at)
-    origins[sentence.start..sentence.end].has(origin)
+    origins[sentence.start..sentence.end].any(it => it?.contribution == some(origin.contribution))
   })
 
-  for (at, origin) in grazed { origins[at] = min(origin, origins[at] else origin) }
+  for (at, origin) in grazed { origins[at] = older(origins[at] else origin, origin) }
+}
+
+// If both are from one contribution, the one that was found first stands.
+fn older(found: Origin, other: Origin) -> Origin {
+  if other.contribution < found.contribution { other } else { found }
 }
 
 // The first origins that a word has in the passages around it, which may disagree.
-pub data Sightings { oldest: ContributionId, youngest: ContributionId }
+pub data Sightings { oldest: Origin, youngest: ContributionId }
 
 // Returns the origins of a sentence that was published before word for word, in any article. That
 // is, each passage in it was.
 pub fn Memory.recall_whole(self, sentence: [Word]) -> List<Sightings>? {
   passages = passage_spans(sentence)
   if passages.is_empty() { return none }
-  var found = List.filled(sentence.size, Sightings { oldest: Int.max_value(), youngest: 0 })
+  var found = List.filled(sentence.size, Sightings { oldest: Origin(Int.max_value()), youngest: 0 })
   for passage in passages {
-    known = try @passages.get(words.fingerprint(sentence[passage.start..passage.end]))
+    known = try @first_origins(words.fingerprint(sentence[passage.start..passage.end]))
     for i, origin in known {
       edit seen = found[passage.start + i]
-      (seen.oldest, seen.youngest) = (min(origin, seen.oldest), max(origin, seen.youngest))
+      (seen.oldest, seen.youngest) =
+        (older(seen.oldest, origin), max(origin.contribution, seen.youngest))
     }
   }
 
@@ -338,8 +353,11 @@ fn deletions(previous: Credited, edition: Credited) -> List<Span> {
   runs_where(is_deleted)
 }
 
-fn keys_and_origins(text: Credited) -> List<(Text, ContributionId)> {
-  List.filled_by(text.words.size, at => (copy text.words[at].key, text.origins[at]))
+fn keys_and_origins(text: Credited) -> List<(Text, ContributionId, Int)> {
+  List.filled_by(text.words.size, at => {
+    origin = text.origins[at]
+    (copy text.words[at].key, origin.contribution, origin.place else -1)
+  })
 }
 
 fn runs_where(marks: [Bool]) -> List<Span> {

@@ -1,8 +1,11 @@
-import ./credits { Passage }
+import ./credits { Piece }
 
 // Every second part is contribution 2's.
 fn credited(parts: [Str]) -> Credited {
-  Credited.of(List.filled_by(parts.size, at => Passage { text: parts[at], origin: 1 + at % 2 }))
+  Credited.of(List.filled_by(parts.size, at => Piece {
+    text: parts[at],
+    origin: Origin(1 + at % 2),
+  }))
 }
 
 test "a cut that only one neighbor matches is found just where it stood" {
@@ -18,7 +21,8 @@ test "a cut that only one neighbor matches is found just where it stood" {
   is_there = each(true, false)
   (before, after) = if is_there { ("{first}", "{second}") } else { ("{first}{second}", "") }
   text = credited([before, "The ", "{after}Trade grew."])
-  var origins: Origins = text.origins.map(origin => if origin == 1 { some(1) } else { none })
+  var origins: Origins =
+    text.origins.map(origin => if origin.contribution == 1 { some(origin) } else { none })
   memory.recall_cuts("mill", text.words, edit origins)
-  expect origins[words.split(before).size] == if is_there { some(2) } else { none }
+  expect origins[words.split(before).size] == if is_there { some(Origin(2)) } else { none }
 }

@@ -84,7 +84,7 @@ fn Wiki.publish(edit self, title: Str, page: [Sentence]) -> List<Int>? {
   }
 
   visible = @state.without_suppressed(title, published.edition)
-  Credited.of(visible).origins
+  Credited.of(visible).contributions()
 }
 
 fn Wiki.flag_bob(edit self) {

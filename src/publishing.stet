@@ -2,8 +2,9 @@
 import error
 import server/saved_state { Tx }
 import ./access
-import ./credits { Credited, Passage }
+import ./credits { ContributionId, Credited, Origin, Passage }
 import ./memory { Memory }
+import ./places { Layout }
 import ./reassembly
 import ./state { Article, Contribution, Draft, Edition, Note, State }
 import ./suppression
@@ -32,14 +33,14 @@ pub fn proposed_text(state: State, draft: Draft) -> Credited {
   }
 
   claim if succeeds and has_suppressed_passage(state, result.words) {
-    result.origins.any(origin => state.flags.has(origin))
+    result.origins.any(origin => state.is_suppressed(origin))
   }
 
   claim if succeeds
       and draft.kind is :removal
-      and result.origins.all(origin => not state.flags.has(origin)) {
+      and result.origins.all(origin => not state.is_suppressed(origin)) {
     credits.signed_words(result.words, result.origins)
-      == credits.signed(state.without_suppressed(titles.key(draft.title), draft.base))
+      == credits.signed_pieces(state.without_suppressed(titles.key(draft.title), draft.base))
   }
 
   article = titles.key(draft.title)
@@ -76,19 +77,19 @@ pub fn proposed_text(state: State, draft: Draft) -> Credited {
 
 // Returns an edition word by word, with any suppressed words.
 fn credited(state: State, article: Str, number: Int) -> Credited {
-  Credited.of(credits.with_whole_marks(state.unredacted(article, number)))
+  Credited.of(credits.with_whole_marks(state.pieces(article, number)))
 }
 
 fn with_reassembled_marked(state: State, take text: Credited, public: [Credited]) -> Credited {
   claim result.words == (old text).words
   claim if has_suppressed_passage(state, result.words) {
-    result.origins.any(origin => state.flags.has(origin))
+    result.origins.any(origin => state.is_suppressed(origin))
   }
 
   claim result.origins == (old text).origins
-    or result.origins.any(origin => state.flags.has(origin))
+    or result.origins.any(origin => state.is_suppressed(origin))
 
-  reassembly.mark(edit text, state.memory, public, origin => state.flags.has(origin))
+  reassembly.mark(edit text, state.memory, public, origin => state.is_suppressed(origin))
   text
 }
 
@@ -96,7 +97,7 @@ fn with_reassembled_marked(state: State, take text: Credited, public: [Credited]
 fn has_suppressed_passage(state: State, text: [Word]) -> Bool {
   memory.passage_prints(text).any(((_, print)) => {
     state.memory.first_origins(print) is some(first)
-      and first.all(origin => state.flags.has(origin))
+      and first.all(origin => state.is_suppressed(origin))
   })
 }
 
@@ -106,14 +107,14 @@ pub fn publish(edit state: State, tx: Tx, id: Str) -> Contribution {
       and (old state).drafts.row(id) is some(draft)
       and draft.status is :open
       and draft.base == (old state).latest(titles.key(draft.title))
-      and proposed_text(old state, draft).origins.all(origin => not state.flags.has(origin)) {
+      and proposed_text(old state, draft).origins.all(origin => not state.is_suppressed(origin)) {
     succeeds and state.latest(titles.key(draft.title)) == draft.base + 1
   }
 
   // A removal is saved just as `without_suppressed` made it, with each byte's origin.
   claim if succeeds and (old state).drafts.row(id) is some(draft) and draft.kind is :removal {
     credits.signed(state.unredacted(result.article, draft.base + 1))
-      == credits.signed((old state).without_suppressed(result.article, draft.base))
+      == credits.signed_pieces((old state).without_suppressed(result.article, draft.base))
   }
 
   // No six words in a row are published if they were all suppressed when they first stood together.
@@ -127,8 +128,7 @@ pub fn publish(edit state: State, tx: Tx, id: Str) -> Contribution {
   draft = open_draft(state, id)
   article = titles.key(draft.title)
   text = proposed_text(state, draft)
-  passages = text.passages()
-  if passages.any(passage => state.flags.has(passage.origin)) {
+  if text.origins.any(origin => state.is_suppressed(origin)) {
     fail error.conflict(
       "The draft has words from a suppressed contribution.",
       code: "suppressed_words",
@@ -138,7 +138,8 @@ pub fn publish(edit state: State, tx: Tx, id: Str) -> Contribution {
   previous = credited(state, article, draft.base)
   state.memory.record(state.next_contribution(), article, previous, text)
 
-  save_edition(edit state, tx, id, article, passages)
+  state.add_layout(article, draft.base + 1, Layout.of(text))
+  save_edition(edit state, tx, id, article, text.passages())
 }
 
 // One change remembers about this many words, or one edition if that has more.
@@ -154,10 +155,24 @@ pub fn catch_up(edit state: State) {
     id = state.memory.latest + 1
     contribution = state.contributions.get(id) else return
     (article, number) = (contribution.article, contribution.edition)
+    if not state.has_layout(article, number) {
+      state.add_layout(article, number, old_layout(state.unredacted(article, number), id))
+    }
+
     (previous, edition) = (credited(state, article, number - 1), credited(state, article, number))
     state.memory.record(id, article, previous, edition)
     word_count += 1 + previous.words.size + edition.words.size
   }
+}
+
+// An earlier release saved no places. Those of contribution `id`'s own words are where they stand.
+fn old_layout(passages: [Passage], id: ContributionId) -> Layout {
+  var text = Credited.of(credits.with_whole_marks(credits.unplaced(passages)))
+  for at in 0..text.words.size {
+    if text.origins[at].contribution == id { text.origins[at] = Origin(id, at) }
+  }
+
+  Layout.of_old(passages, text)
 }
 
 fn save_edition(

@@ -1,7 +1,7 @@
 // Finds suppressed passages that have been put together again from words with other origins.
 // Tracing lets a kept word keep its origin, so it can't see one that's made by deleting or moving
 // what stood between its words.
-import ./credits { ContributionId, Credited }
+import ./credits { Credited, Origin }
 import ./memory { Memory, passage_prints }
 import ./words { Fingerprint, Span, Word }
 
@@ -15,7 +15,7 @@ pub fn mark(
   edit text: Credited,
   memory: Memory,
   public: [Credited],
-  is_suppressed: fn(ContributionId) -> Bool,
+  is_suppressed: fn(Origin) -> Bool,
 ) {
   claim text.words == (old text).words
   claim every at, origin in text.origins {
@@ -58,10 +58,10 @@ pub fn mark(
 // Returns the places in a passage of its suppressed words, apart from those in a sentence that it
 // only grazes. `first` are the origins that it first had.
 fn returning_words(
-  first: [ContributionId],
+  first: [Origin],
   passage: Span,
   sentences: [Span],
-  is_suppressed: fn(ContributionId) -> Bool,
+  is_suppressed: fn(Origin) -> Bool,
 ) -> List<Size> {
   claim every i in result { i < first.size and is_suppressed(first[i]) }
 
@@ -81,7 +81,7 @@ fn returning_words(
 fn tolerated_in(
   text: [Word],
   memory: Memory,
-  is_suppressed: fn(ContributionId) -> Bool,
+  is_suppressed: fn(Origin) -> Bool,
 ) -> List<Fingerprint> {
   sentences = words.sentences(text)
   var prints = List<Fingerprint>()

@@ -1,21 +1,21 @@
 // Takes the words of suppressed contributions out of a text.
 import unicode
-import ./credits { ContributionId, Passage }
+import ./credits { Origin, Piece }
 import ./words
 
-// The other passages keep their words and origins. Only the space and the stop at each seam change.
-pub fn without(passages: [Passage], is_suppressed: fn(ContributionId) -> Bool) -> List<Passage> {
-  claim result.map(passage => passage.origin)
-    == passages.map(passage => passage.origin).filter(origin => not is_suppressed(origin))
+// The other pieces keep their words and origins. Only the space and the stop at each seam change.
+pub fn without(pieces: [Piece], is_suppressed: fn(Origin) -> Bool) -> List<Piece> {
+  claim result.map(piece => piece.origin)
+    == pieces.map(piece => piece.origin).filter(origin => not is_suppressed(origin))
 
-  claim every at, passage in passages.filter(passage => not is_suppressed(passage.origin)) {
-    is_intact(passage.text, result[at].text)
+  claim every at, piece in pieces.filter(piece => not is_suppressed(piece.origin)) {
+    is_intact(piece.text, result[at].text)
   }
 
-  var kept = List<Passage>(), removed = ""
-  spec var others: List<Passage> = []
-  for done, passage in passages {
-    invariant others == passages[..done].filter(passage => not is_suppressed(passage.origin))
+  var kept = List<Piece>(), removed = ""
+  spec var others: List<Piece> = []
+  for done, piece in pieces {
+    invariant others == pieces[..done].filter(piece => not is_suppressed(piece.origin))
     invariant kept.size == others.size
     invariant every at in 0..kept.size {
       kept[at].origin == others[at].origin and is_intact(others[at].text, kept[at].text)
@@ -23,12 +23,12 @@ pub fn without(passages: [Passage], is_suppressed: fn(ContributionId) -> Bool) -
 
     invariant kept.is_empty() or kept[kept.size - 1].text == others[kept.size - 1].text
 
-    if is_suppressed(passage.origin) {
-      removed.add(passage.text)
+    if is_suppressed(piece.origin) {
+      removed.add(piece.text)
     } else {
-      mend_seam(edit kept, replace(edit removed, ""), passage.text)
-      kept.push(passage)
-      spec others = others + [passage]
+      mend_seam(edit kept, replace(edit removed, ""), piece.text)
+      kept.push(piece)
+      spec others = others + [piece]
     }
   }
 
@@ -60,7 +60,7 @@ spec fn is_stops_and_space(text: [u8]) -> Bool {
   }
 }
 
-fn mend_seam(edit kept: List<Passage>, removed: Str, next: Str) {
+fn mend_seam(edit kept: List<Piece>, removed: Str, next: Str) {
   if removed.is_empty() or kept.is_empty() { return }
   kept[kept.size - 1].text = close_gap(kept[kept.size - 1].text, removed, next)
 }

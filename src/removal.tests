@@ -3,9 +3,11 @@ import ./credits { Credited }
 
 // Every second part is suppressed.
 fn cut(parts: [Str]) -> Text {
-  passages = List.filled_by(parts.size, at => Passage { text: parts[at], origin: at })
-  credits.text_of(without(passages, origin => origin % 2 == 1))
+  pieces = List.filled_by(parts.size, at => Piece { text: parts[at], origin: Origin(at) })
+  text_of(without(pieces, origin => origin.contribution % 2 == 1))
 }
+
+fn text_of(pieces: [Piece]) -> Text { pieces.map(piece => piece.text).join("") }
 
 test "what's left reads as well as it can" {
   expect cut(["Cats purr. ", "Stolen words. ", "They hunt."]) == "Cats purr. They hunt."
@@ -48,9 +50,9 @@ test "a sentence that loses its last words still ends" {
   }
 }
 
-type Piece = Int where 0 <= it < 16
+type Choice = Int where 0 <= it < 16
 
-const pieces = [
+const spellings = [
   "a",
   "7",
   " ",
@@ -70,15 +72,16 @@ const pieces = [
 ]
 
 test "a removal leaves exactly the other words, with their origins" (
-  chosen: List<Piece>,
+  chosen: List<Choice>,
   seed: u64,
 ) {
   var rng = random.new(seed)
-  split = words.split(chosen.map(piece => pieces[piece]).join(""))
-  origins = split.map(_ => rng.below(3))
-  left = without(Credited { words: split, origins }.passages(), origin => origin == 0)
+  split = words.split(chosen.map(choice => spellings[choice]).join(""))
+  origins = List.filled_by(split.size, at => Origin(rng.below(3), at))
+  pieces = List.filled_by(split.size, at => Piece { text: split[at].text, origin: origins[at] })
+  left = without(pieces, origin => origin.contribution == 0)
 
-  others = List.filled_by(split.size, at => at).filter(at => origins[at] != 0)
-  expect words.split(credits.text_of(left)).map(word => word.key) == others.map(at => split[at].key)
+  others = List.filled_by(split.size, at => at).filter(at => origins[at].contribution != 0)
+  expect words.split(text_of(left)).map(word => word.key) == others.map(at => split[at].key)
   expect Credited.of(left).origins == others.map(at => origins[at])
 }

@@ -3,8 +3,9 @@ part validity
 
 import server/saved_state { Tx }
 import server/store
-import ./credits { ContributionId, Passage }
+import ./credits { ContributionId, Origin, Passage, Piece }
 import ./memory { Memory }
+import ./places { Layout }
 import ./redaction { Shown }
 import ./removal
 import ./titles { Title }
@@ -95,13 +96,15 @@ pub ArticleIndexes is store.Indexes<Text, Article> {
 // A contribution is suppressed for as long as it has one of these.
 pub data Flag { administrator: Text, reason: Note, flagged_at: Moment }
 
-// Articles go by `titles.key`.
+// Articles go by `titles.key`. Layouts are apart from editions, since an earlier release's editions
+// were saved without them and can't be changed.
 pub type State {
   pub drafts: store.Table<Text, Draft, store.InMemory, DraftIndexes> = store.Table(),
   pub articles: store.Table<Text, Article, store.InMemory, ArticleIndexes> = store.Table(),
   pub contributions: store.Table<ContributionId, Contribution, store.InMemory, ContributionIndexes> =
     store.Table(),
   editions: store.Table<(Text, Int), Edition> = store.Table(),
+  layouts: store.Table<(Text, Int), Layout> = store.Table(),
   pub flags: store.Table<ContributionId, Flag> = store.Table(),
   pub memory: Memory = Memory.new(),
 }
@@ -124,6 +127,8 @@ pub fn State.is_all_remembered(self) -> Bool { @memory.latest == @contributions.
 pub fn State.author_of(self, origin: ContributionId) -> Text {
   @contributions.get(origin)?.author else panic("every origin is a recorded contribution")
 }
+
+pub fn State.is_suppressed(self, origin: Origin) -> Bool { @flags.has(origin.contribution) }
 
 // Returns an edition as readers may see it.
 pub fn State.redacted(self, article: Str, number: Int) -> List<Shown> {
@@ -163,18 +168,18 @@ pub spec fn State.differs_only_in_secrets(self, other: State) -> Bool {
     }
 }
 
-pub fn State.without_suppressed(self, article: Str, number: Int) -> List<Passage> {
-  claim every passage in result { not @flags.has(passage.origin) }
-  claim if number != 0 and @editions.row((article, number)) is some(edition) {
+pub fn State.without_suppressed(self, article: Str, number: Int) -> List<Piece> {
+  claim every piece in result { not @is_suppressed(piece.origin) }
+  claim {
     others =
-      credits.with_whole_marks(edition.passages).filter(passage => not @flags.has(passage.origin))
-    result.size == others.size and every at, passage in others {
-      result[at].origin == passage.origin and removal.is_intact(passage.text, result[at].text)
+      credits.with_whole_marks(@pieces(article, number)).filter(it => not @is_suppressed(it.origin))
+    result.size == others.size and every at, piece in others {
+      result[at].origin == piece.origin and removal.is_intact(piece.text, result[at].text)
     }
   }
 
-  passages = credits.with_whole_marks(@unredacted(article, number))
-  removal.without(passages, origin => @flags.has(origin))
+  pieces = credits.with_whole_marks(@pieces(article, number))
+  removal.without(pieces, origin => @is_suppressed(origin))
 }
 
 pub fn State.redact(self, passages: [Passage]) -> List<Shown> {
@@ -185,6 +190,19 @@ pub fn State.redact(self, passages: [Passage]) -> List<Shown> {
 pub fn State.unredacted(self, article: Str, number: Int) -> List<Passage> {
   if number == 0 { return [] }
   @editions.get((article, number))?.passages else panic("editions up to the latest are kept")
+}
+
+// The same, word by word.
+pub fn State.pieces(self, article: Str, number: Int) -> List<Piece> {
+  if number == 0 { return [] }
+  layout = @layouts.get((article, number)) else panic("editions get layouts before they're served")
+  layout.divide(@unredacted(article, number))
+}
+
+pub fn State.has_layout(self, article: Str, number: Int) -> Bool { @layouts.has((article, number)) }
+
+pub fn State.add_layout(edit self, article: Str, number: Int, take layout: Layout) {
+  @layouts.insert((article, number), layout)
 }
 
 pub fn State.add_edition(edit self, article: Str, number: Int, take edition: Edition) {
@@ -214,9 +232,10 @@ pub State is saved_state.Stored {
 
   fn rules(before: State, after: State, edit tx: Tx) {
     // A new table won't compile until it's listed here.
-    State { drafts, articles, contributions, editions, flags, memory: remembered } = after
+    State { drafts, articles, contributions, editions, layouts, flags, memory: remembered } = after
 
     is_history_fixed = editions.all_old_rows(before.editions, _ => false)
+      and layouts.all_old_rows(before.layouts, _ => false)
       and contributions.all_old_rows(before.contributions, _ => false)
       and articles.all_changes(before.articles, (key, _, article) => {
         article is some(new) and new.latest >= before.latest(key)
@@ -269,8 +288,10 @@ pub State is saved_state.Stored {
     kept_is_faithful = tx.keeps_rule("an edition has its draft's text and author", is_faithful)
     proved require kept_is_faithful
 
-    has_origins = editions.all_changes(before.editions, (_, _, edition) => {
-      edition is some(new) and new.passages.all(passage => contributions.has(passage.origin))
+    has_origins = editions.all_changes(before.editions, (key, _, edition) => {
+      edition is some(new)
+        and new.passages.all(passage => contributions.has(passage.origin))
+        and layouts.has(key)
     })
 
     tx.guard_rule("every word's origin is a recorded contribution", has_origins)

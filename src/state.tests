@@ -29,6 +29,11 @@ fn publish(edit state: State, draft: Str, number: Size, text: Str = "Purr.", ori
   edition = Edition { draft, contribution: number, passages }
   state.contributions.put(number, contribution)
   state.editions.put(("cats", number), edition)
+  state.layouts.put(("cats", number), Layout {
+    sizes: [text.size],
+    runs: places.pack([Origin(origin, 0)]),
+  })
+
   state.articles.put("cats", Article { title: "Cats", latest: number, origins: [origin] })
 }
 
@@ -57,6 +62,7 @@ fn broken_from(before: State, role: Role, make_edit: fn(edit State)) -> Text {
 test "history is never rewritten" {
   rule = "history is never rewritten"
   expect broken_rule(:administrator, state => state.editions.remove(("cats", 1))) == rule
+  expect broken_rule(:administrator, state => state.layouts.remove(("cats", 1))) == rule
   expect broken_rule(:administrator, state => state.contributions.remove(1)) == rule
   expect broken_rule(:administrator, state => publish(edit state, "fresh", 1)) == rule
   expect broken_rule(:administrator, state => state.articles.remove("cats")) == rule
@@ -102,6 +108,10 @@ test "an edition has its draft's text and author" {
 test "every word's origin is a recorded contribution" {
   expect broken_rule(:reviewer, state => publish(edit state, "fresh", 2, origin: 3))
     == "every word's origin is a recorded contribution"
+  expect "every word's origin is a recorded contribution" == broken_rule(:reviewer, state => {
+    publish(edit state, "fresh", 2)
+    state.layouts.remove(("cats", 2))
+  })
 }
 
 const flag: Flag = Flag { administrator: "bo", reason: "From a book.", flagged_at: Moment.epoch() }
@@ -117,7 +127,7 @@ test "suppressed words aren't published again" {
 
 test "a passage keeps the origins that it first had" {
   var before = with_one_edition()
-  text = credits.Credited.of([Passage { text: "a b c d e f", origin: 1 }])
+  text = credits.Credited.of([Piece { text: "a b c d e f", origin: Origin(1) }])
   before.memory.record(1, "cats", credits.Credited.of([]), text)
   expect broken_from(before, :reviewer, state => { state.memory = Memory.new() })
     == "a passage keeps the origins that it first had"

@@ -1,5 +1,5 @@
 // Decides the origin of each word of a new edition.
-import ./credits { ContributionId, Credited }
+import ./credits { ContributionId, Credited, Origin }
 import ./edits { Edit }
 import ./memory { Memory, Origins }
 import ./words { Word }
@@ -32,7 +32,10 @@ pub fn trace_words(
   if pending is some(removal) { removal.recall_cuts(article, new_words, edit origins) }
   memory.recall_cuts(article, new_words, edit origins)
   memory.recall_passages(new_words, edit origins)
-  Credited { words: new_words, origins: origins.map(origin => origin else contribution) }
+  Credited {
+    words: new_words,
+    origins: List.filled_by(origins.size, at => origins[at] else Origin(contribution, at)),
+  }
 }
 
 // A whole sentence is better evidence than the words on either side of it. It's a copy even if an
@@ -45,7 +48,7 @@ fn credit_copied_sentences(memory: Memory, text: [Word], recalled: Origins, edit
     // Each six words of two joined sentences were published too. So a kept word was only copied if
     // it's younger than it was in all of them.
     is_younger = List.filled_by(span.size(), i => {
-      origins[span.start + i] is some(kept) and kept > first[i].youngest
+      origins[span.start + i] is some(kept) and kept.contribution > first[i].youngest
     })
 
     takes_back = is_younger.count(it => it) >= fewest_taken_back

@@ -1,15 +1,18 @@
-// Publishes each text in turn, as contributions 1, 2 and so on, and returns the last one's origins.
-fn origins_in(editions: [(Str, Str)]) -> Text {
-  var memory = Memory.new(), current = Map<Text, Credited>(), shown = ""
+// Publishes each text in turn, as contributions 1, 2 and so on, and returns the last one.
+fn last_traced(editions: [(Str, Str)]) -> Credited {
+  var memory = Memory.new(), current = Map<Text, Credited>(), traced = Credited.of([])
   for index, (article, text) in editions {
     previous = copy current.get(article) else Credited.of([])
     traced = trace_words(memory, article, [previous], text, index + 1)
     memory.record(index + 1, article, previous, traced)
-    shown = traced.origins.map(origin => "{origin}").join("")
     current[article] = traced
   }
 
-  shown
+  traced
+}
+
+fn origins_in(editions: [(Str, Str)]) -> Text {
+  last_traced(editions).contributions().map(id => "{id}").join("")
 }
 
 fn origins_after(texts: [Str]) -> Text { origins_in(texts.map(text => ("cats", text))) }
@@ -169,6 +172,42 @@ test "the same words have the same origins, wherever the stops are" (
 ) {
   before = drawn.map(((letter, stops, _)) => "w{letter}{if stops { "." } else { "" }} ").join("")
   after = drawn.map(((letter, _, stops)) => "w{letter}{if stops { "." } else { "" }} ").join("")
-  base = Credited { words: words.split(before), origins: List.filled_by(drawn.size, at => at + 1) }
+  base = Credited {
+    words: words.split(before),
+    origins: List.filled_by(drawn.size, at => Origin(at + 1, at)),
+  }
+
   expect trace_words(Memory.new(), "cats", [base], after, drawn.size + 1).origins == base.origins
+}
+
+// Shows each word's place in the first contribution, or "-" if it's from another.
+fn places_in(editions: [(Str, Str)]) -> Text {
+  last_traced(editions).origins
+    .map(origin => if origin.contribution == 1 and origin.place is some(at) { "{at}" } else { "-" })
+    .join(" ")
+}
+
+const mill = "The mill stands. The wheel groaned all the night. The roof fell."
+
+test "a word keeps its place in its contribution as it's moved, edited, restored and copied" {
+  edited = "The roof fell. The oak wheel groaned the night."
+  expect places_in([("mill", mill), ("mill", edited)]) == "9 10 11 3 - 4 5 7 8"
+  expect places_in([("mill", mill), ("mill", ""), ("mill", "The roof fell.")]) == "9 10 11"
+  expect places_in([("mill", mill), ("mill", edited), ("other", "Look. {edited}")])
+    == "- 9 10 11 3 - 4 5 7 8"
+}
+
+test "the words that are put back are the ones that were deleted, and not their twins" {
+  short = "The mill stands. The roof fell."
+  expect places_in([
+    ("mill", mill),
+    ("mill", short),
+    ("mill", "The mill stands. The wheel. The roof fell."),
+  ]) == "0 1 2 3 4 9 10 11"
+}
+
+test "a copy's first word is its own sentence's, whatever followed the words before it" {
+  source = "a b c d e. The f g h. The i j k l m"
+  expect places_in([("x", source), ("y", "a b c d e. The i j k l m z")])
+    == "0 1 2 3 4 9 10 11 12 13 14 -"
 }

@@ -59,11 +59,11 @@ pub fn authors(passages: [PassageView]) -> List<Author> {
   var counts = Map<Text, Int>()
   for visible in passages.split_where(passage => passage.hidden) {
     numbered = List.filled_by(visible.size, at => Passage { text: visible[at].text, origin: at })
-    for passage in credits.with_whole_marks(numbered) {
-      name = visible[passage.origin].author else continue
+    for piece in credits.with_whole_marks(credits.unplaced(numbered)) {
+      name = visible[piece.origin.contribution].author else continue
 
       // A text of punctuation alone is split into one word, which has no key.
-      count = words.split(passage.text).count(word => not word.key.is_empty())
+      count = words.split(piece.text).count(word => not word.key.is_empty())
       if count > 0 { counts.get_or_insert(name, 0) += count }
     }
   }

@@ -1,0 +1,78 @@
+// How words' origins are stored. Words that stood together usually stay together, so they're kept
+// in runs.
+import ./credits { ContributionId, Credited, Origin, Passage, Piece }
+
+// `size` words that follow one another in their contribution, from `place` on.
+pub data Run { contribution: ContributionId, place: Size?, size: Size }
+
+pub fn Run.origin_at(self, offset: Size) -> Origin {
+  Origin { contribution: @contribution, place: @place.map(first => first + offset) }
+}
+
+pub fn pack(origins: [Origin]) -> List<Run> {
+  var runs = List<Run>()
+  for origin in origins {
+    if runs.last() is some(run) and run.origin_at(run.size) == origin {
+      runs[runs.size - 1].size += 1
+    } else {
+      runs.push(Run { contribution: origin.contribution, place: origin.place, size: 1 })
+    }
+  }
+
+  runs
+}
+
+pub fn unpack(runs: [Run]) -> List<Origin> {
+  var origins = List<Origin>()
+  origins.reserve(runs.sum(run => run.size))
+  for run in runs {
+    for offset in 0..run.size { origins.push(run.origin_at(offset)) }
+  }
+
+  origins
+}
+
+// Divides an edition's passages into words, by each one's size in bytes, and gives their origins.
+pub data Layout { sizes: List<Size>, runs: List<Run> }
+
+pub fn Layout.of(text: Credited) -> Layout {
+  Layout { sizes: text.words.map(word => word.text.size), runs: pack(text.origins) }
+}
+
+pub fn Layout.divide(self, passages: [Passage]) -> List<Piece> {
+  origins = unpack(@runs)
+  var pieces = List<Piece>()
+  for passage in passages {
+    var start = 0
+    while start < passage.text.size {
+      (end, origin) = (start + @sizes[pieces.size], origins[pieces.size])
+      if origin.contribution != passage.origin { panic("a layout is made for its own edition") }
+      pieces.push(Piece { text: passage.text[start..end], origin })
+      start = end
+    }
+  }
+
+  pieces
+}
+
+// Returns the layout of an earlier release's passages, whose words are `text`. Where a mark is cut
+// up, a part that's credited to someone else has no place among that writer's words.
+pub fn Layout.of_old(passages: [Passage], text: Credited) -> Layout {
+  var sizes = List<Size>(), origins = List<Origin>(), at = 0, done = 0
+  for passage in passages {
+    var left = passage.text.size
+    while left > 0 {
+      (word, origin) = (text.words[at], text.origins[at])
+      size = min(left, word.text.size - done)
+      sizes.push(size)
+      origins.push(
+        if origin.contribution == passage.origin { origin } else { Origin(passage.origin) }
+      )
+      left -= size
+      done += size
+      if done == word.text.size { (at, done) = (at + 1, 0) }
+    }
+  }
+
+  Layout { sizes, runs: pack(origins) }
+}
