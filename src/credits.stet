@@ -118,6 +118,10 @@ pub fn Credited.contributions(self) -> List<ContributionId> {
   @origins.map(origin => origin.contribution)
 }
 
+pub fn Credited.pieces(self) -> List<Piece> {
+  List.filled_by(@words.size, at => Piece { text: @words[at].text, origin: @origins[at] })
+}
+
 pub fn Credited.passages(self) -> List<Passage> {
   claim signed(result) == signed_words(@words, @origins)
   claim result.flat_map(passage => passage.text.bytes) == words.bytes_of(@words)

@@ -8,6 +8,7 @@ import error
 import random { Rng }
 import server/saved_state { Tx }
 import ./publishing
+import ./upgrades
 import ./state { Draft, Flag, State }
 import ./suppression
 import ./views
@@ -401,5 +402,22 @@ test "a suppressed sentence doesn't come back by way of a padded copy" (seed: u6
       status: 409,
       ..,
     }
+  }
+}
+
+test "an earlier release's words get the places that they'd have been given today" (seed: u64) {
+  var tx = saved_state.fake_tx("ann", Moment.epoch(), role: 2)
+  var world = edited_world(seed, edit tx)
+  _ = world.flag_any(edit tx)
+  for title in titles {
+    if world.state.removal_draft(title) is some(id) {
+      _ = publishing.publish(edit world.state, tx, id)
+    }
+  }
+
+  upgraded = upgrades.reopened(world.state)
+  for made in world.state.contributions.all().values() {
+    expect upgraded.pieces(made.article, made.edition)
+      == world.state.pieces(made.article, made.edition)
   }
 }

@@ -2,10 +2,11 @@
 import error
 import server/saved_state { Tx }
 import ./access
-import ./credits { ContributionId, Credited, Origin, Passage }
+import ./credits { Credited, Passage }
 import ./memory { Memory }
 import ./places { Layout }
 import ./reassembly
+import ./retracing
 import ./state { Article, Contribution, Draft, Edition, Note, State }
 import ./suppression
 import ./titles
@@ -50,11 +51,7 @@ pub fn proposed_text(state: State, draft: Draft) -> Credited {
   if draft.kind is :removal { return with_reassembled_marked(state, cleaned, [cleaned]) }
 
   // Going back to an earlier edition's words brings back exactly its credits.
-  var bases = List<Credited>()
-  if state.memory.recall_edition(article, words.split(draft.text)) is some(id) {
-    earlier = state.contributions.get(id) else panic("contributions are never removed")
-    bases.push(credited(state, article, earlier.edition))
-  }
+  var bases = state.edition_with(article, words.split(draft.text))
 
   // The words that readers can see come first, so that an innocent "the" isn't taken for a hidden
   // one beside it. But a draft from before the flag may still have the hidden ones, and a later one
@@ -63,7 +60,7 @@ pub fn proposed_text(state: State, draft: Draft) -> Credited {
   public_count = bases.size
   var pending: Memory? = none
   if state.removal_draft(article) is not none {
-    unredacted = credited(state, article, draft.base)
+    unredacted = state.credited(article, draft.base)
     var removal = Memory.new()
     removal.record_cuts(article, unredacted, cleaned)
     pending = removal
@@ -73,11 +70,6 @@ pub fn proposed_text(state: State, draft: Draft) -> Credited {
   contribution = state.next_contribution()
   traced = tracing.trace_words(state.memory, article, bases, draft.text, contribution, pending)
   with_reassembled_marked(state, traced, bases[..public_count])
-}
-
-// Returns an edition word by word, with any suppressed words.
-fn credited(state: State, article: Str, number: Int) -> Credited {
-  Credited.of(credits.with_whole_marks(state.pieces(article, number)))
 }
 
 fn with_reassembled_marked(state: State, take text: Credited, public: [Credited]) -> Credited {
@@ -135,7 +127,7 @@ pub fn publish(edit state: State, tx: Tx, id: Str) -> Contribution {
     )
   }
 
-  previous = credited(state, article, draft.base)
+  previous = state.credited(article, draft.base)
   state.memory.record(state.next_contribution(), article, previous, text)
 
   state.add_layout(article, draft.base + 1, Layout.of(text))
@@ -155,24 +147,15 @@ pub fn catch_up(edit state: State) {
     id = state.memory.latest + 1
     contribution = state.contributions.get(id) else return
     (article, number) = (contribution.article, contribution.edition)
+    previous = state.credited(article, number - 1)
     if not state.has_layout(article, number) {
-      state.add_layout(article, number, old_layout(state.unredacted(article, number), id))
+      state.add_layout(article, number, retracing.layout_for(state, id, contribution, previous))
     }
 
-    (previous, edition) = (credited(state, article, number - 1), credited(state, article, number))
+    edition = state.credited(article, number)
     state.memory.record(id, article, previous, edition)
     word_count += 1 + previous.words.size + edition.words.size
   }
-}
-
-// An earlier release saved no places. Those of contribution `id`'s own words are where they stand.
-fn old_layout(passages: [Passage], id: ContributionId) -> Layout {
-  var text = Credited.of(credits.with_whole_marks(credits.unplaced(passages)))
-  for at in 0..text.words.size {
-    if text.origins[at].contribution == id { text.origins[at] = Origin(id, at) }
-  }
-
-  Layout.of_old(passages, text)
 }
 
 fn save_edition(

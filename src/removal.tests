@@ -78,8 +78,7 @@ test "a removal leaves exactly the other words, with their origins" (
   var rng = random.new(seed)
   split = words.split(chosen.map(choice => spellings[choice]).join(""))
   origins = List.filled_by(split.size, at => Origin(rng.below(3), at))
-  pieces = List.filled_by(split.size, at => Piece { text: split[at].text, origin: origins[at] })
-  left = without(pieces, origin => origin.contribution == 0)
+  left = without(Credited { words: split, origins }.pieces(), origin => origin.contribution == 0)
 
   others = List.filled_by(split.size, at => at).filter(at => origins[at].contribution != 0)
   expect words.split(text_of(left)).map(word => word.key) == others.map(at => split[at].key)

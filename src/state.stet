@@ -3,12 +3,13 @@ part validity
 
 import server/saved_state { Tx }
 import server/store
-import ./credits { ContributionId, Origin, Passage, Piece }
+import ./credits { ContributionId, Credited, Origin, Passage, Piece }
 import ./memory { Memory }
 import ./places { Layout }
 import ./redaction { Shown }
 import ./removal
 import ./titles { Title }
+import ./words { Word }
 
 pub const max_text_bytes = 200_000
 pub const max_drafts_per_member = 100
@@ -197,6 +198,23 @@ pub fn State.pieces(self, article: Str, number: Int) -> List<Piece> {
   if number == 0 { return [] }
   layout = @layouts.get((article, number)) else panic("editions get layouts before they're served")
   layout.divide(@unredacted(article, number))
+}
+
+// The same, in the form that's traced.
+pub fn State.credited(self, article: Str, number: Int) -> Credited {
+  Credited.of(credits.with_whole_marks(@pieces(article, number)))
+}
+
+// Returns the article's last edition that had just these words, if one did.
+pub fn State.edition_with(self, article: Str, text: [Word]) -> List<Credited> {
+  id = @memory.recall_edition(article, text) else return []
+  earlier = @contributions.get(id) else panic("contributions are never removed")
+  [@credited(article, earlier.edition)]
+}
+
+pub fn State.is_removal(self, article: Str, number: Int) -> Bool {
+  edition = @editions.get((article, number)) else panic("editions up to the latest are kept")
+  @drafts.get(edition.draft)?.kind is some(:removal)
 }
 
 pub fn State.has_layout(self, article: Str, number: Int) -> Bool { @layouts.has((article, number)) }

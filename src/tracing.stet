@@ -21,6 +21,18 @@ pub fn trace_words(
   claim result.words == words.split(text)
 
   new_words = words.split(text)
+  origins = origins_of(memory, article, bases, new_words, contribution, pending)
+  Credited { words: new_words, origins }
+}
+
+pub fn origins_of(
+  memory: Memory,
+  article: Str,
+  bases: [Credited],
+  new_words: [Word],
+  contribution: ContributionId,
+  pending: Memory? = none,
+) -> List<Origin> {
   recalled = memory.recall_sentences(article, new_words)
   var origins: Origins = List.filled(new_words.size, none)
   for base in bases {
@@ -32,10 +44,7 @@ pub fn trace_words(
   if pending is some(removal) { removal.recall_cuts(article, new_words, edit origins) }
   memory.recall_cuts(article, new_words, edit origins)
   memory.recall_passages(new_words, edit origins)
-  Credited {
-    words: new_words,
-    origins: List.filled_by(origins.size, at => origins[at] else Origin(contribution, at)),
-  }
+  List.filled_by(origins.size, at => origins[at] else Origin(contribution, at))
 }
 
 // A whole sentence is better evidence than the words on either side of it. It's a copy even if an
