@@ -6,13 +6,22 @@ import server/verbs { Verbs }
 import ./access { Administrator }
 import ./credits { ContributionId }
 import ./paging { Wanted }
+import ./quotations { BadQuotation, Quotations }
+import ./scopes { Scope }
 import ./state { database, Flag, Note, State }
 import ./suppression
 
+const max_quotations = 100
+const max_quoted_bytes = 200_000
+
 pub fn add_routes(edit router: http.Router<Text>) {
   router.read("GET /contributions/:id", report)
-  router.write("PUT /contributions/:id/flag", flag)
   router.write("DELETE /contributions/:id/flag", lift_flag)
+
+  // JSON may spell one byte of text with six.
+  router.with(http.Options { max_body: 7 * max_quoted_bytes }, group => {
+    group.write("PUT /contributions/:id/flag", flag)
+  })
 }
 
 data FlagView { administrator: Text, reason: Text, flagged_at: Moment }
@@ -64,21 +73,53 @@ fn passages_from(state: State, origin: ContributionId, article: Str, edition: In
     .map(passage => passage.text)
 }
 
-data NewFlag is Json { reason: Note }
+data NewFlag is Json { reason: Note, only: List<Text>? = none, except: List<Text>? = none }
 data Removal { title: Text, draft: Text }
 data Flagged is Json { removals: List<Removal> }
 
 fn flag(caller: Administrator, request: Request, id: ContributionId, new: NewFlag) -> Response {
+  quoted = (new.only else []) + (new.except else [])
+  error.check(
+    quoted.size <= max_quotations and quoted.sum(it => it.size) <= max_quoted_bytes,
+    "A flag may have {max_quotations} quotations, with {max_quoted_bytes} bytes between them.",
+  )
+
+  lists = Quotations { only: new.only, except: new.except }
   database.write(request, caller, (state, tx) => {
+    scope = scope_of(state, id, lists) catch BadQuotation(bad) { return refusal(bad) }
     raised = Flag { administrator: access.name_of(tx), reason: new.reason, flagged_at: tx.now }
-    suppression.flag(edit state, edit tx, id, raised)
-    removals = state.articles.all_with_key(it => it.origin, id).values().map(article => Removal {
-      title: article.title,
-      draft: article.removal_draft else panic("flagging prepares a draft for each article"),
-    })
+    suppression.flag(edit state, edit tx, id, raised, scope)
+    removals = state.articles
+      .all_with_key(it => it.origin, id)
+      .to_list()
+      .filter(((key, article)) => state.covers_any(id, key, article.latest))
+      .map(((_, article)) => Removal {
+        title: article.title,
+        draft: article.removal_draft else panic("flagging prepares a draft for each article"),
+      })
 
     http.json_of(200, Flagged { removals })
   })
+}
+
+fn scope_of(state: State, id: ContributionId, lists: Quotations) -> Scope? {
+  if lists == Quotations {} { return none }
+  made = error.found(state.contributions.get(id))
+  edition = state.credited(made.article, made.edition)
+  Scope { quotations: lists, covered: quotations.covered_in(edition, id, lists) }
+}
+
+data Refusal is Json { error: Text, message: Text }
+
+// It's a reply and not a failure, since a failure's message is logged.
+fn refusal(bad: BadQuotation) -> Response {
+  message = match bad {
+    :names_no_word(it) =>
+      "Quotation {it.number} in `{it.list}` names none of the contribution's words: {it.quotation}"
+    :leaves_nothing_covered => "The lists leave none of the contribution's words covered."
+  }
+
+  http.json(400, json.encode(Refusal { error: "bad_quotation", message }))
 }
 
 fn lift_flag(caller: Administrator, request: Request, id: ContributionId) -> Response {

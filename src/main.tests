@@ -1,5 +1,5 @@
 // These tests run the real server on a simulated network, disk and clock.
-import json
+import json { Json }
 import tasks
 import server/access_test { Customer }
 import server/request_search
@@ -1051,6 +1051,223 @@ test "a mark that an old edition gave to another writer goes with its word" with
       == "ann:The mill stands by the river.[1] It closed in 1950.[3]"
     expect credits_at("/articles/Cats") == "ann:Cats sit. They hunt."
     expect refusal(root, "Mill", "The mill stands by the river.[1] It closed in 1950.[2]") == ""
+  })
+}
+
+// ## Flags on part of a contribution
+
+const mill = "The mill stands by the river."
+const steps = "I counted ninety steps inside the tower."
+const stock_phrase = "was one of the most important events in"
+const event = "It {stock_phrase} local history."
+const treaty = "The treaty of 1648 {stock_phrase} European diplomacy."
+
+// Only `wheel` is from a book, but all of Bob's contribution 2 spreads. Returns the administrator
+// and Cat.
+fn spread_mixed_text() -> (TestClient, TestClient) {
+  (root, ann, bob, cat) = (log_in("root"), sign_up("ann"), sign_up("bob"), sign_up("cat"))
+  _ = publish(root, ann, "Mill", mill)
+  _ = publish(root, bob, "Mill", "{mill} {steps} {wheel} {event}")
+  _ = publish(root, cat, "Floods", "Floods are common. {wheel}")
+  _ = publish(root, cat, "Towers", "Towers are tall. {steps}")
+  _ = publish(root, ann, "Treaty", treaty)
+  (root, cat)
+}
+
+data PartFlag is Json {
+  reason: Text = "From a book.",
+  only: List<Text>? = none,
+  except: List<Text>? = none,
+}
+
+fn flag_part(by: TestClient, lists: PartFlag, contribution: Int = 2) -> Reply {
+  by.put("/contributions/{contribution}/flag", json.encode(lists))
+}
+
+fn removals_in(reply: Reply) -> List<Text> {
+  List.filled_by(reply.int_at("removals.size"), i => reply.text_at("removals.{i}.title"))
+}
+
+fn queued_titles(root: TestClient) -> List<Text> {
+  queue(root).map(draft => root.get(draft).text_at("title")).sorted()
+}
+
+fn publish_removal(root: TestClient, title: Str) {
+  for draft in queue(root) {
+    if root.get(draft).text_at("title") == title {
+      expect root.post("{draft}/publish", "").status() == 201
+    }
+  }
+}
+
+test "a flag on one sentence hides, removes and refuses just that" with scenarios {
+  with_server(() => {
+    (root, cat) = spread_mixed_text()
+    quoted = "the great wheel[4] groaned, through the long nights of the flood"
+    expect removals_in(flag_part(root, PartFlag { only: [quoted] })) == ["Floods", "Mill"]
+    expect credits_at("/articles/Mill") == "ann:{mill} |bob:{steps} |:[…] |bob:{event}"
+    expect authors_of("Mill") == "bob:18 ann:6"
+    expect text_of("Floods") == "Floods are common. […]"
+    expect text_of("Towers") == "Towers are tall. {steps}" and text_of("Treaty") == treaty
+    expect anonymous().get("/articles/Mill/compare?from=1").text_at("changes.1.text").trim()
+      == "{steps} […] {event}"
+    expect anonymous().get("/articles/Mill/history").json_at("editions.0.suppressed") == "true"
+
+    publish_removal(root, "Mill")
+    expect credits_at("/articles/Mill") == "ann:{mill} |bob:{steps} {event}"
+    preview = root.get("{propose(cat, "Both", "{steps} {wheel}")}/preview")
+    expect preview.text_at("passages.0.author") == "bob"
+      and preview.text_at("passages.1.text") == "[…]"
+    expect refusal(root, "Wheels", wheel) == "suppressed_words"
+    _ = publish(root, cat, "Steps", steps)
+    expect credits_at("/articles/Steps") == "bob:{steps}"
+  })
+}
+
+const rearranged = "{mill} {event} The great oak wheel groaned through the nights. {steps}"
+
+test "a flag follows its words through an edit that came before it" with scenarios {
+  with_server(() => {
+    (root, cat) = spread_mixed_text()
+    _ = publish(root, cat, "Mill", rearranged)
+    _ = flag_part(root, PartFlag { only: [wheel] })
+    expect text_of("Mill") == "{mill} {event} […] oak […] {steps}"
+    expect text_of("Mill?edition=2") == "{mill} {steps} […] {event}"
+  })
+}
+
+test "an edit of the covered words is refused, and a fresh sentence in their place isn't"
+    with scenarios {
+  with_server(() => {
+    (root, cat) = spread_mixed_text()
+    _ = flag_part(root, PartFlag { only: [wheel] })
+    expect refusal(root, "Mill", rearranged) == "suppressed_words"
+    _ = publish(root, cat, "Mill", "{mill} {steps} {brewer} {event}")
+    expect authors_of("Mill") == "bob:18 cat:7 ann:6"
+  })
+}
+
+test "a quotation may be a few words, or run over sentences and other people's words"
+    with scenarios {
+  with_server(() => {
+    (root, _) = spread_mixed_text()
+    _ = flag_part(root, PartFlag { only: ["the river. I counted"] })
+    expect text_of("Mill") == "{mill} […] ninety steps inside the tower. {wheel} {event}"
+
+    _ = flag_part(root, PartFlag { only: ["of the flood"] })
+    left = "Floods are common. The great wheel groaned through the long nights"
+    expect text_of("Floods") == "{left} […]"
+    expect authors_of("Mill") == "bob:26 ann:6"
+    publish_removal(root, "Floods")
+    expect text_of("Floods") == "{left}."
+    expect refusal(root, "Wheels", wheel) == "suppressed_words"
+  })
+}
+
+test "a stock phrase can be spared, and used again" with scenarios {
+  with_server(() => {
+    (root, _) = spread_mixed_text()
+    expect removals_in(flag_part(root, PartFlag { except: [steps, stock_phrase] }))
+      == ["Floods", "Mill"]
+    expect text_of("Mill") == "{mill} {steps} […] {stock_phrase} […]"
+    expect text_of("Treaty") == treaty
+    expect refusal(root, "Landing", "The landing {stock_phrase} Norman history.") == ""
+  })
+}
+
+test "changing a flag keeps, drops and prepares removals, and undoes none" with scenarios {
+  with_server(() => {
+    (root, cat) = spread_mixed_text()
+    whole = flag(root, 2)
+    expect removals_in(whole) == ["Floods", "Mill", "Towers", "Treaty"]
+    publish_removal(root, "Mill")
+
+    narrowed = flag_part(root, PartFlag { only: [wheel] })
+    expect narrowed.json_at("removals") == "[{whole.json_at("removals.0")}]"
+    for i in [2, 3] {
+      expect root.get("/drafts/{whole.text_at("removals.{i}.draft")}").text_at("status")
+        == "obsolete"
+    }
+
+    expect text_of("Mill") == mill and text_of("Mill?edition=2") == "{mill} {steps} […] {event}"
+    _ = publish(root, cat, "Mill", "{mill} {steps}")
+    expect credits_at("/articles/Mill") == "ann:{mill} |bob:{steps}"
+
+    _ = flag_part(root, PartFlag { only: [steps] })
+    for _ in 0..2 {
+      expect queued_titles(root) == ["Mill", "Towers"]
+      expect text_of("Floods") == "Floods are common. {wheel}" and text_of("Mill") == "{mill} […]"
+      expect text_of("Mill?edition=2") == "{mill} […] {wheel} {event}"
+      kill()
+      start([])
+    }
+
+    expect root.delete("/contributions/2/flag").status() == 204 and queue(root).is_empty()
+    for path in ["Mill", "Mill?edition=2", "Towers"] { expect not text_of(path).contains("[…]") }
+
+    _ = flag(root, 2)
+    expect text_of("Mill?edition=2") == "{mill} […]"
+  })
+}
+
+test "an article keeps its removal while any flag covers a word of it" with scenarios {
+  with_server(() => {
+    (root, _) = spread_mixed_text()
+    _ = flag(root, 2)
+    _ = flag_part(root, PartFlag { only: ["tall"] }, contribution: 4)
+    expect removals_in(flag_part(root, PartFlag { only: [wheel] })) == ["Floods", "Mill"]
+    expect queued_titles(root) == ["Floods", "Mill", "Towers"]
+    _ = root.delete("/contributions/4/flag")
+    expect queued_titles(root) == ["Floods", "Mill"]
+  })
+}
+
+test "a flag whose lists are refused changes nothing" with scenarios {
+  with_server(() => {
+    (root, _) = spread_mixed_text()
+    _ = flag_part(root, PartFlag { only: [wheel] })
+    before = (root.get("/contributions/2").body, queue(root), text_of("Mill"))
+    for lists in [
+      PartFlag { only: [] },
+      PartFlag { only: ["..."] },
+      PartFlag { only: [steps, "The great wheel sang"] },
+      PartFlag { only: ["The mill stands"] },
+      PartFlag { except: ["whee"] },
+      PartFlag { only: [wheel], except: [wheel] },
+    ] {
+      reply = flag_part(root, PartFlag { ..lists, reason: "Another." })
+      expect reply.status() == 400 and reply.text_at("error") == "bad_quotation"
+    }
+
+    expect flag_part(root, PartFlag { only: [steps, "wheel sang"] }).text_at("message")
+      == "Quotation 2 in `only` names none of the contribution's words: wheel sang"
+    expect flag_part(root, PartFlag { only: [wheel] }, contribution: 6).status() == 404
+
+    for lists in [
+      PartFlag { only: List.filled(101, "wheel") },
+      PartFlag { only: List.filled(51, "wheel"), except: List.filled(50, "tower") },
+      PartFlag { only: ["wheel".pad_end(100_000)], except: ["tower".pad_end(100_001)] },
+    ] {
+      reply = flag_part(root, lists)
+      expect reply.status() == 400 and reply.text_at("error") == "bad_request"
+    }
+
+    expect (root.get("/contributions/2").body, queue(root), text_of("Mill")) == before
+    longest = List.filled(100, "wheel" + "\u{1}".repeat(1_995))
+    expect flag_part(root, PartFlag { only: longest }).status() == 200
+  })
+}
+
+test "a repeated passage is covered or spared in both places" with scenarios {
+  walked = "We walked along the bank of the old canal."
+  ghosts = "Ghosts drift along the bank of the old weir at midnight."
+  with_server(() => {
+    root = log_in("root")
+    id = publish(root, sign_up("bob"), "Canal", "{walked} {ghosts}")
+    _ = flag_part(root, PartFlag { only: [ghosts] }, id)
+    expect text_of("Canal") == "We walked […] canal. […]"
+    _ = flag_part(root, PartFlag { only: [ghosts], except: [walked] }, id)
+    expect text_of("Canal") == "{walked} […] along the bank of the old […]"
   })
 }
 

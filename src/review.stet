@@ -32,7 +32,7 @@ data Preview is Json { passages: List<PassageView>, changes: List<Change> }
 fn preview(_: Reviewer, request: Request, id: Str) -> Preview {
   database.read(request, state => {
     draft = publishing.open_draft(state, id)
-    proposed = state.redact(publishing.proposed_text(state, draft).passages())
+    proposed = state.redact(publishing.proposed_text(state, draft).pieces())
     Preview {
       passages: views.of_passages(proposed, origin => {
         if origin == state.next_contribution() { draft.author } else { state.author_of(origin) }

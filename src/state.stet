@@ -6,8 +6,9 @@ import server/store
 import ./credits { ContributionId, Credited, Origin, Passage, Piece }
 import ./memory { Memory }
 import ./places { Layout }
-import ./redaction { Shown }
+import ./redaction { Part, Shown }
 import ./removal
+import ./scopes { Scopes }
 import ./titles { Title }
 import ./words { Word }
 
@@ -74,7 +75,7 @@ pub data Edition { draft: Text, contribution: ContributionId, passages: List<Pas
 pub Edition is store.Row { removed = ["fingerprint"] }
 
 // Its editions are numbered from 1 to `latest`, and `origins` are the contributions that have words
-// in that one. It has an open `removal_draft` for as long as any of those is suppressed.
+// in that one. It has an open `removal_draft` for as long as any of its words is suppressed.
 pub data Article {
   title: Title,
   latest: Size,
@@ -94,7 +95,8 @@ pub ArticleIndexes is store.Indexes<Text, Article> {
   }
 }
 
-// A contribution is suppressed for as long as it has one of these.
+// A contribution's words are suppressed for as long as it has one of these, unless its scope spares
+// them.
 pub data Flag { administrator: Text, reason: Note, flagged_at: Moment }
 
 // Articles go by `titles.key`. Layouts are apart from editions, since an earlier release's editions
@@ -107,6 +109,7 @@ pub type State {
   editions: store.Table<(Text, Int), Edition> = store.Table(),
   layouts: store.Table<(Text, Int), Layout> = store.Table(),
   pub flags: store.Table<ContributionId, Flag> = store.Table(),
+  pub scopes: Scopes = Scopes.new(),
   pub memory: Memory = Memory.new(),
 }
 
@@ -129,7 +132,21 @@ pub fn State.author_of(self, origin: ContributionId) -> Text {
   @contributions.get(origin)?.author else panic("every origin is a recorded contribution")
 }
 
-pub fn State.is_suppressed(self, origin: Origin) -> Bool { @flags.has(origin.contribution) }
+pub fn State.is_suppressed(self, origin: Origin) -> Bool {
+  @flags.has(origin.contribution) and @scopes.covers(origin)
+}
+
+// Returns whether a flag on `id`, which is one of this edition's origins, covers any word of it.
+pub fn State.covers_any(self, id: ContributionId, article: Str, number: Int) -> Bool {
+  @flags.has(id)
+    and (not @scopes.has(id)
+      or @layout(article, number).runs
+        .any(run => run.contribution == id and @scopes.covers_any(run)))
+}
+
+pub fn State.needs_removal(self, key: Str, article: Article) -> Bool {
+  article.origins.any(id => @covers_any(id, key, article.latest))
+}
 
 // Returns an edition as readers may see it.
 pub fn State.redacted(self, article: Str, number: Int) -> List<Shown> {
@@ -145,7 +162,17 @@ pub fn State.redacted(self, article: Str, number: Int) -> List<Shown> {
     }
   }
 
-  @redact(@unredacted(article, number))
+  redaction.redact(@parts(article, number))
+}
+
+// Returns an edition's passages, split wherever suppressed words begin or end.
+pub fn State.parts(self, article: Str, number: Int) -> List<Part> {
+  passages = @unredacted(article, number)
+
+  // Only a flag with quotations needs the words' places.
+  has_scope = passages.any(passage => @scopes.has(passage.origin))
+  pieces = if has_scope { @pieces(article, number) } else { credits.unplaced(passages) }
+  redaction.parts_of(pieces, origin => @is_suppressed(origin))
 }
 
 // The two may have any drafts and any memory, and any text in place of each suppressed passage, if
@@ -183,8 +210,8 @@ pub fn State.without_suppressed(self, article: Str, number: Int) -> List<Piece> 
   removal.without(pieces, origin => @is_suppressed(origin))
 }
 
-pub fn State.redact(self, passages: [Passage]) -> List<Shown> {
-  redaction.redact(passages, origin => @flags.has(origin))
+pub fn State.redact(self, pieces: [Piece]) -> List<Shown> {
+  redaction.redact(redaction.parts_of(pieces, origin => @is_suppressed(origin)))
 }
 
 // Edition 0 is the empty text that an article starts from.
@@ -196,8 +223,11 @@ pub fn State.unredacted(self, article: Str, number: Int) -> List<Passage> {
 // The same, word by word.
 pub fn State.pieces(self, article: Str, number: Int) -> List<Piece> {
   if number == 0 { return [] }
-  layout = @layouts.get((article, number)) else panic("editions get layouts before they're served")
-  layout.divide(@unredacted(article, number))
+  @layout(article, number).divide(@unredacted(article, number))
+}
+
+fn State.layout(self, article: Str, number: Int) -> Layout {
+  @layouts.get((article, number)) else panic("editions get layouts before they're served")
 }
 
 // The same, in the form that's traced.
@@ -250,7 +280,16 @@ pub State is saved_state.Stored {
 
   fn rules(before: State, after: State, edit tx: Tx) {
     // A new table won't compile until it's listed here.
-    State { drafts, articles, contributions, editions, layouts, flags, memory: remembered } = after
+    State {
+      drafts,
+      articles,
+      contributions,
+      editions,
+      layouts,
+      flags,
+      scopes,
+      memory: remembered,
+    } = after
 
     is_history_fixed = editions.all_old_rows(before.editions, _ => false)
       and layouts.all_old_rows(before.layouts, _ => false)
@@ -314,8 +353,10 @@ pub State is saved_state.Stored {
 
     tx.guard_rule("every word's origin is a recorded contribution", has_origins)
 
-    is_clean = editions.all_changes(before.editions, (_, _, edition) => {
-      edition is some(new) and new.passages.all(passage => not flags.has(passage.origin))
+    is_clean = editions.all_changes(before.editions, ((article, number), _, edition) => {
+      edition is some(new)
+        and Set.of(new.passages.map(passage => passage.origin))
+          .all(id => not after.covers_any(id, article, number))
     })
 
     kept_is_clean = tx.keeps_rule("suppressed words aren't published again", is_clean)
@@ -328,25 +369,29 @@ pub State is saved_state.Stored {
 
     may_flag = flags.all_changes(before.flags, (id, _, flag) => {
       tx.role >= 2 and (flag is none or contributions.has(id))
-    })
+    }) and (tx.role >= 2 or scopes.is_unchanged_from(before.scopes))
 
     kept_may_flag =
       tx.keeps_rule("only an administrator flags, and only what was published", may_flag)
     proved require kept_may_flag
 
-    // A new flag, a change to the article or a change to its removal draft could each break this.
-    covers_flags = flags.all_changes(before.flags, (id, _, flag) => {
-      flag is none
-        or articles
-          .all_with_key(it => it.origin, id)
-          .values()
-          .all(article => after.has_open_removal(article))
+    // A change to a flag, to the article or to its removal draft could each break this.
+    var reflagged = scopes.changed_from(before.scopes)
+    _ = flags.all_changes(before.flags, (id, _, _) => {
+      reflagged.add(id)
+      true
     })
 
-    covers_articles = articles.all_changes(before.articles, (_, _, row) => {
+    covers_flags = reflagged.all(id => {
+      not flags.has(id)
+        or articles.all_with_key(it => it.origin, id).to_list().all(((key, article)) => {
+          after.has_open_removal(article) or not after.covers_any(id, key, article.latest)
+        })
+    })
+
+    covers_articles = articles.all_changes(before.articles, (key, _, row) => {
       row is some(article)
-        and (after.has_open_removal(article)
-          or not article.origins.any(origin => flags.has(origin)))
+        and (after.has_open_removal(article) or not after.needs_removal(key, article))
     })
 
     keeps_removals = drafts.all_changes(before.drafts, (id, old_draft, _) => {

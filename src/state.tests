@@ -2,6 +2,8 @@
 // would notice if a rule were weakened or removed.
 
 import ./access { Role }
+import ./quotations { Quotations }
+import ./scopes { Scope }
 
 fn draft_by(author: Str, base: Size = 0) -> Draft {
   Draft {
@@ -125,6 +127,22 @@ test "suppressed words aren't published again" {
   expect rule == "suppressed words aren't published again"
 }
 
+// The article's one word is at place 0.
+fn covering(place: Size) -> Scope {
+  Scope { quotations: Quotations { only: ["purr"] }, covered: [place] }
+}
+
+test "a flag with quotations only keeps out the words that it covers" {
+  place = each(0..2)
+  rule = broken_rule(:administrator, state => {
+    state.flags.put(1, flag)
+    state.scopes.set(1, covering(place))
+    publish(edit state, "fresh", 2)
+  })
+
+  expect rule == if place == 0 { "suppressed words aren't published again" } else { "" }
+}
+
 test "a passage keeps the origins that it first had" {
   var before = with_one_edition()
   text = credits.Credited.of([Piece { text: "a b c d e f", origin: Origin(1) }])
@@ -136,6 +154,7 @@ test "a passage keeps the origins that it first had" {
 test "only an administrator flags, and only what was published" {
   rule = "only an administrator flags, and only what was published"
   expect broken_rule(:reviewer, state => state.flags.put(1, flag)) == rule
+  expect broken_rule(:reviewer, state => state.scopes.set(1, covering(0))) == rule
   expect broken_rule(:administrator, state => state.flags.put(2, flag)) == rule
 }
 
@@ -161,6 +180,15 @@ test "a flag leaves a removal draft wherever its words survive" {
   )
 
   expect broken_rule(:administrator, state => flag_with(edit state, wrong)) == removal_rule
+}
+
+test "so does a change to the words that it covers" {
+  var before = with_one_edition()
+  before.flags.put(1, flag)
+  before.scopes.set(1, covering(1))
+  expect broken_from(before, :administrator, state => state.scopes.set(1, covering(2))) == ""
+  wider = each(some(covering(0)), none)
+  expect broken_from(before, :administrator, state => state.scopes.set(1, wider)) == removal_rule
 }
 
 test "a removal draft lasts as long as its flag" {

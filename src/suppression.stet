@@ -1,12 +1,20 @@
-// Flags contributions. Editions are redacted as they're read, so one small change hides a
-// contribution's words everywhere at once, and lifting its flag loses nothing.
+// Flags contributions. Editions are redacted as they're read, so one small change hides the
+// covered words everywhere at once, and lifting its flag loses nothing.
 import error
 import server/saved_state { Tx }
 import ./access
 import ./credits { ContributionId }
+import ./scopes { Scope }
 import ./state { Article, Draft, Flag, State }
 
-pub fn flag(edit state: State, edit tx: Tx, id: ContributionId, raised: Flag) {
+// With no `scope`, the flag covers all of the contribution's words. It replaces any earlier one.
+pub fn flag(
+  edit state: State,
+  edit tx: Tx,
+  id: ContributionId,
+  raised: Flag,
+  scope: Scope? = none,
+) {
   claim if (old tx).role >= 2 and state.contributions.has(id) { succeeds and state.flags.has(id) }
   claim if succeeds and (old state).is_valid() { state.is_valid() }
 
@@ -15,6 +23,7 @@ pub fn flag(edit state: State, edit tx: Tx, id: ContributionId, raised: Flag) {
   if not state.contributions.has(id) { fail error.not_found() }
   tx.allow_when_full()
   state.flags.put(id, raised)
+  state.scopes.set(id, scope)
   keys = state.articles.all_with_key(it => it.origin, id).keys()
   for done, key in keys {
     invariant if was_valid { state.is_consistent() }
@@ -24,7 +33,7 @@ pub fn flag(edit state: State, edit tx: Tx, id: ContributionId, raised: Flag) {
       }
     }
 
-    prepare_removal_draft(edit state, edit tx, raised, key)
+    update_removal_draft(edit state, edit tx, raised, key)
   }
 }
 
@@ -36,17 +45,16 @@ pub fn lift_flag(edit state: State, tx: Tx, id: ContributionId) {
   access.check_role(tx, :administrator)
   if not state.flags.has(id) { fail error.not_found() }
   state.flags.remove(id)
+  state.scopes.set(id, none)
   for key in state.articles.all_with_key(it => it.origin, id).keys() {
     invariant if was_valid { state.is_valid() }
 
     article = state.articles.get(key) else panic("the index lists only stored articles")
-    if not article.origins.any(origin => state.flags.has(origin)) {
-      drop_removal_draft(edit state, key)
-    }
+    if not state.needs_removal(key, article) { drop_removal_draft(edit state, key) }
   }
 }
 
-fn prepare_removal_draft(edit state: State, edit tx: Tx, raised: Flag, key: Str) {
+fn update_removal_draft(edit state: State, edit tx: Tx, raised: Flag, key: Str) {
   claim if (old state).is_consistent() { state.is_consistent() }
   claim every other: Text {
     if other == key or (old state).is_covered((old state).articles.row(other)) {
@@ -55,6 +63,7 @@ fn prepare_removal_draft(edit state: State, edit tx: Tx, raised: Flag, key: Str)
   }
 
   article = state.articles.get(key) else panic("the index lists only stored articles")
+  if not state.needs_removal(key, article) { return drop_removal_draft(edit state, key) }
   if article.removal_draft is not none { return }
   id = tx.new_id()
   state.drafts.insert(id, Draft {
