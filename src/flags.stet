@@ -24,10 +24,27 @@ pub fn add_routes(edit router: http.Router<Text>) {
   })
 }
 
-data FlagView { administrator: Text, reason: Text, flagged_at: Moment }
-data Survival { title: Text, edition: Int, removal_draft: Text?, passages: List<Text> }
+data FlagView {
+  administrator: Text,
+  reason: Text,
+  flagged_at: Moment,
+  only: List<Text>?,
+  except: List<Text>?,
+  covered: List<Text>,
+}
+
+FlagView is Json { writes_null = true }
+
+data Survival {
+  title: Text,
+  edition: Int,
+  removal_draft: Text?,
+  passages: List<Text>,
+  covered: List<Text>,
+}
 
 // `passages` are the words that the contribution brought in, and `articles` is where they are now.
+// Each `covered` has the runs of them that its flag covers.
 data Report {
   author: Text,
   title: Text,
@@ -40,7 +57,8 @@ data Report {
 
 Report is Json { writes_null = true }
 
-// This is the one route that shows suppressed words, since a flag can't be judged without them.
+// This is the one route that shows suppressed words or a flag's quotations, since a flag can't be
+// judged without them.
 fn report(_: Administrator, request: Request, id: ContributionId, wanted: Wanted) -> Report {
   database.read(request, state => {
     contribution = error.found(state.contributions.get(id))
@@ -51,14 +69,22 @@ fn report(_: Administrator, request: Request, id: ContributionId, wanted: Wanted
       edition: article.latest,
       removal_draft: article.removal_draft,
       passages: passages_from(state, id, key, article.latest),
+      covered: covered_from(state, id, key, article.latest),
     })
+
+    lists = state.scopes.quotations_of(id)
 
     Report {
       author: contribution.author,
       title: source.title,
       edition: contribution.edition,
-      flag: state.flags.get(id).map(it => {
-        FlagView { administrator: it.administrator, reason: it.reason, flagged_at: it.flagged_at }
+      flag: state.flags.get(id).map(it => FlagView {
+        administrator: it.administrator,
+        reason: it.reason,
+        flagged_at: it.flagged_at,
+        only: lists.only,
+        except: lists.except,
+        covered: covered_from(state, id, contribution.article, contribution.edition),
       }),
       passages: passages_from(state, id, contribution.article, contribution.edition),
       articles: page.items,
@@ -71,6 +97,13 @@ fn passages_from(state: State, origin: ContributionId, article: Str, edition: In
   state.unredacted(article, edition)
     .filter(passage => passage.origin == origin)
     .map(passage => passage.text)
+}
+
+fn covered_from(state: State, origin: ContributionId, article: Str, edition: Int) -> List<Text> {
+  if not state.covers_any(origin, article, edition) { return [] }
+  state.parts(article, edition)
+    .filter(part => part.is_suppressed and part.passage.origin == origin)
+    .map(part => part.passage.text)
 }
 
 data NewFlag is Json { reason: Note, only: List<Text>? = none, except: List<Text>? = none }

@@ -1124,6 +1124,44 @@ test "a flag on one sentence hides, removes and refuses just that" with scenario
   })
 }
 
+// Returns the flag's `covered`, and then each article's.
+fn covered_in(report: Reply) -> List<Text> {
+  [report.json_at("flag.covered")] + List.filled_by(report.int_at("articles.size"), i => {
+    "{report.text_at("articles.{i}.title")} {report.json_at("articles.{i}.covered")}"
+  })
+}
+
+test "the report has a flag's lists as they were sent, and the text that it covers" with scenarios {
+  with_server(() => {
+    (root, _) = spread_mixed_text()
+    unflagged = root.get("/contributions/2")
+    expect unflagged.json_at("articles.0.covered") == "[]"
+
+    quoted = "the great wheel[4] groaned, through the long nights of the flood"
+    _ = flag_part(root, PartFlag { only: [quoted] })
+    _ = flag(root, 4)
+    report = root.get("/contributions/2")
+    expect report.json_at("flag.only") == json.encode([quoted])
+      and report.json_at("flag.except") == "null"
+    (spaced, last) = (json.encode(["{wheel} "]), json.encode([wheel]))
+    expect covered_in(report)
+      == [spaced, "Floods {last}", "Mill {spaced}", "Towers []", "Treaty []"]
+    for path in ["passages", "articles.1.passages"] {
+      expect report.json_at(path) == unflagged.json_at(path)
+    }
+
+    _ = flag_part(root, PartFlag { except: [steps, stock_phrase] })
+    expect root.get("/contributions/2").json_at("flag.covered")
+      == json.encode(["{wheel} It ", "local history."])
+
+    _ = flag(root, 2)
+    whole = root.get("/contributions/2")
+    expect whole.json_at("flag.only") == "null" and whole.json_at("flag.except") == "null"
+    expect whole.json_at("flag.covered") == whole.json_at("passages")
+    expect whole.json_at("articles.3.covered") == json.encode(["{stock_phrase} "])
+  })
+}
+
 const rearranged = "{mill} {event} The great oak wheel groaned through the nights. {steps}"
 
 test "a flag follows its words through an edit that came before it" with scenarios {
@@ -1343,11 +1381,32 @@ test "no route tells a reviewer or anyone below why a contribution was flagged" 
   })
 }
 
+// The quotations differ, but cover the same words.
+test "nor does any route tell them a flag's quotations" with scenarios {
+  two_worlds.run(with_server, worlds => {
+    (root, ann, bo) = (log_in("root"), sign_up("ann"), sign_up("bo"))
+    _ = set_role(root, "bo", "reviewer")
+    id = publish(root, ann, "Cats", "Cats purr. {stolen}")
+    _ = worlds.secretly_either(
+      owner: root,
+      outsiders: [ann, bo, anonymous()],
+      () => flag_part(root, PartFlag { only: [stolen] }, id),
+      () => flag_part(root, PartFlag { except: ["CATS, purr"] }, id),
+    )
+
+    removal = queue(root)[0]
+    for outsider in [ann, bo] { _ = outsider.post("{removal}/reject", `{"reason":"No."}`) }
+    worlds.also_get(["/contributions/1"])
+  })
+}
+
 // Articles are for everyone, so what has to be kept apart is each contributor's drafts.
 fn set_up_contributor(name: Str) -> Customer {
   (root, contributor, spare) = (log_in("root"), sign_up(name), log_in(name))
   _ = set_role(root, name, "contributor")
-  _ = flag(root, publish(root, root, "Dogs of {name}", "Dogs bark."))
+  dogs = publish(root, root, "Dogs of {name}", "Dogs bark.")
+  _ = flag(root, dogs)
+  _ = flag_part(root, PartFlag { only: ["dogs bark"], except: ["dogs"] }, dogs)
   _ = anonymous().get("/articles/Dogs%20of%20{name}/compare?from=1")
   _ = root.post("{propose(contributor, "Owls", "{name} likes owls.")}/reject", `{"reason":"No."}`)
   _ = propose(contributor, "Bats", "{name} likes bats.")
