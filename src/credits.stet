@@ -6,7 +6,10 @@ pub type ContributionId = Int
 
 // Which word of which contribution a word is. `place` is its position in the edition that the
 // contribution made, or none if an earlier release's data can't show that.
-pub data Origin { contribution: ContributionId, place: Size? }
+//
+// A word that a passage only grazed has its credit because its sentence has more from the same
+// contribution. `voucher` is then the place of the nearest such word.
+pub data Origin { contribution: ContributionId, place: Size?, voucher: Size? = none }
 
 pub fn Origin.new(contribution: ContributionId, place: Size? = none) -> Origin {
   Origin { contribution, place }

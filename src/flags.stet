@@ -138,8 +138,7 @@ fn flag(caller: Administrator, request: Request, id: ContributionId, new: NewFla
 fn scope_of(state: State, id: ContributionId, lists: Quotations) -> Scope? {
   if lists == Quotations {} { return none }
   made = error.found(state.contributions.get(id))
-  edition = state.credited(made.article, made.edition)
-  Scope { quotations: lists, covered: quotations.covered_in(edition, id, lists) }
+  Scope.of(state.credited(made.article, made.edition), id, lists)
 }
 
 data Refusal is Json { error: Text, message: Text }

@@ -1213,6 +1213,35 @@ test "a stock phrase can be spared, and used again" with scenarios {
   })
 }
 
+test "a sentence with spared words can begin as the covered one in its place did" with scenarios {
+  is_flagged_first = each(true, false)
+  landing = "{mill} {steps} The landing {stock_phrase} Norman history."
+  with_server(() => {
+    (root, cat) = spread_mixed_text()
+    if is_flagged_first { _ = flag_part(root, PartFlag { only: [wheel] }) }
+    _ = publish(root, cat, "Landing", landing)
+    expect removals_in(flag_part(root, PartFlag { only: [wheel] })) == ["Floods", "Mill"]
+    expect text_of("Landing") == landing and authors_of("Landing") == "bob:16 ann:6 cat:3"
+
+    // Its "The" is Bob's only because of the phrase, so it's covered if both are.
+    _ = flag_part(root, PartFlag { only: [event] })
+    expect text_of("Landing") == "{mill} {steps} The landing […] Norman history."
+    _ = flag_part(root, PartFlag { except: [steps] })
+    expect text_of("Landing") == "{mill} {steps} […] landing […] Norman history."
+  })
+}
+
+test "a copy's first words are covered, if it has more of the same sentence" with scenarios {
+  with_server(() => {
+    (root, cat) = spread_mixed_text()
+    copied = "{steps} {wheel.replace("wheel", "oak")}"
+    _ = publish(root, cat, "Oak", copied)
+    _ = flag_part(root, PartFlag { only: ["The great"] })
+    expect text_of("Oak") == copied.replace("The great", "[…]")
+    expect refusal(root, "Elm", copied.replace("oak", "elm")) == "suppressed_words"
+  })
+}
+
 test "changing a flag keeps, drops and prepares removals, and undoes none" with scenarios {
   with_server(() => {
     (root, cat) = spread_mixed_text()

@@ -305,12 +305,23 @@ pub fn Memory.recall_passages(self, text: [Word], edit origins: Origins) {
     }
   }
 
-  grazed.retain(((at, origin)) => {
+  vouched = grazed.filter_map(((at, origin)) => {
+    if origins[at] is some(found) and older(found, origin) == found { return none }
     sentence = words.sentence_at(sentences, at)
-    origins[sentence.start..sentence.end].any(it => it?.contribution == some(origin.contribution))
+    (at, try with_voucher(origin, origins[sentence.start..sentence.end]))
   })
 
-  for (at, origin) in grazed { origins[at] = older(origins[at] else origin, origin) }
+  for (at, origin) in vouched { origins[at] = older(origins[at] else origin, origin) }
+}
+
+// Returns none if nothing in the grazed word's sentence is from its contribution.
+fn with_voucher(grazed: Origin, sentence: [Origin?]) -> Origin? {
+  others = sentence.filter_map(it => it).filter(it => it.contribution == grazed.contribution)
+  if others.is_empty() { return none }
+  place = grazed.place else return grazed
+  if grazed.voucher is not none or others.any(it => it.place is none) { return grazed }
+  nearest = others.filter_map(it => it.voucher else it.place).min_by(other => (other - place).abs())
+  Origin { ..grazed, voucher: nearest.map(it => it) }
 }
 
 // If both are from one contribution, the one that was found first stands.

@@ -3,10 +3,14 @@
 import ./credits { ContributionId, Credited, Origin, Passage, Piece }
 
 // `size` words that follow one another in their contribution, from `place` on.
-pub data Run { contribution: ContributionId, place: Size?, size: Size }
+pub data Run { contribution: ContributionId, place: Size?, voucher: Size?, size: Size }
 
 pub fn Run.origin_at(self, offset: Size) -> Origin {
-  Origin { contribution: @contribution, place: @place.map(first => first + offset) }
+  Origin {
+    contribution: @contribution,
+    place: @place.map(first => first + offset),
+    voucher: @voucher,
+  }
 }
 
 pub fn pack(origins: [Origin]) -> List<Run> {
@@ -15,7 +19,8 @@ pub fn pack(origins: [Origin]) -> List<Run> {
     if runs.last() is some(run) and run.origin_at(run.size) == origin {
       runs[runs.size - 1].size += 1
     } else {
-      runs.push(Run { contribution: origin.contribution, place: origin.place, size: 1 })
+      Origin { contribution, place, voucher } = origin
+      runs.push(Run { contribution, place, voucher, size: 1 })
     }
   }
 

@@ -1,17 +1,25 @@
 // Keeps which words a flag covers, if it was given quotations. Any other flag covers all of its
 // contribution's.
 import server/store
-import ./credits { ContributionId, Origin }
+import ./credits { ContributionId, Credited, Origin }
 import ./places { Run }
 import ./quotations { Quotations }
+import ./words { Span }
 
-// `covered` has places in the contribution's own edition.
-pub data Scope { quotations: Quotations, covered: List<Size> }
+// `covered` has places in the contribution's own edition, each with the sentence that it's in.
+pub data Scope { quotations: Quotations, covered: List<(Size, Span)> }
+
+// `edition` is the one that contribution `id` made.
+pub fn Scope.of(edition: Credited, id: ContributionId, lists: Quotations) -> Scope {
+  sentences = words.sentences(edition.words)
+  covered = quotations.covered_in(edition, id, lists)
+  Scope { quotations: lists, covered: covered.map(at => (at, words.sentence_at(sentences, at))) }
+}
 
 // Each covered word has a row, so that it can be looked up without reading the others.
 pub type Scopes {
   quotations: store.Table<ContributionId, Quotations> = store.Table(),
-  covered: store.Table<(ContributionId, Int), ()> = store.Table(),
+  covered: store.Table<(ContributionId, Int), Span> = store.Table(),
 }
 
 pub Scopes is store.Tables
@@ -29,7 +37,11 @@ pub fn Scopes.quotations_of(self, id: ContributionId) -> Quotations {
 pub fn Scopes.covers(self, origin: Origin) -> Bool {
   if not @has(origin.contribution) { return true }
   place = origin.place else return true
-  @covered.has((origin.contribution, place))
+  sentence = @covered.get((origin.contribution, place)) else return false
+
+  // A sentence that has spared words from elsewhere may begin or end like a covered one by chance.
+  voucher = origin.voucher else return true
+  sentence.start <= voucher < sentence.end or @covered.has((origin.contribution, voucher))
 }
 
 pub fn Scopes.covers_any(self, run: Run) -> Bool {
@@ -47,12 +59,12 @@ pub fn Scopes.covers_any(self, run: Run) -> Bool {
   false
 }
 
-pub fn Scopes.set(edit self, id: ContributionId, take scope: Scope?) {
+pub fn Scopes.set(edit self, id: ContributionId, scope: Scope?) {
   @quotations.remove(id)
   _ = @covered.remove_range(:under(id))
-  Scope { quotations, covered } = take scope else return
-  @quotations.put(id, quotations)
-  for place in covered { @covered.put((id, place), ()) }
+  new = scope else return
+  @quotations.put(id, new.quotations)
+  for (place, sentence) in new.covered { @covered.put((id, place), sentence) }
 }
 
 pub fn Scopes.is_unchanged_from(self, before: Scopes) -> Bool {

@@ -129,7 +129,10 @@ test "suppressed words aren't published again" {
 
 // The article's one word is at place 0.
 fn covering(place: Size) -> Scope {
-  Scope { quotations: Quotations { only: ["purr"] }, covered: [place] }
+  Scope {
+    quotations: Quotations { only: ["purr"] },
+    covered: [(place, words.Span { start: 0, end: 3 })],
+  }
 }
 
 test "a flag with quotations only keeps out the words that it covers" {
