@@ -61,9 +61,15 @@ fn credit_copied_sentences(memory: Memory, text: [Word], recalled: Origins, edit
     })
 
     takes_back = is_younger.count(it => it) >= fewest_taken_back
+
+    // In a sentence that's mostly pasted, a kept word from the same contribution is a stray twin.
+    is_pasted = 2 * origins[span.start..span.end].count(it => it is none) > span.size()
     for i, seen in first {
       at = span.start + i
-      if origins[at] is none or (takes_back and is_younger[i]) { origins[at] = seen.oldest }
+      is_twin = is_pasted and origins[at]?.contribution == some(seen.oldest.contribution)
+      if origins[at] is none or is_twin or (takes_back and is_younger[i]) {
+        origins[at] = seen.oldest
+      }
     }
   }
 }

@@ -211,3 +211,10 @@ test "a copy's first word is its own sentence's, whatever followed the words bef
   expect places_in([("x", source), ("y", "a b c d e. The i j k l m z")])
     == "0 1 2 3 4 9 10 11 12 13 14 -"
 }
+
+// The edit only adds words, so the "the" that it replaced seems to be kept in the copy.
+test "a pasted sentence's words are its own, though an edit beside it took out a twin" {
+  (first, pasted) = ("a b c d e the.", "f g the h i j k.")
+  expect places_in([("x", "{first} {pasted}"), ("y", first), ("y", "a b c d e z. {pasted}")])
+    == "0 1 2 3 4 - 6 7 8 9 10 11 12"
+}
