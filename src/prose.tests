@@ -9,6 +9,8 @@ import random { Rng }
 import server/saved_state { Tx }
 import ./publishing
 import ./upgrades
+import ./quotations { Quotations }
+import ./scopes { Scope }
 import ./state { Draft, Flag, State }
 import ./suppression
 import ./views
@@ -385,6 +387,46 @@ test "flags hide and remove just their own words, and the article can be edited 
 
     world.submit_and_publish(edit tx, title, "{text}\nAfterword")
     expect world.as_read(title, latest + 1)[..others.size] == others
+  }
+}
+
+// The first contribution wrote five sentences. Those that are as it wrote them show whether each
+// "the" was followed, and the words that it only wrote once show that of the others.
+test "a flag on one sentence hides all of it and none of its neighbors, wherever they go" (
+  seed: u64,
+) {
+  var tx = saved_state.fake_tx("ann", Moment.epoch(), role: 2)
+  var world = edited_world(seed, edit tx)
+  written = world.editions[0][0].map(sentence => sentence.words)
+  chosen = written[world.rng.below(written.size)]
+  lists = Quotations { only: [chosen.map(word => word.spelling).join(" ")] }
+  raised = Flag { administrator: "ann", reason: "", flagged_at: tx.now }
+  scope = Scope.of(world.state.credited("a", 1), 1, lists)
+  suppression.flag(edit world.state, edit tx, 1, raised, scope)
+
+  all_written = written.flat_map(sentence => sentence)
+  passages =
+    List.filled_by(all_written.size - 5, at => all_written[at..at + 6].map(it => it.spelling))
+  has_repeat = Set.of(passages).size < passages.size
+  for article, title in titles {
+    for index, page in world.editions[article] {
+      hidden = world.state.parts(title, index + 1)
+        .flat_map(part => { words.split(part.passage.text).map(_ => part.is_suppressed) })
+
+      var at = 0
+      for sentence in page {
+        is_as_written = written.has(sentence.words) and not has_repeat
+        for word in sentence.words {
+          if word.origin != 1 or not word.is_common() {
+            expect hidden[at] == chosen.has(word)
+          } else if is_as_written {
+            expect hidden[at] == (sentence.words == chosen)
+          }
+
+          at += 1
+        }
+      }
+    }
   }
 }
 

@@ -2,6 +2,8 @@
 // is spelled with the number of the contribution that wrote it, so its true origin is plain to see.
 import error
 import server/saved_state
+import ./quotations { BadQuotation, Quotations }
+import ./scopes { Scope }
 import ./state { Flag }
 
 data ModelWord { origin: Int, serial: Int }
@@ -11,11 +13,15 @@ type Page = List<Sentence>
 data World {
   state: State = State.new(),
   editions: [List<Page>; 2] = [[], []],
-  suppressed: Set<Int> = Set(),
+  made: List<(Int, Int)> = [],          // each contribution's article and edition
+  covered: Map<Int, Set<Int>> = Map(),  // the serial numbers that each flag covers
   words_written: Int = 0,
 }
 
 const names = ["a", "b"]
+
+// Some words in a row of a contribution's edition.
+data Stretch { start: u8, size: u8 }
 
 // Each number picks among whatever there is.
 type Action =
@@ -30,6 +36,7 @@ type Action =
   | revert(u8)
   | blank
   | toggle_flag(u8)
+  | flag_part(contribution: u8, only: Stretch?, except: Stretch?)
   | publish_removal
 
 fn spelled(page: Page) -> Text {
@@ -47,7 +54,11 @@ fn World.new_word(edit self) -> ModelWord {
 
 fn World.visible(self, page: Page) -> Page {
   page
-    .map(sentence => sentence.filter(word => not @suppressed.has(word.origin)))
+    .map(
+      sentence => sentence.filter(
+        word => not (@covered.get(word.origin)?.has(word.serial) else false)
+      )
+    )
     .filter(sentence => not sentence.is_empty())
 }
 
@@ -101,22 +112,54 @@ fn World.edited(edit self, article: Int, action: Action) -> Page? {
   page.filter(sentence => not sentence.is_empty())
 }
 
+fn World.add_edition(edit self, article: Int, take page: Page) {
+  @editions[article].push(page)
+  @made.push((article, @editions[article].size))
+}
+
+fn stretch_of(text: Sentence, stretch: Stretch) -> Sentence {
+  copy text[Int(stretch.start) % max(text.size, 1)..].first_items(1 + Int(stretch.size) % 12)
+}
+
+fn World.flag(edit self, edit tx: Tx, id: Int, only: Stretch?, except: Stretch?) {
+  (article, number) = @made[id - 1]
+  text = @editions[article][number - 1].flat_map(sentence => sentence)
+  (named, spared) = (only.map(it => stretch_of(text, it)), except.map(it => stretch_of(text, it)))
+  covered =
+    (named else text).filter(word => word.origin == id and not (spared?.has(word) else false))
+
+  var scope: Scope? = none
+  if only is not none or except is not none {
+    lists = Quotations { only: named.map(it => quoted(it)), except: spared.map(it => quoted(it)) }
+    edition = @state.credited(names[article], number)
+    if covered.is_empty() or (spared is some(run) and run.all(word => word.origin != id)) {
+      expect Scope.of(edition, id, lists) fails BadQuotation(_)
+      return
+    }
+
+    scope = Scope.of(edition, id, lists)
+  }
+
+  @covered[id] = Set.of(covered.map(word => word.serial))
+  raised = Flag { administrator: "ann", reason: "", flagged_at: tx.now }
+  suppression.flag(edit @state, edit tx, id, raised, scope)
+}
+
+fn quoted(run: Sentence) -> List<Text> { [spelled([copy run])] }
+
 fn World.take_step(edit self, edit tx: Tx, article: Int, action: Action) {
   if action is :toggle_flag(choice) and @published() > 0 {
     id = Int(choice) % @published() + 1
-    if @suppressed.add(id) {
-      suppression.flag(edit @state, edit tx, id, Flag {
-        administrator: "ann",
-        reason: "",
-        flagged_at: tx.now,
-      })
+    if @covered.swap_remove(id) is none {
+      @flag(edit tx, id, none, none)
     } else {
-      _ = @suppressed.swap_remove(id)
       suppression.lift_flag(edit @state, tx, id)
     }
+  } else if action is :flag_part(choice, only, except) and @published() > 0 {
+    @flag(edit tx, Int(choice) % @published() + 1, only, except)
   } else if action is :publish_removal and @state.removal_draft(names[article]) is some(id) {
     _ = publish(edit @state, tx, id)
-    @editions[article].push(@visible(@latest(article)))
+    @add_edition(article, @visible(@latest(article)))
   } else if @edited(article, action) is some(page) {
     id = tx.new_id()
     @state.drafts.insert(id, Draft {
@@ -131,7 +174,7 @@ fn World.take_step(edit self, edit tx: Tx, article: Int, action: Action) {
 
     if page == @visible(page) {
       _ = publish(edit @state, tx, id)
-      @editions[article].push(page)
+      @add_edition(article, page)
     } else {
       expect publish(edit @state, tx, id) fails error.Error { status: 409, .. }
     }
@@ -168,6 +211,23 @@ test "every word has its true origin, and is shown unless that's suppressed" (st
   for article in [0, 0, 1] { world.take_step(edit tx, article, :write_sentence(0, 7)) }
   for (article, action) in steps {
     world.take_step(edit tx, article, action)
+    world.check()
+  }
+}
+
+// Few of those steps name words of the right contribution, so these draw more that do.
+test "so it is as flags on parts of the first contributions come and go" (
+  steps: Steps,
+  parts: List<(Stretch, Stretch?)>,
+) {
+  var world = World {}, tx = saved_state.fake_tx("ann", Moment.epoch(), role: 2)
+  for article in [0, 1, 0] { world.take_step(edit tx, article, :write_sentence(0, 8)) }
+  for at, (article, action) in steps {
+    world.take_step(edit tx, article, action)
+    if at % 3 == 2 and parts.get(at / 3) is some((only, except)) {
+      world.flag(edit tx, 1 + Int(only.size) % 3, only, except)
+    }
+
     world.check()
   }
 }
