@@ -988,9 +988,11 @@ test "nor does a flag ban a Japanese name, however it's written" with scenarios 
 // 10. ann, Thailand: {thailand}
 const old_data = embed "../test/old-data/"
 
-fn with_old_data(autostart: Bool = true, scene: fn()) {
-  paths = old_data.map(((name, _)) => "data/{name}")
-  files = List.filled_by(paths.size, at => (paths[at][..], old_data[at].1))
+fn with_old_data(autostart: Bool = true, scene: fn()) { with_data(old_data, autostart, scene) }
+
+fn with_data(saved: [(Str, [u8])], autostart: Bool = true, scene: fn()) {
+  paths = saved.map(((name, _)) => "data/{name}")
+  files = List.filled_by(paths.size, at => (paths[at][..], saved[at].1))
   scenarios.run(main, autostart, admin_settings, files, scene)
 }
 
@@ -1338,6 +1340,50 @@ test "a repeated passage is covered or spared in both places" with scenarios {
   })
 }
 
+// The release before quotations saved this after `spread_mixed_text`, Cat's `rearranged` Mill and a
+// flag on contribution 2.
+const unplaced_data = embed "../test/unplaced-data/"
+
+test "a saved flag covers everything, until it's changed to cover a part" with scenarios {
+  with_data(unplaced_data, () => {
+    root = log_in("root")
+    expect credits_at("/articles/Mill") == "ann:{mill} |:[…] |cat:oak |:[…]"
+    expect text_of("Mill?edition=2") == "{mill} […]" and text_of("Towers") == "Towers are tall. […]"
+    expect text_of("Treaty") == "The treaty of 1648 […] European diplomacy."
+    expect queued_titles(root) == ["Floods", "Mill", "Towers", "Treaty"]
+    expect root.get("/contributions/2").json_at("flag.only") == "null"
+
+    expect removals_in(flag_part(root, PartFlag { only: [wheel] })) == ["Floods", "Mill"]
+    expect text_of("Mill") == "{mill} {event} […] oak […] {steps}"
+    expect text_of("Towers") == "Towers are tall. {steps}" and text_of("Treaty") == treaty
+    expect queued_titles(root) == ["Floods", "Mill"]
+    expect refusal(root, "Wheels", wheel) == "suppressed_words"
+      and refusal(root, "Steps", steps) == ""
+  })
+}
+
+test "whatever fails as places are worked out, a later start finishes the job" with scenarios {
+  with_data(unplaced_data, autostart: false, () => {
+    simulate(() => start([]))
+    kill()
+    start([])
+    _ = flag_part(log_in("root"), PartFlag { only: [wheel] })
+    expect text_of("Mill") == "{mill} {event} […] oak […] {steps}"
+  })
+}
+
+test "any flag covers the part of a mark that an old edition gave to its contribution"
+    with scenarios {
+  with_old_data(() => {
+    root = log_in("root")
+    _ = flag_part(root, PartFlag { only: ["of the flood"] }, contribution: 3)
+    left = "The great wheel groaned through the long nights"
+    expect text_of("Mill") == "{mill}[[…] {left} […] It closed in 1950.[[…]"
+    publish_removal(root, "Mill")
+    expect credits_at("/articles/Mill") == "ann:{mill}[1] |bob:{left}. |ann:It closed in 1950.[3]"
+  })
+}
+
 // ## Every route, and every failure
 
 test "whatever fails, a flag is saved with all its removal drafts or not at all" with scenarios {
@@ -1348,6 +1394,41 @@ test "whatever fails, a flag is saved with all its removal drafts or not at all"
     if reply.end is :status(200) { expect is_flagged }
     expect queue(root).size == if is_flagged { 2 } else { 0 }
     expect anonymous().get("/articles/Night").contains(stolen) == not is_flagged
+  })
+}
+
+test "whatever fails, a flag's lists and its removal drafts change together" with scenarios {
+  with_server(() => {
+    (root, _) = spread_mixed_text()
+    _ = flag_part(root, PartFlag { only: [wheel] })
+    reply = simulate(() => flag_part(root, PartFlag { only: [steps] }))
+    is_changed = root.get("/contributions/2").text_at("flag.only.0") == steps
+    if reply.end is :status(200) { expect is_changed }
+    expect queued_titles(root) == if is_changed { ["Mill", "Towers"] } else { ["Floods", "Mill"] }
+    expect text_of("Mill").contains(wheel) == is_changed
+      and text_of("Mill").contains(steps) != is_changed
+  })
+}
+
+test "a copy that's published as two flags replace each other is hidden if the last one covers it"
+    with scenarios {
+  with_server(() => {
+    (root, cat) = spread_mixed_text()
+    draft = propose(cat, "Steps", steps)
+    _ = simulate(only: [], () => tasks.map_index(3, i => match i {
+      0 => flag_part(root, PartFlag { only: [steps] })
+      1 => flag_part(root, PartFlag { only: [wheel] })
+      else => root.post("{draft}/publish", "")
+    }))
+
+    is_covered = root.get("/contributions/2").text_at("flag.only.0") == steps
+    is_published = root.get(draft).text_at("status") == "published"
+    if is_published {
+      expect (text_of("Steps") == "[…]") == is_covered
+      expect queued_titles(root).has("Steps") == is_covered
+    }
+
+    expect queued_titles(root).has("Floods") != is_covered
   })
 }
 
