@@ -23,6 +23,8 @@ pub data Passage { text: Text, origin: ContributionId }
 pub data Piece { text: Text, origin: Origin }
 
 pub fn unplaced(passages: [Passage]) -> List<Piece> {
+  claim signed_pieces(result) == signed(passages)
+
   passages.map(passage => Piece { text: passage.text, origin: Origin(passage.origin) })
 }
 

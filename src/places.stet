@@ -5,6 +5,17 @@ import ./credits { ContributionId, Credited, Origin, Passage, Piece }
 // `size` words that follow one another in their contribution, from `place` on.
 pub data Run { contribution: ContributionId, place: Size?, voucher: Size?, size: Size }
 
+pub spec fn Run.has(self, origin: Origin) -> Bool {
+  origin.contribution == @contribution and origin.voucher == @voucher and match @place {
+    some(first) => origin.place is some(place) and first <= place < first + @size
+    none => origin.place is none and @size > 0
+  }
+}
+
+pub spec fn any_has(runs: [Run], origin: Origin) -> Bool {
+  any run in runs { run.has(origin) }
+}
+
 pub fn Run.origin_at(self, offset: Size) -> Origin {
   Origin {
     contribution: @contribution,
@@ -14,8 +25,12 @@ pub fn Run.origin_at(self, offset: Size) -> Origin {
 }
 
 pub fn pack(origins: [Origin]) -> List<Run> {
+  claim every origin: Origin { any_has(result, origin) == origins.has(origin) }
+
   var runs = List<Run>()
-  for origin in origins {
+  for done, origin in origins {
+    invariant every other: Origin { any_has(runs, other) == origins[..done].has(other) }
+
     if runs.last() is some(run) and run.origin_at(run.size) == origin {
       runs[runs.size - 1].size += 1
     } else {
@@ -28,6 +43,8 @@ pub fn pack(origins: [Origin]) -> List<Run> {
 }
 
 pub fn unpack(runs: [Run]) -> List<Origin> {
+  claim every origin in result { any_has(runs, origin) }
+
   var origins = List<Origin>()
   origins.reserve(runs.sum(run => run.size))
   for run in runs {
@@ -45,11 +62,23 @@ pub fn Layout.of(text: Credited) -> Layout {
 }
 
 pub fn Layout.divide(self, passages: [Passage]) -> List<Piece> {
+  claim credits.signed_pieces(result) == credits.signed(passages)
+  claim every piece in result {
+    any_has(@runs, piece.origin) and passages.any(it => it.origin == piece.origin.contribution)
+  }
+
   origins = unpack(@runs)
   var pieces = List<Piece>()
-  for passage in passages {
+  for done, passage in passages {
+    invariant credits.signed_pieces(pieces) == credits.signed(passages[..done])
+
     var start = 0
     while start < passage.text.size {
+      invariant 0 <= start <= passage.text.size
+      invariant credits.signed_pieces(pieces)
+        == credits.signed(passages[..done])
+          + credits.sign(passage.text.bytes[..start], passage.origin)
+
       (end, origin) = (start + @sizes[pieces.size], origins[pieces.size])
       if origin.contribution != passage.origin { panic("a layout is made for its own edition") }
       pieces.push(Piece { text: passage.text[start..end], origin })

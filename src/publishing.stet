@@ -130,8 +130,7 @@ pub fn publish(edit state: State, tx: Tx, id: Str) -> Contribution {
   previous = state.credited(article, draft.base)
   state.memory.record(state.next_contribution(), article, previous, text)
 
-  state.add_layout(article, draft.base + 1, Layout.of(text))
-  save_edition(edit state, tx, id, article, text.passages())
+  save_edition(edit state, tx, id, article, text)
 }
 
 // One change remembers about this many words, or one edition if that has more.
@@ -158,16 +157,15 @@ pub fn catch_up(edit state: State) {
   }
 }
 
-fn save_edition(
-  edit state: State,
-  tx: Tx,
-  id: Str,
-  article: Str,
-  take passages: List<Passage>,
-) -> Contribution {
-  claim if (old state).is_valid()
-      and (old passages).all(passage => not state.flags.has(passage.origin)) {
+fn save_edition(edit state: State, tx: Tx, id: Str, article: Str, text: Credited) -> Contribution {
+  claim if (old state).is_valid() and text.origins.all(origin => not state.is_suppressed(origin)) {
     state.is_valid()
+  }
+
+  claim if text.origins.all(origin => not state.is_suppressed(origin)) {
+    every passage in state.unredacted(article, result.edition) {
+      state.spares_all(passage.origin, (article, result.edition))
+    }
   }
 
   draft = state.drafts.get(id) else panic("the caller has found the draft")
@@ -184,13 +182,19 @@ fn save_edition(
     published_at: tx.now,
   }
 
+  passages = text.passages()
   origins = Set.of(passages.map(passage => passage.origin)).keys()
   state.contributions.insert(contribution_id, contribution)
+  state.add_layout(article, contribution.edition, Layout.of(text))
   state.add_edition(article, contribution.edition, Edition {
     draft: id,
     contribution: contribution_id,
     passages,
   })
+
+  prove if text.origins.all(origin => not state.is_suppressed(origin)) {
+    every origin in origins { state.spares_all(origin, (article, contribution.edition)) }
+  }
 
   // The new edition has no suppressed words, whichever draft it came from.
   suppression.drop_removal_draft(edit state, article)

@@ -45,6 +45,8 @@ pub fn Scopes.covers(self, origin: Origin) -> Bool {
 }
 
 pub fn Scopes.covers_any(self, run: Run) -> Bool {
+  claim result == any origin: Origin { run.has(origin) and @covers(origin) }
+
   // One look rules out a long run of spared words.
   if @has(run.contribution) and run.place is some(first) {
     rows =
@@ -53,6 +55,10 @@ pub fn Scopes.covers_any(self, run: Run) -> Bool {
   }
 
   for offset in 0..run.size {
+    invariant every origin: Origin {
+      if Run { ..run, size: offset }.has(origin) { not @covers(origin) }
+    }
+
     if @covers(run.origin_at(offset)) { return true }
   }
 
@@ -60,6 +66,12 @@ pub fn Scopes.covers_any(self, run: Run) -> Bool {
 }
 
 pub fn Scopes.set(edit self, id: ContributionId, scope: Scope?) {
+  claim @has(id) == (scope is not none)
+  claim every other: ContributionId { other == id or @has(other) == (old self).has(other) }
+  claim every origin: Origin {
+    origin.contribution == id or @covers(origin) == (old self).covers(origin)
+  }
+
   @quotations.remove(id)
   _ = @covered.remove_range(:under(id))
   new = scope else return

@@ -138,6 +138,8 @@ pub fn State.is_suppressed(self, origin: Origin) -> Bool {
 
 // Returns whether a flag on `id`, which is one of this edition's origins, covers any word of it.
 pub fn State.covers_any(self, id: ContributionId, article: Str, number: Int) -> Bool {
+  claim result != @spares_all(id, (article, number))
+
   @flags.has(id)
     and (not @scopes.has(id)
       or @layout(article, number).runs
@@ -150,15 +152,15 @@ pub fn State.needs_removal(self, key: Str, article: Article) -> Bool {
 
 // Returns an edition as readers may see it.
 pub fn State.redacted(self, article: Str, number: Int) -> List<Shown> {
-  // Nothing suppressed is shown.
-  claim every part in result {
-    if part is :visible(passage) { not @flags.has(passage.origin) }
-  }
-
-  // Everything else is, in its place and with its recorded origin.
-  claim if number != 0 and @editions.row((article, number)) is some(edition) {
-    result.size == edition.passages.size and every at, passage in edition.passages {
-      @flags.has(passage.origin) or result[at] == :visible(passage)
+  // Nothing suppressed is shown. Everything else is, in its place and with its recorded origin.
+  claim {
+    parts = @parts(article, number)
+    result.size == parts.size and every at, part in parts {
+      if part.is_suppressed {
+        result[at] is :hidden(_)
+      } else {
+        result[at] == :visible(part.passage)
+      }
     }
   }
 
@@ -167,6 +169,22 @@ pub fn State.redacted(self, article: Str, number: Int) -> List<Shown> {
 
 // Returns an edition's passages, split wherever suppressed words begin or end.
 pub fn State.parts(self, article: Str, number: Int) -> List<Part> {
+  claim if number != 0 and @editions.row((article, number)) is some(edition) {
+    redaction.signed_parts(result) == credits.signed(edition.passages)
+  }
+
+  // A flag with no quotations suppresses all of its contribution.
+  claim every part in result {
+    @scopes.has(part.passage.origin) or part.is_suppressed == @flags.has(part.passage.origin)
+  }
+
+  // Where one has them, each byte goes by its own word.
+  claim if @unredacted(article, number).any(passage => @scopes.has(passage.origin)) {
+    redaction.verdicts(result) == @pieces(article, number).flat_map(piece => {
+      redaction.for_each_byte(piece.text.bytes, @is_suppressed(piece.origin))
+    })
+  }
+
   passages = @unredacted(article, number)
 
   // Only a flag with quotations needs the words' places.
@@ -175,25 +193,30 @@ pub fn State.parts(self, article: Str, number: Int) -> List<Part> {
   redaction.parts_of(pieces, origin => @is_suppressed(origin))
 }
 
-// The two may have any drafts and any memory, and any text in place of each suppressed passage, if
-// it has the same space after it.
+// The two may have any drafts, memory and quotations, and any text in place of each suppressed
+// part, if it has the same space after it.
 pub spec fn State.differs_only_in_secrets(self, other: State) -> Bool {
   identical(@articles, other.articles)
     and identical(@contributions, other.contributions)
     and identical(@flags, other.flags)
-    and every key: (Text, Int) {
-      if @editions.row(key) is some(ours) and other.editions.row(key) is some(theirs) {
-        ours.passages.size == theirs.passages.size and every at, passage in ours.passages {
-          twin = theirs.passages[at]
-          if @flags.has(passage.origin) {
-            @flags.has(twin.origin)
-              and redaction.space_after(passage.text) == redaction.space_after(twin.text)
-          } else {
-            passage == twin
-          }
-        }
+    and every article: Text, number: Int {
+      if @editions.row((article, number)) is not none
+          and other.editions.row((article, number)) is not none {
+        look_alike(@parts(article, number), other.parts(article, number))
       }
     }
+}
+
+spec fn look_alike(ours: [Part], theirs: [Part]) -> Bool {
+  ours.size == theirs.size and every at, part in ours {
+    twin = theirs[at]
+    if part.is_suppressed {
+      twin.is_suppressed
+        and redaction.space_after(part.passage.text) == redaction.space_after(twin.passage.text)
+    } else {
+      part == twin
+    }
+  }
 }
 
 pub fn State.without_suppressed(self, article: Str, number: Int) -> List<Piece> {
@@ -222,6 +245,10 @@ pub fn State.unredacted(self, article: Str, number: Int) -> List<Passage> {
 
 // The same, word by word.
 pub fn State.pieces(self, article: Str, number: Int) -> List<Piece> {
+  claim if number != 0 and @editions.row((article, number)) is some(edition) {
+    credits.signed_pieces(result) == credits.signed(edition.passages)
+  }
+
   if number == 0 { return [] }
   @layout(article, number).divide(@unredacted(article, number))
 }
@@ -255,6 +282,15 @@ pub fn State.add_layout(edit self, article: Str, number: Int, take layout: Layou
 
 pub fn State.add_edition(edit self, article: Str, number: Int, take edition: Edition) {
   @editions.insert((article, number), edition)
+}
+
+// Returns whether no word of an edition is suppressed.
+fn State.is_clean(self, article: Str, number: Int, passages: [Passage]) -> Bool {
+  claim result == every passage in passages { @spares_all(passage.origin, (article, number)) }
+
+  Set.of(passages.map(passage => passage.origin))
+    .keys()
+    .all(id => not @covers_any(id, article, number))
 }
 
 fn State.has_open_removal(self, article: Article) -> Bool {
@@ -354,9 +390,7 @@ pub State is saved_state.Stored {
     tx.guard_rule("every word's origin is a recorded contribution", has_origins)
 
     is_clean = editions.all_changes(before.editions, ((article, number), _, edition) => {
-      edition is some(new)
-        and Set.of(new.passages.map(passage => passage.origin))
-          .all(id => not after.covers_any(id, article, number))
+      edition is some(new) and after.is_clean(article, number, new.passages)
     })
 
     kept_is_clean = tx.keeps_rule("suppressed words aren't published again", is_clean)

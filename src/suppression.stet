@@ -28,9 +28,7 @@ pub fn flag(
   for done, key in keys {
     invariant if was_valid { state.is_consistent() }
     invariant if was_valid {
-      every other: Text {
-        state.is_covered(state.articles.row(other)) or keys[done..].has(other)
-      }
+      every other: Text { state.is_covered(other) or keys[done..].has(other) }
     }
 
     update_removal_draft(edit state, edit tx, raised, key)
@@ -57,9 +55,7 @@ pub fn lift_flag(edit state: State, tx: Tx, id: ContributionId) {
 fn update_removal_draft(edit state: State, edit tx: Tx, raised: Flag, key: Str) {
   claim if (old state).is_consistent() { state.is_consistent() }
   claim every other: Text {
-    if other == key or (old state).is_covered((old state).articles.row(other)) {
-      state.is_covered(state.articles.row(other))
-    }
+    if other == key or (old state).is_covered(other) { state.is_covered(other) }
   }
 
   article = state.articles.get(key) else panic("the index lists only stored articles")
