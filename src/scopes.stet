@@ -72,6 +72,12 @@ pub fn Scopes.set(edit self, id: ContributionId, scope: Scope?) {
     origin.contribution == id or @covers(origin) == (old self).covers(origin)
   }
 
+  claim if scope is some(new) {
+    every place: Int {
+      @covered.has((id, place)) == new.covered.any(it => it.0 == place)
+    }
+  }
+
   @quotations.remove(id)
   _ = @covered.remove_range(:under(id))
   new = scope else return

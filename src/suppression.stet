@@ -3,7 +3,7 @@
 import error
 import server/saved_state { Tx }
 import ./access
-import ./credits { ContributionId }
+import ./credits { ContributionId, Origin }
 import ./scopes { Scope }
 import ./state { Article, Draft, Flag, State }
 
@@ -17,6 +17,25 @@ pub fn flag(
 ) {
   claim if (old tx).role >= 2 and state.contributions.has(id) { succeeds and state.flags.has(id) }
   claim if succeeds and (old state).is_valid() { state.is_valid() }
+
+  // Whatever the last flag covered, just the scope's words are suppressed now, and nobody else's
+  // are affected.
+  claim if succeeds {
+    every origin: Origin {
+      if origin.contribution != id {
+        state.is_suppressed(origin) == (old state).is_suppressed(origin)
+      } else if scope is some(part) and origin.place is some(place) {
+        is_listed = part.covered.any(it => it.0 == place)
+        if state.is_suppressed(origin) {
+          is_listed
+        } else {
+          not is_listed or origin.voucher is not none
+        }
+      } else {
+        state.is_suppressed(origin)
+      }
+    }
+  }
 
   spec was_valid = state.is_valid()
   access.check_role(tx, :administrator)
