@@ -167,16 +167,19 @@ pub fn Memory.record(
   claim every (_, print) in passage_prints(edition.words) { @passages.has(print) }
   claim @extends(old self)
 
-  // A passage belongs to whoever published it first.
-  for (span, print) in passage_prints(edition.words) {
+  // A passage belongs to whoever published it first. As with cuts, the store is faster in key
+  // order.
+  for (span, print) in passage_prints(edition.words).sorted_by(it => it.1) {
     if not @passages.has(print) {
       @passages.insert(print, pack(edition.origins[span.start..span.end]))
     }
   }
 
   scope = article_print(article)
-  for span in distinctive_sentences(edition.words) {
-    key = (scope, words.fingerprint(edition.words[span.start..span.end]))
+  sentences = distinctive_sentences(edition.words)
+    .map(span => (span, words.fingerprint(edition.words[span.start..span.end])))
+  for (span, print) in sentences.sorted_by(it => it.1) {
+    key = (scope, print)
     origins = pack(edition.origins[span.start..span.end])
     if @sentences.get(key) != some(origins) { @sentences.put(key, origins) }
   }

@@ -47,7 +47,13 @@ pub fn proposed_text(state: State, draft: Draft) -> Credited {
   article = titles.key(draft.title)
   check_base(state, article, draft.base)
 
-  cleaned = Credited.of(state.without_suppressed(article, draft.base))
+  has_removal = state.removal_draft(article) is not none
+  cleaned = if has_removal or draft.kind is :removal {
+    Credited.of(state.without_suppressed(article, draft.base))
+  } else {
+    state.credited(article, draft.base)
+  }
+
   if draft.kind is :removal { return with_reassembled_marked(state, cleaned, [cleaned]) }
 
   // Going back to an earlier edition's words brings back exactly its credits.
@@ -59,7 +65,7 @@ pub fn proposed_text(state: State, draft: Draft) -> Credited {
   bases.push(cleaned)
   public_count = bases.size
   var pending: Memory? = none
-  if state.removal_draft(article) is not none {
+  if has_removal {
     unredacted = state.credited(article, draft.base)
     var removal = Memory.new()
     removal.record_cuts(article, unredacted, cleaned)

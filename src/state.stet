@@ -259,7 +259,16 @@ fn State.layout(self, article: Str, number: Int) -> Layout {
 
 // The same, in the form that's traced.
 pub fn State.credited(self, article: Str, number: Int) -> Credited {
-  Credited.of(credits.with_whole_marks(@pieces(article, number)))
+  if number == 0 { return Credited.of([]) }
+
+  // It's quicker to split the text all at once, which only fails if a mark is cut up or the like.
+  (layout, passages) = (@layout(article, number), @unredacted(article, number))
+  split = words.split(credits.text_of(passages))
+  if split.map(word => word.text.size) == layout.sizes {
+    return Credited { words: split, origins: places.unpack(layout.runs) }
+  }
+
+  Credited.of(credits.with_whole_marks(layout.divide(passages)))
 }
 
 // Returns the article's last edition that had just these words, if one did.
