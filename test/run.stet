@@ -13,6 +13,13 @@ data Draft is Json { title: Text, base: Int, text: Text }
 data Submitted is Json { id: Text }
 data Published is Json { contribution: Int }
 data Edition is Json { text: Text }
+
+data Flag is Json {
+  reason: Text = "From a book.",
+  only: List<Text>? = none,
+  except: List<Text>? = none,
+}
+
 data Removal { draft: Text }
 data Flagged is Json { removals: List<Removal> }
 
@@ -64,8 +71,8 @@ fn unspaced_text(has_thai: Bool) -> Text {
 
 fn letter(code: Int) -> Char { Char.of(u32(code)) else panic("these are all letters") }
 
-fn flag(api: web.Client, contribution: Int) -> Flagged {
-  request = web.Request { method: "PUT", body: :json(`{"reason":"From a book."}`) }
+fn flag(api: web.Client, contribution: Int, new: Flag = Flag {}) -> Flagged {
+  request = web.Request { method: "PUT", body: :json(json.encode(new)) }
   json.decode<Flagged>(api.request("/contributions/{contribution}/flag", request).body)
 }
 
@@ -79,6 +86,26 @@ fn remove_unspaced_text(api: web.Client) {
 
   if api.get_json<Edition>("/articles/Mixed").text != honest {
     panic("the removal didn't take out just the Thai letters")
+  }
+}
+
+// It sends 100 quotations and 200,000 bytes, which are both limits. They spare the first
+// contribution's first and last 400 words.
+fn remove_quoted_text(api: web.Client) {
+  text = longest_text(is_marked: false)
+  only: List<Text> = List.filled_by(99, at => copy text[2_000 * at..2_000 * (at + 1)])
+  for removal in flag(api, 1, Flag { only, except: [copy text[..2_000]] }).removals {
+    _ = api.post_json<Published>("/drafts/{removal.draft}/publish", "\{}")
+  }
+
+  _ = api.get("/contributions/1")
+  if api.get_json<Edition>("/articles/Long?edition=1").text
+      != "{text[..2_000]}[…]\n{text[198_000..]}" {
+    panic("the flag didn't hide just the quoted words")
+  }
+
+  if api.get_json<Edition>("/articles/Copy").text.words().count() != 640 {
+    panic("the removal didn't take out just the quoted words")
   }
 }
 
@@ -122,6 +149,7 @@ fn main() {
     panic("the removal didn't take out just the suppressed words")
   }
 
+  remove_quoted_text(api)
   remove_unspaced_text(api)
 
   // On Windows, :term is a kill.
