@@ -14,8 +14,10 @@ import ./views { Change, PassageView }
 pub fn add_routes(edit router: http.Router<Text>) {
   router.read("GET /review-queue", list_open)
   router.read("GET /drafts/:id/preview", preview)
-  router.write("POST /drafts/:id/publish", publish)
   router.write("POST /drafts/:id/reject", reject)
+
+  // The heaviest edits of the longest text take about a second, which is the usual limit.
+  router.with(http.Options { cpu: 5s }, group => group.write("POST /drafts/:id/publish", publish))
 }
 
 fn list_open(_: Reviewer, request: Request, wanted: Wanted) -> DraftList {
