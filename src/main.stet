@@ -14,10 +14,15 @@
 //   punctuation, and marks.tests plays histories with marks and without.
 // - A suppressed word is shown. `State.redacted` has the claims, readers' routes have no other way
 //   to an edition's text, and secrecy.stet proves that their replies don't depend on such a word.
+// - A flag covers a word that it should spare, or spares one that it should cover. Each word has a
+//   `credits.Origin`, quotations.stet finds those that are named, and `suppression.flag` has the
+//   claim. publishing.tests and prose.tests draw flags on parts of contributions.
+// - A flag's quotations reach anyone but an administrator. package.stet lets only flags.stet read
+//   them.
 // - A suppressed word is published again. `State.rules` refuses that, and reassembly.stet finds a
 //   passage that was put together from other words.
 // - A suppressed word is left in an article with no removal draft. validity.stet rules that out.
-// - A removal takes out or alters anyone else's words. `removal.without` has the claims.
+// - A removal takes out or alters any other word. `removal.without` has the claims.
 // - Someone publishes or flags without the role, rewrites history or overwrites a newer edition.
 //   `State.rules` refuses those too.
 

@@ -1,4 +1,4 @@
-// Takes the words of suppressed contributions out of a text.
+// Takes suppressed words out of a text.
 import unicode
 import ./credits { Origin, Piece }
 import ./words
