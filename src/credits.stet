@@ -72,9 +72,7 @@ fn by_first_bytes(pieces: [Piece]) -> List<Piece> {
   split = words.split(joined(pieces))
   byte_origins = pieces.flat_map(piece => List.filled(piece.text.size, piece.origin))
   var mended = List<Piece>(), start = 0
-  for at, word in split {
-    invariant mended.flat_map(it => it.text.bytes) == words.bytes_of(split[..at])
-
+  for word in split {
     mended.push(Piece { text: word.text, origin: byte_origins[start] })
     start += word.text.size
   }

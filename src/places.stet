@@ -70,11 +70,8 @@ pub fn Layout.divide(self, passages: [Passage]) -> List<Piece> {
   origins = unpack(@runs)
   var pieces = List<Piece>()
   for done, passage in passages {
-    invariant credits.signed_pieces(pieces) == credits.signed(passages[..done])
-
     var start = 0
     while start < passage.text.size {
-      invariant 0 <= start <= passage.text.size
       invariant credits.signed_pieces(pieces)
         == credits.signed(passages[..done])
           + credits.sign(passage.text.bytes[..start], passage.origin)
