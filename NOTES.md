@@ -7,7 +7,7 @@ None.
 1. Every published word has exactly one recorded origin, and tracing never alters what I wrote.
 2. My words stay mine when someone moves them, copies them, or deletes and restores them.
 3. The words that a flag covers are *suppressed*. Wherever they've gone, they never appear in public
-   articles, older editions or comparisons, and can't be published again.
+   articles, older editions, comparisons or members' lists, and can't be published again.
 4. A flag finds every article that still has those words, and its removal draft takes out no others.
 5. Nothing is published without a reviewer, or suppressed without an administrator.
 6. History is never rewritten, and nobody's edit is overwritten by a draft that didn't see it.
@@ -19,6 +19,8 @@ None.
    someone else, hidden or refused.
 10. A word that a flag spares stays visible, and keeps its credit.
 11. Only administrators ever see a flag's quotations.
+12. A member's list has each of their contributions once, and nobody else's.
+13. An entry's `words` and `excerpt` take in only words that originated in that contribution.
 
 ## Other rules
 - A "recognized passage" is six words in a row that were published anywhere before. Here and below,
@@ -86,6 +88,10 @@ None.
   removal.
 - Author lists count the words that can be seen, so a suppressed word earns no credit. The history
   still names who made a suppressed contribution.
+- So does a member's list. A suppressed word isn't in `words` or `excerpt`, and it breaks a run. So a
+  flag changes those two, though later edits don't, and lifting it brings them back.
+- A published removal is listed under the administrator whom the history names, with no words.
+- A run is as long as its number of words, and goes on over the ends of sentences and lines.
 - Drafts aren't merged. One whose base is no longer the latest edition has to be submitted again.
 - A draft and its note are private to its author and the reviewers, who see its text as it was
   submitted, even if that has suppressed words. A flag's reason is private to administrators.
