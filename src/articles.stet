@@ -1,9 +1,10 @@
 // The routes for readers, who needn't sign in. Each only passes its inputs to replies.stet, which
 // secrecy.stet's proofs cover, so put any new logic there.
+import error
 import server/http { Anyone, Request, WithSlashes }
 import server/verbs { Verbs }
 import ./paging { Wanted }
-import ./replies { ArticleList, AuthorList, Comparison, EditionView, History }
+import ./replies { ArticleList, AuthorList, Comparison, ContributionList, EditionView, History }
 import ./state { database, State }
 
 pub fn add_routes(edit router: http.Router<Text>) {
@@ -14,6 +15,7 @@ pub fn add_routes(edit router: http.Router<Text>) {
   router.read("GET /articles/:title*/authors", list_authors)
   router.read("GET /articles/:title*/history", list_editions)
   router.read("GET /articles/:title*/compare", compare)
+  router.read("GET /members/:name/contributions", list_contributions)
 }
 
 fn list(_: Anyone, request: Request, wanted: Wanted) -> ArticleList {
@@ -38,4 +40,9 @@ data Between is http.Query { from: Int, to: Int? }
 
 fn compare(_: Anyone, request: Request, title: WithSlashes, between: Between) -> Comparison {
   database.read(request, state => replies.comparison(state, title.text, between.from, between.to))
+}
+
+fn list_contributions(_: Anyone, request: Request, name: Str, wanted: Wanted) -> ContributionList {
+  author = error.found(database.members().any_by_name(name)).name
+  database.read(request, state => replies.contribution_list(state, author, wanted))
 }

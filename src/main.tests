@@ -1,6 +1,7 @@
 // These tests run the real server on a simulated network, disk and clock.
 import json { Json }
 import tasks
+import unicode
 import server/access_test { Customer }
 import server/request_search
 import server/scenarios {
@@ -1384,6 +1385,110 @@ test "any flag covers the part of a mark that an old edition gave to its contrib
   })
 }
 
+// ## A member's contributions
+
+const chinese_wheel = "大水车在洪水的漫漫长夜里不停地呻吟着。"
+
+// Publishes contributions 1 to 9, and returns the administrator.
+fn publish_nine() -> TestClient {
+  (root, ann, bob, cat) = (log_in("root"), sign_up("ann"), sign_up("bob"), sign_up("cat"))
+  _ = publish(root, ann, "Mill", mill)
+  _ = publish(root, bob, "Mill", "{mill} {steps} {wheel}")
+  _ = publish(root, cat, "Floods", "Floods are common. {wheel}")
+  _ = publish(root, cat, "Mill", "{mill} {wheel} {steps}")
+  _ = publish(root, ann, "Mill", mill)
+  _ = publish(root, bob, "Mill", "{mill} {steps} {wheel}")
+  closed = "It closed in 1950,[2] and was sold."
+  _ = publish(root, cat, "Mill", "The old mill stands by the river.[1] {steps} {wheel} {closed}")
+  _ = publish(root, ann, "Floods", "Floods are very common here. {wheel}")
+  _ = publish(root, bob, "Wheel", chinese_wheel)
+  root
+}
+
+fn list_of(name: Str, query: Str = "") -> Reply {
+  anonymous().get("/members/{name.percent_encode()}/contributions{query}")
+}
+
+fn ids_in(list: Reply) -> List<Int> {
+  List.filled_by(
+    list.int_at("contributions.size"),
+    i => list.int_at("contributions.{i}.contribution"),
+  )
+}
+
+test "an entry has its article's title, and all that the history gives" with scenarios {
+  with_server(() => {
+    _ = publish_nine()
+    (list, history) = (list_of("bob"), anonymous().get("/articles/Mill/history"))
+    expect list.text_at("contributions.2.title") == "Mill" and list.json_at("next") == "null"
+    expect list.int_at("contributions.2.edition") == 2
+      and list.text_at("contributions.2.author") == "bob"
+    for field in ["edition", "contribution", "author", "published_at", "suppressed"] {
+      expect list.json_at("contributions.2.{field}") == history.json_at("editions.4.{field}")
+    }
+  })
+}
+
+test "a member's list comes in pages, whatever the name's case, and survives a restart"
+    with scenarios {
+  with_server(() => {
+    _ = publish_nine()
+    (whole, first) = (list_of("bob"), list_of("bob", "?limit=2"))
+    rest = "?limit=2&from={first.text_at("next")}"
+    second = list_of("bob", rest)
+    expect ids_in(first) == [9, 6] and ids_in(second) == [2] and second.json_at("next") == "null"
+    expect list_of("BOB").body == whole.body
+
+    kill()
+    start([])
+    expect list_of("bob").body == whole.body and list_of("bob", "?limit=2").body == first.body
+    expect list_of("bob", rest).body == second.body
+  })
+}
+
+test "nobody is listed for an unpublished draft, or for reviewing one" with scenarios {
+  with_server(() => {
+    (root, dan) = (publish_nine(), sign_up("dan"))
+    _ = propose(dan, "Owls", "Owls hoot.")
+    expect root.post("{propose(dan, "Bats", "Bats flit.")}/reject", `{"reason":"No."}`).status()
+      == 204
+    for name in ["dan", "root"] {
+      expect list_of(name).body == `{"contributions":[],"next":null}`
+    }
+
+    expect list_of("zed").status() == 404 and list_of("zed").text_at("error") == "not_found"
+    refused = list_of("dan", "?limit=0")
+    expect refused.status() == 400 and refused.text_at("error") == "bad_request"
+  })
+}
+
+test "any name has its own list, even one that begins like another" with scenarios {
+  with_server(() => {
+    (root, names) = (log_in("root"), ["Ann", "Anna", "Ann@example.com", "Émile Z", "50%?"])
+    for name in names {
+      login = json.object().put("name", name).put("password", "a long password").finish()
+      member = as_user(name).with_login(anonymous().post("/join", login))
+      _ = publish(root, member, "Cats", "Cats like {name}.")
+    }
+
+    for at, name in names { expect ids_in(list_of(unicode.lower(name))) == [at + 1] }
+  })
+}
+
+test "pages have each contribution once, though more are published as they're read" with scenarios {
+  with_server(() => {
+    (root, bob) = (publish_nine(), log_in("bob"))
+    drafts = ["Owls", "Bats"].map(title => propose(bob, title, "{title} fly."))
+    replies = simulate(only: [], () => tasks.map_index(3, i => {
+      if i < 2 { root.post("{drafts[i]}/publish", "") } else { list_of("bob", "?limit=2") }
+    }))
+
+    seen = ids_in(replies[2]) + ids_in(list_of("bob", "?from={replies[2].text_at("next")}"))
+    all = ids_in(list_of("bob"))
+    expect all == [11, 10, 9, 6, 2] and seen.size >= 3 and seen == all.last_items(seen.size)
+  })
+}
+
 // ## Every route, and every failure
 
 test "whatever fails, a flag is saved with all its removal drafts or not at all" with scenarios {
@@ -1520,11 +1625,13 @@ fn set_up_contributor(name: Str) -> Customer {
   _ = anonymous().get("/articles/Dogs%20of%20{name}/compare?from=1")
   _ = root.post("{propose(contributor, "Owls", "{name} likes owls.")}/reject", `{"reason":"No."}`)
   _ = propose(contributor, "Bats", "{name} likes bats.")
+  _ = anonymous().get("/members/root/contributions")
   Customer {
     people: [contributor],
     staff: [root],
     staff_only: [
-      "/members/*",
+      "/members/:name/drafts",
+      "/members/:name/role",
       "/review-queue",
       "/drafts/:id/preview",
       "/drafts/:id/publish",
@@ -1538,7 +1645,10 @@ fn set_up_contributor(name: Str) -> Customer {
 test "each route keeps contributors' drafts apart, and refuses those without its role"
     with scenarios {
   set_time_limit(5m)
-  access_test.run(with_server, set_up_contributor, [:shared("/articles/*")])
+  access_test.run(with_server, set_up_contributor, [
+    :shared("/articles/*"),
+    :shared("/members/:name/contributions"),
+  ])
 }
 
 fn set_up_administrator(name: Str) -> Customer {

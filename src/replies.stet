@@ -1,10 +1,11 @@
 // The reply to each of the readers' routes, as a function of the stored data.
 import error
+import format { Flat }
 import json { Json }
 import ./credits { ContributionId }
 import ./paging { Wanted }
 import ./redaction { Shown }
-import ./state { State }
+import ./state { Contribution, State }
 import ./titles
 import ./views { Author, Change, PassageView }
 
@@ -66,6 +67,16 @@ pub data HistoryEntry {
   suppressed: Bool,
 }
 
+fn history_entry(state: State, id: ContributionId, contribution: Contribution) -> HistoryEntry {
+  HistoryEntry {
+    edition: contribution.edition,
+    contribution: id,
+    author: contribution.author,
+    published_at: contribution.published_at,
+    suppressed: state.flags.has(id),
+  }
+}
+
 pub data History { editions: List<HistoryEntry>, next: Text? }
 pub History is Json { writes_null = true }
 
@@ -73,15 +84,23 @@ pub fn history(state: State, title: Str, wanted: Wanted) -> History {
   key = titles.key(title)
   if not state.articles.has(key) { fail error.not_found() }
   newest_first = state.contributions.all_with_key(it => it.article, key).reversed()
-  page = newest_first.page(wanted.from, wanted.limit, (id, contribution) => HistoryEntry {
-    edition: contribution.edition,
-    contribution: id,
-    author: contribution.author,
-    published_at: contribution.published_at,
-    suppressed: state.flags.has(id),
+  page = newest_first.page(wanted.from, wanted.limit, (id, made) => history_entry(state, id, made))
+  History { editions: page.items, next: page.next }
+}
+
+pub data ContributionEntry { title: Text, history: Flat<HistoryEntry> }
+pub data ContributionList { contributions: List<ContributionEntry>, next: Text? }
+pub ContributionList is Json { writes_null = true }
+
+// `author` is a member's name, spelled as it is in their account.
+pub fn contribution_list(state: State, author: Str, wanted: Wanted) -> ContributionList {
+  newest_first = state.contributions.all_with_key(it => it.author, author).reversed()
+  page = newest_first.page(wanted.from, wanted.limit, (id, made) => {
+    article = state.articles.get(made.article) else panic("articles are never removed")
+    ContributionEntry { title: article.title, history: Flat(history_entry(state, id, made)) }
   })
 
-  History { editions: page.items, next: page.next }
+  ContributionList { contributions: page.items, next: page.next }
 }
 
 pub data Comparison { from: Int, to: Int, changes: List<Change> }

@@ -63,11 +63,12 @@ pub data Contribution {
   published_at: Moment,
 }
 
-pub data ContributionIndexes { article: store.Index<Text> }
+pub data ContributionIndexes { article: store.Index<Text>, author: store.Index<Text> }
 
 pub ContributionIndexes is store.Indexes<ContributionId, Contribution> {
   fn add_keys(edit self, _id: ContributionId, contribution: Contribution) {
     @article.add(contribution.article)
+    @author.add(contribution.author)
   }
 }
 
