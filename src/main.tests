@@ -1416,6 +1416,58 @@ fn ids_in(list: Reply) -> List<Int> {
   )
 }
 
+// Shows each entry's contribution, words and excerpt, as in "2 3:Cats often purr."
+fn work_of(name: Str) -> List<Text> {
+  list = list_of(name)
+  List.filled_by(list.int_at("contributions.size"), i => {
+    (id, count) =
+      (list.int_at("contributions.{i}.contribution"), list.int_at("contributions.{i}.words"))
+    "{id} {count}:{list.text_at("contributions.{i}.excerpt")}"
+  })
+}
+
+const bobs_first = "2 18:{steps} The great wheel groaned through"
+
+fn check_nine() {
+  expect work_of("ann") == ["8 2:very", "5 0:", "1 6:{mill}"]
+  expect work_of("bob") == ["9 18:大水车在洪水的漫漫长夜里", "6 0:", bobs_first]
+  expect work_of("cat")
+    == ["7 8:It closed in 1950,[2] and was sold.", "4 0:", "3 3:Floods are common."]
+  expect work_of("root") == []
+}
+
+test "an entry has just the words that were new in its edition, whatever is published later"
+    with scenarios {
+  with_server(() => {
+    _ = publish_nine()
+    check_nine()
+  })
+}
+
+test "a paragraph is listed as soon as it's published" with scenarios {
+  with_server(() => {
+    root = log_in("root")
+    _ = publish(root, sign_up("ann"), "Mill", mill)
+    _ = publish(root, sign_up("bob"), "Mill", "{mill} {steps} {wheel}")
+    expect work_of("ann") == ["1 6:{mill}"] and work_of("bob") == [bobs_first]
+  })
+}
+
+// The release before members' lists saved this after `publish_nine`. Its administrator is "keeper",
+// and Dan has joined.
+const unlisted_data = embed "../test/unlisted-data/"
+
+test "contributions that were already saved are listed too" with scenarios {
+  with_data(unlisted_data, () => {
+    check_nine()
+    expect work_of("dan") == [] and work_of("keeper") == []
+  })
+}
+
+test "an old mark that's cut up is no word of whoever numbered it" with scenarios {
+  with_old_data(() => { expect work_of("bob").has("3 11:{wheel}[2]") })
+}
+
 test "an entry has its article's title, and all that the history gives" with scenarios {
   with_server(() => {
     _ = publish_nine()

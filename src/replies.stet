@@ -7,7 +7,7 @@ import ./paging { Wanted }
 import ./redaction { Shown }
 import ./state { Contribution, State }
 import ./titles
-import ./views { Author, Change, PassageView }
+import ./views { Author, Change, PassageView, Summary }
 
 pub data ArticleView { title: Text, edition: Int }
 pub data ArticleList { articles: List<ArticleView>, next: Text? }
@@ -88,7 +88,7 @@ pub fn history(state: State, title: Str, wanted: Wanted) -> History {
   History { editions: page.items, next: page.next }
 }
 
-pub data ContributionEntry { title: Text, history: Flat<HistoryEntry> }
+pub data ContributionEntry { title: Text, history: Flat<HistoryEntry>, summary: Flat<Summary> }
 pub data ContributionList { contributions: List<ContributionEntry>, next: Text? }
 pub ContributionList is Json { writes_null = true }
 
@@ -97,7 +97,11 @@ pub fn contribution_list(state: State, author: Str, wanted: Wanted) -> Contribut
   newest_first = state.contributions.all_with_key(it => it.author, author).reversed()
   page = newest_first.page(wanted.from, wanted.limit, (id, made) => {
     article = state.articles.get(made.article) else panic("articles are never removed")
-    ContributionEntry { title: article.title, history: Flat(history_entry(state, id, made)) }
+    ContributionEntry {
+      title: article.title,
+      history: Flat(history_entry(state, id, made)),
+      summary: Flat(views.summary(state.redacted(made.article, made.edition), id)),
+    }
   })
 
   ContributionList { contributions: page.items, next: page.next }

@@ -2,6 +2,7 @@
 // so not even the shape of a comparison depends on a hidden word.
 import diff
 import json { Json }
+import unicode
 import ./credits { ContributionId, Passage }
 import ./redaction { Shown }
 import ./words
@@ -71,6 +72,39 @@ pub fn authors(passages: [PassageView]) -> List<Author> {
   var listed = counts.map((name, count) => Author { name, words: count })
   listed.sort_by(author => (-author.words, author.name[..]))
   listed
+}
+
+const excerpt_words = 12
+
+// What a contribution brought in.
+pub data Summary { words: Int, excerpt: Text }
+
+// `edition` is the one that contribution `id` made.
+pub fn summary(edition: [Shown], id: ContributionId) -> Summary {
+  var total = 0, most = 0, longest = ""
+  for run in take runs_from(edition, id) {
+    count = words.split(run).count(word => not word.key.is_empty())
+    total += count
+    if count > most { (most, longest) = (count, run) }
+  }
+
+  beginning = words.split(longest).first_items(excerpt_words).map(word => word.text).join("")
+  Summary { words: total, excerpt: unicode.trim(beginning) }
+}
+
+// Returns the text of each unbroken run of a contribution's words. As in an author list, only those
+// that can be seen count, and a mark that's cut up goes back to its word.
+fn runs_from(edition: [Shown], id: ContributionId) -> List<Text> {
+  var runs = List<Text>()
+  for stretch in edition.split_where(part => part is :hidden(_)) {
+    visible = stretch.filter_map(part => if part is :visible(passage) { passage } else { none })
+    pieces = credits.with_whole_marks(credits.unplaced(visible))
+    for run in pieces.split_where(piece => piece.origin.contribution != id) {
+      if not run.is_empty() { runs.push(run.map(piece => piece.text).join("")) }
+    }
+  }
+
+  runs
 }
 
 pub type ChangeKind = same | removed | added

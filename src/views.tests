@@ -7,3 +7,30 @@ test "an author is listed for their words, and for nothing else" (chosen: List<P
   listed = authors([PassageView { text, contribution: 1, author: "ann", hidden: false }])
   expect listed.map(author => author.words) == if count == 0 { [] } else { [count] }
 }
+
+// The texts take turns to be contribution 1's and contribution 2's.
+fn summary_of(texts: [Str]) -> (Int, Text) {
+  edition =
+    List.filled_by(texts.size, at => Shown.visible(Passage { text: texts[at], origin: 1 + at % 2 }))
+  found = summary(edition, 1)
+  (found.words, found.excerpt)
+}
+
+test "an excerpt is from the run with the most words, and the earliest of those" {
+  expect summary_of(["Extraordinarily ", "x ", "a b ", "x ", "c d"]) == (5, "a b")
+}
+
+test "an excerpt ends with its twelfth word's punctuation and marks" {
+  eleven = "1 2 3 4 5 6 7 8 9 10 11"
+  expect summary_of(["{eleven} don't.[citation needed] “Next"])
+    == (13, "{eleven} don't.[citation needed]")
+  expect summary_of(["{eleven} 3.14"]) == (12, "{eleven} 3.14")
+}
+
+test "an excerpt keeps its spacing, but has no space of any kind at either end" {
+  expect summary_of(["\n\u{3000}“Cats,”  purr.\n\nOwls!\u{a0}\n"]) == (3, "“Cats,”  purr.\n\nOwls!")
+}
+
+test "punctuation alone has no words, and no excerpt" {
+  expect summary_of([each("", " ", "* —", hidden_mark)]) == (0, "")
+}

@@ -1,0 +1,2 @@
+
+433442904 23828 29 2 6313
