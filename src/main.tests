@@ -1468,6 +1468,54 @@ test "an old mark that's cut up is no word of whoever numbered it" with scenario
   with_old_data(() => { expect work_of("bob").has("3 11:{wheel}[2]") })
 }
 
+test "a flag takes its words out of the list, until it's lifted" with scenarios {
+  with_server(() => {
+    root = publish_nine()
+    _ = flag(root, 2)
+    expect work_of("bob").last() == some("2 0:")
+    expect list_of("bob").json_at("contributions.2.suppressed") == "true"
+    expect work_of("cat").first() == some("7 8:It closed in 1950,[2] and was sold.")
+
+    expect root.delete("/contributions/2/flag").status() == 204
+    check_nine()
+  })
+}
+
+test "spared words are listed, and a covered word breaks their run" with scenarios {
+  with_server(() => {
+    root = publish_nine()
+    _ = flag_part(root, PartFlag { only: [steps] })
+    expect work_of("bob").last() == some("2 11:{wheel}")
+    _ = flag_part(root, PartFlag { only: ["groaned"] })
+    expect work_of("bob").last() == some("2 17:{steps} The great wheel")
+    _ = flag_part(root, PartFlag { only: ["great wheel groaned through"] })
+    expect work_of("bob").last() == some("2 14:{steps} The")
+    expect authors_of("Mill") == "bob:14 cat:8 ann:6"
+  })
+}
+
+test "someone else's hidden words break a run too" with scenarios {
+  with_server(() => {
+    (root, bo) = spread_stolen_text()
+    _ = flag(root, 2)
+    expect work_of("bo") == ["3 5:It is dark."]
+    _ = publish(root, bo, "Night", "It is dark.\n\n[…]\n\nOwls hoot.")
+    expect work_of("bo") == ["4 0:", "3 5:It is dark."]
+  })
+}
+
+test "a removal is listed under the administrator who flagged, and not its reviewer"
+    with scenarios {
+  with_server(() => {
+    (root, bo) = spread_stolen_text()
+    _ = set_role(root, "bo", "reviewer")
+    _ = flag(root, 2)
+    expect work_of("root") == []
+    publish_removal(bo, "Cats")
+    expect work_of("root") == ["4 0:"] and ids_in(list_of("bo")) == [3]
+  })
+}
+
 test "an entry has its article's title, and all that the history gives" with scenarios {
   with_server(() => {
     _ = publish_nine()
@@ -1626,6 +1674,8 @@ test "no route tells a reader or a contributor what the suppressed words were" w
       "/articles/Cats/authors?edition=2",
       "/articles/Cats/compare?from=1&to=2",
       "/articles/Cats/compare?from=2&to=3",
+      "/members/mal/contributions",
+      "/members/ann/contributions",
     ])
   })
 }
