@@ -2,9 +2,12 @@
 // is spelled with the number of the contribution that wrote it, so its true origin is plain to see.
 import error
 import server/saved_state
+import ./paging { Wanted }
 import ./quotations { BadQuotation, Quotations }
+import ./replies
 import ./scopes { Scope }
 import ./state { Flag }
+import ./views { Summary }
 
 data ModelWord { origin: Int, serial: Int }
 type Sentence = List<ModelWord>
@@ -14,11 +17,15 @@ data World {
   state: State = State.new(),
   editions: [List<Page>; 2] = [[], []],
   made: List<(Int, Int)> = [],          // each contribution's article and edition
+  authors: List<Text> = [],             // and its author
   covered: Map<Int, Set<Int>> = Map(),  // the serial numbers that each flag covers
   words_written: Int = 0,
 }
 
 const names = ["a", "b"]
+
+// They take turns. A removal is by "root", who flags.
+const writers = ["ann", "bo"]
 
 // Some words in a row of a contribution's edition.
 data Stretch { start: u8, size: u8 }
@@ -112,7 +119,8 @@ fn World.edited(edit self, article: Int, action: Action) -> Page? {
   page.filter(sentence => not sentence.is_empty())
 }
 
-fn World.add_edition(edit self, article: Int, take page: Page) {
+fn World.add_edition(edit self, article: Int, take page: Page, author: Str) {
+  @authors.push(author)
   @editions[article].push(page)
   @made.push((article, @editions[article].size))
 }
@@ -141,7 +149,7 @@ fn World.flag(edit self, edit tx: Tx, id: Int, only: Stretch?, except: Stretch?)
   }
 
   @covered[id] = Set.of(covered.map(word => word.serial))
-  raised = Flag { administrator: "ann", reason: "", flagged_at: tx.now }
+  raised = Flag { administrator: "root", reason: "", flagged_at: tx.now }
   suppression.flag(edit @state, edit tx, id, raised, scope)
 }
 
@@ -159,12 +167,12 @@ fn World.take_step(edit self, edit tx: Tx, article: Int, action: Action) {
     @flag(edit tx, Int(choice) % @published() + 1, only, except)
   } else if action is :publish_removal and @state.removal_draft(names[article]) is some(id) {
     _ = publish(edit @state, tx, id)
-    @add_edition(article, @visible(@latest(article)))
+    @add_edition(article, @visible(@latest(article)), "root")
   } else if @edited(article, action) is some(page) {
-    id = tx.new_id()
+    (id, author) = (tx.new_id(), writers[@published() % 2])
     @state.drafts.insert(id, Draft {
-      author_id: "ann",
-      author: "ann",
+      author_id: author,
+      author,
       title: names[article],
       base: @editions[article].size,
       text: spelled(page),
@@ -174,7 +182,7 @@ fn World.take_step(edit self, edit tx: Tx, article: Int, action: Action) {
 
     if page == @visible(page) {
       _ = publish(edit @state, tx, id)
-      @add_edition(article, page)
+      @add_edition(article, page, author)
     } else {
       expect publish(edit @state, tx, id) fails error.Error { status: 409, .. }
     }
@@ -203,6 +211,43 @@ fn World.check(self) {
   }
 }
 
+// Returns how many of a contribution's own words can be seen in its edition, and the first twelve
+// of their longest run.
+fn World.own_words(self, id: Int) -> Summary {
+  (article, number) = @made[id - 1]
+  page = @editions[article][number - 1]
+  (text, as_written) = (page.flat_map(sentence => sentence), spelled(page))
+  is_own =
+    text.map(word => word.origin == id and not (@covered.get(id)?.has(word.serial) else false))
+  var start = 0, size = 0
+  for at in 0..text.size {
+    length = is_own[at..].find(false) else (text.size - at)
+    if length > size { (start, size) = (at, length) }
+  }
+
+  excerpt = as_written.words().list()[start..start + min(size, 12)].join(" ")
+  Summary { words: is_own.count(it => it), excerpt }
+}
+
+fn World.check_lists(self) {
+  newest_first = List.filled_by(@made.size, at => @made.size - at)
+  for member in ["ann", "bo", "root"] {
+    var listed = List<Int>(), from = ""
+    loop {
+      page = replies.contribution_list(@state, member, Wanted { from, limit: 3 })
+      for entry in page.contributions {
+        id = entry.history.value.contribution
+        expect entry.title == names[@made[id - 1].0] and entry.summary.value == @own_words(id)
+        listed.push(id)
+      }
+
+      from = page.next else break
+    }
+
+    expect listed == newest_first.filter(id => @authors[id - 1] == member)
+  }
+}
+
 type ArticleChoice = Int where 0 <= it <= 1
 type Steps = List<(ArticleChoice, Action)> where it.size <= 40
 
@@ -213,6 +258,8 @@ test "every word has its true origin, and is shown unless that's suppressed" (st
     world.take_step(edit tx, article, action)
     world.check()
   }
+
+  world.check_lists()
 }
 
 // Few of those steps name words of the right contribution, so these draw more that do.
@@ -230,4 +277,6 @@ test "so it is as flags on parts of the first contributions come and go" (
 
     world.check()
   }
+
+  world.check_lists()
 }

@@ -34,3 +34,45 @@ test "an excerpt keeps its spacing, but has no space of any kind at either end" 
 test "punctuation alone has no words, and no excerpt" {
   expect summary_of([each("", " ", "* —", hidden_mark)]) == (0, "")
 }
+
+type Choice = Int where 0 <= it < 16
+
+const spellings = [
+  "a",
+  "7",
+  " ",
+  "\n",
+  ".",
+  "'",
+  "“",
+  "東",
+  "ก",
+  "\u{301}",
+  "🗼",
+  "[",
+  "]",
+  "1]",
+  "[1]",
+  "[note 2]",
+]
+
+// A passage may begin anywhere, even inside a mark, as in an earlier release's data.
+test "a contribution has as many words as the author list gives it" (
+  parts: List<(List<Choice>, Bool?)>,
+) {
+  var edition = List<Shown>()
+  for (chosen, is_own) in parts {
+    text = chosen.map(choice => spellings[choice]).join("")
+    origin = if is_own == some(true) { 1 } else { 2 }
+    if is_own is none {
+      edition.push(:hidden(" "))
+    } else if edit edition.last() is some(:visible(last)) and last.origin == origin {
+      last.text.add(text)
+    } else {
+      edition.push(:visible(Passage { text, origin }))
+    }
+  }
+
+  listed = authors(of_passages(edition, origin => "{origin}"))
+  expect summary(edition, 1).words == (listed.first_where(it => it.name == "1")?.words else 0)
+}
