@@ -62,9 +62,7 @@ pub fn authors(passages: [PassageView]) -> List<Author> {
     numbered = List.filled_by(visible.size, at => Passage { text: visible[at].text, origin: at })
     for piece in credits.with_whole_marks(credits.unplaced(numbered)) {
       name = visible[piece.origin.contribution].author else continue
-
-      // A text of punctuation alone is split into one word, which has no key.
-      count = words.split(piece.text).count(word => not word.key.is_empty())
+      count = words.count(piece.text)
       if count > 0 { counts.get_or_insert(name, 0) += count }
     }
   }
@@ -83,13 +81,12 @@ pub data Summary { words: Int, excerpt: Text }
 pub fn summary(edition: [Shown], id: ContributionId) -> Summary {
   var total = 0, most = 0, longest = ""
   for run in take runs_from(edition, id) {
-    count = words.split(run).count(word => not word.key.is_empty())
+    count = words.count(run)
     total += count
     if count > most { (most, longest) = (count, run) }
   }
 
-  beginning = words.split(longest).first_items(excerpt_words).map(word => word.text).join("")
-  Summary { words: total, excerpt: unicode.trim(beginning) }
+  Summary { words: total, excerpt: unicode.trim(words.beginning(longest, excerpt_words)) }
 }
 
 // Returns the text of each unbroken run of a contribution's words. As in an author list, only those

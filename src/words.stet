@@ -58,6 +58,16 @@ pub fn split(text: Str) -> List<Word> {
   words
 }
 
+// Punctuation alone counts as no word. This is much quicker than `split`, since it makes no keys.
+pub fn count(text: Str) -> Size { find_spellings(replace_marks(text, filler: "]")).size }
+
+// Returns the text of the first `wanted` words, without splitting the rest.
+pub fn beginning(text: Str, wanted: Size) -> Text {
+  // It takes the next word to show whose the punctuation before it is.
+  next = find_spellings(replace_marks(text, filler: "]"), most: wanted + 1).get(wanted)
+  split(text[..next?.end else text.size]).first_items(wanted).map(word => word.text).join("")
+}
+
 // Returns the positions of each sentence's words. A line, such as a heading, ends a sentence too.
 pub fn sentences(words: [Word]) -> List<Span> {
   var found = List<Span>(), start = 0
@@ -177,7 +187,7 @@ fn mark_size(text: Str) -> Size? {
 }
 
 // Returns the bytes that each word's letters take up.
-fn find_spellings(text: Str) -> List<Span> {
+fn find_spellings(text: Str, most: Size? = none) -> List<Span> {
   var spellings = List<Span>(), is_open = false
   for (at, c) in unicode.char_indices(text) {
     kind = kind_of(c)
@@ -191,6 +201,7 @@ fn find_spellings(text: Str) -> List<Span> {
     if continues {
       spellings[spellings.size - 1].end = end
     } else if kind is :letter | :whole_word {
+      if most == some(spellings.size) { break }
       spellings.push(Span { start: at, end })
       is_open = kind is :letter
     }

@@ -103,6 +103,29 @@ test "so do those of every short mix of awkward characters" {
   }
 }
 
+type Fragment = Int where 0 <= it < 20
+
+const brackets = ["[", "]", "[1]", "[note ", "[note 2]", "?", ",", "-"]
+
+test "counting a text, or taking its beginning, agrees with splitting all of it" (
+  chosen: List<Fragment>,
+) {
+  text = chosen.map(at => awkward.get(at) else brackets[at - awkward.size]).join("")
+  all = split(text)
+  expect count(text) == all.count(word => not word.key.is_empty())
+  for wanted in 0..=all.size + 1 {
+    expect beginning(text, wanted) == all.first_items(wanted).map(word => word.text).join("")
+  }
+}
+
+test "every character that's counted as a word has a key" {
+  set_time_limit(120s)
+  for code in 0..=0x10ffff {
+    text = "{Char.of(u32(code)) else continue}"
+    expect count(text) == split(text).count(word => not word.key.is_empty())
+  }
+}
+
 test "a fingerprint depends on the words and their order alone" {
   expect fingerprint(split("Cats purr.")) == fingerprint(split("cats, PURR"))
   expect fingerprint(split("Cats purr.")) != fingerprint(split("Purr cats."))
