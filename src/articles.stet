@@ -15,7 +15,12 @@ pub fn add_routes(edit router: http.Router<Text>) {
   router.read("GET /articles/:title*/authors", list_authors)
   router.read("GET /articles/:title*/history", list_editions)
   router.read("GET /articles/:title*/compare", compare)
-  router.read("GET /members/:name/contributions", list_contributions)
+
+  // A page reads up to 200 whole editions, which can take seconds. Its excerpts may be as long, and
+  // JSON may spell one byte of text with six.
+  router.with(http.Options { cpu: 10s, memory: 1 << 30 }, group => {
+    group.read("GET /members/:name/contributions", list_contributions)
+  })
 }
 
 fn list(_: Anyone, request: Request, wanted: Wanted) -> ArticleList {

@@ -1562,6 +1562,15 @@ test "nobody is listed for an unpublished draft, or for reviewing one" with scen
   })
 }
 
+test "a page is full even if each excerpt is as long as an article can be" with scenarios {
+  with_server(() => {
+    root = log_in("root")
+    for at in 0..8 { _ = publish(root, root, "Word {at}", "{at}".repeat(200_000)) }
+    list = list_of("root")
+    expect ids_in(list).size == 8 and list.text_at("contributions.7.excerpt") == "0".repeat(200_000)
+  })
+}
+
 test "any name has its own list, even one that begins like another" with scenarios {
   with_server(() => {
     (root, names) = (log_in("root"), ["Ann", "Anna", "Ann@example.com", "Émile Z", "50%?"])

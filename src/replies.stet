@@ -2,6 +2,7 @@
 import error
 import format { Flat }
 import json { Json }
+import system
 import ./credits { ContributionId }
 import ./paging { Wanted }
 import ./redaction { Shown }
@@ -95,7 +96,9 @@ pub ContributionList is Json { writes_null = true }
 // `author` is a member's name, spelled as it is in their account.
 pub fn contribution_list(state: State, author: Str, wanted: Wanted) -> ContributionList {
   newest_first = state.contributions.all_with_key(it => it.author, author).reversed()
-  page = newest_first.page(wanted.from, wanted.limit, (id, made) => {
+
+  // One word may be as long as an article, and that mustn't cut the page short.
+  page = newest_first.page(wanted.from, wanted.limit, max_bytes: system.no_limit, (id, made) => {
     article = state.articles.get(made.article) else panic("articles are never removed")
     ContributionEntry {
       title: article.title,

@@ -9,24 +9,28 @@ import web
 
 data Login is Json { name: Text, password: Text }
 data Session is Json { token: Text }
-data Draft is Json { title: Text, base: Int, text: Text }
+pub data Draft is Json { title: Text, base: Int, text: Text }
 data Submitted is Json { id: Text }
 data Published is Json { contribution: Int }
 data Edition is Json { text: Text }
 
-data Flag is Json {
+pub data Flag is Json {
   reason: Text = "From a book.",
   only: List<Text>? = none,
   except: List<Text>? = none,
 }
 
-data Removal { draft: Text }
-data Flagged is Json { removals: List<Removal> }
+pub data Entry { contribution: Int, words: Int, excerpt: Text }
+pub data Contributions { contributions: List<Entry> }
+pub Contributions is Json
+
+pub data Removal { draft: Text }
+pub data Flagged is Json { removals: List<Removal> }
 
 const admin_password = "a long password"
 
 // Starts the server, and waits until it says that it's ready.
-fn start() -> exec.Child {
+pub fn start() -> exec.Child {
   program = settings.program("PROGRAM") else panic("PROGRAM isn't set")
   options = exec.Start {
     output: :pipe,
@@ -71,7 +75,7 @@ fn unspaced_text(has_thai: Bool) -> Text {
 
 fn letter(code: Int) -> Char { Char.of(u32(code)) else panic("these are all letters") }
 
-fn flag(api: web.Client, contribution: Int, new: Flag = Flag {}) -> Flagged {
+pub fn flag(api: web.Client, contribution: Int, new: Flag = Flag {}) -> Flagged {
   request = web.Request { method: "PUT", body: :json(json.encode(new)) }
   json.decode<Flagged>(api.request("/contributions/{contribution}/flag", request).body)
 }
@@ -109,23 +113,34 @@ fn remove_quoted_text(api: web.Client) {
   }
 }
 
-fn publish(api: web.Client, take draft: Draft) -> Int {
+pub fn publish(api: web.Client, take draft: Draft) -> Int {
   id = api.post_json<Submitted>("/drafts", json.encode(draft)).id
   _ = api.get("/drafts/{id}/preview")
   api.post_json<Published>("/drafts/{id}/publish", "\{}").contribution
 }
 
-fn main() {
+pub fn log_in() -> web.Client {
   url = settings.url("URL") else panic("URL isn't set")
-  var api = web.Client { site: web.site(url) }, server = start()
+  var api = web.Client { site: web.site(url) }
   login = Login { name: "root", password: admin_password }
   api.auth = web.bearer_from_secret(api.post_json<Session>("/login", json.encode(login)).token, url)
+  api
+}
+
+fn listed_words(api: web.Client) -> List<Int> {
+  api.get_json<Contributions>("/members/root/contributions").contributions.map(it => it.words)
+}
+
+fn main() {
+  var server = start()
+  api = log_in()
 
   marked = longest_text(is_marked: true)
   _ = publish(api, Draft { title: "Long", base: 0, text: longest_text(is_marked: false) })
   improper = publish(api, Draft { title: "Long", base: 1, text: marked })
   _ = publish(api, Draft { title: "Copy", base: 0, text: marked })
   if api.get_json<Edition>("/articles/Copy").text != marked { panic("the text was altered") }
+  if listed_words(api) != [0, 8_000, 40_000] { panic("the new words were miscounted") }
 
   flagged = flag(api, improper)
   if flagged.removals.size != 2 { panic("the copy wasn't found") }
@@ -140,6 +155,7 @@ fn main() {
   replies = [
     api.get("/articles/Long?edition=2"),
     api.get("/articles/Long/authors"),
+    api.get("/members/root/contributions"),
     api.get("/articles/Long/compare?from=1&to=2"),
     api.get("/articles/Copy/compare?from=1&to=2"),
   ]
