@@ -92,7 +92,38 @@ fn are_marks_whole(pieces: [Piece]) -> Bool {
       == words.without_marks(joined(pieces))
 }
 
-// The same text word by word, which is how it's traced.
+// Returns the text of each unbroken run of a contribution's words, with their whole marks.
+pub fn runs_from(passages: [Passage], id: ContributionId) -> List<Text> {
+  // They have all of its text, and nobody else's.
+  claim if are_marks_whole(unplaced(passages)) {
+    result.flat_map(run => run.bytes)
+      == passages.flat_map(it => if it.origin == id { it.text.bytes } else { [] })
+  }
+
+  pieces = with_whole_marks(unplaced(passages))
+  var runs = List<Text>(), is_open = false
+  for done, piece in pieces {
+    invariant runs.flat_map(run => run.bytes)
+      == pieces[..done].flat_map(it => if it.origin.contribution == id {
+        it.text.bytes
+      } else {
+        []
+      })
+
+    is_own = piece.origin.contribution == id
+    if is_own and is_open {
+      runs[runs.size - 1].add(piece.text)
+    } else if is_own {
+      runs.push(piece.text)
+    }
+
+    is_open = is_own
+  }
+
+  runs
+}
+
+// A text word by word, which is how it's traced.
 pub data Credited { words: List<Word>, origins: List<Origin> } where words.size == origins.size
 
 pub fn Credited.of(pieces: [Piece]) -> Credited {

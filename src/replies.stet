@@ -2,7 +2,6 @@
 import error
 import format { Flat }
 import json { Json }
-import system
 import ./credits { ContributionId }
 import ./paging { Wanted }
 import ./redaction { Shown }
@@ -95,19 +94,25 @@ pub ContributionList is Json { writes_null = true }
 
 // `author` is a member's name, spelled as it is in their account.
 pub fn contribution_list(state: State, author: Str, wanted: Wanted) -> ContributionList {
+  // Each entry is the member's own, and sums up the edition that it made, as readers see that.
+  claim every entry in result.contributions {
+    id = entry.history.value.contribution
+    state.contributions.row(id) is some(made)
+      and made.author == author
+      and entry.summary.value == views.summary(state.redacted(made.article, made.edition), id)
+  }
+
   newest_first = state.contributions.all_with_key(it => it.author, author).reversed()
 
-  // One word may be as long as an article, and that mustn't cut the page short.
-  page = newest_first.page(wanted.from, wanted.limit, max_bytes: system.no_limit, (id, made) => {
-    article = state.articles.get(made.article) else panic("articles are never removed")
-    ContributionEntry {
-      title: article.title,
-      history: Flat(history_entry(state, id, made)),
-      summary: Flat(views.summary(state.redacted(made.article, made.edition), id)),
-    }
+  // The excerpts are added afterwards, since `page` would stop early if they were long.
+  page = newest_first.page(wanted.from, wanted.limit, (id, made) => (id, made))
+  contributions = page.items.map(((id, made)) => ContributionEntry {
+    title: state.articles.get(made.article)?.title else panic("articles are never removed"),
+    history: Flat(history_entry(state, id, made)),
+    summary: Flat(views.summary(state.redacted(made.article, made.edition), id)),
   })
 
-  ContributionList { contributions: page.items, next: page.next }
+  ContributionList { contributions, next: page.next }
 }
 
 pub data Comparison { from: Int, to: Int, changes: List<Change> }

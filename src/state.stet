@@ -165,6 +165,8 @@ pub fn State.redacted(self, article: Str, number: Int) -> List<Shown> {
     }
   }
 
+  claim if number == 0 { result.is_empty() } else { @editions.row((article, number)) is not none }
+
   redaction.redact(@parts(article, number))
 }
 

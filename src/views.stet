@@ -79,29 +79,31 @@ pub data Summary { words: Int, excerpt: Text }
 
 // `edition` is the one that contribution `id` made.
 pub fn summary(edition: [Shown], id: ContributionId) -> Summary {
-  var total = 0, most = 0, longest = ""
-  for run in take runs_from(edition, id) {
-    count = words.count(run)
-    total += count
-    if count > most { (most, longest) = (count, run) }
+  // Both come from the contribution's own runs, and from nothing else.
+  claim result.words == runs_from(edition, id).map(run => words.count(run)).sum()
+  claim if result.words == 0 {
+    result.excerpt == ""
+  } else {
+    any run in runs_from(edition, id) { result.excerpt == excerpt_of(run) }
   }
 
-  Summary { words: total, excerpt: unicode.trim(words.beginning(longest, excerpt_words)) }
+  runs = runs_from(edition, id)
+  counts = runs.map(run => words.count(run))
+  total = counts.sum()
+  if total == 0 { return Summary { words: 0, excerpt: "" } }
+  longest = counts.find_max_by(count => count) else panic("some run has a word")
+  Summary { words: total, excerpt: excerpt_of(runs[longest]) }
 }
 
-// Returns the text of each unbroken run of a contribution's words. As in an author list, only those
-// that can be seen count, and a mark that's cut up goes back to its word.
-fn runs_from(edition: [Shown], id: ContributionId) -> List<Text> {
-  var runs = List<Text>()
-  for stretch in edition.split_where(part => part is :hidden(_)) {
-    visible = stretch.filter_map(part => if part is :visible(passage) { passage } else { none })
-    pieces = credits.with_whole_marks(credits.unplaced(visible))
-    for run in pieces.split_where(piece => piece.origin.contribution != id) {
-      if not run.is_empty() { runs.push(run.map(piece => piece.text).join("")) }
-    }
-  }
+fn excerpt_of(run: Str) -> Text { unicode.trim(words.beginning(run, excerpt_words)) }
 
-  runs
+// Returns the text of each unbroken run of a contribution's words. As in an author list, only those
+// that can be seen count.
+fn runs_from(edition: [Shown], id: ContributionId) -> List<Text> {
+  edition.split_where(part => part is :hidden(_)).flat_map(stretch => {
+    visible = stretch.filter_map(part => if part is :visible(passage) { passage } else { none })
+    credits.runs_from(visible, id)
+  })
 }
 
 pub type ChangeKind = same | removed | added

@@ -59,7 +59,7 @@ pub fn split(text: Str) -> List<Word> {
 }
 
 // Punctuation alone counts as no word. This is much quicker than `split`, since it makes no keys.
-pub fn count(text: Str) -> Size { find_spellings(replace_marks(text, filler: "]")).size }
+pub fn count(text: Str) -> Int { find_spellings(replace_marks(text, filler: "]")).size }
 
 // Returns the text of the first `wanted` words, without splitting the rest.
 pub fn beginning(text: Str, wanted: Size) -> Text {
