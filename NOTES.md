@@ -90,6 +90,8 @@ None.
   still names who made a suppressed contribution.
 - So does a member's list. A suppressed word isn't in `words` or `excerpt`, and it breaks a run. So a
   flag changes those two, though later edits don't, and lifting it brings them back.
+- What shows of an old cut-up mark after a hidden word, such as "note 1]", is words of whoever
+  numbered it, in their list as in an author list.
 - A published removal is listed under the administrator whom the history names, with no words.
 - A run is as long as its number of words, and goes on over the ends of sentences and lines.
 - Drafts aren't merged. One whose base is no longer the latest edition has to be submitted again.

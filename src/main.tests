@@ -1468,6 +1468,12 @@ test "an old mark that's cut up is no word of whoever numbered it" with scenario
   with_old_data(() => { expect work_of("bob").has("3 11:{wheel}[2]") })
 }
 
+test "unless part of it is hidden, as in an author list" with scenarios {
+  with_old_data(() => {
+    expect work_of("cat").has("6 2:note 1]") and authors_of("Cats") == "ann:4 cat:2"
+  })
+}
+
 test "a flag takes its words out of the list, until it's lifted" with scenarios {
   with_server(() => {
     root = publish_nine()
