@@ -101,3 +101,114 @@ README.md or NOTES.md allows each of these. I tried them, and each could hurt so
   articles. At 200,000 it got 413 `over_memory`.
 - **A removal can be stuck.** One that would join six words suppressed by another flag gets 409, and
   the article needs an edit by hand. The words stay hidden meanwhile.
+
+## 2027-01-09, a second review, at 077558a
+
+The program is the same, so the bugs above are still open. I tried the built server over HTTP, where
+that review hadn't looked:
+- Drafts written from the text that readers see under a flag, and flags that change while they wait.
+- Signs, apostrophes, marks inside words, and the stops of more scripts.
+- 700 drawn histories of real English prose, each then copied whole, flagged and edited. Also 10,000
+  words rewrapped, shuffled and edited throughout, and tables of up to 4,000 rows with a column
+  added, changed or dropped. Over 99% of the words kept their credit.
+- Upgrades from builds of 58c968e, d7dedf3 and 123b3d7. Each had six drawn histories of about 500
+  editions, and was killed five times as it started. Every edition read the same afterwards, and the
+  open removals could be published.
+- Flags and reports on 200 long articles, a repeated flag with 6,000 removals, and paging the queue
+  while it's published. Odd names in members' routes, administrators demoting each other, and a
+  restart with the memory full. Nothing was lost or given away.
+
+I found five more bugs. The examples are set out as above.
+
+### 5. A draft deletes words that it never saw, if their flag is lifted while it waits
+1. ann: `The mill stands by the river.`
+2. bob adds ` The great wheel groaned through the long nights of the flood.` Flag that by mistake.
+3. cat reads `The mill stands by the river. […]`, adds "old", and submits that with `base` 2.
+4. Lift the flag. bob's sentence is public again.
+5. Publish cat's draft.
+
+**Right answer:** bob's sentence stays, as it would if the draft were refused as stale. NOTES.md's rule
+6 says that "nobody's edit is overwritten by a draft that didn't see it". cat couldn't see it, and at
+step 5 no flag covers it.
+
+**What happened:** 201, and the article is `The old mill stands by the river. […]`. bob is gone from
+its author list, and the history names cat for the deletion. The preview does show the words as
+removed, but just as if cat had chosen that. Narrowing the flag with `only` at step 4 loses the newly
+spared words in the same way.
+
+### 6. A removal takes out other people's currency and mathematical signs
+ann publishes the first text, and bob the second. Flag bob's contribution, and publish the removal.
+
+| ann | bob | After the removal |
+|-|-|-|
+| `Entry costs 5 € for adults.` | `Entry costs 5 or 6 € for adults.` | `Entry costs 5 for adults.` |
+| `It is safe if load < 3 tons.` | `It is safe if load on the wheel < 3 tons.` | `It is safe if load 3 tons.` |
+| `Here power = torque × speed.` | `Here power output = torque applied × speed.` | `Here power torque speed.` |
+
+**Right answer:** ann's text, each time. NOTES.md says that a symbol "is a word by itself", and rule 4
+that a removal takes out no other words. Unlike bug 1's, these stand alone in the middle of a line.
+
+**What happened:** the signs go into bob's passage, and are removed with it. It cuts the other way too.
+If bob changes `Entry costs £5.` to `Entry costs $5.`, it's all still ann's, and a flag on him hides
+nothing and prepares no removal. A "©" is a word, as promised.
+
+### 7. In Urdu and several other scripts, a fresh sentence is refused or cut for its first word
+1. ann: `چکی دریا کے کنارے ہے۔` ("The mill is by the river.")
+2. bob adds `یہ پہیہ سیلاب کی لمبی راتوں میں کراہتا رہا۔` after a space ("This wheel groaned through
+   the long nights of the flood."). Flag that, and publish the removal.
+3. cat adds `یہ عمارت اب ایک عجائب گھر ہے۔` after a space ("This building is now a museum.").
+
+**Right answer:** it's published, by NOTES.md's rule 7, since the two share only "This". It is if all
+three type "." in place of Urdu's full stop, U+06D4.
+
+**What happened:** 409 `suppressed_words`. If her sentence replaced bob's before the flag, the removal
+cuts its first word. With English words, I got the same refusal with the full stops of Amharic
+(U+1362), Armenian (U+0589), Khmer (U+17D4) and Burmese (U+104B), though README.md names the last two
+scripts. A removal also drops each of these stops, so two of ann's sentences run together: if bob adds
+"in 1950" to `It closed። It is old።`, it leaves `It closed It is old።`
+
+### 8. Adding a mark before a suffix, or an apostrophe or comma inside a word, takes the word
+As in bug 6:
+
+| ann | bob | After the removal |
+|-|-|-|
+| `It was John Hale's mill.` | `It was John Hale[1]'s mill.` | `It was John mill.` |
+| `이 방앗간은 마을에서 가장 오래된 건물이다.` | The same, with `방앗간[1]은` | The sentence loses its subject, `방앗간은` |
+| `The millers house held 1000 sacks.` | `The miller's house held 1,000 sacks.` | `The house held sacks.` |
+
+**Right answer:** every word stays ann's, and there's no removal. NOTES.md's rule 8 says that marks
+never change a credit or a refusal. It also says that punctuation doesn't change which word it is, so
+editing only that "earns no credit".
+
+**What happened:** the words are credited to bob, and removed as his. It lets suppressed words back in
+too. Once `Old John Hale's wife poisoned the well.` is flagged and removed, it's refused in a new
+article, but is published there with `Hale[1]'s` or `Hales`.
+
+### 9. The text that readers are given is refused, for a word that's in plain sight
+1. ann: `The mill was built by John Hale.`
+2. bob: `The mill was built by John Hale in a fit of madness.`
+3. ann adds ` In 1950 it closed.` Flag bob's contribution, and leave the removal open.
+4. cat reads `The mill was built by John Hale […] In 1950 it closed.`, and adds ` It is now a museum.`
+
+**Right answer:** it's published. It has none of bob's words, and "In" is shown as ann's. NOTES.md
+refuses an edit that joins two such sentences, but cat didn't: the text came to her without the stop.
+
+**What happened:** 409 `suppressed_words`, and the preview hides ann's "In". It's the same with "[…]"
+taken out, or with no change at all. It goes through if she guesses to put a stop after "Hale", or
+starts again once the removal is published.
+
+### More known gaps, for the owner to decide
+- **A removal takes other people's citations and brackets.** If bob makes ann's `closed in 1950.[1]`
+  into `closed in 1950 after the flood.[1]`, his removal takes her `[1]`. One word put inside her
+  opening quote leaves `He called it a ruin"`.
+- **A removal doesn't bring back what was overwritten.** If bob changes `built in 1820 by John Hale.`
+  to `built in 1999 by aliens.`, it leaves `built in by.`, and the draft can't be edited or rejected.
+- **A web address is a stock phrase.** `https://www.bbc.co.uk/news/` is six words. A flag on its first
+  user cut another article's link to a different story down to `rice-prices`.
+- **A flagged word can survive as someone else's.** If bob makes ann's `The mill was built by John
+  Hale. The tower is tall.` say "Hale the thief.", step 5 gives his "the" to her. The removal leaves
+  `John Hale the. The tower is tall.`
+- **"[…]" can become part of an article.** An edit that leaves it in makes the removal obsolete. It's
+  then ordinary text of the previous word's writer, and nothing is left in the queue to take it out.
+- **Spam can hold up a takedown.** With the memory full of strangers' drafts, a whole flag worked, but
+  a flag with `except` on 36,000 words got 507, and so did a removal from that article.
