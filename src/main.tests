@@ -1604,6 +1604,72 @@ test "pages have each contribution once, though more are published as they're re
   })
 }
 
+// ## Lines and quotations
+
+// Ann publishes Mill, and Bob edits it as contribution 2. Returns the administrator.
+fn edit_mill(anns: Str, bobs: Str) -> TestClient {
+  root = log_in("root")
+  _ = publish(root, sign_up("ann"), "Mill", anns)
+  _ = publish(root, sign_up("bob"), "Mill", bobs)
+  root
+}
+
+const today = "## Today\n\nIt is a museum."
+const parts = "- a wheel\n- a tower"
+const rows = "|---|---|\n| Hale | 1840 |"
+
+// Each has Ann's text, Bob's, and what readers see once he's flagged.
+const laid_out: List<(Text, Text, Text)> = [
+  ("{mill}\n\n{today}", "{mill} {wheel}\n\n{today}", "{mill} […]\n\n{today}"),
+  ("{mill}\n\n{today}", "{mill}\n\n## Floods\n\n{wheel}\n\n{today}", "{mill}\n\n[…]\n\n{today}"),
+  (parts, "- a wheel of seasoned oak\n- a tower", "- a wheel […]\n- a tower"),
+  (parts, "- a wheel\n- supposedly a tower", "- a wheel\n- […] a tower"),
+  (parts, "- ghosts in every room\n{parts}", "[…]\n{parts}"),
+  (parts, "{parts}\n- ghosts in every room", "{parts}\n[…]"),
+  (
+    "| Mill | Year |\n{rows}",
+    "| Mill of doom | Year or so |\n{rows}",
+    "| Mill […] | Year […] |\n{rows}",
+  ),
+  (
+    "水车很大。「很旧」他说。",
+    "水车很大。漫漫长夜里不停地呻吟着。「很旧」他说。",
+    "水车很大。[…]「很旧」他说。",
+  ),
+  ("Record low\n− 5 °C", "Record low ever measured\n− 5 °C", "Record low […]\n− 5 °C"),
+]
+
+test "hiding and removing words leaves other people's lines as they were" with scenarios {
+  (anns, bobs, hidden) = laid_out[each(0..laid_out.size)]
+  with_server(() => {
+    root = edit_mill(anns, bobs)
+    _ = flag(root, 2)
+    expect text_of("Mill") == hidden
+    publish_removal(root, "Mill")
+    expect credits_at("/articles/Mill") == "ann:{anns}"
+  })
+}
+
+const moulin = "Le moulin est ancien."
+const roue = "La grande roue gémissait toute la nuit"
+
+test "an opening quotation mark is removed with the word after it" with scenarios {
+  with_server(() => {
+    root = edit_mill(moulin, "{moulin} « {roue}. » Il ferma en 1950.")
+    _ = flag_part(root, PartFlag { only: [roue] })
+    publish_removal(root, "Mill")
+    expect text_of("Mill") == "{moulin} Il ferma en 1950."
+  })
+}
+
+test "an excerpt doesn't end in what begins the next line or quotation" with scenarios {
+  rest = each("\n− 5 °C", "\n---\n## Today", " « Froid »")
+  with_server(() => {
+    _ = edit_mill("Record low{rest}", "Record low ever measured{rest}")
+    expect work_of("bob") == ["2 2:ever measured"]
+  })
+}
+
 // ## Every route, and every failure
 
 test "whatever fails, a flag is saved with all its removal drafts or not at all" with scenarios {
