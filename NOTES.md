@@ -21,6 +21,7 @@ None.
 11. Only administrators ever see a flag's quotations.
 12. A member's list has each of their contributions once, and nobody else's.
 13. An entry's `words` and `excerpt` take in only words that originated in that contribution.
+14. A removal never joins lines that keep words, or takes their bullets or heading marks.
 
 ## Other rules
 - A "recognized passage" is six words in a row that were published anywhere before. Here and below,
@@ -49,6 +50,17 @@ None.
 - Look-alike characters make different words.
 - Case, punctuation and invisible characters don't change which word it is, so editing only those
   earns no credit. Punctuation is shown, hidden and removed with the word that it's attached to.
+- Where words go, a heading's closing "==" or " ##" stays too, as do an opening "==" and the bullets
+  "•", "‣" and "・" with no space after them. Any other punctuation that touches a line's first word,
+  as in "*bold*" or "-5", is that word's.
+- A "|" is a table's if its line begins with one, or it has a space beside it. A cell with no word in
+  it stays.
+- The neighbors of a line of punctuation are the nearest lines with words. One at the article's top
+  or bottom has only one, so it stays unless every word goes.
+- A straight quotation mark opens a quotation if it begins a line, or follows a space and touches the
+  next word. Otherwise it's the previous word's.
+- Readers see one "[…]" for hidden words in a row, but each cell or line that keeps a word has its own.
+- An excerpt leaves out the bullet or the like before its first word, unless that begins the article.
 - A sentence ends at a stop that's followed by a space, or at the end of a line.
 - Closing punctuation that's set off by a space, as in "Quoi ?[1]", is still its word's, so a mark can
   follow it. In "see ([1])" there's no mark.

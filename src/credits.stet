@@ -92,18 +92,21 @@ fn are_marks_whole(pieces: [Piece]) -> Bool {
       == words.without_marks(joined(pieces))
 }
 
-// Returns the text of each unbroken run of a contribution's words, with their whole marks.
-pub fn runs_from(passages: [Passage], id: ContributionId) -> List<Text> {
+// Some words in a row, with the last of the text before them.
+pub data Stretch { preceding: Text, text: Text }
+
+// Returns each unbroken run of a contribution's words, with their whole marks.
+pub fn runs_from(passages: [Passage], id: ContributionId) -> List<Stretch> {
   // They have all of its text, and nobody else's.
   claim if are_marks_whole(unplaced(passages)) {
-    result.flat_map(run => run.bytes)
+    result.flat_map(run => run.text.bytes)
       == passages.flat_map(it => if it.origin == id { it.text.bytes } else { [] })
   }
 
   pieces = with_whole_marks(unplaced(passages))
-  var runs = List<Text>(), is_open = false
+  var runs = List<Stretch>(), is_open = false
   for done, piece in pieces {
-    invariant runs.flat_map(run => run.bytes)
+    invariant runs.flat_map(run => run.text.bytes)
       == pieces[..done].flat_map(it => if it.origin.contribution == id {
         it.text.bytes
       } else {
@@ -112,9 +115,10 @@ pub fn runs_from(passages: [Passage], id: ContributionId) -> List<Text> {
 
     is_own = piece.origin.contribution == id
     if is_own and is_open {
-      runs[runs.size - 1].add(piece.text)
+      runs[runs.size - 1].text.add(piece.text)
     } else if is_own {
-      runs.push(piece.text)
+      preceding = if done == 0 { "" } else { pieces[done - 1].text.last_bytes(4) }
+      runs.push(Stretch { preceding, text: piece.text })
     }
 
     is_open = is_own

@@ -26,6 +26,8 @@
 //   passage that was put together from other words.
 // - A suppressed word is left in an article with no removal draft. validity.stet rules that out.
 // - A removal takes out or alters any other word. `removal.without` has the claims.
+// - Hiding or removing words joins lines, or takes a bullet, a heading's marks or a table's bars.
+//   gaps.stet decides what stays, and lines.tests compares both with a model.
 // - Someone publishes or flags without the role, rewrites history or overwrites a newer edition.
 //   `State.rules` refuses those too.
 

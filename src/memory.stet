@@ -5,7 +5,7 @@ import sha256
 import server/store
 import ./credits { ContributionId, Credited, Origin }
 import ./places { Run, pack, unpack }
-import ./words { Fingerprint, Span, Word }
+import ./words { Fingerprint, Span, Word, runs_where }
 
 // This many words in a row are recognized in any article. It takes more of the characters that
 // count as only part of a word.
@@ -372,16 +372,6 @@ fn keys_and_origins(text: Credited) -> List<(Text, ContributionId, Int)> {
     origin = text.origins[at]
     (copy text.words[at].key, origin.contribution, origin.place else -1)
   })
-}
-
-fn runs_where(marks: [Bool]) -> List<Span> {
-  var runs = List<Span>(), start = 0
-  for run in marks.chunks_by(mark => mark) {
-    if run[0] { runs.push(Span { start, end: start + run.size }) }
-    start += run.size
-  }
-
-  runs
 }
 
 // Returns the parts of `run` that touch that side and are shorter than a passage, longest first.

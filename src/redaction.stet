@@ -1,10 +1,13 @@
 // Keeps suppressed words from readers.
 import ./credits { ContributionId, Origin, Passage, Piece }
+import ./gaps
+import ./words { Punctuation }
 
-pub type Blank = Text where it.is_blank()
+// It has no letters, so a draft that leaves it in adds no word.
+pub const hidden_mark = "[…]"
 
-// All that's left of a hidden passage is the space after it, so that paragraphs stay apart.
-pub type Shown = visible(Passage) | hidden(Blank)
+// A hidden passage has a mask in its place, which is marks and whatever lays out its lines.
+pub type Shown = visible(Passage) | hidden(Punctuation)
 
 // A passage, or as much of one as is all suppressed or all not.
 pub data Part { passage: Passage, is_suppressed: Bool }
@@ -51,13 +54,23 @@ pub fn parts_of(pieces: [Piece], is_suppressed: fn(Origin) -> Bool) -> List<Part
 }
 
 pub fn redact(parts: [Part]) -> List<Shown> {
-  parts.map(part => {
-    if part.is_suppressed {
-      :hidden(space_after(part.passage.text))
-    } else {
-      :visible(part.passage)
-    }
+  masks = masks_of(parts)
+  List.filled_by(parts.size, at => {
+    if parts[at].is_suppressed { :hidden(masks[at]) } else { :visible(parts[at].passage) }
   })
 }
 
-pub fn space_after(text: Str) -> Str { text[text.trim_end().size..] }
+// Where several suppressed parts are in a row, the last has the mask for them all.
+pub fn masks_of(parts: [Part]) -> List<Punctuation> {
+  claim result.size == parts.size
+
+  var masks = List.filled<Punctuation>(parts.size, "")
+  for gap in gaps.find(parts.map(it => it.passage.text[..]), parts.map(it => it.is_suppressed)) {
+    marked = gap.cuts.map(cut => "{hidden_mark}{space_after(cut.text)}{cut.rest}")
+    masks[gap.span.end - 1] = gap.lead + marked.join("")
+  }
+
+  masks
+}
+
+fn space_after(text: Str) -> Str { text[text.trim_end().size..] }

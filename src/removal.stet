@@ -1,9 +1,14 @@
 // Takes suppressed words out of a text.
 import unicode
 import ./credits { Origin, Piece }
-import ./words
+import ./gaps { Cut, Gap }
+import ./words { Punctuation }
 
-// The other pieces keep their words and origins. Only the space and the stop at each seam change.
+// What a removal puts around a piece that stays. An `end` takes the place of the space after it.
+data Seams { lead: Punctuation = "", end: Punctuation? = none }
+
+// The other pieces keep their words and origins. Only the space and punctuation at each seam
+// change.
 pub fn without(pieces: [Piece], is_suppressed: fn(Origin) -> Bool) -> List<Piece> {
   claim result.map(piece => piece.origin)
     == pieces.map(piece => piece.origin).filter(origin => not is_suppressed(origin))
@@ -12,7 +17,8 @@ pub fn without(pieces: [Piece], is_suppressed: fn(Origin) -> Bool) -> List<Piece
     is_intact(piece.text, result[at].text)
   }
 
-  var kept = List<Piece>(), removed = ""
+  seams = seams_of(pieces.map(it => it.text[..]), pieces.map(it => is_suppressed(it.origin)))
+  var kept = List<Piece>()
   spec var others: List<Piece> = []
   for done, piece in pieces {
     invariant others == pieces[..done].filter(piece => not is_suppressed(piece.origin))
@@ -21,27 +27,22 @@ pub fn without(pieces: [Piece], is_suppressed: fn(Origin) -> Bool) -> List<Piece
       kept[at].origin == others[at].origin and is_intact(others[at].text, kept[at].text)
     }
 
-    invariant kept.is_empty() or kept[kept.size - 1].text == others[kept.size - 1].text
-
-    if is_suppressed(piece.origin) {
-      removed.add(piece.text)
-    } else {
-      mend_seam(edit kept, replace(edit removed, ""), piece.text)
-      kept.push(piece)
+    if not is_suppressed(piece.origin) {
+      kept.push(Piece { text: mended(piece.text, seams[done]), origin: piece.origin })
       spec others = others + [piece]
     }
   }
 
-  mend_seam(edit kept, removed, "")
   kept
 }
 
-// All of `before` is still there, up to the space at its end, and only stops and space follow it.
+// All of `before` is still there, up to the space at its end, with only punctuation and space
+// around it.
 pub spec fn is_intact(before: [u8], after: [u8]) -> Bool {
-  before == after or any size in 0..=min(before.size, after.size) {
-    after[..size] == before[..size]
+  any lead: Punctuation, end: Punctuation, size: Size {
+    size <= before.size
       and is_all_space(before[size..])
-      and is_stops_and_space(after[size..])
+      and after == lead.bytes + before[..size] + end.bytes
   }
 }
 
@@ -54,51 +55,92 @@ spec fn is_all_space(text: [u8]) -> Bool {
   is_utf8(text) and every code in utf8_chars(text) { is_space(code) }
 }
 
-spec fn is_stops_and_space(text: [u8]) -> Bool {
-  is_utf8(text) and every code in utf8_chars(text) {
-    is_space(code) or code is 0x2e | 0x21 | 0x3f | 0x61f | 0x964 | 0x3002 | 0xff01 | 0xff1f
+fn mended(text: Str, seams: Seams) -> Text {
+  claim is_intact(text, result)
+
+  end = seams.end else return seams.lead + text
+  seams.lead + without_space(text) + end
+}
+
+fn seams_of(texts: [Str], is_suppressed: [Bool]) -> List<Seams> {
+  var seams = List.filled(texts.size, Seams {})
+  for gap in gaps.find(texts, is_suppressed) {
+    (before, next) = (texts.get(gap.span.start - 1), texts.get(gap.span.end))
+    seam = close_gap(before, gap, next)
+
+    // As in `words.split`, what begins a line goes with its first word.
+    lead = if before is none {
+      seam[..]
+    } else if next is none {
+      ""
+    } else {
+      seam.cut_last('\n').1 else ""
+    }
+
+    if before is not none {
+      seams[gap.span.start - 1].end = seam[..seam.size - lead.size]
+    }
+
+    if next is not none { seams[gap.span.end].lead = lead }
+  }
+
+  seams
+}
+
+// Returns what stands between two pieces, in place of the first one's space and the gap after it.
+fn close_gap(before: Str?, gap: Gap, next: Str?) -> Text {
+  // Footnote marks make no difference to the seam.
+  body = words.without_marks(without_space(before else ""))
+  var seam = "", space = space_after(before else ""), rest = gap.lead[..]
+  for at, cut in gap.cuts {
+    if not rest.is_empty() {
+      stays = space + rest
+      seam.add(without_space(stays))
+      space = space_after(stays)
+    }
+
+    removed = words.without_marks(cut.text)
+    follows_word = before is not none and seam.is_empty() and not space.contains("\n")
+    if follows_word and can_take_stop(body) { seam = stop_in(removed) }
+
+    is_last = next is none and at == gap.cuts.size - 1 and cut.rest.is_empty()
+    ends_cell = follows_word and not cut.rest.is_empty() and not removed.contains("\n")
+    if is_last or ends_cell {
+      space = space_after(removed)
+    } else if before is not none or not seam.is_empty() {
+      space = widest_space(space, removed, needs_any: follows_word and not body.ends_with("|"))
+    }
+
+    rest = cut.rest
+  }
+
+  closed = "{seam}{space}{rest}"
+  is_touching = before is not none and not closed.chars.any(c => c.is_space())
+  if is_touching and would_run_together("{body}{closed}", next else "") {
+    closed + " "
+  } else {
+    closed
   }
 }
 
-fn mend_seam(edit kept: List<Piece>, removed: Str, next: Str) {
-  if removed.is_empty() or kept.is_empty() { return }
-  kept[kept.size - 1].text = close_gap(kept[kept.size - 1].text, removed, next)
+// If the removed words finished a sentence that others began, it still needs their stop.
+fn stop_in(removed: Str) -> Text {
+  closing = words.split(removed).first_where(word => word.ends_sentence)?.text else removed
+  unicode.split_suffix_where(without_closers(closing), words.is_stop).1
 }
 
-// Returns what `before` becomes once `removed` no longer stands between it and `next`.
-fn close_gap(before: Str, removed: Str, next: Str) -> Text {
-  claim is_intact(before, result)
-
-  space = space_after(before)
-  body = before[..before.size - space.size]
-
-  // Footnote marks make no difference to the seam.
-  (plain_body, plain_removed) = (words.without_marks(body), words.without_marks(removed))
-  removed_words = words.split(plain_removed)
-
-  // If the removed words finished a sentence that `before` began, it still needs their stop.
-  closing = removed_words.first_where(word => word.ends_sentence)?.text else plain_removed
-  stop = stops_after(without_closers(closing))
-  is_unfinished = not space.contains("\n") and can_take_stop(plain_body)
-  ending = if is_unfinished { stop } else { "" }
-
-  // So does a paragraph.
-  var gap = copy space
-  for word in removed_words {
-    if gap.is_empty() or space_after(word.text).count("\n") > gap.count("\n") {
-      gap = space_after(word.text)
+// A line or a paragraph that ended inside the removed words still ends. If `needs_any` and `space`
+// is empty, any space among them will do.
+fn widest_space(space: Str, removed: Str, needs_any: Bool) -> Text {
+  var widest = copy space
+  for word in words.split(removed) {
+    found = space_after(word.text)
+    if (needs_any and widest.is_empty()) or found.count("\n") > widest.count("\n") {
+      widest = found
     }
   }
 
-  if next.is_empty() { gap = space_after(removed) }
-  if gap.is_empty() and would_run_together("{plain_body}{ending}", next) { gap = " " }
-
-  closed = "{body}{ending}{gap}"
-  prove is_stops_and_space(ending + gap) by { utf8_chars_join(ending, gap) }
-  prove closed[..body.size] == before[..body.size]
-    and is_all_space(before[body.size..])
-    and is_stops_and_space(closed[body.size..])
-  closed
+  widest
 }
 
 // Leaves out any quotes, brackets and space that follow the last word or its stop.
@@ -114,7 +156,7 @@ fn can_take_stop(text: Str) -> Bool {
 
 fn would_run_together(before: Str, next: Str) -> Bool {
   (_, last) = unicode.split_suffix_where(before, c => not c.is_space())
-  words.split("{last}{next}").size != words.split(last).size + words.split(next).size
+  words.count("{last}{next}") != words.count(last) + words.count(next)
 }
 
 fn space_after(text: Str) -> Text {
@@ -123,11 +165,7 @@ fn space_after(text: Str) -> Text {
   trailing(text, c => c.is_space())
 }
 
-fn stops_after(text: Str) -> Text {
-  claim is_stops_and_space(result)
-
-  trailing(text, c => words.is_stop(c))
-}
+fn without_space(text: Str) -> Str { text[..text.size - space_after(text).size] }
 
 // A proof knows nothing of what `unicode.split_suffix_where` returns.
 fn trailing(text: Str, is_wanted: fn(Char) -> Bool) -> Text {

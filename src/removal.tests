@@ -50,6 +50,17 @@ test "a sentence that loses its last words still ends" {
   }
 }
 
+test "a table keeps its bars and its cells of punctuation, but a link is no table" {
+  expect cut(["| Hale ", "mill. | — | Doom | ", "1840 |"]) == "| Hale. | — | | 1840 |"
+  expect cut(["Hale ", "mill | ", "1840"]) == "Hale | 1840"
+  expect cut(["See ", "[[Hale|the mill]] ", "here."]) == "See here."
+}
+
+test "a heading keeps its closing marks, and a word its own" {
+  expect cut(["== See ", "also ==\n", "Mills"]) == "== See ==\nMills"
+  expect cut(["# Languages ", "like C#\n", "Mills"]) == "# Languages\nMills"
+}
+
 type Choice = Int where 0 <= it < 16
 
 const spellings = [

@@ -197,7 +197,7 @@ pub fn State.parts(self, article: Str, number: Int) -> List<Part> {
 }
 
 // The two may have any drafts, memory and quotations, and any text in place of each suppressed
-// part, if it has the same space after it.
+// part, if it has the same mask.
 pub spec fn State.differs_only_in_secrets(self, other: State) -> Bool {
   identical(@articles, other.articles)
     and identical(@contributions, other.contributions)
@@ -211,15 +211,11 @@ pub spec fn State.differs_only_in_secrets(self, other: State) -> Bool {
 }
 
 spec fn look_alike(ours: [Part], theirs: [Part]) -> Bool {
-  ours.size == theirs.size and every at, part in ours {
-    twin = theirs[at]
-    if part.is_suppressed {
-      twin.is_suppressed
-        and redaction.space_after(part.passage.text) == redaction.space_after(twin.passage.text)
-    } else {
-      part == twin
+  ours.size == theirs.size
+    and redaction.masks_of(ours) == redaction.masks_of(theirs)
+    and every at, part in ours {
+      if part.is_suppressed { theirs[at].is_suppressed } else { part == theirs[at] }
     }
-  }
 }
 
 pub fn State.without_suppressed(self, article: Str, number: Int) -> List<Piece> {

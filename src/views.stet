@@ -3,12 +3,9 @@
 import diff
 import json { Json }
 import unicode
-import ./credits { ContributionId, Passage }
+import ./credits { ContributionId, Passage, Stretch }
 import ./redaction { Shown }
 import ./words
-
-// It has no letters, so a draft that leaves it in adds no word.
-const hidden_mark = "[…]"
 
 // Hidden words have no contribution and no author.
 pub data PassageView { text: Text, contribution: ContributionId?, author: Text?, hidden: Bool }
@@ -38,7 +35,7 @@ pub fn whole_text(shown: [Shown]) -> Text {
 fn text_of(part: Shown) -> Text {
   match part {
     :visible(passage) => passage.text
-    :hidden(space) => "{hidden_mark}{space}"
+    :hidden(mask) => mask
   }
 }
 
@@ -58,13 +55,15 @@ pub Author is Json
 // Those with the most words come first, and ties go by name.
 pub fn authors(passages: [PassageView]) -> List<Author> {
   var counts = Map<Text, Int>()
-  for visible in passages.split_where(passage => passage.hidden) {
-    numbered = List.filled_by(visible.size, at => Passage { text: visible[at].text, origin: at })
-    for piece in credits.with_whole_marks(credits.unplaced(numbered)) {
-      name = visible[piece.origin.contribution].author else continue
-      count = words.count(piece.text)
-      if count > 0 { counts.get_or_insert(name, 0) += count }
-    }
+  numbered = List.filled_by(passages.size, at => Passage {
+    text: if passages[at].hidden { stand_in(passages[at].text) } else { passages[at].text[..] },
+    origin: at,
+  })
+
+  for piece in credits.with_whole_marks(credits.unplaced(numbered)) {
+    name = passages[piece.origin.contribution].author else continue
+    count = words.count(piece.text)
+    if count > 0 { counts.get_or_insert(name, 0) += count }
   }
 
   var listed = counts.map((name, count) => Author { name, words: count })
@@ -80,7 +79,7 @@ pub data Summary { words: Int, excerpt: Text }
 // `edition` is the one that contribution `id` made.
 pub fn summary(edition: [Shown], id: ContributionId) -> Summary {
   // Both come from the contribution's own runs, and from nothing else.
-  claim result.words == runs_from(edition, id).map(run => words.count(run)).sum()
+  claim result.words == runs_from(edition, id).map(run => words.count(run.text)).sum()
   claim if result.words == 0 {
     result.excerpt == ""
   } else {
@@ -88,22 +87,37 @@ pub fn summary(edition: [Shown], id: ContributionId) -> Summary {
   }
 
   runs = runs_from(edition, id)
-  counts = runs.map(run => words.count(run))
+  counts = runs.map(run => words.count(run.text))
   total = counts.sum()
   if total == 0 { return Summary { words: 0, excerpt: "" } }
   longest = counts.find_max_by(count => count) else panic("some run has a word")
   Summary { words: total, excerpt: excerpt_of(runs[longest]) }
 }
 
-fn excerpt_of(run: Str) -> Text { unicode.trim(words.beginning(run, excerpt_words)) }
+// It has nothing of the next line, and not what divides it from the line before, such as a bullet.
+fn excerpt_of(run: Stretch) -> Text {
+  text = words.beginning(run.text, excerpt_words)
+  start = if run.preceding.ends_with("\n") { words.lead_of(text).size } else { 0 }
+  (spelled, tail) = unicode.split_suffix_where(text[start..], c => not words.is_in_word(c))
+  unicode.trim("{spelled}{tail.cut('\n').0}")
+}
 
-// Returns the text of each unbroken run of a contribution's words. As in an author list, only those
-// that can be seen count.
-fn runs_from(edition: [Shown], id: ContributionId) -> List<Text> {
-  edition.split_where(part => part is :hidden(_)).flat_map(stretch => {
-    visible = stretch.filter_map(part => if part is :visible(passage) { passage } else { none })
-    credits.runs_from(visible, id)
+// Returns each unbroken run of a contribution's words. As in an author list, only those that can be
+// seen count.
+fn runs_from(edition: [Shown], id: ContributionId) -> List<Stretch> {
+  passages = edition.map(part => match part {
+    :visible(passage) => passage
+    :hidden(mask) => Passage { text: stand_in(mask), origin: nobody }
   })
+
+  credits.runs_from(passages, id)
+}
+
+const nobody: ContributionId = 0
+
+// What follows hidden words is read as it would be after any word.
+fn stand_in(mask: Str) -> Str {
+  if mask.ends_with("\n") { "x\n" } else { "x " }
 }
 
 pub type ChangeKind = same | removed | added

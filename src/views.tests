@@ -1,3 +1,5 @@
+import ./redaction { hidden_mark }
+
 type Piece = Int where 0 <= it < 6
 const pieces = ["cat ", " ", "\n", "* ", hidden_mark, "—"]
 
@@ -29,6 +31,10 @@ test "an excerpt ends with its twelfth word's punctuation and marks" {
 
 test "an excerpt keeps its spacing, but has no space of any kind at either end" {
   expect summary_of(["\n\u{3000}“Cats,”  purr.\n\nOwls!\u{a0}\n"]) == (3, "“Cats,”  purr.\n\nOwls!")
+}
+
+test "an excerpt doesn't begin with the bullet of a line that it only joined" {
+  expect summary_of(["", "- a wheel\n", "- supposedly ", "a tower"]) == (1, "supposedly")
 }
 
 test "punctuation alone has no words, and no excerpt" {

@@ -3,8 +3,8 @@ import sha256 { Sha256 }
 import unicode
 
 // `text` is the word as it was written, with its punctuation, its footnote marks and the space
-// after it. `key` is what it's recognized by, and is the same whatever its case, punctuation and
-// marks.
+// after it. A line's first word has whatever begins that line. `key` is what it's recognized by,
+// and is the same whatever its case, punctuation and marks.
 pub data Word { text: Text, key: Text, length: Quarters, ends_sentence: Bool }
 
 // How much a word adds to a passage, in quarters of an ordinary word.
@@ -14,6 +14,16 @@ pub type Quarters = Int where 1 <= it <= 4
 pub data Span { start: Size, end: Size } where start <= end
 
 pub fn Span.size(self) -> Size { @end - @start }
+
+pub fn runs_where(marks: [Bool]) -> List<Span> {
+  var runs = List<Span>(), start = 0
+  for run in marks.chunks_by(mark => mark) {
+    if run[0] { runs.push(Span { start, end: start + run.size }) }
+    start += run.size
+  }
+
+  runs
+}
 
 pub spec fn bytes_of(words: [Word]) -> [u8] { words.flat_map(word => word.text.bytes) }
 
@@ -33,12 +43,8 @@ pub fn split(text: Str) -> List<Word> {
     invariant 0 <= start <= text.size and bytes_of(words) == text[..start]
 
     end = if spellings.get(index + 1) is some(next) {
-      // Punctuation that touches the next word, such as an opening quote, goes with that word. A
-      // mark never does.
-      (spaced, opening) =
-        unicode.split_suffix_where(plain[spelling.end..next.start], c => not c.is_space())
-      has_mark = not text[..next.start].ends_with(opening)
-      if spaced.is_empty() or has_mark { next.start } else { next.start - opening.size }
+      gap = Span { start: spelling.end, end: next.start }
+      next.start - opening_size(text[gap.start..gap.end], plain[gap.start..gap.end])
     } else {
       text.size
     }
@@ -56,6 +62,69 @@ pub fn split(text: Str) -> List<Word> {
   }
 
   words
+}
+
+// Returns how much of the punctuation `between` two words goes with the second. That's whatever
+// begins its line, opens a quotation or touches just that word, but never a mark. `plain` is the
+// same with its marks replaced.
+fn opening_size(between: Str, plain: Str) -> Size {
+  if plain.size <= 1 and plain is "" | " " | "\n" { return 0 }
+
+  (_, line) = plain.cut_last('\n')
+  (spaced, touching) = unicode.split_suffix_where(plain, c => not sets_apart(c))
+  openings = [
+    line else "",
+    from_opening_quote(line else plain),
+    if spaced.is_empty() { "" } else { touching },
+  ]
+  var size = 0
+  for opening in openings {
+    if between.ends_with(opening) { size = max(size, opening.size) }
+  }
+
+  size
+}
+
+// A table's cells need no space between them.
+fn sets_apart(c: Char) -> Bool { c.is_space() or c == '|' }
+
+// Returns the end of some punctuation, from any mark that opens a quotation of the next word.
+fn from_opening_quote(between: Str) -> Str {
+  (before_dots, _) = unicode.split_suffix_where(between, c => c == '.')
+  (closed, _) =
+    unicode.split_suffix_where(before_dots, c => not is_stop(c) and not is_closing_quote(c))
+  (spaced, _) = unicode.split_suffix_where(between, c => not sets_apart(c))
+  var follows_space = false
+  for (at, c) in unicode.char_indices(between) {
+    // German closes a quotation with the same marks, as in "„Faust“ ist" and "»Faust«-Ausgabe".
+    is_placed = follows_space or (at >= spaced.size and not between.ends_with("-"))
+    if at >= closed.size and is_opening_quote(c) and is_placed { return between[at..] }
+    follows_space = sets_apart(c)
+  }
+
+  ""
+}
+
+fn is_opening_quote(c: Char) -> Bool {
+  c is '«' | '‹' | '“' | '‘' | '„' | '‚' | '「' | '『' | '｢' | '\u{301d}' | '《' | '〈' | '﹁'
+    | '﹃'
+}
+
+fn is_closing_quote(c: Char) -> Bool {
+  c is '»' | '›' | '”' | '’' | '」' | '』' | '｣' | '\u{301e}' | '\u{301f}' | '》' | '〉' | '﹂'
+    | '﹄'
+}
+
+// Returns what begins a line and isn't its first word's own, such as "## " or "- ". That's the
+// spaced punctuation before any quotation, and a bullet or a heading's marks even with no space.
+pub fn lead_of(line: Str) -> Str {
+  (opening, _) = unicode.split_prefix_where(line, c => {
+    not is_in_word(c) and not is_opening_quote(c) and c is not '"' | '\''
+  })
+
+  (spaced, touching) = unicode.split_suffix_where(opening, c => not c.is_space())
+  (marks, _) = unicode.split_prefix_where(touching, c => c is '•' | '‣' | '・' | '=')
+  line[..spaced.size + if marks == "=" { 0 } else { marks.size }]
 }
 
 // Punctuation alone counts as no word. This is much quicker than `split`, since it makes no keys.
@@ -136,6 +205,13 @@ fn kind_of(c: Char) -> CharKind {
 // Punctuation and space, which stand between words.
 pub fn is_separator(c: Char) -> Bool { kind_of(c) is :separator }
 
+pub fn is_in_word(c: Char) -> Bool { kind_of(c) is :letter | :whole_word }
+
+// Returns whether a text has no letter, digit or symbol.
+pub fn is_punctuation(text: Str) -> Bool { text.chars.all(c => not is_in_word(c)) }
+
+pub type Punctuation = Text where is_punctuation(it)
+
 // Unicode's own list leaves out the control characters, and three that mark annotations.
 fn is_invisible(c: Char) -> Bool {
   match Int(c) {
@@ -159,7 +235,7 @@ fn replace_marks(text: Str, filler: Str) -> Text {
     if c.is_space() {
       touches_word = false
     } else if not touches_word {
-      touches_word = kind_of(c) is :letter | :whole_word or (has_word and is_spaced_closer(c))
+      touches_word = is_in_word(c) or (has_word and is_spaced_closer(c))
       has_word = has_word or touches_word
     } else if c == '[' and mark_size(text[at..]) is some(size) {
       replaced.add(text[done..at])

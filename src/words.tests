@@ -8,6 +8,18 @@ test "a word takes its punctuation and the space after it" {
   expect texts("* * *") == ["* * *"]
 }
 
+test "it also takes what begins its line, or opens its quotation" {
+  expect texts("a\n---\n\n  - b |\n|c|(d)|") == ["a\n---\n\n", "  - b |\n", "|c|", "(d)|"]
+  expect texts("dit : « La roue » et « ...puis")
+    == ["dit : ", "« La ", "roue » ", "et ", "« ...puis"]
+  expect texts("大。[1]「很」他说：“……好") == ["大。[1]", "「很」", "他", "说：", "“……好"]
+}
+
+test "a quotation mark that closes stays with the word before it" {
+  expect texts("„Faust“ ist »Faust«-Ausgabe") == ["„Faust“ ", "ist ", "»Faust«-", "Ausgabe"]
+  expect texts("说：「……」。好") == ["说：「……」。", "好"]
+}
+
 test "a word is recognized whatever its case, punctuation and encoding" {
   expect keys("The CAT, (the cat!)") == "the cat the cat"
   expect keys("Don’t pay 1,000.50.") == "don't pay 1,000.50"
