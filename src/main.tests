@@ -1670,6 +1670,83 @@ test "an excerpt doesn't end in what begins the next line or quotation" with sce
   })
 }
 
+// ## Drafts that were written while words were hidden
+
+const old_mill = "The old mill stands by the river."
+
+fn lift_flag(root: TestClient) { expect root.delete("/contributions/2/flag").status() == 204 }
+
+test "a draft can't delete words that were hidden from it, once they can be seen" with scenarios {
+  (is_narrowed, restarts) = (each(true, false), each(true, false))
+  with_server(() => {
+    root = edit_mill(mill, "{mill} {wheel}")
+    _ = flag(root, 2)
+    draft = propose(sign_up("cat"), "Mill", "{old_mill} […]")
+    if is_narrowed {
+      _ = flag_part(root, PartFlag { only: ["of the flood"] })
+    } else {
+      lift_flag(root)
+    }
+
+    if restarts {
+      kill()
+      start([])
+    }
+
+    reply = root.post("{draft}/publish", "")
+    expect reply.status() == 409 and reply.text_at("error") == "stale_base"
+    if is_narrowed { lift_flag(root) }
+    expect text_of("Mill") == "{mill} {wheel}"
+  })
+}
+
+test "it's published while they're still hidden, or hidden again" with scenarios {
+  is_flagged_again = each(true, false)
+  with_server(() => {
+    root = edit_mill(mill, "{mill} {wheel}")
+    _ = flag(root, 2)
+    draft = propose(sign_up("cat"), "Mill", "{old_mill} […]")
+    if is_flagged_again {
+      lift_flag(root)
+      _ = flag(root, 2)
+    }
+
+    expect root.post("{draft}/publish", "").status() == 201
+  })
+}
+
+test "so is a draft that saw those words, or that has them" with scenarios {
+  with_server(() => {
+    (root, cat) = (edit_mill(mill, "{mill} {wheel}"), sign_up("cat"))
+    earlier = propose(cat, "Mill", old_mill)
+    _ = flag(root, 2)
+    whole = propose(cat, "Mill", "{old_mill} {wheel}")
+    lift_flag(root)
+
+    (draft, authors) = each((earlier, "ann:6 cat:1"), (whole, "bob:11 ann:6 cat:1"))
+    expect root.post("{draft}/publish", "").status() == 201
+    expect authors_of("Mill") == authors
+  })
+}
+
+test "a draft that's published just as the flag is lifted goes wholly before or after"
+    with scenarios {
+  with_server(() => {
+    (root, cat) = (edit_mill(mill, "{mill} {wheel}"), sign_up("cat"))
+    _ = flag(root, 2)
+    draft = propose(cat, "Mill", "{old_mill} […]")
+    replies = simulate(only: [], () => tasks.map_index(2, i => {
+      if i == 0 { root.post("{draft}/publish", "") } else { root.delete("/contributions/2/flag") }
+    }))
+
+    if replies[0].status() == 201 {
+      expect text_of("Mill") == "{old_mill} […]"
+    } else {
+      expect replies[0].text_at("error") == "stale_base" and text_of("Mill") == "{mill} {wheel}"
+    }
+  })
+}
+
 // ## Every route, and every failure
 
 test "whatever fails, a flag is saved with all its removal drafts or not at all" with scenarios {
