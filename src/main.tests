@@ -1,5 +1,6 @@
 // These tests run the real server on a simulated network, disk and clock.
 import json { Json }
+import random
 import tasks
 import unicode
 import server/access_test { Customer }
@@ -1743,6 +1744,56 @@ test "a draft that's published just as the flag is lifted goes wholly before or 
       expect text_of("Mill") == "{old_mill} […]"
     } else {
       expect replies[0].text_at("error") == "stale_base" and text_of("Mill") == "{mill} {wheel}"
+    }
+  })
+}
+
+// Contributions 1 to 3 each write a sentence of two halves, and 4 repeats the second one's.
+const halves = [
+  "a1 a2 a3 a4", "a5 a6 a7 a8.", "b1 b2 b3 b4", "b5 b6 b7 b8.", "c1 c2 c3 c4", "c5 c6 c7 c8.",
+]
+
+const halves_in_order = [0, 1, 2, 3, 4, 5, 2, 3]
+
+fn hide_halves(root: TestClient, is_hidden: [Bool]) {
+  for id in 1..=3 {
+    _ = match (is_hidden[2 * id - 2], is_hidden[2 * id - 1]) {
+      (true, true) => flag(root, id)
+      (true, false) => flag_part(root, PartFlag { only: [halves[2 * id - 2]] }, id)
+      (false, true) => flag_part(root, PartFlag { except: [halves[2 * id - 2]] }, id)
+      (false, false) => root.delete("/contributions/{id}/flag")
+    }
+  }
+}
+
+test "however flags change while a draft waits, it's stale just if it deletes what it couldn't see" (
+  seed: u64,
+) with scenarios {
+  var rng = random.new(seed)
+  was_hidden = List.filled_by(6, _ => rng.below(2) == 0)
+  is_hidden = List.filled_by(6, _ => rng.below(6) == 0)
+  is_kept = halves_in_order.map(half => rng.below(8) > if is_hidden[half] { 6 } else { 0 })
+  (kept, deleted) = (
+    List.filled_by(8, at => at).filter(at => is_kept[at]).map(at => halves_in_order[at]),
+    List.filled_by(8, at => at).filter(at => not is_kept[at]).map(at => halves_in_order[at]),
+  )
+
+  with_server(() => {
+    root = log_in("root")
+    for size in 2..=8 by 2 {
+      _ = publish(root, root, "Mill", halves_in_order[..size].map(half => halves[half]).join(" "))
+    }
+
+    hide_halves(root, was_hidden)
+    draft = propose(root, "Mill", kept.map(half => halves[half]).join(" "))
+    hide_halves(root, is_hidden)
+    reply = root.post("{draft}/publish", "")
+    if deleted.any(half => was_hidden[half] and not is_hidden[half]) {
+      expect reply.text_at("error") == "stale_base"
+    } else if kept.any(half => is_hidden[half]) {
+      expect reply.text_at("error") == "suppressed_words"
+    } else {
+      expect reply.status() == 201
     }
   })
 }
