@@ -22,6 +22,7 @@ None.
 12. A member's list has each of their contributions once, and nobody else's.
 13. An entry's `words` and `excerpt` take in only words that originated in that contribution.
 14. A removal never joins lines that keep words, or takes their bullets or heading marks.
+15. No visible word is deleted by a draft that was submitted while that word was hidden.
 
 ## Other rules
 - A "recognized passage" is six words in a row that were published anywhere before. Here and below,
@@ -107,6 +108,8 @@ None.
 - A published removal is listed under the administrator whom the history names, with no words.
 - A run is as long as its number of words, and goes on over the ends of sentences and lines.
 - Drafts aren't merged. One whose base is no longer the latest edition has to be submitted again.
+- A draft that would delete words that were hidden from it can still be previewed, and stays open. It
+  gets `stale_base` even if it also has suppressed words, and can be published if they're hidden again.
 - A draft and its note are private to its author and the reviewers, who see its text as it was
   submitted, even if that has suppressed words. A flag's reason is private to administrators.
 - Titles that differ only in case name one article, which keeps its first spelling. A title is one

@@ -32,7 +32,8 @@ fn submit(caller: SignedIn<Text>, request: Request, new: NewDraft) -> Response {
   word_count = request.compute(() => words.split(new.text).size)
   error.check(word_count <= max_words, "The text has too many words.", code: "too_many_words")
   database.write(request, caller, (state, tx) => {
-    publishing.check_base(state, titles.key(new.title), new.base)
+    article = titles.key(new.title)
+    publishing.check_base(state, article, new.base)
     id = tx.new_id()
     state.drafts.insert(id, Draft {
       author_id: tx.user_id,
@@ -42,6 +43,7 @@ fn submit(caller: SignedIn<Text>, request: Request, new: NewDraft) -> Response {
       text: new.text,
       note: new.note,
       submitted_at: tx.now,
+      hidden: publishing.hidden_words(state, article),
     })
 
     Created(Submitted { id }).respond()

@@ -30,6 +30,8 @@
 //   gaps.stet decides what stays, and lines.tests compares both with a model.
 // - Someone publishes or flags without the role, rewrites history or overwrites a newer edition.
 //   `State.rules` refuses those too.
+// - A draft deletes visible words that were hidden when it was submitted. `Draft.hidden` records
+//   them, `publishing.publish` has the claim, and main.tests draws flags that change meanwhile.
 
 import cores
 import settings

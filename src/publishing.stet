@@ -2,9 +2,9 @@
 import error
 import server/saved_state { Tx }
 import ./access
-import ./credits { Credited, Passage }
+import ./credits { Credited, Origin, Passage }
 import ./memory { Memory }
-import ./places { Layout }
+import ./places { Layout, Run }
 import ./reassembly
 import ./retracing
 import ./state { Article, Contribution, Draft, Edition, Note, State }
@@ -24,6 +24,41 @@ pub fn check_base(state: State, article: Str, base: Int) {
   if base != state.latest(article) {
     fail error.conflict("The draft's base isn't the article's latest edition.", code: "stale_base")
   }
+}
+
+// Returns the origins of the latest edition's words that readers can't see.
+pub fn hidden_words(state: State, article: Str) -> List<Run> {
+  if state.removal_draft(article) is none { return [] }
+  text = state.credited(article, state.latest(article))
+
+  // A text of punctuation alone has no word to lose.
+  if text.words.all(word => word.key.is_empty()) { return [] }
+  places.pack(text.origins.filter(origin => state.is_suppressed(origin)))
+}
+
+// Returns whether `text` lacks a word of its `base` that was hidden from the draft, and isn't now.
+fn deletes_unseen(state: State, draft: Draft, base: [Origin], text: [Origin]) -> Bool {
+  claim result == any origin in places.unpack(draft.hidden) {
+    not state.is_suppressed(origin)
+      and text.count(it => it == origin) < base.count(it => it == origin)
+  }
+
+  unseen = places.unpack(draft.hidden).filter(origin => not state.is_suppressed(origin))
+  if unseen.is_empty() { return false }
+
+  // A copy has its source's origin, so an article may have one several times.
+  (before, after) = (tally(base), tally(text))
+  unseen.any(origin => (after.get(origin) else 0) < (before.get(origin) else 0))
+}
+
+fn tally(origins: [Origin]) -> Map<Origin, Int> {
+  claim every origin: Origin {
+    (result.get(origin) else 0) == origins.count(it => it == origin)
+  }
+
+  var counts = Map<Origin, Int>()
+  for origin in origins { counts.increment(origin) }
+  counts
 }
 
 // Returns what publishing this draft now would make of it.
@@ -99,15 +134,26 @@ fn has_suppressed_passage(state: State, text: [Word]) -> Bool {
   })
 }
 
+// Only claims use this.
+fn keeps_unseen(state: State, draft: Draft) -> Bool {
+  base = state.credited(titles.key(draft.title), draft.base)
+  not deletes_unseen(state, draft, base.origins, proposed_text(state, draft).origins)
+}
+
 pub fn publish(edit state: State, tx: Tx, id: Str) -> Contribution {
-  // A reviewer can publish any open draft of the latest edition that has no suppressed word.
+  // A reviewer can publish any open draft of the latest edition that has no suppressed word, if
+  // whatever was hidden from it still is, or is all in it.
   claim if tx.role >= 1
       and (old state).drafts.row(id) is some(draft)
       and draft.status is :open
       and draft.base == (old state).latest(titles.key(draft.title))
-      and proposed_text(old state, draft).origins.all(origin => not state.is_suppressed(origin)) {
+      and proposed_text(old state, draft).origins.all(origin => not state.is_suppressed(origin))
+      and keeps_unseen(old state, draft) {
     succeeds and state.latest(titles.key(draft.title)) == draft.base + 1
   }
+
+  // No visible word is deleted by a draft that was submitted while that word was hidden.
+  claim if succeeds and (old state).drafts.row(id) is some(draft) { keeps_unseen(old state, draft) }
 
   // A removal is saved just as `without_suppressed` made it, with each byte's origin.
   claim if succeeds and (old state).drafts.row(id) is some(draft) and draft.kind is :removal {
@@ -126,6 +172,14 @@ pub fn publish(edit state: State, tx: Tx, id: Str) -> Contribution {
   draft = open_draft(state, id)
   article = titles.key(draft.title)
   text = proposed_text(state, draft)
+  previous = state.credited(article, draft.base)
+  if deletes_unseen(state, draft, previous.origins, text.origins) {
+    fail error.conflict(
+      "The draft would delete words that were hidden when it was submitted.",
+      code: "stale_base",
+    )
+  }
+
   if text.origins.any(origin => state.is_suppressed(origin)) {
     fail error.conflict(
       "The draft has words from a suppressed contribution.",
@@ -133,7 +187,6 @@ pub fn publish(edit state: State, tx: Tx, id: Str) -> Contribution {
     )
   }
 
-  previous = state.credited(article, draft.base)
   state.memory.record(state.next_contribution(), article, previous, text)
 
   save_edition(edit state, tx, id, article, text)
@@ -208,7 +261,7 @@ fn save_edition(edit state: State, tx: Tx, id: Str, article: Str, text: Credited
   state.articles.put(article, Article { title, latest: contribution.edition, origins })
 
   // From here on, the edition is the only copy of the text.
-  state.drafts.put(id, Draft { ..draft, text: "", status: :published(contribution_id) })
+  state.drafts.put(id, Draft { ..draft, text: "", hidden: [], status: :published(contribution_id) })
   contribution
 }
 

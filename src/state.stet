@@ -5,7 +5,7 @@ import server/saved_state { Tx }
 import server/store
 import ./credits { ContributionId, Credited, Origin, Passage, Piece }
 import ./memory { Memory }
-import ./places { Layout }
+import ./places { Layout, Run }
 import ./redaction { Part, Shown }
 import ./removal
 import ./scopes { Scopes }
@@ -25,7 +25,8 @@ pub type Kind = revision | removal
 pub type Status = open | published(ContributionId) | rejected(Note) | obsolete
 
 // A proposed next edition of an article. `base` is the edition that it was written against, or 0
-// for a new article.
+// for a new article. `hidden` has the origins of that edition's words that couldn't be seen when it
+// was submitted.
 pub data Draft {
   author_id: Text,
   author: Text,
@@ -36,6 +37,7 @@ pub data Draft {
   submitted_at: Moment,
   kind: Kind = :revision,
   status: Status = :open,
+  hidden: List<Run> = [],
 }
 
 pub fn Draft.is_withdrawable(self) -> Bool { @kind is :revision and @status is not :published(_) }
