@@ -46,6 +46,9 @@ None.
   refused until an administrator deletes it.
 - A word is a run of letters and digits, such as "don't" or "3.14". A symbol, or a character of a
   script without spaces, is a word by itself.
+- A sign is *single* if no other currency or mathematical sign, or "&", comes straight after it. So
+  "<=" is punctuation. One that a removal leaves first on its line stays there, as punctuation.
+- A quotation that begins with a sign names it wherever it's a word, and also matches without it.
 - The long-vowel sign "ー" is a Japanese character, and the half-width "ﾞ" and "ﾟ" are accents. A
   number is a whole word in any digits.
 - Look-alike characters make different words.

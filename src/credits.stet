@@ -22,6 +22,11 @@ pub data Passage { text: Text, origin: ContributionId }
 // One word's text and origin. Where the places aren't known, it may be a whole passage.
 pub data Piece { text: Text, origin: Origin }
 
+// Returns the text of the piece before this position, which `words.split` needs.
+pub fn preceding(pieces: [Piece], at: Size) -> Str {
+  if at == 0 { "" } else { pieces[at - 1].text }
+}
+
 pub fn unplaced(passages: [Passage]) -> List<Piece> {
   claim signed_pieces(result) == signed(passages)
 
@@ -88,7 +93,9 @@ fn joined(pieces: [Piece]) -> Text {
 
 fn are_marks_whole(pieces: [Piece]) -> Bool {
   pieces.all(piece => not piece.text.has('['))
-    or pieces.map(piece => words.without_marks(piece.text)).join("")
+    or List
+        .filled_by(pieces.size, at => words.without_marks(pieces[at].text, preceding(pieces, at)))
+        .join("")
       == words.without_marks(joined(pieces))
 }
 
@@ -117,8 +124,7 @@ pub fn runs_from(passages: [Passage], id: ContributionId) -> List<Stretch> {
     if is_own and is_open {
       runs[runs.size - 1].text.add(piece.text)
     } else if is_own {
-      preceding = if done == 0 { "" } else { pieces[done - 1].text.last_bytes(4) }
-      runs.push(Stretch { preceding, text: piece.text })
+      runs.push(Stretch { preceding: preceding(pieces, done).last_bytes(4), text: piece.text })
     }
 
     is_open = is_own
@@ -137,7 +143,7 @@ pub fn Credited.of(pieces: [Piece]) -> Credited {
   for done, piece in pieces {
     invariant signed_words(all_words, origins) == signed_pieces(pieces[..done])
 
-    split = words.split(piece.text)
+    split = words.split(piece.text, preceding(pieces, done))
     spec all_split = split
     for at, word in take split {
       invariant signed_words(all_words, origins)

@@ -10,7 +10,7 @@ test "neighbors with one origin make one passage" {
   ]
 }
 
-type Choice = Int where 0 <= it < 16
+type Choice = Int where 0 <= it < 19
 
 const spellings = [
   "a",
@@ -25,6 +25,9 @@ const spellings = [
   "\u{200b}",
   "🗼",
   "-",
+  " €",
+  "«",
+  "|",
   "[",
   "]",
   "[1]",

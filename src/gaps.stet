@@ -89,7 +89,8 @@ fn cuts_in_line(text: Str, part: Span, opener: Char?, ends_line: Bool) -> List<S
     }
 
     (_, cell) = unicode.split_prefix_where(text[start..at], c => c.is_space())
-    if not words.is_punctuation(cell) {
+    preceding = if at == cell.size { words.any_word } else { text[..at - cell.size] }
+    if words.count(cell, preceding) > 0 {
       cuts.push(with_space_after(text, Span { start: at - cell.size, end: at }))
     }
 

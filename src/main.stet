@@ -12,6 +12,8 @@
 //   `memory.passage_spans` has the claims, and overlap.tests draws copies in each script.
 // - A footnote mark changes a credit, a refusal or a removal. `words.split` reads it as
 //   punctuation, and marks.tests plays histories with marks and without.
+// - A sign that stands alone is counted, hidden or removed as part of someone else's word.
+//   `words.split` reads it as a word, and signs.tests draws lines of signs by several writers.
 // - A suppressed word is shown. `State.redacted` has the claims, readers' routes have no other way
 //   to an edition's text, and secrecy.stet proves that their replies don't depend on such a word.
 // - A member's list has someone else's contribution or words, or misses one of theirs.

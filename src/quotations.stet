@@ -54,9 +54,9 @@ fn named_by(
 ) -> Set<Size> {
   var is_named = List.filled(text.size, false)
   for index, quotation in quotations {
-    // A text of punctuation alone is split into one word, which has no key.
-    quoted = words.split(quotation).filter(word => not word.key.is_empty())
-    own = matched_words(text, quoted).filter(at => is_own[at])
+    own = readings_of(quotation)
+      .flat_map(quoted => matched_words(text, quoted))
+      .filter(at => is_own[at])
     if own.is_empty() {
       fail BadQuotation.names_no_word(Unmatched { list, number: index + 1, quotation })
     }
@@ -70,6 +70,17 @@ fn named_by(
   }
 
   labels
+}
+
+// A sign that a quotation begins with may be a word, or may begin its line as a bullet does.
+fn readings_of(quotation: Str) -> List<List<Word>> {
+  // A text of punctuation alone is split into one word, which has no key.
+  var readings = ["", words.any_word].map(preceding => {
+    words.split(quotation, preceding).filter(word => not word.key.is_empty())
+  })
+
+  readings.dedup()
+  readings
 }
 
 // Returns the position of each word that's in a match, even one that overlaps another. It's the

@@ -2,7 +2,7 @@
 import unicode
 import ./credits { Origin, Piece }
 import ./gaps { Cut, Gap }
-import ./words { Punctuation }
+import ./words { Punctuation, any_word }
 
 // What a removal puts around a piece that stays. An `end` takes the place of the space after it.
 data Seams { lead: Punctuation = "", end: Punctuation? = none }
@@ -66,7 +66,7 @@ fn seams_of(texts: [Str], is_suppressed: [Bool]) -> List<Seams> {
   var seams = List.filled(texts.size, Seams {})
   for gap in gaps.find(texts, is_suppressed) {
     (before, next) = (texts.get(gap.span.start - 1), texts.get(gap.span.end))
-    seam = close_gap(before, gap, next)
+    seam = close_gap(texts.get(gap.span.start - 2) else "", before, gap, next)
 
     // As in `words.split`, what begins a line goes with its first word.
     lead = if before is none {
@@ -88,9 +88,9 @@ fn seams_of(texts: [Str], is_suppressed: [Bool]) -> List<Seams> {
 }
 
 // Returns what stands between two pieces, in place of the first one's space and the gap after it.
-fn close_gap(before: Str?, gap: Gap, next: Str?) -> Text {
+fn close_gap(preceding: Str, before: Str?, gap: Gap, next: Str?) -> Text {
   // Footnote marks make no difference to the seam.
-  body = words.without_marks(without_space(before else ""))
+  body = words.without_marks(without_space(before else ""), preceding)
   var seam = "", space = space_after(before else ""), rest = gap.lead[..]
   for at, cut in gap.cuts {
     if not rest.is_empty() {
@@ -99,9 +99,9 @@ fn close_gap(before: Str?, gap: Gap, next: Str?) -> Text {
       space = space_after(stays)
     }
 
-    removed = words.without_marks(cut.text)
+    removed = words.without_marks(cut.text, any_word)
     follows_word = before is not none and seam.is_empty() and not space.contains("\n")
-    if follows_word and can_take_stop(body) { seam = stop_in(removed) }
+    if follows_word and can_take_stop(body, preceding) { seam = stop_in(removed) }
 
     is_last = next is none and at == gap.cuts.size - 1 and cut.rest.is_empty()
     ends_cell = follows_word and not cut.rest.is_empty() and not removed.contains("\n")
@@ -125,7 +125,8 @@ fn close_gap(before: Str?, gap: Gap, next: Str?) -> Text {
 
 // If the removed words finished a sentence that others began, it still needs their stop.
 fn stop_in(removed: Str) -> Text {
-  closing = words.split(removed).first_where(word => word.ends_sentence)?.text else removed
+  closing =
+    words.split(removed, any_word).first_where(word => word.ends_sentence)?.text else removed
   unicode.split_suffix_where(without_closers(closing), words.is_stop).1
 }
 
@@ -133,7 +134,7 @@ fn stop_in(removed: Str) -> Text {
 // is empty, any space among them will do.
 fn widest_space(space: Str, removed: Str, needs_any: Bool) -> Text {
   var widest = copy space
-  for word in words.split(removed) {
+  for word in words.split(removed, any_word) {
     found = space_after(word.text)
     if (needs_any and widest.is_empty()) or found.count("\n") > widest.count("\n") {
       widest = found
@@ -149,14 +150,16 @@ fn without_closers(text: Str) -> Str {
 }
 
 // It can if it ends in a word, or in a quote, a bracket or a sign that closes one.
-fn can_take_stop(text: Str) -> Bool {
-  (_, tail) = unicode.split_suffix_where(text, words.is_separator)
-  tail.chars.all(c => c is '"' | '\'' | '’' | '”' | '»' | ')' | ']' | '）' | '」' | '%')
+fn can_take_stop(text: Str, preceding: Str) -> Bool {
+  last = words.split(text, preceding).last() else return false
+  last.text[last.spelling.end..].chars.all(
+    c => c is '"' | '\'' | '’' | '”' | '»' | ')' | ']' | '）' | '」' | '%'
+  )
 }
 
 fn would_run_together(before: Str, next: Str) -> Bool {
   (_, last) = unicode.split_suffix_where(before, c => not c.is_space())
-  words.count("{last}{next}") != words.count(last) + words.count(next)
+  words.count("{last}{next}", any_word) != words.count(last, any_word) + words.count(next, any_word)
 }
 
 fn space_after(text: Str) -> Text {

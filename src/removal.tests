@@ -50,6 +50,11 @@ test "a sentence that loses its last words still ends" {
   }
 }
 
+test "a sign can take a stop, and stays apart from the next word" {
+  expect cut(["It costs 5 ", "or 6 ", "€ ", "or more. ", "Go."]) == "It costs 5 €. Go."
+  expect cut(["5 €", "🗼", "each"]) == "5 € each"
+}
+
 test "a table keeps its bars and its cells of punctuation, but a link is no table" {
   expect cut(["| Hale ", "mill. | — | Doom | ", "1840 |"]) == "| Hale. | — | | 1840 |"
   expect cut(["Hale ", "mill | ", "1840"]) == "Hale | 1840"

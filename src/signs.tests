@@ -25,7 +25,7 @@ const others = [
   "&\u{200b}_",
 ]
 
-const leads = ["", "", "+ ", "> ", "$ ", "= + "]
+const leads = ["", "", "+ ", "> ", "$ ", "× + "]
 
 data Token { text: Text, writer: Int }
 

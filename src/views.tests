@@ -41,7 +41,7 @@ test "punctuation alone has no words, and no excerpt" {
   expect summary_of([each("", " ", "* —", hidden_mark)]) == (0, "")
 }
 
-type Choice = Int where 0 <= it < 16
+type Choice = Int where 0 <= it < 17
 
 const spellings = [
   "a",
@@ -53,6 +53,7 @@ const spellings = [
   "“",
   "東",
   "ก",
+  " €",
   "\u{301}",
   "🗼",
   "[",

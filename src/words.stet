@@ -4,8 +4,9 @@ import unicode
 
 // `text` is the word as it was written, with its punctuation, its footnote marks and the space
 // after it. A line's first word has whatever begins that line. `key` is what it's recognized by,
-// and is the same whatever its case, punctuation and marks.
-pub data Word { text: Text, key: Text, length: Quarters, ends_sentence: Bool }
+// and is the same whatever its case, punctuation and marks. `spelling` is where its letters are in
+// `text`.
+pub data Word { text: Text, spelling: Span, key: Text, length: Quarters, ends_sentence: Bool }
 
 // How much a word adds to a passage, in quarters of an ordinary word.
 pub type Quarters = Int where 1 <= it <= 4
@@ -27,15 +28,23 @@ pub fn runs_where(marks: [Bool]) -> List<Span> {
 
 pub spec fn bytes_of(words: [Word]) -> [u8] { words.flat_map(word => word.text.bytes) }
 
+// Any word will do as `preceding`, for a text that's known to start in the middle of a line.
+pub const any_word = "x "
+
 // Joining the words' texts gives `text` back. So a text of punctuation alone is one word.
-pub fn split(text: Str) -> List<Word> {
+//
+// Whether a sign is a word depends on its line. So for part of a text, pass the word `preceding`
+// it.
+pub fn split(text: Str, preceding: Str = "") -> List<Word> {
   claim bytes_of(result) == text
 
   // Each mark is read as plain punctuation of the same size, so the two texts' positions agree.
-  plain = replace_marks(text, filler: "]")
-  spellings = find_spellings(plain)
+  plain = replace_marks(text, preceding, filler: "]")
+  spellings = find_spellings(plain, preceding)
   if spellings.is_empty() and not text.is_empty() {
-    return [Word { text, key: "", length: 4, ends_sentence: false }]
+    return [
+      Word { text, spelling: Span { start: 0, end: 0 }, key: "", length: 4, ends_sentence: false },
+    ]
   }
 
   var words = List<Word>(), start = 0
@@ -53,6 +62,7 @@ pub fn split(text: Str) -> List<Word> {
     length = length_of(key)
     words.push(Word {
       text: text[start..end],
+      spelling: Span { start: spelling.start - start, end: spelling.end - start },
       key,
       length,
       ends_sentence: is_sentence_end(plain[spelling.end..end]),
@@ -128,13 +138,19 @@ pub fn lead_of(line: Str) -> Str {
 }
 
 // Punctuation alone counts as no word. This is much quicker than `split`, since it makes no keys.
-pub fn count(text: Str) -> Int { find_spellings(replace_marks(text, filler: "]")).size }
+pub fn count(text: Str, preceding: Str = "") -> Int {
+  find_spellings(replace_marks(text, preceding, filler: "]"), preceding).size
+}
 
 // Returns the text of the first `wanted` words, without splitting the rest.
-pub fn beginning(text: Str, wanted: Size) -> Text {
+pub fn beginning(text: Str, wanted: Size, preceding: Str = "") -> Text {
   // It takes the next word to show whose the punctuation before it is.
-  next = find_spellings(replace_marks(text, filler: "]"), most: wanted + 1).get(wanted)
-  split(text[..next?.end else text.size]).first_items(wanted).map(word => word.text).join("")
+  next = find_spellings(replace_marks(text, preceding, filler: "]"), preceding, most: wanted + 1)
+    .get(wanted)
+  split(text[..next?.end else text.size], preceding)
+    .first_items(wanted)
+    .map(word => word.text)
+    .join("")
 }
 
 // Returns the positions of each sentence's words. A line, such as a heading, ends a sentence too.
@@ -182,18 +198,21 @@ pub fn fingerprint(words: [Word]) -> Fingerprint {
 }
 
 // A `:whole_word` is a symbol, or a character of a script that's written without spaces. An
-// `:attachment` is an accent or an invisible character, and belongs to what it follows.
-type CharKind = letter | whole_word | attachment | separator
+// `:attachment` is an accent or an invisible character, and belongs to what it follows. A `:sign`
+// is a separator, unless it stands alone.
+type CharKind = letter | whole_word | attachment | sign | separator
 
 fn kind_of(c: Char) -> CharKind {
   if c is 'a'..='z' | 'A'..='Z' | '0'..='9' { return :letter }
   if is_invisible(c) { return :attachment }
+  if c is '$' | '&' | '+' | '<' | '=' | '>' | '~' { return :sign }
   if Int(c) < 128 { return :separator }
 
   match unicode.category(c) {
     :nonspacing_mark | :spacing_mark | :enclosing_mark => :attachment
     _ if c is 'ﾞ' | 'ﾟ' => :attachment  // Unicode lists these half-width accents as letters.
     :other_symbol | :private_use | :unassigned => :whole_word
+    :currency_symbol | :math_symbol => :sign
     :decimal_number | :letter_number | :other_number => :letter
     _ if not unicode.is_letter(c) => :separator
     _ if unicode.script(c) is :han | :hiragana | :katakana | :thai | :lao | :khmer | :myanmar =>
@@ -202,8 +221,30 @@ fn kind_of(c: Char) -> CharKind {
   }
 }
 
+// Returns whether the sign at `at` has a space before it, and no letter, digit or other sign
+// straight after it. It's then a word, if its line has one before it.
+fn stands_alone(text: Str, at: Size, preceding: Str) -> Bool {
+  (before, _) = unicode.split_suffix_where(text[..at], is_invisible)
+  if not ends_in_space(if before.is_empty() { preceding } else { before }) { return false }
+  for (offset, c) in unicode.char_indices(text[at..]) {
+    if offset > 0 and kind_of(c) is not :attachment {
+      return kind_of(c) is not :letter | :sign and not unicode.is_letter(c)
+    }
+  }
+
+  true
+}
+
+fn ends_in_space(text: Str) -> Bool {
+  not unicode.split_suffix_where(text, c => c.is_space()).1.is_empty()
+}
+
+fn is_mid_line(preceding: Str) -> Bool {
+  not preceding.is_empty() and not preceding.ends_with("\n")
+}
+
 // Punctuation and space, which stand between words.
-pub fn is_separator(c: Char) -> Bool { kind_of(c) is :separator }
+pub fn is_separator(c: Char) -> Bool { kind_of(c) is :separator | :sign }
 
 pub fn is_in_word(c: Char) -> Bool { kind_of(c) is :letter | :whole_word }
 
@@ -222,21 +263,27 @@ fn is_invisible(c: Char) -> Bool {
   }
 }
 
-pub fn without_marks(text: Str) -> Text { replace_marks(text, filler: "") }
+pub fn without_marks(text: Str, preceding: Str = "") -> Text {
+  replace_marks(text, preceding, filler: "")
+}
 
 // Puts `filler` in place of each byte of each footnote mark. A mark touches a word, that word's
 // punctuation or another mark.
-fn replace_marks(text: Str, filler: Str) -> Text {
+fn replace_marks(text: Str, preceding: Str, filler: Str) -> Text {
   if not text.has('[') { return text }
 
   var replaced = "", done = 0, has_word = false, touches_word = false
+  var line_has_word = is_mid_line(preceding)
   for (at, c) in unicode.char_indices(text) {
     if at < done { continue }
     if c.is_space() {
       touches_word = false
+      if c == '\n' { line_has_word = false }
     } else if not touches_word {
-      touches_word = is_in_word(c) or (has_word and is_spaced_closer(c))
-      has_word = has_word or touches_word
+      is_word = is_in_word(c)
+        or (line_has_word and kind_of(c) is :sign and stands_alone(text, at, preceding))
+      touches_word = is_word or (has_word and is_spaced_closer(c))
+      (has_word, line_has_word) = (has_word or is_word, line_has_word or is_word)
     } else if c == '[' and mark_size(text[at..]) is some(size) {
       replaced.add(text[done..at])
       replaced.add(filler.repeat(size))
@@ -263,23 +310,26 @@ fn mark_size(text: Str) -> Size? {
 }
 
 // Returns the bytes that each word's letters take up.
-fn find_spellings(text: Str, most: Size? = none) -> List<Span> {
-  var spellings = List<Span>(), is_open = false
+fn find_spellings(text: Str, preceding: Str, most: Size? = none) -> List<Span> {
+  var spellings = List<Span>(), is_open = false, line_has_word = is_mid_line(preceding)
   for (at, c) in unicode.char_indices(text) {
     kind = kind_of(c)
     end = at + c.utf8_size()
     continues = spellings.last() is some(last) and match kind {
       :letter => is_open and (last.end == at or is_joiner(text[last.end..at], c))
       :attachment => last.end == at
-      :whole_word | :separator => false
+      :whole_word | :sign | :separator => false
     }
 
     if continues {
       spellings[spellings.size - 1].end = end
-    } else if kind is :letter | :whole_word {
+    } else if kind is :letter | :whole_word
+        or (kind is :sign and line_has_word and stands_alone(text, at, preceding)) {
       if most == some(spellings.size) { break }
       spellings.push(Span { start: at, end })
-      is_open = kind is :letter
+      (is_open, line_has_word) = (kind is :letter, true)
+    } else if c == '\n' {
+      line_has_word = false
     }
   }
 

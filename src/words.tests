@@ -31,7 +31,7 @@ test "an invisible character doesn't disguise a word" {
 }
 
 test "no character that doesn't show changes a word, wherever it's put" {
-  text = "Don't pay, café: 1,000.50 for 東京’s 🗼".char_list()
+  text = "Don't pay, café: 1,000.50 € == £5 for 東京’s 🗼".char_list()
   plain = keys(text.map(c => "{c}").join(""))
   others = [0xad, 0x200b, 0x200d, 0x202e, 0x2060, 0xfe0f, 0xfeff, 0xfff9, 0xe0041]
   controls = List
@@ -47,6 +47,13 @@ test "no character that doesn't show changes a word, wherever it's put" {
 
 test "a symbol, or a character of a script without spaces, is a word by itself" {
   expect keys("東京はTokyo🗼") == "東 京 は tokyo 🗼"
+}
+
+test "so is a single sign that stands alone after a word of its line" {
+  expect keys("5 € or £5 & x\u{a0}×\u{a0}y =\u{338} z $.") == "5 € or 5 & x × y ≠ z $"
+  expect keys("+ a % b | C++ <= d\n> e €東 €🗼") == "a b c d e 東 € 🗼"
+  expect keys("== See also ==") == "see also"
+  expect texts("5 €[1] each\n€[2]") == ["5 ", "€[1] ", "each\n", "€[2]"]
 }
 
 fn lengths(text: Str) -> List<Int> { split(text).map(word => word.length) }
@@ -115,9 +122,9 @@ test "so do those of every short mix of awkward characters" {
   }
 }
 
-type Fragment = Int where 0 <= it < 20
+type Fragment = Int where 0 <= it < 22
 
-const brackets = ["[", "]", "[1]", "[note ", "[note 2]", "?", ",", "-"]
+const brackets = ["[", "]", "[1]", "[note ", "[note 2]", "?", ",", "-", " €", "="]
 
 test "counting a text, or taking its beginning, agrees with splitting all of it" (
   chosen: List<Fragment>,
