@@ -1858,6 +1858,49 @@ test "a quotation names a sign that it begins with, but needn't match a bullet" 
   })
 }
 
+// ## Reordered sentences
+
+const millers = "Its millers: Wilson, Taylor, Smith, Jones, Evans, Davies, Brown, Adams."
+const sorted_millers = "Its millers: Adams, Brown, Davies, Evans, Jones, Smith, Taylor, Wilson."
+
+test "reordering a sentence earns nothing, and a flag on its writer still hides it" with scenarios {
+  (anns, bobs, count) = each(
+    (millers, sorted_millers, 10),
+    ("In 1950 the mill closed for good.", "The mill closed for good in 1950.", 7),
+  )
+
+  with_server(() => {
+    root = edit_mill(anns, bobs)
+    expect authors_of("Mill") == "ann:{count}" and work_of("bob") == ["2 0:"]
+    expect removals_in(flag(root, 1)) == ["Mill"] and text_of("Mill") == "[…]"
+  })
+}
+
+test "a hidden sentence can't be published again in another order" with scenarios {
+  with_server(() => {
+    root = log_in("root")
+    _ = publish(root, sign_up("ann"), "Mill", millers)
+    draft = propose(sign_up("bob"), "Mill", sorted_millers)
+    _ = flag(root, 1)
+    expect root.post("{draft}/publish", "").text_at("error") == "suppressed_words"
+  })
+}
+
+test "a revert or an exact copy keeps its own credits, though it's also a reordering"
+    with scenarios {
+  (title, is_sorted_first) = each(("Mill", true), ("Names", true), ("Names", false))
+  with_server(() => {
+    (root, ann, bob) = (log_in("root"), sign_up("ann"), sign_up("bob"))
+    if is_sorted_first { _ = publish(root, bob, title, sorted_millers) }
+    _ = publish(root, root, "Mill", "")
+    _ = publish(root, ann, "Mill", millers)
+    if not is_sorted_first { _ = publish(root, bob, title, sorted_millers) }
+    expect authors_of("Mill") == "ann:10"
+    _ = publish(root, root, "Mill", sorted_millers)
+    expect authors_of("Mill") == "bob:10"
+  })
+}
+
 // ## Every route, and every failure
 
 test "whatever fails, a flag is saved with all its removal drafts or not at all" with scenarios {
