@@ -1,3 +1,5 @@
+import random
+
 // Publishes each text in turn, as contributions 1, 2 and so on, and returns the last one.
 fn last_traced(editions: [(Str, Str)]) -> Credited {
   var memory = Memory.new(), current = Map<Text, Credited>(), traced = Credited.of([])
@@ -217,4 +219,44 @@ test "a pasted sentence's words are its own, though an edit beside it took out a
   (first, pasted) = ("a b c d e the.", "f g the h i j k.")
   expect places_in([("x", "{first} {pasted}"), ("y", first), ("y", "a b c d e z. {pasted}")])
     == "0 1 2 3 4 - 6 7 8 9 10 11 12"
+}
+
+// Every word has a contribution of its own, and a third of them are "the" or "of".
+test "however sentences are shuffled and moved, each keeps just its own credits" (seed: u64) {
+  var rng = random.new(seed), serial = 0
+  var sentences = List.filled_by(1 + rng.below(6), _ => List.filled_by(1 + rng.below(12), at => {
+    serial += 1
+    spelling = if at > 0 and rng.below(3) == 0 {
+      "{["the", "of"][rng.below(2)]}"
+    } else {
+      "w{serial}"
+    }
+
+    (spelling, serial)
+  }))
+
+  base = Credited {
+    words: words.split(spelled(sentences)),
+    origins: sentences.flat_map(sentence => sentence.map(((_, id)) => Origin(id, 0))),
+  }
+
+  for edit sentence in sentences {
+    if rng.below(3) > 0 { rng.shuffle(edit sentence) }
+  }
+
+  if rng.below(2) == 0 { rng.shuffle(edit sentences) }
+  sentences.insert(rng.below(sentences.size + 1), [("the", 0), ("rest", 0), ("is", 0), ("new", 0)])
+
+  traced = trace_words(Memory.new(), "cats", [base], spelled(sentences), 0)
+  for index, span in words.sentences(traced.words) {
+    found = List.filled_by(span.size(), i => {
+      (copy traced.words[span.start + i].key, traced.origins[span.start + i].contribution)
+    })
+
+    expect found.sorted() == sentences[index].sorted()
+  }
+}
+
+fn spelled(sentences: [List<(Text, Int)>]) -> Text {
+  sentences.map(sentence => sentence.map(word => word.0).join(" ") + ". ").join("")
 }
