@@ -23,6 +23,7 @@ None.
 13. An entry's `words` and `excerpt` take in only words that originated in that contribution.
 14. A removal never joins lines that keep words, or takes their bullets or heading marks.
 15. No visible word is deleted by a draft that was submitted while that word was hidden.
+16. Nobody earns credit just by reordering a sentence.
 
 ## Other rules
 - A "recognized passage" is six words in a row that were published anywhere before. Here and below,
@@ -38,6 +39,8 @@ None.
   a stock phrase takes nobody's credit. So a later flag doesn't hide a passage that was put together
   inside a longer sentence, though it can't stay in that article's next edition if all its words were
   the flagged contribution's.
+- A reordered sentence keeps its credits even if it's also moved. One that's an exact copy of any
+  earlier text is traced as a copy, even if that text is younger than the sentence it replaces.
 - A title is an article's name, and is neither traced nor hidden. There are no public edit summaries,
   so it's the only such text.
 - An administrator's flag suppresses the contribution at once, and any administrator can lift it.

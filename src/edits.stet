@@ -11,6 +11,10 @@ data Pair { before: Size, after: Size }
 // The sentences that differ at one place, between two that don't.
 data Hunk { removed: List<Span> = [], added: List<Span> = [] }
 
+fn whole_of(hunks: [Hunk]) -> Hunk {
+  Hunk { removed: hunks.flat_map(hunk => hunk.removed), added: hunks.flat_map(hunk => hunk.added) }
+}
+
 // Each word of either text is matched with at most one of the other.
 pub type Edit {
   before: [Word],
@@ -62,13 +66,59 @@ pub fn Edit.by_sentences(before: [Word], after: [Word]) -> Edit {
   change
 }
 
+// Matches each sentence that has just the words of one that's gone, in any order, unless it's
+// already accounted for. One that stood in the same place comes first.
+pub fn Edit.match_reordered(edit self, is_accounted_for: fn(Span) -> Bool) {
+  for hunk in @hunks + [whole_of(@hunks)] {
+    if hunk.removed.is_empty() or hunk.added.is_empty() { continue }
+    var gone = Map<List<Text>, Deque<Span>>()
+    for from in hunk.removed {
+      if not @is_kept[from.start..from.end].has(true) {
+        gone.get_or_insert(sorted_keys(@before, from), Deque()).push_back(from)
+      }
+    }
+
+    for to in hunk.added {
+      if @sources[to.start..to.end].all(source => source is none)
+          and edit gone.get(sorted_keys(@after, to)) is some(alike)
+          and not is_accounted_for(to)
+          and alike.pop_front() is some(from) {
+        @keep_reordered(from, to)
+      }
+    }
+  }
+}
+
+fn sorted_keys(text: [Word], span: Span) -> List<Text> {
+  text[span.start..span.end].map(word => word.key).sorted()
+}
+
+// A word that the sentence has twice goes with the word after it, as a "the" does, or else with the
+// one before. Any others stay in their order.
+fn Edit.keep_reordered(edit self, from: Span, to: Span) {
+  rare = @rare_words(Hunk { removed: [from], added: [to] }, _ => false)
+  for pair in rare { @keep(pair) }
+  for step in [-1, 1] {
+    for pair in rare {
+      var before = pair.before + step, after = pair.after + step
+      while from.has(before) and to.has(after) and @are_free_and_equal(before, after) {
+        @keep(Pair { before, after })
+        (before, after) = (before + step, after + step)
+      }
+    }
+  }
+
+  (old_left, new_left) = @words_left(Hunk { removed: [from], added: [to] }, _ => false)
+  sources = old_left.sorted_by(at => @before[at].key[..])
+  for i, after in new_left.sorted_by(at => @after[at].key[..]) {
+    @keep(Pair { before: sources[i], after })
+  }
+}
+
 // Matches the words that are left, apart from those of `after` that are already accounted for.
 pub fn Edit.match_words(edit self, is_accounted_for: fn(Size) -> Bool) {
   hunks = replace(edit @hunks, [])
-  everywhere = Hunk {
-    removed: hunks.flat_map(hunk => hunk.removed),
-    added: hunks.flat_map(hunk => hunk.added),
-  }
+  everywhere = whole_of(hunks)
 
   // An edit that only adds words, or only takes some away, keeps all the others.
   is_one_way = hunks.map(hunk => @only_adds_or_deletes(hunk, is_accounted_for))

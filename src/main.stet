@@ -5,6 +5,8 @@
 //   each origin is a contribution.
 // - Moved, copied or restored words change hands. tracing.stet decides that, and publishing.tests
 //   and prose.tests compare it with models.
+// - Reordering a sentence takes its credit. `Edit.match_reordered` keeps it, and tracing.tests
+//   draws shuffled sentences.
 // - Fresh text is refused, hidden or cut for a few words that it shares by chance. `Span.grazes`,
 //   edits.stet and `Memory.cut_at` have the rules, and overlap.tests tries them on honest sentences
 //   and on real copies.

@@ -36,7 +36,7 @@ pub fn origins_of(
   recalled = memory.recall_sentences(article, new_words)
   var origins: Origins = List.filled(new_words.size, none)
   for base in bases {
-    fill_gaps(edit origins, kept_from(base, new_words, recalled))
+    fill_gaps(edit origins, kept_from(memory, base, new_words, recalled))
   }
 
   fill_gaps(edit origins, recalled)
@@ -76,13 +76,20 @@ fn credit_copied_sentences(memory: Memory, text: [Word], recalled: Origins, edit
 
 // A sentence that's `recalled` whole is left alone, unless the base has it too. Its words would
 // otherwise be matched with those of whatever it replaces.
-fn kept_from(base: Credited, new_words: [Word], recalled: Origins) -> Origins {
+fn kept_from(memory: Memory, base: Credited, new_words: [Word], recalled: Origins) -> Origins {
   // Sentences are no guide if only the punctuation has changed.
   if base.words.map(word => word.key[..]) == new_words.map(word => word.key[..]) {
     return base.origins.map(origin => some(origin))
   }
 
   var change = Edit.by_sentences(base.words, new_words)
+
+  // An exact copy of earlier text isn't taken for a reordering.
+  change.match_reordered(span => {
+    recalled[span.start] is not none
+      or memory.recall_whole(new_words[span.start..span.end]) is not none
+  })
+
   change.match_words(at => recalled[at] is not none)
   change.sources.map(source => source.map(at => base.origins[at]))
 }

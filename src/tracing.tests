@@ -221,6 +221,18 @@ test "a pasted sentence's words are its own, though an edit beside it took out a
     == "0 1 2 3 4 - 6 7 8 9 10 11 12"
 }
 
+test "a reordered sentence's twins follow their own neighbors" {
+  expect places_in([("x", "The cat and the dog."), ("x", "The dog and the cat.")]) == "3 4 2 0 1"
+}
+
+test "a sentence is reordered from the one in its place, if two have its words" {
+  expect origins_after(["a b c. One.", "a b c. One. b c a.", "One. c a b."]) == "1222"
+}
+
+test "a sentence that's reordered and also edited is traced as any edit is" {
+  expect origins_after(["a b c d e f.", "f e d c b a z."]) == "2222222"
+}
+
 // Every word has a contribution of its own, and a third of them are "the" or "of".
 test "however sentences are shuffled and moved, each keeps just its own credits" (seed: u64) {
   var rng = random.new(seed), serial = 0

@@ -16,6 +16,8 @@ pub data Span { start: Size, end: Size } where start <= end
 
 pub fn Span.size(self) -> Size { @end - @start }
 
+pub fn Span.has(self, at: Int) -> Bool { @start <= at < @end }
+
 pub fn runs_where(marks: [Bool]) -> List<Span> {
   var runs = List<Span>(), start = 0
   for run in marks.chunks_by(mark => mark) {
