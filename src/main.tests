@@ -1901,6 +1901,67 @@ test "a revert or an exact copy keeps its own credits, though it's also a reorde
   })
 }
 
+// ## Stops that don't end a sentence
+
+const to_start =
+  "To start the mill:\n1. Open the sluice gate slowly.\n2. Release the brake on the wheel."
+
+// Each has Ann's text, what Bob adds, what Cat adds in its place, and how many words that is.
+const alike_at_first: List<(Text, Text, Text, Int)> = [
+  (mill, " Dr. Jones poisoned the village well.", " Dr. Brown opened a clinic here in 1920.", 8),
+  (mill, " St. Jones poisoned the village well.", " St. Brown opened a clinic here in 1920.", 8),
+  (mill, " J. Jones poisoned the village well.", " J. Brown opened a clinic here in 1920.", 8),
+  (
+    to_start,
+    "\n3. Pour the golden grain into the hungry hopper.",
+    "\n3. Check that both stones are turning.",
+    7,
+  ),
+  ("{mill}¹", " {wheel}", " The town has a small museum today.", 7),
+]
+
+// Bob has been flagged, and his words may have been removed.
+fn check_fresh_sentence(root: TestClient, title: Str, example: (Text, Text, Text, Int)) {
+  (anns, bobs, cats, count) = example
+  expect refusal(root, title, anns + bobs) == "suppressed_words"
+  _ = publish(root, log_in("cat"), title, anns + cats)
+  expect authors_of(title).words().has("cat:{count}")
+}
+
+test "a fresh sentence can have a suppressed one's title, initial or number" with scenarios {
+  (example, is_removed) = (alike_at_first[each(0..alike_at_first.size)], each(true, false))
+  with_server(() => {
+    (root, _) = (edit_mill(example.0, example.0 + example.1), sign_up("cat"))
+    _ = flag(root, 2)
+    if is_removed {
+      publish_removal(root, "Mill")
+      expect text_of("Mill") == example.0
+    }
+
+    check_fresh_sentence(root, "Mill", example)
+  })
+}
+
+test "nor does a flag cut one that had already replaced the flagged sentence" with scenarios {
+  (anns, bobs, cats, _) = alike_at_first[each(0..alike_at_first.size)]
+  with_server(() => {
+    root = edit_mill(anns, anns + bobs)
+    _ = publish(root, sign_up("cat"), "Mill", anns + cats)
+    expect removals_in(flag(root, 2)) == [] and text_of("Mill") == anns + cats
+  })
+}
+
+test "a list's items keep their credit as they're sorted, restored and renumbered" with scenarios {
+  with_server(() => {
+    root = edit_mill("1. Wheel\n2. Tower\n3. Big dry loft", "1. Big dry loft\n2. Tower\n3. Wheel")
+    expect authors_of("Mill") == "ann:8"
+    _ = publish(root, root, "Mill", "1. Tower\n2. Wheel")
+    expect authors_of("Mill") == "ann:4"
+    _ = publish(root, root, "Mill", "1. Tower\n2. Wheel\n7. Big dry loft")
+    expect authors_of("Mill") == "ann:7 root:1"
+  })
+}
+
 // ## Every route, and every failure
 
 test "whatever fails, a flag is saved with all its removal drafts or not at all" with scenarios {
