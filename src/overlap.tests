@@ -155,6 +155,40 @@ test "a sentence that isn't an edit is all its writer's, however it begins or en
   expect wiki.publish(title, [before, mine, after, wiki.new_words(1, 3)]) is not none
 }
 
+const labels = [
+  "Dr.", "Mr.", "Mrs.", "Ms.", "Prof.", "Rev.", "St.", "Mt.", "DR.", "J.", "É.", "(Ж.", "A.[1]",
+]
+
+const list_numbers = ["\n3.", "\n  12.", "\n## 3.1.", "\n٣."]
+const stops = [".", ".¹", "?²³", `."⁴`, ".¹,²", ".[1]⁵", "。¹"]
+
+test "so it is if they begin with titles, initials or a number, or follow raised digits" (
+  seed: u64,
+) {
+  stage = each(Stage.all)
+  var wiki = Wiki(seed)
+  var first = List.filled_by(wiki.rng.below(4), _ => "{labels[wiki.rng.below(labels.size)]}")
+  if first.is_empty() { first = wiki.new_words(1, 3) }
+  if wiki.rng.below(3) == 0 { first[0] = list_numbers[wiki.rng.below(list_numbers.size)] }
+  (theirs, mine) = (first + wiki.new_words(4, 12), first + wiki.new_words(4, 12))
+
+  // The first sentence's stop is drawn, so it's written as one with the next.
+  var before = wiki.new_words(4, 10)
+  before[before.size - 1].add(stops[wiki.rng.below(stops.size)])
+  after = wiki.new_words(1, 10)
+  _ = wiki.publish("mill", [before + after])
+  _ = wiki.publish("mill", [before + theirs, after])
+  if stage is :deleted { _ = wiki.publish("mill", [before + after]) }
+  wiki.flag_and_remove(stage)
+
+  cat = wiki.state.next_contribution()
+  found = wiki.publish("mill", [before + mine, after])
+  expect found.map(origins => origins.filter(origin => origin != ann))
+    == some(List.filled(mine.size, cat))
+  wiki.flag_bob()
+  expect wiki.state.removal_draft("mill") is none
+}
+
 // Joins `middle` to the sentence before it, to the one after it, or to both.
 fn joined(before: Sentence, middle: Sentence, after: Sentence, joins: Int) -> List<Sentence> {
   match joins {
