@@ -68,7 +68,11 @@ None.
   next word. Otherwise it's the previous word's.
 - Readers see one "[…]" for hidden words in a row, but each cell or line that keeps a word has its own.
 - An excerpt leaves out the bullet or the like before its first word, unless that begins the article.
-- A sentence ends at a stop that's followed by a space, or at the end of a line.
+- A sentence ends at a stop that's followed by a space, or at the end of a line. README.md has the
+  exceptions. Their titles count in any case, may be mixed as in "3. Dr. J. Hale", and a number begins
+  its line if it's that line's first word.
+- A sentence that only has another number or title before it is still unchanged, so sorting a numbered
+  list earns nothing. A number is a word all the same, and a new one is its writer's.
 - Closing punctuation that's set off by a space, as in "Quoi ?[1]", is still its word's, so a mark can
   follow it. In "see ([1])" there's no mark.
 - Words are traced when a draft is published, against what has been published. So of two drafts with

@@ -21,20 +21,22 @@ pub type Edit {
   after: [Word],
   is_kept: List<Bool>,                // for each word of `before`
   pub readonly sources: List<Size?>,  // for each word of `after`, its position in `before`
+  sentence_starts: Set<Size>,         // in `after`
   hunks: List<Hunk> = [],
 }
 
 // Matches the sentences that are unchanged, whether they stayed in place or moved. They come first
 // because a comparison of words can't tell which of two sentences a leading "The" belongs to.
 pub fn Edit.by_sentences(before: [Word], after: [Word]) -> Edit {
+  (old_sentences, new_sentences) = (words.sentences(before), words.sentences(after))
   var change = Edit {
     before,
     after,
     is_kept: List.filled(before.size, false),
     sources: List.filled<Size?>(after.size, none),
+    sentence_starts: Set.of(new_sentences.map(span => span.start)),
   }
 
-  (old_sentences, new_sentences) = (words.sentences(before), words.sentences(after))
   old_prints = old_sentences.map(span => words.fingerprint(before[span.start..span.end]))
   new_prints = new_sentences.map(span => words.fingerprint(after[span.start..span.end]))
 
@@ -63,7 +65,50 @@ pub fn Edit.by_sentences(before: [Word], after: [Word]) -> Edit {
     }
   }
 
+  change.match_renumbered()
   change
+}
+
+// Matches the sentences that are unchanged but for their labels, as a list's items are when it's
+// sorted. Their labels are then matched among themselves.
+fn Edit.match_renumbered(edit self) {
+  Hunk { removed, added } = whole_of(@hunks)
+  if removed.all(span => words.without_label(@before, span) == span)
+      and added.all(span => words.without_label(@after, span) == span) {
+    return
+  }
+
+  var labels = Hunk {}
+  for (from, to) in @equal_spans(
+    removed.map(span => words.without_label(@before, span)),
+    added.map(span => words.without_label(@after, span)),
+  ) {
+    @keep_sentence(from, to)
+    labels.removed.push(Span { start: sentence_at(removed, from.start).start, end: from.start })
+    labels.added.push(Span { start: sentence_at(added, to.start).start, end: to.start })
+  }
+
+  for (from, to) in @equal_spans(labels.removed, labels.added) { @keep_sentence(from, to) }
+}
+
+// Pairs off, in order, the spans that have the same words and aren't matched yet.
+fn Edit.equal_spans(self, removed: [Span], added: [Span]) -> List<(Span, Span)> {
+  var gone = Map<Fingerprint, Deque<Span>>(), pairs = List<(Span, Span)>()
+  for from in removed {
+    if not @is_kept[from.start..from.end].has(true) {
+      gone.get_or_insert(words.fingerprint(@before[from.start..from.end]), Deque()).push_back(from)
+    }
+  }
+
+  for to in added {
+    if @sources[to.start..to.end].all(source => source is none)
+        and edit gone.get(words.fingerprint(@after[to.start..to.end])) is some(places)
+        and places.pop_front() is some(from) {
+      pairs.push((from, to))
+    }
+  }
+
+  pairs
 }
 
 // Matches each sentence that has just the words of one that's gone, in any order, unless it's
@@ -270,8 +315,7 @@ fn Edit.keep_and_extend(edit self, pairs: [Pair], is_accounted_for: fn(Size) -> 
     for step in [-1, 1] {
       var from = pair.before + step, to = pair.after + step
       while @are_free_and_equal(from, to) and not is_accounted_for(to) {
-        back = max(step, 0)
-        if @after[to - back].ends_sentence { break }
+        if @sentence_starts.has(max(to, to - step)) { break }
         @keep(Pair { before: from, after: to })
         from += step
         to += step

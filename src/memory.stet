@@ -353,8 +353,12 @@ pub fn Memory.recall_whole(self, sentence: [Word]) -> List<Sightings>? {
   found
 }
 
+// One that has a label is also known without it, since a list's item may come back with another
+// number. The whole one comes second, so that it counts for more.
 fn distinctive_sentences(text: [Word]) -> List<Span> {
-  words.sentences(text).filter(span => span.size() >= shortest_sentence)
+  var spans = words.sentences(text).flat_map(span => [words.without_label(text, span), span])
+  spans.dedup()
+  spans.filter(span => span.size() >= shortest_sentence)
 }
 
 // Returns the runs of `previous` that `edition` no longer has in their place.

@@ -104,8 +104,11 @@ fn close_gap(preceding: Str, before: Str?, gap: Gap, next: Str?) -> Text {
     if follows_word and can_take_stop(body, preceding) { seam = stop_in(removed) }
 
     is_last = next is none and at == gap.cuts.size - 1 and cut.rest.is_empty()
-    ends_cell = follows_word and not cut.rest.is_empty() and not removed.contains("\n")
-    if is_last or ends_cell {
+
+    // A table's bar, a heading's closing marks and raised digits keep the space that they had.
+    is_closed =
+      not cut.rest.is_empty() or (next?.chars.first() is some(c) and words.is_raised_digit(c))
+    if is_last or (follows_word and is_closed and not removed.contains("\n")) {
       space = space_after(removed)
     } else if before is not none or not seam.is_empty() {
       space = widest_space(space, removed, needs_any: follows_word and not body.ends_with("|"))
@@ -125,9 +128,8 @@ fn close_gap(preceding: Str, before: Str?, gap: Gap, next: Str?) -> Text {
 
 // If the removed words finished a sentence that others began, it still needs their stop.
 fn stop_in(removed: Str) -> Text {
-  closing =
-    words.split(removed, any_word).first_where(word => word.ends_sentence)?.text else removed
-  unicode.split_suffix_where(without_closers(closing), words.is_stop).1
+  text = words.split(any_word + removed)
+  stop_at_end(text[..words.sentences(text)[0].end].map(word => word.text).join(""))
 }
 
 // A line or a paragraph that ended inside the removed words still ends. If `needs_any` and `space`
@@ -144,17 +146,22 @@ fn widest_space(space: Str, removed: Str, needs_any: Bool) -> Text {
   widest
 }
 
-// Leaves out any quotes, brackets and space that follow the last word or its stop.
-fn without_closers(text: Str) -> Str {
-  unicode.split_suffix_where(text, c => words.is_separator(c) and not words.is_stop(c)).0
+// Quotes, brackets, raised digits and space may follow it.
+fn stop_at_end(text: Str) -> Text {
+  (closed, _) = unicode.split_suffix_where(text, c => {
+    (words.is_separator(c) and not words.is_stop(c)) or words.is_raised_digit(c)
+  })
+
+  unicode.split_suffix_where(closed, words.is_stop).1
 }
 
-// It can if it ends in a word, or in a quote, a bracket or a sign that closes one.
+// It can if it ends in a word, or in a quote, a bracket or a sign that closes one. But raised
+// digits may have a stop before them.
 fn can_take_stop(text: Str, preceding: Str) -> Bool {
   last = words.split(text, preceding).last() else return false
   last.text[last.spelling.end..].chars.all(
     c => c is '"' | '\'' | '’' | '”' | '»' | ')' | ']' | '）' | '」' | '%'
-  )
+  ) and not (last.role is :raised and stop_at_end(words.without_marks(preceding + text)) != "")
 }
 
 fn would_run_together(before: Str, next: Str) -> Bool {

@@ -29,6 +29,13 @@ test "a sentence keeps its stop, whatever it's written in and whatever followed 
   expect cut(["猫", "東！", "犬"]) == "猫！犬"
 }
 
+test "raised digits stay after their stop, and need no other" {
+  expect cut(["Cats sit ", "on mats.¹ ", "They hunt."]) == "Cats sit. They hunt."
+  expect cut(["Cats sit ", "on mats.", "¹ They hunt."]) == "Cats sit.¹ They hunt."
+  expect cut(["Cats sit.¹ ", "They do. ", "They hunt."]) == "Cats sit.¹ They hunt."
+  expect cut(["It has 5 m² ", "of mats. ", "They hunt."]) == "It has 5 m². They hunt."
+}
+
 test "no stop is put after a comma, a dash or another stop" {
   before = each("Cats sit, ", "Cats sit — ", `Cats "sit." `)
   expect cut([before, "on mats. ", "They hunt."]) == "{before}They hunt."
@@ -44,8 +51,8 @@ test "a sentence that loses its last words still ends" {
     each("cat ", "7 ", "cafe\u{301} ", "है ", "(cat) ", "“cat” ", `"cat" `, "5% ", "🗼 ", "猫")
   for stop in [".", "!", "?", "?!", "。", "！", "？", "।", "؟"] {
     for after in [" ", `" `, ") ", "’” ", " — "] {
-      left = words.split(cut([before, "東{stop}{after}", "Owls hoot."]))
-      expect words.sentences(left).map(span => span.size()) == [1, 2]
+      left = words.split(cut(["Go. {before}", "東{stop}{after}", "Owls hoot."]))
+      expect words.sentences(left).map(span => span.size()) == [1, 1, 2]
     }
   }
 }

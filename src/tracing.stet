@@ -86,7 +86,7 @@ fn kept_from(memory: Memory, base: Credited, new_words: [Word], recalled: Origin
 
   // An exact copy of earlier text isn't taken for a reordering.
   change.match_reordered(span => {
-    recalled[span.start] is not none
+    recalled[span.end - 1] is not none
       or memory.recall_whole(new_words[span.start..span.end]) is not none
   })
 

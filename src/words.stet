@@ -6,7 +6,20 @@ import unicode
 // after it. A line's first word has whatever begins that line. `key` is what it's recognized by,
 // and is the same whatever its case, punctuation and marks. `spelling` is where its letters are in
 // `text`.
-pub data Word { text: Text, spelling: Span, key: Text, length: Quarters, ends_sentence: Bool }
+pub data Word {
+  text: Text,
+  spelling: Span,
+  key: Text,
+  length: Quarters,
+  role: Role,
+  ending: Ending,
+}
+
+// A `:title` is one such as "Dr", or a single capital letter. `:raised` is digits such as "¹".
+pub type Role = plain | title | number | raised
+
+// What follows a word's letters. A `:wide_stop` is one such as "。", which needs no space after it.
+pub type Ending = touching | space | touching_stop | wide_stop | spaced_stop | line
 
 // How much a word adds to a passage, in quarters of an ordinary word.
 pub type Quarters = Int where 1 <= it <= 4
@@ -45,7 +58,14 @@ pub fn split(text: Str, preceding: Str = "") -> List<Word> {
   spellings = find_spellings(plain, preceding)
   if spellings.is_empty() and not text.is_empty() {
     return [
-      Word { text, spelling: Span { start: 0, end: 0 }, key: "", length: 4, ends_sentence: false },
+      Word {
+        text,
+        spelling: Span { start: 0, end: 0 },
+        key: "",
+        length: 4,
+        role: :plain,
+        ending: :touching,
+      },
     ]
   }
 
@@ -67,7 +87,8 @@ pub fn split(text: Str, preceding: Str = "") -> List<Word> {
       spelling: Span { start: spelling.start - start, end: spelling.end - start },
       key,
       length,
-      ends_sentence: is_sentence_end(plain[spelling.end..end]),
+      role: role_of(text[spelling.start..spelling.end], key),
+      ending: ending_of(plain[spelling.end..end]),
     })
 
     start = end
@@ -157,15 +178,49 @@ pub fn beginning(text: Str, wanted: Size, preceding: Str = "") -> Text {
 
 // Returns the positions of each sentence's words. A line, such as a heading, ends a sentence too.
 pub fn sentences(words: [Word]) -> List<Span> {
-  var found = List<Span>(), start = 0
+  var found = List<Span>(), start = 0, is_label = true, awaits_space = false
   for at, word in words {
-    if word.ends_sentence or at == words.size - 1 {
+    is_label = is_label and is_label_word(words, at)
+
+    // Raised digits belong to the sentence whose stop they follow.
+    follows_stop = awaits_space and word.role is :raised
+    awaits_space = follows_stop or (not is_label and word.ending is :touching_stop | :wide_stop)
+    ends = match word.ending {
+      :line => true
+      :spaced_stop => not is_label
+      :wide_stop => not is_label and not (words.get(at + 1) is some(next) and is_spaced_note(next))
+      :space => follows_stop
+      :touching | :touching_stop => false
+    }
+
+    if ends or at == words.size - 1 {
       found.push(Span { start, end: at + 1 })
-      start = at + 1
+      (start, is_label, awaits_space) = (at + 1, true, word.ending is :wide_stop)
     }
   }
 
   found
+}
+
+fn is_spaced_note(word: Word) -> Bool {
+  word.role is :raised and word.ending is :space | :spaced_stop | :line
+}
+
+// A stop doesn't end a sentence that so far has only such words.
+fn is_label_word(words: [Word], at: Size) -> Bool {
+  words[at].role is :title
+    or (words[at].role is :number and (at == 0 or words[at - 1].ending is :line))
+}
+
+// Leaves out any "3." or "Dr." that a sentence begins with.
+pub fn without_label(words: [Word], sentence: Span) -> Span {
+  var start = sentence.start
+  for at in sentence.start..sentence.end - 1 {
+    if not is_label_word(words, at) { break }
+    if words[at].ending is :spaced_stop | :wide_stop { start = at + 1 }
+  }
+
+  Span { ..sentence, start }
 }
 
 pub fn sentence_at(spans: [Span], at: Size) -> Span {
@@ -380,13 +435,35 @@ fn quarters_in(c: Char) -> Int {
 
 pub fn is_stop(c: Char) -> Bool { c is '.' | '!' | '?' | '।' | '؟' | '。' | '！' | '？' }
 
-// `tail` is the punctuation and space that follow a word's letters.
-fn is_sentence_end(tail: Str) -> Bool {
-  var has_stop = false
-  for c in tail.chars {
-    if c is '\n' | '。' | '！' | '？' or (has_stop and c.is_space()) { return true }
-    if is_stop(c) { has_stop = true }
+pub fn is_raised_digit(c: Char) -> Bool { c is '⁰' | '¹' | '²' | '³' | '⁴'..='⁹' }
+
+fn role_of(spelling: Str, key: Str) -> Role {
+  if key is "dr" | "mr" | "mrs" | "ms" | "prof" | "rev" | "st" | "mt" { return :title }
+  if key.chars.all(c => unicode.is_digit(c) or c is '.' | ',') {
+    return if spelling.chars.all(c => is_raised_digit(c) or is_invisible(c)) {
+      :raised
+    } else {
+      :number
+    }
   }
 
-  false
+  (letter, rest) = unicode.split_prefix_where(spelling, unicode.is_upper)
+  if letter.char_count() == 1 and is_punctuation(rest) { :title } else { :plain }
+}
+
+// `tail` is the punctuation and space that follow a word's letters.
+fn ending_of(tail: Str) -> Ending {
+  var ending = Ending.touching
+  for c in tail.chars {
+    if c == '\n' { return :line }
+    ending = match ending {
+      :touching_stop | :wide_stop if c.is_space() => :spaced_stop
+      :touching if c.is_space() => :space
+      :touching | :space | :touching_stop if c is '。' | '！' | '？' => :wide_stop
+      :touching | :space if is_stop(c) => :touching_stop
+      else => ending
+    }
+  }
+
+  ending
 }

@@ -72,6 +72,18 @@ test "a sentence ends at a stop or at the end of a line" {
   expect sentence_sizes("").is_empty()
 }
 
+test "a stop doesn't end one that has only a line's number, capital letters or titles so far" {
+  expect sentence_sizes("Go:\n3. Dr. J. R. Hale came. St. Ives. U.S. mills") == [1, 6, 2, 3]
+  expect sentence_sizes("3.\nDr.\nA.\nGo") == [1, 1, 1, 1]
+  expect sentence_sizes("Go. 3. Ask Dr. Hale. a. Gen. Lee. AB. 3rd. Go")
+    == [1, 1, 2, 1, 1, 1, 1, 1, 1, 1]
+}
+
+test "raised digits and a space end the sentence whose stop they follow" {
+  expect sentence_sizes("Cats purr.¹ Dogs bark.\"²,³ 猫。⁴ Go") == [3, 4, 2, 1]
+  expect sentence_sizes("It has 5 m² and x.¹y too") == [8]
+}
+
 test "a mark is punctuation of the word before it" {
   mark = each("[1]", "[999]", "[a]", "[z]", "[note 3]", "[note 120]", "[citation needed]", "[1][b]")
   (word, next) = each(("cat", " dog"), (`cat."`, " (dog"), ("猫。", "犬"), ("chat ?", " Non"))
