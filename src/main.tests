@@ -1962,6 +1962,135 @@ test "a list's items keep their credit as they're sorted, restored and renumbere
   })
 }
 
+// ## Data from the release that took signs for punctuation
+
+// Ann and Bob published each of `laid_out`, `with_signs` and `alike_at_first` there, as Lines0,
+// Signs0, Stops0 and so on. Those of Bob's are contributions 13, 15 and up to 51, and are flagged.
+// So are these, though only Firm's removal was published:
+//  2. Load: Keep the weight > 9 sacks. (Ann had "<")
+//  4. Firm: Hale & Sons owned it. (he added "& Sons", and the removal left "&")
+//  7. Sums: Sums follow. Two + two = four. Six − one = five. (only "Two + two = four")
+//  9. Sizes: Sizes follow. Oak > ash here. Elm < fir there. (only "Oak ash here")
+// 11. Moulin: {moulin} « {roue}. » Il ferma en 1950. (only `roue`)
+// Ann also has an open draft of Sums, from the text that readers saw.
+const unsigned_data = embed "../test/unsigned-data/"
+
+// Runs the scene with those flags as they were saved, and again with new ones in their place.
+fn with_unsigned_data(scene: fn(TestClient)) {
+  is_flagged_again = each(false, true)
+  with_data(unsigned_data, () => {
+    root = log_in("root")
+    if is_flagged_again {
+      for id in 13..=51 by 2 {
+        expect root.delete("/contributions/{id}/flag").status() == 204
+      }
+
+      for id in 13..=51 by 2 { _ = flag(root, id) }
+    }
+
+    scene(root)
+  })
+}
+
+fn remove_from(root: TestClient, title: Str) {
+  listed = root.get("/review-queue?limit=200")
+  for i in 0..listed.int_at("drafts.size") {
+    if listed.text_at("drafts.{i}.title") == title
+        and listed.text_at("drafts.{i}.kind") == "removal" {
+      expect root.post("/drafts/{listed.text_at("drafts.{i}.id")}/publish", "").status() == 201
+    }
+  }
+}
+
+test "saved lines stay as they were when words are hidden and removed" with scenarios {
+  with_unsigned_data(root => {
+    for at, (anns, _, hidden) in laid_out {
+      expect text_of("Lines{at}") == hidden
+      remove_from(root, "Lines{at}")
+      expect credits_at("/articles/Lines{at}") == "ann:{anns}"
+    }
+
+    remove_from(root, "Moulin")
+    expect text_of("Moulin") == "{moulin} Il ferma en 1950."
+  })
+}
+
+test "saved signs go to whoever wrote them" with scenarios {
+  with_unsigned_data(root => {
+    expect authors_of("Signs0") == "ann:6"
+    for at, (anns, _) in with_signs {
+      remove_from(root, "Signs{at}")
+      expect credits_at("/articles/Signs{at}") == "ann:{anns}"
+    }
+  })
+}
+
+test "a saved suppressed sentence doesn't get a fresh one refused" with scenarios {
+  is_removed = each(true, false)
+  with_unsigned_data(root => {
+    _ = sign_up("cat")
+    for at, example in alike_at_first {
+      if is_removed { remove_from(root, "Stops{at}") }
+      check_fresh_sentence(root, "Stops{at}", example)
+    }
+  })
+}
+
+test "saved editions keep their text, and their words keep their credit" with scenarios {
+  with_data(unsigned_data, () => {
+    root = log_in("root")
+    for id in 13..=51 by 2 { _ = root.delete("/contributions/{id}/flag") }
+    for at, (_, bobs, _) in laid_out { expect text_of("Lines{at}") == bobs }
+    for at, (_, bobs) in with_signs { expect text_of("Signs{at}") == bobs }
+    expect credits_at("/articles/Lines2") == "ann:- a wheel |bob:of seasoned oak\n|ann:- a tower"
+    expect credits_at("/articles/Signs3") == "ann:Smith |bob:& Crooks |ann:ran it for years."
+    expect work_of("bob").has("29 2:ever measured")
+  })
+}
+
+test "a saved flag hides the signs that turn out to be its own, and prepares their removal"
+    with scenarios {
+  is_interrupted = each(false, true)
+  with_data(unsigned_data, autostart: not is_interrupted, () => {
+    if is_interrupted {
+      simulate(() => start([]))
+      kill()
+      start([])
+    }
+
+    root = log_in("root")
+    expect text_of("Load") == "Keep the weight […] 9 sacks."
+      and text_of("Firm") == "Hale […] owned it."
+    for title in ["Load", "Firm"] { remove_from(root, title) }
+    expect text_of("Load") == "Keep the weight 9 sacks." and text_of("Firm") == "Hale owned it."
+    expect work_of("keeper").map(entry => entry.cut(' ').1 else "") == ["0:", "0:", "0:"]
+  })
+}
+
+test "a saved flag's quotations cover their own signs, and can be changed" with scenarios {
+  with_data(unsigned_data, () => {
+    root = log_in("root")
+    expect text_of("Sums") == "Sums follow. […] Six − one = five."
+    expect text_of("Sizes") == "Sizes follow. […] Elm < fir there."
+    _ = flag_part(root, PartFlag { only: ["one ="] }, contribution: 7)
+    expect text_of("Sums") == "Sums follow. Two + two = four. Six − […] five."
+  })
+}
+
+test "a saved draft doesn't know what was hidden from it, and is published as before"
+    with scenarios {
+  with_data(unsigned_data, () => {
+    root = log_in("root")
+    _ = root.delete("/contributions/7/flag")
+    listed = root.get("/review-queue?limit=200")
+    own = List
+        .filled_by(listed.int_at("drafts.size"), i => i)
+        .first_where(i => listed.text_at("drafts.{i}.author") == "ann")
+      else panic("it was saved")
+    expect root.post("/drafts/{listed.text_at("drafts.{own}.id")}/publish", "").status() == 201
+  })
+}
+
 // ## Every route, and every failure
 
 test "whatever fails, a flag is saved with all its removal drafts or not at all" with scenarios {

@@ -1,0 +1,2 @@
+
+2165577968 66696 136 2 6313
