@@ -7,6 +7,7 @@ import ./credits { Credited, Passage }
 import ./publishing
 import ./state { Draft, Edition, Flag, State }
 import ./suppression
+import ./upgrades
 import ./views
 
 const marks = ["[1]", "[27]", "[305]", "[a]", "[z]", "[note 3]", "[note 120]", "[citation needed]"]
@@ -177,7 +178,7 @@ test "nor do the marks that an earlier release took for words" (seed: u64) {
   var twins = Twins(seed)
   for _ in 0..15 { _ = twins.take_step(titles[twins.rng.below(2)]) }
   twins.marked.state = as_saved_earlier(twins.marked.state, edit twins.rng)
-  while not twins.marked.state.is_all_remembered() { publishing.catch_up(edit twins.marked.state) }
+  upgrades.finish(edit twins.marked.state)
 
   // Old editions show their passages as they were saved, so only their authors can be compared.
   if twins.plain.state.flags.size() == 0 {

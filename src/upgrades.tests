@@ -1,9 +1,19 @@
-// Opens data as an earlier release saved it, with credits but no places.
-import ./credits { Passage }
+// Opens data as earlier releases saved it.
+import random { Rng }
+import server/saved_state { Tx }
+import ./credits { Passage, Piece }
+import ./places { Layout }
 import ./publishing
-import ./state { Contribution, Edition, State }
+import ./quotations { Quotations }
+import ./scopes { Scope }
+import ./state { Article, Contribution, Draft, Edition, Flag, State }
+import ./suppression
 
-// Returns what becomes of this data if an earlier release saved it.
+pub fn finish(edit saved: State) {
+  while not saved.is_all_remembered() { publishing.catch_up(edit saved) }
+}
+
+// Returns what becomes of this data if a release saved it with credits but no places.
 pub fn reopened(state: State) -> State {
   var saved = State.new()
   (saved.drafts, saved.articles) = (copy state.drafts, copy state.articles)
@@ -15,7 +25,7 @@ pub fn reopened(state: State) -> State {
     saved.add_edition(made.article, made.edition, Edition { draft, contribution: id, passages })
   }
 
-  while not saved.is_all_remembered() { publishing.catch_up(edit saved) }
+  finish(edit saved)
   saved
 }
 
@@ -37,7 +47,7 @@ fn places_after(editions: [(Str, List<(Str, Int)>)]) -> Text {
     })
   }
 
-  while not saved.is_all_remembered() { publishing.catch_up(edit saved) }
+  finish(edit saved)
   saved.pieces(last, latest.get(last) else 0)
     .map(piece => if piece.origin.place is some(at) { "{at}" } else { "?" })
     .join(" ")
@@ -61,4 +71,131 @@ test "an edit that was made under a flag is traced from the words that could be 
     ("a", [("The cat sat on the sofa. ", 2), ("The cat sat on the mat.", 1)]),
     ("a", [("The cat sat on the ", 1), ("bed.", 3)]),
   ]) == "0 1 2 3 4 5"
+}
+
+// ## The release that took signs for punctuation
+
+const signs = ["€", "=", "&", "<"]
+const spaces = [" ", " ", " ", " ", ". ", "\n- ", "\n\n## ", " | ", ". « "]
+
+// Each token has the space before it. Some are replaced by new ones, or by a run of an earlier
+// page.
+fn edited(history: [List<Text>], edit rng: Rng) -> List<Text> {
+  page = copy history.last() else []
+  start = rng.below(page.size + 1)
+  source = copy rng.choice(history) else []
+  middle = if rng.below(3) == 0 {
+    copy source[rng.below(source.size + 1)..].first_items(rng.below(12))
+  } else {
+    List.filled_by(rng.below(10), _ => {
+      if rng.below(4) == 0 {
+        " {signs[rng.below(signs.size)]}"
+      } else {
+        "{spaces[rng.below(spaces.size)]}w{rng.below(9_999)}"
+      }
+    })
+  }
+
+  page[..start] + middle + page[min(start + rng.below(4), page.size)..]
+}
+
+fn publish(edit state: State, edit tx: Tx, title: Str, text: Str) {
+  id = tx.new_id()
+  state.drafts.insert(id, Draft {
+    author_id: "ann",
+    author: "ann",
+    title,
+    base: state.latest(title),
+    text,
+    note: "",
+    submitted_at: tx.now,
+  })
+
+  _ = publishing.publish(edit state, tx, id)
+}
+
+// Each word there had all that followed it, up to the next one's letters.
+fn saved_without_signs(state: State) -> State {
+  var saved = State.new()
+  (saved.drafts, saved.contributions) = (copy state.drafts, copy state.contributions)
+  for (draft, it) in state.drafts.all().to_list() {
+    :published(id) = it.status else continue
+    made = state.contributions.get(id) else panic("it was published")
+    text = state.credited(made.article, made.edition)
+    var pieces = List<Piece>()
+    for at, word in text.words {
+      is_sign = signs.has(word.key)
+      start = if is_sign { word.text.size } else if at == 0 { 0 } else { word.spelling.start }
+      if edit pieces.last() is some(last) { last.text.add(word.text[..start]) }
+      if not is_sign {
+        pieces.push(Piece { text: word.text[start..], origin: text.origins[at] })
+      }
+    }
+
+    passages = pieces.map(piece => Passage { text: piece.text, origin: piece.origin.contribution })
+    saved.add_edition(made.article, made.edition, Edition { draft, contribution: id, passages })
+    saved.add_layout(made.article, made.edition, Layout {
+      sizes: pieces.map(piece => piece.text.size),
+      runs: places.pack(pieces.map(piece => piece.origin)),
+    })
+
+    origins = Set.of(passages.map(passage => passage.origin)).keys()
+    if made.edition == state.latest(made.article) {
+      saved.articles.put(made.article, Article {
+        title: made.article,
+        latest: made.edition,
+        origins,
+      })
+    }
+  }
+
+  saved
+}
+
+test "its editions end up as they'd have been traced today, and can be flagged in part" (
+  seed: u64,
+) {
+  var rng = random.new(seed), state = State.new(), history = List<List<Text>>()
+  var tx = saved_state.fake_tx("ann", Moment.epoch(), role: 2)
+  for _ in 0..10 {
+    history.push(edited(history, edit rng))
+    publish(
+      edit state,
+      edit tx,
+      ["a", "b"][rng.below(2)],
+      "Start{history[history.size - 1].join("")}",
+    )
+  }
+
+  var upgraded = saved_without_signs(state)
+  finish(edit upgraded)
+
+  id = 1 + rng.below(10)
+  made = state.contributions.get(id) else panic("ten were published")
+  text = state.credited(made.article, made.edition)
+  start = rng.below(text.words.size)
+  lists = Quotations { only: [text.words[start..].first_items(5).map(word => word.text).join("")] }
+  if text.contributions()[start..].first_items(5).has(id) {
+    flag(edit state, edit tx, id, lists)
+    flag(edit upgraded, edit tx, id, lists)
+  }
+
+  for each_made in state.contributions.all().values() {
+    (article, number) = (each_made.article, each_made.edition)
+    expect upgraded.unredacted(article, number) == state.unredacted(article, number)
+    expect upgraded.redacted(article, number) == state.redacted(article, number)
+    expect (upgraded.removal_draft(article) is none) == (state.removal_draft(article) is none)
+  }
+}
+
+fn flag(edit state: State, edit tx: Tx, id: Int, lists: Quotations) {
+  made = state.contributions.get(id) else panic("it was published")
+  scope = Scope.of(state.credited(made.article, made.edition), id, lists)
+  suppression.flag(
+    edit state,
+    edit tx,
+    id,
+    Flag { administrator: "ann", reason: "", flagged_at: tx.now },
+    scope,
+  )
 }
