@@ -7,9 +7,15 @@ pub type ContributionId = Int
 // Which word of which contribution a word is. `place` is its position in the edition that the
 // contribution made, or none if an earlier release's data can't show that.
 //
+// The last release gave signs no position. So that its words can keep theirs, a sign in one of its
+// editions has `late_places` added to its own.
+//
 // A word that a passage only grazed has its credit because its sentence has more from the same
 // contribution. `voucher` is then the place of the nearest such word.
 pub data Origin { contribution: ContributionId, place: Size?, voucher: Size? = none }
+
+// It's more than any text has words.
+pub const late_places = 1_000_000
 
 pub fn Origin.new(contribution: ContributionId, place: Size? = none) -> Origin {
   Origin { contribution, place }
@@ -31,6 +37,12 @@ pub fn unplaced(passages: [Passage]) -> List<Piece> {
   claim signed_pieces(result) == signed(passages)
 
   passages.map(passage => Piece { text: passage.text, origin: Origin(passage.origin) })
+}
+
+pub fn passages_of(pieces: [Piece]) -> List<Passage> {
+  pieces
+    .chunks_by(piece => piece.origin.contribution)
+    .map(run => Passage { text: joined(run), origin: run[0].origin.contribution })
 }
 
 pub fn text_of(passages: [Passage]) -> Text {

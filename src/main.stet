@@ -34,6 +34,8 @@
 //   gaps.stet decides what stays, and lines.tests compares both with a model.
 // - Someone publishes or flags without the role, rewrites history or overwrites a newer edition.
 //   `State.rules` refuses those too.
+// - An upgrade changes an edition's text or a word's credit. `State.rules` refuses the first, and
+//   upgrades.tests opens drawn histories as earlier releases saved them.
 // - A draft deletes visible words that were hidden when it was submitted. `Draft.hidden` records
 //   them, `publishing.publish` has the claim, and main.tests draws flags that change meanwhile.
 
@@ -74,7 +76,7 @@ fn remember_old_editions() {
   while not database.state().is_all_remembered() {
     database.change(rules.no_caller(), (state, tx) => {
       tx.allow_when_full()
-      publishing.catch_up(edit state)
+      publishing.catch_up(edit state, edit tx)
     })
   }
 }

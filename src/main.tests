@@ -9,6 +9,7 @@ import server/scenarios {
   Reply, TestClient, anonymous, as_user, kill, power_loss, start, stored_rows,
 }
 import server/two_worlds
+import ./words
 
 const admin_settings = ["ADMIN_NAME=root", "ADMIN_PASSWORD=root password"]
 
@@ -2020,7 +2021,7 @@ test "saved signs go to whoever wrote them" with scenarios {
     expect authors_of("Signs0") == "ann:6"
     for at, (anns, _) in with_signs {
       remove_from(root, "Signs{at}")
-      expect credits_at("/articles/Signs{at}") == "ann:{anns}"
+      expect text_of("Signs{at}") == anns and authors_of("Signs{at}") == "ann:{words.count(anns)}"
     }
   })
 }

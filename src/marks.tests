@@ -3,7 +3,7 @@
 import error
 import random { Rng }
 import server/saved_state { Tx }
-import ./credits { Credited, Passage }
+import ./credits { Credited, Origin, Piece }
 import ./publishing
 import ./state { Draft, Edition, Flag, State }
 import ./suppression
@@ -155,7 +155,7 @@ fn as_saved_earlier(state: State, edit rng: Rng) -> State {
   (saved.contributions, saved.flags) = (copy state.contributions, copy state.flags)
   for (id, contribution) in state.contributions.all().to_list() {
     text = Credited.of(state.pieces(contribution.article, contribution.edition))
-    var passages = List<Passage>()
+    var pieces = List<Piece>()
     for at, word in text.words {
       for index, piece in word.text
           .replace("[", "[|")
@@ -163,11 +163,11 @@ fn as_saved_earlier(state: State, edit rng: Rng) -> State {
           .split('|')
           .list() {
         origin = if index == 0 { text.origins[at].contribution } else { 1 + rng.below(id) }
-        passages.push(Passage { text: piece, origin })
+        pieces.push(Piece { text: piece, origin: Origin(origin) })
       }
     }
 
-    edition = Edition { draft: "", contribution: id, passages }
+    edition = Edition { draft: "", contribution: id, passages: credits.passages_of(pieces) }
     saved.add_edition(contribution.article, contribution.edition, edition)
   }
 

@@ -45,15 +45,17 @@ pub type Memory {
 }
 
 // It's all worked out from the editions. So when the rules for words or passages change, save each
-// field under a new name and remove the old one. `publishing.catch_up` then fills them again.
+// field under a new name and remove the old one. `publishing.catch_up` then fills them again,
+// and traces every sign afresh as it goes.
 pub Memory is store.Tables {
-  passages as "passages_3"
-  sentences as "sentences_3"
-  cuts as "cuts_3"
-  editions as "editions_3"
-  latest as "latest_3"
+  passages as "passages_4"
+  sentences as "sentences_4"
+  cuts as "cuts_4"
+  editions as "editions_4"
+  latest as "latest_4"
   removed = [
     "passages", "sentences", "cuts", "editions", "latest", "passages_2", "sentences_2", "cuts_2",
+    "passages_3", "sentences_3", "cuts_3", "editions_3", "latest_3",
   ]
 }
 

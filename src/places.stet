@@ -61,6 +61,10 @@ pub fn Layout.of(text: Credited) -> Layout {
   Layout { sizes: text.words.map(word => word.text.size), runs: pack(text.origins) }
 }
 
+pub fn Layout.of_pieces(pieces: [Piece]) -> Layout {
+  Layout { sizes: pieces.map(piece => piece.text.size), runs: pack(pieces.map(it => it.origin)) }
+}
+
 pub fn Layout.divide(self, passages: [Passage]) -> List<Piece> {
   claim credits.signed_pieces(result) == credits.signed(passages)
   claim every piece in result {
@@ -84,26 +88,4 @@ pub fn Layout.divide(self, passages: [Passage]) -> List<Piece> {
   }
 
   pieces
-}
-
-// Returns the layout of an earlier release's passages, whose words are `text`. Where a mark is cut
-// up, a part that's credited to someone else has no place among that writer's words.
-pub fn Layout.of_old(passages: [Passage], text: Credited) -> Layout {
-  var sizes = List<Size>(), origins = List<Origin>(), at = 0, done = 0
-  for passage in passages {
-    var left = passage.text.size
-    while left > 0 {
-      (word, origin) = (text.words[at], text.origins[at])
-      size = min(left, word.text.size - done)
-      sizes.push(size)
-      origins.push(
-        if origin.contribution == passage.origin { origin } else { Origin(passage.origin) }
-      )
-      left -= size
-      done += size
-      if done == word.text.size { (at, done) = (at + 1, 0) }
-    }
-  }
-
-  Layout { sizes, runs: pack(origins) }
 }

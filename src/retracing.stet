@@ -1,21 +1,92 @@
-// Works out the places of an earlier release's words, which were saved with only their credits. It
-// traces each edition again, and never changes a credit.
-import ./credits { ContributionId, Credited, Origin }
-import ./places { Layout }
+// Divides an earlier release's editions into today's words, and traces each again for what wasn't
+// saved: its signs' origins, and in the oldest data its words' places. No word's credit changes.
+import ./credits { ContributionId, Credited, Origin, Piece, late_places }
 import ./removal
 import ./state { Contribution, State }
 import ./tracing
+import ./words
 
 // The memory must have seen every contribution before `id`, and no other.
-pub fn layout_for(
+pub fn pieces_for(
   state: State,
   id: ContributionId,
   made: Contribution,
   previous: Credited,
-) -> Layout {
-  passages = state.unredacted(made.article, made.edition)
-  var text = Credited.of(credits.with_whole_marks(credits.unplaced(passages)))
-  traces = likely_traces(state, id, made, previous, text)
+) -> List<Piece> {
+  has_places = state.has_layout(made.article, made.edition)
+  saved = if has_places {
+    state.pieces(made.article, made.edition)
+  } else {
+    credits.unplaced(state.unredacted(made.article, made.edition))
+  }
+
+  var text = by_first_letters(saved)
+  if not has_places or text.words.any(word => word.role is :sign) {
+    traces = likely_traces(state, id, made, previous, text)
+    if not has_places { find_places(state, id, traces, edit text) }
+    for at, traced in traces[0] {
+      if text.words[at].role is not :sign { continue }
+      text.origins[at] = if traced.contribution != id {
+        traced
+      } else if state.is_removal(made.article, made.edition) {
+        Origin(text.origins[at].contribution)  // A removal writes nothing.
+      } else {
+        Origin(id, if has_places { late_places + at } else { at })
+      }
+    }
+  }
+
+  with_marks_as_cut(text, saved)
+}
+
+// Returns where each piece starts in their joined text.
+fn starts_of(pieces: [Piece]) -> List<Size> {
+  var starts = List<Size>(), start = 0
+  for piece in pieces {
+    starts.push(start)
+    start += piece.text.size
+  }
+
+  starts
+}
+
+// Splits the pieces as one text. Each word has the origin of the one that its letters begin in.
+fn by_first_letters(saved: [Piece]) -> Credited {
+  (split, starts) = (words.split(saved.map(piece => piece.text).join("")), starts_of(saved))
+  var origins = List<Origin>(), start = 0
+  for word in split {
+    origins.push(saved[starts.partition_point(it => it <= start + word.spelling.start) - 1].origin)
+    start += word.text.size
+  }
+
+  Credited { words: split, origins }
+}
+
+// Where a word's mark was cut up, the part that's credited to someone else stays theirs.
+fn with_marks_as_cut(text: Credited, saved: [Piece]) -> List<Piece> {
+  starts = starts_of(saved)
+  var pieces = List<Piece>(), start = 0
+  for at, word in text.words {
+    (own, end) = (text.origins[at], start + word.text.size)
+    var origin = own, done = 0
+    for inner in starts.partition_point(
+      it => it < start + word.spelling.end
+    )..starts.partition_point(it => it < end) {
+      (offset, other) = (starts[inner] - start, saved[inner].origin)
+      part = word.text[offset..].first_bytes(saved[inner].text.size)
+      if word.role is :sign or words.is_punctuation(part) { continue }
+      pieces.push(Piece { text: word.text[done..offset], origin })
+      (origin, done) = (if other.contribution == own.contribution { own } else { other }, offset)
+    }
+
+    pieces.push(Piece { text: word.text[done..], origin })
+    start = end
+  }
+
+  pieces
+}
+
+fn find_places(state: State, id: ContributionId, traces: [List<Origin>], edit text: Credited) {
   var by_spelling = Map<ContributionId, Map<Text, Size?>>()
   for at in 0..text.words.size {
     credit = text.origins[at].contribution
@@ -29,8 +100,6 @@ pub fn layout_for(
       if known.get(text.words[at].key) is some(place) { text.origins[at].place = place }
     }
   }
-
-  Layout.of_old(passages, text)
 }
 
 // It wasn't saved which flags were in place, so this tries with none, and then with a flag on each
@@ -45,7 +114,7 @@ fn likely_traces(
   cleaned = without_lost_contributions(previous, text)
   earlier = state.edition_with(made.article, text.words)
   attempts: List<List<Credited>> = if state.is_removal(made.article, made.edition) {
-    [[cleaned]]
+    [[cleaned, previous]]
   } else {
     [earlier + [previous], earlier + [cleaned, previous]]
   }
@@ -53,7 +122,11 @@ fn likely_traces(
   var traces = List<List<Origin>>()
   for bases in attempts {
     traced = tracing.origins_of(state.memory, made.article, bases, text.words, id)
-    if traced.map(origin => origin.contribution) == text.contributions() { return [traced] }
+    agrees = List.filled_by(traced.size, at => {
+      traced[at].contribution == text.origins[at].contribution or text.words[at].role is :sign
+    })
+
+    if not agrees.has(false) { return [traced] }
     traces.push(traced)
   }
 

@@ -1,9 +1,9 @@
 // Keeps which words a flag covers, if it was given quotations. Any other flag covers all of its
 // contribution's.
 import server/store
-import ./credits { ContributionId, Credited, Origin }
+import ./credits { ContributionId, Credited, Origin, late_places }
 import ./places { Run }
-import ./quotations { Quotations }
+import ./quotations { BadQuotation, Quotations }
 import ./words { Span }
 
 // `covered` has places in the contribution's own edition, each with the sentence that it's in.
@@ -11,9 +11,23 @@ pub data Scope { quotations: Quotations, covered: List<(Size, Span)> }
 
 // `edition` is the one that contribution `id` made.
 pub fn Scope.of(edition: Credited, id: ContributionId, lists: Quotations) -> Scope {
+  Scope {
+    quotations: lists,
+    covered: rows_for(edition, id, quotations.covered_in(edition, id, lists)),
+  }
+}
+
+// Returns the places of the words at these positions, each with the places that its sentence spans.
+fn rows_for(edition: Credited, id: ContributionId, positions: [Size]) -> List<(Size, Span)> {
   sentences = words.sentences(edition.words)
-  covered = quotations.covered_in(edition, id, lists)
-  Scope { quotations: lists, covered: covered.map(at => (at, words.sentence_at(sentences, at))) }
+  positions.chunks_by(at => words.sentence_at(sentences, at)).flat_map(covered => {
+    sentence = words.sentence_at(sentences, covered[0])
+    in_order = edition.origins[sentence.start..sentence.end]
+      .filter_map(origin => if origin.contribution == id { origin.place } else { none })
+      .filter(place => place < late_places)
+    span = Span { start: in_order.first() else 0, end: in_order.last().map(it => it + 1) else 0 }
+    covered.map(at => (edition.origins[at].place else panic("its own words have places"), span))
+  })
 }
 
 // Each covered word has a row, so that it can be looked up without reading the others.
@@ -83,6 +97,29 @@ pub fn Scopes.set(edit self, id: ContributionId, scope: Scope?) {
   new = scope else return
   @quotations.put(id, new.quotations)
   for (place, sentence) in new.covered { @covered.put((id, place), sentence) }
+}
+
+// Adds the signs of `edition`, which contribution `id` made, to a scope from before they were
+// words. If its quotations no longer fit, as when one left a sign out, each goes with the word
+// before it.
+pub fn Scopes.cover_signs(edit self, id: ContributionId, edition: Credited) {
+  lists = @quotations.get(id) else return
+  named: Set<Size>? = some(
+    Set.of(quotations.covered_in(edition, id, lists))
+  ) catch BadQuotation(_) {
+    none
+  }
+
+  var signs = List<Size>(), follows_covered = false
+  for at, origin in edition.origins {
+    if edition.words[at].role is not :sign {
+      follows_covered = @covers(origin)
+    } else if origin.contribution == id and (named?.has(at) else follows_covered) {
+      signs.push(at)
+    }
+  }
+
+  for (place, sentence) in rows_for(edition, id, signs) { @covered.put((id, place), sentence) }
 }
 
 pub fn Scopes.is_unchanged_from(self, before: Scopes) -> Bool {

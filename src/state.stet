@@ -103,7 +103,7 @@ pub ArticleIndexes is store.Indexes<Text, Article> {
 pub data Flag { administrator: Text, reason: Note, flagged_at: Moment }
 
 // Articles go by `titles.key`. Layouts are apart from editions, since an earlier release's editions
-// were saved without them and can't be changed.
+// were saved without them.
 pub type State {
   pub drafts: store.Table<Text, Draft, store.InMemory, DraftIndexes> = store.Table(),
   pub articles: store.Table<Text, Article, store.InMemory, ArticleIndexes> = store.Table(),
@@ -294,6 +294,20 @@ pub fn State.add_edition(edit self, article: Str, number: Int, take edition: Edi
   @editions.insert((article, number), edition)
 }
 
+// Gives an earlier release's edition today's words. Only an upgrade may, and its text stays the
+// same.
+pub fn State.divide_again(edit self, article: Str, number: Int, pieces: [Piece]) {
+  (layout, passages) = (Layout.of_pieces(pieces), credits.passages_of(pieces))
+  if @layouts.get((article, number)) != some(layout) { @layouts.put((article, number), layout) }
+  if @unredacted(article, number) == passages { return }
+
+  _ = @editions.update((article, number), edition => { edition.passages = passages })
+  if @latest(article) == number {
+    origins = Set.of(passages.map(passage => passage.origin)).keys()
+    _ = @articles.update(article, row => { row.origins = origins })
+  }
+}
+
 // Returns whether no word of an edition is suppressed.
 fn State.is_clean(self, article: Str, number: Int, passages: [Passage]) -> Bool {
   claim result == every passage in passages { @spares_all(passage.origin, (article, number)) }
@@ -321,6 +335,74 @@ fn are_origins_of(origins: [ContributionId], passages: [Passage]) -> Bool {
   Set.of(origins) == Set.of(passages.map(passage => passage.origin))
 }
 
+// A change to a flag, to an article or to its removal draft could each break this.
+fn State.has_removals_since(self, before: State) -> Bool {
+  var reflagged = @scopes.changed_from(before.scopes)
+  _ = @flags.all_changes(before.flags, (id, _, _) => {
+    reflagged.add(id)
+    true
+  })
+
+  covers_flags = reflagged.all(id => {
+    not @flags.has(id)
+      or @articles.all_with_key(it => it.origin, id).to_list().all(((key, article)) => {
+        @has_open_removal(article) or not @covers_any(id, key, article.latest)
+      })
+  })
+
+  covers_articles = @articles.all_changes(before.articles, (key, _, row) => {
+    row is some(article) and (@has_open_removal(article) or not @needs_removal(key, article))
+  })
+
+  keeps_removals = @drafts.all_changes(before.drafts, (id, old_draft, _) => {
+    if old_draft is some(draft) {
+      @removal_draft(titles.key(draft.title)) != some(id)
+    } else {
+      true
+    }
+  })
+
+  covers_flags and covers_articles and keeps_removals
+}
+
+fn State.has_origins_since(self, before: State) -> Bool {
+  @editions.all_changes(before.editions, (key, _, edition) => {
+    edition is some(new)
+      and new.passages.all(passage => @contributions.has(passage.origin))
+      and @layouts.has(key)
+  })
+}
+
+// An upgrade publishes and flags nothing. It may divide an edition that it hasn't reached before,
+// and the article then lists its new origins.
+fn State.is_upgrade_of(self, before: State) -> Bool {
+  keeps_texts = @editions.all_changes(before.editions, ((key, number), old_row, new_row) => {
+    old_row is some(was)
+      and new_row is some(edition)
+      and was.contribution > before.memory.latest
+      and (edition.draft, edition.contribution) == (was.draft, was.contribution)
+      and credits.text_of(edition.passages) == credits.text_of(was.passages)
+      and (@articles.get(key)?.latest != some(number) or @lists_its_origins(key))
+  })
+
+  keeps_articles = @articles.all_changes(before.articles, (key, old_row, new_row) => {
+    old_row is some(was)
+      and new_row is some(article)
+      and (article.title, article.latest) == (was.title, was.latest)
+      and @lists_its_origins(key)
+  })
+
+  keeps_texts
+    and keeps_articles
+    and @contributions.all_changes(before.contributions, (_, _, _) => false)
+    and @flags.all_changes(before.flags, (_, _, _) => false)
+}
+
+fn State.lists_its_origins(self, key: Str) -> Bool {
+  @articles.get(key) is some(article)
+    and are_origins_of(article.origins, @unredacted(key, article.latest))
+}
+
 pub State is saved_state.Stored {
   keeps_members = true
 
@@ -336,6 +418,27 @@ pub State is saved_state.Stored {
       scopes,
       memory: remembered,
     } = after
+
+    // Copies and suppressed text are both recognized by these.
+    keeps_passages = remembered.has_every_passage_of(before.memory)
+    kept_passages = tx.keeps_rule("a passage keeps the origins that it first had", keeps_passages)
+    proved require kept_passages
+
+    // Nothing is served until an upgrade has finished, and the store never needs one again.
+    if not before.is_all_remembered() {
+      tx.guard_rule("an upgrade keeps every edition's text", after.is_upgrade_of(before))
+      tx.guard_rule(
+        "every word's origin is a recorded contribution",
+        after.has_origins_since(before),
+      )
+      tx.guard_rule(
+        "a flag leaves a removal draft wherever its words survive",
+        after.has_removals_since(before),
+      )
+      return
+    }
+
+    proved require after.is_all_remembered()
 
     is_history_fixed = editions.all_old_rows(before.editions, _ => false)
       and layouts.all_old_rows(before.layouts, _ => false)
@@ -391,13 +494,7 @@ pub State is saved_state.Stored {
     kept_is_faithful = tx.keeps_rule("an edition has its draft's text and author", is_faithful)
     proved require kept_is_faithful
 
-    has_origins = editions.all_changes(before.editions, (key, _, edition) => {
-      edition is some(new)
-        and new.passages.all(passage => contributions.has(passage.origin))
-        and layouts.has(key)
-    })
-
-    tx.guard_rule("every word's origin is a recorded contribution", has_origins)
+    tx.guard_rule("every word's origin is a recorded contribution", after.has_origins_since(before))
 
     is_clean = editions.all_changes(before.editions, ((article, number), _, edition) => {
       edition is some(new) and after.is_clean(article, number, new.passages)
@@ -405,11 +502,6 @@ pub State is saved_state.Stored {
 
     kept_is_clean = tx.keeps_rule("suppressed words aren't published again", is_clean)
     proved require kept_is_clean
-
-    // Copies and suppressed text are both recognized by these.
-    keeps_passages = remembered.has_every_passage_of(before.memory)
-    kept_passages = tx.keeps_rule("a passage keeps the origins that it first had", keeps_passages)
-    proved require kept_passages
 
     may_flag = flags.all_changes(before.flags, (id, _, flag) => {
       tx.role >= 2 and (flag is none or contributions.has(id))
@@ -419,35 +511,10 @@ pub State is saved_state.Stored {
       tx.keeps_rule("only an administrator flags, and only what was published", may_flag)
     proved require kept_may_flag
 
-    // A change to a flag, to the article or to its removal draft could each break this.
-    var reflagged = scopes.changed_from(before.scopes)
-    _ = flags.all_changes(before.flags, (id, _, _) => {
-      reflagged.add(id)
-      true
-    })
-
-    covers_flags = reflagged.all(id => {
-      not flags.has(id)
-        or articles.all_with_key(it => it.origin, id).to_list().all(((key, article)) => {
-          after.has_open_removal(article) or not after.covers_any(id, key, article.latest)
-        })
-    })
-
-    covers_articles = articles.all_changes(before.articles, (key, _, row) => {
-      row is some(article)
-        and (after.has_open_removal(article) or not after.needs_removal(key, article))
-    })
-
-    keeps_removals = drafts.all_changes(before.drafts, (id, old_draft, _) => {
-      if old_draft is some(draft) {
-        after.removal_draft(titles.key(draft.title)) != some(id)
-      } else {
-        true
-      }
-    })
-
-    has_removals = covers_flags and covers_articles and keeps_removals
-    tx.guard_rule("a flag leaves a removal draft wherever its words survive", has_removals)
+    tx.guard_rule(
+      "a flag leaves a removal draft wherever its words survive",
+      after.has_removals_since(before),
+    )
 
     // The same is proved of all the articles at once, in validity.stet.
     if not tx.skips_proof {

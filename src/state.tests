@@ -30,6 +30,7 @@ fn publish(edit state: State, draft: Str, number: Size, text: Str = "Purr.", ori
   passages: List<Passage> = [Passage { text, origin }]
   edition = Edition { draft, contribution: number, passages }
   state.contributions.put(number, contribution)
+  state.memory.record(number, "cats", Credited.of([]), Credited.of([]))
   state.editions.put(("cats", number), edition)
   state.layouts.put(("cats", number), Layout {
     sizes: [text.size],
@@ -206,6 +207,30 @@ test "a removal draft lasts as long as its flag" {
       state.articles.put("cats", Article { title: "Cats", latest: 1, origins: [1] }),
     ),
   )
+}
+
+test "an upgrade may divide an edition again, and do nothing else to history" {
+  var before = with_one_edition()
+  before.memory = Memory.new()
+  expect broken_from(before, :contributor, state => divide(edit state, ["Pu", "rr."])) == ""
+  expect "an upgrade keeps every edition's text" == broken_from(
+    before,
+    :administrator,
+    state => each(
+      divide(edit state, ["Woof."]),
+      publish(edit state, "fresh", 2),
+      state.editions.remove(("cats", 1)),
+      state.flags.put(1, flag),
+      state.articles.put("cats", Article { title: "Cats", latest: 1, origins: [] }),
+    ),
+  )
+
+  expect broken_rule(:administrator, state => divide(edit state, ["Pu", "rr."]))
+    == "history is never rewritten"
+}
+
+fn divide(edit state: State, texts: [Str]) {
+  state.divide_again("cats", 1, texts.map(text => Piece { text, origin: Origin(1, 0) }))
 }
 
 test "a draft belongs to the member who submitted it" {

@@ -10,7 +10,8 @@ import ./state { Article, Contribution, Draft, Edition, Flag, State }
 import ./suppression
 
 pub fn finish(edit saved: State) {
-  while not saved.is_all_remembered() { publishing.catch_up(edit saved) }
+  var tx = saved_state.fake_tx("", Moment.epoch())
+  while not saved.is_all_remembered() { publishing.catch_up(edit saved, edit tx) }
 }
 
 // Returns what becomes of this data if a release saved it with credits but no places.

@@ -43,7 +43,7 @@ pub spec fn State.spares_all(self, id: ContributionId, edition: (Text, Int)) -> 
     })
 }
 
-pub proof fn new_state_is_valid() { claim State {}.is_valid() }
+pub proof fn new_state_is_valid() { claim State {}.is_valid() and State {}.is_all_remembered() }
 
 // No suppressed word stays in an article's latest edition without an open draft to remove it.
 pub proof fn flags_miss_no_article(state: State, key: Text) {

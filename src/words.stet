@@ -16,7 +16,7 @@ pub data Word {
 }
 
 // A `:title` is one such as "Dr", or a single capital letter. `:raised` is digits such as "¹".
-pub type Role = plain | title | number | raised
+pub type Role = plain | sign | title | number | raised
 
 // What follows a word's letters. A `:wide_stop` is one such as "。", which needs no space after it.
 pub type Ending = touching | space | touching_stop | wide_stop | spaced_stop | line
@@ -438,6 +438,7 @@ pub fn is_stop(c: Char) -> Bool { c is '.' | '!' | '?' | '।' | '؟' | '。' | 
 pub fn is_raised_digit(c: Char) -> Bool { c is '⁰' | '¹' | '²' | '³' | '⁴'..='⁹' }
 
 fn role_of(spelling: Str, key: Str) -> Role {
+  if spelling.chars.first() is some(c) and kind_of(c) is :sign { return :sign }
   if key is "dr" | "mr" | "mrs" | "ms" | "prof" | "rev" | "st" | "mt" { return :title }
   if key.chars.all(c => unicode.is_digit(c) or c is '.' | ',') {
     return if spelling.chars.all(c => is_raised_digit(c) or is_invisible(c)) {
