@@ -1731,6 +1731,22 @@ test "so is a draft that saw those words, or that has them" with scenarios {
   })
 }
 
+test "a hidden word isn't kept just because the draft has its visible twin" with scenarios {
+  with_server(() => {
+    root = edit_mill("Hale mill is old.", "Hale mill, Hale mill is old.")
+    _ = flag(root, 2)
+    expect text_of("Mill") == "[…] Hale mill is old."
+    (seen, whole) = (
+      propose(root, "Mill", "[…] Now Hale mill is old."),
+      propose(root, "Mill", "Hale mill, Hale mill is very old."),
+    )
+
+    lift_flag(root)
+    expect root.post("{seen}/publish", "").text_at("error") == "stale_base"
+    expect root.post("{whole}/publish", "").status() == 201
+  })
+}
+
 test "a draft that's published just as the flag is lifted goes wholly before or after"
     with scenarios {
   with_server(() => {
