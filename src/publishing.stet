@@ -6,6 +6,7 @@ import ./credits { Credited, Origin, Passage }
 import ./memory { Memory }
 import ./places { Layout, Run }
 import ./reassembly
+import ./removal
 import ./retracing
 import ./state { Article, Contribution, Draft, Edition, Note, State }
 import ./suppression
@@ -47,18 +48,40 @@ fn deletes_unseen(state: State, draft: Draft, base: [Origin], text: [Origin]) ->
   if unseen.is_empty() { return false }
 
   // A copy has its source's origin, so an article may have one several times.
-  (before, after) = (tally(base), tally(text))
-  unseen.any(origin => (after.get(origin) else 0) < (before.get(origin) else 0))
+  lost = fewer_in(text, base)
+  unseen.any(origin => lost.has(origin))
 }
 
-fn tally(origins: [Origin]) -> Map<Origin, Int> {
-  claim every origin: Origin {
-    (result.get(origin) else 0) == origins.count(it => it == origin)
+// Of two equal words, tracing may keep the hidden one where the draft's writer kept the other. So
+// if `text` has fewer of a hidden word, this traces it again, and tries the words that were seen
+// first.
+fn keeps_only_twin(state: State, draft: Draft, base: Credited, text: [Word]) -> Bool {
+  hidden = Set.of(places.unpack(draft.hidden))
+  if hidden.all(origin => state.is_suppressed(origin)) { return false }
+
+  seen = Credited.of(removal.without(base.pieces(), origin => hidden.has(origin)))
+  article = titles.key(draft.title)
+  traced = tracing.origins_of(state.memory, article, [seen, base], text, state.next_contribution())
+  lost = fewer_in(traced, base.origins)
+  lost_keys = fewer_in(text.map(word => word.key), base.words.map(word => word.key))
+  for at, origin in base.origins {
+    is_unseen = hidden.has(origin) and not state.is_suppressed(origin)
+    if is_unseen and lost.has(origin) and lost_keys.has(base.words[at].key) { return true }
   }
 
-  var counts = Map<Origin, Int>()
-  for origin in origins { counts.increment(origin) }
-  counts
+  false
+}
+
+// Returns the items that `after` has fewer of.
+fn fewer_in<T: Key + Copy>(after: [T], before: [T]) -> Set<T> {
+  claim every item: T {
+    result.has(item) == (after.count(it => it == item) < before.count(it => it == item))
+  }
+
+  var surplus = Map<T, Int>()
+  for item in before { surplus.get_or_insert(item, 0) += 1 }
+  for item in after { surplus.get_or_insert(item, 0) -= 1 }
+  Set.of(before.filter(item => (surplus.get(item) else 0) > 0))
 }
 
 // Returns what publishing this draft now would make of it.
@@ -102,9 +125,9 @@ pub fn proposed_text(state: State, draft: Draft) -> Credited {
   var pending: Memory? = none
   if has_removal {
     unredacted = state.credited(article, draft.base)
-    var removal = Memory.new()
-    removal.record_cuts(article, unredacted, cleaned)
-    pending = removal
+    var cuts = Memory.new()
+    cuts.record_cuts(article, unredacted, cleaned)
+    pending = cuts
     bases.push(unredacted)
   }
 
@@ -137,7 +160,9 @@ fn has_suppressed_passage(state: State, text: [Word]) -> Bool {
 // Only claims use this.
 fn keeps_unseen(state: State, draft: Draft) -> Bool {
   base = state.credited(titles.key(draft.title), draft.base)
-  not deletes_unseen(state, draft, base.origins, proposed_text(state, draft).origins)
+  text = proposed_text(state, draft)
+  not deletes_unseen(state, draft, base.origins, text.origins)
+    and not keeps_only_twin(state, draft, base, text.words)
 }
 
 pub fn publish(edit state: State, tx: Tx, id: Str) -> Contribution {
@@ -173,7 +198,8 @@ pub fn publish(edit state: State, tx: Tx, id: Str) -> Contribution {
   article = titles.key(draft.title)
   text = proposed_text(state, draft)
   previous = state.credited(article, draft.base)
-  if deletes_unseen(state, draft, previous.origins, text.origins) {
+  if deletes_unseen(state, draft, previous.origins, text.origins)
+      or keeps_only_twin(state, draft, previous, text.words) {
     fail error.conflict(
       "The draft would delete words that were hidden when it was submitted.",
       code: "stale_base",
