@@ -37,19 +37,24 @@ pub fn hidden_words(state: State, article: Str) -> List<Run> {
   places.pack(text.origins.filter(origin => state.is_suppressed(origin)))
 }
 
-// Returns whether `text` lacks a word of its `base` that was hidden from the draft, and isn't now.
-fn deletes_unseen(state: State, draft: Draft, base: [Origin], text: [Origin]) -> Bool {
-  claim result == any origin in places.unpack(draft.hidden) {
-    not state.is_suppressed(origin)
-      and text.count(it => it == origin) < base.count(it => it == origin)
+// Returns whether the draft's `text` lacks a word that was hidden from it, and isn't now. A copy
+// has its source's origin, so an article may have one several times.
+fn deletes_unseen(state: State, draft: Draft, text: Credited) -> Bool {
+  claim every origin in places.unpack(draft.hidden) {
+    base = state.credited(titles.key(draft.title), draft.base)
+    result
+      or state.is_suppressed(origin)
+      or text.origins.count(it => it == origin) >= base.origins.count(it => it == origin)
   }
+
+  claim if places.unpack(draft.hidden).all(origin => state.is_suppressed(origin)) { not result }
 
   unseen = places.unpack(draft.hidden).filter(origin => not state.is_suppressed(origin))
   if unseen.is_empty() { return false }
 
-  // A copy has its source's origin, so an article may have one several times.
-  lost = fewer_in(text, base)
-  unseen.any(origin => lost.has(origin))
+  base = state.credited(titles.key(draft.title), draft.base)
+  lost = fewer_in(text.origins, base.origins)
+  unseen.any(origin => lost.has(origin)) or keeps_only_twin(state, draft, base, text.words)
 }
 
 // Of two equal words, tracing may keep the hidden one where the draft's writer kept the other. So
@@ -57,8 +62,6 @@ fn deletes_unseen(state: State, draft: Draft, base: [Origin], text: [Origin]) ->
 // first.
 fn keeps_only_twin(state: State, draft: Draft, base: Credited, text: [Word]) -> Bool {
   hidden = Set.of(places.unpack(draft.hidden))
-  if hidden.all(origin => state.is_suppressed(origin)) { return false }
-
   seen = Credited.of(removal.without(base.pieces(), origin => hidden.has(origin)))
   article = titles.key(draft.title)
   traced = tracing.origins_of(state.memory, article, [seen, base], text, state.next_contribution())
@@ -78,10 +81,16 @@ fn fewer_in<T: Key + Copy>(after: [T], before: [T]) -> Set<T> {
     result.has(item) == (after.count(it => it == item) < before.count(it => it == item))
   }
 
-  var surplus = Map<T, Int>()
-  for item in before { surplus.get_or_insert(item, 0) += 1 }
-  for item in after { surplus.get_or_insert(item, 0) -= 1 }
-  Set.of(before.filter(item => (surplus.get(item) else 0) > 0))
+  (old_counts, new_counts) = (tally(before), tally(after))
+  Set.of(before.filter(item => (new_counts.get(item) else 0) < (old_counts.get(item) else 0)))
+}
+
+fn tally<T: Key + Copy>(items: [T]) -> Map<T, Int> {
+  claim every item: T { (result.get(item) else 0) == items.count(it => it == item) }
+
+  var counts = Map<T, Int>()
+  for item in items { counts.increment(item) }
+  counts
 }
 
 // Returns what publishing this draft now would make of it.
@@ -157,28 +166,22 @@ fn has_suppressed_passage(state: State, text: [Word]) -> Bool {
   })
 }
 
-// Only claims use this.
-fn keeps_unseen(state: State, draft: Draft) -> Bool {
-  base = state.credited(titles.key(draft.title), draft.base)
-  text = proposed_text(state, draft)
-  not deletes_unseen(state, draft, base.origins, text.origins)
-    and not keeps_only_twin(state, draft, base, text.words)
-}
-
 pub fn publish(edit state: State, tx: Tx, id: Str) -> Contribution {
-  // A reviewer can publish any open draft of the latest edition that has no suppressed word, if
-  // whatever was hidden from it still is, or is all in it.
+  // A reviewer can publish any open draft of the latest edition that has no suppressed word, and
+  // deletes none that it couldn't see.
   claim if tx.role >= 1
       and (old state).drafts.row(id) is some(draft)
       and draft.status is :open
       and draft.base == (old state).latest(titles.key(draft.title))
       and proposed_text(old state, draft).origins.all(origin => not state.is_suppressed(origin))
-      and keeps_unseen(old state, draft) {
+      and not deletes_unseen(old state, draft, proposed_text(old state, draft)) {
     succeeds and state.latest(titles.key(draft.title)) == draft.base + 1
   }
 
   // No visible word is deleted by a draft that was submitted while that word was hidden.
-  claim if succeeds and (old state).drafts.row(id) is some(draft) { keeps_unseen(old state, draft) }
+  claim if succeeds and (old state).drafts.row(id) is some(draft) {
+    not deletes_unseen(old state, draft, proposed_text(old state, draft))
+  }
 
   // A removal is saved just as `without_suppressed` made it, with each byte's origin.
   claim if succeeds and (old state).drafts.row(id) is some(draft) and draft.kind is :removal {
@@ -192,14 +195,13 @@ pub fn publish(edit state: State, tx: Tx, id: Str) -> Contribution {
   }
 
   claim state.memory.extends((old state).memory)
+  claim if succeeds and (old state).is_valid() { state.is_valid() }
 
   access.check_role(tx, :reviewer)
   draft = open_draft(state, id)
   article = titles.key(draft.title)
   text = proposed_text(state, draft)
-  previous = state.credited(article, draft.base)
-  if deletes_unseen(state, draft, previous.origins, text.origins)
-      or keeps_only_twin(state, draft, previous, text.words) {
+  if deletes_unseen(state, draft, text) {
     fail error.conflict(
       "The draft would delete words that were hidden when it was submitted.",
       code: "stale_base",
@@ -213,6 +215,7 @@ pub fn publish(edit state: State, tx: Tx, id: Str) -> Contribution {
     )
   }
 
+  previous = state.credited(article, draft.base)
   state.memory.record(state.next_contribution(), article, previous, text)
 
   save_edition(edit state, tx, id, article, text)
@@ -255,6 +258,12 @@ fn save_edition(edit state: State, tx: Tx, id: Str, article: Str, text: Credited
     every passage in state.unredacted(article, result.edition) {
       state.spares_all(passage.origin, (article, result.edition))
     }
+  }
+
+  claim state.articles.row(article) is some(saved) and saved.latest == result.edition and {
+    passages = state.unredacted(article, result.edition)
+    passages.all(passage => saved.origins.has(passage.origin))
+      and saved.origins.all(origin => passages.any(passage => passage.origin == origin))
   }
 
   draft = state.drafts.get(id) else panic("the caller has found the draft")

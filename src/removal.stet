@@ -58,8 +58,16 @@ spec fn is_all_space(text: [u8]) -> Bool {
 fn mended(text: Str, seams: Seams) -> Text {
   claim is_intact(text, result)
 
-  end = seams.end else return seams.lead + text
-  seams.lead + without_space(text) + end
+  body = if seams.end is none { text } else { without_space(text) }
+  end: Punctuation = seams.end else ""
+  proof stays_intact(text.bytes, seams.lead, body.size, end)
+  seams.lead + body + end
+}
+
+proof fn stays_intact(before: [u8], lead: Punctuation, size: Size, end: Punctuation) {
+  require size <= before.size and is_all_space(before[size..])
+
+  claim is_intact(before, lead.bytes + before[..size] + end.bytes)
 }
 
 fn seams_of(texts: [Str], is_suppressed: [Bool]) -> List<Seams> {
