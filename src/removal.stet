@@ -1,7 +1,7 @@
 // Takes suppressed words out of a text.
 import unicode
 import ./credits { Origin, Piece }
-import ./gaps { Cut, Gap }
+import ./gaps { Gap }
 import ./words { Punctuation, any_word }
 
 // What a removal puts around a piece that stays. An `end` takes the place of the space after it.

@@ -93,6 +93,52 @@ fn remove_unspaced_text(api: web.Client) {
   }
 }
 
+// Returns a table of 10,000 rows. Each has two words and a sign, and one more word if `is_marked`.
+// That's then 40,000 words in 200,000 bytes, which are both limits.
+fn longest_table(is_marked: Bool, is_swapped: Bool = false) -> Text {
+  var rng = random.new(2), text = ""
+  for _ in 0..10_000 {
+    (first, second) = (rng.below(65_536).hex(4), rng.below(65_536).hex(4))
+    (left, right) = if is_swapped { (second, first) } else { (first, second) }
+    text.add("|{left}{if is_marked { " zzzz" } else { "" }} =|{right}|\n")
+  }
+
+  text
+}
+
+// Returns the status that publishing the draft is refused with, or "".
+fn refusal(api: web.Client, draft: Str) -> Text {
+  _ = api.post_json<Published>("/drafts/{draft}/publish", "\{}") catch e { return "{e.code}" }
+  ""
+}
+
+fn remove_from_table(api: web.Client) {
+  honest = longest_table(is_marked: false)
+  _ = publish(api, Draft { title: "Table", base: 0, text: honest })
+  improper = publish(api, Draft { title: "Table", base: 1, text: longest_table(is_marked: true) })
+  _ = flag(api, improper)
+  shown = api.get_json<Edition>("/articles/Table").text
+  if shown != longest_table(is_marked: true).replace("zzzz", "[…]") { panic("a row was altered") }
+
+  unseeing = Draft { title: "Table", base: 2, text: honest }
+  id = api.post_json<Submitted>("/drafts", json.encode(unseeing)).id
+  _ = api.request("/contributions/{improper}/flag", web.Request { method: "DELETE" })
+  if refusal(api, id) != "409" { panic("a draft deleted words that it never saw") }
+
+  for removal in flag(api, improper).removals {
+    _ = api.post_json<Published>("/drafts/{removal.draft}/publish", "\{}")
+  }
+
+  if api.get_json<Edition>("/articles/Table").text != honest { panic("the table was damaged") }
+  _ = publish(api, Draft {
+    title: "Table",
+    base: 3,
+    text: longest_table(is_marked: false, is_swapped: true),
+  })
+
+  if listed_words(api)[0] != 0 { panic("reordering the rows' words earned credit") }
+}
+
 // It sends 100 quotations and 200,000 bytes, which are both limits. They spare the first
 // contribution's first and last 400 words.
 fn remove_quoted_text(api: web.Client) {
@@ -167,6 +213,7 @@ fn main() {
 
   remove_quoted_text(api)
   remove_unspaced_text(api)
+  remove_from_table(api)
 
   // On Windows, :term is a kill.
   stopped = exec.stop(server, :term, 10s)
