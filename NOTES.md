@@ -47,8 +47,8 @@ None.
 - Reviewers may publish their own drafts.
 - Anyone may join, and may keep 20 MB of drafts. If spam fills the memory, other people's drafts are
   refused until an administrator deletes it.
-- A word is a run of letters and digits, such as "don't" or "3.14". A symbol, or a character of a
-  script without spaces, is a word by itself.
+- A word is a run of letters and digits, such as "don't" or "3.14". A symbol such as "©", or a
+  character of a script without spaces, is a word by itself. README.md says when a sign is one.
 - A sign is *single* if no other currency or mathematical sign, or "&", comes straight after it. So
   "<=" is punctuation. One that a removal leaves first on its line stays there, as punctuation.
 - A quotation that begins with a sign names it wherever it's a word, and also matches without it.
@@ -66,11 +66,11 @@ None.
   or bottom has only one, so it stays unless every word goes.
 - A straight quotation mark opens a quotation if it begins a line, or follows a space and touches the
   next word. Otherwise it's the previous word's.
-- Readers see one "[…]" for hidden words in a row, but each cell or line that keeps a word has its own.
+- Readers see one "[…]" for hidden words in a row, but each cell or line that keeps a word has its
+  own.
 - An excerpt leaves out the bullet or the like before its first word, unless that begins the article.
-- A sentence ends at a stop that's followed by a space, or at the end of a line. README.md has the
-  exceptions. Their titles count in any case, may be mixed as in "3. Dr. J. Hale", and a number begins
-  its line if it's that line's first word.
+- The titles that don't end a sentence count in any case, and may be mixed as in "3. Dr. J. Hale". A
+  number begins its line if it's that line's first word.
 - A sentence that only has another number or title before it is still unchanged, so sorting a numbered
   list earns nothing. A number is a word all the same, and a new one is its writer's.
 - Closing punctuation that's set off by a space, as in "Quoi ?[1]", is still its word's, so a mark can
@@ -119,9 +119,12 @@ None.
 - A run is as long as its number of words, and goes on over the ends of sentences and lines.
 - Drafts aren't merged. One whose base is no longer the latest edition has to be submitted again.
 - A draft that would delete words that were hidden from it can still be previewed, and stays open. It
-  gets `stale_base` even if it also has suppressed words, and can be published if they're hidden again.
+  gets `stale_base` even if it also has suppressed words, and can be published if they're hidden
+  again.
 - A draft and its note are private to its author and the reviewers, who see its text as it was
   submitted, even if that has suppressed words. A flag's reason is private to administrators.
 - Titles that differ only in case name one article, which keeps its first spelling. A title is one
   line of up to 200 characters, with a letter or a digit, and no `.` or `..` between slashes.
+- A removal that an upgrade prepares names an administrator who flagged, but is in nobody's own
+  drafts.
 - Accounts can't be deleted or renamed, since their credits have to last.
