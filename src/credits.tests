@@ -50,6 +50,12 @@ test "storing a text as passages keeps each word and its origin" (chosen: List<C
     == Credited { ..credited, origins: credited.contributions().map(id => Origin(id)) }
 }
 
+test "a sign isn't taken for a word because its line begins with an earlier word's mark" {
+  split = words.split(each("a\n.[1] €.b", "a\n:[1] « = b"))
+  text = Credited { words: split, origins: [Origin(1, 0), Origin(2, 0)] }
+  expect Credited.of(text.pieces()) == text
+}
+
 test "a mark that's cut anywhere goes back to its word, and no word changes hands" {
   parts = each(["Cats.[", "1] Dogs.[", "2]"], ["Cats[note ", "1][a] Dogs ", "?[2]"])
   cut = List.filled_by(3, at => Passage { text: parts[at], origin: at })

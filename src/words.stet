@@ -103,13 +103,13 @@ pub fn split(text: Str, preceding: Str = "") -> List<Word> {
 fn opening_size(between: Str, plain: Str) -> Size {
   if plain.size <= 1 and plain is "" | " " | "\n" { return 0 }
 
-  (_, line) = plain.cut_last('\n')
   (spaced, touching) = unicode.split_suffix_where(plain, c => not sets_apart(c))
-  openings = [
-    line else "",
-    from_opening_quote(line else plain),
-    if spaced.is_empty() { "" } else { touching },
-  ]
+  openings: List<Str> = if plain.cut_last('\n').1 is some(line) {
+    [line]
+  } else {
+    [from_opening_quote(plain), if spaced.is_empty() { "" } else { touching }]
+  }
+
   var size = 0
   for opening in openings {
     if between.ends_with(opening) { size = max(size, opening.size) }
@@ -333,6 +333,7 @@ fn replace_marks(text: Str, preceding: Str, filler: Str) -> Text {
   var line_has_word = is_mid_line(preceding)
   for (at, c) in unicode.char_indices(text) {
     if at < done { continue }
+    line_has_word = line_has_word or is_in_word(c)
     if c.is_space() {
       touches_word = false
       if c == '\n' { line_has_word = false }
@@ -340,7 +341,7 @@ fn replace_marks(text: Str, preceding: Str, filler: Str) -> Text {
       is_word = is_in_word(c)
         or (line_has_word and kind_of(c) is :sign and stands_alone(text, at, preceding))
       touches_word = is_word or (has_word and is_spaced_closer(c))
-      (has_word, line_has_word) = (has_word or is_word, line_has_word or is_word)
+      has_word = has_word or is_word
     } else if c == '[' and mark_size(text[at..]) is some(size) {
       replaced.add(text[done..at])
       replaced.add(filler.repeat(size))

@@ -52,6 +52,7 @@ test "a symbol, or a character of a script without spaces, is a word by itself" 
 test "so is a single sign that stands alone after a word of its line" {
   expect keys("5 € or £5 & x\u{a0}×\u{a0}y =\u{338} z $.") == "5 € or 5 & x × y ≠ z $"
   expect keys("+ a % b | C++ <= d\n> e €東 €🗼") == "a b c d e 東 € 🗼"
+  expect keys("a\n.b €[1]") == "a b €"
   expect keys("== See also ==") == "see also"
   expect texts("5 €[1] each\n€[2]") == ["5 ", "€[1] ", "each\n", "€[2]"]
 }
