@@ -173,8 +173,8 @@ fn can_take_stop(text: Str, preceding: Str) -> Bool {
 }
 
 fn would_run_together(before: Str, next: Str) -> Bool {
-  (_, last) = unicode.split_suffix_where(before, c => not c.is_space())
-  words.count("{last}{next}", any_word) != words.count(last, any_word) + words.count(next, any_word)
+  apart = words.count(before, any_word) + words.count(next, any_word)
+  words.count("{before}{next}", any_word) != apart
 }
 
 fn space_after(text: Str) -> Text {

@@ -44,6 +44,7 @@ test "no stop is put after a comma, a dash or another stop" {
 test "the words on either side don't run together" {
   expect cut(["cat", "東", "dog"]) == "cat dog"
   expect cut(["猫", "東", "犬"]) == "猫犬"
+  expect cut(["cat .[1][", "東", "a]"]) == "cat .[1][ a]"
 }
 
 test "a sentence that loses its last words still ends" {
