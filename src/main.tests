@@ -1,5 +1,5 @@
 // These tests run the real server on a simulated network, disk and clock.
-import json { Json }
+import json
 import random
 import tasks
 import unicode
@@ -9,31 +9,16 @@ import server/scenarios {
   Reply, TestClient, anonymous, as_user, kill, power_loss, start, stored_rows,
 }
 import server/two_worlds
+import ./scenes/client {
+  PartFlag, authors_of, credits_at, flag, flag_part, lift_flag, list_of, log_in, propose, publish,
+  publish_removal, queue, queued_ids, queued_titles, refusal, removals_in, set_role, sign_up,
+  submit, text_of, work_of,
+}
 import ./words
 
 const admin_settings = ["ADMIN_NAME=root", "ADMIN_PASSWORD=root password"]
 
 fn with_server(scene: fn()) { scenarios.run(main, settings: admin_settings, scene) }
-
-fn log_in(name: Str) -> TestClient {
-  as_user(name)
-    .with_login(anonymous().post("/login", "name={name}&password={name}+password", :form))
-}
-
-fn sign_up(name: Str) -> TestClient {
-  as_user(name).with_login(anonymous().post("/join", "name={name}&password={name}+password", :form))
-}
-
-fn submit(author: TestClient, title: Str, base: Int, text: Str) -> Reply {
-  author.post(
-    "/drafts",
-    json.object().put("title", title).put("base", base).put("text", text).finish(),
-  )
-}
-
-fn set_role(by: TestClient, name: Str, role: Str) -> Int {
-  by.put("/members/{name}/role", json.object().put("role", role).finish()).status()
-}
 
 // ## Roles
 
@@ -99,30 +84,6 @@ test "only its author can withdraw a draft" with scenarios {
 }
 
 // ## Publishing
-
-// Submits a draft of the article's latest edition, and returns its path.
-fn propose(author: TestClient, title: Str, text: Str) -> Text {
-  article = anonymous().get("/articles/{title.percent_encode()}")
-  base = if article.status() == 404 { 0 } else { article.int_at("edition") }
-  "/drafts/{submit(author, title, base, text).text_at("id")}"
-}
-
-// Returns the contribution's number.
-fn publish(reviewer: TestClient, author: TestClient, title: Str, text: Str) -> Int {
-  reviewer.post("{propose(author, title, text)}/publish", "").int_at("contribution")
-}
-
-// Shows each passage after its author, as in "ann:Cats |bo:purr."
-fn credits_at(path: Str) -> Text {
-  reply = anonymous().get(path)
-  List
-    .filled_by(reply.int_at("passages.size"), i => {
-      is_hidden = reply.json_at("passages.{i}.hidden") == "true"
-      author = if is_hidden { "" } else { reply.text_at("passages.{i}.author") }
-      "{author}:{reply.text_at("passages.{i}.text")}"
-    })
-    .join("|")
-}
 
 test "a draft is public only once a reviewer has published it" with scenarios {
   with_server(() => {
@@ -344,10 +305,6 @@ test "an edit of the punctuation alone leaves every word its credit" with scenar
 
 const stolen = "Velvet paws tread moonlit rooftops nightly."
 
-fn flag(by: TestClient, contribution: Int) -> Reply {
-  by.put("/contributions/{contribution}/flag", `{"reason":"From a book."}`)
-}
-
 // Mal adds a stolen sentence to Ann's article, as contribution 2, and Bo copies it to another.
 // Returns the administrator and Bo.
 fn spread_stolen_text() -> (TestClient, TestClient) {
@@ -408,12 +365,6 @@ test "a control character, or an invisible one after an apostrophe, disguises no
 
 const weir = "The old weir roared beneath the willows all through that wet autumn."
 const padded_weir = "The old weir roared beneath zz the willows all through that zz wet autumn."
-
-// Returns the error's code, or "" if the text was published.
-fn refusal(reviewer: TestClient, title: Str, text: Str) -> Text {
-  reply = reviewer.post("{propose(reviewer, title, text)}/publish", "")
-  if reply.status() == 201 { "" } else { reply.text_at("error") }
-}
 
 test "a suppressed sentence can't be put together from words that were published apart"
     with scenarios {
@@ -534,18 +485,16 @@ test "an administrator sees where a contribution's words survive, before and aft
 
 // ## Removals
 
-// Returns the paths of the open drafts, oldest first.
-fn queue(reviewer: TestClient) -> List<Text> {
-  reply = reviewer.get("/review-queue")
-  List.filled_by(reply.int_at("drafts.size"), i => "/drafts/{reply.text_at("drafts.{i}.id")}")
-}
-
 test "a flag prepares a removal draft for each article that still has its words" with scenarios {
   with_server(() => {
     (root, bo) = spread_stolen_text()
     _ = publish(root, bo, "Roofs", stolen)
     _ = publish(root, bo, "Roofs", "They leak.")
-    for _ in 0..2 { _ = flag(root, 2) }
+    for _ in 0..2 {
+      flagged = flag(root, 2)
+      expect [0, 1].map(i => "/drafts/{flagged.text_at("removals.{i}.draft")}") == queue(root)
+    }
+
     expect queue(root).map(draft => root.get(draft).text_at("title")) == ["Cats", "Night"]
 
     for draft in queue(root) {
@@ -651,27 +600,13 @@ fn publish_mill(sentence: Str = wheel) -> (TestClient, TestClient) {
   (root, sign_up("cat"))
 }
 
-fn flag_and_remove(root: TestClient, contribution: Int) {
-  removal = flag(root, contribution).text_at("removals.0.draft")
-  expect root.post("/drafts/{removal}/publish", "").status() == 201
-}
-
-// Shows each author's count of words, as in "ann:14 cat:7".
-fn authors_of(title: Str) -> Text {
-  reply = anonymous().get("/articles/{title}/authors")
-  List
-    .filled_by(reply.int_at("authors.size"), i => {
-      "{reply.text_at("authors.{i}.name")}:{reply.int_at("authors.{i}.words")}"
-    })
-    .join(" ")
-}
-
 test "an honest sentence can begin or end as the suppressed one in its place did" with scenarios {
   (honest, is_removed) =
     (each(brewer, "Insurers paid for repairs after the flood."), each(true, false))
   with_server(() => {
     (root, cat) = publish_mill()
-    if is_removed { flag_and_remove(root, 2) } else { _ = flag(root, 2) }
+    _ = flag(root, 2)
+    if is_removed { publish_removal(root, "Mill") }
     _ = publish(root, cat, "Mill", mill_with(honest))
     expect authors_of("Mill") == "ann:14 cat:7"
   })
@@ -767,7 +702,8 @@ test "an honest sentence can begin as a suppressed clause in its place did" with
 test "a sentence can be moved to where a suppressed one began with the same word" with scenarios {
   with_server(() => {
     (root, cat) = publish_mill()
-    flag_and_remove(root, 2)
+    _ = flag(root, 2)
+    publish_removal(root, "Mill")
     moved = "The mill stands by the river. The roof is slate. It closed in 1950."
     _ = publish(root, cat, "Mill", moved)
     expect credits_at("/articles/Mill") == "ann:{moved}" and authors_of("Mill") == "ann:14"
@@ -788,7 +724,8 @@ test "a suppressed sentence is still refused, as are four of its words, or one p
   is_removed = each(true, false)
   with_server(() => {
     (root, _) = publish_mill()
-    if is_removed { flag_and_remove(root, 2) } else { _ = flag(root, 2) }
+    _ = flag(root, 2)
+    if is_removed { publish_removal(root, "Mill") }
     for back in [wheel, "The great wheel groaned all day.", "The", "flood", "The great wheel."] {
       expect refusal(root, "Mill", mill_with(back)) == "suppressed_words"
     }
@@ -802,7 +739,8 @@ test "a word isn't put back where it stood just because it follows another \"in\
     root = log_in("root")
     _ = publish(root, root, "Smith", honest)
     _ = publish(root, root, "Smith", honest.replace("Paris", "the glittering city of Paris"))
-    if is_removed { flag_and_remove(root, 2) } else { _ = flag(root, 2) }
+    _ = flag(root, 2)
+    if is_removed { publish_removal(root, "Smith") }
     expect refusal(root, "Smith", honest.replace("Paris", "the Paris")) == "suppressed_words"
     expect refusal(root, "Smith", honest.replace("army", "the army")) == ""
   })
@@ -850,8 +788,6 @@ test "short sentences that are copied together keep their credit" with scenarios
 }
 
 // ## Footnote marks
-
-fn text_of(title: Str) -> Text { anonymous().get("/articles/{title}").text_at("text") }
 
 test "an honest sentence can follow a mark, in the place of a suppressed one" with scenarios {
   (mark, is_flagged_first) =
@@ -910,7 +846,8 @@ test "a removal keeps a sentence's stop, and not the mark after it" with scenari
     _ = publish(root, ann, "Cats", "Cats sit. They hunt.")
     _ = publish(root, bob, "Cats", "Cats sit on warm velvet cushions all day. They hunt.")
     _ = publish(root, cat, "Cats", "Cats sit on warm velvet cushions all day.[1] They hunt.")
-    flag_and_remove(root, 2)
+    _ = flag(root, 2)
+    publish_removal(root, "Cats")
     expect text_of("Cats") == "Cats sit. They hunt."
   })
 }
@@ -1077,32 +1014,6 @@ fn spread_mixed_text() -> (TestClient, TestClient) {
   _ = publish(root, cat, "Towers", "Towers are tall. {steps}")
   _ = publish(root, ann, "Treaty", treaty)
   (root, cat)
-}
-
-data PartFlag is Json {
-  reason: Text = "From a book.",
-  only: List<Text>? = none,
-  except: List<Text>? = none,
-}
-
-fn flag_part(by: TestClient, lists: PartFlag, contribution: Int = 2) -> Reply {
-  by.put("/contributions/{contribution}/flag", json.encode(lists))
-}
-
-fn removals_in(reply: Reply) -> List<Text> {
-  List.filled_by(reply.int_at("removals.size"), i => reply.text_at("removals.{i}.title"))
-}
-
-fn queued_titles(root: TestClient) -> List<Text> {
-  queue(root).map(draft => root.get(draft).text_at("title")).sorted()
-}
-
-fn publish_removal(root: TestClient, title: Str) {
-  for draft in queue(root) {
-    if root.get(draft).text_at("title") == title {
-      expect root.post("{draft}/publish", "").status() == 201
-    }
-  }
 }
 
 test "a flag on one sentence hides, removes and refuses just that" with scenarios {
@@ -1407,25 +1318,11 @@ fn publish_nine() -> TestClient {
   root
 }
 
-fn list_of(name: Str, query: Str = "") -> Reply {
-  anonymous().get("/members/{name.percent_encode()}/contributions{query}")
-}
-
 fn ids_in(list: Reply) -> List<Int> {
   List.filled_by(
     list.int_at("contributions.size"),
     i => list.int_at("contributions.{i}.contribution"),
   )
-}
-
-// Shows each entry's contribution, words and excerpt, as in "2 3:Cats often purr."
-fn work_of(name: Str) -> List<Text> {
-  list = list_of(name)
-  List.filled_by(list.int_at("contributions.size"), i => {
-    (id, count) =
-      (list.int_at("contributions.{i}.contribution"), list.int_at("contributions.{i}.words"))
-    "{id} {count}:{list.text_at("contributions.{i}.excerpt")}"
-  })
 }
 
 const bobs_first = "2 18:{steps} The great wheel groaned through"
@@ -1676,8 +1573,6 @@ test "an excerpt doesn't end in what begins the next line or quotation" with sce
 
 const old_mill = "The old mill stands by the river."
 
-fn lift_flag(root: TestClient) { expect root.delete("/contributions/2/flag").status() == 204 }
-
 test "a draft can't delete words that were hidden from it, once they can be seen" with scenarios {
   (is_narrowed, restarts) = (each(true, false), each(true, false))
   with_server(() => {
@@ -1687,7 +1582,7 @@ test "a draft can't delete words that were hidden from it, once they can be seen
     if is_narrowed {
       _ = flag_part(root, PartFlag { only: ["of the flood"] })
     } else {
-      lift_flag(root)
+      lift_flag(root, 2)
     }
 
     if restarts {
@@ -1697,7 +1592,7 @@ test "a draft can't delete words that were hidden from it, once they can be seen
 
     reply = root.post("{draft}/publish", "")
     expect reply.status() == 409 and reply.text_at("error") == "stale_base"
-    if is_narrowed { lift_flag(root) }
+    if is_narrowed { lift_flag(root, 2) }
     expect text_of("Mill") == "{mill} {wheel}"
   })
 }
@@ -1709,7 +1604,7 @@ test "it's published while they're still hidden, or hidden again" with scenarios
     _ = flag(root, 2)
     draft = propose(sign_up("cat"), "Mill", "{old_mill} […]")
     if is_flagged_again {
-      lift_flag(root)
+      lift_flag(root, 2)
       _ = flag(root, 2)
     }
 
@@ -1723,7 +1618,7 @@ test "so is a draft that saw those words, or that has them" with scenarios {
     earlier = propose(cat, "Mill", old_mill)
     _ = flag(root, 2)
     whole = propose(cat, "Mill", "{old_mill} {wheel}")
-    lift_flag(root)
+    lift_flag(root, 2)
 
     (draft, authors) = each((earlier, "ann:6 cat:1"), (whole, "bob:11 ann:6 cat:1"))
     expect root.post("{draft}/publish", "").status() == 201
@@ -1741,7 +1636,7 @@ test "a hidden word isn't kept just because the draft has its visible twin" with
       propose(root, "Mill", "Hale mill, Hale mill is very old."),
     )
 
-    lift_flag(root)
+    lift_flag(root, 2)
     expect root.post("{seen}/publish", "").text_at("error") == "stale_base"
     expect root.post("{whole}/publish", "").status() == 201
   })
@@ -2009,25 +1904,15 @@ fn with_unsigned_data(scene: fn(TestClient)) {
   })
 }
 
-fn remove_from(root: TestClient, title: Str) {
-  listed = root.get("/review-queue?limit=200")
-  for i in 0..listed.int_at("drafts.size") {
-    if listed.text_at("drafts.{i}.title") == title
-        and listed.text_at("drafts.{i}.kind") == "removal" {
-      expect root.post("/drafts/{listed.text_at("drafts.{i}.id")}/publish", "").status() == 201
-    }
-  }
-}
-
 test "saved lines stay as they were when words are hidden and removed" with scenarios {
   with_unsigned_data(root => {
     for at, (anns, _, hidden) in laid_out {
       expect text_of("Lines{at}") == hidden
-      remove_from(root, "Lines{at}")
+      publish_removal(root, "Lines{at}")
       expect credits_at("/articles/Lines{at}") == "ann:{anns}"
     }
 
-    remove_from(root, "Moulin")
+    publish_removal(root, "Moulin")
     expect text_of("Moulin") == "{moulin} Il ferma en 1950."
   })
 }
@@ -2036,7 +1921,7 @@ test "saved signs go to whoever wrote them" with scenarios {
   with_unsigned_data(root => {
     expect authors_of("Signs0") == "ann:6"
     for at, (anns, _) in with_signs {
-      remove_from(root, "Signs{at}")
+      publish_removal(root, "Signs{at}")
       expect text_of("Signs{at}") == anns and authors_of("Signs{at}") == "ann:{words.count(anns)}"
     }
   })
@@ -2047,7 +1932,7 @@ test "a saved suppressed sentence doesn't get a fresh one refused" with scenario
   with_unsigned_data(root => {
     _ = sign_up("cat")
     for at, example in alike_at_first {
-      if is_removed { remove_from(root, "Stops{at}") }
+      if is_removed { publish_removal(root, "Stops{at}") }
       check_fresh_sentence(root, "Stops{at}", example)
     }
   })
@@ -2078,7 +1963,7 @@ test "a saved flag hides the signs that turn out to be its own, and prepares the
     root = log_in("root")
     expect text_of("Load") == "Keep the weight […] 9 sacks."
       and text_of("Firm") == "Hale […] owned it."
-    for title in ["Load", "Firm"] { remove_from(root, title) }
+    for title in ["Load", "Firm"] { publish_removal(root, title) }
     expect text_of("Load") == "Keep the weight 9 sacks." and text_of("Firm") == "Hale owned it."
     expect work_of("keeper").map(entry => entry.cut(' ').1 else "") == ["0:", "0:", "0:"]
   })
@@ -2099,12 +1984,8 @@ test "a saved draft doesn't know what was hidden from it, and is published as be
   with_data(unsigned_data, () => {
     root = log_in("root")
     _ = root.delete("/contributions/7/flag")
-    listed = root.get("/review-queue?limit=200")
-    own = List
-        .filled_by(listed.int_at("drafts.size"), i => i)
-        .first_where(i => listed.text_at("drafts.{i}.author") == "ann")
-      else panic("it was saved")
-    expect root.post("/drafts/{listed.text_at("drafts.{own}.id")}/publish", "").status() == 201
+    [id] = queued_ids(root, [("author", "ann")]) else panic("she saved one")
+    expect root.post("/drafts/{id}/publish", "").status() == 201
   })
 }
 
