@@ -14,11 +14,15 @@ import ./scenes/client {
   publish_removal, queue, queued_ids, queued_titles, refusal, removals_in, set_role, sign_up,
   submit, text_of, work_of,
 }
+import ./scenes/samples {
+  brewer, edit_mill, elephants, event, mill, mill_with, publish_mill, rearranged, spread_mixed_text,
+  spread_stolen_text, steps, stock_phrase, stolen, thailand, treaty, wheel,
+}
 import ./words
 
 const admin_settings = ["ADMIN_NAME=root", "ADMIN_PASSWORD=root password"]
 
-fn with_server(scene: fn()) { scenarios.run(main, settings: admin_settings, scene) }
+pub fn with_server(scene: fn()) { scenarios.run(main, settings: admin_settings, scene) }
 
 // ## Roles
 
@@ -303,18 +307,6 @@ test "an edit of the punctuation alone leaves every word its credit" with scenar
 
 // ## Flags
 
-const stolen = "Velvet paws tread moonlit rooftops nightly."
-
-// Mal adds a stolen sentence to Ann's article, as contribution 2, and Bo copies it to another.
-// Returns the administrator and Bo.
-fn spread_stolen_text() -> (TestClient, TestClient) {
-  (root, ann, bo, mal) = (log_in("root"), sign_up("ann"), sign_up("bo"), sign_up("mal"))
-  _ = publish(root, ann, "Cats", "Cats purr. They hunt.")
-  _ = publish(root, mal, "Cats", "Cats purr. {stolen} They hunt.")
-  _ = publish(root, bo, "Night", "It is dark.\n\n{stolen}\n\nOwls hoot.")
-  (root, bo)
-}
-
 test "a flag hides its words in every article, older edition and comparison" with scenarios {
   with_server(() => {
     (root, bo) = spread_stolen_text()
@@ -584,22 +576,6 @@ test "all the text that a member has stored unreviewed can be deleted, and nothi
 
 // ## Sentences that begin or end alike
 
-const wheel = "The great wheel groaned through the long nights of the flood."
-const brewer = "The building was sold to a brewer."
-
-fn mill_with(sentence: Str) -> Text {
-  "The mill stands by the river. {sentence} It closed in 1950. The roof is slate."
-}
-
-// Ann publishes Mill, and Bob adds his sentence as contribution 2. Returns the administrator and
-// Cat.
-fn publish_mill(sentence: Str = wheel) -> (TestClient, TestClient) {
-  (root, ann, bob) = (log_in("root"), sign_up("ann"), sign_up("bob"))
-  _ = publish(root, ann, "Mill", mill_with("").replace("  ", " "))
-  _ = publish(root, bob, "Mill", mill_with(sentence))
-  (root, sign_up("cat"))
-}
-
 test "an honest sentence can begin or end as the suppressed one in its place did" with scenarios {
   (honest, is_removed) =
     (each(brewer, "Insurers paid for repairs after the flood."), each(true, false))
@@ -863,9 +839,6 @@ test "anything else in brackets is ordinary words" with scenarios {
 
 // ## Scripts without spaces
 
-const thailand = "ประเทศไทยเป็นประเทศในเอเชียตะวันออกเฉียงใต้"
-const elephants = "ช้างเป็นสัตว์ประจำชาติของประเทศไทย"
-
 test "a flag doesn't ban a country's name, but a whole sentence is still a passage" with scenarios {
   with_server(() => {
     (root, ann, bob, cat) = (log_in("root"), sign_up("ann"), sign_up("bob"), sign_up("cat"))
@@ -998,24 +971,6 @@ test "a mark that an old edition gave to another writer goes with its word" with
 
 // ## Flags on part of a contribution
 
-const mill = "The mill stands by the river."
-const steps = "I counted ninety steps inside the tower."
-const stock_phrase = "was one of the most important events in"
-const event = "It {stock_phrase} local history."
-const treaty = "The treaty of 1648 {stock_phrase} European diplomacy."
-
-// Only `wheel` is from a book, but all of Bob's contribution 2 spreads. Returns the administrator
-// and Cat.
-fn spread_mixed_text() -> (TestClient, TestClient) {
-  (root, ann, bob, cat) = (log_in("root"), sign_up("ann"), sign_up("bob"), sign_up("cat"))
-  _ = publish(root, ann, "Mill", mill)
-  _ = publish(root, bob, "Mill", "{mill} {steps} {wheel} {event}")
-  _ = publish(root, cat, "Floods", "Floods are common. {wheel}")
-  _ = publish(root, cat, "Towers", "Towers are tall. {steps}")
-  _ = publish(root, ann, "Treaty", treaty)
-  (root, cat)
-}
-
 test "a flag on one sentence hides, removes and refuses just that" with scenarios {
   with_server(() => {
     (root, cat) = spread_mixed_text()
@@ -1077,8 +1032,6 @@ test "the report has a flag's lists as they were sent, and the text that it cove
     expect whole.json_at("articles.3.covered") == json.encode(["{stock_phrase} "])
   })
 }
-
-const rearranged = "{mill} {event} The great oak wheel groaned through the nights. {steps}"
 
 test "a flag follows its words through an edit that came before it" with scenarios {
   with_server(() => {
@@ -1504,14 +1457,6 @@ test "pages have each contribution once, though more are published as they're re
 }
 
 // ## Lines and quotations
-
-// Ann publishes Mill, and Bob edits it as contribution 2. Returns the administrator.
-fn edit_mill(anns: Str, bobs: Str) -> TestClient {
-  root = log_in("root")
-  _ = publish(root, sign_up("ann"), "Mill", anns)
-  _ = publish(root, sign_up("bob"), "Mill", bobs)
-  root
-}
 
 const today = "## Today\n\nIt is a museum."
 const parts = "- a wheel\n- a tower"
