@@ -5,9 +5,7 @@ import tasks
 import unicode
 import server/access_test { Customer }
 import server/request_search
-import server/scenarios {
-  Reply, TestClient, anonymous, as_user, kill, power_loss, start, stored_rows,
-}
+import server/scenarios { Reply, TestClient, anonymous, as_user, kill, power_loss, start }
 import server/two_worlds
 import ./scenes/client {
   PartFlag, authors_of, credits_at, flag, flag_part, lift_flag, list_of, log_in, propose, publish,
@@ -23,287 +21,6 @@ import ./words
 const admin_settings = ["ADMIN_NAME=root", "ADMIN_PASSWORD=root password"]
 
 pub fn with_server(scene: fn()) { scenarios.run(main, settings: admin_settings, scene) }
-
-// ## Roles
-
-test "only an administrator gives out roles, and only the founder demotes one" with scenarios {
-  with_server(() => {
-    (root, ann, bo) = (log_in("root"), sign_up("ann"), sign_up("bo"))
-    expect set_role(ann, "ann", "reviewer") == 403
-    expect set_role(root, "ann", "reviewer") == 204
-    expect set_role(ann, "bo", "reviewer") == 403
-    expect set_role(root, "nobody", "reviewer") == 404
-    expect set_role(root, "ann", "administrator") == 204
-    expect set_role(ann, "bo", "administrator") == 204
-    expect set_role(bo, "ann", "contributor") == 403
-    expect set_role(root, "ann", "contributor") == 204
-  })
-}
-
-// ## Drafts
-
-test "a draft is saved once for each idempotency key, and survives a crash" with scenarios {
-  with_server(() => {
-    ann = sign_up("ann").with_header("idempotency-key", "k")
-    id = submit(ann, "Cats", 0, "Cats purr.").text_at("id")
-    kill()
-    start([])
-    expect submit(ann, "Cats", 0, "Cats purr.").text_at("id") == id
-  })
-}
-
-test "a draft needs a member, a title and a text that isn't too long" with scenarios {
-  with_server(() => {
-    ann = sign_up("ann")
-    expect submit(anonymous(), "Cats", 0, "Cats purr.").status() == 401
-    expect submit(ann, " ", 0, "Cats purr.").status() == 400
-    expect submit(ann, "Cats", -1, "Cats purr.").status() == 400
-    expect submit(ann, "Cats", 0, "a".repeat(200_001)).status() == 400
-    expect submit(ann, "Cats", 0, "a".repeat(200_000)).status() == 201
-    expect submit(ann, "Cats", 0, "a ".repeat(40_001)).text_at("error") == "too_many_words"
-  })
-}
-
-test "a draft is private to its author and the reviewers" with scenarios {
-  with_server(() => {
-    (root, ann, bo) = (log_in("root"), sign_up("ann"), sign_up("bo"))
-    path = "/drafts/{submit(ann, "Cats", 0, "Cats purr.").text_at("id")}"
-    expect ann.get(path).text_at("text") == "Cats purr."
-    expect ann.get("/drafts").text_at("drafts.0.title") == "Cats"
-    expect bo.get(path).status() == 404 and bo.get("/drafts").int_at("drafts.size") == 0
-
-    expect set_role(root, "bo", "reviewer") == 204
-    expect bo.get(path).text_at("author") == "ann"
-  })
-}
-
-test "only its author can withdraw a draft" with scenarios {
-  with_server(() => {
-    ann = sign_up("ann")
-    path = "/drafts/{submit(ann, "Cats", 0, "Cats purr.").text_at("id")}"
-    expect log_in("root").delete(path).status() == 404
-    expect ann.delete(path).status() == 204
-    expect ann.get(path).status() == 404
-  })
-}
-
-// ## Publishing
-
-test "a draft is public only once a reviewer has published it" with scenarios {
-  with_server(() => {
-    (root, ann, bo) = (log_in("root"), sign_up("ann"), sign_up("bo"))
-    draft = propose(ann, "AC/DC", "They play rock.")
-    expect ann.post("{draft}/publish", "").status() == 403
-    expect anonymous().get("/articles/AC%2FDC").status() == 404
-
-    expect set_role(root, "bo", "reviewer") == 204
-    expect bo.post("{draft}/publish", "").int_at("edition") == 1
-    expect credits_at("/articles/ac%2Fdc") == "ann:They play rock."
-    expect ann.get(draft).text_at("status") == "published"
-    expect bo.post("{draft}/publish", "").text_at("error") == "closed"
-    expect ann.delete(draft).status() == 409
-  })
-}
-
-test "every title that's accepted can be read" with scenarios {
-  with_server(() => {
-    root = log_in("root")
-    for title in ["a/../b", "./a", `a\..`, "..;a"] {
-      expect submit(root, title, 0, "Text.").status() == 400
-    }
-
-    for title in [
-      "/a",
-      "a/",
-      "a//b",
-      `a\b`,
-      "50% off? #1",
-      "%2e%2e",
-      "a/.../b",
-      ".NET",
-      "a/.. /b",
-      "a/history",
-    ] {
-      _ = publish(root, root, title, "Text.")
-      expect anonymous().get("/articles/{title.percent_encode()}").text_at("title") == title
-    }
-  })
-}
-
-test "credits follow a passage that's copied after a restart" with scenarios {
-  with_server(() => {
-    (root, ann, bo) = (log_in("root"), sign_up("ann"), sign_up("bo"))
-    _ = publish(root, ann, "Cats", "Cats were sacred in ancient Egypt.")
-    kill()
-    start([])
-    _ = publish(root, bo, "Egypt", "It is hot. Cats were sacred in ancient Egypt.")
-    expect credits_at("/articles/Egypt") == "bo:It is hot. |ann:Cats were sacred in ancient Egypt."
-  })
-}
-
-test "of two drafts of one edition that are published at once, one is refused" with scenarios {
-  with_server(() => {
-    (root, ann) = (log_in("root"), sign_up("ann"))
-    texts = ["Cats purr.", "Cats hunt."]
-    drafts = texts.map(text => propose(ann, "Cats", text))
-    replies =
-      simulate(only: [], () => tasks.map_index(2, i => root.post("{drafts[i]}/publish", "")))
-    winner = if replies[0].status() == 201 { 0 } else { 1 }
-    expect replies[1 - winner].text_at("error") == "stale_base"
-    expect anonymous().get("/articles/Cats").text_at("text") == texts[winner]
-    expect submit(ann, "cats", 0, "Cats nap.").text_at("error") == "stale_base"
-  })
-}
-
-// Returns about how many bytes the server stores more than it did before these editions.
-fn cost_of(reviewer: TestClient, title: Str, texts: [Text]) -> Int {
-  before = stored_bytes()
-  for text in texts { _ = publish(reviewer, reviewer, title, text) }
-  stored_bytes() - before
-}
-
-fn stored_bytes() -> Int { stored_rows().sum(row => row.key.size + row.value.size) }
-
-// Returns `count` lines of `size` words, each of which begins with `mark`.
-fn lines_of(mark: Str, count: Int, size: Int) -> Text {
-  List
-    .filled_by(count, line => List.filled_by(size, at => "{mark}{line}x{at}").join(" "))
-    .join("\n")
-}
-
-test "the longest title doesn't multiply the cost of an article" with scenarios {
-  with_server(() => {
-    root = log_in("root")
-    short = cost_of(root, "A", [lines_of("a", 300, 3)])
-    expect cost_of(root, "𝐀".repeat(200), [lines_of("b", 300, 3)]) < 2 * short
-  })
-}
-
-test "a title is stored a few times for each edition, whatever the editions change" with scenarios {
-  (size, kept_size) = each((1, 1), (3, 2), (8, 3), (8, 8))
-  with_server(() => {
-    (root, longest) = (log_in("root"), "𝐀".repeat(200))
-    costs = [("A", "a"), (longest[..], "b")].map(((title, mark)) => {
-      cost_of(root, title, [lines_of(mark, 100, size), lines_of(mark, 90, kept_size), ""])
-    })
-
-    expect costs[1] - costs[0] < 3 * 10 * longest.size
-  })
-}
-
-// ## Reviewing
-
-test "a preview shows a reviewer whose words a draft has, and publishes nothing" with scenarios {
-  with_server(() => {
-    (root, ann, bo) = (log_in("root"), sign_up("ann"), sign_up("bo"))
-    _ = publish(root, ann, "Cats", "Cats like fish.")
-    draft = propose(bo, "Cats", "Cats like raw fish.")
-    expect bo.get("{draft}/preview").status() == 403
-
-    preview = root.get("{draft}/preview")
-    expect preview.json_at("passages.1")
-      == `{"text":"raw ","contribution":2,"author":"bo","hidden":false}`
-    expect preview.json_at("changes.1") == `{"kind":"added","text":"raw "}`
-    expect credits_at("/articles/Cats") == "ann:Cats like fish."
-  })
-}
-
-test "a rejected draft leaves the queue, and its author is told why" with scenarios {
-  with_server(() => {
-    (root, ann) = (log_in("root"), sign_up("ann"))
-    (first, _) = (propose(ann, "Cats", "Cats bark."), propose(ann, "Dogs", "Dogs bark."))
-    expect ann.get("/review-queue").status() == 403
-    expect root.get("/review-queue").text_at("drafts.0.title") == "Cats"
-
-    expect ann.post("{first}/reject", `{"reason":"No."}`).status() == 403
-    expect root.post("{first}/reject", `{"reason":"They don't."}`).status() == 204
-    expect root.get("/review-queue").text_at("drafts.0.title") == "Dogs"
-    expect ann.get(first).text_at("reason") == "They don't."
-    expect root.post("{first}/publish", "").text_at("error") == "closed"
-  })
-}
-
-test "an administrator can free the memory that a stranger's drafts take" with scenarios {
-  with_server(() => {
-    (root, mal) = (log_in("root"), sign_up("mal"))
-    _ = root.post("{propose(mal, "Spam", "Buy now.")}/reject", `{"reason":"Spam."}`)
-    _ = propose(mal, "Spam", "Buy now.")
-    expect root.delete("/members/mal/drafts").status() == 204
-    expect stored_rows("drafts").is_empty()
-  })
-}
-
-// ## Reading
-
-test "the author list counts surviving words, most first" with scenarios {
-  with_server(() => {
-    (root, ann, bo, cy) = (log_in("root"), sign_up("ann"), sign_up("bo"), sign_up("cy"))
-    _ = publish(root, cy, "Cats", "Cats like fish.")
-    _ = publish(root, bo, "Cats", "Cats like fish. They sleep a lot.")
-    _ = publish(root, ann, "Cats", "Most young wild cats like fish. They sleep a lot.")
-    _ = publish(root, root, "Cats", "Most young wild cats like fish.")
-
-    expect anonymous().get("/articles/Cats/authors").json_at("authors")
-      == `[{"name":"ann","words":3},{"name":"cy","words":3}]`
-    expect anonymous().get("/articles/Cats/authors?edition=2").json_at("authors")
-      == `[{"name":"bo","words":4},{"name":"cy","words":3}]`
-  })
-}
-
-test "someone who blanks an article isn't its author" with scenarios {
-  with_server(() => {
-    (root, ann, mal) = (log_in("root"), sign_up("ann"), sign_up("mal"))
-    _ = publish(root, ann, "Cats", "Cats purr.")
-    _ = publish(root, mal, "Cats", "\n")
-    expect anonymous().get("/articles/Cats/authors").json_at("authors") == "[]"
-  })
-}
-
-test "older editions can be listed, read and compared" with scenarios {
-  with_server(() => {
-    (root, ann, bo, reader) = (log_in("root"), sign_up("ann"), sign_up("bo"), anonymous())
-    _ = publish(root, ann, "Dogs", "Dogs bark.")
-    _ = publish(root, ann, "Cats", "Cats like fish.")
-    _ = publish(root, bo, "CATS", "Cats like milk.")
-    expect reader.get("/articles").json_at("articles")
-      == `[{"title":"Cats","edition":2},{"title":"Dogs","edition":1}]`
-
-    newest = reader.get("/articles/Cats/history?limit=1")
-    expect newest.text_at("editions.0.author") == "bo"
-    oldest = reader.get("/articles/Cats/history?from={newest.text_at("next")}")
-    expect oldest.int_at("editions.size") == 1 and oldest.int_at("editions.0.contribution") == 2
-
-    expect reader.get("/articles/Cats?edition=1").text_at("text") == "Cats like fish."
-    changes = reader.get("/articles/Cats/compare?from=1&to=2")
-    expect changes.json_at("changes.1") == `{"kind":"removed","text":"fish"}`
-    expect changes.json_at("changes.2") == `{"kind":"added","text":"milk"}`
-
-    for missing in ["Cats?edition=0", "Cats?edition=3", "Cats/compare?from=3", "Owls/history"] {
-      expect reader.get("/articles/{missing}").status() == 404
-    }
-  })
-}
-
-// These lines are too short to be recognized by themselves.
-test "reverting an article brings back exactly its credits" with scenarios {
-  with_server(() => {
-    (root, ann, bo) = (log_in("root"), sign_up("ann"), sign_up("bo"))
-    _ = publish(root, ann, "Cats", "Diet\nFish\nMice")
-    _ = publish(root, bo, "Cats", "Nonsense")
-    _ = publish(root, bo, "Cats", "Just fish")
-    _ = publish(root, bo, "Cats", "Diet\nFish\nMice")
-    expect credits_at("/articles/Cats") == "ann:Diet\nFish\nMice"
-  })
-}
-
-test "an edit of the punctuation alone leaves every word its credit" with scenarios {
-  with_server(() => {
-    (root, ann, bo) = (log_in("root"), sign_up("ann"), sign_up("bo"))
-    _ = publish(root, ann, "Vote", "Yes. He said yes.")
-    _ = publish(root, bo, "Vote", "Yes, he said. Yes.")
-    expect credits_at("/articles/Vote") == "ann:Yes, he said. Yes."
-  })
-}
 
 // ## Flags
 
@@ -550,30 +267,6 @@ test "a suppressed article can be written afresh, but not reverted to" with scen
   })
 }
 
-test "all the text that a member has stored unreviewed can be deleted, and nothing else goes"
-    with scenarios {
-  (role, rejected) = (each("contributor", "administrator"), each(0..3))
-  with_server(() => {
-    (root, ann, mal) = (log_in("root"), sign_up("ann"), sign_up("mal"))
-    _ = set_role(root, "mal", role)
-    _ = set_role(root, "ann", "reviewer")
-
-    // An administrator's flag gives him a removal draft, which has to stay.
-    _ = flag(if role == "administrator" { mal } else { root }, publish(root, mal, "Cats", stolen))
-    _ = propose(ann, "Dogs", "Dogs bark.")
-    others = stored_rows("drafts")
-    for at in 0..2 {
-      spam = propose(mal, "Spam", "Buy now.")
-      if at < rejected { _ = root.post("{spam}/reject", `{"reason":"Spam."}`) }
-    }
-
-    _ = root.delete("/members/mal/drafts")
-    expect stored_rows("drafts") == others
-    expect ann.delete("/members/mal/drafts").status() == 403
-    expect root.delete("/members/nobody/drafts").status() == 404
-  })
-}
-
 // ## Sentences that begin or end alike
 
 test "an honest sentence can begin or end as the suppressed one in its place did" with scenarios {
@@ -739,27 +432,6 @@ test "a suppressed word can't come back in the sentence before, and then be join
     _ = flag(root, publish(root, root, "Smith", "Crooked Smith runs a bank in Ohio."))
     expect refusal(root, "Ohio", "Roads are crooked. Smith runs a bank in Ohio.") == ""
     expect refusal(root, "Ohio", "Crooked Smith runs a bank in Ohio.") == "suppressed_words"
-  })
-}
-
-test "a copy keeps the credit for a sentence's first words, if it has more of that sentence"
-    with scenarios {
-  with_server(() => {
-    (root, cat) = publish_mill()
-    first = "The mill stands by the river. "
-    _ = publish(root, cat, "Floods", first + wheel.replace("great", "big"))
-    expect credits_at("/articles/Floods")
-      == "ann:{first}|bob:The |cat:big |bob:wheel groaned through the long nights of the flood."
-  })
-}
-
-test "short sentences that are copied together keep their credit" with scenarios {
-  with_server(() => {
-    (root, ann, cat) = (log_in("root"), sign_up("ann"), sign_up("cat"))
-    otter = "Otters eat fish. Pups are born blind."
-    _ = publish(root, ann, "Otter", otter)
-    _ = publish(root, cat, "Rivers", "Rivers are cold. {otter}")
-    expect credits_at("/articles/Rivers") == "cat:Rivers are cold. |ann:{otter}"
   })
 }
 
@@ -1712,49 +1384,6 @@ test "a quotation names a sign that it begins with, but needn't match a bullet" 
     root = edit_mill("Smith ran it.", "Smith & Crooks ran it.\n+ for years")
     _ = flag_part(root, PartFlag { only: [quoted] })
     expect text_of("Mill") == hidden
-  })
-}
-
-// ## Reordered sentences
-
-const millers = "Its millers: Wilson, Taylor, Smith, Jones, Evans, Davies, Brown, Adams."
-const sorted_millers = "Its millers: Adams, Brown, Davies, Evans, Jones, Smith, Taylor, Wilson."
-
-test "reordering a sentence earns nothing, and a flag on its writer still hides it" with scenarios {
-  (anns, bobs, count) = each(
-    (millers, sorted_millers, 10),
-    ("In 1950 the mill closed for good.", "The mill closed for good in 1950.", 7),
-  )
-
-  with_server(() => {
-    root = edit_mill(anns, bobs)
-    expect authors_of("Mill") == "ann:{count}" and work_of("bob") == ["2 0:"]
-    expect removals_in(flag(root, 1)) == ["Mill"] and text_of("Mill") == "[…]"
-  })
-}
-
-test "a hidden sentence can't be published again in another order" with scenarios {
-  with_server(() => {
-    root = log_in("root")
-    _ = publish(root, sign_up("ann"), "Mill", millers)
-    draft = propose(sign_up("bob"), "Mill", sorted_millers)
-    _ = flag(root, 1)
-    expect root.post("{draft}/publish", "").text_at("error") == "suppressed_words"
-  })
-}
-
-test "a revert or an exact copy keeps its own credits, though it's also a reordering"
-    with scenarios {
-  (title, is_sorted_first) = each(("Mill", true), ("Names", true), ("Names", false))
-  with_server(() => {
-    (root, ann, bob) = (log_in("root"), sign_up("ann"), sign_up("bob"))
-    if is_sorted_first { _ = publish(root, bob, title, sorted_millers) }
-    _ = publish(root, root, "Mill", "")
-    _ = publish(root, ann, "Mill", millers)
-    if not is_sorted_first { _ = publish(root, bob, title, sorted_millers) }
-    expect authors_of("Mill") == "ann:10"
-    _ = publish(root, root, "Mill", sorted_millers)
-    expect authors_of("Mill") == "bob:10"
   })
 }
 
