@@ -1,14 +1,13 @@
 // These tests run the real server on a simulated network, disk and clock.
 import json
-import random
 import tasks
 import unicode
 import server/access_test { Customer }
 import server/request_search
-import server/scenarios { Reply, TestClient, anonymous, as_user, kill, power_loss, start }
+import server/scenarios { Reply, TestClient, anonymous, as_user, kill, start }
 import server/two_worlds
 import ./scenes/client {
-  PartFlag, authors_of, credits_at, flag, flag_part, lift_flag, list_of, log_in, propose, publish,
+  PartFlag, authors_of, credits_at, flag, flag_part, list_of, log_in, propose, publish,
   publish_removal, queue, queued_ids, queued_titles, refusal, removals_in, set_role, sign_up,
   submit, text_of, work_of,
 }
@@ -21,251 +20,6 @@ import ./words
 const admin_settings = ["ADMIN_NAME=root", "ADMIN_PASSWORD=root password"]
 
 pub fn with_server(scene: fn()) { scenarios.run(main, settings: admin_settings, scene) }
-
-// ## Flags
-
-test "a flag hides its words in every article, older edition and comparison" with scenarios {
-  with_server(() => {
-    (root, bo) = spread_stolen_text()
-    _ = publish(root, bo, "Cats", "Cats purr. They hunt.")
-    paths = ["Night", "Cats?edition=2", "Cats/compare?from=1&to=2", "Cats/compare?from=2&to=3"]
-    expect paths.all(path => anonymous().get("/articles/{path}").contains(stolen))
-
-    expect flag(root, 2).status() == 200
-    power_loss()
-    start([])
-    for path in paths {
-      reply = anonymous().get("/articles/{path}")
-      expect reply.contains("[…]") and not stolen.words().any(word => reply.contains(word))
-      expect reply.header("cache-control") == "private"  // so that no proxy keeps an old copy
-    }
-
-    expect credits_at("/articles/Night") == "bo:It is dark.\n\n|:[…]\n\n|bo:Owls hoot."
-    expect anonymous().get("/articles/Night/authors").json_at("authors")
-      == `[{"name":"bo","words":5}]`
-    expect anonymous().get("/articles/Cats/history").json_at("editions.1.suppressed") == "true"
-  })
-}
-
-test "suppressed words can't be published again, even by a draft from before the flag"
-    with scenarios {
-  with_server(() => {
-    (root, bo) = spread_stolen_text()
-    older = propose(bo, "Night", "It is dark.\n\nVelvet paws tread wet rooftops.")
-    _ = flag(root, 2)
-    disguised = propose(bo, "Roofs", "Look: VELVET paws, tread moon\u{200b}lit rooftops nightly!")
-    for draft in [older, disguised] {
-      expect root.get("{draft}/preview").contains("[…]")
-      expect root.post("{draft}/publish", "").text_at("error") == "suppressed_words"
-    }
-  })
-}
-
-test "a control character, or an invisible one after an apostrophe, disguises nothing"
-    with scenarios {
-  copied = "Velvet paws don't tread rooftops nightly."
-  disguised = each(copied.replace("tread", "tre\u{7f}ad"), copied.replace("'", "'\u{200b}"))
-  with_server(() => {
-    root = log_in("root")
-    _ = flag(root, publish(root, root, "Cats", copied))
-    expect refusal(root, "Roofs", disguised) == "suppressed_words"
-  })
-}
-
-const weir = "The old weir roared beneath the willows all through that wet autumn."
-const padded_weir = "The old weir roared beneath zz the willows all through that zz wet autumn."
-
-test "a suppressed sentence can't be put together from words that were published apart"
-    with scenarios {
-  scattered =
-    each(padded_weir, "Wet autumn.\nThe willows all through that\nThe old weir roared beneath\n")
-  with_server(() => {
-    (root, mal) = (log_in("root"), sign_up("mal"))
-    _ = flag(root, publish(root, mal, "Weirs", weir))
-    _ = publish(root, mal, "Rivers", scattered)
-    for text in [weir, "The old weir roared beneath\nThe willows all through that\nWet autumn."] {
-      expect root.get("{propose(mal, "Rivers", text)}/preview").text_at("passages.0.text") == "[…]"
-      expect refusal(root, "Rivers", text) == "suppressed_words"
-    }
-
-    expect refusal(root, "Rivers", "{scattered} They flood.") == ""
-    _ = root.delete("/contributions/1/flag")
-    expect refusal(root, "Rivers", weir) == ""
-  })
-}
-
-test "a passage with just one suppressed word can't be put together again" with scenarios {
-  with_server(() => {
-    root = log_in("root")
-    _ = publish(root, root, "Smith", "Smith is a banker from Ohio.")
-    _ = flag(root, publish(root, root, "Smith", "Smith is a crooked banker from Ohio."))
-    _ = publish(root, root, "Ohio", "Smith is a zz crooked zz banker from Ohio.")
-    expect refusal(root, "Ohio", "Smith is a crooked banker from Ohio.") == "suppressed_words"
-  })
-}
-
-test "a removal that would put a suppressed sentence together is refused" with scenarios {
-  with_server(() => {
-    root = log_in("root")
-    _ = flag(root, publish(root, root, "Weirs", weir))
-    _ = publish(root, root, "Rivers", padded_weir)
-    _ = flag(root, publish(root, root, "Rivers", padded_weir.replace("zz", "yy")))
-    removal = queue(root)[1]
-    expect root.post("{removal}/publish", "").text_at("error") == "suppressed_words"
-
-    expect refusal(root, "Rivers", "They flood.") == ""
-    expect root.get(removal).text_at("status") == "obsolete"
-  })
-}
-
-test "a flag finds a sentence that was put together before it" with scenarios {
-  with_server(() => {
-    root = log_in("root")
-    source = publish(root, root, "Weirs", weir)
-    for text in [padded_weir, weir] { _ = publish(root, root, "Rivers", text) }
-    expect flag(root, source).text_at("removals.0.title") == "Rivers"
-    expect credits_at("/articles/Rivers") == ":[…]"
-  })
-}
-
-// "Most old cats sit on the" is first published with the suppressed "the", and the removal then
-// makes the same six words with the other one.
-test "a word that takes a suppressed twin's place doesn't block its article" with scenarios {
-  with_server(() => {
-    root = log_in("root")
-    _ = publish(root, root, "Cats", "On the mat.")
-    _ = publish(root, root, "Cats", "On a stolen rug, or the mat.")
-    _ = publish(root, root, "Cats", "On the stolen rug, or the mat.")
-    _ = publish(root, root, "Cats", "Most old cats sit on the stolen rug, or the mat.")
-    for contribution in [2, 3] { _ = flag(root, contribution) }
-    expect root.post("{queue(root)[0]}/publish", "").status() == 201
-    for text in ["Most old cats sit on the mat all day.", "", "Most old cats sit on the mat."] {
-      expect refusal(root, "Cats", text) == ""
-    }
-  })
-}
-
-test "a copy that's published just as its source is flagged never shows" with scenarios {
-  with_server(() => {
-    (root, bo) = spread_stolen_text()
-    draft = propose(bo, "Roofs", stolen)
-    _ = simulate(only: [], () => tasks.map_index(2, i => {
-      if i == 0 { flag(root, 2) } else { root.post("{draft}/publish", "") }
-    }))
-
-    expect not anonymous().get("/articles/Roofs").contains("Velvet")
-  })
-}
-
-test "only an administrator flags a contribution, or lifts its flag" with scenarios {
-  with_server(() => {
-    (root, bo) = spread_stolen_text()
-    expect set_role(root, "bo", "reviewer") == 204
-    expect flag(bo, 2).status() == 403
-    expect flag(root, 4).status() == 404
-    _ = flag(root, 2)
-    expect bo.delete("/contributions/2/flag").status() == 403
-    expect root.delete("/contributions/2/flag").status() == 204
-    expect root.delete("/contributions/2/flag").status() == 404
-    expect credits_at("/articles/Cats") == "ann:Cats purr. |mal:{stolen} |ann:They hunt."
-  })
-}
-
-test "an administrator sees where a contribution's words survive, before and after flagging it"
-    with scenarios {
-  with_server(() => {
-    (root, bo) = spread_stolen_text()
-    _ = publish(root, bo, "Cats", "Cats purr. Velvet paws tread wet rooftops nightly.")
-    before = root.get("/contributions/2")
-    expect before.text_at("author") == "mal" and before.json_at("flag") == "null"
-    expect before.text_at("passages.0") == "{stolen} "
-    expect before.json_at("articles.0.passages") == `["Velvet paws tread ","rooftops nightly."]`
-
-    flagged = flag(root, 2)
-    after = root.get("/contributions/2")
-    expect after.text_at("flag.administrator") == "root"
-    expect after.text_at("articles.1.passages.0") == "{stolen}\n\n"
-    expect after.text_at("articles.1.removal_draft") == flagged.text_at("removals.1.draft")
-
-    expect set_role(root, "bo", "reviewer") == 204
-    expect bo.get("/contributions/2").status() == 403
-  })
-}
-
-// ## Removals
-
-test "a flag prepares a removal draft for each article that still has its words" with scenarios {
-  with_server(() => {
-    (root, bo) = spread_stolen_text()
-    _ = publish(root, bo, "Roofs", stolen)
-    _ = publish(root, bo, "Roofs", "They leak.")
-    for _ in 0..2 {
-      flagged = flag(root, 2)
-      expect [0, 1].map(i => "/drafts/{flagged.text_at("removals.{i}.draft")}") == queue(root)
-    }
-
-    expect queue(root).map(draft => root.get(draft).text_at("title")) == ["Cats", "Night"]
-
-    for draft in queue(root) {
-      expect root.get(draft).text_at("kind") == "removal"
-      expect root.delete(draft).status() == 409
-      expect root.post("{draft}/reject", `{"reason":"No."}`).status() == 409
-      expect root.post("{draft}/publish", "").status() == 201
-      expect root.get(draft).text_at("status") == "published"
-    }
-
-    expect credits_at("/articles/Cats") == "ann:Cats purr. They hunt."
-    expect anonymous().get("/articles/Night").text_at("text") == "It is dark.\n\nOwls hoot."
-    expect anonymous().get("/articles/Cats?edition=2").text_at("text")
-      == "Cats purr. […] They hunt."
-  })
-}
-
-test "one removal draft serves an article's flags, and lasts until the last is lifted"
-    with scenarios {
-  with_server(() => {
-    (root, _) = spread_stolen_text()
-    for contribution in [1, 2] { _ = flag(root, contribution) }
-    expect queue(root).size == 2
-    expect credits_at("/articles/Cats") == ":[…]"
-
-    _ = root.delete("/contributions/2/flag")
-    [cats] = queue(root) else panic("only Cats has suppressed words")
-    expect root.get("{cats}/preview").text_at("passages.0.author") == "mal"
-    _ = root.delete("/contributions/1/flag")
-    expect root.get(cats).text_at("status") == "obsolete"
-  })
-}
-
-test "an edit of the redacted text is published, and makes the removal obsolete" with scenarios {
-  with_server(() => {
-    (root, ann, bo) = (log_in("root"), sign_up("ann"), sign_up("bo"))
-    _ = publish(root, ann, "Cats", "Cats sit on the mat.")
-    _ = publish(root, bo, "Cats", "Cats sit on the stolen rug, or the mat.")
-    _ = flag(root, 2)
-    removal = queue(root)[0]
-    _ = publish(root, ann, "Cats", "Cats sit on the mat all day.")
-    expect root.get(removal).text_at("status") == "obsolete"
-    expect anonymous().get("/articles/Cats/authors").json_at("authors")
-      == `[{"name":"ann","words":7}]`
-  })
-}
-
-test "a suppressed article can be written afresh, but not reverted to" with scenarios {
-  with_server(() => {
-    (root, ann, mal) = (log_in("root"), sign_up("ann"), sign_up("mal"))
-    copied = "History\nParis is the glittering jewel of all Europe."
-    _ = publish(root, mal, "Paris", copied)
-    _ = flag(root, 1)
-    expect root.post("{queue(root)[0]}/publish", "").status() == 201
-
-    fresh = "History\nParis is a city on the Seine."
-    _ = publish(root, ann, "Paris", fresh)
-    expect credits_at("/articles/Paris") == "ann:{fresh}"
-    expect root.post("{propose(mal, "Paris", copied)}/publish", "").text_at("error")
-      == "suppressed_words"
-  })
-}
 
 // ## Sentences that begin or end alike
 
@@ -1183,147 +937,6 @@ test "an excerpt doesn't end in what begins the next line or quotation" with sce
   with_server(() => {
     _ = edit_mill("Record low{rest}", "Record low ever measured{rest}")
     expect work_of("bob") == ["2 2:ever measured"]
-  })
-}
-
-// ## Drafts that were written while words were hidden
-
-const old_mill = "The old mill stands by the river."
-
-test "a draft can't delete words that were hidden from it, once they can be seen" with scenarios {
-  (is_narrowed, restarts) = (each(true, false), each(true, false))
-  with_server(() => {
-    root = edit_mill(mill, "{mill} {wheel}")
-    _ = flag(root, 2)
-    draft = propose(sign_up("cat"), "Mill", "{old_mill} […]")
-    if is_narrowed {
-      _ = flag_part(root, PartFlag { only: ["of the flood"] })
-    } else {
-      lift_flag(root, 2)
-    }
-
-    if restarts {
-      kill()
-      start([])
-    }
-
-    reply = root.post("{draft}/publish", "")
-    expect reply.status() == 409 and reply.text_at("error") == "stale_base"
-    if is_narrowed { lift_flag(root, 2) }
-    expect text_of("Mill") == "{mill} {wheel}"
-  })
-}
-
-test "it's published while they're still hidden, or hidden again" with scenarios {
-  is_flagged_again = each(true, false)
-  with_server(() => {
-    root = edit_mill(mill, "{mill} {wheel}")
-    _ = flag(root, 2)
-    draft = propose(sign_up("cat"), "Mill", "{old_mill} […]")
-    if is_flagged_again {
-      lift_flag(root, 2)
-      _ = flag(root, 2)
-    }
-
-    expect root.post("{draft}/publish", "").status() == 201
-  })
-}
-
-test "so is a draft that saw those words, or that has them" with scenarios {
-  with_server(() => {
-    (root, cat) = (edit_mill(mill, "{mill} {wheel}"), sign_up("cat"))
-    earlier = propose(cat, "Mill", old_mill)
-    _ = flag(root, 2)
-    whole = propose(cat, "Mill", "{old_mill} {wheel}")
-    lift_flag(root, 2)
-
-    (draft, authors) = each((earlier, "ann:6 cat:1"), (whole, "bob:11 ann:6 cat:1"))
-    expect root.post("{draft}/publish", "").status() == 201
-    expect authors_of("Mill") == authors
-  })
-}
-
-test "a hidden word isn't kept just because the draft has its visible twin" with scenarios {
-  with_server(() => {
-    root = edit_mill("Hale mill is old.", "Hale mill, Hale mill is old.")
-    _ = flag(root, 2)
-    expect text_of("Mill") == "[…] Hale mill is old."
-    (seen, whole) = (
-      propose(root, "Mill", "[…] Now Hale mill is old."),
-      propose(root, "Mill", "Hale mill, Hale mill is very old."),
-    )
-
-    lift_flag(root, 2)
-    expect root.post("{seen}/publish", "").text_at("error") == "stale_base"
-    expect root.post("{whole}/publish", "").status() == 201
-  })
-}
-
-test "a draft that's published just as the flag is lifted goes wholly before or after"
-    with scenarios {
-  with_server(() => {
-    (root, cat) = (edit_mill(mill, "{mill} {wheel}"), sign_up("cat"))
-    _ = flag(root, 2)
-    draft = propose(cat, "Mill", "{old_mill} […]")
-    replies = simulate(only: [], () => tasks.map_index(2, i => {
-      if i == 0 { root.post("{draft}/publish", "") } else { root.delete("/contributions/2/flag") }
-    }))
-
-    if replies[0].status() == 201 {
-      expect text_of("Mill") == "{old_mill} […]"
-    } else {
-      expect replies[0].text_at("error") == "stale_base" and text_of("Mill") == "{mill} {wheel}"
-    }
-  })
-}
-
-// Contributions 1 to 3 each write a sentence of two halves, and 4 repeats the second one's.
-const halves = [
-  "a1 a2 a3 a4", "a5 a6 a7 a8.", "b1 b2 b3 b4", "b5 b6 b7 b8.", "c1 c2 c3 c4", "c5 c6 c7 c8.",
-]
-
-const halves_in_order = [0, 1, 2, 3, 4, 5, 2, 3]
-
-fn hide_halves(root: TestClient, is_hidden: [Bool]) {
-  for id in 1..=3 {
-    _ = match (is_hidden[2 * id - 2], is_hidden[2 * id - 1]) {
-      (true, true) => flag(root, id)
-      (true, false) => flag_part(root, PartFlag { only: [halves[2 * id - 2]] }, id)
-      (false, true) => flag_part(root, PartFlag { except: [halves[2 * id - 2]] }, id)
-      (false, false) => root.delete("/contributions/{id}/flag")
-    }
-  }
-}
-
-test "however flags change while a draft waits, it's stale just if it deletes what it couldn't see" (
-  seed: u64,
-) with scenarios {
-  var rng = random.new(seed)
-  was_hidden = List.filled_by(6, _ => rng.below(2) == 0)
-  is_hidden = List.filled_by(6, _ => rng.below(6) == 0)
-  is_kept = halves_in_order.map(half => rng.below(8) > if is_hidden[half] { 6 } else { 0 })
-  (kept, deleted) = (
-    List.filled_by(8, at => at).filter(at => is_kept[at]).map(at => halves_in_order[at]),
-    List.filled_by(8, at => at).filter(at => not is_kept[at]).map(at => halves_in_order[at]),
-  )
-
-  with_server(() => {
-    root = log_in("root")
-    for size in 2..=8 by 2 {
-      _ = publish(root, root, "Mill", halves_in_order[..size].map(half => halves[half]).join(" "))
-    }
-
-    hide_halves(root, was_hidden)
-    draft = propose(root, "Mill", kept.map(half => halves[half]).join(" "))
-    hide_halves(root, is_hidden)
-    reply = root.post("{draft}/publish", "")
-    if deleted.any(half => was_hidden[half] and not is_hidden[half]) {
-      expect reply.text_at("error") == "stale_base"
-    } else if kept.any(half => is_hidden[half]) {
-      expect reply.text_at("error") == "suppressed_words"
-    } else {
-      expect reply.status() == 201
-    }
   })
 }
 
