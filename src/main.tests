@@ -12,138 +12,17 @@ import ./scenes/client {
   submit, text_of, work_of,
 }
 import ./scenes/fresh_sentences { alike_at_first, check_fresh_sentence }
+import ./scenes/lines { laid_out, moulin }
 import ./scenes/samples {
-  brewer, edit_mill, elephants, event, mill, publish_mill, rearranged, spread_mixed_text,
-  spread_stolen_text, steps, stock_phrase, stolen, thailand, treaty, wheel,
+  brewer, elephants, event, mill, rearranged, spread_mixed_text, spread_stolen_text, steps,
+  stock_phrase, stolen, thailand, treaty, wheel,
 }
+import ./scenes/signs { with_signs }
 import ./words
 
 const admin_settings = ["ADMIN_NAME=root", "ADMIN_PASSWORD=root password"]
 
 pub fn with_server(scene: fn()) { scenarios.run(main, settings: admin_settings, scene) }
-
-// ## Footnote marks
-
-test "an honest sentence can follow a mark, in the place of a suppressed one" with scenarios {
-  (mark, is_flagged_first) =
-    (each("[1]", "[1][2]", "[a]", "[note 3]", "[citation needed]"), each(true, false))
-  with_server(() => {
-    (root, ann, bob, cat) = (log_in("root"), sign_up("ann"), sign_up("bob"), sign_up("cat"))
-    (first, last) = ("The mill stands by the river.{mark} ", "It closed in 1950.")
-    _ = publish(root, ann, "Mill", "{first}{last}")
-    _ = publish(root, bob, "Mill", "{first}{wheel} {last}")
-    if is_flagged_first { _ = flag(root, 2) }
-    expect root.post("{propose(cat, "Mill", "{first}{brewer} {last}")}/publish", "").status() == 201
-    expect flag(root, 2).json_at("removals") == "[]"
-    expect credits_at("/articles/Mill") == "ann:{first}|cat:{brewer} |ann:{last}"
-  })
-}
-
-test "short sentences keep their credit as they're moved, restored and renumbered" with scenarios {
-  with_server(() => {
-    (root, ann, bob, cat) = (log_in("root"), sign_up("ann"), sign_up("bob"), sign_up("cat"))
-    (eat, born, sleep) = ("Otters eat fish.", "Pups are born blind.", "They sleep afloat.")
-    _ = publish(root, ann, "Otter", "{eat}[1] {born}[2] {sleep}[3]")
-    _ = publish(root, bob, "Otter", "{sleep}[1] {eat}[2] {born}[3]")
-    expect authors_of("Otter") == "ann:10"
-    _ = publish(root, bob, "Otter", "{sleep}[1]")
-    _ = publish(root, cat, "Otter", "{born}[1] {sleep}[2]")
-    expect authors_of("Otter") == "ann:7"
-  })
-}
-
-test "a mark is hidden and removed whole with its word, whoever numbered it" with scenarios {
-  with_server(() => {
-    (root, ann, bob, cat) = (log_in("root"), sign_up("ann"), sign_up("bob"), sign_up("cat"))
-    (first, last) = ("The mill stands by the river.", "It closed in 1950.")
-    _ = publish(root, ann, "Mill", "{first} {last}[1]")
-    _ = flag(root, publish(root, bob, "Mill", "{first}[1] {wheel}[2] {last}[3]"))
-    expect text_of("Mill") == "{first}[1] […] {last}[3]"
-    expect root.post("{queue(root)[0]}/publish", "").status() == 201
-    expect text_of("Mill") == "{first}[1] {last}[3]"
-    _ = publish(root, cat, "Mill", "{first}[1] {last}[2]")
-    expect credits_at("/articles/Mill") == "ann:{first}[1] {last}[2]"
-  })
-}
-
-test "marks don't disguise a suppressed sentence" with scenarios {
-  with_server(() => {
-    (root, _) = publish_mill()
-    _ = flag(root, 2)
-    disguised = "The great wheel[7] groaned through the[7] long nights of[7] the flood."
-    expect refusal(root, "Wheels", disguised) == "suppressed_words"
-  })
-}
-
-test "a removal keeps a sentence's stop, and not the mark after it" with scenarios {
-  with_server(() => {
-    (root, ann, bob, cat) = (log_in("root"), sign_up("ann"), sign_up("bob"), sign_up("cat"))
-    _ = publish(root, ann, "Cats", "Cats sit. They hunt.")
-    _ = publish(root, bob, "Cats", "Cats sit on warm velvet cushions all day. They hunt.")
-    _ = publish(root, cat, "Cats", "Cats sit on warm velvet cushions all day.[1] They hunt.")
-    _ = flag(root, 2)
-    publish_removal(root, "Cats")
-    expect text_of("Cats") == "Cats sit. They hunt."
-  })
-}
-
-test "anything else in brackets is ordinary words" with scenarios {
-  with_server(() => {
-    (root, ann, bob) = (log_in("root"), sign_up("ann"), sign_up("bob"))
-    _ = publish(root, ann, "Mill", "The mill stands by the river.")
-    _ = publish(root, bob, "Mill", "The mill stands by the river.[1650][rebuilt in oak]")
-    expect authors_of("Mill") == "ann:6 bob:4"
-  })
-}
-
-// ## Scripts without spaces
-
-test "a flag doesn't ban a country's name, but a whole sentence is still a passage" with scenarios {
-  with_server(() => {
-    (root, ann, bob, cat) = (log_in("root"), sign_up("ann"), sign_up("bob"), sign_up("cat"))
-    rice = "ข้าวเป็นอาหารหลักของประเทศไทย"
-    _ = publish(root, ann, "Thailand", thailand)
-    _ = publish(root, bob, "Rice", rice)
-    expect authors_of("Rice") == "bob:26"
-    expect flag(root, 1).int_at("removals.size") == 1
-    expect credits_at("/articles/Rice") == "bob:{rice}"
-    _ = publish(root, cat, "Food", rice)
-    expect credits_at("/articles/Food") == "bob:{rice}"
-    expect refusal(root, "Elephants", elephants) == ""
-    expect refusal(root, "Siam", thailand) == "suppressed_words"
-  })
-}
-
-test "twelve Chinese characters are a passage, and eleven aren't" with scenarios {
-  (is_flagged, is_passage) = (each(true, false), each(true, false))
-  text = if is_passage {
-    "有人说中华人民共和国位于亚洲东边。"
-  } else {
-    "有人说中华人民共和国位于亚洲。"
-  }
-
-  with_server(() => {
-    (root, ann, bob) = (log_in("root"), sign_up("ann"), sign_up("bob"))
-    _ = publish(root, ann, "China", "中华人民共和国位于亚洲东部。")
-    if is_flagged { _ = flag(root, 1) }
-    reply = root.post("{propose(bob, "Asia", text)}/publish", "")
-    if is_flagged and is_passage {
-      expect reply.text_at("error") == "suppressed_words"
-    } else {
-      expect authors_of("Asia") == if is_passage { "ann:12 bob:4" } else { "bob:14" }
-    }
-  })
-}
-
-// The long-vowel sign is in no script of its own, and half-width accents are written apart.
-test "nor does a flag ban a Japanese name, however it's written" with scenarios {
-  name = each("オーストラリア", "オーストラリアのパース", "ﾊﾟﾌﾟｱﾆｭｰｷﾞﾆｱ")
-  with_server(() => {
-    root = log_in("root")
-    _ = flag(root, publish(root, root, "Place", "{name}は南半球にある。"))
-    expect refusal(root, "Travel", "夏に{name}へ行く。") == ""
-  })
-}
 
 // ## Data from the release that took marks for words
 
@@ -712,124 +591,6 @@ test "pages have each contribution once, though more are published as they're re
     seen = ids_in(replies[2]) + ids_in(list_of("bob", "?from={replies[2].text_at("next")}"))
     all = ids_in(list_of("bob"))
     expect all == [11, 10, 9, 6, 2] and seen.size >= 3 and seen == all.last_items(seen.size)
-  })
-}
-
-// ## Lines and quotations
-
-const today = "## Today\n\nIt is a museum."
-const parts = "- a wheel\n- a tower"
-const rows = "|---|---|\n| Hale | 1840 |"
-
-// Each has Ann's text, Bob's, and what readers see once he's flagged.
-const laid_out: List<(Text, Text, Text)> = [
-  ("{mill}\n\n{today}", "{mill} {wheel}\n\n{today}", "{mill} […]\n\n{today}"),
-  ("{mill}\n\n{today}", "{mill}\n\n## Floods\n\n{wheel}\n\n{today}", "{mill}\n\n[…]\n\n{today}"),
-  (parts, "- a wheel of seasoned oak\n- a tower", "- a wheel […]\n- a tower"),
-  (parts, "- a wheel\n- supposedly a tower", "- a wheel\n- […] a tower"),
-  (parts, "- ghosts in every room\n{parts}", "[…]\n{parts}"),
-  (parts, "{parts}\n- ghosts in every room", "{parts}\n[…]"),
-  (
-    "| Mill | Year |\n{rows}",
-    "| Mill of doom | Year or so |\n{rows}",
-    "| Mill […] | Year […] |\n{rows}",
-  ),
-  (
-    "水车很大。「很旧」他说。",
-    "水车很大。漫漫长夜里不停地呻吟着。「很旧」他说。",
-    "水车很大。[…]「很旧」他说。",
-  ),
-  ("Record low\n− 5 °C", "Record low ever measured\n− 5 °C", "Record low […]\n− 5 °C"),
-]
-
-test "hiding and removing words leaves other people's lines as they were" with scenarios {
-  (anns, bobs, hidden) = laid_out[each(0..laid_out.size)]
-  with_server(() => {
-    root = edit_mill(anns, bobs)
-    _ = flag(root, 2)
-    expect text_of("Mill") == hidden
-    publish_removal(root, "Mill")
-    expect credits_at("/articles/Mill") == "ann:{anns}"
-  })
-}
-
-const moulin = "Le moulin est ancien."
-const roue = "La grande roue gémissait toute la nuit"
-
-test "an opening quotation mark is removed with the word after it" with scenarios {
-  with_server(() => {
-    root = edit_mill(moulin, "{moulin} « {roue}. » Il ferma en 1950.")
-    _ = flag_part(root, PartFlag { only: [roue] })
-    publish_removal(root, "Mill")
-    expect text_of("Mill") == "{moulin} Il ferma en 1950."
-  })
-}
-
-test "an excerpt doesn't end in what begins the next line or quotation" with scenarios {
-  rest = each("\n− 5 °C", "\n---\n## Today", " « Froid »")
-  with_server(() => {
-    _ = edit_mill("Record low{rest}", "Record low ever measured{rest}")
-    expect work_of("bob") == ["2 2:ever measured"]
-  })
-}
-
-// ## Signs
-
-// Each has Ann's text and Bob's.
-const with_signs: List<(Text, Text)> = [
-  ("Entry costs 5 € for adults.", "Entry costs 5 or 6 € for adults."),
-  ("Entry costs 5 €.", "Entry costs 5 or 6 €."),
-  ("Here power = torque × speed.", "Here power output = torque applied × speed."),
-  ("Smith ran it for years.", "Smith & Crooks ran it for years."),
-  ("It is safe if load < 3 tons.", "It is safe if load on the wheel < 3 tons."),
-  ("Entry costs 5 €[1].", "Entry costs 5 or 6 €[1] or more."),
-]
-
-test "a removal takes out its own signs, and nobody else's" with scenarios {
-  (anns, bobs) = with_signs[each(0..with_signs.size)]
-  with_server(() => {
-    root = edit_mill(anns, bobs)
-    count = authors_of("Mill").words().list().first_where(it => it.starts_with("ann:")) else ""
-    _ = flag(root, 2)
-    expect authors_of("Mill") == count
-    publish_removal(root, "Mill")
-    expect text_of("Mill") == anns and authors_of("Mill") == count
-  })
-}
-
-test "a sign that stands alone is a word, and any other is punctuation" with scenarios {
-  (text, count) =
-    each(("Entry costs 5 € for adults.", 6), ("Entry costs £5.", 3), ("== See also ==", 2))
-  with_server(() => {
-    root = log_in("root")
-    _ = publish(root, root, "Mill", text)
-    expect authors_of("Mill") == "root:{count}"
-  })
-}
-
-const lighter = "It is safe if load < 3 tons."
-const heavier = "It is safe if load > 3 tons."
-
-test "whoever changes a sign is credited with it, and a flag on them hides it" with scenarios {
-  with_server(() => {
-    root = edit_mill(lighter, heavier)
-    expect authors_of("Mill") == "ann:7 bob:1" and work_of("bob") == ["2 1:>"]
-    expect removals_in(flag(root, 2)) == ["Mill"]
-    expect text_of("Mill") == "It is safe if load […] 3 tons."
-  })
-}
-
-test "a quotation names a sign that it begins with, but needn't match a bullet" with scenarios {
-  (quoted, hidden) = each(
-    ("& Crooks", "Smith […] ran it.\n+ for years"),
-    ("&", "Smith […] Crooks ran it.\n+ for years"),
-    ("+ for", "Smith & Crooks ran it.\n+ […] years"),
-  )
-
-  with_server(() => {
-    root = edit_mill("Smith ran it.", "Smith & Crooks ran it.\n+ for years")
-    _ = flag_part(root, PartFlag { only: [quoted] })
-    expect text_of("Mill") == hidden
   })
 }
 
