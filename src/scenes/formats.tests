@@ -1,6 +1,6 @@
 // Opens data that was really saved in each of these formats, which are numbered as in saved/.
 import server/scenarios { TestClient, kill, start }
-import ../main { check_nine, with_data }
+import ../main { with_data }
 import ../words
 import ./client {
   PartFlag, authors_of, credits_at, flag, flag_part, log_in, publish, publish_removal, queue,
@@ -8,6 +8,7 @@ import ./client {
 }
 import ./fresh_sentences { alike_at_first, check_fresh_sentence }
 import ./lines { laid_out, moulin }
+import ./members { check_nine }
 import ./samples { elephants, event, mill, steps, thailand, treaty, wheel }
 import ./signs { with_signs }
 
