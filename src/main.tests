@@ -134,7 +134,7 @@ test "no route tells a reviewer or anyone below why a contribution was flagged" 
 }
 
 // The quotations differ, but cover the same words.
-test "nor does any route tell them a flag's quotations" with scenarios {
+test "no route tells a reviewer or anyone below a flag's quotations" with scenarios {
   two_worlds.run(with_server, worlds => {
     (root, ann, bo) = (log_in("root"), sign_up("ann"), sign_up("bo"))
     _ = set_role(root, "bo", "reviewer")

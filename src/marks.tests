@@ -174,7 +174,7 @@ fn as_saved_earlier(state: State, edit rng: Rng) -> State {
   saved
 }
 
-test "nor do the marks that an earlier release took for words" (seed: u64) {
+test "marks that formats 1 and 2 took for words change no credit, refusal or removal" (seed: u64) {
   var twins = Twins(seed)
   for _ in 0..15 { _ = twins.take_step(titles[twins.rng.below(2)]) }
   twins.marked.state = as_saved_earlier(twins.marked.state, edit twins.rng)

@@ -162,7 +162,7 @@ const labels = [
 const list_numbers = ["\n3.", "\n  12.", "\n## 3.1.", "\n٣."]
 const stops = [".", ".¹", "?²³", `."⁴`, ".¹,²", ".[1]⁵", "。¹"]
 
-test "so it is if they begin with titles, initials or a number, or follow raised digits" (
+test "a fresh sentence is its writer's, despite shared titles, initials, numbers or raised digits" (
   seed: u64,
 ) {
   stage = each(Stage.all)
@@ -412,7 +412,8 @@ fn Wiki.copy_of_article(edit self) -> List<CopiedWord> {
 
 fn is_passage(run: [CopiedWord]) -> Bool { run.sum(word => quarters_of(word.spelling)) >= 6 * 4 }
 
-// The ticket's rule, for passages that are as long as they can be. A word with no origin is none.
+// README.md's rule on a sentence's first or last three words, for passages that are as long as they
+// can be. A word with no origin is none.
 fn expected_origins(text: [CopiedWord]) -> List<Int?> {
   var certain = List<CopiedWord>(), recognized = List<CopiedWord>()
   for passage in text.chunks_by(word => word.source is none) {

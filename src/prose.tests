@@ -340,7 +340,7 @@ test "every word has its true origin after several changes at once" (seed: u64) 
 
 // The first joins two sentences. In the second a kept phrase runs on into a pasted sentence, and in
 // the others a fresh sentence has words that an old one lost.
-test "so it has in the rare histories that a long search has found" {
+test "every word has its true origin in the rare histories that a long search has found" {
   var tx = saved_state.fake_tx("ann", Moment.epoch(), role: 2)
   _ = edited_world(
     each(
@@ -447,7 +447,9 @@ test "a suppressed sentence doesn't come back by way of a padded copy" (seed: u6
   }
 }
 
-test "an earlier release's words get the places that they'd have been given today" (seed: u64) {
+test "words that were saved without places get those that they'd have been given today" (
+  seed: u64,
+) {
   var tx = saved_state.fake_tx("ann", Moment.epoch(), role: 2)
   var world = edited_world(seed, edit tx)
   _ = world.flag_any(edit tx)

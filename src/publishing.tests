@@ -263,7 +263,7 @@ test "every word has its true origin, and is shown unless that's suppressed" (st
 }
 
 // Few of those steps name words of the right contribution, so these draw more that do.
-test "so it is as flags on parts of the first contributions come and go" (
+test "just the covered words are hidden, as flags on parts of contributions come and go" (
   steps: Steps,
   parts: List<(Stretch, Stretch?)>,
 ) {

@@ -40,7 +40,7 @@ test "a word that's named in a repeated passage is named in each, but five words
     == "_ a _ c d e f y a _ c d e f"
 }
 
-// The ticket's words, as slowly as need be.
+// README.md's rule for which words a quotation names, as slowly as need be.
 fn slowly_named(text: [Text], quotations: [List<Text>]) -> List<Bool> {
   (keys, is_own) = (text.map(it => it.lower_ascii()), text.map(it => it == it.lower_ascii()))
   var is_named = text.map(_ => false)
@@ -66,7 +66,7 @@ fn slowly_named(text: [Text], quotations: [List<Text>]) -> List<Bool> {
   }
 }
 
-test "the covered words are those that the ticket says, in texts that are full of repeats" (
+test "quotations cover the words that a slow search finds, in texts that are full of repeats" (
   seed: u64,
 ) {
   var rng = random.new(seed)

@@ -9,7 +9,7 @@ fn cut(parts: [Str]) -> Text {
 
 fn text_of(pieces: [Piece]) -> Text { pieces.map(piece => piece.text).join("") }
 
-test "what's left reads as well as it can" {
+test "what a removal leaves reads as well as it can" {
   expect cut(["Cats purr. ", "Stolen words. ", "They hunt."]) == "Cats purr. They hunt."
   expect cut(["Cats sit ", "on stolen mats. ", "They hunt."]) == "Cats sit. They hunt."
   expect cut(["Cats purr. ", "Stolen words.\n\n", "Diet"]) == "Cats purr.\n\nDiet"

@@ -186,7 +186,7 @@ test "a flag leaves a removal draft wherever its words survive" {
   expect broken_rule(:administrator, state => flag_with(edit state, wrong)) == removal_rule
 }
 
-test "so does a change to the words that it covers" {
+test "a change to what a flag covers leaves a removal draft wherever those words survive" {
   var before = with_one_edition()
   before.flags.put(1, flag)
   before.scopes.set(1, covering(1))

@@ -153,7 +153,7 @@ fn saved_without_signs(state: State) -> State {
   saved
 }
 
-test "its editions end up as they'd have been traced today, and can be flagged in part" (
+test "editions saved without signs end up as today's would, and can be flagged in part" (
   seed: u64,
 ) {
   var rng = random.new(seed), state = State.new(), history = List<List<Text>>()

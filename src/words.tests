@@ -8,7 +8,7 @@ test "a word takes its punctuation and the space after it" {
   expect texts("* * *") == ["* * *"]
 }
 
-test "it also takes what begins its line, or opens its quotation" {
+test "a word takes what begins its line, or opens its quotation" {
   expect texts("a\n---\n\n  - b |\n|c|(d)|") == ["a\n---\n\n", "  - b |\n", "|c|", "(d)|"]
   expect texts("dit : « La roue » et « ...puis")
     == ["dit : ", "« La ", "roue » ", "et ", "« ...puis"]
@@ -49,7 +49,7 @@ test "a symbol, or a character of a script without spaces, is a word by itself" 
   expect keys("東京はTokyo🗼") == "東 京 は tokyo 🗼"
 }
 
-test "so is a single sign that stands alone after a word of its line" {
+test "a single sign that stands alone after a word of its line is a word by itself" {
   expect keys("5 € or £5 & x\u{a0}×\u{a0}y =\u{338} z $.") == "5 € or 5 & x × y ≠ z $"
   expect keys("+ a % b | C++ <= d\n> e €東 €🗼") == "a b c d e 東 € 🗼"
   expect keys("a\n.b €[1]") == "a b €"
@@ -73,7 +73,7 @@ test "a sentence ends at a stop or at the end of a line" {
   expect sentence_sizes("").is_empty()
 }
 
-test "a stop doesn't end one that has only a line's number, capital letters or titles so far" {
+test "a stop doesn't end a sentence that has only a line's number, capitals or titles so far" {
   expect sentence_sizes("Go:\n3. Dr. J. R. Hale came. St. Ives. U.S. mills") == [1, 6, 2, 3]
   expect sentence_sizes("3.\nDr.\nA.\nGo") == [1, 1, 1, 1]
   expect sentence_sizes("Go. 3. Ask Dr. Hale. a. Gen. Lee. AB. 3rd. Go")
@@ -102,7 +102,7 @@ test "the space inside a mark doesn't end a sentence" {
   expect sentence_sizes("See example.[note 3]com now") == [4]
 }
 
-test "anything else in brackets is words" {
+test "what's in brackets is words, unless it has a mark's form" {
   for label in ["1650", "A", "ab", "é", "1a", "note", "note a", "note 1234", "note  3", "Note 3"] {
     expect keys("cat[{label}]") == keys("cat {label}")
   }
@@ -111,7 +111,7 @@ test "anything else in brackets is words" {
   expect keys("cat[citation needed here]") == "cat citation needed here"
 }
 
-test "so is a mark's form, if it doesn't touch a word or its punctuation" {
+test "a mark's form is words, if it doesn't touch a word or its punctuation" {
   expect keys("[1] cat. [2] dog ([3]) owl\n*[a] bat") == "1 cat 2 dog 3 owl a bat"
   expect keys("?[1] cat [2][3]") == "1 cat 2"
 }
@@ -122,7 +122,7 @@ test "any text's words join back into that text" (text: Text) {
 
 const awkward = ["a", "7", " ", "\n", ".", "'", "\"", "東", "\u{301}", "\u{200b}", "🗼", "\u{a0}"]
 
-test "so do those of every short mix of awkward characters" {
+test "the words of every short mix of awkward characters join back into that text" {
   for a in awkward {
     for b in awkward {
       for c in awkward {

@@ -33,7 +33,7 @@ fn wheels(first: Str, second: Str, third: Str) -> Text {
   "Wheels groaned all night.{first} Floods shook the loft.{second} Swallows fled.{third}"
 }
 
-test "old editions show the same text and passages" with scenarios {
+test "format 2's editions show the same text and passages" with scenarios {
   with_format_2(() => {
     expect credits_at("/articles/Wheels") == ":[…]"
     expect credits_at("/articles/Mill")
@@ -42,7 +42,7 @@ test "old editions show the same text and passages" with scenarios {
   })
 }
 
-test "an old suppressed passage is refused with its marks, other marks or none" with scenarios {
+test "format 2's suppressed passage is refused with its marks, other marks or none" with scenarios {
   with_format_2(() => {
     root = log_in("root")
     for text in [wheels("[1]", "[2]", "[3]"), wheels("[4]", "[5]", "[6]"), wheels("", "", "")] {
@@ -51,7 +51,8 @@ test "an old suppressed passage is refused with its marks, other marks or none" 
   })
 }
 
-test "an old flag in a script without spaces covers its passages, and not a name" with scenarios {
+test "format 2's flag in a script without spaces covers its passages, and not a name"
+    with scenarios {
   with_format_2(() => {
     root = log_in("root")
     expect refusal(root, "Siam", thailand) == "suppressed_words"
@@ -59,7 +60,7 @@ test "an old flag in a script without spaces covers its passages, and not a name
   })
 }
 
-test "whatever fails as old data is first opened, a later start finishes the job" with scenarios {
+test "whatever fails as format 2 is upgraded, a later start finishes the job" with scenarios {
   with_format_2(autostart: false, () => {
     simulate(() => start([]))
     kill()
@@ -68,7 +69,7 @@ test "whatever fails as old data is first opened, a later start finishes the job
   })
 }
 
-test "a return to an old edition's words brings back its credits, whatever the marks"
+test "a return to a format 2 edition's words brings back its credits, whatever the marks"
     with scenarios {
   with_format_2(() => {
     _ = publish(log_in("root"), sign_up("dan"), "Diet", "Diet\nFish[1]\nMice")
@@ -76,7 +77,7 @@ test "a return to an old edition's words brings back its credits, whatever the m
   })
 }
 
-test "a mark that an old edition gave to another writer goes with its word" with scenarios {
+test "a mark that format 2 gave to another writer goes with its word" with scenarios {
   with_format_2(() => {
     root = log_in("root")
     expect authors_of("Mill") == "bob:11 ann:10"
@@ -89,8 +90,7 @@ test "a mark that an old edition gave to another writer goes with its word" with
   })
 }
 
-test "any flag covers the part of a mark that an old edition gave to its contribution"
-    with scenarios {
+test "any flag covers the part of a mark that format 2 gave to its contribution" with scenarios {
   with_format_2(() => {
     root = log_in("root")
     _ = flag_part(root, PartFlag { only: ["of the flood"] }, contribution: 3)
@@ -101,11 +101,12 @@ test "any flag covers the part of a mark that an old edition gave to its contrib
   })
 }
 
-test "an old mark that's cut up is no word of whoever numbered it" with scenarios {
+test "a mark that format 2 cut up is no word of whoever numbered it" with scenarios {
   with_format_2(() => { expect work_of("bob").has("3 11:{wheel}[2]") })
 }
 
-test "unless part of it is hidden, as in an author list" with scenarios {
+test "what shows of a cut-up mark after a hidden word is words of whoever numbered it"
+    with scenarios {
   with_format_2(() => {
     expect work_of("cat").has("6 2:note 1]") and authors_of("Cats") == "ann:4 cat:2"
   })
@@ -116,7 +117,7 @@ test "unless part of it is hidden, as in an author list" with scenarios {
 // It was saved after `spread_mixed_text`, Cat's `rearranged` Mill and a flag on contribution 2.
 const format_3 = embed "../../test/format-3/"
 
-test "a saved flag covers everything, until it's changed to cover a part" with scenarios {
+test "format 3's flag covers everything, until it's changed to cover a part" with scenarios {
   with_data(format_3, () => {
     root = log_in("root")
     expect credits_at("/articles/Mill") == "ann:{mill} |:[…] |cat:oak |:[…]"
@@ -134,7 +135,8 @@ test "a saved flag covers everything, until it's changed to cover a part" with s
   })
 }
 
-test "whatever fails as places are worked out, a later start finishes the job" with scenarios {
+test "whatever fails as format 3's places are worked out, a later start finishes the job"
+    with scenarios {
   with_data(format_3, autostart: false, () => {
     simulate(() => start([]))
     kill()
@@ -149,7 +151,7 @@ test "whatever fails as places are worked out, a later start finishes the job" w
 // It was saved after `publish_nine`. Its administrator is "keeper", and Dan has joined.
 const format_4 = embed "../../test/format-4/"
 
-test "contributions that were already saved are listed too" with scenarios {
+test "format 4's contributions are in their members' lists" with scenarios {
   with_data(format_4, () => {
     check_nine()
     expect work_of("dan") == [] and work_of("keeper") == []
@@ -186,7 +188,7 @@ fn with_format_5(scene: fn(TestClient)) {
   })
 }
 
-test "saved lines stay as they were when words are hidden and removed" with scenarios {
+test "format 5's lines stay as they were when words are hidden and removed" with scenarios {
   with_format_5(root => {
     for at, (anns, _, hidden) in laid_out {
       expect text_of("Lines{at}") == hidden
@@ -199,7 +201,7 @@ test "saved lines stay as they were when words are hidden and removed" with scen
   })
 }
 
-test "saved signs go to whoever wrote them" with scenarios {
+test "format 5's signs go to whoever wrote them" with scenarios {
   with_format_5(root => {
     expect authors_of("Signs0") == "ann:6"
     for at, (anns, _) in with_signs {
@@ -209,7 +211,7 @@ test "saved signs go to whoever wrote them" with scenarios {
   })
 }
 
-test "a saved suppressed sentence doesn't get a fresh one refused" with scenarios {
+test "format 5's suppressed sentence doesn't get a fresh one refused" with scenarios {
   is_removed = each(true, false)
   with_format_5(root => {
     _ = sign_up("cat")
@@ -220,7 +222,7 @@ test "a saved suppressed sentence doesn't get a fresh one refused" with scenario
   })
 }
 
-test "saved editions keep their text, and their words keep their credit" with scenarios {
+test "format 5's editions keep their text, and their words keep their credit" with scenarios {
   with_data(format_5, () => {
     root = log_in("root")
     for id in 13..=51 by 2 { _ = root.delete("/contributions/{id}/flag") }
@@ -232,7 +234,7 @@ test "saved editions keep their text, and their words keep their credit" with sc
   })
 }
 
-test "a saved flag hides the signs that turn out to be its own, and prepares their removal"
+test "format 5's flag hides the signs that turn out to be its own, and prepares their removal"
     with scenarios {
   is_interrupted = each(false, true)
   with_data(format_5, autostart: not is_interrupted, () => {
@@ -251,7 +253,7 @@ test "a saved flag hides the signs that turn out to be its own, and prepares the
   })
 }
 
-test "a saved flag's quotations cover their own signs, and can be changed" with scenarios {
+test "format 5's quotations cover their own signs, and can be changed" with scenarios {
   with_data(format_5, () => {
     root = log_in("root")
     expect text_of("Sums") == "Sums follow. […] Six − one = five."
@@ -261,7 +263,7 @@ test "a saved flag's quotations cover their own signs, and can be changed" with 
   })
 }
 
-test "a saved draft doesn't know what was hidden from it, and is published as before"
+test "format 5's draft doesn't know what was hidden from it, so it isn't refused for that"
     with scenarios {
   with_data(format_5, () => {
     root = log_in("root")

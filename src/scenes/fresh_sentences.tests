@@ -128,7 +128,7 @@ test "an honest sentence can follow a copy of what stood before a suppressed one
   })
 }
 
-test "a suppressed sentence is still refused, as are four of its words, or one put back alone"
+test "a suppressed sentence is refused, as are four of its words, or one put back alone"
     with scenarios {
   is_removed = each(true, false)
   with_server(() => {
@@ -216,7 +216,8 @@ test "a fresh sentence can have a suppressed one's title, initial or number" wit
   })
 }
 
-test "nor does a flag cut one that had already replaced the flagged sentence" with scenarios {
+test "a flag doesn't cut a fresh sentence for having the flagged one's title, initial or number"
+    with scenarios {
   (anns, bobs, cats, _) = alike_at_first[each(0..alike_at_first.size)]
   with_server(() => {
     root = edit_mill(anns, anns + bobs)

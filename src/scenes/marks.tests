@@ -70,7 +70,7 @@ test "a removal keeps a sentence's stop, and not the mark after it" with scenari
   })
 }
 
-test "anything else in brackets is ordinary words" with scenarios {
+test "what's in brackets and isn't a mark earns credit as ordinary words" with scenarios {
   with_server(() => {
     (root, ann, bob) = (log_in("root"), sign_up("ann"), sign_up("bob"))
     _ = publish(root, ann, "Mill", "The mill stands by the river.")

@@ -88,7 +88,7 @@ test "spared words are listed, and a covered word breaks their run" with scenari
   })
 }
 
-test "someone else's hidden words break a run too" with scenarios {
+test "someone else's hidden words break an excerpt's run" with scenarios {
   with_server(() => {
     (root, bo) = spread_stolen_text()
     _ = flag(root, 2)

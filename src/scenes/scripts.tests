@@ -42,7 +42,7 @@ test "twelve Chinese characters are a passage, and eleven aren't" with scenarios
 }
 
 // The long-vowel sign is in no script of its own, and half-width accents are written apart.
-test "nor does a flag ban a Japanese name, however it's written" with scenarios {
+test "a flag doesn't ban a Japanese name, however it's written" with scenarios {
   name = each("オーストラリア", "オーストラリアのパース", "ﾊﾟﾌﾟｱﾆｭｰｷﾞﾆｱ")
   with_server(() => {
     root = log_in("root")

@@ -34,7 +34,7 @@ test "a draft can't delete words that were hidden from it, once they can be seen
   })
 }
 
-test "it's published while they're still hidden, or hidden again" with scenarios {
+test "a draft can delete words that are still hidden, or hidden again" with scenarios {
   is_flagged_again = each(true, false)
   with_server(() => {
     root = edit_mill(mill, "{mill} {wheel}")
@@ -49,7 +49,8 @@ test "it's published while they're still hidden, or hidden again" with scenarios
   })
 }
 
-test "so is a draft that saw those words, or that has them" with scenarios {
+test "once a flag is lifted, a draft that saw its words or that has them is published"
+    with scenarios {
   with_server(() => {
     (root, cat) = (edit_mill(mill, "{mill} {wheel}"), sign_up("cat"))
     earlier = propose(cat, "Mill", old_mill)
