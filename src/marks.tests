@@ -1,14 +1,11 @@
 // Plays one history in two encyclopedias. In one of them every draft has footnote marks, which are
 // drawn afresh each time. They must make no other difference.
-import error
 import random { Rng }
-import server/saved_state { Tx }
 import ./credits { Credited, Origin, Piece }
-import ./publishing
-import ./state { Draft, Edition, Flag, State }
-import ./suppression
+import ./state { Edition, State }
 import ./upgrades
 import ./views
+import ./wiki { Wiki }
 
 const marks = ["[1]", "[27]", "[305]", "[a]", "[z]", "[note 3]", "[note 120]", "[citation needed]"]
 const punctuation = [".", ".", ".", ",", "?\"", ")", ").", "。", " ?", " »"]
@@ -63,49 +60,17 @@ fn edited(history: [Page], edit rng: Rng) -> Page {
   page[..start] + middle + page[end..]
 }
 
-data Wiki { state: State = State.new(), tx: Tx }
-
-fn Wiki.new() -> Wiki {
-  Wiki { tx: saved_state.fake_tx("ann", Moment.epoch(), role: 2) }
-}
-
-// Returns false if the draft is refused.
-fn Wiki.publish_draft(edit self, id: Str) -> Bool {
-  _ = publishing.publish(edit @state, @tx, id) catch error.Error { status: 409, .. } {
-    return false
-  }
-
-  true
-}
-
-fn Wiki.publish(edit self, title: Str, text: Str) -> Bool {
-  id = @tx.new_id()
-  @state.drafts.insert(id, Draft {
-    author_id: "ann",
-    author: "ann",
-    title,
-    base: @state.latest(title),
-    text,
-    note: "",
-    submitted_at: @tx.now,
-  })
-
-  @publish_draft(id)
-}
-
-fn Wiki.flag(edit self, id: Int) {
-  raised = Flag { administrator: "ann", reason: "", flagged_at: @tx.now }
-  suppression.flag(edit @state, edit @tx, id, raised)
-}
-
-fn Wiki.remove_suppressed(edit self, title: Str) -> Bool {
-  @publish_draft(@state.removal_draft(title) else return false)
+// Returns false if the article has no removal draft, or that's refused.
+fn remove_suppressed(edit wiki: Wiki, title: Str) -> Bool {
+  id = wiki.state.removal_draft(title) else return false
+  wiki.try_publish_draft(id)
 }
 
 // Returns the latest edition's passages and authors. Only whole marks are left out, so any piece of
 // one shows.
-fn Wiki.as_read(self, title: Str) -> (List<(Text, Int?)>, List<views.Author>) {
-  passages = views.of_passages(@state.redacted(title, @state.latest(title)), origin => "{origin}")
+fn as_read(wiki: Wiki, title: Str) -> (List<(Text, Int?)>, List<views.Author>) {
+  passages =
+    views.of_passages(wiki.state.redacted(title, wiki.state.latest(title)), origin => "{origin}")
   (passages.map(it => (unmarked(it.text), it.contribution)), views.authors(passages))
 }
 
@@ -124,12 +89,12 @@ fn Twins.take_step(edit self, title: Str) -> Bool {
       @plain.flag(id)
       @marked.flag(id)
     }
-    1 | 2 => expect @marked.remove_suppressed(title) == @plain.remove_suppressed(title)
+    1 | 2 => expect remove_suppressed(edit @marked, title) == remove_suppressed(edit @plain, title)
     else => {
       page = edited(@history, edit @rng)
       text = spelled(page, edit @rng)
-      is_published = @plain.publish(title, unmarked(text))
-      expect @marked.publish(title, text) == is_published
+      is_published = @plain.try_publish(title, unmarked(text))
+      expect @marked.try_publish(title, text) == is_published
       if is_published { @history.push(page) }
     }
   }
@@ -142,7 +107,7 @@ test "marks change no credit, no refusal, and nothing that's hidden or removed" 
   for _ in 0..30 {
     _ = twins.take_step(titles[twins.rng.below(2)])
     for title in titles {
-      expect twins.marked.as_read(title) == twins.plain.as_read(title)
+      expect as_read(twins.marked, title) == as_read(twins.plain, title)
     }
   }
 }
@@ -183,14 +148,14 @@ test "marks that formats 1 and 2 took for words change no credit, refusal or rem
   // Old editions show their passages as they were saved, so only their authors can be compared.
   if twins.plain.state.flags.size() == 0 {
     for title in titles {
-      expect twins.marked.as_read(title).1 == twins.plain.as_read(title).1
+      expect as_read(twins.marked, title).1 == as_read(twins.plain, title).1
     }
   }
 
   for _ in 0..15 {
     title = titles[twins.rng.below(2)]
     if twins.take_step(title) {
-      expect twins.marked.as_read(title) == twins.plain.as_read(title)
+      expect as_read(twins.marked, title) == as_read(twins.plain, title)
     }
   }
 }

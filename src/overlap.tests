@@ -1,12 +1,8 @@
 // Draws sentences that share words with a flagged one, by chance or because they were copied. No
 // word is made up twice, so two texts have in common just what a test gives them.
-import error
 import random { Rng }
-import server/saved_state { Tx }
 import ./credits { Credited }
-import ./publishing
-import ./state { Draft, Flag, State }
-import ./suppression
+import ./wiki { Wiki }
 
 // These are the contributions of the first two editions.
 const ann = 1
@@ -39,10 +35,10 @@ fn quarters_of(word: Str) -> Int {
 }
 
 // Its words are drawn from `scripts`.
-data Wiki { rng: Rng, tx: Tx, scripts: List<Script>, state: State = State.new(), serial: Int = 0 }
+data World { rng: Rng, wiki: Wiki, scripts: List<Script>, serial: Int = 0 }
 
-fn Wiki.new(seed: u64, scripts: [Script] = [:latin]) -> Wiki {
-  Wiki { rng: random.new(seed), tx: saved_state.fake_tx("cat", Moment.epoch(), role: 2), scripts }
+fn World.new(seed: u64, scripts: [Script] = [:latin]) -> World {
+  World { rng: random.new(seed), wiki: Wiki(), scripts }
 }
 
 // Chooses Latin alone, any one script, or a mix.
@@ -54,12 +50,12 @@ fn each_mix(seed: u64) -> List<Script> {
 }
 
 // Returns about how many of its words are as long as one Latin word.
-fn Wiki.scale(self) -> Int {
+fn World.scale(self) -> Int {
   (4 * @scripts.size).ceil_div(@scripts.sum(it => it.quarters))
 }
 
 // Makes up from `least` to `most` words.
-fn Wiki.new_words(edit self, least: Int, most: Int) -> Sentence {
+fn World.new_words(edit self, least: Int, most: Int) -> Sentence {
   List.filled_by(least + @rng.below(most - least + 1), _ => {
     @serial += 1
     @scripts[@rng.below(@scripts.size)].word(@serial)
@@ -67,29 +63,11 @@ fn Wiki.new_words(edit self, least: Int, most: Int) -> Sentence {
 }
 
 // Returns each word's origin, or none if the text is refused for its suppressed words.
-fn Wiki.publish(edit self, title: Str, page: [Sentence]) -> List<Int>? {
-  id = @tx.new_id()
-  @state.drafts.insert(id, Draft {
-    author_id: "cat",
-    author: "cat",
-    title,
-    base: @state.latest(title),
-    text: page.filter(it => not it.is_empty()).map(it => it.join(" ") + ".").join(" "),
-    note: "",
-    submitted_at: @tx.now,
-  })
-
-  published = publishing.publish(edit @state, @tx, id) catch error.Error { status: 409, .. } {
-    return none
-  }
-
-  visible = @state.without_suppressed(title, published.edition)
+fn World.publish(edit self, title: Str, page: [Sentence]) -> List<Int>? {
+  text = page.filter(it => not it.is_empty()).map(it => it.join(" ") + ".").join(" ")
+  if not @wiki.try_publish(title, text) { return none }
+  visible = @wiki.state.without_suppressed(title, @wiki.state.latest(title))
   Credited.of(visible).contributions()
-}
-
-fn Wiki.flag_bob(edit self) {
-  raised = Flag { administrator: "cat", reason: "", flagged_at: @tx.now }
-  suppression.flag(edit @state, edit @tx, bob, raised)
 }
 
 // ## Honest sentences
@@ -98,18 +76,19 @@ fn Wiki.flag_bob(edit self) {
 type Stage = standing | deleted | flagged | removed
 
 // Ann publishes two sentences, and Bob adds `theirs` between them.
-fn Wiki.set_up(edit self, before: Sentence, theirs: Sentence, after: Sentence, stage: Stage) {
+fn World.set_up(edit self, before: Sentence, theirs: Sentence, after: Sentence, stage: Stage) {
   _ = @publish("mill", [before, after])
   _ = @publish("mill", [before, theirs, after])
   if stage is :deleted { _ = @publish("mill", [before, after]) }
-  @flag_and_remove(stage)
+  @reach(stage)
 }
 
-fn Wiki.flag_and_remove(edit self, stage: Stage) {
-  if stage is :flagged | :removed { @flag_bob() }
+// Flags Bob, and publishes the removal, if that has happened by this stage.
+fn World.reach(edit self, stage: Stage) {
+  if stage is :flagged | :removed { @wiki.flag(bob) }
   if stage is :removed {
-    removal = @state.removal_draft("mill") else panic("Bob's sentence is still there")
-    _ = publishing.publish(edit @state, @tx, removal)
+    removal = @wiki.state.removal_draft("mill") else panic("Bob's sentence is still there")
+    @wiki.publish_draft(removal)
   }
 }
 
@@ -122,26 +101,26 @@ fn is_edit(old_size: Int, new_size: Int, shared: Int) -> Bool {
 
 test "a sentence that isn't an edit is all its writer's, however it begins or ends" (seed: u64) {
   (stage, title) = (each(Stage.all), each("mill", "other"))
-  var wiki = Wiki(seed)
-  (first, last) = (wiki.new_words(0, 3), wiki.new_words(0, 3))
+  var world = World(seed)
+  (first, last) = (world.new_words(0, 3), world.new_words(0, 3))
   shared = first.size + last.size
-  theirs = first + wiki.new_words(if shared == 0 { 1 } else { 0 }, 12) + last
-  mine = first + wiki.new_words(1, 12) + last
+  theirs = first + world.new_words(if shared == 0 { 1 } else { 0 }, 12) + last
+  mine = first + world.new_words(1, 12) + last
 
-  var before = wiki.new_words(0, 10), after = wiki.new_words(0, 10)
-  wiki.set_up(before, theirs, after, stage)
+  var before = world.new_words(0, 10), after = world.new_words(0, 10)
+  world.set_up(before, theirs, after, stage)
 
   // She may also rewrite the sentences on either side, apart from the words next to hers.
-  if wiki.rng.below(2) == 0 {
-    before = wiki.new_words(1, 9) + before.last_items(wiki.rng.below(6))
+  if world.rng.below(2) == 0 {
+    before = world.new_words(1, 9) + before.last_items(world.rng.below(6))
   }
 
-  if wiki.rng.below(2) == 0 {
-    after = after.first_items(wiki.rng.below(6)) + wiki.new_words(1, 9)
+  if world.rng.below(2) == 0 {
+    after = after.first_items(world.rng.below(6)) + world.new_words(1, 9)
   }
 
-  cat = wiki.state.next_contribution()
-  found = wiki.publish(title, [before, mine, after])
+  cat = world.wiki.state.next_contribution()
+  found = world.publish(title, [before, mine, after])
     .map(origins => copy origins[before.size..before.size + mine.size])
   if title == "mill" and stage is :standing | :flagged and is_edit(theirs.size, mine.size, shared) {
     credited = mine.map(word => if theirs.has(word) { bob } else { cat })
@@ -150,9 +129,9 @@ test "a sentence that isn't an edit is all its writer's, however it begins or en
   }
 
   expect found == some(List.filled(mine.size, cat))
-  wiki.flag_bob()
-  expect wiki.state.removal_draft(title) is none
-  expect wiki.publish(title, [before, mine, after, wiki.new_words(1, 3)]) is not none
+  world.wiki.flag(bob)
+  expect world.wiki.state.removal_draft(title) is none
+  expect world.publish(title, [before, mine, after, world.new_words(1, 3)]) is not none
 }
 
 const labels = [
@@ -166,27 +145,27 @@ test "a fresh sentence is its writer's, despite shared titles, initials, numbers
   seed: u64,
 ) {
   stage = each(Stage.all)
-  var wiki = Wiki(seed)
-  var first = List.filled_by(wiki.rng.below(4), _ => "{labels[wiki.rng.below(labels.size)]}")
-  if first.is_empty() { first = wiki.new_words(1, 3) }
-  if wiki.rng.below(3) == 0 { first[0] = list_numbers[wiki.rng.below(list_numbers.size)] }
-  (theirs, mine) = (first + wiki.new_words(4, 12), first + wiki.new_words(4, 12))
+  var world = World(seed)
+  var first = List.filled_by(world.rng.below(4), _ => "{labels[world.rng.below(labels.size)]}")
+  if first.is_empty() { first = world.new_words(1, 3) }
+  if world.rng.below(3) == 0 { first[0] = list_numbers[world.rng.below(list_numbers.size)] }
+  (theirs, mine) = (first + world.new_words(4, 12), first + world.new_words(4, 12))
 
   // The first sentence's stop is drawn, so it's written as one with the next.
-  var before = wiki.new_words(4, 10)
-  before[before.size - 1].add(stops[wiki.rng.below(stops.size)])
-  after = wiki.new_words(1, 10)
-  _ = wiki.publish("mill", [before + after])
-  _ = wiki.publish("mill", [before + theirs, after])
-  if stage is :deleted { _ = wiki.publish("mill", [before + after]) }
-  wiki.flag_and_remove(stage)
+  var before = world.new_words(4, 10)
+  before[before.size - 1].add(stops[world.rng.below(stops.size)])
+  after = world.new_words(1, 10)
+  _ = world.publish("mill", [before + after])
+  _ = world.publish("mill", [before + theirs, after])
+  if stage is :deleted { _ = world.publish("mill", [before + after]) }
+  world.reach(stage)
 
-  cat = wiki.state.next_contribution()
-  found = wiki.publish("mill", [before + mine, after])
+  cat = world.wiki.state.next_contribution()
+  found = world.publish("mill", [before + mine, after])
   expect found.map(origins => origins.filter(origin => origin != ann))
     == some(List.filled(mine.size, cat))
-  wiki.flag_bob()
-  expect wiki.state.removal_draft("mill") is none
+  world.wiki.flag(bob)
+  expect world.wiki.state.removal_draft("mill") is none
 }
 
 // Joins `middle` to the sentence before it, to the one after it, or to both.
@@ -202,38 +181,38 @@ test "a fresh sentence stays its writer's, whichever of its neighbors it's then 
   seed: u64,
 ) {
   (stage, joins) = (each(Stage.standing, Stage.deleted), each(0..3))
-  var wiki = Wiki(seed)
-  (first, last) = (wiki.new_words(0, 3), wiki.new_words(0, 3))
-  (theirs, mine) = (first + wiki.new_words(7, 12) + last, first + wiki.new_words(7, 12) + last)
-  (before, after) = (wiki.new_words(1, 10), wiki.new_words(1, 10))
-  wiki.set_up(before, theirs, after, stage)
-  credited = wiki.publish("mill", [before, mine, after])
-  expect wiki.publish("mill", joined(before, mine, after, joins)) == credited
-  wiki.flag_bob()
-  expect wiki.state.removal_draft("mill") is none
+  var world = World(seed)
+  (first, last) = (world.new_words(0, 3), world.new_words(0, 3))
+  (theirs, mine) = (first + world.new_words(7, 12) + last, first + world.new_words(7, 12) + last)
+  (before, after) = (world.new_words(1, 10), world.new_words(1, 10))
+  world.set_up(before, theirs, after, stage)
+  credited = world.publish("mill", [before, mine, after])
+  expect world.publish("mill", joined(before, mine, after, joins)) == credited
+  world.wiki.flag(bob)
+  expect world.wiki.state.removal_draft("mill") is none
 }
 
 test "a fresh sentence is its writer's, even if the words that it replaces ran on from others" (
   seed: u64,
 ) {
   (stage, joins) = (each(Stage.all), each(0..3))
-  var wiki = Wiki(seed)
-  (first, last) = (wiki.new_words(0, 3), wiki.new_words(0, 3))
-  (theirs, mine) = (first + wiki.new_words(7, 12) + last, first + wiki.new_words(7, 12) + last)
-  (before, after) = (wiki.new_words(4, 10), wiki.new_words(4, 10))
-  _ = wiki.publish("mill", [before, after])
-  _ = wiki.publish("mill", joined(before, theirs, after, joins))
-  if stage is :deleted { _ = wiki.publish("mill", [before, after]) }
-  wiki.flag_and_remove(stage)
+  var world = World(seed)
+  (first, last) = (world.new_words(0, 3), world.new_words(0, 3))
+  (theirs, mine) = (first + world.new_words(7, 12) + last, first + world.new_words(7, 12) + last)
+  (before, after) = (world.new_words(4, 10), world.new_words(4, 10))
+  _ = world.publish("mill", [before, after])
+  _ = world.publish("mill", joined(before, theirs, after, joins))
+  if stage is :deleted { _ = world.publish("mill", [before, after]) }
+  world.reach(stage)
 
   // She adds a word to each of Ann's sentences, so that they aren't simply restored.
-  (cat, added) = (wiki.state.next_contribution(), wiki.new_words(2, 2))
-  expect wiki.publish("mill", [added[..1] + before, mine, after + added[1..]])
+  (cat, added) = (world.wiki.state.next_contribution(), world.new_words(2, 2))
+  expect world.publish("mill", [added[..1] + before, mine, after + added[1..]])
     == some([cat] + before.map(_ => ann) + mine.map(_ => cat) + after.map(_ => ann) + [cat])
 }
 
 // Returns a sentence that has the `shared` words in order, with up to `most` new ones around each.
-fn Wiki.scatter(edit self, shared: Sentence, most: Int) -> Sentence {
+fn World.scatter(edit self, shared: Sentence, most: Int) -> Sentence {
   shared.flat_map(word => @new_words(0, most) + [copy word]) + @new_words(0, most)
 }
 
@@ -242,14 +221,14 @@ test "a sentence that isn't an edit is all its writer's, wherever its few shared
 ) {
   (stage, (their_spread, my_spread)) =
     (each(Stage.standing, Stage.flagged), each((1, 1), (1, 5), (5, 1)))
-  var wiki = Wiki(seed)
-  shared = wiki.new_words(1, 3)
-  (theirs, mine) = (wiki.scatter(shared, their_spread), wiki.scatter(shared, my_spread))
-  (before, after) = (wiki.new_words(0, 10), wiki.new_words(0, 10))
-  wiki.set_up(before, theirs, after, stage)
+  var world = World(seed)
+  shared = world.new_words(1, 3)
+  (theirs, mine) = (world.scatter(shared, their_spread), world.scatter(shared, my_spread))
+  (before, after) = (world.new_words(0, 10), world.new_words(0, 10))
+  world.set_up(before, theirs, after, stage)
 
-  cat = wiki.state.next_contribution()
-  found = wiki.publish("mill", [before, mine, after])
+  cat = world.wiki.state.next_contribution()
+  found = world.publish("mill", [before, mine, after])
     .map(origins => copy origins[before.size..before.size + mine.size])
 
   // It's also an edit if it only deletes, or has three of four words that aren't just the same
@@ -272,37 +251,37 @@ test "an edit that keeps most of a sentence keeps its credits, whatever has the 
   seed: u64,
 ) {
   is_fresh_first = each(true, false)
-  var wiki = Wiki(seed)
-  (first, last) = (wiki.new_words(1, 5), wiki.new_words(1, 5))
-  lost = wiki.new_words(1, first.size + last.size - 1)
-  edited = first + wiki.new_words(lost.size, lost.size) + last
-  fresh = lost.flat_map(word => wiki.new_words(2, 4) + [copy word]) + wiki.new_words(20, 20)
+  var world = World(seed)
+  (first, last) = (world.new_words(1, 5), world.new_words(1, 5))
+  lost = world.new_words(1, first.size + last.size - 1)
+  edited = first + world.new_words(lost.size, lost.size) + last
+  fresh = lost.flat_map(word => world.new_words(2, 4) + [copy word]) + world.new_words(20, 20)
   page: List<Sentence> = if is_fresh_first { [fresh, edited] } else { [edited, fresh] }
-  _ = wiki.publish("mill", [first + lost + last])
+  _ = world.publish("mill", [first + lost + last])
 
   credited = page.flat_map(it => it.map(word => if (first + last).has(word) { ann } else { bob }))
-  expect wiki.publish("mill", page) == some(credited)
+  expect world.publish("mill", page) == some(credited)
 }
 
 // One cut or one insertion leaves a sentence in two pieces. Any long text has a short one's words
 // if they may be in more.
 test "a sentence is only an edit of a longer text if it's in two pieces there" (seed: u64) {
   (stage, count, is_longer) = (each(Stage.standing, Stage.flagged), each(2..6), each(true, false))
-  var wiki = Wiki(seed)
-  pieces = List.filled_by(count, _ => wiki.new_words(1, 3))
+  var world = World(seed)
+  pieces = List.filled_by(count, _ => world.new_words(1, 3))
   short: List<Sentence> = [pieces.flat_map(piece => piece)]
-  long = pieces.map(piece => wiki.new_words(3, 9) + piece + wiki.new_words(3, 9))
+  long = pieces.map(piece => world.new_words(3, 9) + piece + world.new_words(3, 9))
   (theirs, mine) = if is_longer { (short, long) } else { (long, short) }
-  _ = wiki.publish("mill", [])
-  _ = wiki.publish("mill", theirs)
-  if stage is :flagged { wiki.flag_bob() }
+  _ = world.publish("mill", [])
+  _ = world.publish("mill", theirs)
+  if stage is :flagged { world.wiki.flag(bob) }
 
-  (cat, is_kept) = (wiki.state.next_contribution(), count == 2)
+  (cat, is_kept) = (world.wiki.state.next_contribution(), count == 2)
   credited = mine.flat_map(sentence => sentence.map(word => {
     if is_kept and short[0].has(word) { bob } else { cat }
   }))
 
-  expect wiki.publish("mill", mine)
+  expect world.publish("mill", mine)
     == if is_kept and stage is :flagged { none } else { some(credited) }
 }
 
@@ -310,21 +289,21 @@ test "suppressed words that are put back by themselves are refused, whatever els
   seed: u64,
 ) {
   (stage, is_at_start) = (each(Stage.flagged, Stage.removed), each(true, false))
-  var wiki = Wiki(seed)
-  var before = wiki.new_words(4, 10), after = wiki.new_words(4, 10)
-  theirs = wiki.new_words(1, 12)
-  wiki.set_up(before, theirs, after, stage)
+  var world = World(seed)
+  var before = world.new_words(4, 10), after = world.new_words(4, 10)
+  theirs = world.new_words(1, 12)
+  world.set_up(before, theirs, after, stage)
 
-  if wiki.rng.below(2) == 0 { before[1] = "changed" }
-  if wiki.rng.below(2) == 0 { after[1] = "altered" }
-  count = 1 + wiki.rng.below(3)
+  if world.rng.below(2) == 0 { before[1] = "changed" }
+  if world.rng.below(2) == 0 { after[1] = "altered" }
+  count = 1 + world.rng.below(3)
   page = if is_at_start {
     [before, theirs.first_items(count) + after]
   } else {
     [before + theirs.last_items(count), after]
   }
 
-  expect wiki.publish("mill", page) is none
+  expect world.publish("mill", page) is none
 }
 
 // Every place is beside the same word. Bob puts his words in one, and Cat puts some of them in one.
@@ -332,23 +311,23 @@ test "deleted words are only restored where they stood, and not beside their nei
   seed: u64,
 ) {
   (stage, is_after) = (each(Stage.deleted, Stage.flagged, Stage.removed), each(true, false))
-  var wiki = Wiki(seed)
-  neighbor = wiki.new_words(1, 1)
+  var world = World(seed)
+  neighbor = world.new_words(1, 1)
   ends = List.filled_by(3, _ => {
-    (head, tail) = (wiki.new_words(6, 9), wiki.new_words(6, 9))
+    (head, tail) = (world.new_words(6, 9), world.new_words(6, 9))
     if is_after { (head + neighbor, tail) } else { (head, neighbor + tail) }
   })
 
-  (theirs, count) = (wiki.new_words(1, 8), 1 + wiki.rng.below(4))
+  (theirs, count) = (world.new_words(1, 8), 1 + world.rng.below(4))
   mine = copy if is_after { theirs.first_items(count) } else { theirs.last_items(count) }
-  (their_place, my_place) = (wiki.rng.below(3), wiki.rng.below(3))
-  _ = wiki.publish("mill", with_inserted(ends, their_place, []))
-  _ = wiki.publish("mill", with_inserted(ends, their_place, theirs))
+  (their_place, my_place) = (world.rng.below(3), world.rng.below(3))
+  _ = world.publish("mill", with_inserted(ends, their_place, []))
+  _ = world.publish("mill", with_inserted(ends, their_place, theirs))
   if stage is :deleted {
-    _ = wiki.publish("mill", with_inserted(ends, their_place, []))
+    _ = world.publish("mill", with_inserted(ends, their_place, []))
   }
 
-  wiki.flag_and_remove(stage)
+  world.reach(stage)
 
   // She also changes the third word on each side, so that no passage or sentence is recognized.
   var page = with_inserted(ends, my_place, mine)
@@ -358,8 +337,8 @@ test "deleted words are only restored where they stood, and not beside their nei
 
   // Four words that are still in the latest edition are a moved phrase, wherever they're put.
   is_his = my_place == their_place or (stage is :flagged and mine.size == 4)
-  origin = if is_his { bob } else { wiki.state.next_contribution() }
-  found = wiki.publish("mill", page).map(origins => copy origins[start..start + mine.size])
+  origin = if is_his { bob } else { world.wiki.state.next_contribution() }
+  found = world.publish("mill", page).map(origins => copy origins[start..start + mine.size])
   expect found
     == if origin == bob and stage is not :deleted {
       none
@@ -385,7 +364,7 @@ fn page_of(text: [CopiedWord]) -> List<Sentence> {
 }
 
 // Bob adds some words to Ann's article. Returns a copy of it with a few words and stops changed.
-fn Wiki.copy_of_article(edit self) -> List<CopiedWord> {
+fn World.copy_of_article(edit self) -> List<CopiedWord> {
   var original = List<CopiedWord>(), sentence = 0
   for source in [ann, bob, ann] {
     for spelling in @new_words(1, 12 * @scale()) {
@@ -433,10 +412,10 @@ fn expected_origins(text: [CopiedWord]) -> List<Int?> {
 }
 
 test "a copy keeps its credits, apart from a few words that it has of a sentence" (seed: u64) {
-  var wiki = Wiki(seed, each_mix(seed))
-  text = wiki.copy_of_article()
-  cat = wiki.state.next_contribution()
-  expect wiki.publish("other", page_of(text))
+  var world = World(seed, each_mix(seed))
+  text = world.copy_of_article()
+  cat = world.wiki.state.next_contribution()
+  expect world.publish("other", page_of(text))
     == some(expected_origins(text).map(origin => origin else cat))
 }
 
@@ -448,11 +427,11 @@ fn is_refused(text: [CopiedWord]) -> Bool {
 }
 
 test "a suppressed copy stays out, even if it's published with stops and then without" (seed: u64) {
-  var wiki = Wiki(seed, each_mix(seed))
-  text = wiki.copy_of_article()
-  wiki.flag_bob()
+  var world = World(seed, each_mix(seed))
+  text = world.copy_of_article()
+  world.wiki.flag(bob)
   for version in [text, text.map(word => CopiedWord { ..word, sentence: 0 })] {
-    expect (wiki.publish("other", page_of(version)) is none) == is_refused(version)
+    expect (world.publish("other", page_of(version)) is none) == is_refused(version)
   }
 }
 
@@ -460,20 +439,21 @@ test "a run that's shorter than a passage is mine in my article, and a longer on
   seed: u64,
 ) {
   is_flagged_first = each(true, false)
-  var wiki = Wiki(seed, each_mix(seed))
-  shared = wiki.new_words(4 * wiki.scale(), 7 * wiki.scale())
-  (before, after) = (wiki.new_words(0, 9), wiki.new_words(0, 9))
-  _ = wiki.publish("mill", [])
-  _ = wiki.publish("mill", [wiki.new_words(0, 9) + shared + wiki.new_words(0, 9)])
-  if is_flagged_first { wiki.flag_bob() }
+  var world = World(seed, each_mix(seed))
+  shared = world.new_words(4 * world.scale(), 7 * world.scale())
+  (before, after) = (world.new_words(0, 9), world.new_words(0, 9))
+  _ = world.publish("mill", [])
+  _ = world.publish("mill", [world.new_words(0, 9) + shared + world.new_words(0, 9)])
+  if is_flagged_first { world.wiki.flag(bob) }
 
-  (cat, is_copy) = (wiki.state.next_contribution(), shared.sum(it => quarters_of(it)) >= 6 * 4)
+  (cat, is_copy) =
+    (world.wiki.state.next_contribution(), shared.sum(it => quarters_of(it)) >= 6 * 4)
   credited =
     before.map(_ => cat) + shared.map(_ => if is_copy { bob } else { cat }) + after.map(_ => cat)
-  expect wiki.publish("other", [before + shared + after])
+  expect world.publish("other", [before + shared + after])
     == if is_copy and is_flagged_first { none } else { some(credited) }
-  wiki.flag_bob()
-  expect (wiki.state.removal_draft("other") is not none) == (is_copy and not is_flagged_first)
+  world.wiki.flag(bob)
+  expect (world.wiki.state.removal_draft("other") is not none) == (is_copy and not is_flagged_first)
 }
 
 // Cat has a new word on one side of them, and another beyond their neighbor on the other.
@@ -481,20 +461,20 @@ test "deleted words that are put back are their writer's, however many and in an
   seed: u64,
 ) {
   (stage, is_left_kept) = (each(Stage.deleted, Stage.flagged, Stage.removed), each(true, false))
-  var wiki = Wiki(seed, each_mix(seed))
-  (before, after) = (wiki.new_words(20, 25), wiki.new_words(20, 25))
-  (theirs, added) = (wiki.new_words(1, 7 * wiki.scale()), wiki.new_words(2, 2))
-  _ = wiki.publish("mill", [before + after])
-  _ = wiki.publish("mill", [before + theirs + after])
-  if stage is :deleted { _ = wiki.publish("mill", [before + after]) }
-  wiki.flag_and_remove(stage)
+  var world = World(seed, each_mix(seed))
+  (before, after) = (world.new_words(20, 25), world.new_words(20, 25))
+  (theirs, added) = (world.new_words(1, 7 * world.scale()), world.new_words(2, 2))
+  _ = world.publish("mill", [before + after])
+  _ = world.publish("mill", [before + theirs + after])
+  if stage is :deleted { _ = world.publish("mill", [before + after]) }
+  world.reach(stage)
 
   var mine = before + theirs + after
   (start, end) = (before.size, before.size + theirs.size)
   mine.insert(if is_left_kept { end } else { end + 1 }, added[0])
   mine.insert(if is_left_kept { start - 1 } else { start }, added[1])
-  cat = wiki.state.next_contribution()
+  cat = world.wiki.state.next_contribution()
   credited =
     mine.map(word => if added.has(word) { cat } else if theirs.has(word) { bob } else { ann })
-  expect wiki.publish("mill", [mine]) == if stage is :deleted { some(credited) } else { none }
+  expect world.publish("mill", [mine]) == if stage is :deleted { some(credited) } else { none }
 }

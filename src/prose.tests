@@ -6,14 +6,10 @@
 // any origin that the word has had in that sentence, and holds later editions to that answer.
 import error
 import random { Rng }
-import server/saved_state { Tx }
-import ./publishing
-import ./upgrades
 import ./quotations { Quotations }
-import ./scopes { Scope }
-import ./state { Draft, Flag, State }
-import ./suppression
+import ./upgrades
 import ./views
+import ./wiki { Wiki }
 import ./words
 
 const common = ["the", "of", "and", "in"]
@@ -80,12 +76,7 @@ fn overlaps(some_words: [ModelWord], others: [ModelWord]) -> Bool {
   some_words.any(word => not word.is_common() and others.has(word))
 }
 
-data World {
-  rng: Rng,
-  state: State = State.new(),
-  editions: [List<Page>; 2] = [[], []],
-  serial: Int = 0,
-}
+data World { rng: Rng, wiki: Wiki, editions: [List<Page>; 2] = [[], []], serial: Int = 0 }
 
 fn World.contribution(self) -> Int { @editions[0].size + @editions[1].size + 1 }
 
@@ -169,32 +160,17 @@ fn World.change(edit self, article: Int, edit page: Page) {
 
 data Miscredited { expected: Text, found: Text, before: Text, after: Text }
 
-fn World.submit_and_publish(edit self, edit tx: Tx, title: Str, text: Str) {
-  id = tx.new_id()
-  @state.drafts.insert(id, Draft {
-    author_id: "ann",
-    author: "ann",
-    title,
-    base: @state.latest(title),
-    text,
-    note: "",
-    submitted_at: tx.now,
-  })
-
-  _ = publishing.publish(edit @state, tx, id)
-}
-
 // Returns the words that a reader is shown, with the origins that they're told.
 fn World.as_read(self, title: Str, edition: Int) -> List<ModelWord> {
-  views.of_passages(@state.redacted(title, edition), _ => "ann").flat_map(view => {
+  views.of_passages(@wiki.state.redacted(title, edition), _ => "ann").flat_map(view => {
     origin = view.contribution else return List<ModelWord>()
     words.split(view.text).map(word => ModelWord { spelling: word.key, origin })
   })
 }
 
-fn World.publish(edit self, edit tx: Tx, article: Int, take page: Page) {
+fn World.publish(edit self, article: Int, take page: Page) {
   text = spelled(page)
-  @submit_and_publish(edit tx, titles[article], text)
+  @wiki.publish(titles[article], text)
   found = @as_read(titles[article], @editions[article].size + 1)
   expect found.map(word => word.spelling) == words_of(page).map(word => word.spelling)
   @settle_doubts(article, edit page, found)
@@ -315,33 +291,31 @@ fn spellings(text: [ModelWord], start: Int, size: Int) -> List<Text>? {
 
 fn words_of(page: Page) -> List<ModelWord> { page.flat_map(sentence => sentence.words) }
 
-fn edited_world(seed: u64, edit tx: Tx) -> World {
-  var world = World { rng: random.new(seed) }
+fn edited_world(seed: u64) -> World {
+  var world = World { rng: random.new(seed), wiki: Wiki() }
   for article in 0..2 {
     var page = Page()
     for _ in 0..5 { world.write(edit page) }
-    world.publish(edit tx, article, page)
+    world.publish(article, page)
   }
 
   for _ in 0..12 {
     article = world.rng.below(2)
     var page = copy world.editions[article].last() else []
     for _ in 0..2 + world.rng.below(7) { world.change(article, edit page) }
-    world.publish(edit tx, article, page)
+    world.publish(article, page)
   }
 
   world
 }
 
 test "every word has its true origin after several changes at once" (seed: u64) {
-  var tx = saved_state.fake_tx("ann", Moment.epoch(), role: 2)
-  _ = edited_world(seed, edit tx)
+  _ = edited_world(seed)
 }
 
 // The first joins two sentences. In the second a kept phrase runs on into a pasted sentence, and in
 // the others a fresh sentence has words that an old one lost.
 test "every word has its true origin in the rare histories that a long search has found" {
-  var tx = saved_state.fake_tx("ann", Moment.epoch(), role: 2)
   _ = edited_world(
     each(
       13218510684147572736,
@@ -349,26 +323,19 @@ test "every word has its true origin in the rare histories that a long search ha
       10790827957735923531,
       5873618535755880878,
       158913789950,
-    ),
-    edit tx,
+    )
   )
 }
 
-fn World.flag_any(edit self, edit tx: Tx) -> Int {
+fn World.flag_any(edit self) -> Int {
   id = 1 + @rng.below(@contribution() - 1)
-  suppression.flag(edit @state, edit tx, id, Flag {
-    administrator: "ann",
-    reason: "",
-    flagged_at: tx.now,
-  })
-
+  @wiki.flag(id)
   id
 }
 
 test "flags hide and remove just their own words, and the article can be edited after" (seed: u64) {
-  var tx = saved_state.fake_tx("ann", Moment.epoch(), role: 2)
-  var world = edited_world(seed, edit tx)
-  flagged = [world.flag_any(edit tx), world.flag_any(edit tx)]
+  var world = edited_world(seed)
+  flagged = [world.flag_any(), world.flag_any()]
   for article, title in titles {
     var others = List<ModelWord>()
     for index, page in world.editions[article] {
@@ -376,16 +343,16 @@ test "flags hide and remove just their own words, and the article can be edited 
       expect world.as_read(title, index + 1) == others
     }
 
-    removal = world.state.removal_draft(title)
+    removal = world.wiki.state.removal_draft(title)
     expect (removal is none) == (others == words_of(world.editions[article].last() else []))
-    if removal is some(id) { _ = publishing.publish(edit world.state, tx, id) }
+    if removal is some(id) { world.wiki.publish_draft(id) }
 
-    latest = world.state.latest(title)
+    latest = world.wiki.state.latest(title)
     expect world.as_read(title, latest) == others
-    text = views.whole_text(world.state.redacted(title, latest))
+    text = views.whole_text(world.wiki.state.redacted(title, latest))
     expect not text.contains("[…]")
 
-    world.submit_and_publish(edit tx, title, "{text}\nAfterword")
+    world.wiki.publish(title, "{text}\nAfterword")
     expect world.as_read(title, latest + 1)[..others.size] == others
   }
 }
@@ -395,14 +362,11 @@ test "flags hide and remove just their own words, and the article can be edited 
 test "a flag on one sentence hides all of it and none of its neighbors, wherever they go" (
   seed: u64,
 ) {
-  var tx = saved_state.fake_tx("ann", Moment.epoch(), role: 2)
-  var world = edited_world(seed, edit tx)
+  var world = edited_world(seed)
   written = world.editions[0][0].map(sentence => sentence.words)
   chosen = written[world.rng.below(written.size)]
   lists = Quotations { only: [chosen.map(word => word.spelling).join(" ")] }
-  raised = Flag { administrator: "ann", reason: "", flagged_at: tx.now }
-  scope = Scope.of(world.state.credited("a", 1), 1, lists)
-  suppression.flag(edit world.state, edit tx, 1, raised, scope)
+  world.wiki.flag(1, lists)
 
   all_written = written.flat_map(sentence => sentence)
   passages =
@@ -410,7 +374,7 @@ test "a flag on one sentence hides all of it and none of its neighbors, wherever
   has_repeat = Set.of(passages).size < passages.size
   for article, title in titles {
     for index, page in world.editions[article] {
-      hidden = world.state.parts(title, index + 1)
+      hidden = world.wiki.state.parts(title, index + 1)
         .flat_map(part => { words.split(part.passage.text).map(_ => part.is_suppressed) })
 
       var at = 0
@@ -431,37 +395,30 @@ test "a flag on one sentence hides all of it and none of its neighbors, wherever
 }
 
 test "a suppressed sentence doesn't come back by way of a padded copy" (seed: u64) {
-  var tx = saved_state.fake_tx("ann", Moment.epoch(), role: 2)
-  var world = edited_world(seed, edit tx)
-  flagged = world.flag_any(edit tx)
+  var world = edited_world(seed)
+  flagged = world.flag_any()
   for index, sentence in (world.editions[0] + world.editions[1]).flat_map(page => page) {
     is_theirs = sentence.words.any(word => word.origin == flagged and not word.is_common())
     if sentence.words.size < 6 or not is_theirs { continue }
 
     (title, plain) = ("copy {index}", sentence.words.map(word => word.spelling))
-    world.submit_and_publish(edit tx, title, plain.join(" zz{index} "))
-    expect world.submit_and_publish(edit tx, title, "Look {plain.join(" ")}") fails error.Error {
-      status: 409,
-      ..,
-    }
+    world.wiki.publish(title, plain.join(" zz{index} "))
+    expect world.wiki.publish(title, "Look {plain.join(" ")}") fails error.Error { status: 409, .. }
   }
 }
 
 test "words that were saved without places get those that they'd have been given today" (
   seed: u64,
 ) {
-  var tx = saved_state.fake_tx("ann", Moment.epoch(), role: 2)
-  var world = edited_world(seed, edit tx)
-  _ = world.flag_any(edit tx)
+  var world = edited_world(seed)
+  _ = world.flag_any()
   for title in titles {
-    if world.state.removal_draft(title) is some(id) {
-      _ = publishing.publish(edit world.state, tx, id)
-    }
+    if world.wiki.state.removal_draft(title) is some(id) { world.wiki.publish_draft(id) }
   }
 
-  upgraded = upgrades.reopened(world.state)
-  for made in world.state.contributions.all().values() {
+  upgraded = upgrades.reopened(world.wiki.state)
+  for made in world.wiki.state.contributions.all().values() {
     expect upgraded.pieces(made.article, made.edition)
-      == world.state.pieces(made.article, made.edition)
+      == world.wiki.state.pieces(made.article, made.edition)
   }
 }

@@ -1,20 +1,18 @@
 // Compares publishing and suppression with a model in which no word is ever written twice. A word
 // is spelled with the number of the contribution that wrote it, so its true origin is plain to see.
 import error
-import server/saved_state
 import ./paging { Wanted }
 import ./quotations { BadQuotation, Quotations }
 import ./replies
-import ./scopes { Scope }
-import ./state { Flag }
 import ./views { Summary }
+import ./wiki { Wiki }
 
 data ModelWord { origin: Int, serial: Int }
 type Sentence = List<ModelWord>
 type Page = List<Sentence>
 
 data World {
-  state: State = State.new(),
+  wiki: Wiki,
   editions: [List<Page>; 2] = [[], []],
   made: List<(Int, Int)> = [],          // each contribution's article and edition
   authors: List<Text> = [],             // and its author
@@ -129,69 +127,52 @@ fn stretch_of(text: Sentence, stretch: Stretch) -> Sentence {
   copy text[Int(stretch.start) % max(text.size, 1)..].first_items(1 + Int(stretch.size) % 12)
 }
 
-fn World.flag(edit self, edit tx: Tx, id: Int, only: Stretch?, except: Stretch?) {
+fn World.flag(edit self, id: Int, only: Stretch?, except: Stretch?) {
   (article, number) = @made[id - 1]
   text = @editions[article][number - 1].flat_map(sentence => sentence)
   (named, spared) = (only.map(it => stretch_of(text, it)), except.map(it => stretch_of(text, it)))
   covered =
     (named else text).filter(word => word.origin == id and not (spared?.has(word) else false))
 
-  var scope: Scope? = none
+  var lists: Quotations? = none
   if only is not none or except is not none {
     lists = Quotations { only: named.map(it => quoted(it)), except: spared.map(it => quoted(it)) }
-    edition = @state.credited(names[article], number)
     if covered.is_empty() or (spared is some(run) and run.all(word => word.origin != id)) {
-      expect Scope.of(edition, id, lists) fails BadQuotation(_)
+      expect @wiki.flag(id, lists) fails BadQuotation(_)
       return
     }
-
-    scope = Scope.of(edition, id, lists)
   }
 
   @covered[id] = Set.of(covered.map(word => word.serial))
-  raised = Flag { administrator: "root", reason: "", flagged_at: tx.now }
-  suppression.flag(edit @state, edit tx, id, raised, scope)
+  @wiki.flag(id, lists)
 }
 
 fn quoted(run: Sentence) -> List<Text> { [spelled([copy run])] }
 
-fn World.take_step(edit self, edit tx: Tx, article: Int, action: Action) {
+fn World.take_step(edit self, article: Int, action: Action) {
   if action is :toggle_flag(choice) and @published() > 0 {
     id = Int(choice) % @published() + 1
-    if @covered.swap_remove(id) is none {
-      @flag(edit tx, id, none, none)
-    } else {
-      suppression.lift_flag(edit @state, tx, id)
-    }
+    if @covered.swap_remove(id) is none { @flag(id, none, none) } else { @wiki.lift_flag(id) }
   } else if action is :flag_part(choice, only, except) and @published() > 0 {
-    @flag(edit tx, Int(choice) % @published() + 1, only, except)
-  } else if action is :publish_removal and @state.removal_draft(names[article]) is some(id) {
-    _ = publish(edit @state, tx, id)
+    @flag(Int(choice) % @published() + 1, only, except)
+  } else if action is :publish_removal and @wiki.state.removal_draft(names[article]) is some(id) {
+    @wiki.publish_draft(id)
     @add_edition(article, @visible(@latest(article)), "root")
   } else if @edited(article, action) is some(page) {
-    (id, author) = (tx.new_id(), writers[@published() % 2])
-    @state.drafts.insert(id, Draft {
-      author_id: author,
-      author,
-      title: names[article],
-      base: @editions[article].size,
-      text: spelled(page),
-      note: "",
-      submitted_at: tx.now,
-    })
-
+    author = writers[@published() % 2]
+    id = @wiki.submit(names[article], spelled(page), author)
     if page == @visible(page) {
-      _ = publish(edit @state, tx, id)
+      @wiki.publish_draft(id)
       @add_edition(article, page, author)
     } else {
-      expect publish(edit @state, tx, id) fails error.Error { status: 409, .. }
+      expect @wiki.publish_draft(id) fails error.Error { status: 409, .. }
     }
   }
 }
 
 // Returns each word that a reader sees, with the origin that they're told.
 fn World.as_read(self, article: Int, edition: Int) -> List<(Text, Int)> {
-  @state.redacted(names[article], edition).flat_map(part => match part {
+  @wiki.state.redacted(names[article], edition).flat_map(part => match part {
     :visible(passage) => words.split(passage.text).map(word => (word.key, passage.origin))
     :hidden(_) => List<(Text, Int)>()
   })
@@ -199,7 +180,7 @@ fn World.as_read(self, article: Int, edition: Int) -> List<(Text, Int)> {
 
 fn World.check(self) {
   for article, name in names {
-    expect @state.latest(name) == @editions[article].size
+    expect @wiki.state.latest(name) == @editions[article].size
     for index, page in @editions[article] {
       expected = @visible(page).flat_map(sentence => sentence)
       expect @as_read(article, index + 1)
@@ -207,7 +188,7 @@ fn World.check(self) {
     }
 
     needs_removal = @visible(@latest(article)) != @latest(article)
-    expect (@state.removal_draft(name) is not none) == needs_removal
+    expect (@wiki.state.removal_draft(name) is not none) == needs_removal
   }
 }
 
@@ -234,7 +215,7 @@ fn World.check_lists(self) {
   for member in ["ann", "bo", "root"] {
     var listed = List<Int>(), from = ""
     loop {
-      page = replies.contribution_list(@state, member, Wanted { from, limit: 3 })
+      page = replies.contribution_list(@wiki.state, member, Wanted { from, limit: 3 })
       for entry in page.contributions {
         id = entry.history.value.contribution
         expect entry.title == names[@made[id - 1].0] and entry.summary.value == @own_words(id)
@@ -252,10 +233,10 @@ type ArticleChoice = Int where 0 <= it <= 1
 type Steps = List<(ArticleChoice, Action)> where it.size <= 40
 
 test "every word has its true origin, and is shown unless that's suppressed" (steps: Steps) {
-  var world = World {}, tx = saved_state.fake_tx("ann", Moment.epoch(), role: 2)
-  for article in [0, 0, 1] { world.take_step(edit tx, article, :write_sentence(0, 7)) }
+  var world = World { wiki: Wiki() }
+  for article in [0, 0, 1] { world.take_step(article, :write_sentence(0, 7)) }
   for (article, action) in steps {
-    world.take_step(edit tx, article, action)
+    world.take_step(article, action)
     world.check()
   }
 
@@ -267,12 +248,12 @@ test "just the covered words are hidden, as flags on parts of contributions come
   steps: Steps,
   parts: List<(Stretch, Stretch?)>,
 ) {
-  var world = World {}, tx = saved_state.fake_tx("ann", Moment.epoch(), role: 2)
-  for article in [0, 1, 0] { world.take_step(edit tx, article, :write_sentence(0, 8)) }
+  var world = World { wiki: Wiki() }
+  for article in [0, 1, 0] { world.take_step(article, :write_sentence(0, 8)) }
   for at, (article, action) in steps {
-    world.take_step(edit tx, article, action)
+    world.take_step(article, action)
     if at % 3 == 2 and parts.get(at / 3) is some((only, except)) {
-      world.flag(edit tx, 1 + Int(only.size) % 3, only, except)
+      world.flag(1 + Int(only.size) % 3, only, except)
     }
 
     world.check()

@@ -1,13 +1,12 @@
 // Opens data as earlier releases saved it.
 import random { Rng }
-import server/saved_state { Tx }
+import server/saved_state
 import ./credits { Passage, Piece }
 import ./places { Layout }
 import ./publishing
 import ./quotations { Quotations }
-import ./scopes { Scope }
-import ./state { Article, Contribution, Draft, Edition, Flag, State }
-import ./suppression
+import ./state { Article, Contribution, Edition, State }
+import ./wiki { Wiki }
 
 pub fn finish(edit saved: State) {
   var tx = saved_state.fake_tx("", Moment.epoch())
@@ -100,21 +99,6 @@ fn edited(history: [List<Text>], edit rng: Rng) -> List<Text> {
   page[..start] + middle + page[min(start + rng.below(4), page.size)..]
 }
 
-fn publish(edit state: State, edit tx: Tx, title: Str, text: Str) {
-  id = tx.new_id()
-  state.drafts.insert(id, Draft {
-    author_id: "ann",
-    author: "ann",
-    title,
-    base: state.latest(title),
-    text,
-    note: "",
-    submitted_at: tx.now,
-  })
-
-  _ = publishing.publish(edit state, tx, id)
-}
-
 // Each word there had all that followed it, up to the next one's letters.
 fn saved_without_signs(state: State) -> State {
   var saved = State.new()
@@ -156,47 +140,31 @@ fn saved_without_signs(state: State) -> State {
 test "editions saved without signs end up as today's would, and can be flagged in part" (
   seed: u64,
 ) {
-  var rng = random.new(seed), state = State.new(), history = List<List<Text>>()
-  var tx = saved_state.fake_tx("ann", Moment.epoch(), role: 2)
+  var rng = random.new(seed), wiki = Wiki(), history = List<List<Text>>()
   for _ in 0..10 {
     history.push(edited(history, edit rng))
-    publish(
-      edit state,
-      edit tx,
-      ["a", "b"][rng.below(2)],
-      "Start{history[history.size - 1].join("")}",
-    )
+    wiki.publish(["a", "b"][rng.below(2)], "Start{history[history.size - 1].join("")}")
   }
 
-  var upgraded = saved_without_signs(state)
-  finish(edit upgraded)
+  var saved = saved_without_signs(wiki.state)
+  finish(edit saved)
 
   id = 1 + rng.below(10)
-  made = state.contributions.get(id) else panic("ten were published")
-  text = state.credited(made.article, made.edition)
+  made = wiki.state.contributions.get(id) else panic("ten were published")
+  text = wiki.state.credited(made.article, made.edition)
   start = rng.below(text.words.size)
   lists = Quotations { only: [text.words[start..].first_items(5).map(word => word.text).join("")] }
-  if text.contributions()[start..].first_items(5).has(id) {
-    flag(edit state, edit tx, id, lists)
-    flag(edit upgraded, edit tx, id, lists)
-  }
+  is_quotable = text.contributions()[start..].first_items(5).has(id)
 
-  for each_made in state.contributions.all().values() {
+  // Both are flagged by one `Wiki`, since a second would repeat the first one's draft ids.
+  if is_quotable { wiki.flag(id, lists) }
+  today = replace(edit wiki.state, saved)
+  if is_quotable { wiki.flag(id, lists) }
+
+  for each_made in today.contributions.all().values() {
     (article, number) = (each_made.article, each_made.edition)
-    expect upgraded.unredacted(article, number) == state.unredacted(article, number)
-    expect upgraded.redacted(article, number) == state.redacted(article, number)
-    expect (upgraded.removal_draft(article) is none) == (state.removal_draft(article) is none)
+    expect wiki.state.unredacted(article, number) == today.unredacted(article, number)
+    expect wiki.state.redacted(article, number) == today.redacted(article, number)
+    expect (wiki.state.removal_draft(article) is none) == (today.removal_draft(article) is none)
   }
-}
-
-fn flag(edit state: State, edit tx: Tx, id: Int, lists: Quotations) {
-  made = state.contributions.get(id) else panic("it was published")
-  scope = Scope.of(state.credited(made.article, made.edition), id, lists)
-  suppression.flag(
-    edit state,
-    edit tx,
-    id,
-    Flag { administrator: "ann", reason: "", flagged_at: tx.now },
-    scope,
-  )
 }
