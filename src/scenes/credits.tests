@@ -2,7 +2,8 @@
 import server/scenarios { kill, start }
 import ../main { with_server }
 import ./client {
-  authors_of, credits_at, flag, log_in, propose, publish, removals_in, sign_up, text_of, work_of,
+  PartFlag, authors_of, credits_at, flag, flag_part, log_in, propose, publish, publish_removal,
+  removals_in, sign_up, text_of, work_of,
 }
 import ./samples { edit_mill, publish_mill, wheel }
 
@@ -101,5 +102,19 @@ test "a revert or an exact copy keeps its own credits, though it's also a reorde
     expect authors_of("Mill") == "ann:10"
     _ = publish(root, root, "Mill", sorted_millers)
     expect authors_of("Mill") == "bob:10"
+  })
+}
+
+test "a flag on part of a sentence follows its words into their new order" with scenarios {
+  with_server(() => {
+    root = edit_mill(
+      "Its millers: Wilson, Taylor, Smith, Jones.",
+      "Its millers: Jones, Smith, Taylor, Wilson.",
+    )
+
+    _ = flag_part(root, PartFlag { only: ["Taylor, Smith"] }, contribution: 1)
+    expect text_of("Mill") == "Its millers: Jones, […] Wilson."
+    publish_removal(root, "Mill")
+    expect text_of("Mill") == "Its millers: Jones, Wilson." and authors_of("Mill") == "ann:4"
   })
 }

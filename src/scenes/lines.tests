@@ -59,3 +59,44 @@ test "an excerpt doesn't end in what begins the next line or quotation" with sce
     expect work_of("bob") == ["2 2:ever measured"]
   })
 }
+
+test "a removal keeps lines that end in a carriage return, as its preview shows" with scenarios {
+  anns = "- a wheel\r\n- a tower"
+  with_server(() => {
+    root = edit_mill(anns, "- a wheel of seasoned oak\r\n- ghosts in every room\r\n- a tower")
+    removal = flag(root, 2).text_at("removals.0.draft")
+    expect text_of("Mill") == "- a wheel […]\r\n- a tower"
+
+    preview = root.get("/drafts/{removal}/preview")
+    expect preview.int_at("passages.size") == 1 and preview.text_at("passages.0.text") == anns
+    changes = List.filled_by(preview.int_at("changes.size"), i => preview.json_at("changes.{i}"))
+    expect changes.filter(change => not change.starts_with(`{"kind":"same"`))
+      == [`{"kind":"removed","text":" […]"}`]
+
+    publish_removal(root, "Mill")
+    expect text_of("Mill") == anns
+  })
+}
+
+test "a whole table is counted by its words, and is hidden and removed with its bars"
+    with scenarios {
+  (anns, cells) = ("{mill}\n\nIt is shut.", "Ghost | Year |\n|---|---|\n| Anne | 1840 |")
+  with_server(() => {
+    root = edit_mill(anns, anns.replace("It", "| {cells}\n\nIt"))
+    expect work_of("bob") == ["2 4:{cells}"]
+    _ = flag(root, 2)
+    expect text_of("Mill") == "{mill}\n\n[…]\n\nIt is shut."
+    publish_removal(root, "Mill")
+    expect text_of("Mill") == anns
+  })
+}
+
+test "only ASCII space is shown after a hidden word, though a removal keeps any" with scenarios {
+  with_server(() => {
+    root = edit_mill("猫犬", "猫東\u{3000}犬")
+    _ = flag(root, 2)
+    expect text_of("Mill") == "猫[…]犬"
+    publish_removal(root, "Mill")
+    expect text_of("Mill") == "猫\u{3000}犬"
+  })
+}

@@ -1,8 +1,10 @@
 // The removal drafts that a flag prepares.
 import server/scenarios { anonymous }
 import ../main { with_server }
-import ./client { credits_at, flag, log_in, propose, publish, queue, sign_up }
-import ./samples { spread_stolen_text, stolen }
+import ./client {
+  credits_at, flag, log_in, propose, publish, publish_removal, queue, sign_up, text_of,
+}
+import ./samples { edit_mill, spread_stolen_text, stolen }
 
 test "a flag prepares a removal draft for each article that still has its words" with scenarios {
   with_server(() => {
@@ -74,5 +76,26 @@ test "a suppressed article can be written afresh, but not reverted to" with scen
     expect credits_at("/articles/Paris") == "ann:{fresh}"
     expect root.post("{propose(mal, "Paris", copied)}/publish", "").text_at("error")
       == "suppressed_words"
+  })
+}
+
+// README.md gives this and the next as limits.
+test "a removal takes the citation after a removed word, whoever wrote it" with scenarios {
+  anns = "The mill closed in 1950.[1] It is old."
+  with_server(() => {
+    root = edit_mill(anns, anns.replace("1950", "1950 after the flood"))
+    _ = flag(root, 2)
+    publish_removal(root, "Mill")
+    expect text_of("Mill") == "The mill closed in 1950. It is old."
+  })
+}
+
+test "a removal doesn't bring back the words that were overwritten" with scenarios {
+  with_server(() => {
+    root =
+      edit_mill("The mill was built in 1820 by John Hale.", "The mill was built in 1999 by aliens.")
+    _ = flag(root, 2)
+    publish_removal(root, "Mill")
+    expect text_of("Mill") == "The mill was built in by."
   })
 }

@@ -2,8 +2,8 @@
 import server/scenarios
 import ../main { with_server }
 import ./client {
-  PartFlag, authors_of, flag, flag_part, log_in, publish, publish_removal, removals_in, text_of,
-  work_of,
+  PartFlag, authors_of, flag, flag_part, log_in, publish, publish_removal, removals_in, sign_up,
+  text_of, work_of,
 }
 import ./samples { edit_mill }
 
@@ -62,5 +62,28 @@ test "a quotation names a sign that it begins with, but needn't match a bullet" 
     root = edit_mill("Smith ran it.", "Smith & Crooks ran it.\n+ for years")
     _ = flag_part(root, PartFlag { only: [quoted] })
     expect text_of("Mill") == hidden
+  })
+}
+
+test "a spared sign after hidden words is still its writer's word" with scenarios {
+  with_server(() => {
+    root = edit_mill("Entry costs 5 for adults.", "Entry costs 5 or 6 € for adults.")
+    _ = flag_part(root, PartFlag { only: ["or 6"] })
+    expect text_of("Mill") == "Entry costs 5 […] € for adults."
+    expect authors_of("Mill") == "ann:5 bob:1" and work_of("bob") == ["2 1:€"]
+    publish_removal(root, "Mill")
+    expect text_of("Mill") == "Entry costs 5 € for adults." and authors_of("Mill") == "ann:5 bob:1"
+  })
+}
+
+test "a sign that a removal leaves first on its line stays there, and is no word" with scenarios {
+  with_server(() => {
+    root = log_in("root")
+    _ = publish(root, sign_up("bob"), "Mill", "Mills vary.\nLoad three tons.")
+    _ = publish(root, sign_up("ann"), "Mill", "Mills vary.\nLoad < three tons.")
+    expect authors_of("Mill") == "bob:5 ann:1"
+    _ = flag_part(root, PartFlag { only: ["Load"] }, contribution: 1)
+    publish_removal(root, "Mill")
+    expect text_of("Mill") == "Mills vary.\n< three tons." and authors_of("Mill") == "bob:4"
   })
 }

@@ -6,7 +6,7 @@ import ../main { with_server }
 import ./client {
   PartFlag, authors_of, flag, flag_part, lift_flag, log_in, propose, publish, sign_up, text_of,
 }
-import ./samples { edit_mill, mill, wheel }
+import ./samples { edit_mill, mill, stolen, wheel }
 
 const old_mill = "The old mill stands by the river."
 
@@ -145,5 +145,42 @@ test "however flags change while a draft waits, it's stale just if it deletes wh
     } else {
       expect reply.status() == 201
     }
+  })
+}
+
+test "lifting a flag makes a draft stale only in an article where it hid words" with scenarios {
+  with_server(() => {
+    (root, cat) = (log_in("root"), sign_up("cat"))
+    _ = publish(root, sign_up("bob"), "Wheels", wheel)
+    _ = publish(root, sign_up("ann"), "Mill", "{mill} {wheel}")
+    _ = flag(root, 1)
+    (unseeing, unrelated) = (propose(cat, "Mill", old_mill), propose(cat, "Owls", "Owls hoot."))
+    lift_flag(root, 1)
+
+    reply = root.post("{unseeing}/publish", "")
+    expect reply.status() == 409 and reply.text_at("error") == "stale_base"
+    expect root.post("{unrelated}/publish", "").status() == 201
+  })
+}
+
+test "a stale draft stays open, and is refused for that before any suppressed words"
+    with scenarios {
+  with_server(() => {
+    root = edit_mill(mill, "{mill} {wheel}")
+    _ = publish(root, log_in("bob"), "Cats", stolen)
+    for contribution in [2, 3] { _ = flag(root, contribution) }
+    draft = propose(sign_up("cat"), "Mill", "{mill} {stolen}")
+
+    lift_flag(root, 2)
+    stale = root.post("{draft}/publish", "")
+    expect stale.status() == 409 and stale.text_at("error") == "stale_base"
+    expect root.get(draft).text_at("status") == "open"
+
+    _ = flag(root, 2)
+    refused = root.post("{draft}/publish", "")
+    expect refused.status() == 409 and refused.text_at("error") == "suppressed_words"
+
+    lift_flag(root, 3)
+    expect root.post("{draft}/publish", "").status() == 201 and authors_of("Mill") == "ann:6 bob:6"
   })
 }
