@@ -1,6 +1,9 @@
 // Works out which words an edit kept from the edition that it was made to, wherever it put them.
 import diff
-import ./words { Fingerprint, Span, Word, sentence_at }
+import ./fingerprints { Fingerprint, fingerprint }
+import ./sentences { grazes, longest_graze, sentence_at, sentences_in, without_label }
+import ./spans { Span }
+import ./words { Word }
 
 // This many words in a row count as kept even if the sentence around them was rewritten.
 const shortest_phrase = 4
@@ -28,7 +31,7 @@ pub type Edit {
 // Matches the sentences that are unchanged, whether they stayed in place or moved. They come first
 // because a comparison of words can't tell which of two sentences a leading "The" belongs to.
 pub fn Edit.by_sentences(before: [Word], after: [Word]) -> Edit {
-  (old_sentences, new_sentences) = (words.sentences(before), words.sentences(after))
+  (old_sentences, new_sentences) = (sentences_in(before), sentences_in(after))
   var change = Edit {
     before,
     after,
@@ -37,8 +40,8 @@ pub fn Edit.by_sentences(before: [Word], after: [Word]) -> Edit {
     sentence_starts: Set.of(new_sentences.map(span => span.start)),
   }
 
-  old_prints = old_sentences.map(span => words.fingerprint(before[span.start..span.end]))
-  new_prints = new_sentences.map(span => words.fingerprint(after[span.start..span.end]))
+  old_prints = old_sentences.map(span => fingerprint(before[span.start..span.end]))
+  new_prints = new_sentences.map(span => fingerprint(after[span.start..span.end]))
 
   var hunk = Hunk {}, removed = Map<Fingerprint, Deque<Span>>(), added = List<Size>()
   for item in diff.items(old_prints, new_prints) {
@@ -73,15 +76,15 @@ pub fn Edit.by_sentences(before: [Word], after: [Word]) -> Edit {
 // sorted. Their labels are then matched among themselves.
 fn Edit.match_renumbered(edit self) {
   Hunk { removed, added } = whole_of(@hunks)
-  if removed.all(span => words.without_label(@before, span) == span)
-      and added.all(span => words.without_label(@after, span) == span) {
+  if removed.all(span => without_label(@before, span) == span)
+      and added.all(span => without_label(@after, span) == span) {
     return
   }
 
   var labels = Hunk {}
   for (from, to) in @equal_spans(
-    removed.map(span => words.without_label(@before, span)),
-    added.map(span => words.without_label(@after, span)),
+    removed.map(span => without_label(@before, span)),
+    added.map(span => without_label(@after, span)),
   ) {
     @keep_sentence(from, to)
     labels.removed.push(Span { start: sentence_at(removed, from.start).start, end: from.start })
@@ -96,13 +99,13 @@ fn Edit.equal_spans(self, removed: [Span], added: [Span]) -> List<(Span, Span)> 
   var gone = Map<Fingerprint, Deque<Span>>(), pairs = List<(Span, Span)>()
   for from in removed {
     if not @is_kept[from.start..from.end].has(true) {
-      gone.get_or_insert(words.fingerprint(@before[from.start..from.end]), Deque()).push_back(from)
+      gone.get_or_insert(fingerprint(@before[from.start..from.end]), Deque()).push_back(from)
     }
   }
 
   for to in added {
     if @sources[to.start..to.end].all(source => source is none)
-        and edit gone.get(words.fingerprint(@after[to.start..to.end])) is some(places)
+        and edit gone.get(fingerprint(@after[to.start..to.end])) is some(places)
         and places.pop_front() is some(from) {
       pairs.push((from, to))
     }
@@ -377,7 +380,7 @@ fn Edit.in_edited_sentences(
     (from, to) = sentences_of(shared[0], hunk)
     is_alone = not split.has(from) and not joined.has(to)
     is_stray = is_alone and 4 * shared.size < 3 * min(from.size(), to.size())
-    is_slight = shared.size <= words.longest_graze and (is_stray or @are_only_ends(shared, hunk))
+    is_slight = shared.size <= longest_graze and (is_stray or @are_only_ends(shared, hunk))
     size = if is_slight { max(from.size(), to.size()) } else { measure(from.size(), to.size()) }
     if 2 * shared.size >= size { found.extend(shared) }
   }
@@ -398,7 +401,7 @@ fn Edit.in_phrases(self, pairs: [Pair], hunk: Hunk) -> List<Pair> {
       phrase = Span { start: pairs[start].after, end: pair.after + 1 }
       if phrase.size() >= shortest_phrase {
         run = pairs[start..at + 1]
-        found.extend(run.filter(it => not phrase.grazes(sentence_at(hunk.added, it.after))))
+        found.extend(run.filter(it => not grazes(phrase, sentence_at(hunk.added, it.after))))
       }
 
       start = at + 1
@@ -420,7 +423,7 @@ fn Edit.are_only_ends(self, shared: [Pair], hunk: Hunk) -> Bool {
   while first < shorter and @are_equal(from.start + first, to.start + first) { first += 1 }
   while last < shorter and @are_equal(from.end - 1 - last, to.end - 1 - last) { last += 1 }
 
-  max(first, last) <= words.longest_graze
+  max(first, last) <= longest_graze
     and first + last < shorter
     and shared.all(pair => pair.after < to.start + first or pair.after >= to.end - last)
 }

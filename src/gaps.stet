@@ -1,7 +1,8 @@
 // Works out what stays of the lines that suppressed words are in. Hiding those words and removing
 // them both go by this, so the lines read the same either way.
 import unicode
-import ./words { Span }
+import ./spans { Span, runs_where }
+import ./words
 
 // `text` goes, and ends with the space after it. `rest` is the punctuation that stays after that.
 pub data Cut { text: Text, rest: Text }
@@ -13,7 +14,7 @@ pub data Gap { span: Span, lead: Text, cuts: List<Cut> }
 // `texts` are a whole edition's words, in runs of any length.
 pub fn find(texts: [Str], is_suppressed: [Bool]) -> List<Gap> {
   var found = List<Gap>(), opener: Char? = none, done = 0
-  for span in words.runs_where(is_suppressed) {
+  for span in runs_where(is_suppressed) {
     for text in texts[done..span.start] { opener = opener_after(opener, text) }
     done = span.start
 

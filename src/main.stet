@@ -7,8 +7,8 @@
 //   and prose.tests compare it with models.
 // - Reordering a sentence takes its credit. `Edit.match_reordered` keeps it, and tracing.tests
 //   draws shuffled sentences.
-// - Fresh text is refused, hidden or cut for a few words that it shares by chance. `Span.grazes`,
-//   `words.sentences`, edits.stet and `Memory.cut_at` have the rules, and overlap.tests tries them
+// - Fresh text is refused, hidden or cut for a few words that it shares by chance. sentences.stet,
+//   edits.stet and `Memory.cut_at` have the rules, and overlap.tests tries them
 //   on honest sentences and on real copies.
 // - A name is taken for a copied passage. `Word.length` counts a character as part of a word,
 //   `memory.passage_spans` has the claims, and overlap.tests draws copies in each script.

@@ -4,8 +4,11 @@ import diff
 import sha256
 import server/store
 import ./credits { ContributionId, Credited, Origin }
+import ./fingerprints { Fingerprint, fingerprint }
 import ./places { Run, pack, unpack }
-import ./words { Fingerprint, Span, Word, runs_where }
+import ./sentences { grazes, sentence_at, sentences_in, without_label }
+import ./spans { Span, runs_where }
+import ./words { Word }
 
 // This many words in a row are recognized in any article. It takes more of the characters that
 // count as only part of a word.
@@ -132,10 +135,10 @@ fn passage_spans(text: [Word]) -> List<Span> {
 pub fn passage_prints(text: [Word]) -> List<(Span, Fingerprint)> {
   claim result.map(((span, _)) => span) == passage_spans(text)
   claim every (span, print) in result {
-    is_passage_in(text, span) and print == words.fingerprint(text[span.start..span.end])
+    is_passage_in(text, span) and print == fingerprint(text[span.start..span.end])
   }
 
-  passage_spans(text).map(span => (span, words.fingerprint(text[span.start..span.end])))
+  passage_spans(text).map(span => (span, fingerprint(text[span.start..span.end])))
 }
 
 pub fn Memory.first_origins(self, print: Fingerprint) -> FirstOrigins? {
@@ -144,7 +147,7 @@ pub fn Memory.first_origins(self, print: Fingerprint) -> FirstOrigins? {
 
 // Returns the last contribution that left the article with just these words.
 pub fn Memory.recall_edition(self, article: Str, text: [Word]) -> ContributionId? {
-  @editions.get((article_print(article), words.fingerprint(text)))
+  @editions.get((article_print(article), fingerprint(text)))
 }
 
 pub fn Memory.has_every_passage_of(self, before: Memory) -> Bool {
@@ -179,7 +182,7 @@ pub fn Memory.record(
 
   scope = article_print(article)
   sentences = distinctive_sentences(edition.words)
-    .map(span => (span, words.fingerprint(edition.words[span.start..span.end])))
+    .map(span => (span, fingerprint(edition.words[span.start..span.end])))
   for (span, print) in sentences.sorted_by(it => it.1) {
     key = (scope, print)
     origins = pack(edition.origins[span.start..span.end])
@@ -187,7 +190,7 @@ pub fn Memory.record(
   }
 
   @record_cuts(article, previous, edition)
-  @editions.put((scope, words.fingerprint(edition.words)), id)
+  @editions.put((scope, fingerprint(edition.words)), id)
   @latest = id
 }
 
@@ -219,7 +222,7 @@ pub fn Memory.recall_sentences(self, article: Str, text: [Word]) -> Origins {
   var origins: Origins = List.filled(text.size, none)
   scope = article_print(article)
   for span in distinctive_sentences(text) {
-    known = @sentences.get((scope, words.fingerprint(text[span.start..span.end]))) else continue
+    known = @sentences.get((scope, fingerprint(text[span.start..span.end]))) else continue
     for i, origin in unpack(known) { origins[span.start + i] = origin }
   }
 
@@ -231,7 +234,7 @@ pub fn Memory.recall_sentences(self, article: Str, text: [Word]) -> Origins {
 // only begins as a deleted one did would count as restoring it. For the same reason, they don't
 // count in a sentence that's all added, if they only graze it.
 pub fn Memory.recall_cuts(self, article: Str, text: [Word], edit origins: Origins) {
-  (scope, sentences) = (article_print(article), words.sentences(text))
+  (scope, sentences) = (article_print(article), sentences_in(text))
   for side in Side.all {
     repeated = repeated_keys(text, origins)
     for gap in runs_where(origins.map(origin => origin is none)) {
@@ -241,9 +244,9 @@ pub fn Memory.recall_cuts(self, article: Str, text: [Word], edit origins: Origin
         if @cut_at(scope, text, span, side, has_twin) is some(cut)
             and (cut.is_whole or span == gap) {
           for i, origin in unpack(cut.origins) {
-            sentence = words.sentence_at(sentences, span.start + i)
+            sentence = sentence_at(sentences, span.start + i)
             is_added = gap.start <= sentence.start and sentence.end <= gap.end
-            if not (is_added and span.grazes(sentence)) { origins[span.start + i] = origin }
+            if not (is_added and grazes(span, sentence)) { origins[span.start + i] = origin }
           }
 
           break
@@ -273,7 +276,7 @@ fn Memory.cut_at(
     passage_from(text, span.start)
   }
 
-  first = try @first_origins(words.fingerprint(text[start..end]))
+  first = try @first_origins(fingerprint(text[start..end]))
   there = first[span.start - start..span.end - start]
   is_same = there.map(it => it.contribution) == unpack(cut.origins).map(it => it.contribution)
   if is_same { Cut { ..cut, origins: pack(there) } } else { none }
@@ -294,15 +297,15 @@ fn repeated_keys(text: [Word], origins: Origins) -> Set<Text> {
 // gives a word there its origin only if something else in the sentence is from that contribution.
 pub fn Memory.recall_passages(self, text: [Word], edit origins: Origins) {
   is_open = origins.map(origin => origin is none)
-  sentences = words.sentences(text)
+  sentences = sentences_in(text)
   var grazed = List<(Size, Origin)>()
   for passage in passage_spans(text) {
     if not is_open[passage.start..passage.end].has(true) { continue }
-    known = @first_origins(words.fingerprint(text[passage.start..passage.end])) else continue
+    known = @first_origins(fingerprint(text[passage.start..passage.end])) else continue
     for i, origin in known {
       at = passage.start + i
       if not is_open[at] { continue }
-      if passage.grazes(words.sentence_at(sentences, at)) {
+      if grazes(passage, sentence_at(sentences, at)) {
         grazed.push((at, origin))
       } else {
         origins[at] = older(origins[at] else origin, origin)
@@ -312,7 +315,7 @@ pub fn Memory.recall_passages(self, text: [Word], edit origins: Origins) {
 
   vouched = grazed.filter_map(((at, origin)) => {
     if origins[at] is some(found) and older(found, origin) == found { return none }
-    sentence = words.sentence_at(sentences, at)
+    sentence = sentence_at(sentences, at)
     (at, try with_voucher(origin, origins[sentence.start..sentence.end]))
   })
 
@@ -344,7 +347,7 @@ pub fn Memory.recall_whole(self, sentence: [Word]) -> List<Sightings>? {
   if passages.is_empty() { return none }
   var found = List.filled(sentence.size, Sightings { oldest: Origin(Int.max_value()), youngest: 0 })
   for passage in passages {
-    known = try @first_origins(words.fingerprint(sentence[passage.start..passage.end]))
+    known = try @first_origins(fingerprint(sentence[passage.start..passage.end]))
     for i, origin in known {
       edit seen = found[passage.start + i]
       (seen.oldest, seen.youngest) =
@@ -358,7 +361,7 @@ pub fn Memory.recall_whole(self, sentence: [Word]) -> List<Sightings>? {
 // One that has a label is also known without it, since a list's item may come back with another
 // number. The whole one comes second, so that it counts for more.
 fn distinctive_sentences(text: [Word]) -> List<Span> {
-  var spans = words.sentences(text).flat_map(span => [words.without_label(text, span), span])
+  var spans = sentences_in(text).flat_map(span => [without_label(text, span), span])
   spans.dedup()
   spans.filter(span => span.size() >= shortest_sentence)
 }
@@ -404,5 +407,5 @@ fn cut_key(article: ArticlePrint, text: [Word], span: Span, side: Side, reach: R
     :right => ("right 2", span.start, span.end + 2)
   }
 
-  (article, anchor, words.fingerprint(text[start..end]))
+  (article, anchor, fingerprint(text[start..end]))
 }

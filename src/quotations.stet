@@ -1,8 +1,10 @@
 // Finds the words of a contribution that a flag's quotations name.
 import graph { UnionFind }
 import ./credits { ContributionId, Credited }
+import ./fingerprints { Fingerprint }
 import ./memory
-import ./words { Fingerprint, Word }
+import ./spans { Span }
+import ./words { Word }
 
 pub data Quotations { only: List<Text>? = none, except: List<Text>? = none }
 
@@ -31,7 +33,7 @@ pub fn covered_in(edition: Credited, id: ContributionId, lists: Quotations) -> L
 // Gives each word a label. A contribution's words share one if they're at the same point of a
 // repeated passage, since a copy can't show which of them it has.
 fn twins_in(text: [Word], is_own: [Bool]) -> List<Size> {
-  var starts = Map<Fingerprint, List<words.Span>>(), twins = UnionFind.new()
+  var starts = Map<Fingerprint, List<Span>>(), twins = UnionFind.new()
   for (span, print) in memory.passage_prints(text) { starts.get_or_insert(print, []).push(span) }
   for _, repeats in starts {
     if repeats.size == 1 { continue }

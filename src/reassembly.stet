@@ -2,8 +2,11 @@
 // Tracing lets a kept word keep its origin, so it can't see one that's made by deleting or moving
 // what stood between its words.
 import ./credits { Credited, Origin }
+import ./fingerprints { Fingerprint }
 import ./memory { Memory, passage_prints }
-import ./words { Fingerprint, Span, Word }
+import ./sentences { grazes, sentence_at, sentences_in }
+import ./spans { Span }
+import ./words { Word }
 
 // Gives each word of such a passage the suppressed origin that it first had, so that the text can't
 // be published and a preview shows why.
@@ -28,7 +31,7 @@ pub fn mark(
     }
   }
 
-  sentences = words.sentences(text.words)
+  sentences = sentences_in(text.words)
   var already_public: Set<Fingerprint>? = none
   prints = passage_prints(text.words)
   for done, (passage, print) in prints {
@@ -67,8 +70,7 @@ fn returning_words(
 
   var places = List<Size>()
   for i, origin in first {
-    if is_suppressed(origin)
-        and not passage.grazes(words.sentence_at(sentences, passage.start + i)) {
+    if is_suppressed(origin) and not grazes(passage, sentence_at(sentences, passage.start + i)) {
       places.push(i)
     }
   }
@@ -83,7 +85,7 @@ fn tolerated_in(
   memory: Memory,
   is_suppressed: fn(Origin) -> Bool,
 ) -> List<Fingerprint> {
-  sentences = words.sentences(text)
+  sentences = sentences_in(text)
   var prints = List<Fingerprint>()
   for (passage, print) in passage_prints(text) {
     first = memory.first_origins(print) else continue

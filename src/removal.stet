@@ -2,6 +2,7 @@
 import unicode
 import ./credits { Origin, Piece }
 import ./gaps { Gap }
+import ./sentences { sentences_in }
 import ./words { Punctuation, any_word }
 
 // What a removal puts around a piece that stays. An `end` takes the place of the space after it.
@@ -137,7 +138,7 @@ fn close_gap(preceding: Str, before: Str?, gap: Gap, next: Str?) -> Text {
 // If the removed words finished a sentence that others began, it still needs their stop.
 fn stop_in(removed: Str) -> Text {
   text = words.split(any_word + removed)
-  stop_at_end(text[..words.sentences(text)[0].end].map(word => word.text).join(""))
+  stop_at_end(text[..sentences_in(text)[0].end].map(word => word.text).join(""))
 }
 
 // A line or a paragraph that ended inside the removed words still ends. If `needs_any` and `space`

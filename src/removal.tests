@@ -53,7 +53,7 @@ test "a sentence that loses its last words still ends" {
   for stop in [".", "!", "?", "?!", "。", "！", "？", "।", "؟"] {
     for after in [" ", `" `, ") ", "’” ", " — "] {
       left = words.split(cut(["Go. {before}", "東{stop}{after}", "Owls hoot."]))
-      expect words.sentences(left).map(span => span.size()) == [1, 1, 2]
+      expect sentences_in(left).map(span => span.size()) == [1, 1, 2]
     }
   }
 }

@@ -4,7 +4,8 @@ import server/store
 import ./credits { ContributionId, Credited, Origin, late_places }
 import ./places { Run }
 import ./quotations { BadQuotation, Quotations }
-import ./words { Span }
+import ./sentences { sentence_at, sentences_in }
+import ./spans { Span }
 
 // `covered` has places in the contribution's own edition, each with the sentence that it's in.
 pub data Scope { quotations: Quotations, covered: List<(Size, Span)> }
@@ -19,9 +20,9 @@ pub fn Scope.of(edition: Credited, id: ContributionId, lists: Quotations) -> Sco
 
 // Returns the places of the words at these positions, each with the places that its sentence spans.
 fn rows_for(edition: Credited, id: ContributionId, positions: [Size]) -> List<(Size, Span)> {
-  sentences = words.sentences(edition.words)
-  positions.chunks_by(at => words.sentence_at(sentences, at)).flat_map(covered => {
-    sentence = words.sentence_at(sentences, covered[0])
+  sentences = sentences_in(edition.words)
+  positions.chunks_by(at => sentence_at(sentences, at)).flat_map(covered => {
+    sentence = sentence_at(sentences, covered[0])
     in_order = edition.origins[sentence.start..sentence.end]
       .filter_map(origin => if origin.contribution == id { origin.place } else { none })
       .filter(place => place < late_places)

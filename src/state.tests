@@ -4,6 +4,7 @@
 import ./access { Role }
 import ./quotations { Quotations }
 import ./scopes { Scope }
+import ./spans { Span }
 
 fn draft_by(author: Str, base: Size = 0) -> Draft {
   Draft {
@@ -130,10 +131,7 @@ test "suppressed words aren't published again" {
 
 // The article's one word is at place 0.
 fn covering(place: Size) -> Scope {
-  Scope {
-    quotations: Quotations { only: ["purr"] },
-    covered: [(place, words.Span { start: 0, end: 3 })],
-  }
+  Scope { quotations: Quotations { only: ["purr"] }, covered: [(place, Span { start: 0, end: 3 })] }
 }
 
 test "a flag with quotations only keeps out the words that it covers" {

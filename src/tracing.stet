@@ -2,6 +2,7 @@
 import ./credits { ContributionId, Credited, Origin }
 import ./edits { Edit }
 import ./memory { Memory, Origins }
+import ./sentences { sentences_in }
 import ./words { Word }
 
 // One or two kept words that differ from a copy's source are likelier to be a retyped "of the".
@@ -50,7 +51,7 @@ pub fn origins_of(
 // A whole sentence is better evidence than the words on either side of it. It's a copy even if an
 // edit made it one, or a flag would miss a copy that was first published with a few extra words.
 fn credit_copied_sentences(memory: Memory, text: [Word], recalled: Origins, edit origins: Origins) {
-  for span in words.sentences(text) {
+  for span in sentences_in(text) {
     if recalled[span.start] is not none { continue }
     first = memory.recall_whole(text[span.start..span.end]) else continue
 

@@ -260,7 +260,7 @@ test "however sentences are shuffled and moved, each keeps just its own credits"
   sentences.insert(rng.below(sentences.size + 1), [("the", 0), ("rest", 0), ("is", 0), ("new", 0)])
 
   traced = trace_words(Memory.new(), "cats", [base], spelled(sentences), 0)
-  for index, span in words.sentences(traced.words) {
+  for index, span in sentences_in(traced.words) {
     found = List.filled_by(span.size(), i => {
       (copy traced.words[span.start + i].key, traced.origins[span.start + i].contribution)
     })

@@ -1,6 +1,6 @@
-// Splits a text into the words and sentences that are traced.
-import sha256 { Sha256 }
+// Splits a text into the words that are traced.
 import unicode
+import ./spans { Span }
 
 // `text` is the word as it was written, with its punctuation, its footnote marks and the space
 // after it. A line's first word has whatever begins that line. `key` is what it's recognized by,
@@ -23,23 +23,6 @@ pub type Ending = touching | space | touching_stop | wide_stop | spaced_stop | l
 
 // How much a word adds to a passage, in quarters of an ordinary word.
 pub type Quarters = Int where 1 <= it <= 4
-
-// The positions from `start` up to `end`, which isn't included.
-pub data Span { start: Size, end: Size } where start <= end
-
-pub fn Span.size(self) -> Size { @end - @start }
-
-pub fn Span.has(self, at: Int) -> Bool { @start <= at < @end }
-
-pub fn runs_where(marks: [Bool]) -> List<Span> {
-  var runs = List<Span>(), start = 0
-  for run in marks.chunks_by(mark => mark) {
-    if run[0] { runs.push(Span { start, end: start + run.size }) }
-    start += run.size
-  }
-
-  runs
-}
 
 pub spec fn bytes_of(words: [Word]) -> [u8] { words.flat_map(word => word.text.bytes) }
 
@@ -174,84 +157,6 @@ pub fn beginning(text: Str, wanted: Size, preceding: Str = "") -> Text {
     .first_items(wanted)
     .map(word => word.text)
     .join("")
-}
-
-// Returns the positions of each sentence's words. A line, such as a heading, ends a sentence too.
-pub fn sentences(words: [Word]) -> List<Span> {
-  var found = List<Span>(), start = 0, is_label = true, awaits_space = false
-  for at, word in words {
-    is_label = is_label and is_label_word(words, at)
-
-    // Raised digits belong to the sentence whose stop they follow.
-    follows_stop = awaits_space and word.role is :raised
-    awaits_space = follows_stop or (not is_label and word.ending is :touching_stop | :wide_stop)
-    ends = match word.ending {
-      :line => true
-      :spaced_stop => not is_label
-      :wide_stop => not is_label and not (words.get(at + 1) is some(next) and is_spaced_note(next))
-      :space => follows_stop
-      :touching | :touching_stop => false
-    }
-
-    if ends or at == words.size - 1 {
-      found.push(Span { start, end: at + 1 })
-      (start, is_label, awaits_space) = (at + 1, true, word.ending is :wide_stop)
-    }
-  }
-
-  found
-}
-
-fn is_spaced_note(word: Word) -> Bool {
-  word.role is :raised and word.ending is :space | :spaced_stop | :line
-}
-
-// A stop doesn't end a sentence that so far has only such words.
-fn is_label_word(words: [Word], at: Size) -> Bool {
-  words[at].role is :title
-    or (words[at].role is :number and (at == 0 or words[at - 1].ending is :line))
-}
-
-// Leaves out any "3." or "Dr." that a sentence begins with.
-pub fn without_label(words: [Word], sentence: Span) -> Span {
-  var start = sentence.start
-  for at in sentence.start..sentence.end - 1 {
-    if not is_label_word(words, at) { break }
-    if words[at].ending is :spaced_stop | :wide_stop { start = at + 1 }
-  }
-
-  Span { ..sentence, start }
-}
-
-pub fn sentence_at(spans: [Span], at: Size) -> Span {
-  spans[spans.partition_point(span => span.end <= at)]
-}
-
-// Unrelated sentences often begin or end with as many of the same words as this.
-pub const longest_graze = 3
-
-// Returns whether a passage that runs on into `sentence` reaches too little of it to show that
-// those words came with the rest.
-pub fn Span.grazes(self, sentence: Span) -> Bool {
-  reached = min(@end, sentence.end) - max(@start, sentence.start)
-  reached <= longest_graze and reached < sentence.size()
-}
-
-// Stands for a run of words, whatever their case and punctuation.
-pub type Fingerprint = [u8; 16]
-
-// The hash is a cryptographic one, so that nobody can craft words that pass for someone else's.
-pub fn fingerprint(words: [Word]) -> Fingerprint {
-  var hash = Sha256.new()
-  for word in words {
-    hash.add(word.key)
-    hash.add("\n")
-  }
-
-  digest = hash.digest()
-  var print: Fingerprint = [0; 16]
-  for i in 0..print.size { print[i] = digest[i] }
-  print
 }
 
 // A `:whole_word` is a symbol, or a character of a script that's written without spaces. An

@@ -1,3 +1,5 @@
+import ./sentences { sentence_sizes }
+
 fn texts(text: Str) -> List<Text> { split(text).map(word => word.text) }
 fn keys(text: Str) -> Text { split(text).map(word => word.key).join(" ") }
 
@@ -65,26 +67,6 @@ test "a character of a script without spaces is part of a word, and its accents 
   expect lengths("น้ำ ນ້ຳ ខ្មែ မြန်") == [1; 8]
 }
 
-fn sentence_sizes(text: Str) -> List<Size> { sentences(split(text)).map(span => span.size()) }
-
-test "a sentence ends at a stop or at the end of a line" {
-  expect sentence_sizes("History\nCats purr. Do \"dogs bark?\" See example.com now") == [1, 2, 3, 4]
-  expect sentence_sizes("猫だ。犬だ。") == [2, 2]
-  expect sentence_sizes("").is_empty()
-}
-
-test "a stop doesn't end a sentence that has only a line's number, capitals or titles so far" {
-  expect sentence_sizes("Go:\n3. Dr. J. R. Hale came. St. Ives. U.S. mills") == [1, 6, 2, 3]
-  expect sentence_sizes("3.\nDr.\nA.\nGo") == [1, 1, 1, 1]
-  expect sentence_sizes("Go. 3. Ask Dr. Hale. a. Gen. Lee. AB. 3rd. Go")
-    == [1, 1, 2, 1, 1, 1, 1, 1, 1, 1]
-}
-
-test "raised digits and a space end the sentence whose stop they follow" {
-  expect sentence_sizes("Cats purr.¹ Dogs bark.\"²,³ 猫。⁴ Go") == [3, 4, 2, 1]
-  expect sentence_sizes("It has 5 m² and x.¹y too") == [8]
-}
-
 test "a mark is punctuation of the word before it" {
   mark = each("[1]", "[999]", "[a]", "[z]", "[note 3]", "[note 120]", "[citation needed]", "[1][b]")
   (word, next) = each(("cat", " dog"), (`cat."`, " (dog"), ("猫。", "犬"), ("chat ?", " Non"))
@@ -96,10 +78,6 @@ test "a mark is punctuation of the word before it" {
 
 test "a mark stays with the word before it, though it touches the next" {
   expect texts("cat[note 1]dog .[1]owl") == ["cat[note 1]", "dog .[1]", "owl"]
-}
-
-test "the space inside a mark doesn't end a sentence" {
-  expect sentence_sizes("See example.[note 3]com now") == [4]
 }
 
 test "what's in brackets is words, unless it has a mark's form" {
@@ -156,10 +134,4 @@ test "every character that's counted as a word has a key" {
     text = "{Char.of(u32(code)) else continue}"
     expect count(text) == split(text).count(word => not word.key.is_empty())
   }
-}
-
-test "a fingerprint depends on the words and their order alone" {
-  expect fingerprint(split("Cats purr.")) == fingerprint(split("cats, PURR"))
-  expect fingerprint(split("Cats purr.")) != fingerprint(split("Purr cats."))
-  expect fingerprint(split("Cats purr.")) != fingerprint(split("Cat spurr."))
 }
