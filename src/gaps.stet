@@ -1,6 +1,8 @@
 // Works out what stays of the lines that suppressed words are in. Hiding those words and removing
 // them both go by this, so the lines read the same either way.
 import unicode
+import ./characters
+import ./openings
 import ./spans { Span, runs_where }
 import ./words
 
@@ -55,9 +57,9 @@ fn cuts_in(text: Str, opener: Char?, is_last: Bool) -> List<Span> {
     if start == 0 and opener is not none {
       first = cuts_in_line(text, Span { start, end }, opener, is_whole)
     } else if not is_whole {
-      from = Span { start: start + words.lead_of(line).size, end }
+      from = Span { start: start + openings.lead_of(line).size, end }
       last = cuts_in_line(text, from, opener_after(none, line), is_whole)
-    } else if not words.is_punctuation(line) {
+    } else if not characters.is_punctuation(line) {
       // Any lines of punctuation between two that are lost go with them.
       lost = with_space_after(text, Span { start: lost?.start else start, end })
     }

@@ -1,7 +1,7 @@
 // Keeps suppressed words from readers.
+import ./characters { Punctuation }
 import ./credits { ContributionId, Origin, Passage, Piece }
 import ./gaps
-import ./words { Punctuation }
 
 // It has no letters, so a draft that leaves it in adds no word.
 pub const hidden_mark = "[…]"

@@ -1,9 +1,11 @@
 // Takes suppressed words out of a text.
 import unicode
+import ./characters { Punctuation }
 import ./credits { Origin, Piece }
 import ./gaps { Gap }
+import ./openings
 import ./sentences { sentences_in }
-import ./words { Punctuation, any_word }
+import ./words { any_word }
 
 // What a removal puts around a piece that stays. An `end` takes the place of the space after it.
 data Seams { lead: Punctuation = "", end: Punctuation? = none }
@@ -77,13 +79,12 @@ fn seams_of(texts: [Str], is_suppressed: [Bool]) -> List<Seams> {
     (before, next) = (texts.get(gap.span.start - 1), texts.get(gap.span.end))
     seam = close_gap(texts.get(gap.span.start - 2) else "", before, gap, next)
 
-    // As in `words.split`, what begins a line goes with its first word.
     lead = if before is none {
       seam[..]
     } else if next is none {
       ""
     } else {
-      seam.cut_last('\n').1 else ""
+      openings.line_opening(seam) else ""
     }
 
     if before is not none {
@@ -116,7 +117,7 @@ fn close_gap(preceding: Str, before: Str?, gap: Gap, next: Str?) -> Text {
 
     // A table's bar, a heading's closing marks and raised digits keep the space that they had.
     is_closed =
-      not cut.rest.is_empty() or (next?.chars.first() is some(c) and words.is_raised_digit(c))
+      not cut.rest.is_empty() or (next?.chars.first() is some(c) and characters.is_raised_digit(c))
     if is_last or (follows_word and is_closed and not removed.contains("\n")) {
       space = space_after(removed)
     } else if before is not none or not seam.is_empty() {
@@ -158,10 +159,10 @@ fn widest_space(space: Str, removed: Str, needs_any: Bool) -> Text {
 // Quotes, brackets, raised digits and space may follow it.
 fn stop_at_end(text: Str) -> Text {
   (closed, _) = unicode.split_suffix_where(text, c => {
-    (words.is_separator(c) and not words.is_stop(c)) or words.is_raised_digit(c)
+    (characters.is_separator(c) and not characters.is_stop(c)) or characters.is_raised_digit(c)
   })
 
-  unicode.split_suffix_where(closed, words.is_stop).1
+  unicode.split_suffix_where(closed, characters.is_stop).1
 }
 
 // It can if it ends in a word, or in a quote, a bracket or a sign that closes one. But raised

@@ -1,5 +1,6 @@
 // Divides an earlier release's editions into today's words, and traces each again for what wasn't
 // saved: its signs' origins, and in the oldest data its words' places. No word's credit changes.
+import ./characters
 import ./credits { ContributionId, Credited, Origin, Piece, late_places }
 import ./removal
 import ./state { Contribution, State }
@@ -74,7 +75,7 @@ fn with_marks_as_cut(text: Credited, saved: [Piece]) -> List<Piece> {
     )..starts.partition_point(it => it < end) {
       (offset, other) = (starts[inner] - start, saved[inner].origin)
       part = word.text[offset..].first_bytes(saved[inner].text.size)
-      if word.role is :sign or words.is_punctuation(part) { continue }
+      if word.role is :sign or characters.is_punctuation(part) { continue }
       pieces.push(Piece { text: word.text[done..offset], origin })
       (origin, done) = (if other.contribution == own.contribution { own } else { other }, offset)
     }

@@ -3,7 +3,9 @@
 import diff
 import json { Json }
 import unicode
+import ./characters
 import ./credits { ContributionId, Passage, Stretch }
+import ./openings
 import ./redaction { Shown }
 import ./words
 
@@ -99,8 +101,8 @@ pub fn summary(edition: [Shown], id: ContributionId) -> Summary {
 // It has nothing of the next line, and not what divides it from the line before, such as a bullet.
 fn excerpt_of(run: Stretch) -> Text {
   text = words.beginning(run.text, excerpt_words, run.preceding)
-  start = if run.preceding.ends_with("\n") { words.lead_of(text).size } else { 0 }
-  (spelled, tail) = unicode.split_suffix_where(text[start..], c => not words.is_in_word(c))
+  start = if run.preceding.ends_with("\n") { openings.lead_of(text).size } else { 0 }
+  (spelled, tail) = unicode.split_suffix_where(text[start..], c => not characters.is_in_word(c))
   unicode.trim("{spelled}{tail.cut('\n').0}")
 }
 

@@ -1,5 +1,7 @@
 // Splits a text into the words that are traced.
 import unicode
+import ./characters { is_in_word, is_invisible, is_punctuation, is_raised_digit, is_stop, kind_of }
+import ./openings { opening_size }
 import ./spans { Span }
 
 // `text` is the word as it was written, with its punctuation, its footnote marks and the space
@@ -80,69 +82,6 @@ pub fn split(text: Str, preceding: Str = "") -> List<Word> {
   words
 }
 
-// Returns how much of the punctuation `between` two words goes with the second. That's whatever
-// begins its line, opens a quotation or touches just that word, but never a mark. `plain` is the
-// same with its marks replaced.
-fn opening_size(between: Str, plain: Str) -> Size {
-  if plain.size <= 1 and plain is "" | " " | "\n" { return 0 }
-
-  (spaced, touching) = unicode.split_suffix_where(plain, c => not sets_apart(c))
-  openings: List<Str> = if plain.cut_last('\n').1 is some(line) {
-    [line]
-  } else {
-    [from_opening_quote(plain), if spaced.is_empty() { "" } else { touching }]
-  }
-
-  var size = 0
-  for opening in openings {
-    if between.ends_with(opening) { size = max(size, opening.size) }
-  }
-
-  size
-}
-
-// A table's cells need no space between them.
-fn sets_apart(c: Char) -> Bool { c.is_space() or c == '|' }
-
-// Returns the end of some punctuation, from any mark that opens a quotation of the next word.
-fn from_opening_quote(between: Str) -> Str {
-  (before_dots, _) = unicode.split_suffix_where(between, c => c == '.')
-  (closed, _) =
-    unicode.split_suffix_where(before_dots, c => not is_stop(c) and not is_closing_quote(c))
-  (spaced, _) = unicode.split_suffix_where(between, c => not sets_apart(c))
-  var follows_space = false
-  for (at, c) in unicode.char_indices(between) {
-    // German closes a quotation with the same marks, as in "„Faust“ ist" and "»Faust«-Ausgabe".
-    is_placed = follows_space or (at >= spaced.size and not between.ends_with("-"))
-    if at >= closed.size and is_opening_quote(c) and is_placed { return between[at..] }
-    follows_space = sets_apart(c)
-  }
-
-  ""
-}
-
-fn is_opening_quote(c: Char) -> Bool {
-  c is '«' | '‹' | '“' | '‘' | '„' | '‚' | '「' | '『' | '｢' | '\u{301d}' | '《' | '〈' | '﹁'
-    | '﹃'
-}
-
-fn is_closing_quote(c: Char) -> Bool {
-  c is '»' | '›' | '”' | '’' | '」' | '』' | '｣' | '\u{301e}' | '\u{301f}' | '》' | '〉' | '﹂'
-    | '﹄'
-}
-
-// Returns what begins a line and isn't its first word's own, such as "## " or "- ". That's the
-// spaced punctuation before any quotation, and a bullet or a heading's marks even with no space.
-pub fn lead_of(line: Str) -> Str {
-  (opening, _) = unicode.split_prefix_where(line, c => {
-    not is_in_word(c) and not is_opening_quote(c) and c is not '"' | '\''
-  })
-
-  (spaced, touching) = unicode.split_suffix_where(opening, c => not c.is_space())
-  (marks, _) = unicode.split_prefix_where(touching, c => c is '•' | '‣' | '・' | '=')
-  line[..spaced.size + if marks == "=" { 0 } else { marks.size }]
-}
-
 // Punctuation alone counts as no word. This is much quicker than `split`, since it makes no keys.
 pub fn count(text: Str, preceding: Str = "") -> Int {
   find_spellings(replace_marks(text, preceding, filler: "]"), preceding).size
@@ -157,30 +96,6 @@ pub fn beginning(text: Str, wanted: Size, preceding: Str = "") -> Text {
     .first_items(wanted)
     .map(word => word.text)
     .join("")
-}
-
-// A `:whole_word` is a symbol, or a character of a script that's written without spaces. An
-// `:attachment` is an accent or an invisible character, and belongs to what it follows. A `:sign`
-// is a separator, unless it stands alone.
-type CharKind = letter | whole_word | attachment | sign | separator
-
-fn kind_of(c: Char) -> CharKind {
-  if c is 'a'..='z' | 'A'..='Z' | '0'..='9' { return :letter }
-  if is_invisible(c) { return :attachment }
-  if c is '$' | '&' | '+' | '<' | '=' | '>' | '~' { return :sign }
-  if Int(c) < 128 { return :separator }
-
-  match unicode.category(c) {
-    :nonspacing_mark | :spacing_mark | :enclosing_mark => :attachment
-    _ if c is 'ﾞ' | 'ﾟ' => :attachment  // Unicode lists these half-width accents as letters.
-    :other_symbol | :private_use | :unassigned => :whole_word
-    :currency_symbol | :math_symbol => :sign
-    :decimal_number | :letter_number | :other_number => :letter
-    _ if not unicode.is_letter(c) => :separator
-    _ if unicode.script(c) is :han | :hiragana | :katakana | :thai | :lao | :khmer | :myanmar =>
-      :whole_word
-    else => :letter
-  }
 }
 
 // Returns whether the sign at `at` has a space before it, and no letter, digit or other sign
@@ -203,26 +118,6 @@ fn ends_in_space(text: Str) -> Bool {
 
 fn is_mid_line(preceding: Str) -> Bool {
   not preceding.is_empty() and not preceding.ends_with("\n")
-}
-
-// Punctuation and space, which stand between words.
-pub fn is_separator(c: Char) -> Bool { kind_of(c) is :separator | :sign }
-
-pub fn is_in_word(c: Char) -> Bool { kind_of(c) is :letter | :whole_word }
-
-// Returns whether a text has no letter, digit or symbol.
-pub fn is_punctuation(text: Str) -> Bool { text.chars.all(c => not is_in_word(c)) }
-
-pub type Punctuation = Text where is_punctuation(it)
-
-// Unicode's own list leaves out the control characters, and three that mark annotations.
-fn is_invisible(c: Char) -> Bool {
-  match Int(c) {
-    0x20..=0x7e => false
-    0..=0x1f | 0x7f..=0x9f => not c.is_space()
-    0xfff9..=0xfffb => true
-    else => unicode.is_default_ignorable(c)
-  }
 }
 
 pub fn without_marks(text: Str, preceding: Str = "") -> Text {
@@ -338,10 +233,6 @@ fn quarters_in(c: Char) -> Int {
     else => 4
   }
 }
-
-pub fn is_stop(c: Char) -> Bool { c is '.' | '!' | '?' | '।' | '؟' | '。' | '！' | '？' }
-
-pub fn is_raised_digit(c: Char) -> Bool { c is '⁰' | '¹' | '²' | '³' | '⁴'..='⁹' }
 
 fn role_of(spelling: Str, key: Str) -> Role {
   if spelling.chars.first() is some(c) and kind_of(c) is :sign { return :sign }
