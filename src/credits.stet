@@ -1,4 +1,6 @@
 // A text together with the origin of each of its words.
+import ./context { Context }
+import ./marks { without_marks }
 import ./words { Word }
 
 // Contributions are numbered from 1 in the order they were published, so a lower one is older.
@@ -28,9 +30,8 @@ pub data Passage { text: Text, origin: ContributionId }
 // One word's text and origin. Where the places aren't known, it may be a whole passage.
 pub data Piece { text: Text, origin: Origin }
 
-// Returns the text of the piece before this position, which `words.split` needs.
-pub fn preceding(pieces: [Piece], at: Size) -> Str {
-  if at == 0 { "" } else { pieces[at - 1].text }
+pub fn context_at(pieces: [Piece], at: Size) -> Context {
+  if at == 0 { :text_start } else { Context.after(pieces[at - 1].text) }
 }
 
 pub fn unplaced(passages: [Passage]) -> List<Piece> {
@@ -106,13 +107,13 @@ fn joined(pieces: [Piece]) -> Text {
 fn are_marks_whole(pieces: [Piece]) -> Bool {
   pieces.all(piece => not piece.text.has('['))
     or List
-        .filled_by(pieces.size, at => words.without_marks(pieces[at].text, preceding(pieces, at)))
+        .filled_by(pieces.size, at => without_marks(pieces[at].text, context_at(pieces, at)))
         .join("")
-      == words.without_marks(joined(pieces))
+      == without_marks(joined(pieces))
 }
 
-// Some words in a row, with the last of the text before them.
-pub data Stretch { preceding: Text, text: Text }
+// Some words in a row.
+pub data Stretch { context: Context, text: Text }
 
 // Returns each unbroken run of a contribution's words, with their whole marks.
 pub fn runs_from(passages: [Passage], id: ContributionId) -> List<Stretch> {
@@ -136,7 +137,7 @@ pub fn runs_from(passages: [Passage], id: ContributionId) -> List<Stretch> {
     if is_own and is_open {
       runs[runs.size - 1].text.add(piece.text)
     } else if is_own {
-      runs.push(Stretch { preceding: preceding(pieces, done).last_bytes(4), text: piece.text })
+      runs.push(Stretch { context: context_at(pieces, done), text: piece.text })
     }
 
     is_open = is_own
@@ -155,7 +156,7 @@ pub fn Credited.of(pieces: [Piece]) -> Credited {
   for done, piece in pieces {
     invariant signed_words(all_words, origins) == signed_pieces(pieces[..done])
 
-    split = words.split(piece.text, preceding(pieces, done))
+    split = words.split(piece.text, context_at(pieces, done))
     spec all_split = split
     for at, word in take split {
       invariant signed_words(all_words, origins)

@@ -2,6 +2,7 @@
 // them both go by this, so the lines read the same either way.
 import unicode
 import ./characters
+import ./context { Context }
 import ./openings
 import ./spans { Span, runs_where }
 import ./words
@@ -92,8 +93,8 @@ fn cuts_in_line(text: Str, part: Span, opener: Char?, ends_line: Bool) -> List<S
     }
 
     (_, cell) = unicode.split_prefix_where(text[start..at], c => c.is_space())
-    preceding = if at == cell.size { words.any_word } else { text[..at - cell.size] }
-    if words.count(cell, preceding) > 0 {
+    context = if at == cell.size { :after_space } else { Context.after(text[..at - cell.size]) }
+    if words.count(cell, context) > 0 {
       cuts.push(with_space_after(text, Span { start: at - cell.size, end: at }))
     }
 

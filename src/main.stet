@@ -12,10 +12,10 @@
 //   on honest sentences and on real copies.
 // - A name is taken for a copied passage. `Word.length` counts a character as part of a word,
 //   `memory.passage_spans` has the claims, and overlap.tests draws copies in each script.
-// - A footnote mark changes a credit, a refusal or a removal. `words.split` reads it as
+// - A footnote mark changes a credit, a refusal or a removal. marks.stet makes it
 //   punctuation, and marks.tests plays histories with marks and without.
 // - A sign that stands alone is counted, hidden or removed as part of someone else's word.
-//   `words.split` reads it as a word, and signs.tests draws lines of signs by several writers.
+//   signs.stet makes it a word, and signs.tests draws lines of signs by several writers.
 // - A suppressed word is shown. `State.redacted` has the claims, readers' routes have no other way
 //   to an edition's text, and secrecy.stet proves that their replies don't depend on such a word.
 // - A member's list has someone else's contribution or words, or misses one of theirs.

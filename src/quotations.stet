@@ -1,5 +1,6 @@
 // Finds the words of a contribution that a flag's quotations name.
 import graph { UnionFind }
+import ./context { Context }
 import ./credits { ContributionId, Credited }
 import ./fingerprints { Fingerprint }
 import ./memory
@@ -77,8 +78,8 @@ fn named_by(
 // A sign that a quotation begins with may be a word, or may begin its line as a bullet does.
 fn readings_of(quotation: Str) -> List<List<Word>> {
   // A text of punctuation alone is split into one word, which has no key.
-  var readings = ["", words.any_word].map(preceding => {
-    words.split(quotation, preceding).filter(word => not word.key.is_empty())
+  var readings = [Context.line_start, :after_space].map(context => {
+    words.split(quotation, context).filter(word => not word.key.is_empty())
   })
 
   readings.dedup()

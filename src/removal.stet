@@ -1,11 +1,13 @@
 // Takes suppressed words out of a text.
 import unicode
 import ./characters { Punctuation }
+import ./context { Context }
 import ./credits { Origin, Piece }
 import ./gaps { Gap }
+import ./marks { without_marks }
 import ./openings
-import ./sentences { sentences_in }
-import ./words { any_word }
+import ./sentences
+import ./words
 
 // What a removal puts around a piece that stays. An `end` takes the place of the space after it.
 data Seams { lead: Punctuation = "", end: Punctuation? = none }
@@ -100,7 +102,7 @@ fn seams_of(texts: [Str], is_suppressed: [Bool]) -> List<Seams> {
 // Returns what stands between two pieces, in place of the first one's space and the gap after it.
 fn close_gap(preceding: Str, before: Str?, gap: Gap, next: Str?) -> Text {
   // Footnote marks make no difference to the seam.
-  body = words.without_marks(without_space(before else ""), preceding)
+  body = without_marks(without_space(before else ""), Context.after(preceding))
   var seam = "", space = space_after(before else ""), rest = gap.lead[..]
   for at, cut in gap.cuts {
     if not rest.is_empty() {
@@ -109,7 +111,7 @@ fn close_gap(preceding: Str, before: Str?, gap: Gap, next: Str?) -> Text {
       space = space_after(stays)
     }
 
-    removed = words.without_marks(cut.text, any_word)
+    removed = without_marks(cut.text, :after_space)
     follows_word = before is not none and seam.is_empty() and not space.contains("\n")
     if follows_word and can_take_stop(body, preceding) { seam = stop_in(removed) }
 
@@ -137,16 +139,13 @@ fn close_gap(preceding: Str, before: Str?, gap: Gap, next: Str?) -> Text {
 }
 
 // If the removed words finished a sentence that others began, it still needs their stop.
-fn stop_in(removed: Str) -> Text {
-  text = words.split(any_word + removed)
-  stop_at_end(text[..sentences_in(text)[0].end].map(word => word.text).join(""))
-}
+fn stop_in(removed: Str) -> Text { stop_at_end(sentences.rest_of_sentence(removed)) }
 
 // A line or a paragraph that ended inside the removed words still ends. If `needs_any` and `space`
 // is empty, any space among them will do.
 fn widest_space(space: Str, removed: Str, needs_any: Bool) -> Text {
   var widest = copy space
-  for word in words.split(removed, any_word) {
+  for word in words.split(removed, :after_space) {
     found = space_after(word.text)
     if (needs_any and widest.is_empty()) or found.count("\n") > widest.count("\n") {
       widest = found
@@ -168,15 +167,15 @@ fn stop_at_end(text: Str) -> Text {
 // It can if it ends in a word, or in a quote, a bracket or a sign that closes one. But raised
 // digits may have a stop before them.
 fn can_take_stop(text: Str, preceding: Str) -> Bool {
-  last = words.split(text, preceding).last() else return false
+  last = words.split(text, Context.after(preceding)).last() else return false
   last.text[last.spelling.end..].chars.all(
     c => c is '"' | '\'' | '’' | '”' | '»' | ')' | ']' | '）' | '」' | '%'
-  ) and not (last.role is :raised and stop_at_end(words.without_marks(preceding + text)) != "")
+  ) and not (last.role is :raised and stop_at_end(without_marks(preceding + text)) != "")
 }
 
 fn would_run_together(before: Str, next: Str) -> Bool {
-  apart = words.count(before, any_word) + words.count(next, any_word)
-  words.count("{before}{next}", any_word) != apart
+  apart = words.count(before, :after_space) + words.count(next, :after_space)
+  words.count("{before}{next}", :after_space) != apart
 }
 
 fn space_after(text: Str) -> Text {

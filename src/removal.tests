@@ -1,5 +1,6 @@
 import random
 import ./credits { Credited }
+import ./sentences { sentences_in }
 
 // Every second part is suppressed.
 fn cut(parts: [Str]) -> Text {

@@ -28,6 +28,15 @@ pub fn sentences_in(words: [Word]) -> List<Span> {
   found
 }
 
+// `text` goes on with a sentence that has begun. Returns as much of it as that sentence takes.
+pub fn rest_of_sentence(text: Str) -> Text {
+  // A `Context` can't say this much. The sentence needs a word of its own, so that a "Dr." in
+  // `text` is no label, and a stop that `text` begins with has something to end.
+  begun = "It "
+  all = words.split(begun + text)
+  all[..sentences_in(all)[0].end].map(word => word.text).join("")[begun.size..]
+}
+
 fn is_spaced_note(word: Word) -> Bool {
   word.role is :raised and word.ending is :space | :spaced_stop | :line
 }

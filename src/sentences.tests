@@ -25,3 +25,9 @@ test "raised digits and a space end the sentence whose stop they follow" {
 test "the space inside a mark doesn't end a sentence" {
   expect sentence_sizes("See example.[note 3]com now") == [4]
 }
+
+test "a sentence that has begun ends at its next stop, even one after a title" {
+  expect rest_of_sentence("on mats.¹ They hunt.") == "on mats.¹ "
+  expect rest_of_sentence("Dr. Hale came.") == "Dr. "
+  expect rest_of_sentence(". They hunt.") == ". "
+}

@@ -65,7 +65,7 @@ pub fn authors(passages: [PassageView]) -> List<Author> {
   pieces = credits.with_whole_marks(credits.unplaced(numbered))
   for at, piece in pieces {
     name = passages[piece.origin.contribution].author else continue
-    count = words.count(piece.text, credits.preceding(pieces, at))
+    count = words.count(piece.text, credits.context_at(pieces, at))
     if count > 0 { counts.get_or_insert(name, 0) += count }
   }
 
@@ -82,8 +82,7 @@ pub data Summary { words: Int, excerpt: Text }
 // `edition` is the one that contribution `id` made.
 pub fn summary(edition: [Shown], id: ContributionId) -> Summary {
   // Both come from the contribution's own runs, and from nothing else.
-  claim result.words
-    == runs_from(edition, id).map(run => words.count(run.text, run.preceding)).sum()
+  claim result.words == runs_from(edition, id).map(run => words.count(run.text, run.context)).sum()
   claim if result.words == 0 {
     result.excerpt == ""
   } else {
@@ -91,7 +90,7 @@ pub fn summary(edition: [Shown], id: ContributionId) -> Summary {
   }
 
   runs = runs_from(edition, id)
-  counts = runs.map(run => words.count(run.text, run.preceding))
+  counts = runs.map(run => words.count(run.text, run.context))
   total = counts.sum()
   if total == 0 { return Summary { words: 0, excerpt: "" } }
   longest = counts.find_max_by(count => count) else panic("some run has a word")
@@ -100,8 +99,8 @@ pub fn summary(edition: [Shown], id: ContributionId) -> Summary {
 
 // It has nothing of the next line, and not what divides it from the line before, such as a bullet.
 fn excerpt_of(run: Stretch) -> Text {
-  text = words.beginning(run.text, excerpt_words, run.preceding)
-  start = if run.preceding.ends_with("\n") { openings.lead_of(text).size } else { 0 }
+  text = words.beginning(run.text, excerpt_words, run.context)
+  start = if run.context is :line_start { openings.lead_of(text).size } else { 0 }
   (spelled, tail) = unicode.split_suffix_where(text[start..], c => not characters.is_in_word(c))
   unicode.trim("{spelled}{tail.cut('\n').0}")
 }
@@ -121,7 +120,7 @@ const nobody: ContributionId = 0
 
 // What follows hidden words is read as it would be after any word.
 fn stand_in(mask: Str) -> Str {
-  if mask.ends_with("\n") { "x\n" } else { words.any_word }
+  if mask.ends_with("\n") { "x\n" } else { "x " }
 }
 
 pub type ChangeKind = same | removed | added

@@ -1,7 +1,10 @@
 // Splits a text into the words that are traced.
 import unicode
-import ./characters { is_in_word, is_invisible, is_punctuation, is_raised_digit, is_stop, kind_of }
+import ./characters { is_invisible, is_punctuation, is_raised_digit, is_stop, kind_of }
+import ./context { Context }
+import ./marks { with_plain_marks }
 import ./openings { opening_size }
+import ./signs
 import ./spans { Span }
 
 // `text` is the word as it was written, with its punctuation, its footnote marks and the space
@@ -28,19 +31,14 @@ pub type Quarters = Int where 1 <= it <= 4
 
 pub spec fn bytes_of(words: [Word]) -> [u8] { words.flat_map(word => word.text.bytes) }
 
-// Any word will do as `preceding`, for a text that's known to start in the middle of a line.
-pub const any_word = "x "
-
 // Joining the words' texts gives `text` back. So a text of punctuation alone is one word.
 //
-// Whether a sign is a word depends on its line. So for part of a text, pass the word `preceding`
-// it.
-pub fn split(text: Str, preceding: Str = "") -> List<Word> {
+// Here and below, leave `context` out only for a whole edition or its beginning.
+pub fn split(text: Str, context: Context = :text_start) -> List<Word> {
   claim bytes_of(result) == text
 
-  // Each mark is read as plain punctuation of the same size, so the two texts' positions agree.
-  plain = replace_marks(text, preceding, filler: "]")
-  spellings = find_spellings(plain, preceding)
+  plain = with_plain_marks(text, context)
+  spellings = find_spellings(plain, context)
   if spellings.is_empty() and not text.is_empty() {
     return [
       Word {
@@ -83,94 +81,25 @@ pub fn split(text: Str, preceding: Str = "") -> List<Word> {
 }
 
 // Punctuation alone counts as no word. This is much quicker than `split`, since it makes no keys.
-pub fn count(text: Str, preceding: Str = "") -> Int {
-  find_spellings(replace_marks(text, preceding, filler: "]"), preceding).size
+pub fn count(text: Str, context: Context = :text_start) -> Int {
+  find_spellings(with_plain_marks(text, context), context).size
 }
 
 // Returns the text of the first `wanted` words, without splitting the rest.
-pub fn beginning(text: Str, wanted: Size, preceding: Str = "") -> Text {
+pub fn beginning(text: Str, wanted: Size, context: Context = :text_start) -> Text {
   // It takes the next word to show whose the punctuation before it is.
-  next = find_spellings(replace_marks(text, preceding, filler: "]"), preceding, most: wanted + 1)
-    .get(wanted)
-  split(text[..next?.end else text.size], preceding)
+  next = find_spellings(with_plain_marks(text, context), context, most: wanted + 1).get(wanted)
+  split(text[..next?.end else text.size], context)
     .first_items(wanted)
     .map(word => word.text)
     .join("")
 }
 
-// Returns whether the sign at `at` has a space before it, and no letter, digit or other sign
-// straight after it. It's then a word, if its line has one before it.
-fn stands_alone(text: Str, at: Size, preceding: Str) -> Bool {
-  (before, _) = unicode.split_suffix_where(text[..at], is_invisible)
-  if not ends_in_space(if before.is_empty() { preceding } else { before }) { return false }
-  for (offset, c) in unicode.char_indices(text[at..]) {
-    if offset > 0 and kind_of(c) is not :attachment {
-      return kind_of(c) is not :letter | :sign and not unicode.is_letter(c)
-    }
-  }
-
-  true
-}
-
-fn ends_in_space(text: Str) -> Bool {
-  not unicode.split_suffix_where(text, c => c.is_space()).1.is_empty()
-}
-
-fn is_mid_line(preceding: Str) -> Bool {
-  not preceding.is_empty() and not preceding.ends_with("\n")
-}
-
-pub fn without_marks(text: Str, preceding: Str = "") -> Text {
-  replace_marks(text, preceding, filler: "")
-}
-
-// Puts `filler` in place of each byte of each footnote mark. A mark touches a word, that word's
-// punctuation or another mark.
-fn replace_marks(text: Str, preceding: Str, filler: Str) -> Text {
-  if not text.has('[') { return text }
-
-  var replaced = "", done = 0, has_word = false, touches_word = false
-  var line_has_word = is_mid_line(preceding)
-  for (at, c) in unicode.char_indices(text) {
-    if at < done { continue }
-    line_has_word = line_has_word or is_in_word(c)
-    if c.is_space() {
-      touches_word = false
-      if c == '\n' { line_has_word = false }
-    } else if not touches_word {
-      is_word = is_in_word(c)
-        or (line_has_word and kind_of(c) is :sign and stands_alone(text, at, preceding))
-      touches_word = is_word or (has_word and is_spaced_closer(c))
-      has_word = has_word or is_word
-    } else if c == '[' and mark_size(text[at..]) is some(size) {
-      replaced.add(text[done..at])
-      replaced.add(filler.repeat(size))
-      done = at + size
-    }
-  }
-
-  replaced + text[done..]
-}
-
-// These belong to the word before them even after a space, as in French or Hindi.
-fn is_spaced_closer(c: Char) -> Bool { c is '.' | '!' | '?' | '।' | '؟' | ';' | ':' | '»' | '%' }
-
-const longest_mark = "[citation needed]"
-
-// Returns the size of the mark that `text` begins with.
-fn mark_size(text: Str) -> Size? {
-  (label, rest) = (try text.first_bytes(longest_mark.size).strip_prefix("[")).cut(']')
-  number = label.trim_prefix("note ")
-  is_mark = label == "citation needed"
-    or (label.size == 1 and label[0] is 'a'..='z')
-    or (1 <= number.size <= 3 and number.bytes.all(byte => byte.is_digit()))
-  if is_mark and rest is not none { label.size + 2 } else { none }
-}
-
 // Returns the bytes that each word's letters take up.
-fn find_spellings(text: Str, preceding: Str, most: Size? = none) -> List<Span> {
-  var spellings = List<Span>(), is_open = false, line_has_word = is_mid_line(preceding)
+fn find_spellings(text: Str, context: Context, most: Size? = none) -> List<Span> {
+  var spellings = List<Span>(), is_open = false, reader = signs.Reader(text, context)
   for (at, c) in unicode.char_indices(text) {
+    reader.pass(c)
     kind = kind_of(c)
     end = at + c.utf8_size()
     continues = spellings.last() is some(last) and match kind {
@@ -181,13 +110,10 @@ fn find_spellings(text: Str, preceding: Str, most: Size? = none) -> List<Span> {
 
     if continues {
       spellings[spellings.size - 1].end = end
-    } else if kind is :letter | :whole_word
-        or (kind is :sign and line_has_word and stands_alone(text, at, preceding)) {
+    } else if reader.is_word(at, kind) {
       if most == some(spellings.size) { break }
       spellings.push(Span { start: at, end })
-      (is_open, line_has_word) = (kind is :letter, true)
-    } else if c == '\n' {
-      line_has_word = false
+      is_open = kind is :letter
     }
   }
 
