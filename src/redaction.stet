@@ -1,7 +1,7 @@
 // Keeps suppressed words from readers.
 import ./characters { Punctuation }
 import ./credits { ContributionId, Origin, Passage, Piece }
-import ./gaps
+import ./gaps { Cut }
 
 // It has no letters, so a draft that leaves it in adds no word.
 pub const hidden_mark = "[…]"
@@ -66,11 +66,14 @@ pub fn masks_of(parts: [Part]) -> List<Punctuation> {
 
   var masks = List.filled<Punctuation>(parts.size, "")
   for gap in gaps.find(parts.map(it => it.passage.text[..]), parts.map(it => it.is_suppressed)) {
-    marked = gap.cuts.map(cut => "{hidden_mark}{space_after(cut.text)}{cut.rest}")
-    masks[gap.span.end - 1] = gap.lead + marked.join("")
+    masks[gap.span.end - 1] = gap.lead + gap.cuts.map(cut => masked(cut)).join("")
   }
 
   masks
 }
 
-fn space_after(text: Str) -> Str { text[text.trim_end().size..] }
+// A reader is shown only the ASCII space that hidden words end in. That's less than
+// `spaces.space_after`, which a removal goes by.
+fn masked(cut: Cut) -> Text {
+  "{hidden_mark}{cut.text[cut.text.trim_end().size..]}{cut.rest}"
+}

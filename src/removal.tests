@@ -1,6 +1,7 @@
 import random
 import ./credits { Credited }
 import ./sentences { sentences_in }
+import ./words
 
 // Every second part is suppressed.
 fn cut(parts: [Str]) -> Text {
