@@ -43,7 +43,7 @@ pub fn Edit.by_sentences(before: [Word], after: [Word]) -> Edit {
   old_prints = old_sentences.map(span => fingerprint(before[span.start..span.end]))
   new_prints = new_sentences.map(span => fingerprint(after[span.start..span.end]))
 
-  var hunk = Hunk {}, removed = Map<Fingerprint, Deque<Span>>(), added = List<Size>()
+  var hunk = Hunk {}, removed = List<(Fingerprint, Span)>(), added = List<(Fingerprint, Span)>()
   for item in diff.items(old_prints, new_prints) {
     match item {
       :same(from, to) => {
@@ -52,22 +52,17 @@ pub fn Edit.by_sentences(before: [Word], after: [Word]) -> Edit {
       }
       :removed(from) => {
         hunk.removed.push(old_sentences[from])
-        removed.get_or_insert(old_prints[from], Deque()).push_back(old_sentences[from])
+        removed.push((old_prints[from], old_sentences[from]))
       }
       :added(to) => {
         hunk.added.push(new_sentences[to])
-        added.push(to)
+        added.push((new_prints[to], new_sentences[to]))
       }
     }
   }
 
   change.hunks.push(hunk)
-  for to in added {
-    if edit removed.get(new_prints[to]) is some(places) and places.pop_front() is some(moved) {
-      change.keep_sentence(moved, new_sentences[to])
-    }
-  }
-
+  for (from, to) in pair_off(removed, added, _ => true) { change.keep_sentence(from, to) }
   change.match_renumbered()
   change
 }
@@ -81,32 +76,47 @@ fn Edit.match_renumbered(edit self) {
     return
   }
 
+  items = Hunk {
+    removed: removed.map(span => without_label(@before, span)),
+    added: added.map(span => without_label(@after, span)),
+  }
+
   var labels = Hunk {}
-  for (from, to) in @equal_spans(
-    removed.map(span => without_label(@before, span)),
-    added.map(span => without_label(@after, span)),
-  ) {
+  for (from, to) in @pair_unmatched(items, fingerprint, _ => true) {
     @keep_sentence(from, to)
     labels.removed.push(Span { start: sentence_at(removed, from.start).start, end: from.start })
     labels.added.push(Span { start: sentence_at(added, to.start).start, end: to.start })
   }
 
-  for (from, to) in @equal_spans(labels.removed, labels.added) { @keep_sentence(from, to) }
+  for (from, to) in @pair_unmatched(labels, fingerprint, _ => true) { @keep_sentence(from, to) }
 }
 
-// Pairs off, in order, the spans that have the same words and aren't matched yet.
-fn Edit.equal_spans(self, removed: [Span], added: [Span]) -> List<(Span, Span)> {
-  var gone = Map<Fingerprint, Deque<Span>>(), pairs = List<(Span, Span)>()
-  for from in removed {
-    if not @is_kept[from.start..from.end].has(true) {
-      gone.get_or_insert(fingerprint(@before[from.start..from.end]), Deque()).push_back(from)
-    }
-  }
+// Pairs off the hunk's spans in which no word is matched yet.
+fn Edit.pair_unmatched<K: Key + Copy>(
+  self,
+  hunk: Hunk,
+  key_of: fn([Word]) -> K,
+  may_pair: fn(Span) -> Bool,
+) -> List<(Span, Span)> {
+  removed = hunk.removed.filter(span => not @has_kept_word(span))
+  added = hunk.added.filter(span => not @has_matched_word(span))
+  pair_off(
+    removed.map(span => (key_of(@before[span.start..span.end]), span)),
+    added.map(span => (key_of(@after[span.start..span.end]), span)),
+    may_pair,
+  )
+}
 
-  for to in added {
-    if @sources[to.start..to.end].all(source => source is none)
-        and edit gone.get(fingerprint(@after[to.start..to.end])) is some(places)
-        and places.pop_front() is some(from) {
+// Gives each added span that `may_pair` the first removed one that has its key and is still free.
+fn pair_off<K: Key + Copy>(
+  take removed: List<(K, Span)>,
+  added: [(K, Span)],
+  may_pair: fn(Span) -> Bool,
+) -> List<(Span, Span)> {
+  var free = Map<K, Deque<Span>>(), pairs = List<(Span, Span)>()
+  for (key, from) in take removed { free.get_or_insert(key, Deque()).push_back(from) }
+  for (key, to) in added {
+    if edit free.get(key) is some(alike) and may_pair(to) and alike.pop_front() is some(from) {
       pairs.push((from, to))
     }
   }
@@ -114,32 +124,18 @@ fn Edit.equal_spans(self, removed: [Span], added: [Span]) -> List<(Span, Span)> 
   pairs
 }
 
-// Matches each sentence that has just the words of one that's gone, in any order, unless it's
-// already accounted for. One that stood in the same place comes first.
-pub fn Edit.match_reordered(edit self, is_accounted_for: fn(Span) -> Bool) {
+// Matches each sentence that has just the words of one that's gone, in any order, unless it
+// `is_copy`. One that stood in the same place comes first.
+pub fn Edit.match_reordered(edit self, is_copy: fn(Span) -> Bool) {
   for hunk in @hunks + [whole_of(@hunks)] {
     if hunk.removed.is_empty() or hunk.added.is_empty() { continue }
-    var gone = Map<List<Text>, Deque<Span>>()
-    for from in hunk.removed {
-      if not @is_kept[from.start..from.end].has(true) {
-        gone.get_or_insert(sorted_keys(@before, from), Deque()).push_back(from)
-      }
-    }
-
-    for to in hunk.added {
-      if @sources[to.start..to.end].all(source => source is none)
-          and edit gone.get(sorted_keys(@after, to)) is some(alike)
-          and not is_accounted_for(to)
-          and alike.pop_front() is some(from) {
-        @keep_reordered(from, to)
-      }
+    for (from, to) in @pair_unmatched(hunk, sorted_keys, span => not is_copy(span)) {
+      @keep_reordered(from, to)
     }
   }
 }
 
-fn sorted_keys(text: [Word], span: Span) -> List<Text> {
-  text[span.start..span.end].map(word => word.key).sorted()
-}
+fn sorted_keys(text: [Word]) -> List<Text> { text.map(word => word.key).sorted() }
 
 // A word that the sentence has twice goes with the word after it, as a "the" does, or else with the
 // one before. Any others stay in their order.
@@ -327,6 +323,12 @@ fn Edit.keep_and_extend(edit self, pairs: [Pair], is_accounted_for: fn(Size) -> 
   }
 }
 
+fn Edit.has_kept_word(self, from: Span) -> Bool { @is_kept[from.start..from.end].has(true) }
+
+fn Edit.has_matched_word(self, to: Span) -> Bool {
+  @sources[to.start..to.end].any(source => source is not none)
+}
+
 fn Edit.are_free_and_equal(self, from: Int, to: Int) -> Bool {
   0 <= from < @before.size
     and 0 <= to < @after.size
@@ -371,9 +373,8 @@ fn Edit.in_edited_sentences(
   hunk: Hunk,
   measure: fn(Size, Size) -> Size,
 ) -> List<Pair> {
-  split = Set.of(hunk.removed.filter(span => @is_kept[span.start..span.end].has(true)))
-  joined =
-    Set.of(hunk.added.filter(span => @sources[span.start..span.end].any(at => at is not none)))
+  split = Set.of(hunk.removed.filter(span => @has_kept_word(span)))
+  joined = Set.of(hunk.added.filter(span => @has_matched_word(span)))
 
   var found = List<Pair>()
   for shared in pairs.chunks_by(pair => sentences_of(pair, hunk)) {
