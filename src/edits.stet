@@ -1,4 +1,5 @@
 // Works out which words an edit kept from the edition that it was made to, wherever it put them.
+// The passes are `Edit.by_sentences`, then `match_reordered`, and then `match_words`.
 import diff
 import ./fingerprints { Fingerprint, fingerprint }
 import ./sentences { grazes, longest_graze, sentence_at, sentences_in, without_label }
@@ -24,9 +25,12 @@ pub type Edit {
   after: [Word],
   is_kept: List<Bool>,                // for each word of `before`
   pub readonly sources: List<Size?>,  // for each word of `after`, its position in `before`
+  is_set_aside: List<Bool>,           // for each word of `after`, once `match_words` begins
   sentence_starts: Set<Size>,         // in `after`
   hunks: List<Hunk> = [],
 }
+
+// ## Whole sentences
 
 // Matches the sentences that are unchanged, whether they stayed in place or moved. They come first
 // because a comparison of words can't tell which of two sentences a leading "The" belongs to.
@@ -37,6 +41,7 @@ pub fn Edit.by_sentences(before: [Word], after: [Word]) -> Edit {
     after,
     is_kept: List.filled(before.size, false),
     sources: List.filled<Size?>(after.size, none),
+    is_set_aside: List.filled(after.size, false),
     sentence_starts: Set.of(new_sentences.map(span => span.start)),
   }
 
@@ -140,7 +145,7 @@ fn sorted_keys(text: [Word]) -> List<Text> { text.map(word => word.key).sorted()
 // A word that the sentence has twice goes with the word after it, as a "the" does, or else with the
 // one before. Any others stay in their order.
 fn Edit.keep_reordered(edit self, from: Span, to: Span) {
-  rare = @rare_words(Hunk { removed: [from], added: [to] }, _ => false)
+  rare = @rare_words(Hunk { removed: [from], added: [to] })
   for pair in rare { @keep(pair) }
   for step in [-1, 1] {
     for pair in rare {
@@ -152,57 +157,68 @@ fn Edit.keep_reordered(edit self, from: Span, to: Span) {
     }
   }
 
-  (old_left, new_left) = @words_left(Hunk { removed: [from], added: [to] }, _ => false)
+  (old_left, new_left) = @words_left(Hunk { removed: [from], added: [to] })
   sources = old_left.sorted_by(at => @before[at].key[..])
   for i, after in new_left.sorted_by(at => @after[at].key[..]) {
     @keep(Pair { before: sources[i], after })
   }
 }
 
-// Matches the words that are left, apart from those of `after` that are already accounted for.
-pub fn Edit.match_words(edit self, is_accounted_for: fn(Size) -> Bool) {
+// ## Single words
+
+// Matches the words that are left, surest first. Those of `after` that are `set_aside` are already
+// accounted for.
+pub fn Edit.match_words(edit self, take set_aside: List<Bool>) {
+  require set_aside.size == @after.size
+
+  @is_set_aside = set_aside
   hunks = replace(edit @hunks, [])
   everywhere = whole_of(hunks)
+  is_one_way = hunks.map(hunk => @only_adds_or_deletes(hunk))
 
-  // An edit that only adds words, or only takes some away, keeps all the others.
-  is_one_way = hunks.map(hunk => @only_adds_or_deletes(hunk, is_accounted_for))
-
-  // The surest matches come first.
-  @match_phrases(everywhere, :whole_sentences, is_accounted_for)
-  var in_own_sentences = List<Pair>()
-  for least_rare in [3, 2, 1] {
-    found = @find_edited_sentences(everywhere, least_rare, is_accounted_for)
-    for pair in found { @keep(pair) }
-    in_own_sentences.extend(found)
-  }
-
-  @keep_and_extend(in_own_sentences, is_accounted_for)
-
+  @match_phrases(everywhere, :whole_sentences)
+  @match_edited_sentences(everywhere)
   for index, hunk in hunks {
-    (old_left, new_left) = @words_left(hunk, is_accounted_for)
-    pairs = @common_words(old_left, new_left)
-    edited = @in_edited_sentences(pairs, hunk, (old_size, new_size) => min(old_size, new_size))
-    @keep_and_extend(edited + @in_phrases(pairs, hunk), is_accounted_for)
-
-    if is_one_way[index] {
-      (old_rest, new_rest) = @words_left(hunk, is_accounted_for)
-      rest = unscattered(@common_words(old_rest, new_rest), pair => sentences_of(pair, hunk).0)
-      for pair in unscattered(rest, pair => sentences_of(pair, hunk).1) { @keep(pair) }
-    }
+    @match_common_words(hunk, :half_of_shorter)
+    if is_one_way[index] { @match_rest(hunk) }
   }
 
   // A sentence that has an unedited twin may be in two hunks, and so may a moved phrase. With no
   // place in common, the two versions have to be more alike.
-  (old_left, new_left) = @words_left(everywhere, is_accounted_for)
-  pairs = @common_words(old_left, new_left)
-  edited = @in_edited_sentences(pairs, everywhere, (old_size, new_size) => max(old_size, new_size))
-  @keep_and_extend(edited + @in_phrases(pairs, everywhere), is_accounted_for)
-  @match_phrases(everywhere, :any_phrases, is_accounted_for)
+  @match_common_words(everywhere, :half_of_longer)
+  @match_phrases(everywhere, :any_phrases)
+}
+
+// Matches sentences by their rare words, starting with those that share the most.
+fn Edit.match_edited_sentences(edit self, hunk: Hunk) {
+  var pairs = List<Pair>()
+  for least_rare in [3, 2, 1] {
+    found = @find_edited_sentences(hunk, least_rare)
+    for pair in found { @keep(pair) }
+    pairs.extend(found)
+  }
+
+  @keep_and_extend(pairs)
+}
+
+// How many words two sentences have to share, for one to be an edit of the other.
+type Likeness = half_of_shorter | half_of_longer
+
+// Compares all the hunk's words at once, and keeps those that are in edited sentences or phrases.
+fn Edit.match_common_words(edit self, hunk: Hunk, needed: Likeness) {
+  pairs = @common_words(hunk)
+  @keep_and_extend(@in_edited_sentences(pairs, hunk, needed) + @in_phrases(pairs, hunk))
+}
+
+// An edit that only adds words, or only takes some away, keeps all the others.
+fn Edit.match_rest(edit self, hunk: Hunk) {
+  rest = unscattered(@common_words(hunk), pair => sentences_of(pair, hunk).0)
+  for pair in unscattered(rest, pair => sentences_of(pair, hunk).1) { @keep(pair) }
 }
 
 // Returns whether the hunk's shorter side is all in its longer one, in order.
-fn Edit.only_adds_or_deletes(self, hunk: Hunk, is_accounted_for: fn(Size) -> Bool) -> Bool {
-  (old_left, new_left) = @words_left(hunk, is_accounted_for)
+fn Edit.only_adds_or_deletes(self, hunk: Hunk) -> Bool {
+  (old_left, new_left) = @words_left(hunk)
   var old_done = 0, new_done = 0
   while old_done < old_left.size and new_done < new_left.size {
     is_equal = @before[old_left[old_done]].key == @after[new_left[new_done]].key
@@ -228,14 +244,9 @@ fn unscattered(pairs: [Pair], sentence_of: fn(Pair) -> Span) -> List<Pair> {
 // Compares a new sentence by itself with the one old sentence that has its rare words, wherever
 // that stood. Comparing several at once would miss those that changed places, and could match a
 // sentence's "the" with its neighbor's.
-fn Edit.find_edited_sentences(
-  self,
-  hunk: Hunk,
-  least_rare: Int,
-  is_accounted_for: fn(Size) -> Bool,
-) -> List<Pair> {
+fn Edit.find_edited_sentences(self, hunk: Hunk, least_rare: Int) -> List<Pair> {
   var shared = Map<(Span, Span), Int>()
-  for pair in @rare_words(hunk, is_accounted_for) { shared.increment(sentences_of(pair, hunk)) }
+  for pair in @rare_words(hunk) { shared.increment(sentences_of(pair, hunk)) }
   alike = shared.filter_map((link, count) => if count >= least_rare { link } else { none })
 
   // A sentence that's like two others was split or joined, unless one of them has most of it.
@@ -244,8 +255,7 @@ fn Edit.find_edited_sentences(
   for (from, to) in alike {
     has_most = shared.get((from, to)) is some(count) and 2 * count > max(from.size(), to.size())
     if not has_most and not (lone_old.has(from) and lone_new.has(to)) { continue }
-    (old_left, new_left) = @words_left(Hunk { removed: [from], added: [to] }, is_accounted_for)
-    pairs = @common_words(old_left, new_left)
+    pairs = @common_words(Hunk { removed: [from], added: [to] })
     if 2 * pairs.size >= max(from.size(), to.size()) { found.extend(pairs) }
   }
 
@@ -256,9 +266,9 @@ fn Edit.find_edited_sentences(
 type Wanted = whole_sentences | any_phrases
 
 // Keeps the phrases around rare words, in any order. Each is within one sentence of either text.
-fn Edit.match_phrases(edit self, hunk: Hunk, wanted: Wanted, is_accounted_for: fn(Size) -> Bool) {
+fn Edit.match_phrases(edit self, hunk: Hunk, wanted: Wanted) {
   var seen_to = 0
-  for rare in @rare_words(hunk, is_accounted_for) {
+  for rare in @rare_words(hunk) {
     if rare.after < seen_to or not @are_free_and_equal(rare.before, rare.after) { continue }
     (from, to) = sentences_of(rare, hunk)
     shift = rare.after - rare.before
@@ -276,44 +286,15 @@ fn Edit.match_phrases(edit self, hunk: Hunk, wanted: Wanted, is_accounted_for: f
   }
 }
 
-// Pairs the words that are left exactly once in each text, in the new one's order.
-fn Edit.rare_words(self, hunk: Hunk, is_accounted_for: fn(Size) -> Bool) -> List<Pair> {
-  (old_left, new_left) = @words_left(hunk, is_accounted_for)
-  old_places = lone(old_left.map(at => @before[at].key))
-  lone(new_left.map(at => @after[at].key)).filter_map((key, place) => {
-    Pair { before: old_left[try old_places.get(key)], after: new_left[place] }
-  })
-}
-
-// Returns the position of each item that's in the list just once.
-fn lone<T: Key + Copy>(items: [T]) -> Map<T, Size> {
-  var places = Map<T, Size>(), repeated = Set<T>()
-  for at, item in items {
-    if places.put(item, at) is not none { repeated.add(item) }
-  }
-
-  places.retain((item, _) => not repeated.has(item))
-  places
-}
-
-fn Edit.keep(edit self, pair: Pair) {
-  @is_kept[pair.before] = true
-  @sources[pair.after] = pair.before
-}
-
-fn Edit.keep_sentence(edit self, from: Span, to: Span) {
-  for i in 0..from.size() { @keep(Pair { before: from.start + i, after: to.start + i }) }
-}
-
 // Also keeps equal words on either side of each pair, which the comparison may have matched with
 // their twins somewhere else. It stops where the new text ends a sentence, since the next one may
 // have nothing of the old text but a leading "The".
-fn Edit.keep_and_extend(edit self, pairs: [Pair], is_accounted_for: fn(Size) -> Bool) {
+fn Edit.keep_and_extend(edit self, pairs: [Pair]) {
   for pair in pairs { @keep(pair) }
   for pair in pairs {
     for step in [-1, 1] {
       var from = pair.before + step, to = pair.after + step
-      while @are_free_and_equal(from, to) and not is_accounted_for(to) {
+      while @are_free_and_equal(from, to) and not @is_set_aside[to] {
         if @sentence_starts.has(max(to, to - step)) { break }
         @keep(Pair { before: from, after: to })
         from += step
@@ -323,40 +304,9 @@ fn Edit.keep_and_extend(edit self, pairs: [Pair], is_accounted_for: fn(Size) -> 
   }
 }
 
-fn Edit.has_kept_word(self, from: Span) -> Bool { @is_kept[from.start..from.end].has(true) }
-
-fn Edit.has_matched_word(self, to: Span) -> Bool {
-  @sources[to.start..to.end].any(source => source is not none)
-}
-
-fn Edit.are_free_and_equal(self, from: Int, to: Int) -> Bool {
-  0 <= from < @before.size
-    and 0 <= to < @after.size
-    and not @is_kept[from]
-    and @sources[to] is none
-    and @are_equal(from, to)
-}
-
-fn Edit.are_equal(self, from: Int, to: Int) -> Bool { @before[from].key == @after[to].key }
-
-// Returns the positions of the hunk's old and new words that aren't matched yet.
-fn Edit.words_left(
-  self,
-  hunk: Hunk,
-  is_accounted_for: fn(Size) -> Bool,
-) -> (List<Size>, List<Size>) {
-  (
-    positions(hunk.removed).filter(at => not @is_kept[at]),
-    positions(hunk.added).filter(at => @sources[at] is none and not is_accounted_for(at)),
-  )
-}
-
-fn positions(spans: [Span]) -> List<Size> {
-  spans.flat_map(span => List.filled_by<Size>(span.size(), i => span.start + i))
-}
-
-// Returns the words that the two lists of positions have in common, in order.
-fn Edit.common_words(self, from: [Size], to: [Size]) -> List<Pair> {
+// Returns the words that are left on both sides of the hunk, in order.
+fn Edit.common_words(self, hunk: Hunk) -> List<Pair> {
+  (from, to) = @words_left(hunk)
   changes = diff.items(from.map(at => @before[at].key), to.map(at => @after[at].key))
   changes.filter_map(change => {
     if change is :same(i, j) { Pair { before: from[i], after: to[j] } } else { none }
@@ -364,25 +314,21 @@ fn Edit.common_words(self, from: [Size], to: [Size]) -> List<Pair> {
 }
 
 // Any two texts share a stray "the" or "of". So a new sentence only counts as an edit of an old one
-// if they share at least half of their words. `measure` says which one's size to go by. It's
+// if they share at least half of their words. `needed` says which one's size to go by. It's
 // always the longer one's if they share just a few words, at their ends or under three quarters of
 // each. But a sentence that has other words matched was split or joined, so the rest aren't strays.
-fn Edit.in_edited_sentences(
-  self,
-  pairs: [Pair],
-  hunk: Hunk,
-  measure: fn(Size, Size) -> Size,
-) -> List<Pair> {
+fn Edit.in_edited_sentences(self, pairs: [Pair], hunk: Hunk, needed: Likeness) -> List<Pair> {
   split = Set.of(hunk.removed.filter(span => @has_kept_word(span)))
   joined = Set.of(hunk.added.filter(span => @has_matched_word(span)))
 
   var found = List<Pair>()
   for shared in pairs.chunks_by(pair => sentences_of(pair, hunk)) {
     (from, to) = sentences_of(shared[0], hunk)
+    (shorter, longer) = (min(from.size(), to.size()), max(from.size(), to.size()))
     is_alone = not split.has(from) and not joined.has(to)
-    is_stray = is_alone and 4 * shared.size < 3 * min(from.size(), to.size())
+    is_stray = is_alone and 4 * shared.size < 3 * shorter
     is_slight = shared.size <= longest_graze and (is_stray or @are_only_ends(shared, hunk))
-    size = if is_slight { max(from.size(), to.size()) } else { measure(from.size(), to.size()) }
+    size = if is_slight or needed is :half_of_longer { longer } else { shorter }
     if 2 * shared.size >= size { found.extend(shared) }
   }
 
@@ -427,4 +373,63 @@ fn Edit.are_only_ends(self, shared: [Pair], hunk: Hunk) -> Bool {
   max(first, last) <= longest_graze
     and first + last < shorter
     and shared.all(pair => pair.after < to.start + first or pair.after >= to.end - last)
+}
+
+// ## What every pass uses
+
+fn Edit.keep(edit self, pair: Pair) {
+  @is_kept[pair.before] = true
+  @sources[pair.after] = pair.before
+}
+
+fn Edit.keep_sentence(edit self, from: Span, to: Span) {
+  for i in 0..from.size() { @keep(Pair { before: from.start + i, after: to.start + i }) }
+}
+
+fn Edit.has_kept_word(self, from: Span) -> Bool { @is_kept[from.start..from.end].has(true) }
+
+fn Edit.has_matched_word(self, to: Span) -> Bool {
+  @sources[to.start..to.end].any(source => source is not none)
+}
+
+fn Edit.are_free_and_equal(self, from: Int, to: Int) -> Bool {
+  0 <= from < @before.size
+    and 0 <= to < @after.size
+    and not @is_kept[from]
+    and @sources[to] is none
+    and @are_equal(from, to)
+}
+
+fn Edit.are_equal(self, from: Int, to: Int) -> Bool { @before[from].key == @after[to].key }
+
+// Returns the positions of the hunk's old and new words that aren't matched yet.
+fn Edit.words_left(self, hunk: Hunk) -> (List<Size>, List<Size>) {
+  (
+    positions(hunk.removed).filter(at => not @is_kept[at]),
+    positions(hunk.added).filter(at => @sources[at] is none and not @is_set_aside[at]),
+  )
+}
+
+fn positions(spans: [Span]) -> List<Size> {
+  spans.flat_map(span => List.filled_by<Size>(span.size(), i => span.start + i))
+}
+
+// Pairs the words that are left exactly once in each text, in the new one's order.
+fn Edit.rare_words(self, hunk: Hunk) -> List<Pair> {
+  (old_left, new_left) = @words_left(hunk)
+  old_places = lone(old_left.map(at => @before[at].key))
+  lone(new_left.map(at => @after[at].key)).filter_map((key, place) => {
+    Pair { before: old_left[try old_places.get(key)], after: new_left[place] }
+  })
+}
+
+// Returns the position of each item that's in the list just once.
+fn lone<T: Key + Copy>(items: [T]) -> Map<T, Size> {
+  var places = Map<T, Size>(), repeated = Set<T>()
+  for at, item in items {
+    if places.put(item, at) is not none { repeated.add(item) }
+  }
+
+  places.retain((item, _) => not repeated.has(item))
+  places
 }

@@ -1,6 +1,6 @@
 fn sources(before: [Word], after: [Word]) -> List<Size?> {
   var change = Edit.by_sentences(before, after)
-  change.match_words(_ => false)
+  change.match_words(List.filled(after.size, false))
   change.sources
 }
 

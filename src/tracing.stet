@@ -91,7 +91,7 @@ fn kept_from(memory: Memory, base: Credited, new_words: [Word], recalled: Origin
       or memory.recall_whole(new_words[span.start..span.end]) is not none
   })
 
-  change.match_words(at => recalled[at] is not none)
+  change.match_words(recalled.map(origin => origin is not none))
   change.sources.map(source => source.map(at => base.origins[at]))
 }
 
