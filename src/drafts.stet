@@ -8,9 +8,10 @@ import ./paging { Wanted }
 import ./publishing
 import ./state { ArticleText, database, Draft, Kind, max_text_bytes, Note }
 import ./titles { Title }
+import ./unseen_words
 import ./words
 
-// Publishing is one change, which has about a second. This leaves it plenty of room.
+// Publishing is one change, to which review.stet gives five seconds. This leaves it room.
 const max_words = 40_000
 
 pub fn add_routes(edit router: http.Router<Text>) {
@@ -43,7 +44,7 @@ fn submit(caller: SignedIn<Text>, request: Request, new: NewDraft) -> Response {
       text: new.text,
       note: new.note,
       submitted_at: tx.now,
-      hidden: publishing.hidden_words(state, article),
+      hidden: unseen_words.hidden_words(state, article),
     })
 
     Created(Submitted { id }).respond()

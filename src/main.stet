@@ -36,7 +36,7 @@
 //   `State.rules` refuses those too.
 // - An upgrade changes an edition's text or a word's credit. `State.rules` refuses the first, and
 //   upgrades.tests opens drawn histories as earlier releases saved them.
-// - A draft deletes visible words that were hidden when it was submitted. `Draft.hidden` records
+// - A draft deletes visible words that were hidden when it was submitted. unseen_words.stet finds
 //   them, `publishing.publish` has the claim, and scenes/unseen_words.tests draws flags that change
 //   meanwhile.
 

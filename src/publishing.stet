@@ -3,15 +3,15 @@ import error
 import server/saved_state { Tx }
 import ./access
 import ./credits { Credited, Origin, Passage }
-import ./memory { Memory }
-import ./places { Layout, Run }
+import ./memory
+import ./places { Layout }
 import ./reassembly
-import ./removal
 import ./retracing
 import ./state { Article, Contribution, Draft, Edition, Note, State }
 import ./suppression
 import ./titles
-import ./tracing
+import ./tracing { OpenRemoval }
+import ./unseen_words { deletes_unseen }
 import ./words { Word }
 
 pub fn open_draft(state: State, id: Str) -> Draft {
@@ -25,72 +25,6 @@ pub fn check_base(state: State, article: Str, base: Int) {
   if base != state.latest(article) {
     fail error.conflict("The draft's base isn't the article's latest edition.", code: "stale_base")
   }
-}
-
-// Returns the origins of the latest edition's words that readers can't see.
-pub fn hidden_words(state: State, article: Str) -> List<Run> {
-  if state.removal_draft(article) is none { return [] }
-  text = state.credited(article, state.latest(article))
-
-  // A text of punctuation alone has no word to lose.
-  if text.words.all(word => word.key.is_empty()) { return [] }
-  places.pack(text.origins.filter(origin => state.is_suppressed(origin)))
-}
-
-// Returns whether the draft's `text` lacks a word that was hidden from it, and isn't now. A copy
-// has its source's origin, so an article may have one several times.
-fn deletes_unseen(state: State, draft: Draft, text: Credited) -> Bool {
-  claim every origin in places.unpack(draft.hidden) {
-    base = state.credited(titles.key(draft.title), draft.base)
-    result
-      or state.is_suppressed(origin)
-      or text.origins.count(it => it == origin) >= base.origins.count(it => it == origin)
-  }
-
-  claim if places.unpack(draft.hidden).all(origin => state.is_suppressed(origin)) { not result }
-
-  unseen = places.unpack(draft.hidden).filter(origin => not state.is_suppressed(origin))
-  if unseen.is_empty() { return false }
-
-  base = state.credited(titles.key(draft.title), draft.base)
-  lost = fewer_in(text.origins, base.origins)
-  unseen.any(origin => lost.has(origin)) or keeps_only_twin(state, draft, base, text.words)
-}
-
-// Of two equal words, tracing may keep the hidden one where the draft's writer kept the other. So
-// if `text` has fewer of a hidden word, this traces it again, and tries the words that were seen
-// first.
-fn keeps_only_twin(state: State, draft: Draft, base: Credited, text: [Word]) -> Bool {
-  hidden = Set.of(places.unpack(draft.hidden))
-  seen = Credited.of(removal.without(base.pieces(), origin => hidden.has(origin)))
-  article = titles.key(draft.title)
-  traced = tracing.origins_of(state.memory, article, [seen, base], text, state.next_contribution())
-  lost = fewer_in(traced, base.origins)
-  lost_keys = fewer_in(text.map(word => word.key), base.words.map(word => word.key))
-  for at, origin in base.origins {
-    is_unseen = hidden.has(origin) and not state.is_suppressed(origin)
-    if is_unseen and lost.has(origin) and lost_keys.has(base.words[at].key) { return true }
-  }
-
-  false
-}
-
-// Returns the items that `after` has fewer of.
-fn fewer_in<T: Key + Copy>(after: [T], before: [T]) -> Set<T> {
-  claim every item: T {
-    result.has(item) == (after.count(it => it == item) < before.count(it => it == item))
-  }
-
-  (old_counts, new_counts) = (tally(before), tally(after))
-  Set.of(before.filter(item => (new_counts.get(item) else 0) < (old_counts.get(item) else 0)))
-}
-
-fn tally<T: Key + Copy>(items: [T]) -> Map<T, Int> {
-  claim every item: T { (result.get(item) else 0) == items.count(it => it == item) }
-
-  var counts = Map<T, Int>()
-  for item in items { counts.increment(item) }
-  counts
 }
 
 // Returns what publishing this draft now would make of it.
@@ -114,35 +48,34 @@ pub fn proposed_text(state: State, draft: Draft) -> Credited {
   article = titles.key(draft.title)
   check_base(state, article, draft.base)
 
-  has_removal = state.removal_draft(article) is not none
-  cleaned = if has_removal or draft.kind is :removal {
-    Credited.of(state.without_suppressed(article, draft.base))
-  } else {
-    state.credited(article, draft.base)
+  match draft.kind {
+    :revision => traced_revision(state, article, draft)
+    :removal => {
+      left = Credited.of(state.without_suppressed(article, draft.base))
+      with_reassembled_marked(state, left, [left])
+    }
+  }
+}
+
+fn traced_revision(state: State, article: Str, draft: Draft) -> Credited {
+  claim result.words == words.split(draft.text)
+  claim if has_suppressed_passage(state, result.words) {
+    result.origins.any(origin => state.is_suppressed(origin))
   }
 
-  if draft.kind is :removal { return with_reassembled_marked(state, cleaned, [cleaned]) }
-
-  // Going back to an earlier edition's words brings back exactly its credits.
-  var bases = state.edition_with(article, words.split(draft.text))
-
-  // The words that readers can see come first, so that an innocent "the" isn't taken for a hidden
-  // one beside it. But a draft from before the flag may still have the hidden ones, and a later one
-  // may put them back.
-  bases.push(cleaned)
-  public_count = bases.size
-  var pending: Memory? = none
-  if has_removal {
-    unredacted = state.credited(article, draft.base)
-    var cuts = Memory.new()
-    cuts.record_cuts(article, unredacted, cleaned)
-    pending = cuts
-    bases.push(unredacted)
+  var visible = state.credited(article, draft.base), pending: OpenRemoval? = none
+  if state.removal_draft(article) is not none {
+    unredacted = replace(edit visible, Credited.of(state.without_suppressed(article, draft.base)))
+    pending = OpenRemoval.of(article, unredacted, visible)
   }
+
+  // Going back to an earlier edition's words brings back exactly its credits, so that comes first.
+  var public = state.edition_with(article, words.split(draft.text))
+  public.push(visible)
 
   contribution = state.next_contribution()
-  traced = tracing.trace_words(state.memory, article, bases, draft.text, contribution, pending)
-  with_reassembled_marked(state, traced, bases[..public_count])
+  traced = tracing.trace_words(state.memory, article, public, draft.text, contribution, pending)
+  with_reassembled_marked(state, traced, public)
 }
 
 fn with_reassembled_marked(state: State, take text: Credited, public: [Credited]) -> Credited {

@@ -8,16 +8,26 @@ import ./words { Word }
 // One or two kept words that differ from a copy's source are likelier to be a retyped "of the".
 const fewest_taken_back = 3
 
+// An article's latest edition with its suppressed words, and the cuts that removing those will
+// make.
+pub type OpenRemoval { unredacted: Credited, cuts: Memory }
+
+pub fn OpenRemoval.of(article: Str, take unredacted: Credited, visible: Credited) -> OpenRemoval {
+  var cuts = Memory.new()
+  cuts.record_cuts(article, unredacted, visible)
+  OpenRemoval { unredacted, cuts }
+}
+
 // `bases` are the editions that the text may have been made from, likeliest first. The nearest
 // evidence wins: a word that was kept, then one that was restored, then one that was copied. What's
-// left is new, and its origin is `contribution`. `pending` has what an open removal will cut.
+// left is new, and its origin is `contribution`.
 pub fn trace_words(
   memory: Memory,
   article: Str,
   bases: [Credited],
   text: Str,
   contribution: ContributionId,
-  pending: Memory? = none,
+  pending: OpenRemoval? = none,
 ) -> Credited {
   claim result.words == words.split(text)
 
@@ -32,7 +42,7 @@ pub fn origins_of(
   bases: [Credited],
   new_words: [Word],
   contribution: ContributionId,
-  pending: Memory? = none,
+  pending: OpenRemoval? = none,
 ) -> List<Origin> {
   recalled = memory.recall_sentences(article, new_words)
   var origins: Origins = List.filled(new_words.size, none)
@@ -40,9 +50,16 @@ pub fn origins_of(
     fill_gaps(edit origins, kept_from(memory, base, new_words, recalled))
   }
 
+  // The words that readers can see come first, so that an innocent "the" isn't taken for a hidden
+  // one beside it. But a draft from before the flag may still have the hidden ones, and a later one
+  // may put them back.
+  if pending is some(removal) {
+    fill_gaps(edit origins, kept_from(memory, removal.unredacted, new_words, recalled))
+  }
+
   fill_gaps(edit origins, recalled)
   credit_copied_sentences(memory, new_words, recalled, edit origins)
-  if pending is some(removal) { removal.recall_cuts(article, new_words, edit origins) }
+  if pending is some(removal) { removal.cuts.recall_cuts(article, new_words, edit origins) }
   memory.recall_cuts(article, new_words, edit origins)
   memory.recall_passages(new_words, edit origins)
   List.filled_by(origins.size, at => origins[at] else Origin(contribution, at))
