@@ -8,5 +8,5 @@ limits src/main.stet
   may edit ($DATA or data) including $MORE_DATA
   nobody may use saved_state.Tx.skip_proof
   // Other modules only see an edition once it's redacted.
-  only src/state, src/publishing, src/unseen_words, src/retracing, src/flags may use src/state.State.unredacted, src/state.State.pieces, src/state.State.credited, src/state.State.edition_with, src/state.State.parts
+  only src/state, src/publishing, src/unseen_words, src/flags, src/upgrade/ may use src/state.State.unredacted, src/state.State.pieces, src/state.State.credited, src/state.State.edition_with, src/state.State.parts
   only src/flags may use src/scopes.Scopes.quotations_of

@@ -7,17 +7,12 @@ import ./words { Word }
 pub type ContributionId = Int
 
 // Which word of which contribution a word is. `place` is its position in the edition that the
-// contribution made, or none if an earlier release's data can't show that.
-//
-// The last release gave signs no position. So that its words can keep theirs, a sign in one of its
-// editions has `late_places` added to its own.
+// contribution made, or none if data in formats 1 to 3 can't show that. A sign's may be one of
+// upgrade/late_places.stet's instead.
 //
 // A word that a passage only grazed has its credit because its sentence has more from the same
 // contribution. `voucher` is then the place of the nearest such word.
 pub data Origin { contribution: ContributionId, place: Size?, voucher: Size? = none }
-
-// It's more than any text has words.
-pub const late_places = 1_000_000
 
 pub fn Origin.new(contribution: ContributionId, place: Size? = none) -> Origin {
   Origin { contribution, place }

@@ -45,7 +45,7 @@ test "storing a text as passages keeps each word and its origin" (chosen: List<C
   expect text_of(credited.passages()) == text
   expect Credited.of(Layout.of(credited).divide(credited.passages())) == credited
 
-  // An earlier release's passages have no layout, and are split as they stand.
+  // Passages in formats 1 to 3 have no layout, and are split as they stand.
   expect Credited.of(unplaced(credited.passages()))
     == Credited { ..credited, origins: credited.contributions().map(id => Origin(id)) }
 }

@@ -35,7 +35,7 @@
 // - Someone publishes or flags without the role, rewrites history or overwrites a newer edition.
 //   `State.rules` refuses those too.
 // - An upgrade changes an edition's text or a word's credit. `State.rules` refuses the first, and
-//   upgrades.tests opens drawn histories as earlier releases saved them.
+//   upgrade/upgrade.tests opens drawn histories as older formats would have saved them.
 // - A draft deletes visible words that were hidden when it was submitted. unseen_words.stet finds
 //   them, `publishing.publish` has the claim, and scenes/unseen_words.tests draws flags that change
 //   meanwhile.
@@ -47,17 +47,16 @@ import server/auth
 import server/config
 import server/http
 import server/members
-import server/rules
 import server/saved_state
 import ./access
 import ./accounts
 import ./articles
 import ./drafts
 import ./flags
-import ./publishing
 import ./review
 import ./secrecy
 import ./state { database }
+import ./upgrade/upgrade
 
 fn add_routes(edit router: http.Router<Text>) {
   accounts.add_routes(edit router)
@@ -70,16 +69,6 @@ fn add_routes(edit router: http.Router<Text>) {
 
 fn sign_in(request: http.SignInRequest) -> auth.SignIn<Text> {
   members.identify_caller(request, database.members())
-}
-
-// Each change saves how far it got, so a start that's interrupted loses no work.
-fn remember_old_editions() {
-  while not database.state().is_all_remembered() {
-    database.change(rules.no_caller(), (state, tx) => {
-      tx.allow_when_full()
-      publishing.catch_up(edit state, edit tx)
-    })
-  }
 }
 
 // HOSTS lists the names that the server answers to, and DATA is the folder for its data.
@@ -97,7 +86,7 @@ fn main() {
   // Check the settings first, since opening the data may upgrade it, and that can't be undone.
   http_config.validate(host)
   with saved_state.Store = database.open() {
-    remember_old_editions()
+    upgrade.run()
     members.add_admin_from_env("ADMIN_NAME", "ADMIN_PASSWORD", database, access.founder_rank)
     cores.each(config.core_count(port), _ => {
       http.serve(

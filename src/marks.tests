@@ -3,7 +3,7 @@
 import random { Rng }
 import ./credits { Credited, Origin, Piece }
 import ./state { Edition, State }
-import ./upgrades
+import ./upgrade/upgrade
 import ./views
 import ./wiki { Wiki }
 
@@ -112,9 +112,9 @@ test "marks change no credit, no refusal, and nothing that's hidden or removed" 
   }
 }
 
-// Returns the data as a release that took marks for words could have left it. Any piece of a mark
+// Returns the data as format 2, which took marks for words, could have left it. Any piece of a mark
 // may be anyone's, and nothing that it remembered is of use.
-fn as_saved_earlier(state: State, edit rng: Rng) -> State {
+fn as_format_2(state: State, edit rng: Rng) -> State {
   var saved = State.new()
   (saved.drafts, saved.articles) = (copy state.drafts, copy state.articles)
   (saved.contributions, saved.flags) = (copy state.contributions, copy state.flags)
@@ -142,8 +142,8 @@ fn as_saved_earlier(state: State, edit rng: Rng) -> State {
 test "marks that formats 1 and 2 took for words change no credit, refusal or removal" (seed: u64) {
   var twins = Twins(seed)
   for _ in 0..15 { _ = twins.take_step(titles[twins.rng.below(2)]) }
-  twins.marked.state = as_saved_earlier(twins.marked.state, edit twins.rng)
-  upgrades.finish(edit twins.marked.state)
+  twins.marked.state = as_format_2(twins.marked.state, edit twins.rng)
+  upgrade.finish(edit twins.marked.state)
 
   // Old editions show their passages as they were saved, so only their authors can be compared.
   if twins.plain.state.flags.size() == 0 {

@@ -48,7 +48,7 @@ pub type Memory {
 }
 
 // It's all worked out from the editions. So when the rules for words or passages change, save each
-// field under a new name and remove the old one. `publishing.catch_up` then fills them again,
+// field under a new name and remove the old one. upgrade/upgrade.stet then fills them again,
 // and traces every sign afresh as it goes.
 pub Memory is store.Tables {
   passages as "passages_4"

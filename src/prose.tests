@@ -7,7 +7,7 @@
 import error
 import random { Rng }
 import ./quotations { Quotations }
-import ./upgrades
+import ./upgrade/upgrade
 import ./views
 import ./wiki { Wiki }
 import ./words
@@ -416,7 +416,7 @@ test "words that were saved without places get those that they'd have been given
     if world.wiki.state.removal_draft(title) is some(id) { world.wiki.publish_draft(id) }
   }
 
-  upgraded = upgrades.reopened(world.wiki.state)
+  upgraded = upgrade.reopened(world.wiki.state)
   for made in world.wiki.state.contributions.all().values() {
     expect upgraded.pieces(made.article, made.edition)
       == world.wiki.state.pieces(made.article, made.edition)

@@ -6,7 +6,6 @@ import ./credits { Credited, Origin, Passage }
 import ./memory
 import ./places { Layout }
 import ./reassembly
-import ./retracing
 import ./state { Article, Contribution, Draft, Edition, Note, State }
 import ./suppression
 import ./titles
@@ -152,34 +151,6 @@ pub fn publish(edit state: State, tx: Tx, id: Str) -> Contribution {
   state.memory.record(state.next_contribution(), article, previous, text)
 
   save_edition(edit state, tx, id, article, text)
-}
-
-// One change remembers about this many words, or one edition if that has more.
-const words_per_change = 10_000
-
-// Divides the next few editions that the memory hasn't seen into today's words, and remembers them.
-// Data from an earlier release needs this before anything is read or traced.
-pub fn catch_up(edit state: State, edit tx: Tx) {
-  claim state.memory.extends((old state).memory)
-  claim if (old state).is_all_remembered() { identical(state, old state) }
-
-  if state.is_all_remembered() { return }
-  var word_count = 0
-  while word_count < words_per_change {
-    id = state.memory.latest + 1
-    contribution = state.contributions.get(id) else return
-    (article, number) = (contribution.article, contribution.edition)
-    previous = state.credited(article, number - 1)
-    state.divide_again(article, number, retracing.pieces_for(state, id, contribution, previous))
-
-    // A sign may now be a flagged contribution's, or no longer be.
-    edition = state.credited(article, number)
-    state.scopes.cover_signs(id, edition)
-    if state.latest(article) == number { suppression.recheck(edit state, edit tx, article) }
-
-    state.memory.record(id, article, previous, edition)
-    word_count += 1 + previous.words.size + edition.words.size
-  }
 }
 
 fn save_edition(edit state: State, tx: Tx, id: Str, article: Str, text: Credited) -> Contribution {

@@ -1,11 +1,14 @@
 // Keeps which words a flag covers, if it was given quotations. Any other flag covers all of its
 // contribution's.
+part upgrade/sign_scopes
+
 import server/store
-import ./credits { ContributionId, Credited, Origin, late_places }
+import ./credits { ContributionId, Credited, Origin }
 import ./places { Run }
 import ./quotations { BadQuotation, Quotations }
 import ./sentences { sentence_at, sentences_in }
 import ./spans { Span }
+import ./upgrade/late_places
 
 // `covered` has places in the contribution's own edition, each with the sentence that it's in.
 pub data Scope { quotations: Quotations, covered: List<(Size, Span)> }
@@ -25,7 +28,7 @@ fn rows_for(edition: Credited, id: ContributionId, positions: [Size]) -> List<(S
     sentence = sentence_at(sentences, covered[0])
     in_order = edition.origins[sentence.start..sentence.end]
       .filter_map(origin => if origin.contribution == id { origin.place } else { none })
-      .filter(place => place < late_places)
+      .filter(place => not late_places.is_late(place))
     span = Span { start: in_order.first() else 0, end: in_order.last().map(it => it + 1) else 0 }
     covered.map(at => (edition.origins[at].place else panic("its own words have places"), span))
   })
@@ -98,29 +101,6 @@ pub fn Scopes.set(edit self, id: ContributionId, scope: Scope?) {
   new = scope else return
   @quotations.put(id, new.quotations)
   for (place, sentence) in new.covered { @covered.put((id, place), sentence) }
-}
-
-// Adds the signs of `edition`, which contribution `id` made, to a scope from before they were
-// words. If its quotations no longer fit, as when one left a sign out, each goes with the word
-// before it.
-pub fn Scopes.cover_signs(edit self, id: ContributionId, edition: Credited) {
-  lists = @quotations.get(id) else return
-  named: Set<Size>? = some(
-    Set.of(quotations.covered_in(edition, id, lists))
-  ) catch BadQuotation(_) {
-    none
-  }
-
-  var signs = List<Size>(), follows_covered = false
-  for at, origin in edition.origins {
-    if edition.words[at].role is not :sign {
-      follows_covered = @covers(origin)
-    } else if origin.contribution == id and (named?.has(at) else follows_covered) {
-      signs.push(at)
-    }
-  }
-
-  for (place, sentence) in rows_for(edition, id, signs) { @covered.put((id, place), sentence) }
 }
 
 pub fn Scopes.is_unchanged_from(self, before: Scopes) -> Bool {

@@ -1,5 +1,5 @@
 // The stored data, and the rules that every change to it has to follow.
-part validity
+part upgrade/editions, validity
 
 import server/saved_state { Tx }
 import server/store
@@ -102,8 +102,8 @@ pub ArticleIndexes is store.Indexes<Text, Article> {
 // them.
 pub data Flag { administrator: Text, reason: Note, flagged_at: Moment }
 
-// Articles go by `titles.key`. Layouts are apart from editions, since an earlier release's editions
-// were saved without them.
+// Articles go by `titles.key`. Layouts are apart from editions, since formats 1 to 3 saved editions
+// without them.
 pub type State {
   pub drafts: store.Table<Text, Draft, store.InMemory, DraftIndexes> = store.Table(),
   pub articles: store.Table<Text, Article, store.InMemory, ArticleIndexes> = store.Table(),
@@ -284,28 +284,12 @@ pub fn State.is_removal(self, article: Str, number: Int) -> Bool {
   @drafts.get(edition.draft)?.kind is some(:removal)
 }
 
-pub fn State.has_layout(self, article: Str, number: Int) -> Bool { @layouts.has((article, number)) }
-
 pub fn State.add_layout(edit self, article: Str, number: Int, take layout: Layout) {
   @layouts.insert((article, number), layout)
 }
 
 pub fn State.add_edition(edit self, article: Str, number: Int, take edition: Edition) {
   @editions.insert((article, number), edition)
-}
-
-// Gives an earlier release's edition today's words. Only an upgrade may, and its text stays the
-// same.
-pub fn State.divide_again(edit self, article: Str, number: Int, pieces: [Piece]) {
-  (layout, passages) = (Layout.of_pieces(pieces), credits.passages_of(pieces))
-  if @layouts.get((article, number)) != some(layout) { @layouts.put((article, number), layout) }
-  if @unredacted(article, number) == passages { return }
-
-  _ = @editions.update((article, number), edition => { edition.passages = passages })
-  if @latest(article) == number {
-    origins = Set.of(passages.map(passage => passage.origin)).keys()
-    _ = @articles.update(article, row => { row.origins = origins })
-  }
 }
 
 // Returns whether no word of an edition is suppressed.
@@ -371,36 +355,6 @@ fn State.has_origins_since(self, before: State) -> Bool {
       and new.passages.all(passage => @contributions.has(passage.origin))
       and @layouts.has(key)
   })
-}
-
-// An upgrade publishes and flags nothing. It may divide an edition that it hasn't reached before,
-// and the article then lists its new origins.
-fn State.is_upgrade_of(self, before: State) -> Bool {
-  keeps_texts = @editions.all_changes(before.editions, ((key, number), old_row, new_row) => {
-    old_row is some(was)
-      and new_row is some(edition)
-      and was.contribution > before.memory.latest
-      and (edition.draft, edition.contribution) == (was.draft, was.contribution)
-      and credits.text_of(edition.passages) == credits.text_of(was.passages)
-      and (@articles.get(key)?.latest != some(number) or @lists_its_origins(key))
-  })
-
-  keeps_articles = @articles.all_changes(before.articles, (key, old_row, new_row) => {
-    old_row is some(was)
-      and new_row is some(article)
-      and (article.title, article.latest) == (was.title, was.latest)
-      and @lists_its_origins(key)
-  })
-
-  keeps_texts
-    and keeps_articles
-    and @contributions.all_changes(before.contributions, (_, _, _) => false)
-    and @flags.all_changes(before.flags, (_, _, _) => false)
-}
-
-fn State.lists_its_origins(self, key: Str) -> Bool {
-  @articles.get(key) is some(article)
-    and are_origins_of(article.origins, @unredacted(key, article.latest))
 }
 
 pub State is saved_state.Stored {

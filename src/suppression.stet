@@ -71,17 +71,8 @@ pub fn lift_flag(edit state: State, tx: Tx, id: ContributionId) {
   }
 }
 
-// Gives the article a removal draft just if it needs one, in the name of an administrator who
-// flagged.
-pub fn recheck(edit state: State, edit tx: Tx, key: Str) {
-  article = state.articles.get(key) else panic("the caller has found the article")
-  id = article.origins.first_where(id => state.covers_any(id, key, article.latest))
-    else return drop_removal_draft(edit state, key)
-  raised = state.flags.get(id) else panic("only a flag covers words")
-  update_removal_draft(edit state, edit tx, raised, key)
-}
-
-fn update_removal_draft(edit state: State, edit tx: Tx, raised: Flag, key: Str) {
+// Gives the article a removal draft just if it needs one, in the name of whoever `raised` the flag.
+pub fn update_removal_draft(edit state: State, edit tx: Tx, raised: Flag, key: Str) {
   claim if (old state).is_consistent() { state.is_consistent() }
   claim every other: Text {
     if other == key or (old state).is_covered(other) { state.is_covered(other) }

@@ -63,7 +63,7 @@ const spellings = [
   "[note 2]",
 ]
 
-// A passage may begin anywhere, even inside a mark, as in an earlier release's data.
+// A passage may begin anywhere, even inside a mark, as in formats 1 and 2.
 test "a contribution has as many words as the author list gives it" (
   parts: List<(List<Choice>, Bool?)>,
 ) {

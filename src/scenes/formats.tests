@@ -1,4 +1,4 @@
-// Opens data that was really saved in each of these formats, which are numbered as in saved/.
+// Opens data that was really saved in each of these formats, which upgrade/upgrade.stet lists.
 import server/scenarios { TestClient, kill, start }
 import ../main { with_data }
 import ../words

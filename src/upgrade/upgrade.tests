@@ -1,19 +1,17 @@
-// Opens data as earlier releases saved it.
+// Opens data that's made to look as older formats saved it.
 import random { Rng }
-import server/saved_state
-import ./credits { Passage, Piece }
-import ./places { Layout }
-import ./publishing
-import ./quotations { Quotations }
-import ./state { Article, Contribution, Edition, State }
-import ./wiki { Wiki }
+import ../credits { Passage, Piece }
+import ../places { Layout }
+import ../quotations { Quotations }
+import ../state { Article, Contribution, Edition }
+import ../wiki { Wiki }
 
 pub fn finish(edit saved: State) {
   var tx = saved_state.fake_tx("", Moment.epoch())
-  while not saved.is_all_remembered() { publishing.catch_up(edit saved, edit tx) }
+  while not saved.is_all_remembered() { catch_up(edit saved, edit tx) }
 }
 
-// Returns what becomes of this data if a release saved it with credits but no places.
+// Returns what becomes of this data if it was saved as in format 3, with credits but no places.
 pub fn reopened(state: State) -> State {
   var saved = State.new()
   (saved.drafts, saved.articles) = (copy state.drafts, copy state.articles)
@@ -73,7 +71,7 @@ test "an edit that was made under a flag is traced from the words that could be 
   ]) == "0 1 2 3 4 5"
 }
 
-// ## The release that took signs for punctuation
+// ## Formats 4 and 5, which took signs for punctuation
 
 const signs = ["€", "=", "&", "<"]
 const spaces = [" ", " ", " ", " ", ". ", "\n- ", "\n\n## ", " | ", ". « "]

@@ -1,11 +1,12 @@
-// Divides an earlier release's editions into today's words, and traces each again for what wasn't
-// saved: its signs' origins, and in the oldest data its words' places. No word's credit changes.
-import ./characters
-import ./credits { ContributionId, Credited, Origin, Piece, late_places }
-import ./removal
-import ./state { Contribution, State }
-import ./tracing
-import ./words
+// Divides an edition in an older format into today's words, and traces it again for what wasn't
+// saved: its signs' origins, and in formats 1 to 3 its words' places. No word's credit changes.
+import ../characters
+import ../credits { ContributionId, Credited, Origin, Piece }
+import ../removal
+import ../state { Contribution, State }
+import ../tracing
+import ../words
+import ./late_places
 
 // The memory must have seen every contribution before `id`, and no other.
 pub fn pieces_for(
@@ -32,7 +33,7 @@ pub fn pieces_for(
       } else if state.is_removal(made.article, made.edition) {
         Origin(text.origins[at].contribution)  // A removal writes nothing.
       } else {
-        Origin(id, if has_places { late_places + at } else { at })
+        Origin(id, if has_places { late_places.of_sign(at) } else { at })
       }
     }
   }
