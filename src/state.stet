@@ -363,13 +363,13 @@ pub State is saved_state.Stored {
   fn rules(before: State, after: State, edit tx: Tx) {
     // A new table won't compile until it's listed here.
     State {
-      drafts,
-      articles,
-      contributions,
-      editions,
-      layouts,
-      flags,
-      scopes,
+      drafts: _,
+      articles: _,
+      contributions: _,
+      editions: _,
+      layouts: _,
+      flags: _,
+      scopes: _,
       memory: remembered,
     } = after
 
@@ -379,113 +379,116 @@ pub State is saved_state.Stored {
     proved require kept_passages
 
     // Nothing is served until an upgrade has finished, and the store never needs one again.
-    if not before.is_all_remembered() {
+    if before.is_all_remembered() {
+      proved require after.is_all_remembered()
+
+      history_rules(before, after, edit tx)
+      edition_rules(before, after, edit tx)
+      flag_rules(before, after, edit tx)
+      draft_rules(before, after, edit tx)
+    } else {
       tx.guard_rule("an upgrade keeps every edition's text", after.is_upgrade_of(before))
-      tx.guard_rule(
-        "every word's origin is a recorded contribution",
-        after.has_origins_since(before),
-      )
-      tx.guard_rule(
-        "a flag leaves a removal draft wherever its words survive",
-        after.has_removals_since(before),
-      )
-      return
     }
 
-    proved require after.is_all_remembered()
-
-    is_history_fixed = editions.all_old_rows(before.editions, _ => false)
-      and layouts.all_old_rows(before.layouts, _ => false)
-      and contributions.all_old_rows(before.contributions, _ => false)
-      and articles.all_changes(before.articles, (key, _, article) => {
-        article is some(new) and new.latest >= before.latest(key)
-      })
-
-    kept_is_history_fixed = tx.keeps_rule("history is never rewritten", is_history_fixed)
-    proved require kept_is_history_fixed
-
-    // The ranks are written out, so that a slip in `access.Role` can't weaken these rules too.
-    is_reviewed = tx.role >= 1
-      or (editions.all_changes(before.editions, (_, _, _) => false)
-        and articles.all_changes(before.articles, (_, _, _) => false))
-    kept_is_reviewed = tx.keeps_rule("only a reviewer publishes", is_reviewed)
-    proved require kept_is_reviewed
-
-    follows_latest = editions.all_changes(before.editions, ((article, number), _, edition) => {
-      edition is some(new)
-        and before.drafts.get(new.draft) is some(draft)
-        and draft.status is :open
-        and draft.base == before.latest(article)
-        and number == draft.base + 1
-        and after.latest(article) == number
-    })
-
-    kept_follows_latest =
-      tx.keeps_rule("an edition comes from an open draft of the one before it", follows_latest)
-    proved require kept_follows_latest
-
-    // A flag finds articles by these lists. The editions that they describe never change.
-    lists_origins = articles.all_changes(before.articles, (key, old_row, new_row) => {
-      new_row is some(article)
-        and ((old_row is some(was)
-            and was.latest == article.latest
-            and was.origins == article.origins)
-          or (editions.get((key, article.latest)) is some(edition)
-            and are_origins_of(article.origins, edition.passages)))
-    })
-
-    kept_lists_origins =
-      tx.keeps_rule("an article lists the origins of its latest edition", lists_origins)
-    proved require kept_lists_origins
-
-    is_faithful = editions.all_changes(before.editions, (_, _, edition) => {
-      edition is some(new)
-        and before.drafts.get(new.draft) is some(draft)
-        and (draft.kind is :removal or credits.text_of(new.passages) == draft.text)
-        and contributions.get(new.contribution)?.author == some(draft.author)
-    })
-
-    kept_is_faithful = tx.keeps_rule("an edition has its draft's text and author", is_faithful)
-    proved require kept_is_faithful
-
     tx.guard_rule("every word's origin is a recorded contribution", after.has_origins_since(before))
-
-    is_clean = editions.all_changes(before.editions, ((article, number), _, edition) => {
-      edition is some(new) and after.is_clean(article, number, new.passages)
-    })
-
-    kept_is_clean = tx.keeps_rule("suppressed words aren't published again", is_clean)
-    proved require kept_is_clean
-
-    may_flag = flags.all_changes(before.flags, (id, _, flag) => {
-      tx.role >= 2 and (flag is none or contributions.has(id))
-    }) and (tx.role >= 2 or scopes.is_unchanged_from(before.scopes))
-
-    kept_may_flag =
-      tx.keeps_rule("only an administrator flags, and only what was published", may_flag)
-    proved require kept_may_flag
-
     tx.guard_rule(
       "a flag leaves a removal draft wherever its words survive",
       after.has_removals_since(before),
     )
 
     // The same is proved of all the articles at once, in validity.stet.
-    if not tx.skips_proof {
+    if before.is_all_remembered() and not tx.skips_proof {
       proved require if before.is_valid() { after.is_valid() }
     }
-
-    true_author =
-      drafts.all_new_values(before.drafts, draft => draft.author_id, id => id == tx.user_id)
-    tx.guard_rule("a draft belongs to the member who submitted it", true_author)
-
-    draft_count = drafts.count_by(it => it.unpublished, tx.user_id)
-    within_quota = draft_count <= max_drafts_per_member
-      or draft_count <= before.drafts.count_by(it => it.unpublished, tx.user_id)
-    tx.guard_rule(
-      "a member's drafts are limited",
-      within_quota,
-      message: "You have too many unpublished drafts.",
-    )
   }
+}
+
+fn history_rules(before: State, after: State, edit tx: Tx) {
+  is_history_fixed = after.editions.all_old_rows(before.editions, _ => false)
+    and after.layouts.all_old_rows(before.layouts, _ => false)
+    and after.contributions.all_old_rows(before.contributions, _ => false)
+    and after.articles.all_changes(before.articles, (key, _, article) => {
+      article is some(new) and new.latest >= before.latest(key)
+    })
+
+  kept_is_history_fixed = tx.keeps_rule("history is never rewritten", is_history_fixed)
+  proved require kept_is_history_fixed
+
+  // The ranks are written out, so that a slip in `access.Role` can't weaken these rules too.
+  is_reviewed = tx.role >= 1
+    or (after.editions.all_changes(before.editions, (_, _, _) => false)
+      and after.articles.all_changes(before.articles, (_, _, _) => false))
+  kept_is_reviewed = tx.keeps_rule("only a reviewer publishes", is_reviewed)
+  proved require kept_is_reviewed
+
+  follows_latest = after.editions.all_changes(before.editions, ((article, number), _, edition) => {
+    edition is some(new)
+      and before.drafts.get(new.draft) is some(draft)
+      and draft.status is :open
+      and draft.base == before.latest(article)
+      and number == draft.base + 1
+      and after.latest(article) == number
+  })
+
+  kept_follows_latest =
+    tx.keeps_rule("an edition comes from an open draft of the one before it", follows_latest)
+  proved require kept_follows_latest
+}
+
+fn edition_rules(before: State, after: State, edit tx: Tx) {
+  // A flag finds articles by these lists. The editions that they describe never change.
+  lists_origins = after.articles.all_changes(before.articles, (key, old_row, new_row) => {
+    new_row is some(article)
+      and ((old_row is some(was)
+          and was.latest == article.latest
+          and was.origins == article.origins)
+        or (after.editions.get((key, article.latest)) is some(edition)
+          and are_origins_of(article.origins, edition.passages)))
+  })
+
+  kept_lists_origins =
+    tx.keeps_rule("an article lists the origins of its latest edition", lists_origins)
+  proved require kept_lists_origins
+
+  is_faithful = after.editions.all_changes(before.editions, (_, _, edition) => {
+    edition is some(new)
+      and before.drafts.get(new.draft) is some(draft)
+      and (draft.kind is :removal or credits.text_of(new.passages) == draft.text)
+      and after.contributions.get(new.contribution)?.author == some(draft.author)
+  })
+
+  kept_is_faithful = tx.keeps_rule("an edition has its draft's text and author", is_faithful)
+  proved require kept_is_faithful
+}
+
+fn flag_rules(before: State, after: State, edit tx: Tx) {
+  is_clean = after.editions.all_changes(before.editions, ((article, number), _, edition) => {
+    edition is some(new) and after.is_clean(article, number, new.passages)
+  })
+
+  kept_is_clean = tx.keeps_rule("suppressed words aren't published again", is_clean)
+  proved require kept_is_clean
+
+  may_flag = after.flags.all_changes(before.flags, (id, _, flag) => {
+    tx.role >= 2 and (flag is none or after.contributions.has(id))
+  }) and (tx.role >= 2 or after.scopes.is_unchanged_from(before.scopes))
+
+  kept_may_flag =
+    tx.keeps_rule("only an administrator flags, and only what was published", may_flag)
+  proved require kept_may_flag
+}
+
+fn draft_rules(before: State, after: State, edit tx: Tx) {
+  true_author =
+    after.drafts.all_new_values(before.drafts, draft => draft.author_id, id => id == tx.user_id)
+  tx.guard_rule("a draft belongs to the member who submitted it", true_author)
+
+  draft_count = after.drafts.count_by(it => it.unpublished, tx.user_id)
+  within_quota = draft_count <= max_drafts_per_member
+    or draft_count <= before.drafts.count_by(it => it.unpublished, tx.user_id)
+  tx.guard_rule(
+    "a member's drafts are limited",
+    within_quota,
+    message: "You have too many unpublished drafts.",
+  )
 }
