@@ -1,6 +1,6 @@
 // A text together with the origin of each of its words.
 import ./context { Context }
-import ./marks { without_marks }
+import ./upgrade/cut_marks { are_marks_whole, with_whole_marks }
 import ./words { Word }
 
 // Contributions are numbered from 1 in the order they were published, so a lower one is older.
@@ -28,6 +28,8 @@ pub data Piece { text: Text, origin: Origin }
 pub fn context_at(pieces: [Piece], at: Size) -> Context {
   if at == 0 { :text_start } else { Context.after(pieces[at - 1].text) }
 }
+
+pub fn texts_of(pieces: [Piece]) -> List<Str> { pieces.map(piece => piece.text[..]) }
 
 pub fn unplaced(passages: [Passage]) -> List<Piece> {
   claim signed_pieces(result) == signed(passages)
@@ -69,42 +71,10 @@ pub spec fn signed_words(text: [Word], origins: [Origin]) -> [(u8, ContributionI
     + sign(word.text.bytes, origin.contribution)
 }
 
-// An earlier release took footnote marks for words, so its pieces may end inside one. This gives
-// each such mark to the piece that its word begins in.
-pub fn with_whole_marks(take pieces: List<Piece>) -> List<Piece> {
-  claim result.flat_map(it => it.text.bytes) == (old pieces).flat_map(it => it.text.bytes)
-  claim if are_marks_whole(old pieces) { result == old pieces }
-
-  if are_marks_whole(pieces) { pieces } else { by_first_bytes(pieces) }
-}
-
-// Splits the pieces as one text, and gives each word the origin of its first byte.
-fn by_first_bytes(pieces: [Piece]) -> List<Piece> {
-  claim result.flat_map(it => it.text.bytes) == pieces.flat_map(it => it.text.bytes)
-
-  split = words.split(joined(pieces))
-  byte_origins = pieces.flat_map(piece => List.filled(piece.text.size, piece.origin))
-  var mended = List<Piece>(), start = 0
-  for word in split {
-    mended.push(Piece { text: word.text, origin: byte_origins[start] })
-    start += word.text.size
-  }
-
-  mended
-}
-
 fn joined(pieces: [Piece]) -> Text {
   claim result == pieces.flat_map(piece => piece.text.bytes)
 
   pieces.map(piece => piece.text).join("")
-}
-
-fn are_marks_whole(pieces: [Piece]) -> Bool {
-  pieces.all(piece => not piece.text.has('['))
-    or List
-        .filled_by(pieces.size, at => without_marks(pieces[at].text, context_at(pieces, at)))
-        .join("")
-      == without_marks(joined(pieces))
 }
 
 // Some words in a row.
@@ -113,7 +83,7 @@ pub data Stretch { context: Context, text: Text }
 // Returns each unbroken run of a contribution's words, with their whole marks.
 pub fn runs_from(passages: [Passage], id: ContributionId) -> List<Stretch> {
   // They have all of its text, and nobody else's.
-  claim if are_marks_whole(unplaced(passages)) {
+  claim if are_marks_whole(texts_of(unplaced(passages))) {
     result.flat_map(run => run.text.bytes)
       == passages.flat_map(it => if it.origin == id { it.text.bytes } else { [] })
   }

@@ -55,12 +55,3 @@ test "a sign isn't taken for a word because its line begins with an earlier word
   text = Credited { words: split, origins: [Origin(1, 0), Origin(2, 0)] }
   expect Credited.of(text.pieces()) == text
 }
-
-test "a mark that's cut anywhere goes back to its word, and no word changes hands" {
-  parts = each(["Cats.[", "1] Dogs.[", "2]"], ["Cats[note ", "1][a] Dogs ", "?[2]"])
-  cut = List.filled_by(3, at => Passage { text: parts[at], origin: at })
-  mended = with_whole_marks(unplaced(cut))
-  expect joined(mended) == text_of(cut)
-  expect mended.map(it => (words.split(it.text).map(word => word.key), it.origin.contribution))
-    == [(["cats"], 0), (["dogs"], 1)]
-}

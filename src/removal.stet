@@ -19,7 +19,7 @@ pub fn without(pieces: [Piece], is_suppressed: fn(Origin) -> Bool) -> List<Piece
     is_intact(piece.text, result[at].text)
   }
 
-  edges = edges_of(pieces.map(it => it.text[..]), pieces.map(it => is_suppressed(it.origin)))
+  edges = edges_of(credits.texts_of(pieces), pieces.map(it => is_suppressed(it.origin)))
   var kept = List<Piece>()
   spec var others: List<Piece> = []
   for done, piece in pieces {

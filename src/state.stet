@@ -10,6 +10,7 @@ import ./redaction { Part, Shown }
 import ./removal
 import ./scopes { Scopes }
 import ./titles { Title }
+import ./upgrade/cut_marks { with_whole_marks }
 import ./words { Word }
 
 pub const max_text_bytes = 200_000
@@ -223,14 +224,13 @@ spec fn look_alike(ours: [Part], theirs: [Part]) -> Bool {
 pub fn State.without_suppressed(self, article: Str, number: Int) -> List<Piece> {
   claim every piece in result { not @is_suppressed(piece.origin) }
   claim {
-    others =
-      credits.with_whole_marks(@pieces(article, number)).filter(it => not @is_suppressed(it.origin))
+    others = with_whole_marks(@pieces(article, number)).filter(it => not @is_suppressed(it.origin))
     result.size == others.size and every at, piece in others {
       result[at].origin == piece.origin and removal.is_intact(piece.text, result[at].text)
     }
   }
 
-  pieces = credits.with_whole_marks(@pieces(article, number))
+  pieces = with_whole_marks(@pieces(article, number))
   removal.without(pieces, origin => @is_suppressed(origin))
 }
 
@@ -269,7 +269,7 @@ pub fn State.credited(self, article: Str, number: Int) -> Credited {
     return Credited { words: split, origins: places.unpack(layout.runs) }
   }
 
-  Credited.of(credits.with_whole_marks(layout.divide(passages)))
+  Credited.of(with_whole_marks(layout.divide(passages)))
 }
 
 // Returns the article's last edition that had just these words, if one did.

@@ -7,6 +7,7 @@ import ./characters
 import ./credits { ContributionId, Passage, Stretch }
 import ./openings
 import ./redaction { Shown }
+import ./upgrade/cut_marks { with_whole_marks }
 import ./words
 
 // Hidden words have no contribution and no author.
@@ -62,7 +63,7 @@ pub fn authors(passages: [PassageView]) -> List<Author> {
     origin: at,
   })
 
-  pieces = credits.with_whole_marks(credits.unplaced(numbered))
+  pieces = with_whole_marks(credits.unplaced(numbered))
   for at, piece in pieces {
     name = passages[piece.origin.contribution].author else continue
     count = words.count(piece.text, credits.context_at(pieces, at))

@@ -5,8 +5,9 @@ import ../credits { ContributionId, Credited, Origin, Piece }
 import ../removal
 import ../state { Contribution, State }
 import ../tracing
-import ../words
+import ../words { Word }
 import ./late_places
+import ./resplitting { split_as_one, starts_of }
 
 // The memory must have seen every contribution before `id`, and no other.
 pub fn pieces_for(
@@ -22,7 +23,7 @@ pub fn pieces_for(
     credits.unplaced(state.unredacted(made.article, made.edition))
   }
 
-  var text = by_first_letters(saved)
+  var text = in_todays_words(saved)
   if not has_places or text.words.any(word => word.role is :sign) {
     traces = likely_traces(state, id, made, previous, text)
     if not has_places { find_places(state, id, traces, edit text) }
@@ -41,32 +42,17 @@ pub fn pieces_for(
   with_marks_as_cut(text, saved)
 }
 
-// Returns where each piece starts in their joined text.
-fn starts_of(pieces: [Piece]) -> List<Size> {
-  var starts = List<Size>(), start = 0
-  for piece in pieces {
-    starts.push(start)
-    start += piece.text.size
-  }
-
-  starts
-}
-
-// Splits the pieces as one text. Each word has the origin of the one that its letters begin in.
-fn by_first_letters(saved: [Piece]) -> Credited {
-  (split, starts) = (words.split(saved.map(piece => piece.text).join("")), starts_of(saved))
-  var origins = List<Origin>(), start = 0
-  for word in split {
-    origins.push(saved[starts.partition_point(it => it <= start + word.spelling.start) - 1].origin)
-    start += word.text.size
-  }
-
+fn in_todays_words(saved: [Piece]) -> Credited {
+  found = split_as_one(credits.texts_of(saved), :first_letter)
+  origins = found.map(((_, at)) => saved[at].origin)
+  var split = List<Word>()
+  for (word, _) in take found { split.push(word) }
   Credited { words: split, origins }
 }
 
 // Where a word's mark was cut up, the part that's credited to someone else stays theirs.
 fn with_marks_as_cut(text: Credited, saved: [Piece]) -> List<Piece> {
-  starts = starts_of(saved)
+  starts = starts_of(credits.texts_of(saved))
   var pieces = List<Piece>(), start = 0
   for at, word in text.words {
     (own, end) = (text.origins[at], start + word.text.size)
