@@ -1,6 +1,5 @@
 // A text together with the origin of each of its words.
 import ./context { Context }
-import ./upgrade/cut_marks { are_marks_whole, with_whole_marks }
 import ./words { Word }
 
 // Contributions are numbered from 1 in the order they were published, so a lower one is older.
@@ -25,7 +24,7 @@ pub data Passage { text: Text, origin: ContributionId }
 // One word's text and origin. Where the places aren't known, it may be a whole passage.
 pub data Piece { text: Text, origin: Origin }
 
-pub fn context_at(pieces: [Piece], at: Size) -> Context {
+fn context_at(pieces: [Piece], at: Size) -> Context {
   if at == 0 { :text_start } else { Context.after(pieces[at - 1].text) }
 }
 
@@ -75,40 +74,6 @@ fn joined(pieces: [Piece]) -> Text {
   claim result == pieces.flat_map(piece => piece.text.bytes)
 
   pieces.map(piece => piece.text).join("")
-}
-
-// Some words in a row.
-pub data Stretch { context: Context, text: Text }
-
-// Returns each unbroken run of a contribution's words, with their whole marks.
-pub fn runs_from(passages: [Passage], id: ContributionId) -> List<Stretch> {
-  // They have all of its text, and nobody else's.
-  claim if are_marks_whole(texts_of(unplaced(passages))) {
-    result.flat_map(run => run.text.bytes)
-      == passages.flat_map(it => if it.origin == id { it.text.bytes } else { [] })
-  }
-
-  pieces = with_whole_marks(unplaced(passages))
-  var runs = List<Stretch>(), is_open = false
-  for done, piece in pieces {
-    invariant runs.flat_map(run => run.text.bytes)
-      == pieces[..done].flat_map(it => if it.origin.contribution == id {
-        it.text.bytes
-      } else {
-        []
-      })
-
-    is_own = piece.origin.contribution == id
-    if is_own and is_open {
-      runs[runs.size - 1].text.add(piece.text)
-    } else if is_own {
-      runs.push(Stretch { context: context_at(pieces, done), text: piece.text })
-    }
-
-    is_open = is_own
-  }
-
-  runs
 }
 
 // A text word by word, which is how it's traced.

@@ -19,7 +19,7 @@
 // - A suppressed word is shown. `State.redacted` has the claims, readers' routes have no other way
 //   to an edition's text, and secrecy.stet proves that their replies don't depend on such a word.
 // - A member's list has someone else's contribution or words, or misses one of theirs.
-//   `replies.contribution_list`, `views.summary` and `credits.runs_from` have the claims, and
+//   `replies.contribution_list`, `views.summary` and visible.stet have the claims, and
 //   publishing.tests compares it with a model.
 // - A flag covers a word that it should spare, or spares one that it should cover. Each word has a
 //   `credits.Origin`, quotations.stet finds those that are named, and `suppression.flag` has the

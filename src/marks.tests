@@ -69,9 +69,10 @@ fn remove_suppressed(edit wiki: Wiki, title: Str) -> Bool {
 // Returns the latest edition's passages and authors. Only whole marks are left out, so any piece of
 // one shows.
 fn as_read(wiki: Wiki, title: Str) -> (List<(Text, Int?)>, List<views.Author>) {
-  passages =
-    views.of_passages(wiki.state.redacted(title, wiki.state.latest(title)), origin => "{origin}")
-  (passages.map(it => (unmarked(it.text), it.contribution)), views.authors(passages))
+  edition = wiki.state.redacted(title, wiki.state.latest(title))
+  passages = views.of_passages(edition, origin => "{origin}")
+  authors = views.authors(edition, origin => "{origin}")
+  (passages.map(it => (unmarked(it.text), it.contribution)), authors)
 }
 
 data Twins { rng: Rng, plain: Wiki, marked: Wiki, history: List<Page> = [] }

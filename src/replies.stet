@@ -55,8 +55,8 @@ pub AuthorList is Json
 
 pub fn author_list(state: State, title: Str, number: Int?) -> AuthorList {
   found = find_edition(state, title, number)
-  passages = views.of_passages(found.passages, origin => state.author_of(origin))
-  AuthorList { edition: found.edition, authors: views.authors(passages) }
+  authors = views.authors(found.passages, origin => state.author_of(origin))
+  AuthorList { edition: found.edition, authors }
 }
 
 pub data HistoryEntry {

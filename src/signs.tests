@@ -56,7 +56,7 @@ fn visible(text: Str) -> Text { text.replace("\u{200b}", "").trim_end() }
 
 fn counts(pieces: [Piece]) -> List<Int> {
   edition = redaction.redact(redaction.parts_of(pieces, origin => origin.contribution == 3))
-  listed = views.authors(views.of_passages(edition, origin => "{origin}"))
+  listed = views.authors(edition, origin => "{origin}")
   [1, 2].map(id => {
     count = listed.first_where(author => author.name == "{id}")?.words else 0
     expect views.summary(edition, id).words == count

@@ -4,10 +4,10 @@ import diff
 import json { Json }
 import unicode
 import ./characters
-import ./credits { ContributionId, Passage, Stretch }
+import ./credits { ContributionId }
 import ./openings
 import ./redaction { Shown }
-import ./upgrade/cut_marks { with_whole_marks }
+import ./visible { Stretch, stretches_from, stretches_in }
 import ./words
 
 // Hidden words have no contribution and no author.
@@ -55,19 +55,16 @@ fn with_one_mark_per_gap(shown: [Shown]) -> List<Shown> {
 pub data Author { name: Text, words: Int }
 pub Author is Json
 
-// Those with the most words come first, and ties go by name.
-pub fn authors(passages: [PassageView]) -> List<Author> {
-  var counts = Map<Text, Int>()
-  numbered = List.filled_by(passages.size, at => Passage {
-    text: if passages[at].hidden { stand_in(passages[at].text) } else { passages[at].text[..] },
-    origin: at,
-  })
+pub fn authors(edition: [Shown], author_of: fn(ContributionId) -> Text) -> List<Author> {
+  ranked(stretches_in(edition)
+    .map(it => Author { name: author_of(it.credit), words: it.word_count() }))
+}
 
-  pieces = with_whole_marks(credits.unplaced(numbered))
-  for at, piece in pieces {
-    name = passages[piece.origin.contribution].author else continue
-    count = words.count(piece.text, credits.context_at(pieces, at))
-    if count > 0 { counts.get_or_insert(name, 0) += count }
+// Adds up each name's words. Those with the most come first, and ties go by name.
+fn ranked(shares: [Author]) -> List<Author> {
+  var counts = Map<Text, Int>()
+  for share in shares {
+    if share.words > 0 { counts.get_or_insert(share.name, 0) += share.words }
   }
 
   var listed = counts.map((name, count) => Author { name, words: count })
@@ -83,15 +80,15 @@ pub data Summary { words: Int, excerpt: Text }
 // `edition` is the one that contribution `id` made.
 pub fn summary(edition: [Shown], id: ContributionId) -> Summary {
   // Both come from the contribution's own runs, and from nothing else.
-  claim result.words == runs_from(edition, id).map(run => words.count(run.text, run.context)).sum()
+  claim result.words == stretches_from(edition, id).map(run => run.word_count()).sum()
   claim if result.words == 0 {
     result.excerpt == ""
   } else {
-    any run in runs_from(edition, id) { result.excerpt == excerpt_of(run) }
+    any run in stretches_from(edition, id) { result.excerpt == excerpt_of(run) }
   }
 
-  runs = runs_from(edition, id)
-  counts = runs.map(run => words.count(run.text, run.context))
+  runs = stretches_from(edition, id)
+  counts = runs.map(run => run.word_count())
   total = counts.sum()
   if total == 0 { return Summary { words: 0, excerpt: "" } }
   longest = counts.find_max_by(count => count) else panic("some run has a word")
@@ -104,24 +101,6 @@ fn excerpt_of(run: Stretch) -> Text {
   start = if run.context is :line_start { openings.lead_of(text).size } else { 0 }
   (spelled, tail) = unicode.split_suffix_where(text[start..], c => not characters.is_in_word(c))
   unicode.trim("{spelled}{tail.cut('\n').0}")
-}
-
-// Returns each unbroken run of a contribution's words. As in an author list, only those that can be
-// seen count.
-fn runs_from(edition: [Shown], id: ContributionId) -> List<Stretch> {
-  passages = edition.map(part => match part {
-    :visible(passage) => passage
-    :hidden(mask) => Passage { text: stand_in(mask), origin: nobody }
-  })
-
-  credits.runs_from(passages, id)
-}
-
-const nobody: ContributionId = 0
-
-// What follows hidden words is read as it would be after any word.
-fn stand_in(mask: Str) -> Str {
-  if mask.ends_with("\n") { "x\n" } else { "x " }
 }
 
 pub type ChangeKind = same | removed | added

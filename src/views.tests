@@ -1,3 +1,4 @@
+import ./credits { Passage }
 import ./redaction { hidden_mark }
 
 type Piece = Int where 0 <= it < 6
@@ -6,7 +7,7 @@ const pieces = ["cat ", " ", "\n", "* ", hidden_mark, "—"]
 test "an author is listed for their words, and for nothing else" (chosen: List<Piece>) {
   text = chosen.map(piece => pieces[piece]).join("")
   count = chosen.count(piece => piece == 0)
-  listed = authors([PassageView { text, contribution: 1, author: "ann", hidden: false }])
+  listed = authors([Shown.visible(Passage { text, origin: 1 })], _ => "ann")
   expect listed.map(author => author.words) == if count == 0 { [] } else { [count] }
 }
 
@@ -80,6 +81,6 @@ test "a contribution has as many words as the author list gives it" (
     }
   }
 
-  listed = authors(of_passages(edition, origin => "{origin}"))
+  listed = authors(edition, origin => "{origin}")
   expect summary(edition, 1).words == (listed.first_where(it => it.name == "1")?.words else 0)
 }

@@ -2,8 +2,9 @@
 // that as it is, since no credit may change. So the mark is mended whenever words are counted,
 // traced or removed.
 import ../context { Context }
-import ../credits { Piece }
+import ../credits { Passage, Piece }
 import ../marks { without_marks }
+import ../redaction { Shown }
 import ./resplitting { split_as_one }
 
 // Gives each mark that's cut up to the piece that its word begins in.
@@ -17,7 +18,29 @@ pub fn with_whole_marks(take pieces: List<Piece>) -> List<Piece> {
     .map(((word, at)) => Piece { text: word.text, origin: pieces[at].origin })
 }
 
-pub fn are_marks_whole(texts: [Str]) -> Bool {
+// The same, for an edition as readers see it. What shows of a mark after hidden words has no word
+// to go back to, so it stays as words of its own.
+pub fn shown_with_whole_marks(edition: [Shown]) -> List<Shown> {
+  claim if are_shown_whole(edition) { result == edition }
+
+  if are_shown_whole(edition) { return edition }
+  split_as_one(texts_to_split(edition), :first_byte).map(((word, at)) => match edition[at] {
+    :visible(passage) => Shown.visible(Passage { text: word.text, origin: passage.origin })
+    :hidden(mask) => Shown.hidden(mask)
+  })
+}
+
+pub fn are_shown_whole(edition: [Shown]) -> Bool { are_marks_whole(texts_to_split(edition)) }
+
+// A mask is only punctuation, which would join the word before it. So a word takes its place.
+fn texts_to_split(edition: [Shown]) -> List<Str> {
+  edition.map(part => match part {
+    :visible(passage) => passage.text[..]
+    :hidden(mask) => if mask.ends_with("\n") { "x\n" } else { "x " }
+  })
+}
+
+fn are_marks_whole(texts: [Str]) -> Bool {
   if texts.all(text => not text.has('[')) { return true }
   each_without = List.filled_by(texts.size, at => {
     without_marks(texts[at], if at == 0 { :text_start } else { Context.after(texts[at - 1]) })

@@ -1,0 +1,65 @@
+// The words that a reader sees, with their credits. Author lists and members' lists both count
+// these, so they agree.
+import ./context { Context }
+import ./credits { ContributionId }
+import ./redaction { Shown }
+import ./upgrade/cut_marks
+import ./words
+
+// An unbroken run of one contribution's visible words, with their whole marks.
+pub data Stretch { credit: ContributionId, context: Context, text: Text }
+
+pub fn Stretch.word_count(self) -> Int { words.count(@text, @context) }
+
+pub fn stretches_in(edition: [Shown]) -> List<Stretch> {
+  // Each contribution's have all of its visible text, and nobody else's.
+  claim every id: ContributionId {
+    if cut_marks.are_shown_whole(edition) { stretched_text(result, id) == shown_text(edition, id) }
+  }
+
+  parts = cut_marks.shown_with_whole_marks(edition)
+  var stretches = List<Stretch>(), context = Context.text_start, is_open = false
+  for done, part in parts {
+    invariant every id: ContributionId {
+      stretched_text(stretches, id) == shown_text(parts[..done], id)
+    }
+
+    if part is :visible(passage) {
+      if is_open and stretches.last()?.credit == some(passage.origin) {
+        stretches[stretches.size - 1].text.add(passage.text)
+      } else {
+        stretches.push(Stretch { credit: passage.origin, context, text: passage.text })
+      }
+    }
+
+    (context, is_open) = (context_after(part), part is :visible(_))
+  }
+
+  stretches
+}
+
+// What follows hidden words is read as it would be after any word and its space.
+fn context_after(part: Shown) -> Context {
+  match part {
+    :visible(passage) => Context.after(passage.text)
+    :hidden(mask) => if mask.ends_with("\n") { :line_start } else { :after_space }
+  }
+}
+
+pub fn stretches_from(edition: [Shown], id: ContributionId) -> List<Stretch> {
+  claim if cut_marks.are_shown_whole(edition) {
+    result.flat_map(stretch => stretch.text.bytes) == shown_text(edition, id)
+  }
+
+  var stretches = stretches_in(edition)
+  stretches.retain(stretch => stretch.credit == id)
+  stretches
+}
+
+spec fn stretched_text(stretches: [Stretch], id: ContributionId) -> [u8] {
+  stretches.flat_map(it => if it.credit == id { it.text.bytes } else { [] })
+}
+
+spec fn shown_text(parts: [Shown], id: ContributionId) -> [u8] {
+  parts.flat_map(part => if part is :visible(it) and it.origin == id { it.text.bytes } else { [] })
+}
