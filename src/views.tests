@@ -84,3 +84,10 @@ test "a contribution has as many words as the author list gives it" (
   listed = authors(edition, origin => "{origin}")
   expect summary(edition, 1).words == (listed.first_where(it => it.name == "1")?.words else 0)
 }
+
+// Formats 1 and 2 could give "?[1]" to whoever numbered the mark in "Quoi ?[1]".
+test "a line still begins after a cut-up mark that goes back to a hidden word" {
+  edition: List<Shown> = [:hidden("[…] "), :visible(Passage { text: "?[1]\n+ Non", origin: 1 })]
+  expect summary(edition, 1) == Summary { words: 1, excerpt: "Non" }
+  expect authors(edition, _ => "ann") == [Author { name: "ann", words: 1 }]
+}

@@ -5,6 +5,7 @@ import ../context { Context }
 import ../credits { Passage, Piece }
 import ../marks { without_marks }
 import ../redaction { Shown }
+import ../visible { Seen }
 import ./resplitting { split_as_one }
 
 // Gives each mark that's cut up to the piece that its word begins in.
@@ -20,13 +21,14 @@ pub fn with_whole_marks(take pieces: List<Piece>) -> List<Piece> {
 
 // The same, for an edition as readers see it. What shows of a mark after hidden words has no word
 // to go back to, so it stays as words of its own.
-pub fn shown_with_whole_marks(edition: [Shown]) -> List<Shown> {
-  claim if are_shown_whole(edition) { result == edition }
-
-  if are_shown_whole(edition) { return edition }
-  split_as_one(texts_to_split(edition), :first_byte).map(((word, at)) => match edition[at] {
-    :visible(passage) => Shown.visible(Passage { text: word.text, origin: passage.origin })
-    :hidden(mask) => Shown.hidden(mask)
+pub fn seen_with_whole_marks(edition: [Shown]) -> List<Seen> {
+  split_as_one(texts_to_split(edition), :first_byte).map(((word, at)) => Seen {
+    passage: if edition[at] is :visible(it) {
+      Passage { text: word.text, origin: it.origin }
+    } else {
+      none
+    },
+    next_context: Context.after(word.text),
   })
 }
 
