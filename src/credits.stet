@@ -28,7 +28,11 @@ fn context_at(pieces: [Piece], at: Size) -> Context {
   if at == 0 { :text_start } else { Context.after(pieces[at - 1].text) }
 }
 
-pub fn texts_of(pieces: [Piece]) -> List<Str> { pieces.map(piece => piece.text[..]) }
+pub fn texts_of(pieces: [Piece]) -> List<Str> {
+  claim result.flat_map(text => text.bytes) == pieces.flat_map(piece => piece.text.bytes)
+
+  pieces.map(piece => piece.text[..])
+}
 
 pub fn unplaced(passages: [Passage]) -> List<Piece> {
   claim signed_pieces(result) == signed(passages)

@@ -7,7 +7,7 @@ import ./characters
 import ./credits { ContributionId }
 import ./openings
 import ./redaction { Shown }
-import ./visible { Stretch, stretches_from, stretches_in }
+import ./visible { Stretch, stretches_in }
 import ./words
 
 // Hidden words have no contribution and no author.
@@ -56,8 +56,8 @@ pub data Author { name: Text, words: Int }
 pub Author is Json
 
 pub fn authors(edition: [Shown], author_of: fn(ContributionId) -> Text) -> List<Author> {
-  ranked(stretches_in(edition)
-    .map(it => Author { name: author_of(it.credit), words: it.word_count() }))
+  stretches = stretches_in(edition)
+  ranked(stretches.map(it => Author { name: author_of(it.credit), words: it.word_count() }))
 }
 
 // Adds up each name's words. Those with the most come first, and ties go by name.
@@ -80,14 +80,17 @@ pub data Summary { words: Int, excerpt: Text }
 // `edition` is the one that contribution `id` made.
 pub fn summary(edition: [Shown], id: ContributionId) -> Summary {
   // Both come from the contribution's own runs, and from nothing else.
-  claim result.words == stretches_from(edition, id).map(run => run.word_count()).sum()
+  claim result.words
+    == stretches_in(edition).filter(it => it.credit == id).map(run => run.word_count()).sum()
   claim if result.words == 0 {
     result.excerpt == ""
   } else {
-    any run in stretches_from(edition, id) { result.excerpt == excerpt_of(run) }
+    any run in stretches_in(edition).filter(it => it.credit == id) {
+      result.excerpt == excerpt_of(run)
+    }
   }
 
-  runs = stretches_from(edition, id)
+  runs = stretches_in(edition).filter(it => it.credit == id)
   counts = runs.map(run => run.word_count())
   total = counts.sum()
   if total == 0 { return Summary { words: 0, excerpt: "" } }

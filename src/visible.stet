@@ -58,16 +58,6 @@ fn parts_seen(edition: [Shown]) -> List<Seen> {
   })
 }
 
-pub fn stretches_from(edition: [Shown], id: ContributionId) -> List<Stretch> {
-  claim if cut_marks.are_shown_whole(edition) {
-    result.flat_map(stretch => stretch.text.bytes) == shown_text(edition, id)
-  }
-
-  var stretches = stretches_in(edition)
-  stretches.retain(stretch => stretch.credit == id)
-  stretches
-}
-
 spec fn stretched_text(stretches: [Stretch], id: ContributionId) -> [u8] {
   stretches.flat_map(it => if it.credit == id { it.text.bytes } else { [] })
 }

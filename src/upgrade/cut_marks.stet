@@ -15,8 +15,13 @@ pub fn with_whole_marks(take pieces: List<Piece>) -> List<Piece> {
 
   texts = credits.texts_of(pieces)
   if are_marks_whole(texts) { return pieces }
-  split_as_one(texts, :first_byte)
-    .map(((word, at)) => Piece { text: word.text, origin: pieces[at].origin })
+
+  var mended = List<Piece>()
+  for (word, at) in split_as_one(texts, :first_byte) {
+    mended.push(Piece { text: word.text, origin: pieces[at].origin })
+  }
+
+  mended
 }
 
 // The same, for an edition as readers see it. What shows of a mark after hidden words has no word

@@ -13,15 +13,24 @@ pub type Anchor = first_byte | first_letter
 pub fn split_as_one(texts: [Str], anchor: Anchor) -> List<(Word, Size)> {
   claim result.flat_map(it => it.0.text.bytes) == texts.flat_map(text => text.bytes)
 
-  (split, starts) = (words.split(texts.join("")), starts_of(texts))
+  (split, starts) = (words.split(joined(texts)), starts_of(texts))
+  spec all_split = split
   var found = List<(Word, Size)>(), start = 0
-  for word in take split {
+  for done, word in take split {
+    invariant found.flat_map(it => it.0.text.bytes) == words.bytes_of(all_split[..done])
+
     byte = if anchor is :first_letter { start + word.spelling.start } else { start }
     start += word.text.size
     found.push((word, starts.partition_point(it => it <= byte) - 1))
   }
 
   found
+}
+
+fn joined(texts: [Str]) -> Text {
+  claim result == texts.flat_map(text => text.bytes)
+
+  texts.join("")
 }
 
 // Returns where each text starts once they're joined.
