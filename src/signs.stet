@@ -10,7 +10,7 @@ pub fn Reader.new(text: Str, context: Context) -> Reader {
   Reader { text, context, line_has_word: context is :after_space | :after_word }
 }
 
-// Call this with each character in turn.
+// Call this with each character in turn. Those that only go on with a word may be left out.
 pub fn Reader.pass(edit self, c: Char) {
   @line_has_word = c != '\n' and (@line_has_word or is_in_word(c))
 }

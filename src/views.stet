@@ -90,7 +90,8 @@ pub fn summary(edition: [Shown], id: ContributionId) -> Summary {
     }
   }
 
-  runs = stretches_in(edition).filter(it => it.credit == id)
+  var runs = stretches_in(edition)
+  runs.retain(it => it.credit == id)
   counts = runs.map(run => run.word_count())
   total = counts.sum()
   if total == 0 { return Summary { words: 0, excerpt: "" } }

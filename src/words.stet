@@ -99,7 +99,6 @@ pub fn beginning(text: Str, wanted: Size, context: Context = :text_start) -> Tex
 fn find_spellings(text: Str, context: Context, most: Size? = none) -> List<Span> {
   var spellings = List<Span>(), is_open = false, reader = signs.Reader(text, context)
   for (at, c) in unicode.char_indices(text) {
-    reader.pass(c)
     kind = kind_of(c)
     end = at + c.utf8_size()
     continues = spellings.last() is some(last) and match kind {
@@ -110,7 +109,11 @@ fn find_spellings(text: Str, context: Context, most: Size? = none) -> List<Span>
 
     if continues {
       spellings[spellings.size - 1].end = end
-    } else if reader.is_word(at, kind) {
+      continue
+    }
+
+    reader.pass(c)
+    if reader.is_word(at, kind) {
       if most == some(spellings.size) { break }
       spellings.push(Span { start: at, end })
       is_open = kind is :letter
