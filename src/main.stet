@@ -1,6 +1,6 @@
 // An encyclopedia that traces each published word to the contribution that it came from.
 //
-// What must never happen, and what stops it:
+// What must never happen, and what stops it (README.md's Limits give the known exceptions):
 // - A word has no origin, or two. `credits.Passage` can't hold one, and `State.rules` checks that
 //   each origin is a contribution.
 // - Moved, copied or restored words change hands. tracing.stet decides that, and publishing.tests
@@ -8,12 +8,12 @@
 // - Reordering a sentence takes its credit. `Edit.match_reordered` keeps it, and tracing.tests
 //   draws shuffled sentences.
 // - Fresh text is refused, hidden or cut for a few words that it shares by chance. sentences.stet,
-//   edits.stet and `Memory.cut_at` have the rules, and overlap.tests tries them
-//   on honest sentences and on real copies.
+//   edits.stet and `Memory.cut_at` have the rules, and overlap.tests tries them on honest sentences
+//   and on real copies.
 // - A name is taken for a copied passage. `Word.length` counts a character as part of a word,
 //   `memory.passage_spans` has the claims, and overlap.tests draws copies in each script.
-// - A footnote mark changes a credit, a refusal or a removal. marks.stet makes it
-//   punctuation, and marks.tests plays histories with marks and without.
+// - A footnote mark changes a credit, a refusal or a removal. marks.stet makes it punctuation,
+//   and marks.tests plays histories with marks and without.
 // - A sign that stands alone is counted, hidden or removed as part of someone else's word.
 //   signs.stet makes it a word, and signs.tests draws lines of signs by several writers.
 // - A suppressed word is shown. `State.redacted` has the claims, readers' routes have no other way
@@ -31,7 +31,8 @@
 // - A suppressed word is left in an article with no removal draft. validity.stet rules that out.
 // - A removal takes out or alters any other word. `removal.without` has the claims.
 // - Hiding or removing words joins lines, or takes a bullet, a heading's marks or a table's bars.
-//   gaps.stet decides what stays, and lines.tests compares both with a model.
+//   gaps.stet decides what stays, seams.stet closes the gaps, and lines.tests compares both hiding
+//   and removal with a model.
 // - Someone publishes or flags without the role, rewrites history or overwrites a newer edition.
 //   `State.rules` refuses those too.
 // - An upgrade changes an edition's text or a word's credit. `State.rules` refuses the first, and

@@ -40,6 +40,7 @@ pub fn seen_with_whole_marks(edition: [Shown]) -> List<Seen> {
 pub fn are_shown_whole(edition: [Shown]) -> Bool { are_marks_whole(texts_to_split(edition)) }
 
 // A mask is only punctuation, which would join the word before it. So a word takes its place.
+// That joins a word that it touches too, which is the stray "x" in README.md's Limits.
 fn texts_to_split(edition: [Shown]) -> List<Str> {
   edition.map(part => match part {
     :visible(passage) => passage.text[..]

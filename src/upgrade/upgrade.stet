@@ -5,7 +5,7 @@
 // test/format-N has real data in formats 2 to 5, and scenes/formats.tests opens it.
 //
 //   Formats  How they differ from today's format, 7    What serves them
-//   1 to 6   The memory has other rules and names.     `catch_up` fills it again.
+//   1 to 5   The memory has other rules and names.     `catch_up` fills it again.
 //   1 to 5   Signs are punctuation, and a bullet or    retracing.stet divides and traces each
 //            the like is the previous word's.          edition again, and editions.stet saves it.
 //   1 to 5   A draft has no `hidden`.                  It's read as empty.
@@ -16,7 +16,7 @@
 //   1 and 2  Footnote marks are words, so parts of     cut_marks.stet puts it together again,
 //            one may have different credits.           each time that it's needed.
 //
-// Format 6 was never released, and format 1 differs from 2 only in its memory's keys.
+// Format 6 was a step toward 7 that was never released. 1 differs from 2 only in its memory's keys.
 //
 // Two things outlast an upgrade, so everyday code allows for them: a cut-up mark, and a word with a
 // late place or with none.
