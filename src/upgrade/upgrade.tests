@@ -135,15 +135,31 @@ fn saved_without_signs(state: State) -> State {
   saved
 }
 
-test "editions saved without signs end up as today's would, and can be flagged in part" (
-  seed: u64,
-) {
+// A sign had no place there, so it couldn't vouch for a word. Its own voucher isn't saved at all.
+fn drop_sign_vouchers(edit state: State) {
+  for made in state.contributions.all().values() {
+    var pieces = state.pieces(made.article, made.edition)
+    for edit piece in pieces {
+      voucher = piece.origin.voucher else continue
+      if signs.any(sign => piece.text.contains(sign)) { continue }
+      source = state.contributions.get(piece.origin.contribution) else panic("it was published")
+      if signs.has(state.credited(source.article, source.edition).words[voucher].key) {
+        piece.origin.voucher = none
+      }
+    }
+
+    state.divide_again(made.article, made.edition, pieces)
+  }
+}
+
+fn compare_upgraded_with_today(seed: u64) {
   var rng = random.new(seed), wiki = Wiki(), history = List<List<Text>>()
   for _ in 0..10 {
     history.push(edited(history, edit rng))
     wiki.publish(["a", "b"][rng.below(2)], "Start{history[history.size - 1].join("")}")
   }
 
+  drop_sign_vouchers(edit wiki.state)
   var saved = saved_without_signs(wiki.state)
   finish(edit saved)
 
@@ -165,4 +181,16 @@ test "editions saved without signs end up as today's would, and can be flagged i
     expect wiki.state.redacted(article, number) == today.redacted(article, number)
     expect (wiki.state.removal_draft(article) is none) == (today.removal_draft(article) is none)
   }
+}
+
+// About one seed in 4,000, such as 6846, finds the spared sign that README.md's Limits give. A
+// voucher is chosen and compared by its place, and a late place doesn't say where its sign stood.
+test "editions saved without signs end up as today's would, and can be flagged in part" (
+  seed: u64,
+) {
+  compare_upgraded_with_today(seed)
+}
+
+test "editions saved without signs end up as today's would, though today a sign would vouch" {
+  compare_upgraded_with_today(13398336164783312715)
 }
